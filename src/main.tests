@@ -1,0 +1,35 @@
+// These tests run the real server on a simulated network, disk and clock.
+import server/scenarios { Reply, TestClient, anonymous, as_user }
+
+fn with_server(scene: fn()) {
+  settings: List<Str> = ["ORGANIZER_NAME=olga", "ORGANIZER_PASSWORD=olga password"]
+  scenarios.run(main, settings: settings, scene)
+}
+
+fn enter(path: Str, name: Str) -> TestClient {
+  as_user(name).with_login(anonymous().post(path, "name={name}&password={name}+password", :form))
+}
+
+fn sign_up(name: Str) -> TestClient { enter("/join", name) }
+
+fn organizer() -> TestClient { enter("/login", "olga") }
+
+const duel =
+  `{"name":"Cup","teams":[{"name":"Owls","captain":"ann"},{"name":"Foxes","captain":"bo"}]}`
+
+test "only an organizer creates a tournament, of distinct teams with real captains" with scenarios {
+  with_server(() => {
+    (olga, ann, _) = (organizer(), sign_up("ann"), sign_up("bo"))
+    expect ann.post("/tournaments", duel).status() == 403
+    expect olga.post("/tournaments", duel).status() == 201
+
+    for (good, bad, field) in [
+      (`"bo"`, `"nobody"`, "teams[1].captain"),
+      (`"bo"`, `"ANN"`, "teams[1].captain"),
+      ("Foxes", "owls", "teams[1].name"),
+    ] {
+      reply = olga.post("/tournaments", duel.replace(good, bad))
+      expect reply.status() == 400 and reply.text_at("field") == field
+    }
+  })
+}
