@@ -1,4 +1,34 @@
 // Who may do what. Handlers don't test the caller themselves.
+import error
+import server/http { SignedIn }
+import server/store
+import ./state { State }
+import ./tournament { Tournament }
 
 // The publisher's staff have this role, and run every tournament.
 pub const organizer_role = 1
+
+fn is_organizer(caller: SignedIn<Text>) -> Bool { caller.role >= organizer_role }
+
+// Someone who has no part in a tournament gets 404, as if it didn't exist.
+pub fn tournament_for(state: State, caller: SignedIn<Text>, id: Str) -> Tournament {
+  found = error.found(state.tournaments.get(id))
+  takes_part = found.teams.any(team => team.captain.id == caller.id)
+  if not takes_part and not is_organizer(caller) { fail error.not_found() }
+  found
+}
+
+// Returns a page of the ids and names of the tournaments that the caller may see.
+pub fn tournament_names(
+  state: State,
+  caller: SignedIn<Text>,
+  cursor: Str,
+  limit: Int,
+) -> store.Page<(Text, Text)> {
+  if is_organizer(caller) {
+    state.tournaments.all().page(cursor, limit, (id, found) => (id, found.name))
+  } else {
+    own = state.tournaments.all_with_key(it => it.person, caller.id)
+    own.page(cursor, limit, (id, found) => (id, found.name))
+  }
+}

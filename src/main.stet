@@ -10,11 +10,13 @@ import server/members
 import server/saved_state
 import ./access
 import ./accounts
+import ./browsing
 import ./organizing
 import ./state { database }
 
 fn add_routes(edit router: http.Router<Text>) {
   accounts.add_routes(edit router)
+  browsing.add_routes(edit router)
   organizing.add_routes(edit router)
   router.health("/healthz", () => true)
 }

@@ -33,3 +33,20 @@ test "only an organizer creates a tournament, of distinct teams with real captai
     }
   })
 }
+
+test "a tournament and its bracket are shown only to those who take part" with scenarios {
+  with_server(() => {
+    (olga, ann, _, stranger) = (organizer(), sign_up("ann"), sign_up("bo"), sign_up("sam"))
+    id = olga.post("/tournaments", duel).text_at("id")
+
+    for client in [olga, ann] {
+      expect client.get("/tournaments").text_at("tournaments.0.id") == id
+      shown = client.get("/tournaments/{id}")
+      expect shown.int_at("matches.size") == 3 and shown.text_at("matches.1.round") == "final"
+      expect shown.text_at("matches.1.sides.1.from") == "loser of match 1"
+    }
+
+    expect stranger.get("/tournaments").int_at("tournaments.size") == 0
+    expect stranger.get("/tournaments/{id}").status() == 404
+  })
+}

@@ -5,21 +5,24 @@ import unicode
 import server/http { Created, Request, Response, Staff }
 import server/saved_state { Tx }
 import server/verbs { Verbs }
+import ./bracket
 import ./state { database }
-import ./tournament { Name, Person, Team, Tournament, max_teams }
+import ./tournament { Match, Name, Person, Team, Tournament, max_teams }
+import ./views
 
 pub fn add_routes(edit router: http.Router<Text>) { router.write("POST /tournaments", create) }
 
 data NewTeam { name: Name, captain: Name }
 type NewTeams = List<NewTeam> where 2 <= it.size <= max_teams
 data NewTournament is Json { name: Name, teams: NewTeams }
-data Made is Json { id: Text }
 
 fn create(caller: Staff<Text>, request: Request, new: NewTournament) -> Response {
   database.write(request, caller, (state, tx) => {
     id = tx.new_id()
-    state.tournaments.insert(id, Tournament { name: new.name, teams: teams_from(tx, new.teams) })
-    Created(Made { id }).respond()
+    matches = bracket.draw(new.teams.size).map(it => Match { round: it.round, sources: it.sources })
+    tournament = Tournament { name: new.name, teams: teams_from(tx, new.teams), matches }
+    state.tournaments.insert(id, tournament)
+    Created(views.tournament_view(id, tournament)).respond()
   })
 }
 

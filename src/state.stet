@@ -4,7 +4,18 @@ import server/store
 import ./access
 import ./tournament { Tournament }
 
-pub type State { pub tournaments: store.Table<Text, Tournament> = store.Table() }
+pub data TournamentIndexes { person: store.Index<Text> }
+
+pub TournamentIndexes is store.Indexes<Text, Tournament> {
+  fn add_keys(edit self, _id: Text, tournament: Tournament) {
+    for team in tournament.teams { @person.add(team.captain.id) }
+  }
+}
+
+pub type State {
+  pub tournaments: store.Table<Text, Tournament, store.InMemory, TournamentIndexes> = store.Table(),
+}
+
 pub State is store.Tables
 
 pub const database = saved_state.Database<State>.new()

@@ -10,7 +10,7 @@ fn broken_rule(before: State, user_id: Str, make_edit: fn(edit State)) -> Text {
 }
 
 test "only an organizer creates a tournament" {
-  cup = Tournament { name: "Cup", teams: [] }
+  cup = Tournament { name: "Cup", teams: [], matches: [] }
   expect broken_rule(State {}, "ann", state => state.tournaments.insert("cup", cup))
     == "only an organizer creates a tournament"
 }

@@ -1,4 +1,5 @@
 // A tournament as it's stored.
+import ./bracket { Round, Source }
 
 pub const max_teams = 256
 
@@ -9,5 +10,8 @@ pub data Person { id: Text, name: Text }
 
 pub data Team { name: Name, captain: Person }
 
-// The teams are in seed order, and are referred to by their position.
-pub data Tournament { name: Name, teams: List<Team> }
+pub data Match { round: Round, sources: [Source; 2] }
+
+// Teams and matches are referred to by their position. The teams are in seed order, and a match
+// comes after those that feed it.
+pub data Tournament { name: Name, teams: List<Team>, matches: List<Match> }

@@ -1,0 +1,31 @@
+// The routes that show tournaments to those who take part in them.
+import json { Json }
+import server/http { Request, SignedIn }
+import server/verbs { Verbs }
+import ./access
+import ./state { database }
+import ./views { TournamentView }
+
+pub fn add_routes(edit router: http.Router<Text>) {
+  router.read("GET /tournaments", list)
+  router.read("GET /tournaments/:id", show)
+}
+
+type PageSize = Int where 1 <= it <= 200
+data Wanted is http.Query { from: Text = "", limit: PageSize = 50 }
+data Listed { id: Text, name: Text }
+data Listing is Json { tournaments: List<Listed>, next: Text? }
+
+fn list(caller: SignedIn<Text>, request: Request, wanted: Wanted) -> Listing {
+  database.read(request, state => {
+    page = access.tournament_names(state, caller, wanted.from, wanted.limit)
+    Listing { tournaments: page.items.map(((id, name)) => Listed { id, name }), next: page.next }
+  })
+}
+
+fn show(caller: SignedIn<Text>, request: Request, id: Str) -> TournamentView {
+  database.read(
+    request,
+    state => views.tournament_view(id, access.tournament_for(state, caller, id)),
+  )
+}
