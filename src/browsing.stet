@@ -24,8 +24,8 @@ fn list(caller: SignedIn<Text>, request: Request, wanted: Wanted) -> Listing {
 }
 
 fn show(caller: SignedIn<Text>, request: Request, id: Str) -> TournamentView {
-  database.read(
-    request,
-    state => views.tournament_view(id, access.tournament_for(state, caller, id)),
-  )
+  database.read(request, state => {
+    tournament = access.tournament_for(state, caller, id)
+    views.tournament_view(id, tournament, tournament.zone_for(caller.id))
+  })
 }

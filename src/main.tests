@@ -14,8 +14,12 @@ fn sign_up(name: Str) -> TestClient { enter("/join", name) }
 
 fn organizer() -> TestClient { enter("/login", "olga") }
 
-const duel =
-  `{"name":"Cup","teams":[{"name":"Owls","captain":"ann"},{"name":"Foxes","captain":"bo"}]}`
+// A scene begins on 2027-03-01, just after 09:00 UTC.
+const duel = """
+  \{"name": "Cup", "start": "2027-03-02T00:00", "finish": "2027-03-20T00:00",
+   "teams": [\{"name": "Owls", "captain": "ann", "zone": "Asia/Seoul"},
+             \{"name": "Foxes", "captain": "bo", "zone": "America/New_York"}]}
+  """
 
 test "only an organizer creates a tournament, of distinct teams with real captains" with scenarios {
   with_server(() => {
@@ -27,6 +31,8 @@ test "only an organizer creates a tournament, of distinct teams with real captai
       (`"bo"`, `"nobody"`, "teams[1].captain"),
       (`"bo"`, `"ANN"`, "teams[1].captain"),
       ("Foxes", "owls", "teams[1].name"),
+      ("Asia/Seoul", "Asia/Atlantis", "teams[0].zone"),
+      ("03-20", "03-02", "finish"),
     ] {
       reply = olga.post("/tournaments", duel.replace(good, bad))
       expect reply.status() == 400 and reply.text_at("field") == field
@@ -48,5 +54,16 @@ test "a tournament and its bracket are shown only to those who take part" with s
 
     expect stranger.get("/tournaments").int_at("tournaments.size") == 0
     expect stranger.get("/tournaments/{id}").status() == 404
+  })
+}
+
+test "each captain sees times in their team's zone" with scenarios {
+  with_server(() => {
+    (olga, ann, bo) = (organizer(), sign_up("ann"), sign_up("bo"))
+    cup = "/tournaments/{olga.post("/tournaments", duel).text_at("id")}"
+    expect olga.get(cup).text_at("start") == "2027-03-02T00:00:00+00:00"
+    expect ann.get(cup).text_at("start") == "2027-03-02T09:00:00+09:00"
+    expect bo.get(cup).text_at("start") == "2027-03-01T19:00:00-05:00"
+    expect bo.get(cup).text_at("finish") == "2027-03-19T20:00:00-04:00"
   })
 }

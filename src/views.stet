@@ -1,25 +1,33 @@
-// What clients are sent. Clients count matches and seeds from 1.
+// What clients are sent. Clients count matches and seeds from 1, and see times in their own zone.
 import json { Json }
+import zone { Zone }
 import ./bracket { Source }
+import ./spans { Minute }
 import ./tournament { Tournament }
 
 pub data TournamentView is Json {
   id: Text,
   name: Text,
+  zone: Text,
+  start: Text,
+  finish: Text,
   teams: List<TeamView>,
   matches: List<MatchView>,
 }
 
-pub data TeamView { seed: Int, name: Text, captain: Text }
+pub data TeamView { seed: Int, name: Text, captain: Text, zone: Text }
 
 pub data MatchView is Json { number: Int, round: Text, sides: List<SideView> }
 
 pub data SideView { from: Text }
 
-pub fn tournament_view(id: Str, tournament: Tournament) -> TournamentView {
+pub fn tournament_view(id: Str, tournament: Tournament, home: Zone) -> TournamentView {
   TournamentView {
     id,
     name: tournament.name,
+    zone: tournament.zone,
+    start: show_time(tournament.period.start, home),
+    finish: show_time(tournament.period.finish, home),
     teams: List.filled_by(tournament.teams.size, at => team_view(tournament, at)),
     matches: List.filled_by(tournament.matches.size, at => match_view(tournament, at)),
   }
@@ -27,7 +35,7 @@ pub fn tournament_view(id: Str, tournament: Tournament) -> TournamentView {
 
 fn team_view(tournament: Tournament, at: Size) -> TeamView {
   team = tournament.teams[at]
-  TeamView { seed: at + 1, name: team.name, captain: team.captain.name }
+  TeamView { seed: at + 1, name: team.name, captain: team.captain.name, zone: team.zone }
 }
 
 pub fn match_view(tournament: Tournament, at: Size) -> MatchView {
@@ -45,4 +53,8 @@ fn describe(source: Source) -> Text {
     :winner_of(feeder) => "winner of match {feeder + 1}"
     :loser_of(feeder) => "loser of match {feeder + 1}"
   }
+}
+
+fn show_time(minute: Minute, home: Zone) -> Text {
+  home.format("%FT%T%:z", Moment.from_seconds(minute * 60))
 }

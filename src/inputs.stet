@@ -1,0 +1,54 @@
+// Turns what a client wrote into the program's own values, or fails with a 400 that names the
+// field.
+import error
+import time
+import tzdata
+import zone { LocalTime, Zone }
+import server/saved_state { Tx }
+import ./spans { Minute, Span }
+import ./tournament { Person }
+
+pub fn invalid(field: Str, reason: error.Sentence) -> error.Error {
+  error.with_field(error.bad_request(reason), field)
+}
+
+pub fn person_named(tx: Tx, name: Str, field: Str) -> Person {
+  member = tx.members.by_name(name) else fail invalid(field, "no member has this name")
+  Person { id: member.id, name: member.name }
+}
+
+pub fn zone_named(name: Str, field: Str) -> Zone {
+  tzdata.load(name) else fail invalid(field, "must be an IANA time zone, such as Asia/Seoul")
+}
+
+// Reads a time with an offset, or a clock time in the `home` zone.
+pub fn minute(text: Str, home: Zone, field: Str) -> Minute {
+  moment = time.parse(text) else clock_time(text, home, field)
+  if not (2000 <= time.date(moment).year <= 2999) {
+    fail invalid(field, "must be in the years 2000 to 2999")
+  }
+
+  if moment.round_down(1m) != moment { fail invalid(field, "must be a whole minute") }
+  spans.minute_of(moment)
+}
+
+// A guess at a time that's skipped or repeated could bring a team an hour late, so it's refused.
+fn clock_time(text: Str, home: Zone, field: Str) -> Moment {
+  wall = LocalTime.read(text)
+    else fail invalid(field, "must be like 2027-03-05T19:00 or 2027-03-05T19:00:00+09:00")
+  match home.to_moment(wall) {
+    :unique(moment) => moment
+    :ambiguous(_, _) => fail invalid(field, "the clocks show this time twice, so add an offset")
+    :skipped(_, _) => fail invalid(field, "the clocks skip this time")
+  }
+}
+
+pub data Period { start: Text, finish: Text }
+
+// `path` is put before the names of the period's fields in an error.
+pub fn Period.span(self, home: Zone, path: Str = "") -> Span {
+  start = minute(@start, home, "{path}start")
+  finish = minute(@finish, home, "{path}finish")
+  if finish <= start { fail invalid("{path}finish", "must be after the start") }
+  Span { start, finish }
+}
