@@ -13,7 +13,7 @@ fn is_organizer(caller: SignedIn<Text>) -> Bool { caller.role >= organizer_role 
 // Someone who has no part in a tournament gets 404, as if it didn't exist.
 pub fn tournament_for(state: State, caller: SignedIn<Text>, id: Str) -> Tournament {
   found = error.found(state.tournaments.get(id))
-  takes_part = found.teams.any(team => team.captain.id == caller.id)
+  takes_part = found.has_captain(caller.id) or found.has_referee(caller.id)
   if not takes_part and not is_organizer(caller) { fail error.not_found() }
   found
 }

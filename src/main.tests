@@ -17,6 +17,8 @@ fn organizer() -> TestClient { enter("/login", "olga") }
 // A scene begins on 2027-03-01, just after 09:00 UTC.
 const duel = """
   \{"name": "Cup", "start": "2027-03-02T00:00", "finish": "2027-03-20T00:00",
+   "terms": \{"match_minutes": 60, "rest_minutes": 30},
+   "referees": ["olga"],
    "teams": [\{"name": "Owls", "captain": "ann", "zone": "Asia/Seoul"},
              \{"name": "Foxes", "captain": "bo", "zone": "America/New_York"}]}
   """
@@ -33,6 +35,8 @@ test "only an organizer creates a tournament, of distinct teams with real captai
       ("Foxes", "owls", "teams[1].name"),
       ("Asia/Seoul", "Asia/Atlantis", "teams[0].zone"),
       ("03-20", "03-02", "finish"),
+      (`["olga"]`, `["ann"]`, "referees[0]"),
+      (`["olga"]`, `["olga", "olga"]`, "referees[1]"),
     ] {
       reply = olga.post("/tournaments", duel.replace(good, bad))
       expect reply.status() == 400 and reply.text_at("field") == field
@@ -65,5 +69,14 @@ test "each captain sees times in their team's zone" with scenarios {
     expect ann.get(cup).text_at("start") == "2027-03-02T09:00:00+09:00"
     expect bo.get(cup).text_at("start") == "2027-03-01T19:00:00-05:00"
     expect bo.get(cup).text_at("finish") == "2027-03-19T20:00:00-04:00"
+  })
+}
+
+test "two tournaments that share a referee hold different slots" with scenarios {
+  with_server(() => {
+    (olga, _, _) = (organizer(), sign_up("ann"), sign_up("bo"))
+    (first, second) = (olga.post("/tournaments", duel), olga.post("/tournaments", duel))
+    expect first.text_at("matches.0.hold.start") == "2027-03-19T20:00:00+00:00"
+    expect second.text_at("matches.2.hold.finish") == "2027-03-19T20:00:00+00:00"
   })
 }

@@ -4,38 +4,45 @@ import unicode
 import server/http { Created, Request, Response, Staff }
 import server/saved_state { Tx }
 import server/verbs { Verbs }
-import ./bracket
 import ./inputs { Period, invalid }
+import ./spans
 import ./state { database }
-import ./tournament { Match, Name, Team, Tournament, max_teams }
+import ./timetable
+import ./tournament { Name, Referee, Team, Terms, Tournament, max_referees, max_teams }
 import ./views
 
 pub fn add_routes(edit router: http.Router<Text>) { router.write("POST /tournaments", create) }
 
 data NewTeam { name: Name, captain: Name, zone: Text? }
 type NewTeams = List<NewTeam> where 2 <= it.size <= max_teams
+type NewReferees = List<Name> where 1 <= it.size <= max_referees
 
 data NewTournament is Json {
   name: Name,
   zone: Text = "UTC",
   start: Text,
   finish: Text,
+  terms: Terms,
   teams: NewTeams,
+  referees: NewReferees,
 }
 
 fn create(caller: Staff<Text>, request: Request, new: NewTournament) -> Response {
   database.write(request, caller, (state, tx) => {
     home = inputs.zone_named(new.zone, "zone")
-    tournament = Tournament {
+    var tournament = Tournament {
       name: new.name,
       zone: new.zone,
       period: Period { start: new.start, finish: new.finish }.span(home),
+      terms: new.terms,
       teams: teams_from(tx, new.teams, new.zone),
-      matches: bracket.draw(new.teams.size)
-        .map(it => Match { round: it.round, sources: it.sources }),
+      referees: [],
     }
 
+    for at, name in new.referees { add_referee(edit tournament, tx, name, "referees[{at}]") }
     id = tx.new_id()
+    elsewhere = state.duties_elsewhere(id, tournament)
+    timetable.draw_up(edit tournament, elsewhere, spans.minute_of(tx.now))
     state.tournaments.insert(id, tournament)
     Created(views.tournament_view(id, tournament, home)).respond()
   })
@@ -58,4 +65,11 @@ fn teams_from(tx: Tx, entries: [NewTeam], default_zone: Str) -> List<Team> {
   }
 
   teams
+}
+
+fn add_referee(edit tournament: Tournament, tx: Tx, name: Str, field: Str) {
+  person = inputs.person_named(tx, name, field)
+  if tournament.has_captain(person.id) { fail invalid(field, "a captain can't referee") }
+  if tournament.has_referee(person.id) { fail invalid(field, "this member is already a referee") }
+  tournament.referees.push(Referee { person })
 }

@@ -1,24 +1,36 @@
 // These tests break each rule in `State.rules` on purpose. The routes never do, so nothing else
 // would notice if a rule were weakened or removed.
-import ./spans { Span }
+import ./samples { cup }
 
 // Returns the name of the rule that `user_id` would break by making this edit, or "".
-fn broken_rule(before: State, user_id: Str, make_edit: fn(edit State)) -> Text {
-  var after = copy before, tx = saved_state.fake_tx(user_id, Moment.epoch())
+fn broken_rule(before: State, user_id: Str, role: Int = 0, make_edit: fn(edit State)) -> Text {
+  var after = copy before, tx = saved_state.fake_tx(user_id, Moment.epoch(), role)
   make_edit(edit after)
   saved_state.run_rules(before, after, edit tx)
   if tx.broken_rule is some(rule) { "{rule.text()}" } else { "" }
 }
 
-test "only an organizer creates a tournament" {
-  cup = Tournament {
-    name: "Cup",
-    zone: "UTC",
-    period: Span { start: 0, finish: 1 },
-    teams: [],
-    matches: [],
-  }
+fn holding(tournament: Tournament) -> State {
+  var state = State {}
+  state.tournaments.insert("cup", tournament)
+  state
+}
 
-  expect broken_rule(State {}, "ann", state => state.tournaments.insert("cup", cup))
+test "only an organizer creates a tournament" {
+  made = cup(2)
+  expect broken_rule(State {}, "olga", role: 1, state => state.tournaments.insert("cup", made))
+    == ""
+  expect broken_rule(State {}, "ann", state => state.tournaments.insert("cup", made))
     == "only an organizer creates a tournament"
+}
+
+test "no referee has two matches at once, in one tournament or in two" {
+  var made = cup(4)
+  before = holding(made)
+  expect broken_rule(before, "olga", role: 1, state => state.tournaments.insert("other", made))
+    == "no referee has two matches at once"
+
+  made.matches[0].status = made.matches[1].status
+  expect broken_rule(before, "olga", state => state.tournaments.put("cup", made))
+    == "no referee has two matches at once"
 }

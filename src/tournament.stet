@@ -5,6 +5,7 @@ import ./bracket { Round, Source }
 import ./spans { Span }
 
 pub const max_teams = 256
+pub const max_referees = 64
 
 pub type Name = Text where 1 <= it.char_count() <= 80
 
@@ -13,16 +14,42 @@ pub data Person { id: Text, name: Text }
 
 pub data Team { name: Name, captain: Person, zone: Text }
 
-pub data Match { round: Round, sources: [Source; 2] }
+pub data Referee { person: Person }
 
-// Teams and matches are referred to by their position. The teams are in seed order, and a match
-// comes after those that feed it.
+// A length of time of up to a year.
+pub type Minutes = Int where 1 <= it <= 525_600
+pub type RestMinutes = Int where 0 <= it <= 525_600
+
+pub data Terms { match_minutes: Minutes, rest_minutes: RestMinutes }
+
+pub data Slot { span: Span, referee: Size }
+
+pub type Status =
+  | held(Slot)  // It has no time yet. This is its last chance, which no other match may take.
+
+pub data Match { round: Round, sources: [Source; 2], status: Status }
+
+// The slot of a match that's still to be played.
+pub fn Match.slot(self) -> Slot? {
+  match @status {
+    :held(slot) => slot
+  }
+}
+
+pub fn Match.is_fed_by(self, feeder: Size) -> Bool {
+  @sources[0].feeder() == feeder or @sources[1].feeder() == feeder
+}
+
+// Teams, referees and matches are referred to by their position. The teams are in seed order, and a
+// match comes after those that feed it.
 pub data Tournament {
   name: Name,
   zone: Text,
   period: Span,
+  terms: Terms,
   teams: List<Team>,
-  matches: List<Match>,
+  referees: List<Referee>,
+  matches: List<Match> = [],
 }
 
 // Returns the zone in which this member writes and reads times: their team's, or the tournament's.
@@ -30,3 +57,20 @@ pub fn Tournament.zone_for(self, member_id: Str) -> Zone {
   name = @teams.first_where(team => team.captain.id == member_id)?.zone else @zone
   tzdata.load(name) else panic("a zone was checked before it was saved")
 }
+
+pub fn Tournament.has_referee(self, member_id: Str) -> Bool {
+  @referees.any(referee => referee.person.id == member_id)
+}
+
+pub fn Tournament.has_captain(self, member_id: Str) -> Bool {
+  @teams.any(team => team.captain.id == member_id)
+}
+
+// A time for which a referee is taken, by a hold or a booking.
+pub data Duty { referee_id: Text, span: Span }
+
+pub fn Tournament.duty(self, slot: Slot) -> Duty {
+  Duty { referee_id: @referees[slot.referee].person.id, span: slot.span }
+}
+
+pub fn Tournament.duties(self) -> List<Duty> { @matches.filter_map(game => @duty(try game.slot())) }

@@ -3,7 +3,7 @@ import json { Json }
 import zone { Zone }
 import ./bracket { Source }
 import ./spans { Minute }
-import ./tournament { Tournament }
+import ./tournament { Slot, Terms, Tournament }
 
 pub data TournamentView is Json {
   id: Text,
@@ -11,13 +11,17 @@ pub data TournamentView is Json {
   zone: Text,
   start: Text,
   finish: Text,
+  terms: Terms,
   teams: List<TeamView>,
+  referees: List<Text>,
   matches: List<MatchView>,
 }
 
 pub data TeamView { seed: Int, name: Text, captain: Text, zone: Text }
 
-pub data MatchView is Json { number: Int, round: Text, sides: List<SideView> }
+pub data MatchView is Json { number: Int, round: Text, sides: List<SideView>, hold: SlotView? }
+
+pub data SlotView { start: Text, finish: Text, referee: Text }
 
 pub data SideView { from: Text }
 
@@ -28,8 +32,10 @@ pub fn tournament_view(id: Str, tournament: Tournament, home: Zone) -> Tournamen
     zone: tournament.zone,
     start: show_time(tournament.period.start, home),
     finish: show_time(tournament.period.finish, home),
+    terms: tournament.terms,
     teams: List.filled_by(tournament.teams.size, at => team_view(tournament, at)),
-    matches: List.filled_by(tournament.matches.size, at => match_view(tournament, at)),
+    referees: tournament.referees.map(referee => referee.person.name),
+    matches: List.filled_by(tournament.matches.size, at => match_view(tournament, at, home)),
   }
 }
 
@@ -38,12 +44,21 @@ fn team_view(tournament: Tournament, at: Size) -> TeamView {
   TeamView { seed: at + 1, name: team.name, captain: team.captain.name, zone: team.zone }
 }
 
-pub fn match_view(tournament: Tournament, at: Size) -> MatchView {
+pub fn match_view(tournament: Tournament, at: Size, home: Zone) -> MatchView {
   game = tournament.matches[at]
   MatchView {
     number: at + 1,
     round: game.round.title(),
     sides: game.sources.map(source => SideView { from: describe(source) }),
+    hold: game.slot().map(slot => slot_view(tournament, slot, home)),
+  }
+}
+
+fn slot_view(tournament: Tournament, slot: Slot, home: Zone) -> SlotView {
+  SlotView {
+    start: show_time(slot.span.start, home),
+    finish: show_time(slot.span.finish, home),
+    referee: tournament.referees[slot.referee].person.name,
   }
 }
 

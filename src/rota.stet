@@ -1,0 +1,36 @@
+// When each of a tournament's referees is busy.
+import ./spans { Minute, Span }
+import ./tournament { Duty, Minutes, Slot, Tournament }
+
+// For each referee, the spans in which they're busy, in the order that those finish.
+pub type Rota { busy: List<List<Span>> }
+
+// Duties of anyone who isn't one of the tournament's referees are ignored.
+pub fn Rota.new(tournament: Tournament, duties: [Duty]) -> Rota {
+  var by_referee = Map.of(tournament.referees, referee => (referee.person.id, List<Span>()))
+  for duty in duties {
+    if edit by_referee.get(duty.referee_id) is some(busy) { busy.push(duty.span) }
+  }
+
+  Rota { busy: by_referee.map((_, busy) => busy.sorted_by(span => span.finish)) }
+}
+
+// Gives a referee the latest slot that's over by `finish_by`, and returns it. There always is one,
+// though it may be too early to be of use.
+pub fn Rota.assign_latest(edit self, finish_by: Minute, length: Minutes) -> Slot {
+  starts = @busy.map(busy => latest_free_start(busy, finish_by, length))
+  referee = starts.find_max_by(start => start) else panic("a tournament has a referee")
+  span = Span { start: starts[referee], finish: starts[referee] + length }
+  @busy[referee].insert(@busy[referee].partition_point(other => other.finish < span.finish), span)
+  Slot { span, referee }
+}
+
+fn latest_free_start(busy: [Span], finish_by: Minute, length: Minutes) -> Minute {
+  var start = finish_by - length
+  for span in reverse busy {
+    if span.finish <= start { break }
+    if span.start < start + length { start = span.start - length }
+  }
+
+  start
+}

@@ -1,0 +1,43 @@
+// Tournaments for the tests of the rules. Each is created at minute 0, and begins at minute 1,000.
+import ./spans { Minute, Span }
+import ./timetable
+import ./tournament { Duty, Person, Referee, Team, Terms, Tournament }
+
+pub const usual_terms = Terms { match_minutes: 60, rest_minutes: 30 }
+
+pub fn span(start: Minute, finish: Minute) -> Span { Span { start, finish } }
+
+pub fn referee(number: Int) -> Referee {
+  Referee { person: Person { id: "referee{number}", name: "referee{number}" } }
+}
+
+pub fn cup(
+  teams: Size,
+  referees: Size = 1,
+  finish: Minute = 10_000,
+  terms: Terms = usual_terms,
+  elsewhere: [Duty] = [],
+) -> Tournament {
+  var made = Tournament {
+    name: "Cup",
+    zone: "UTC",
+    period: span(1_000, finish),
+    terms,
+    teams: List.filled_by(teams, at => {
+      Team {
+        name: "team{at}",
+        captain: Person { id: "captain{at}", name: "captain{at}" },
+        zone: "UTC",
+      }
+    }),
+    referees: List.filled_by(referees, at => referee(at)),
+  }
+
+  timetable.draw_up(edit made, elsewhere, 0)
+  made
+}
+
+// The start of each match's slot.
+pub fn slot_starts(made: Tournament) -> List<Minute> {
+  made.matches.filter_map(game => game.slot()?.span.start)
+}

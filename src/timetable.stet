@@ -1,0 +1,76 @@
+// When each match may be played.
+//
+// Every match that's still to be played has a slot, with a referee. Until it's booked, that's a
+// hold: its last chance, which is planned backward from the end of the tournament. A match has to
+// finish a rest period before the slots of those that it feeds, so they always have room.
+import error
+import ./bracket
+import ./rota { Rota }
+import ./spans { Minute, Span }
+import ./tournament { Duty, Match, Slot, Tournament }
+
+// Draws the bracket of a new tournament, and holds a slot for each match. `elsewhere` has its
+// referees' duties in other tournaments.
+pub fn draw_up(edit tournament: Tournament, elsewhere: [Duty], now: Minute) {
+  unplanned = Slot { span: tournament.period, referee: 0 }
+  tournament.matches = bracket.draw(tournament.teams.size).map(pairing => {
+    Match { round: pairing.round, sources: pairing.sources, status: :held(unplanned) }
+  })
+
+  plan_holds(edit tournament, elsewhere)
+  if lapsed_slots(tournament, now).has(true) {
+    fail error.conflict("the matches don't fit in this period with these referees", code: "no_room")
+  }
+}
+
+// Returns the earliest start of each match that allows for its feeders' play and their teams' rest,
+// if no match begins before `floor`.
+pub fn earliest_starts(tournament: Tournament, floor: Minute) -> List<Minute> {
+  var starts = List<Minute>()
+  for game in tournament.matches {
+    var start = floor
+    for source in game.sources {
+      feeder = source.feeder() else continue
+      finish = starts[feeder] + tournament.terms.match_minutes
+      start = max(start, finish + tournament.terms.rest_minutes)
+    }
+
+    starts.push(start)
+  }
+
+  starts
+}
+
+// The first minute that can still be booked.
+pub fn first_open_minute(tournament: Tournament, now: Minute) -> Minute {
+  max(tournament.period.start, now + 1)
+}
+
+// Returns the latest finish of a match that leaves room for the later rounds.
+pub fn latest_finish(tournament: Tournament, at: Size) -> Minute {
+  var latest = tournament.period.finish
+  for game in tournament.matches {
+    if game.is_fed_by(at) and game.slot() is some(slot) {
+      latest = min(latest, slot.span.start - tournament.terms.rest_minutes)
+    }
+  }
+
+  latest
+}
+
+// Returns, for each match, whether its slot can no longer be used.
+pub fn lapsed_slots(tournament: Tournament, now: Minute) -> List<Bool> {
+  starts = earliest_starts(tournament, first_open_minute(tournament, now))
+  List.filled_by(starts.size, at => {
+    tournament.matches[at].slot() is some(slot) and slot.span.start < starts[at]
+  })
+}
+
+// Puts each hold as late as the later rounds and the referees allow.
+fn plan_holds(edit tournament: Tournament, elsewhere: [Duty]) {
+  var rota = Rota(tournament, elsewhere)
+  for at in reverse 0..tournament.matches.size {
+    slot = rota.assign_latest(latest_finish(tournament, at), tournament.terms.match_minutes)
+    tournament.matches[at].status = :held(slot)
+  }
+}
