@@ -15,6 +15,11 @@ pub fn Rota.new(tournament: Tournament, duties: [Duty]) -> Rota {
   Rota { busy: by_referee.map((_, busy) => busy.sorted_by(span => span.finish)) }
 }
 
+// Returns the minutes at which a match can start inside `window`, with one referee throughout.
+pub fn Rota.free_starts(self, window: Span, length: Minutes) -> List<Span> {
+  spans.merged(@busy.flat_map(busy => spans.starts_inside(spans.gaps(busy, window), length)))
+}
+
 // Gives a referee the latest slot that's over by `finish_by`, and returns it. There always is one,
 // though it may be too early to be of use.
 pub fn Rota.assign_latest(edit self, finish_by: Minute, length: Minutes) -> Slot {

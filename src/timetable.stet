@@ -58,6 +58,34 @@ pub fn latest_finish(tournament: Tournament, at: Size) -> Minute {
   latest
 }
 
+// The limits on a match's time. There may be no room between them.
+pub data Window { earliest_start: Minute, latest_finish: Minute }
+
+pub fn window(tournament: Tournament, at: Size, now: Minute) -> Window {
+  Window {
+    earliest_start: earliest_starts(tournament, first_open_minute(tournament, now))[at],
+    latest_finish: latest_finish(tournament, at),
+  }
+}
+
+// Returns the minutes at which this match could be booked to start.
+pub fn open_starts(tournament: Tournament, at: Size, elsewhere: [Duty], now: Minute) -> List<Span> {
+  limits = window(tournament, at, now)
+  if limits.latest_finish <= limits.earliest_start { return [] }
+  room = Span { start: limits.earliest_start, finish: limits.latest_finish }
+  rota_without(tournament, at, elsewhere).free_starts(room, tournament.terms.match_minutes)
+}
+
+// The referees' duties, apart from this match's own slot.
+fn rota_without(tournament: Tournament, at: Size, elsewhere: [Duty]) -> Rota {
+  var duties = copy elsewhere
+  for other, game in tournament.matches {
+    if other != at and game.slot() is some(slot) { duties.push(tournament.duty(slot)) }
+  }
+
+  Rota(tournament, duties)
+}
+
 // Returns, for each match, whether its slot can no longer be used.
 pub fn lapsed_slots(tournament: Tournament, now: Minute) -> List<Bool> {
   starts = earliest_starts(tournament, first_open_minute(tournament, now))
