@@ -2,8 +2,9 @@
 import error
 import server/http { SignedIn }
 import server/store
+import ./negotiation { Negotiation }
 import ./state { State }
-import ./tournament { Tournament }
+import ./tournament { Side, Tournament }
 
 // The publisher's staff have this role, and run every tournament.
 pub const organizer_role = 1
@@ -31,4 +32,21 @@ pub fn tournament_names(
     own = state.tournaments.all_with_key(it => it.person, caller.id)
     own.page(cursor, limit, (id, found) => (id, found.name))
   }
+}
+
+// A match's offers are for its two captains, the referees and the organizers.
+pub fn negotiation_for(state: State, caller: SignedIn<Text>, id: Str, number: Int) -> Negotiation {
+  found = tournament_for(state, caller, id)
+  at = found.match_numbered(number)
+  is_official = is_organizer(caller) or found.has_referee(caller.id)
+  if not is_official and found.side_of(at, caller.id) is none { fail not_a_captain() }
+  state.negotiation(id, found, at)
+}
+
+pub fn side_of(talks: Negotiation, caller: SignedIn<Text>) -> Side {
+  talks.tournament.side_of(talks.at, caller.id) else fail not_a_captain()
+}
+
+fn not_a_captain() -> error.Error {
+  error.forbidden("you don't captain a team in this match", code: "not_a_captain")
 }

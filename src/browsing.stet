@@ -3,12 +3,14 @@ import json { Json }
 import server/http { Request, SignedIn }
 import server/verbs { Verbs }
 import ./access
+import ./spans
 import ./state { database }
-import ./views { TournamentView }
+import ./views { NegotiationView, TournamentView }
 
 pub fn add_routes(edit router: http.Router<Text>) {
   router.read("GET /tournaments", list)
   router.read("GET /tournaments/:id", show)
+  router.read("GET /tournaments/:id/matches/:number", show_match)
 }
 
 type PageSize = Int where 1 <= it <= 200
@@ -27,5 +29,13 @@ fn show(caller: SignedIn<Text>, request: Request, id: Str) -> TournamentView {
   database.read(request, state => {
     tournament = access.tournament_for(state, caller, id)
     views.tournament_view(id, tournament, tournament.zone_for(caller.id))
+  })
+}
+
+fn show_match(caller: SignedIn<Text>, request: Request, id: Str, number: Int) -> NegotiationView {
+  now = spans.minute_of(Clock.now())
+  database.read(request, state => {
+    talks = access.negotiation_for(state, caller, id, number)
+    views.negotiation_view(talks, talks.tournament.zone_for(caller.id), now)
   })
 }

@@ -52,3 +52,9 @@ pub fn Period.span(self, home: Zone, path: Str = "") -> Span {
   if finish <= start { fail invalid("{path}finish", "must be after the start") }
   Span { start, finish }
 }
+
+pub fn spans_of(periods: [Period], home: Zone, field: Str) -> List<Span> {
+  var found = List<Span>()
+  for at, period in periods { found.push(period.span(home, "{field}[{at}].")) }
+  found
+}

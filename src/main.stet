@@ -11,12 +11,14 @@ import server/saved_state
 import ./access
 import ./accounts
 import ./browsing
+import ./captaining
 import ./organizing
 import ./state { database }
 
 fn add_routes(edit router: http.Router<Text>) {
   accounts.add_routes(edit router)
   browsing.add_routes(edit router)
+  captaining.add_routes(edit router)
   organizing.add_routes(edit router)
   router.health("/healthz", () => true)
 }

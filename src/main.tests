@@ -80,3 +80,32 @@ test "two tournaments that share a referee hold different slots" with scenarios 
     expect second.text_at("matches.2.hold.finish") == "2027-03-19T20:00:00+00:00"
   })
 }
+
+// Olga organizes and referees. Ann is in Seoul, and Bo in New York.
+data Duel { olga: TestClient, ann: TestClient, bo: TestClient, path: Text }
+
+fn start_duel() -> Duel {
+  (olga, ann, bo) = (organizer(), sign_up("ann"), sign_up("bo"))
+  Duel { olga, ann, bo, path: "/tournaments/{olga.post("/tournaments", duel).text_at("id")}" }
+}
+
+fn offer(captain: TestClient, match_path: Str, start: Str, finish: Str) -> Reply {
+  captain.post(
+    "{match_path}/offers",
+    `{"times":[{"start":"S","finish":"F"}]}`.replace("S", start).replace("F", finish),
+  )
+}
+
+test "an offer is written in one team's zone, and read and declined in the other's" with scenarios {
+  with_server(() => {
+    Duel { olga, ann, bo, path } = start_duel()
+    first = "{path}/matches/1"
+    expect offer(olga, first, "2027-03-05T09:00", "2027-03-05T12:00").status() == 403
+    expect offer(ann, first, "2027-03-02T08:59", "2027-03-02T12:00").text_at("error") == "too_early"
+    expect offer(ann, first, "2027-03-05T09:00", "2027-03-05T12:00").status() == 201
+
+    expect bo.get(first).text_at("offers.0.times.0.start") == "2027-03-04T19:00:00-05:00"
+    expect bo.post("{first}/offers/1/decline", "").status() == 200
+    expect olga.get(first).text_at("offers.0.reply.answer") == "declined"
+  })
+}

@@ -1,4 +1,5 @@
 // Tournaments for the tests of the rules. Each is created at minute 0, and begins at minute 1,000.
+import error
 import ./spans { Minute, Span }
 import ./timetable
 import ./tournament { Duty, Person, Referee, Team, Terms, Tournament }
@@ -40,4 +41,10 @@ pub fn cup(
 // The start of each match's slot.
 pub fn slot_starts(made: Tournament) -> List<Minute> {
   made.matches.filter_map(game => game.slot()?.span.start)
+}
+
+// Returns the code that the step is refused with, or "" if it isn't.
+pub fn refusal(step: fn() fails error.Error) -> Text {
+  step() catch e { return e.client_code() }
+  ""
 }

@@ -8,6 +8,8 @@ pub data Span { start: Minute, finish: Minute } where start < finish
 
 pub fn minute_of(moment: Moment) -> Minute { moment.seconds().floor_div(60) }
 
+pub fn moment_of(minute: Minute) -> Moment { Moment.from_seconds(minute * 60) }
+
 pub fn Span.overlaps(self, other: Span) -> Bool { @start < other.finish and other.start < @finish }
 
 pub fn Span.contains(self, inner: Span) -> Bool {

@@ -2,8 +2,10 @@
 import server/saved_state { Tx }
 import server/store
 import ./access
+import ./negotiation { Negotiation }
+import ./offers { Offer }
 import ./spans { Span }
-import ./tournament { Duty, Tournament }
+import ./tournament { Duty, Side, Tournament }
 
 pub data TournamentIndexes {
   person: store.Index<Text>,   // its captains and referees
@@ -20,6 +22,8 @@ pub TournamentIndexes is store.Indexes<Text, Tournament> {
 
 pub type State {
   pub tournaments: store.Table<Text, Tournament, store.InMemory, TournamentIndexes> = store.Table(),
+  // By tournament and match. They're apart from the tournament, so that its row stays small.
+  pub offers: store.Table<(Text, Int), List<Offer>> = store.Table(),
 }
 
 pub State is store.Tables
@@ -38,12 +42,21 @@ pub fn State.duties_elsewhere(self, id: Str, tournament: Tournament) -> List<Dut
   duties
 }
 
+pub fn State.negotiation(self, id: Str, take tournament: Tournament, at: Size) -> Negotiation {
+  elsewhere = @duties_elsewhere(id, tournament)
+  Negotiation { tournament, at, offers: @offers.get((id, at)) else [], elsewhere }
+}
+
+pub fn State.save_negotiation(edit self, id: Str, talks: Negotiation) {
+  @offers.put((id, talks.at), talks.offers)
+}
+
 pub State is saved_state.Stored {
   keeps_members = true
 
   fn rules(before: State, after: State, edit tx: Tx) {
     // A new table won't compile until it's listed here.
-    State { tournaments } = after
+    State { tournaments, offers } = after
 
     by_organizer = tournaments.all_changes(before.tournaments, (_, was, _) => {
       was is not none or tx.role >= access.organizer_role
@@ -56,7 +69,26 @@ pub State is saved_state.Stored {
     })
 
     tx.guard_rule("no referee has two matches at once", referees_free)
+
+    own_words = offers.all_changes(before.offers, ((id, at), was, saved) => {
+      side = tournaments.get(id)?.side_of(at, tx.user_id)
+      only_adds_words_of(side, was else [], saved else [])
+    })
+
+    tx.guard_rule("captains only add offers and replies of their own", own_words)
   }
+}
+
+fn only_adds_words_of(side: Side?, was: [Offer], saved: [Offer]) -> Bool {
+  if saved.size < was.size { return false }
+  for at, offer in was {
+    may_reply = offer.reply is none and side == 1 - offer.side
+    if saved[at] != if may_reply { Offer { ..offer, reply: saved[at].reply } } else { offer } {
+      return false
+    }
+  }
+
+  saved[was.size..].all(offer => side == offer.side and offer.reply is none)
 }
 
 fn has_referee_clash(state: State, id: Str, tournament: Tournament) -> Bool {

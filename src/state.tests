@@ -1,6 +1,7 @@
 // These tests break each rule in `State.rules` on purpose. The routes never do, so nothing else
 // would notice if a rule were weakened or removed.
-import ./samples { cup }
+import ./offers { Reply }
+import ./samples { cup, span }
 
 // Returns the name of the rule that `user_id` would break by making this edit, or "".
 fn broken_rule(before: State, user_id: Str, role: Int = 0, make_edit: fn(edit State)) -> Text {
@@ -33,4 +34,27 @@ test "no referee has two matches at once, in one tournament or in two" {
   made.matches[0].status = made.matches[1].status
   expect broken_rule(before, "olga", state => state.tournaments.put("cup", made))
     == "no referee has two matches at once"
+}
+
+test "captains only add offers and replies of their own" {
+  rule = "captains only add offers and replies of their own"
+  offer = Offer { side: 0, times: [span(1_000, 2_000)], made_at: 0 }
+  declined = Offer { ..offer, reply: Reply { answer: :declined, made_at: 1 } }
+  cases: List<(Str, List<Offer>, List<Offer>, Str)> = [
+    ("captain0", [], [offer], ""),
+    ("captain1", [], [offer], rule),
+    ("captain0", [], [declined], rule),
+    ("captain1", [offer], [declined], ""),
+    ("captain0", [offer], [declined], rule),
+    ("referee0", [offer], [declined], rule),
+    ("captain1", [declined], [offer], rule),
+    ("captain0", [offer], [Offer { ..offer, made_at: -5 }], rule),
+    ("captain0", [offer], [], rule),
+  ]
+
+  for (user_id, was, saved, broken) in cases {
+    var before = holding(cup(2))
+    before.offers.put(("cup", 0), was)
+    expect broken_rule(before, user_id, state => state.offers.put(("cup", 0), saved)) == broken
+  }
 }

@@ -68,6 +68,26 @@ pub fn window(tournament: Tournament, at: Size, now: Minute) -> Window {
   }
 }
 
+pub fn Window.admit(self, span: Span) {
+  if span.start < @earliest_start {
+    fail error.conflict(
+      "the match can't start before {spans.moment_of(@earliest_start)}",
+      code: "too_early",
+    )
+  }
+
+  if span.finish > @latest_finish {
+    fail error.conflict(
+      "the match has to finish by {spans.moment_of(@latest_finish)}",
+      code: "too_late",
+    )
+  }
+}
+
+pub fn no_referee() -> error.Error {
+  error.conflict("no referee is free then", code: "no_referee")
+}
+
 // Returns the minutes at which this match could be booked to start.
 pub fn open_starts(tournament: Tournament, at: Size, elsewhere: [Duty], now: Minute) -> List<Span> {
   limits = window(tournament, at, now)

@@ -1,4 +1,5 @@
 // A tournament as it's stored.
+import error
 import tzdata
 import zone { Zone }
 import ./bracket { Round, Source }
@@ -26,6 +27,9 @@ pub data Slot { span: Span, referee: Size }
 
 pub type Status =
   | held(Slot)  // It has no time yet. This is its last chance, which no other match may take.
+
+// The first or the second team of a match.
+pub type Side = Int where 0 <= it <= 1
 
 pub data Match { round: Round, sources: [Source; 2], status: Status }
 
@@ -64,6 +68,30 @@ pub fn Tournament.has_referee(self, member_id: Str) -> Bool {
 
 pub fn Tournament.has_captain(self, member_id: Str) -> Bool {
   @teams.any(team => team.captain.id == member_id)
+}
+
+// Returns the position of the match that clients know by this number.
+pub fn Tournament.match_numbered(self, number: Int) -> Size {
+  if not (1 <= number <= @matches.size) { fail error.not_found() }
+  number - 1
+}
+
+// Returns the team on one side of a match, once that's known.
+pub fn Tournament.team_at(self, at: Size, side: Side) -> Size? {
+  if @matches[at].sources[side] is :seed(team) { team } else { none }
+}
+
+pub fn Tournament.knows_teams(self, at: Size) -> Bool {
+  @team_at(at, 0) is not none and @team_at(at, 1) is not none
+}
+
+// Returns the side of a match that this member captains.
+pub fn Tournament.side_of(self, at: Size, member_id: Str) -> Side? {
+  for side in 0..2 {
+    if @team_at(at, side) is some(team) and @teams[team].captain.id == member_id { return side }
+  }
+
+  none
 }
 
 // A time for which a referee is taken, by a hold or a booking.

@@ -2,8 +2,12 @@
 import json { Json }
 import zone { Zone }
 import ./bracket { Source }
-import ./spans { Minute }
-import ./tournament { Slot, Terms, Tournament }
+import ./inputs { Period }
+import ./negotiation { Negotiation }
+import ./offers { Answer }
+import ./spans { Minute, Span }
+import ./timetable
+import ./tournament { Side, Slot, Terms, Tournament }
 
 pub data TournamentView is Json {
   id: Text,
@@ -23,7 +27,7 @@ pub data MatchView is Json { number: Int, round: Text, sides: List<SideView>, ho
 
 pub data SlotView { start: Text, finish: Text, referee: Text }
 
-pub data SideView { from: Text }
+pub data SideView { from: Text, team: Text? }
 
 pub fn tournament_view(id: Str, tournament: Tournament, home: Zone) -> TournamentView {
   TournamentView {
@@ -49,8 +53,15 @@ pub fn match_view(tournament: Tournament, at: Size, home: Zone) -> MatchView {
   MatchView {
     number: at + 1,
     round: game.round.title(),
-    sides: game.sources.map(source => SideView { from: describe(source) }),
+    sides: [side_view(tournament, at, 0), side_view(tournament, at, 1)],
     hold: game.slot().map(slot => slot_view(tournament, slot, home)),
+  }
+}
+
+fn side_view(tournament: Tournament, at: Size, side: Side) -> SideView {
+  SideView {
+    from: describe(tournament.matches[at].sources[side]),
+    team: tournament.team_at(at, side).map(team => tournament.teams[team].name),
   }
 }
 
@@ -70,6 +81,64 @@ fn describe(source: Source) -> Text {
   }
 }
 
+pub data NegotiationView {
+  game: MatchView,
+  earliest_start: Text,
+  latest_finish: Text,
+  open_starts: List<StartsView>,
+  offers: List<OfferView>,
+}
+
+pub NegotiationView is Json { game as "match" }
+
+// The match can start at any minute from the first to the last.
+pub data StartsView { first: Text, last: Text }
+
+pub data OfferView {
+  number: Int,
+  team: Text,
+  times: List<Period>,
+  made_at: Text,
+  reply: ReplyView?,
+}
+
+pub data ReplyView { answer: Answer, made_at: Text }
+
+pub fn negotiation_view(talks: Negotiation, home: Zone, now: Minute) -> NegotiationView {
+  window = timetable.window(talks.tournament, talks.at, now)
+  NegotiationView {
+    game: match_view(talks.tournament, talks.at, home),
+    earliest_start: show_time(window.earliest_start, home),
+    latest_finish: show_time(window.latest_finish, home),
+    open_starts: talks.open_starts(now).map(starts => {
+      StartsView { first: show_time(starts.start, home), last: show_time(starts.finish - 1, home) }
+    }),
+    offers: List.filled_by(talks.offers.size, at => offer_view(talks, at, home)),
+  }
+}
+
+fn offer_view(talks: Negotiation, at: Size, home: Zone) -> OfferView {
+  offer = talks.offers[at]
+  OfferView {
+    number: at + 1,
+    team: team_name(talks.tournament, talks.at, offer.side),
+    times: offer.times.map(time => show_span(time, home)),
+    made_at: show_time(offer.made_at, home),
+    reply: offer.reply.map(reply => ReplyView {
+      answer: reply.answer,
+      made_at: show_time(reply.made_at, home),
+    }),
+  }
+}
+
+fn team_name(tournament: Tournament, at: Size, side: Side) -> Text {
+  tournament.teams[tournament.team_at(at, side) else panic("the match's teams are known")].name
+}
+
+fn show_span(span: Span, home: Zone) -> Period {
+  Period { start: show_time(span.start, home), finish: show_time(span.finish, home) }
+}
+
 fn show_time(minute: Minute, home: Zone) -> Text {
-  home.format("%FT%T%:z", Moment.from_seconds(minute * 60))
+  home.format("%FT%T%:z", spans.moment_of(minute))
 }

@@ -1,0 +1,68 @@
+// How two captains arrive at a time for their match.
+import error
+import ./offers { Offer, Reply, max_offers_per_team }
+import ./spans { Minute, Span }
+import ./timetable
+import ./tournament { Duty, Side, Tournament }
+
+// One match, with all that bears on its time. `elsewhere` has the duties of the tournament's
+// referees in other tournaments.
+pub data Negotiation {
+  tournament: Tournament,
+  at: Size,
+  offers: List<Offer> = [],
+  elsewhere: List<Duty> = [],
+}
+
+pub fn Negotiation.open_starts(self, now: Minute) -> List<Span> {
+  timetable.open_starts(@tournament, @at, @elsewhere, now)
+}
+
+fn Negotiation.check_open(self) {
+  if not @tournament.knows_teams(@at) {
+    fail error.conflict("the match's teams aren't known yet", code: "teams_unknown")
+  }
+}
+
+pub fn Negotiation.offer(edit self, side: Side, times: [Span], now: Minute) {
+  @check_open()
+  if @offers.count(offer => offer.side == side) >= max_offers_per_team {
+    fail error.conflict(
+      "a team may make {max_offers_per_team} offers for a match",
+      code: "too_many_offers",
+    )
+  }
+
+  window = timetable.window(@tournament, @at, now)
+  open_starts = @open_starts(now)
+  for time in times {
+    window.admit(time)
+    starts = spans.starts_inside([time], @tournament.terms.match_minutes)
+    if starts.is_empty() {
+      fail error.conflict("a time is shorter than a match", code: "too_short")
+    }
+
+    if spans.common(starts, open_starts).is_empty() { fail timetable.no_referee() }
+  }
+
+  @offers.push(Offer { side, times, made_at: now })
+}
+
+pub fn Negotiation.decline(edit self, side: Side, number: Int, now: Minute) {
+  @offers[@awaiting_reply(side, number)].reply = Reply { answer: :declined, made_at: now }
+}
+
+// Returns the position of the offer with this number, if it's this side's to answer.
+fn Negotiation.awaiting_reply(self, side: Side, number: Int) -> Size {
+  if not (1 <= number <= @offers.size) { fail error.not_found() }
+  offer = @offers[number - 1]
+  if offer.side == side {
+    fail error.forbidden("a team can't reply to its own offer", code: "own_offer")
+  }
+
+  if offer.reply is not none {
+    fail error.conflict("this offer has a reply", code: "answered")
+  }
+
+  number - 1
+}

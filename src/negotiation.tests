@@ -1,0 +1,40 @@
+import ./samples { cup, refusal, span }
+
+// Its window is from 1,000 to 9,580, and the referee is held for the other match from 9,520.
+fn first_of_four() -> Negotiation { Negotiation { tournament: cup(4), at: 0 } }
+
+test "an offer has to fit the window, a match and a referee" {
+  var talks = first_of_four()
+  expect refusal(() => talks.offer(0, [span(999, 2_000)], 0)) == "too_early"
+  expect refusal(() => talks.offer(0, [span(1_500, 2_000)], 1_500)) == "too_early"
+  expect refusal(() => talks.offer(0, [span(9_000, 9_581)], 0)) == "too_late"
+  expect refusal(() => talks.offer(0, [span(1_000, 2_000), span(3_000, 3_059)], 0)) == "too_short"
+  expect refusal(() => talks.offer(0, [span(9_461, 9_580)], 0)) == "no_referee"
+  expect talks.offers.is_empty()
+
+  talks.offer(0, [span(1_000, 1_060), span(9_460, 9_580)], 0)
+  expect talks.offers.size == 1
+}
+
+test "only the opponent replies to an offer, and only once" {
+  var talks = first_of_four()
+  talks.offer(0, [span(1_000, 2_000)], 0)
+  expect refusal(() => talks.decline(0, 1, 5)) == "own_offer"
+  expect talks.decline(1, each(Int.min_value(), 0, 2), 5) fails error.Error { status: 404, .. }
+
+  talks.decline(1, 1, 5)
+  expect refusal(() => talks.decline(1, 1, 6)) == "answered"
+  expect talks.offers[0].reply == Reply { answer: :declined, made_at: 5 }
+}
+
+test "one team's offers don't use up the other's" {
+  var talks = first_of_four()
+  for _ in 0..50 { talks.offer(0, [span(1_000, 2_000)], 0) }
+  expect refusal(() => talks.offer(0, [span(1_000, 2_000)], 0)) == "too_many_offers"
+  talks.offer(1, [span(1_000, 2_000)], 0)
+}
+
+test "a team with a bye waits for its opponent" {
+  var talks = Negotiation { tournament: cup(3), at: 1 }
+  expect refusal(() => talks.offer(0, [span(2_000, 3_000)], 0)) == "teams_unknown"
+}
