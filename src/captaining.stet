@@ -14,6 +14,7 @@ import ./views
 
 pub fn add_routes(edit router: http.Router<Text>) {
   router.write("POST /tournaments/:id/matches/:number/offers", make_offer)
+  router.write("POST /tournaments/:id/matches/:number/offers/:offer/accept", accept)
   router.write("POST /tournaments/:id/matches/:number/offers/:offer/decline", decline)
 }
 
@@ -30,6 +31,22 @@ fn make_offer(
   as_captain(caller, request, id, number, 201, (talks, side, now) => {
     home = talks.tournament.zone_for(caller.id)
     talks.offer(side, inputs.spans_of(new.times, home, "times"), now)
+  })
+}
+
+data Acceptance is Json { start: Text }
+
+fn accept(
+  caller: SignedIn<Text>,
+  request: Request,
+  id: Str,
+  number: Int,
+  offer: Int,
+  chosen: Acceptance,
+) -> Response {
+  as_captain(caller, request, id, number, 200, (talks, side, now) => {
+    start = inputs.minute(chosen.start, talks.tournament.zone_for(caller.id), "start")
+    talks.accept(side, offer, start, now)
   })
 }
 

@@ -1,4 +1,6 @@
 // These tests run the real server on a simulated network, disk and clock.
+import json
+import tasks
 import server/scenarios { Reply, TestClient, anonymous, as_user }
 
 fn with_server(scene: fn()) {
@@ -107,5 +109,48 @@ test "an offer is written in one team's zone, and read and declined in the other
     expect bo.get(first).text_at("offers.0.times.0.start") == "2027-03-04T19:00:00-05:00"
     expect bo.post("{first}/offers/1/decline", "").status() == 200
     expect olga.get(first).text_at("offers.0.reply.answer") == "declined"
+  })
+}
+
+fn accept(captain: TestClient, match_path: Str, number: Int, start: Str) -> Reply {
+  captain.post("{match_path}/offers/{number}/accept", json.object().put("start", start).finish())
+}
+
+test "when both captains accept at once, one time is booked" with scenarios {
+  with_server(() => {
+    Duel { olga, ann, bo, path } = start_duel()
+    first = "{path}/matches/1"
+    expect offer(ann, first, "2027-03-05T09:00", "2027-03-05T12:00").status() == 201
+    expect offer(bo, first, "2027-03-06T09:00", "2027-03-06T12:00").status() == 201
+
+    replies = simulate(only: [], () => tasks.map_index(2, i => {
+      if i == 0 {
+        accept(bo, first, 1, "2027-03-04T20:00")
+      } else {
+        accept(ann, first, 2, "2027-03-06T23:00")
+      }
+    }))
+
+    expect replies.map(reply => reply.status()).sorted() == [200, 409]
+    agreed = if replies[0].status() == 200 { "2027-03-05T01:00" } else { "2027-03-06T14:00" }
+    expect olga.get(first).text_at("match.booking.start") == "{agreed}:00+00:00"
+  })
+}
+
+test "when two tournaments want the same referee at once, one gets them" with scenarios {
+  with_server(() => {
+    Duel { olga, ann, bo, path } = start_duel()
+    other = "/tournaments/{olga.post("/tournaments", duel).text_at("id")}"
+    firsts = ["{path}/matches/1", "{other}/matches/1"]
+    for first in firsts {
+      expect offer(ann, first, "2027-03-05T09:00", "2027-03-05T12:00").status() == 201
+    }
+
+    replies = simulate(
+      only: [],
+      () => tasks.map_index(2, i => accept(bo, firsts[i], 1, "2027-03-04T20:0{i}")),
+    )
+    expect replies.map(reply => reply.status()).sorted() == [200, 409]
+    expect replies.any(reply => reply.contains("no_referee"))
   })
 }

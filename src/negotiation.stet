@@ -15,12 +15,17 @@ pub data Negotiation {
 }
 
 pub fn Negotiation.open_starts(self, now: Minute) -> List<Span> {
+  if @tournament.matches[@at].status is not :held(_) { return [] }
   timetable.open_starts(@tournament, @at, @elsewhere, now)
 }
 
 fn Negotiation.check_open(self) {
   if not @tournament.knows_teams(@at) {
     fail error.conflict("the match's teams aren't known yet", code: "teams_unknown")
+  }
+
+  if @tournament.matches[@at].status is not :held(_) {
+    fail error.conflict("the match's time is already settled", code: "settled")
   }
 }
 
@@ -48,7 +53,21 @@ pub fn Negotiation.offer(edit self, side: Side, times: [Span], now: Minute) {
   @offers.push(Offer { side, times, made_at: now })
 }
 
+// Books the match. An offer holds nothing, so its time is checked again.
+pub fn Negotiation.accept(edit self, side: Side, number: Int, start: Minute, now: Minute) {
+  @check_open()
+  offer_at = @awaiting_reply(side, number)
+  span = @tournament.span_from(start)
+  if not spans.merged(@offers[offer_at].times).any(time => time.contains(span)) {
+    fail error.conflict("the offer doesn't cover a match that starts then", code: "not_offered")
+  }
+
+  timetable.book(edit @tournament, @at, start, :agreed, @elsewhere, now)
+  @offers[offer_at].reply = Reply { answer: :accepted, made_at: now }
+}
+
 pub fn Negotiation.decline(edit self, side: Side, number: Int, now: Minute) {
+  @check_open()
   @offers[@awaiting_reply(side, number)].reply = Reply { answer: :declined, made_at: now }
 }
 

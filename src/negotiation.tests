@@ -38,3 +38,28 @@ test "a team with a bye waits for its opponent" {
   var talks = Negotiation { tournament: cup(3), at: 1 }
   expect refusal(() => talks.offer(0, [span(2_000, 3_000)], 0)) == "teams_unknown"
 }
+
+test "accepting books a time inside the offer, and ends the talks" {
+  var talks = first_of_four()
+  talks.offer(0, [span(1_000, 2_000)], 0)
+  talks.offer(0, [span(3_000, 4_000)], 0)
+  expect refusal(() => talks.accept(0, 1, 1_500, 5)) == "own_offer"
+  expect refusal(() => talks.accept(1, 1, 1_941, 5)) == "not_offered"
+
+  talks.accept(1, 1, 1_940, 5)
+  expect talks.tournament.bookings().map(booking => booking.slot.span) == [span(1_940, 2_000)]
+  expect timetable.window(talks.tournament, 2, 5).earliest_start == 2_030
+  expect refusal(() => talks.accept(1, 2, 3_000, 6)) == "settled"
+  expect refusal(() => talks.offer(1, [span(3_000, 4_000)], 6)) == "settled"
+}
+
+test "an offer can't be accepted once its time has passed or its referee is taken" {
+  var talks = first_of_four()
+  talks.offer(0, [span(1_000, 2_000)], 0)
+  expect refusal(() => talks.accept(1, 1, 1_200, 1_200)) == "too_early"
+
+  timetable.book(edit talks.tournament, 1, 1_500, :agreed, [], 0)
+  expect refusal(() => talks.accept(1, 1, 1_441, 5)) == "no_referee"
+  expect talks.offers[0].reply is none
+  talks.accept(1, 1, 1_440, 5)
+}

@@ -20,6 +20,17 @@ pub fn Rota.free_starts(self, window: Span, length: Minutes) -> List<Span> {
   spans.merged(@busy.flat_map(busy => spans.starts_inside(spans.gaps(busy, window), length)))
 }
 
+// Returns a referee who is free for all of the span, choosing the least busy.
+pub fn Rota.free_referee(self, span: Span) -> Size? {
+  var chosen: Size? = none
+  for referee, busy in @busy {
+    if busy.any(other => other.overlaps(span)) { continue }
+    if chosen is not some(best) or busy.size < @busy[best].size { chosen = referee }
+  }
+
+  chosen
+}
+
 // Gives a referee the latest slot that's over by `finish_by`, and returns it. There always is one,
 // though it may be too early to be of use.
 pub fn Rota.assign_latest(edit self, finish_by: Minute, length: Minutes) -> Slot {

@@ -5,6 +5,7 @@ import ./access
 import ./negotiation { Negotiation }
 import ./offers { Offer }
 import ./spans { Span }
+import ./timetable
 import ./tournament { Duty, Side, Tournament }
 
 pub data TournamentIndexes {
@@ -48,6 +49,7 @@ pub fn State.negotiation(self, id: Str, take tournament: Tournament, at: Size) -
 }
 
 pub fn State.save_negotiation(edit self, id: Str, talks: Negotiation) {
+  if @tournaments.get(id) != talks.tournament { @tournaments.put(id, talks.tournament) }
   @offers.put((id, talks.at), talks.offers)
 }
 
@@ -70,6 +72,18 @@ pub State is saved_state.Stored {
 
     tx.guard_rule("no referee has two matches at once", referees_free)
 
+    rested = tournaments.all_changes(before.tournaments, (_, _, saved) => {
+      saved is not some(tournament) or bookings_allow_rest(tournament)
+    })
+
+    tx.guard_rule("no match is booked before its feeders can finish and rest", rested)
+
+    has_room = tournaments.all_changes(before.tournaments, (_, _, saved) => {
+      saved is not some(tournament) or slots_leave_room(tournament)
+    })
+
+    tx.guard_rule("every slot leaves room for the later rounds", has_room)
+
     own_words = offers.all_changes(before.offers, ((id, at), was, saved) => {
       side = tournaments.get(id)?.side_of(at, tx.user_id)
       only_adds_words_of(side, was else [], saved else [])
@@ -79,13 +93,36 @@ pub State is saved_state.Stored {
   }
 }
 
+fn bookings_allow_rest(tournament: Tournament) -> Bool {
+  starts = timetable.earliest_starts(tournament, tournament.period.start)
+  every at, game in tournament.matches {
+    game.status is not :booked(booking) or booking.slot.span.start >= starts[at]
+  }
+}
+
+fn slots_leave_room(tournament: Tournament) -> Bool {
+  for game in tournament.matches {
+    slot = game.slot() else continue
+    if slot.span.finish > tournament.period.finish { return false }
+    for source in game.sources {
+      earlier = tournament.matches[source.feeder() else continue].slot() else continue
+      if earlier.span.finish + tournament.terms.rest_minutes > slot.span.start { return false }
+    }
+  }
+
+  true
+}
+
 fn only_adds_words_of(side: Side?, was: [Offer], saved: [Offer]) -> Bool {
   if saved.size < was.size { return false }
   for at, offer in was {
-    may_reply = offer.reply is none and side == 1 - offer.side
-    if saved[at] != if may_reply { Offer { ..offer, reply: saved[at].reply } } else { offer } {
+    kept = saved[at]
+    if kept.side != offer.side or kept.times != offer.times or kept.made_at != offer.made_at {
       return false
     }
+
+    may_reply = offer.reply is none and side == 1 - offer.side
+    if kept.reply != offer.reply and not may_reply { return false }
   }
 
   saved[was.size..].all(offer => side == offer.side and offer.reply is none)

@@ -2,6 +2,8 @@
 // would notice if a rule were weakened or removed.
 import ./offers { Reply }
 import ./samples { cup, span }
+import ./spans { Minute }
+import ./tournament { Booking, Slot }
 
 // Returns the name of the rule that `user_id` would break by making this edit, or "".
 fn broken_rule(before: State, user_id: Str, role: Int = 0, make_edit: fn(edit State)) -> Text {
@@ -57,4 +59,29 @@ test "captains only add offers and replies of their own" {
     before.offers.put(("cup", 0), was)
     expect broken_rule(before, user_id, state => state.offers.put(("cup", 0), saved)) == broken
   }
+}
+
+// Returns the rule that it would break to book a match of a two-team tournament, with no checks.
+fn broken_by_booking(at: Size, start: Minute) -> Text {
+  var made = cup(2)
+  before = holding(made)
+  if at > 0 {
+    made.matches[0].status = :held(Slot { span: made.span_from(900), referee: 0 })
+  }
+
+  slot = Slot { span: made.span_from(start), referee: 0 }
+  made.matches[at].status = :booked(Booking { slot, reason: :agreed })
+  broken_rule(before, "olga", state => state.tournaments.put("cup", made))
+}
+
+test "no match is booked before its feeders can finish and rest" {
+  rule = "no match is booked before its feeders can finish and rest"
+  expect broken_by_booking(0, 999) == rule and broken_by_booking(0, 1_000) == ""
+  expect broken_by_booking(1, 1_089) == rule and broken_by_booking(1, 1_090) == ""
+}
+
+test "every slot leaves room for the later rounds" {
+  rule = "every slot leaves room for the later rounds"
+  expect broken_by_booking(0, 9_761) == rule and broken_by_booking(0, 9_760) == ""
+  expect broken_by_booking(2, 9_941) == rule and broken_by_booking(2, 9_940) == ""
 }

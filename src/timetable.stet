@@ -7,7 +7,7 @@ import error
 import ./bracket
 import ./rota { Rota }
 import ./spans { Minute, Span }
-import ./tournament { Duty, Match, Slot, Tournament }
+import ./tournament { Booking, Duty, Match, Reason, Slot, Tournament }
 
 // Draws the bracket of a new tournament, and holds a slot for each match. `elsewhere` has its
 // referees' duties in other tournaments.
@@ -31,7 +31,11 @@ pub fn earliest_starts(tournament: Tournament, floor: Minute) -> List<Minute> {
     var start = floor
     for source in game.sources {
       feeder = source.feeder() else continue
-      finish = starts[feeder] + tournament.terms.match_minutes
+      finish = match tournament.matches[feeder].status {
+        :held(_) => starts[feeder] + tournament.terms.match_minutes
+        :booked(booking) => booking.slot.span.finish
+      }
+
       start = max(start, finish + tournament.terms.rest_minutes)
     }
 
@@ -96,6 +100,23 @@ pub fn open_starts(tournament: Tournament, at: Size, elsewhere: [Duty], now: Min
   rota_without(tournament, at, elsewhere).free_starts(room, tournament.terms.match_minutes)
 }
 
+// Books a match that's only held, which frees its hold.
+pub fn book(
+  edit tournament: Tournament,
+  at: Size,
+  start: Minute,
+  reason: Reason,
+  elsewhere: [Duty],
+  now: Minute,
+) {
+  require tournament.matches[at].status is :held(_)
+
+  span = tournament.span_from(start)
+  window(tournament, at, now).admit(span)
+  referee = rota_without(tournament, at, elsewhere).free_referee(span) else fail no_referee()
+  tournament.matches[at].status = :booked(Booking { slot: Slot { span, referee }, reason })
+}
+
 // The referees' duties, apart from this match's own slot.
 fn rota_without(tournament: Tournament, at: Size, elsewhere: [Duty]) -> Rota {
   var duties = copy elsewhere
@@ -116,8 +137,10 @@ pub fn lapsed_slots(tournament: Tournament, now: Minute) -> List<Bool> {
 
 // Puts each hold as late as the later rounds and the referees allow.
 fn plan_holds(edit tournament: Tournament, elsewhere: [Duty]) {
-  var rota = Rota(tournament, elsewhere)
+  booked = tournament.bookings().map(booking => tournament.duty(booking.slot))
+  var rota = Rota(tournament, booked + elsewhere)
   for at in reverse 0..tournament.matches.size {
+    if tournament.matches[at].status is not :held(_) { continue }
     slot = rota.assign_latest(latest_finish(tournament, at), tournament.terms.match_minutes)
     tournament.matches[at].status = :held(slot)
   }

@@ -3,7 +3,7 @@ import error
 import tzdata
 import zone { Zone }
 import ./bracket { Round, Source }
-import ./spans { Span }
+import ./spans { Minute, Span }
 
 pub const max_teams = 256
 pub const max_referees = 64
@@ -25,8 +25,14 @@ pub data Terms { match_minutes: Minutes, rest_minutes: RestMinutes }
 
 pub data Slot { span: Span, referee: Size }
 
+// How a match got its time.
+pub type Reason = agreed
+
+pub data Booking { slot: Slot, reason: Reason }
+
 pub type Status =
   | held(Slot)  // It has no time yet. This is its last chance, which no other match may take.
+  | booked(Booking)
 
 // The first or the second team of a match.
 pub type Side = Int where 0 <= it <= 1
@@ -37,6 +43,7 @@ pub data Match { round: Round, sources: [Source; 2], status: Status }
 pub fn Match.slot(self) -> Slot? {
   match @status {
     :held(slot) => slot
+    :booked(booking) => booking.slot
   }
 }
 
@@ -92,6 +99,15 @@ pub fn Tournament.side_of(self, at: Size, member_id: Str) -> Side? {
   }
 
   none
+}
+
+// The time that a match takes if it starts then.
+pub fn Tournament.span_from(self, start: Minute) -> Span {
+  Span { start, finish: start + @terms.match_minutes }
+}
+
+pub fn Tournament.bookings(self) -> List<Booking> {
+  @matches.filter_map(game => if game.status is :booked(booking) { some(booking) } else { none })
 }
 
 // A time for which a referee is taken, by a hold or a booking.

@@ -7,7 +7,7 @@ import ./negotiation { Negotiation }
 import ./offers { Answer }
 import ./spans { Minute, Span }
 import ./timetable
-import ./tournament { Side, Slot, Terms, Tournament }
+import ./tournament { Booking, Side, Slot, Terms, Tournament }
 
 pub data TournamentView is Json {
   id: Text,
@@ -23,7 +23,14 @@ pub data TournamentView is Json {
 
 pub data TeamView { seed: Int, name: Text, captain: Text, zone: Text }
 
-pub data MatchView is Json { number: Int, round: Text, sides: List<SideView>, hold: SlotView? }
+pub data MatchView is Json {
+  number: Int,
+  round: Text,
+  sides: List<SideView>,
+  status: Text,
+  hold: SlotView? = none,
+  booking: SlotView? = none,
+}
 
 pub data SlotView { start: Text, finish: Text, referee: Text }
 
@@ -50,11 +57,25 @@ fn team_view(tournament: Tournament, at: Size) -> TeamView {
 
 pub fn match_view(tournament: Tournament, at: Size, home: Zone) -> MatchView {
   game = tournament.matches[at]
-  MatchView {
+  var view = MatchView {
     number: at + 1,
     round: game.round.title(),
     sides: [side_view(tournament, at, 0), side_view(tournament, at, 1)],
-    hold: game.slot().map(slot => slot_view(tournament, slot, home)),
+    status: status_name(tournament, at),
+  }
+
+  match game.status {
+    :held(slot) => view.hold = slot_view(tournament, slot, home)
+    :booked(booking) => view.booking = slot_view(tournament, booking.slot, home)
+  }
+
+  view
+}
+
+fn status_name(tournament: Tournament, at: Size) -> Text {
+  match tournament.matches[at].status {
+    :held(_) => if tournament.knows_teams(at) { "negotiating" } else { "awaiting_teams" }
+    :booked(Booking { reason: :agreed, .. }) => "agreed"
   }
 }
 
