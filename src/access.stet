@@ -47,6 +47,15 @@ pub fn side_of(talks: Negotiation, caller: SignedIn<Text>) -> Side {
   talks.tournament.side_of(talks.at, caller.id) else fail not_a_captain()
 }
 
+// An organizer may stand in, so that an absent referee can't stall the bracket.
+pub fn permit_result(tournament: Tournament, at: Size, caller: SignedIn<Text>) {
+  slot = tournament.matches[at].slot() else tournament.matches[at].outcome()?.played.slot
+  is_its_referee = slot is some(found) and tournament.duty(found).referee_id == caller.id
+  if not is_its_referee and not is_organizer(caller) {
+    fail error.forbidden("you aren't this match's referee", code: "not_the_referee")
+  }
+}
+
 fn not_a_captain() -> error.Error {
   error.forbidden("you don't captain a team in this match", code: "not_a_captain")
 }

@@ -3,10 +3,11 @@
 import error
 import time
 import tzdata
+import unicode
 import zone { LocalTime, Zone }
 import server/saved_state { Tx }
 import ./spans { Minute, Span }
-import ./tournament { Person }
+import ./tournament { Person, Side, Tournament }
 
 pub fn invalid(field: Str, reason: error.Sentence) -> error.Error {
   error.with_field(error.bad_request(reason), field)
@@ -57,4 +58,15 @@ pub fn spans_of(periods: [Period], home: Zone, field: Str) -> List<Span> {
   var found = List<Span>()
   for at, period in periods { found.push(period.span(home, "{field}[{at}].")) }
   found
+}
+
+// Returns the side of a match that the team with this name is on.
+pub fn side_named(tournament: Tournament, at: Size, name: Str, field: Str) -> Side {
+  tournament.check_teams_known(at)
+  for side in 0..2 {
+    team = tournament.teams[tournament.known_team(at, side)]
+    if unicode.name_key(team.name) == unicode.name_key(name) { return side }
+  }
+
+  fail invalid(field, "must be one of the match's teams")
 }

@@ -13,6 +13,7 @@ import ./accounts
 import ./browsing
 import ./captaining
 import ./organizing
+import ./refereeing
 import ./state { database }
 
 fn add_routes(edit router: http.Router<Text>) {
@@ -20,6 +21,7 @@ fn add_routes(edit router: http.Router<Text>) {
   browsing.add_routes(edit router)
   captaining.add_routes(edit router)
   organizing.add_routes(edit router)
+  refereeing.add_routes(edit router)
   router.health("/healthz", () => true)
 }
 

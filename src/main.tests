@@ -1,7 +1,7 @@
 // These tests run the real server on a simulated network, disk and clock.
 import json
 import tasks
-import server/scenarios { Reply, TestClient, anonymous, as_user }
+import server/scenarios { Reply, TestClient, anonymous, as_user, day, wait }
 
 fn with_server(scene: fn()) {
   settings: List<Str> = ["ORGANIZER_NAME=olga", "ORGANIZER_PASSWORD=olga password"]
@@ -152,5 +152,33 @@ test "when two tournaments want the same referee at once, one gets them" with sc
     )
     expect replies.map(reply => reply.status()).sorted() == [200, 409]
     expect replies.any(reply => reply.contains("no_referee"))
+  })
+}
+
+fn report(referee: TestClient, match_path: Str, winner: Str, finish: Str) -> Reply {
+  referee.post(
+    "{match_path}/result",
+    json.object().put("winner", winner).put("finish", finish).finish(),
+  )
+}
+
+test "two wins take a two-team tournament" with scenarios {
+  with_server(() => {
+    Duel { olga, ann, bo, path } = start_duel()
+    for (number, date) in [(1, "2027-03-03"), (2, "2027-03-06")] {
+      game = "{path}/matches/{number}"
+      expect offer(ann, game, "{date}T09:00", "{date}T12:00").status() == 201
+      expect accept(bo, game, 1, "{date}T01:00:00Z").status() == 200
+      expect report(olga, game, "Foxes", "{date}T02:00").text_at("error") == "bad_finish"
+
+      wait(3 * day)
+      expect report(bo, game, "Foxes", "{date}T02:00").status() == 403
+      expect report(olga, game, "Bears", "{date}T02:00").status() == 400
+      expect report(olga, game, "Foxes", "{date}T02:00").text_at("status") == "played"
+    }
+
+    shown = ann.get(path)
+    expect shown.text_at("champion") == "Foxes" and shown.json_at("teams.0.eliminated") == "true"
+    expect shown.text_at("matches.2.status") == "not_needed"
   })
 }

@@ -20,10 +20,7 @@ pub fn Negotiation.open_starts(self, now: Minute) -> List<Span> {
 }
 
 fn Negotiation.check_open(self) {
-  if not @tournament.knows_teams(@at) {
-    fail error.conflict("the match's teams aren't known yet", code: "teams_unknown")
-  }
-
+  @tournament.check_teams_known(@at)
   if @tournament.matches[@at].status is not :held(_) {
     fail error.conflict("the match's time is already settled", code: "settled")
   }

@@ -84,6 +84,12 @@ pub State is saved_state.Stored {
 
     tx.guard_rule("every slot leaves room for the later rounds", has_room)
 
+    final_results = tournaments.all_changes(before.tournaments, (_, was, saved) => {
+      (was, saved) is not (some(earlier), some(later)) or keeps_results(earlier, later)
+    })
+
+    tx.guard_rule("a result is final", final_results)
+
     own_words = offers.all_changes(before.offers, ((id, at), was, saved) => {
       side = tournaments.get(id)?.side_of(at, tx.user_id)
       only_adds_words_of(side, was else [], saved else [])
@@ -111,6 +117,10 @@ fn slots_leave_room(tournament: Tournament) -> Bool {
   }
 
   true
+}
+
+fn keeps_results(was: Tournament, saved: Tournament) -> Bool {
+  every at, game in was.matches { game.outcome() is none or saved.matches.get(at) == game }
 }
 
 fn only_adds_words_of(side: Side?, was: [Offer], saved: [Offer]) -> Bool {

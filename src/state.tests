@@ -1,6 +1,7 @@
 // These tests break each rule in `State.rules` on purpose. The routes never do, so nothing else
 // would notice if a rule were weakened or removed.
 import ./offers { Reply }
+import ./results
 import ./samples { cup, span }
 import ./spans { Minute }
 import ./tournament { Booking, Slot }
@@ -84,4 +85,14 @@ test "every slot leaves room for the later rounds" {
   rule = "every slot leaves room for the later rounds"
   expect broken_by_booking(0, 9_761) == rule and broken_by_booking(0, 9_760) == ""
   expect broken_by_booking(2, 9_941) == rule and broken_by_booking(2, 9_940) == ""
+}
+
+test "a result is final" {
+  var made = cup(2)
+  timetable.book(edit made, 0, 1_000, :agreed, [], 0)
+  var reversed = copy made
+  results.report(edit made, 0, 0, 1_060, 1_060)
+  results.report(edit reversed, 0, 1, 1_060, 1_060)
+  expect broken_rule(holding(made), "olga", state => state.tournaments.put("cup", reversed))
+    == "a result is final"
 }

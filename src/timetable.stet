@@ -34,6 +34,8 @@ pub fn earliest_starts(tournament: Tournament, floor: Minute) -> List<Minute> {
       finish = match tournament.matches[feeder].status {
         :held(_) => starts[feeder] + tournament.terms.match_minutes
         :booked(booking) => booking.slot.span.finish
+        :decided(outcome) => outcome.finish
+        :not_needed => panic("a decider feeds no match")
       }
 
       start = max(start, finish + tournament.terms.rest_minutes)

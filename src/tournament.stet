@@ -30,9 +30,13 @@ pub type Reason = agreed
 
 pub data Booking { slot: Slot, reason: Reason }
 
+pub data Outcome { winner: Size, loser: Size, finish: Minute, played: Booking }
+
 pub type Status =
   | held(Slot)  // It has no time yet. This is its last chance, which no other match may take.
   | booked(Booking)
+  | decided(Outcome)
+  | not_needed  // a decider, after a final that settled the tournament
 
 // The first or the second team of a match.
 pub type Side = Int where 0 <= it <= 1
@@ -44,7 +48,12 @@ pub fn Match.slot(self) -> Slot? {
   match @status {
     :held(slot) => slot
     :booked(booking) => booking.slot
+    :decided(_) | :not_needed => none
   }
+}
+
+pub fn Match.outcome(self) -> Outcome? {
+  if @status is :decided(outcome) { outcome } else { none }
 }
 
 pub fn Match.is_fed_by(self, feeder: Size) -> Bool {
@@ -85,11 +94,25 @@ pub fn Tournament.match_numbered(self, number: Int) -> Size {
 
 // Returns the team on one side of a match, once that's known.
 pub fn Tournament.team_at(self, at: Size, side: Side) -> Size? {
-  if @matches[at].sources[side] is :seed(team) { team } else { none }
+  match @matches[at].sources[side] {
+    :seed(team) => team
+    :winner_of(feeder) => @matches[feeder].outcome()?.winner
+    :loser_of(feeder) => @matches[feeder].outcome()?.loser
+  }
+}
+
+pub fn Tournament.known_team(self, at: Size, side: Side) -> Size {
+  @team_at(at, side) else panic("the match's teams are known")
 }
 
 pub fn Tournament.knows_teams(self, at: Size) -> Bool {
   @team_at(at, 0) is not none and @team_at(at, 1) is not none
+}
+
+pub fn Tournament.check_teams_known(self, at: Size) {
+  if not @knows_teams(at) {
+    fail error.conflict("the match's teams aren't known yet", code: "teams_unknown")
+  }
 }
 
 // Returns the side of a match that this member captains.

@@ -5,6 +5,7 @@ import ./bracket { Source }
 import ./inputs { Period }
 import ./negotiation { Negotiation }
 import ./offers { Answer }
+import ./results
 import ./spans { Minute, Span }
 import ./timetable
 import ./tournament { Booking, Side, Slot, Terms, Tournament }
@@ -19,9 +20,17 @@ pub data TournamentView is Json {
   teams: List<TeamView>,
   referees: List<Text>,
   matches: List<MatchView>,
+  champion: Text?,
 }
 
-pub data TeamView { seed: Int, name: Text, captain: Text, zone: Text }
+pub data TeamView {
+  seed: Int,
+  name: Text,
+  captain: Text,
+  zone: Text,
+  losses: Int,
+  eliminated: Bool,
+}
 
 pub data MatchView is Json {
   number: Int,
@@ -30,6 +39,8 @@ pub data MatchView is Json {
   status: Text,
   hold: SlotView? = none,
   booking: SlotView? = none,
+  winner: Text? = none,
+  finish: Text? = none,
 }
 
 pub data SlotView { start: Text, finish: Text, referee: Text }
@@ -47,12 +58,20 @@ pub fn tournament_view(id: Str, tournament: Tournament, home: Zone) -> Tournamen
     teams: List.filled_by(tournament.teams.size, at => team_view(tournament, at)),
     referees: tournament.referees.map(referee => referee.person.name),
     matches: List.filled_by(tournament.matches.size, at => match_view(tournament, at, home)),
+    champion: results.champion(tournament).map(team => tournament.teams[team].name),
   }
 }
 
 fn team_view(tournament: Tournament, at: Size) -> TeamView {
   team = tournament.teams[at]
-  TeamView { seed: at + 1, name: team.name, captain: team.captain.name, zone: team.zone }
+  TeamView {
+    seed: at + 1,
+    name: team.name,
+    captain: team.captain.name,
+    zone: team.zone,
+    losses: results.losses(tournament, at),
+    eliminated: results.is_eliminated(tournament, at),
+  }
 }
 
 pub fn match_view(tournament: Tournament, at: Size, home: Zone) -> MatchView {
@@ -67,6 +86,12 @@ pub fn match_view(tournament: Tournament, at: Size, home: Zone) -> MatchView {
   match game.status {
     :held(slot) => view.hold = slot_view(tournament, slot, home)
     :booked(booking) => view.booking = slot_view(tournament, booking.slot, home)
+    :decided(outcome) => {
+      view.booking = slot_view(tournament, outcome.played.slot, home)
+      view.winner = tournament.teams[outcome.winner].name
+      view.finish = show_time(outcome.finish, home)
+    }
+    :not_needed => {}
   }
 
   view
@@ -76,6 +101,8 @@ fn status_name(tournament: Tournament, at: Size) -> Text {
   match tournament.matches[at].status {
     :held(_) => if tournament.knows_teams(at) { "negotiating" } else { "awaiting_teams" }
     :booked(Booking { reason: :agreed, .. }) => "agreed"
+    :decided(_) => "played"
+    :not_needed => "not_needed"
   }
 }
 
@@ -153,7 +180,7 @@ fn offer_view(talks: Negotiation, at: Size, home: Zone) -> OfferView {
 }
 
 fn team_name(tournament: Tournament, at: Size, side: Side) -> Text {
-  tournament.teams[tournament.team_at(at, side) else panic("the match's teams are known")].name
+  tournament.teams[tournament.known_team(at, side)].name
 }
 
 fn show_span(span: Span, home: Zone) -> Period {

@@ -1,0 +1,38 @@
+// The routes by which referees report results.
+import json { Json }
+import server/http { Request, Response, SignedIn }
+import server/verbs { Verbs }
+import ./access
+import ./inputs
+import ./results
+import ./spans
+import ./state { database }
+import ./tournament { Name }
+import ./views
+
+pub fn add_routes(edit router: http.Router<Text>) {
+  router.write("POST /tournaments/:id/matches/:number/result", report)
+}
+
+data Report is Json { winner: Name, finish: Text }
+
+fn report(
+  caller: SignedIn<Text>,
+  request: Request,
+  id: Str,
+  number: Int,
+  sent: Report,
+) -> Response {
+  database.write(request, caller, (state, tx) => {
+    var tournament = access.tournament_for(state, caller, id)
+    at = tournament.match_numbered(number)
+    access.permit_result(tournament, at, caller)
+
+    home = tournament.zone_for(caller.id)
+    winner = inputs.side_named(tournament, at, sent.winner, "winner")
+    finish = inputs.minute(sent.finish, home, "finish")
+    results.report(edit tournament, at, winner, finish, spans.minute_of(tx.now))
+    state.tournaments.put(id, tournament)
+    http.json_of(200, views.match_view(tournament, at, home))
+  })
+}

@@ -1,0 +1,45 @@
+// Deciding matches, and what that means for the rest of the bracket.
+import error
+import ./spans { Minute }
+import ./tournament { Booking, Outcome, Side, Tournament }
+
+// Records who won a booked match. Rest is counted from when it really finished.
+pub fn report(edit tournament: Tournament, at: Size, winner: Side, finish: Minute, now: Minute) {
+  tournament.check_teams_known(at)
+  :booked(booking) = tournament.matches[at].status
+    else fail error.conflict("only a booked match can have a result", code: "not_booked")
+  if not (booking.slot.span.start < finish <= now) {
+    fail error.conflict(
+      "a match finishes after its start, and not in the future",
+      code: "bad_finish",
+    )
+  }
+
+  decide(edit tournament, at, winner, finish, booking)
+}
+
+fn decide(
+  edit tournament: Tournament,
+  at: Size,
+  winning_side: Side,
+  finish: Minute,
+  played: Booking,
+) {
+  winner = tournament.known_team(at, winning_side)
+  loser = tournament.known_team(at, 1 - winning_side)
+  tournament.matches[at].status = :decided(Outcome { winner, loser, finish, played })
+  if tournament.matches[at].round is :final and is_eliminated(tournament, loser) {
+    tournament.matches[at + 1].status = :not_needed
+  }
+}
+
+pub fn losses(tournament: Tournament, team: Size) -> Int {
+  tournament.matches.count(game => game.outcome()?.loser == team)
+}
+
+pub fn is_eliminated(tournament: Tournament, team: Size) -> Bool { losses(tournament, team) >= 2 }
+
+pub fn champion(tournament: Tournament) -> Size? {
+  if tournament.matches.any(game => game.slot() is not none) { return none }
+  tournament.matches.filter_map(game => game.outcome()).last()?.winner
+}
