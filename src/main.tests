@@ -182,3 +182,29 @@ test "two wins take a two-team tournament" with scenarios {
     expect shown.text_at("matches.2.status") == "not_needed"
   })
 }
+
+fn reserve(client: TestClient, match_path: Str, start: Str, channel: Str = "main") -> Reply {
+  client.post(
+    "{match_path}/broadcast",
+    json.object().put("start", start).put("channel", channel).finish(),
+  )
+}
+
+test "a final is reserved before its teams are known, and limits the match before it"
+    with scenarios {
+  with_server(() => {
+    Duel { olga, ann, bo, path } = start_duel()
+    (first, final) = ("{path}/matches/1", "{path}/matches/2")
+    expect offer(ann, first, "2027-03-11T09:00", "2027-03-11T12:00").status() == 201
+    expect reserve(ann, final, "2027-03-10T18:00").status() == 403
+    expect reserve(olga, final, "2027-03-10T18:00", "Main").status() == 400
+    expect reserve(olga, final, "2027-03-10T18:00").text_at("status") == "reserved"
+
+    expect olga.get(first).text_at("latest_finish") == "2027-03-10T17:30:00+00:00"
+    expect accept(bo, first, 1, "2027-03-11T01:00:00Z").text_at("error") == "too_late"
+
+    other = "/tournaments/{olga.post("/tournaments", duel).text_at("id")}"
+    expect reserve(olga, "{other}/matches/2", "2027-03-10T18:30").text_at("error")
+      == "channel_taken"
+  })
+}

@@ -21,9 +21,7 @@ pub fn Negotiation.open_starts(self, now: Minute) -> List<Span> {
 
 fn Negotiation.check_open(self) {
   @tournament.check_teams_known(@at)
-  if @tournament.matches[@at].status is not :held(_) {
-    fail error.conflict("the match's time is already settled", code: "settled")
-  }
+  @tournament.check_unsettled(@at)
 }
 
 pub fn Negotiation.offer(edit self, side: Side, times: [Span], now: Minute) {

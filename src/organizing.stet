@@ -1,17 +1,22 @@
 // The routes by which organizers set up and run a tournament.
+import error
 import json { Json }
 import unicode
 import server/http { Created, Request, Response, Staff }
 import server/saved_state { Tx }
 import server/verbs { Verbs }
+import ./broadcasts
 import ./inputs { Period, invalid }
 import ./spans
 import ./state { database }
 import ./timetable
-import ./tournament { Name, Referee, Team, Terms, Tournament, max_referees, max_teams }
+import ./tournament { Channel, Name, Referee, Team, Terms, Tournament, max_referees, max_teams }
 import ./views
 
-pub fn add_routes(edit router: http.Router<Text>) { router.write("POST /tournaments", create) }
+pub fn add_routes(edit router: http.Router<Text>) {
+  router.write("POST /tournaments", create)
+  router.write("POST /tournaments/:id/matches/:number/broadcast", reserve)
+}
 
 data NewTeam { name: Name, captain: Name, zone: Text? }
 type NewTeams = List<NewTeam> where 2 <= it.size <= max_teams
@@ -72,4 +77,31 @@ fn add_referee(edit tournament: Tournament, tx: Tx, name: Str, field: Str) {
   if tournament.has_captain(person.id) { fail invalid(field, "a captain can't referee") }
   if tournament.has_referee(person.id) { fail invalid(field, "this member is already a referee") }
   tournament.referees.push(Referee { person })
+}
+
+data Reservation is Json { start: Text, channel: Channel }
+
+fn reserve(
+  caller: Staff<Text>,
+  request: Request,
+  id: Str,
+  number: Int,
+  sent: Reservation,
+) -> Response {
+  database.write(request, caller, (state, tx) => {
+    var tournament = error.found(state.tournaments.get(id))
+    at = tournament.match_numbered(number)
+    home = tournament.zone_for(caller.id)
+    broadcasts.reserve(
+      edit tournament,
+      at,
+      inputs.minute(sent.start, home, "start"),
+      sent.channel,
+      state.airtime_elsewhere(id, sent.channel),
+      state.duties_elsewhere(id, tournament),
+      spans.minute_of(tx.now),
+    )
+    state.tournaments.put(id, tournament)
+    Created(views.match_view(tournament, at, home)).respond()
+  })
 }

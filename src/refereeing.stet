@@ -31,7 +31,8 @@ fn report(
     home = tournament.zone_for(caller.id)
     winner = inputs.side_named(tournament, at, sent.winner, "winner")
     finish = inputs.minute(sent.finish, home, "finish")
-    results.report(edit tournament, at, winner, finish, spans.minute_of(tx.now))
+    elsewhere = state.duties_elsewhere(id, tournament)
+    results.report(edit tournament, at, winner, finish, elsewhere, spans.minute_of(tx.now))
     state.tournaments.put(id, tournament)
     http.json_of(200, views.match_view(tournament, at, home))
   })

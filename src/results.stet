@@ -1,10 +1,18 @@
 // Deciding matches, and what that means for the rest of the bracket.
 import error
 import ./spans { Minute }
-import ./tournament { Booking, Outcome, Side, Tournament }
+import ./timetable
+import ./tournament { Booking, Duty, Outcome, Side, Tournament }
 
 // Records who won a booked match. Rest is counted from when it really finished.
-pub fn report(edit tournament: Tournament, at: Size, winner: Side, finish: Minute, now: Minute) {
+pub fn report(
+  edit tournament: Tournament,
+  at: Size,
+  winner: Side,
+  finish: Minute,
+  elsewhere: [Duty],
+  now: Minute,
+) {
   tournament.check_teams_known(at)
   :booked(booking) = tournament.matches[at].status
     else fail error.conflict("only a booked match can have a result", code: "not_booked")
@@ -16,6 +24,7 @@ pub fn report(edit tournament: Tournament, at: Size, winner: Side, finish: Minut
   }
 
   decide(edit tournament, at, winner, finish, booking)
+  timetable.absorb_delay(edit tournament, elsewhere, now)
 }
 
 fn decide(

@@ -11,6 +11,7 @@ import ./tournament { Duty, Side, Tournament }
 pub data TournamentIndexes {
   person: store.Index<Text>,   // its captains and referees
   on_duty: store.Index<Text>,  // the referees whom it still needs
+  on_air: store.Index<Text>,   // the channels that it has reserved
 }
 
 pub TournamentIndexes is store.Indexes<Text, Tournament> {
@@ -18,6 +19,7 @@ pub TournamentIndexes is store.Indexes<Text, Tournament> {
     for team in tournament.teams { @person.add(team.captain.id) }
     for referee in tournament.referees { @person.add(referee.person.id) }
     for id in Set.of(tournament.duties().map(duty => duty.referee_id)) { @on_duty.add(id) }
+    for channel in Set.of(tournament.broadcasts().map(it => it.0)) { @on_air.add(channel) }
   }
 }
 
@@ -41,6 +43,16 @@ pub fn State.duties_elsewhere(self, id: Str, tournament: Tournament) -> List<Dut
   }
 
   duties
+}
+
+// Returns the times at which the other tournaments use a channel.
+pub fn State.airtime_elsewhere(self, id: Str, channel: Str) -> List<Span> {
+  var taken = List<Span>()
+  for row in @tournaments.all_with_key(it => it.on_air, channel) {
+    if row.key() != id { taken.append(row.value().airtime(channel)) }
+  }
+
+  taken
 }
 
 pub fn State.negotiation(self, id: Str, take tournament: Tournament, at: Size) -> Negotiation {
@@ -72,8 +84,14 @@ pub State is saved_state.Stored {
 
     tx.guard_rule("no referee has two matches at once", referees_free)
 
+    channels_free = tournaments.all_changes(before.tournaments, (id, _, saved) => {
+      saved is not some(tournament) or not has_channel_clash(after, id, tournament)
+    })
+
+    tx.guard_rule("no channel has two matches at once", channels_free)
+
     rested = tournaments.all_changes(before.tournaments, (_, _, saved) => {
-      saved is not some(tournament) or bookings_allow_rest(tournament)
+      saved is not some(tournament) or timetable.first_early_booking(tournament) is none
     })
 
     tx.guard_rule("no match is booked before its feeders can finish and rest", rested)
@@ -96,13 +114,6 @@ pub State is saved_state.Stored {
     })
 
     tx.guard_rule("captains only add offers and replies of their own", own_words)
-  }
-}
-
-fn bookings_allow_rest(tournament: Tournament) -> Bool {
-  starts = timetable.earliest_starts(tournament, tournament.period.start)
-  every at, game in tournament.matches {
-    game.status is not :booked(booking) or booking.slot.span.start >= starts[at]
   }
 }
 
@@ -141,6 +152,15 @@ fn only_adds_words_of(side: Side?, was: [Offer], saved: [Offer]) -> Bool {
 fn has_referee_clash(state: State, id: Str, tournament: Tournament) -> Bool {
   duties = tournament.duties() + state.duties_elsewhere(id, tournament)
   has_overlap(duties.map(duty => (duty.referee_id, duty.span)))
+}
+
+fn has_channel_clash(state: State, id: Str, tournament: Tournament) -> Bool {
+  var taken = tournament.broadcasts()
+  for channel in Set.of(taken.map(it => it.0)) {
+    taken.append(state.airtime_elsewhere(id, channel).map(span => (copy channel, span)))
+  }
+
+  has_overlap(taken)
 }
 
 // Whether two spans with the same owner overlap. If any do, two that are next in order do.

@@ -1,5 +1,6 @@
 // These tests break each rule in `State.rules` on purpose. The routes never do, so nothing else
 // would notice if a rule were weakened or removed.
+import ./broadcasts
 import ./offers { Reply }
 import ./results
 import ./samples { cup, span }
@@ -91,8 +92,19 @@ test "a result is final" {
   var made = cup(2)
   timetable.book(edit made, 0, 1_000, :agreed, [], 0)
   var reversed = copy made
-  results.report(edit made, 0, 0, 1_060, 1_060)
-  results.report(edit reversed, 0, 1, 1_060, 1_060)
+  results.report(edit made, 0, 0, 1_060, [], 1_060)
+  results.report(edit reversed, 0, 1, 1_060, [], 1_060)
   expect broken_rule(holding(made), "olga", state => state.tournaments.put("cup", reversed))
     == "a result is final"
+}
+
+test "no channel has two matches at once" {
+  var made = cup(2), other = cup(2)
+  other.referees = [samples.referee(1)]
+  broadcasts.reserve(edit made, 1, 5_000, "main", [], [], 0)
+  start = each(5_059, 5_060)
+  broadcasts.reserve(edit other, 1, start, "main", [], [], 0)
+  broken =
+    broken_rule(holding(made), "olga", role: 1, state => state.tournaments.insert("other", other))
+  expect broken == if start == 5_059 { "no channel has two matches at once" } else { "" }
 }

@@ -18,9 +18,7 @@ pub fn draw_up(edit tournament: Tournament, elsewhere: [Duty], now: Minute) {
   })
 
   plan_holds(edit tournament, elsewhere)
-  if lapsed_slots(tournament, now).has(true) {
-    fail error.conflict("the matches don't fit in this period with these referees", code: "no_room")
-  }
+  if lapsed_slots(tournament, now).has(true) { fail no_room() }
 }
 
 // Returns the earliest start of each match that allows for its feeders' play and their teams' rest,
@@ -119,6 +117,78 @@ pub fn book(
   tournament.matches[at].status = :booked(Booking { slot: Slot { span, referee }, reason })
 }
 
+// Like `book`, but the other matches' holds are planned again around it.
+pub fn book_over_holds(
+  edit tournament: Tournament,
+  at: Size,
+  start: Minute,
+  reason: Reason,
+  elsewhere: [Duty],
+  now: Minute,
+) {
+  require tournament.matches[at].status is :held(_)
+
+  span = tournament.span_from(start)
+  window(tournament, at, now).admit(span)
+  referee = rota_without(tournament, at, elsewhere).free_referee(span)
+    else rota_of_bookings(tournament, elsewhere).free_referee(span)
+    else fail no_referee()
+
+  var changed = copy tournament
+  changed.matches[at].status = :booked(Booking { slot: Slot { span, referee }, reason })
+  tournament = replanned(tournament, changed, elsewhere, now) else fail no_room()
+}
+
+fn no_room() -> error.Error {
+  error.conflict("that would leave a match with no time or no referee", code: "no_room")
+}
+
+// Returns the first match that's booked to start before its feeders can finish and rest.
+pub fn first_early_booking(tournament: Tournament) -> Size? {
+  starts = earliest_starts(tournament, tournament.period.start)
+  for at, game in tournament.matches {
+    if game.status is :booked(booking) and booking.slot.span.start < starts[at] { return at }
+  }
+
+  none
+}
+
+// After a match has finished late, drops the broadcasts that would cut into a team's rest, and
+// finds later holds where it can.
+pub fn absorb_delay(edit tournament: Tournament, elsewhere: [Duty], now: Minute) {
+  while first_early_booking(tournament) is some(at) {
+    slot = tournament.matches[at].slot() else panic("a booked match has a slot")
+    tournament.matches[at].status = :held(slot)
+    tournament.matches[at].lost_broadcast = true
+  }
+
+  lapsed = lapsed_slots(tournament, now)
+  if any at, game in tournament.matches { game.status is :held(_) and lapsed[at] } {
+    relax_holds(edit tournament, elsewhere, now)
+  }
+}
+
+// Plans the holds again, unless the old plan is better for some match.
+fn relax_holds(edit tournament: Tournament, elsewhere: [Duty], now: Minute) {
+  if replanned(tournament, tournament, elsewhere, now) is some(planned) { tournament = planned }
+}
+
+// Returns `changed` with new holds, or none if a match that had a usable slot would lose it.
+fn replanned(
+  was: Tournament,
+  take changed: Tournament,
+  elsewhere: [Duty],
+  now: Minute,
+) -> Tournament? {
+  plan_holds(edit changed, elsewhere)
+  (lapsed_before, lapsed_after) = (lapsed_slots(was, now), lapsed_slots(changed, now))
+  if any at, lapsed in lapsed_after { lapsed and not lapsed_before[at] } { none } else { changed }
+}
+
+fn rota_of_bookings(tournament: Tournament, elsewhere: [Duty]) -> Rota {
+  Rota(tournament, tournament.bookings().map(booking => tournament.duty(booking.slot)) + elsewhere)
+}
+
 // The referees' duties, apart from this match's own slot.
 fn rota_without(tournament: Tournament, at: Size, elsewhere: [Duty]) -> Rota {
   var duties = copy elsewhere
@@ -139,8 +209,7 @@ pub fn lapsed_slots(tournament: Tournament, now: Minute) -> List<Bool> {
 
 // Puts each hold as late as the later rounds and the referees allow.
 fn plan_holds(edit tournament: Tournament, elsewhere: [Duty]) {
-  booked = tournament.bookings().map(booking => tournament.duty(booking.slot))
-  var rota = Rota(tournament, booked + elsewhere)
+  var rota = rota_of_bookings(tournament, elsewhere)
   for at in reverse 0..tournament.matches.size {
     if tournament.matches[at].status is not :held(_) { continue }
     slot = rota.assign_latest(latest_finish(tournament, at), tournament.terms.match_minutes)

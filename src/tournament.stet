@@ -25,8 +25,13 @@ pub data Terms { match_minutes: Minutes, rest_minutes: RestMinutes }
 
 pub data Slot { span: Span, referee: Size }
 
+// There's one way to spell a channel, so that two spellings can't share its airtime.
+pub type Channel = Text
+  where 1 <= it.size <= 40 and it.bytes.all(byte => byte is 'a'..='z' | '0'..='9' | '-'),
+    "must be 1 to 40 lower-case letters, digits and hyphens"
+
 // How a match got its time.
-pub type Reason = agreed
+pub type Reason = agreed | broadcast(Channel)
 
 pub data Booking { slot: Slot, reason: Reason }
 
@@ -41,7 +46,12 @@ pub type Status =
 // The first or the second team of a match.
 pub type Side = Int where 0 <= it <= 1
 
-pub data Match { round: Round, sources: [Source; 2], status: Status }
+pub data Match {
+  round: Round,
+  sources: [Source; 2],
+  status: Status,
+  lost_broadcast: Bool = false,  // because an earlier match finished late
+}
 
 // The slot of a match that's still to be played.
 pub fn Match.slot(self) -> Slot? {
@@ -115,6 +125,12 @@ pub fn Tournament.check_teams_known(self, at: Size) {
   }
 }
 
+pub fn Tournament.check_unsettled(self, at: Size) {
+  if @matches[at].status is not :held(_) {
+    fail error.conflict("the match's time is already settled", code: "settled")
+  }
+}
+
 // Returns the side of a match that this member captains.
 pub fn Tournament.side_of(self, at: Size, member_id: Str) -> Side? {
   for side in 0..2 {
@@ -131,6 +147,17 @@ pub fn Tournament.span_from(self, start: Minute) -> Span {
 
 pub fn Tournament.bookings(self) -> List<Booking> {
   @matches.filter_map(game => if game.status is :booked(booking) { some(booking) } else { none })
+}
+
+pub fn Tournament.broadcasts(self) -> List<(Text, Span)> {
+  @bookings().filter_map(booking => {
+    :broadcast(channel) = booking.reason else return none
+    (channel, booking.slot.span)
+  })
+}
+
+pub fn Tournament.airtime(self, channel: Str) -> List<Span> {
+  @broadcasts().filter(((name, _)) => name == channel).map(((_, span)) => span)
 }
 
 // A time for which a referee is taken, by a hold or a booking.

@@ -39,6 +39,8 @@ pub data MatchView is Json {
   status: Text,
   hold: SlotView? = none,
   booking: SlotView? = none,
+  channel: Text? = none,
+  lost_broadcast: Bool,
   winner: Text? = none,
   finish: Text? = none,
 }
@@ -81,11 +83,15 @@ pub fn match_view(tournament: Tournament, at: Size, home: Zone) -> MatchView {
     round: game.round.title(),
     sides: [side_view(tournament, at, 0), side_view(tournament, at, 1)],
     status: status_name(tournament, at),
+    lost_broadcast: game.lost_broadcast,
   }
 
   match game.status {
     :held(slot) => view.hold = slot_view(tournament, slot, home)
-    :booked(booking) => view.booking = slot_view(tournament, booking.slot, home)
+    :booked(booking) => {
+      view.booking = slot_view(tournament, booking.slot, home)
+      if booking.reason is :broadcast(channel) { view.channel = channel }
+    }
     :decided(outcome) => {
       view.booking = slot_view(tournament, outcome.played.slot, home)
       view.winner = tournament.teams[outcome.winner].name
@@ -101,6 +107,7 @@ fn status_name(tournament: Tournament, at: Size) -> Text {
   match tournament.matches[at].status {
     :held(_) => if tournament.knows_teams(at) { "negotiating" } else { "awaiting_teams" }
     :booked(Booking { reason: :agreed, .. }) => "agreed"
+    :booked(Booking { reason: :broadcast(_), .. }) => "reserved"
     :decided(_) => "played"
     :not_needed => "not_needed"
   }

@@ -1,0 +1,32 @@
+// Reserving a broadcast slot for a match whose teams aren't known yet.
+import error
+import ./spans { Minute, Span }
+import ./timetable
+import ./tournament { Channel, Duty, Tournament }
+
+// Fixes the match's time, and moves the earlier rounds' holds up to make way. `on_air` has the
+// times at which other tournaments use the channel.
+pub fn reserve(
+  edit tournament: Tournament,
+  at: Size,
+  start: Minute,
+  channel: Channel,
+  on_air: [Span],
+  elsewhere: [Duty],
+  now: Minute,
+) {
+  if tournament.knows_teams(at) {
+    fail error.conflict(
+      "the match's teams are known, so its time is theirs to agree",
+      code: "teams_known",
+    )
+  }
+
+  tournament.check_unsettled(at)
+  span = tournament.span_from(start)
+  if (tournament.airtime(channel) + on_air).any(other => other.overlaps(span)) {
+    fail error.conflict("the channel has another match then", code: "channel_taken")
+  }
+
+  timetable.book_over_holds(edit tournament, at, start, :broadcast(channel), elsewhere, now)
+}

@@ -1,0 +1,63 @@
+import ./results
+import ./samples { cup, refusal, slot_starts, span }
+
+fn try_reserve(edit made: Tournament, at: Size, start: Minute, channel: Channel = "main") -> Text {
+  refusal(() => reserve(edit made, at, start, channel, [span(7_000, 7_060)], [], 0))
+}
+
+test "reserving the final brings the earlier rounds' limits forward" {
+  var made = cup(4, referees: 2)
+  expect try_reserve(edit made, 5, 5_000) == ""
+  expect slot_starts(made) == [4_730, 4_730, 4_820, 4_820, 4_910, 5_000, 9_940]
+  expect timetable.latest_finish(made, 0) == 4_790
+  expect timetable.window(made, 6, 0).earliest_start == 5_090
+}
+
+test "a reservation leaves the earlier rounds their play, their rest and a referee" {
+  var made = cup(4)
+  expect try_reserve(edit made, 5, 1_269) == "too_early"
+
+  // One referee can't take two matches at once.
+  expect try_reserve(edit made, 5, 1_389) == "no_room"
+  expect made == cup(4)
+  expect try_reserve(edit made, 5, 1_390) == ""
+}
+
+test "a reservation leaves room for the later rounds, and may move another match's hold" {
+  var made = cup(4)
+  expect try_reserve(edit made, 2, 9_671) == "too_late"
+  expect try_reserve(edit made, 2, 9_670) == ""
+  expect slot_starts(made)[3] == 9_610
+  expect try_reserve(edit made, 3, 9_650, "second") == "no_referee"
+}
+
+test "a channel shows one match at a time" {
+  var made = cup(4, referees: 2)
+  expect try_reserve(edit made, 2, 7_059) == "channel_taken"
+  expect try_reserve(edit made, 2, 5_000) == ""
+  expect try_reserve(edit made, 3, 5_059) == "channel_taken"
+  expect try_reserve(edit made, 3, 5_059, "second") == ""
+}
+
+test "only a match with no teams and no time can be reserved" {
+  var made = cup(4)
+  expect try_reserve(edit made, 0, 2_000) == "teams_known"
+  expect try_reserve(edit made, 5, 5_000) == "" and try_reserve(edit made, 5, 6_000) == "settled"
+}
+
+// The final is reserved at 2,000, and the decider at `decider`. Returns which of them survive.
+fn kept_after(first_finish: Minute, decider: Minute) -> List<Bool> {
+  var made = cup(2)
+  expect try_reserve(edit made, 1, 2_000) == "" and try_reserve(edit made, 2, decider) == ""
+  timetable.book(edit made, 0, 1_900, :agreed, [], 0)
+  results.report(edit made, 0, 0, first_finish, [], first_finish)
+  for game in made.matches[1..] { expect game.lost_broadcast == (game.status is :held(_)) }
+  expect not timetable.lapsed_slots(made, first_finish).has(true)
+  made.matches[1..].map(game => game.status is :booked(_))
+}
+
+test "a match that runs late drops just the broadcasts that would cut into a rest" {
+  expect kept_after(1_970, 2_090) == [true, true]
+  expect kept_after(1_971, 2_091) == [false, true]
+  expect kept_after(1_971, 2_090) == [false, false]
+}
