@@ -19,7 +19,8 @@ fn organizer() -> TestClient { enter("/login", "olga") }
 // A scene begins on 2027-03-01, just after 09:00 UTC.
 const duel = """
   \{"name": "Cup", "start": "2027-03-02T00:00", "finish": "2027-03-20T00:00",
-   "terms": \{"match_minutes": 60, "rest_minutes": 30},
+   "terms": \{"match_minutes": 60, "rest_minutes": 30,
+             "agree_minutes": 2880, "offer_minutes": 240, "reply_minutes": 720},
    "referees": ["olga"],
    "teams": [\{"name": "Owls", "captain": "ann", "zone": "Asia/Seoul"},
              \{"name": "Foxes", "captain": "bo", "zone": "America/New_York"}]}
@@ -70,6 +71,7 @@ test "each captain sees times in their team's zone" with scenarios {
     expect olga.get(cup).text_at("start") == "2027-03-02T00:00:00+00:00"
     expect ann.get(cup).text_at("start") == "2027-03-02T09:00:00+09:00"
     expect bo.get(cup).text_at("start") == "2027-03-01T19:00:00-05:00"
+    expect bo.get(cup).text_at("matches.0.deadline") == "2027-03-03T04:00:00-05:00"
     expect bo.get(cup).text_at("finish") == "2027-03-19T20:00:00-04:00"
   })
 }

@@ -1,5 +1,6 @@
 // Deciding matches, and what that means for the rest of the bracket.
 import error
+import ./deadlines
 import ./spans { Minute }
 import ./timetable
 import ./tournament { Booking, Duty, Outcome, Side, Tournament }
@@ -25,6 +26,7 @@ pub fn report(
 
   decide(edit tournament, at, winner, finish, booking)
   timetable.absorb_delay(edit tournament, elsewhere, now)
+  deadlines.update(edit tournament, now)
 }
 
 fn decide(

@@ -4,7 +4,13 @@ import ./spans { Minute, Span }
 import ./timetable
 import ./tournament { Duty, Person, Referee, Team, Terms, Tournament }
 
-pub const usual_terms = Terms { match_minutes: 60, rest_minutes: 30 }
+pub const usual_terms = Terms {
+  match_minutes: 60,
+  rest_minutes: 30,
+  agree_minutes: 500,
+  offer_minutes: 240,
+  reply_minutes: 100,
+}
 
 pub fn span(start: Minute, finish: Minute) -> Span { Span { start, finish } }
 

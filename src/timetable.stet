@@ -5,6 +5,7 @@
 // finish a rest period before the slots of those that it feeds, so they always have room.
 import error
 import ./bracket
+import ./deadlines
 import ./rota { Rota }
 import ./spans { Minute, Span }
 import ./tournament { Booking, Duty, Match, Reason, Slot, Tournament }
@@ -19,6 +20,7 @@ pub fn draw_up(edit tournament: Tournament, elsewhere: [Duty], now: Minute) {
 
   plan_holds(edit tournament, elsewhere)
   if lapsed_slots(tournament, now).has(true) { fail no_room() }
+  deadlines.update(edit tournament, now)
 }
 
 // Returns the earliest start of each match that allows for its feeders' play and their teams' rest,
@@ -137,6 +139,7 @@ pub fn book_over_holds(
   var changed = copy tournament
   changed.matches[at].status = :booked(Booking { slot: Slot { span, referee }, reason })
   tournament = replanned(tournament, changed, elsewhere, now) else fail no_room()
+  deadlines.update(edit tournament, now)
 }
 
 fn no_room() -> error.Error {

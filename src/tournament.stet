@@ -21,7 +21,13 @@ pub data Referee { person: Person }
 pub type Minutes = Int where 1 <= it <= 525_600
 pub type RestMinutes = Int where 0 <= it <= 525_600
 
-pub data Terms { match_minutes: Minutes, rest_minutes: RestMinutes }
+pub data Terms {
+  match_minutes: Minutes,
+  rest_minutes: RestMinutes,
+  agree_minutes: Minutes,  // from when a match's teams are known to its deadline
+  offer_minutes: Minutes,  // how much time each team has to offer by the deadline
+  reply_minutes: Minutes,  // how soon a team has to reply to an offer
+}
 
 pub data Slot { span: Span, referee: Size }
 
@@ -43,6 +49,11 @@ pub type Status =
   | decided(Outcome)
   | not_needed  // a decider, after a final that settled the tournament
 
+// A rushed deadline left the captains less time or less room than the terms promise.
+pub data Deadline { at: Minute, is_rushed: Bool = false }
+
+pub fn Deadline.has_passed(self, now: Minute) -> Bool { now >= @at }
+
 // The first or the second team of a match.
 pub type Side = Int where 0 <= it <= 1
 
@@ -50,6 +61,7 @@ pub data Match {
   round: Round,
   sources: [Source; 2],
   status: Status,
+  deadline: Deadline? = none,    // set once its captains can negotiate
   lost_broadcast: Bool = false,  // because an earlier match finished late
 }
 

@@ -37,6 +37,7 @@ pub data MatchView is Json {
   round: Text,
   sides: List<SideView>,
   status: Text,
+  deadline: Text? = none,
   hold: SlotView? = none,
   booking: SlotView? = none,
   channel: Text? = none,
@@ -87,7 +88,10 @@ pub fn match_view(tournament: Tournament, at: Size, home: Zone) -> MatchView {
   }
 
   match game.status {
-    :held(slot) => view.hold = slot_view(tournament, slot, home)
+    :held(slot) => {
+      view.deadline = game.deadline.map(deadline => show_time(deadline.at, home))
+      view.hold = slot_view(tournament, slot, home)
+    }
     :booked(booking) => {
       view.booking = slot_view(tournament, booking.slot, home)
       if booking.reason is :broadcast(channel) { view.channel = channel }
