@@ -210,3 +210,19 @@ test "a final is reserved before its teams are known, and limits the match befor
       == "channel_taken"
   })
 }
+
+test "captains see how they stand against the requirements" with scenarios {
+  with_server(() => {
+    Duel { ann, bo, path, .. } = start_duel()
+    first = "{path}/matches/1"
+    expect offer(ann, first, "2027-03-05T09:00", "2027-03-05T12:00").status() == 201
+    again = offer(ann, first, "2027-03-05T10:00", "2027-03-05T13:00")
+    expect again.json_at("conduct.0")
+      == `{"team":"Owls","offered_minutes":240,"missed_replies":0,"meets_requirements":true}`
+    expect bo.get(first).text_at("offers.0.reply_due") == "2027-03-01T16:00:00-05:00"
+
+    expect bo.post("{first}/offers/1/decline", "").status() == 200
+    wait(day)
+    expect bo.get(first).int_at("conduct.1.missed_replies") == 1
+  })
+}

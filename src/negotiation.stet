@@ -1,9 +1,10 @@
 // How two captains arrive at a time for their match.
 import error
+import ./conduct { Evidence }
 import ./offers { Offer, Reply, max_offers_per_team }
 import ./spans { Minute, Span }
 import ./timetable
-import ./tournament { Duty, Side, Tournament }
+import ./tournament { Deadline, Duty, Side, Tournament }
 
 // One match, with all that bears on its time. `elsewhere` has the duties of the tournament's
 // referees in other tournaments.
@@ -17,6 +18,21 @@ pub data Negotiation {
 pub fn Negotiation.open_starts(self, now: Minute) -> List<Span> {
   if @tournament.matches[@at].status is not :held(_) { return [] }
   timetable.open_starts(@tournament, @at, @elsewhere, now)
+}
+
+// Returns none unless the captains are negotiating, which they may do until the referee rules.
+pub fn Negotiation.deadline(self) -> Deadline? {
+  game = @tournament.matches[@at]
+  if game.status is :held(_) { game.deadline } else { none }
+}
+
+pub fn Negotiation.evidence(self, deadline: Deadline) -> Evidence {
+  Evidence {
+    offers: @offers,
+    terms: @tournament.terms,
+    period: @tournament.period,
+    deadline: deadline.at,
+  }
 }
 
 fn Negotiation.check_open(self) {

@@ -2,6 +2,7 @@
 import json { Json }
 import zone { Zone }
 import ./bracket { Source }
+import ./conduct { Conduct, Evidence }
 import ./inputs { Period }
 import ./negotiation { Negotiation }
 import ./offers { Answer }
@@ -146,6 +147,7 @@ pub data NegotiationView {
   latest_finish: Text,
   open_starts: List<StartsView>,
   offers: List<OfferView>,
+  conduct: List<ConductView>,
 }
 
 pub NegotiationView is Json { game as "match" }
@@ -158,13 +160,22 @@ pub data OfferView {
   team: Text,
   times: List<Period>,
   made_at: Text,
+  reply_due: Text?,
   reply: ReplyView?,
 }
 
 pub data ReplyView { answer: Answer, made_at: Text }
 
+pub data ConductView {
+  team: Text,
+  offered_minutes: Int,
+  missed_replies: Int,
+  meets_requirements: Bool,
+}
+
 pub fn negotiation_view(talks: Negotiation, home: Zone, now: Minute) -> NegotiationView {
   window = timetable.window(talks.tournament, talks.at, now)
+  evidence = talks.deadline().map(deadline => talks.evidence(deadline))
   NegotiationView {
     game: match_view(talks.tournament, talks.at, home),
     earliest_start: show_time(window.earliest_start, home),
@@ -172,17 +183,29 @@ pub fn negotiation_view(talks: Negotiation, home: Zone, now: Minute) -> Negotiat
     open_starts: talks.open_starts(now).map(starts => {
       StartsView { first: show_time(starts.start, home), last: show_time(starts.finish - 1, home) }
     }),
-    offers: List.filled_by(talks.offers.size, at => offer_view(talks, at, home)),
+    offers: List.filled_by(talks.offers.size, at => offer_view(talks, at, evidence, home)),
+    conduct: if evidence is some(record) { conduct_views(talks, record, now) } else { [] },
   }
 }
 
-fn offer_view(talks: Negotiation, at: Size, home: Zone) -> OfferView {
+fn conduct_views(talks: Negotiation, evidence: Evidence, now: Minute) -> List<ConductView> {
+  sides: List<Side> = [0, 1]
+  sides.map(side => {
+    Conduct { offered_minutes, missed_replies, meets_requirements } = evidence.conduct(side, now)
+    team = team_name(talks.tournament, talks.at, side)
+    ConductView { team, offered_minutes, missed_replies, meets_requirements }
+  })
+}
+
+fn offer_view(talks: Negotiation, at: Size, evidence: Evidence?, home: Zone) -> OfferView {
   offer = talks.offers[at]
+  due = if offer.reply is none { evidence?.reply_due(offer) } else { none }
   OfferView {
     number: at + 1,
     team: team_name(talks.tournament, talks.at, offer.side),
     times: offer.times.map(time => show_span(time, home)),
     made_at: show_time(offer.made_at, home),
+    reply_due: due.map(minute => show_time(minute, home)),
     reply: offer.reply.map(reply => ReplyView {
       answer: reply.answer,
       made_at: show_time(reply.made_at, home),

@@ -1,0 +1,49 @@
+// Whether a team met the offer and reply requirements.
+import ./availability { count_covered }
+import ./offers { Offer }
+import ./spans { Minute, Span }
+import ./tournament { Side, Terms }
+
+// All that a team is judged on. Every offer lies inside `period`.
+pub data Evidence { offers: List<Offer>, terms: Terms, period: Span, deadline: Minute }
+
+// The requirements, as the claims use them. Before the deadline, the team offered enough distinct
+// minutes, and it replied in time to each offer whose reply fell due before the deadline.
+pub spec fn met_requirements(evidence: Evidence, side: Side) -> Bool {
+  Evidence { offers, terms, period, deadline } = evidence
+  own = offers.filter(offer => offer.side == side and offer.made_at < deadline)
+  count_covered(own.flat_map(offer => offer.times), period.start, period.finish)
+      >= terms.offer_minutes
+    and every offer in offers {
+      if offer.side != side and offer.made_at + terms.reply_minutes < deadline {
+        offer.reply is some(reply) and reply.made_at - offer.made_at <= terms.reply_minutes
+      }
+    }
+}
+
+pub data Conduct { offered_minutes: Int, missed_replies: Int, meets_requirements: Bool }
+
+// Before the deadline, this is the team's conduct so far.
+pub fn Evidence.conduct(self, side: Side, now: Minute) -> Conduct {
+  claim if now >= @deadline { result.meets_requirements == met_requirements(self, side) }
+
+  own = @offers.filter(offer => offer.side == side and offer.made_at < @deadline)
+  offered_minutes = availability.covered_minutes(own.flat_map(offer => offer.times), @period)
+
+  var missed_replies = 0
+  for offer in @offers {
+    due = @reply_due(offer) else continue
+    is_answered = offer.reply is some(reply) and reply.made_at <= due
+    if offer.side != side and due < now and not is_answered { missed_replies += 1 }
+  }
+
+  meets_requirements = offered_minutes >= @terms.offer_minutes and missed_replies == 0
+  Conduct { offered_minutes, missed_replies, meets_requirements }
+}
+
+// Returns the last minute in which a reply is in time. An offer that comes too near the deadline
+// needs no reply, so that a team can't trap its opponent with one.
+pub fn Evidence.reply_due(self, offer: Offer) -> Minute? {
+  due = offer.made_at + @terms.reply_minutes
+  if due < @deadline { due } else { none }
+}

@@ -1,0 +1,43 @@
+import ./offers { Reply }
+import ./samples { span, usual_terms }
+
+// 240 minutes have to be offered by minute 500, and a reply is due within 100.
+fn judged(offers: List<Offer>, now: Minute = 500) -> Conduct {
+  Evidence { offers, terms: usual_terms, period: span(1_000, 10_000), deadline: 500 }.conduct(
+    0,
+    now,
+  )
+}
+
+fn own(start: Minute, finish: Minute, made_at: Minute = 0) -> Offer {
+  Offer { side: 0, times: [span(start, finish)], made_at }
+}
+
+fn theirs(made_at: Minute, replied_at: Minute?) -> Offer {
+  reply = replied_at.map(at => Reply { answer: :declined, made_at: at })
+  Offer { side: 1, times: [span(5_000, 6_000)], made_at, reply }
+}
+
+test "repeating an offer doesn't add to a team's availability" {
+  expect judged([own(1_000, 1_200), own(1_000, 1_200), own(1_100, 1_239)])
+    == Conduct { offered_minutes: 239, missed_replies: 0, meets_requirements: false }
+  expect judged([own(1_000, 1_200), own(1_100, 1_240)]).meets_requirements
+}
+
+test "only the team's own offers from before the deadline count" {
+  expect judged([own(1_000, 1_100, 499), own(2_000, 3_000, 500), theirs(0, 1)]).offered_minutes
+    == 100
+}
+
+test "a reply is missed if it's late or never comes" {
+  expect judged([theirs(10, 110)]).missed_replies == 0
+  expect judged([theirs(10, 111), theirs(20, none)]).missed_replies == 2
+  expect not judged([own(1_000, 2_000), theirs(10, none)]).meets_requirements
+}
+
+test "a reply isn't missed before it's due, or if it's due after the deadline" {
+  expect judged([theirs(10, none)], now: 110).missed_replies == 0
+  expect judged([theirs(10, none)], now: 111).missed_replies == 1
+  expect judged([theirs(399, none)]).missed_replies == 1
+  expect judged([theirs(400, none)], now: 9_000).missed_replies == 0
+}
