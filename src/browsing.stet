@@ -26,9 +26,10 @@ fn list(caller: SignedIn<Text>, request: Request, wanted: Wanted) -> Listing {
 }
 
 fn show(caller: SignedIn<Text>, request: Request, id: Str) -> TournamentView {
+  now = spans.minute_of(Clock.now())
   database.read(request, state => {
     tournament = access.tournament_for(state, caller, id)
-    views.tournament_view(id, tournament, tournament.zone_for(caller.id))
+    views.tournament_view(id, tournament, tournament.zone_for(caller.id), now)
   })
 }
 

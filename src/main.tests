@@ -226,3 +226,16 @@ test "captains see how they stand against the requirements" with scenarios {
     expect bo.get(first).int_at("conduct.1.missed_replies") == 1
   })
 }
+
+test "when the deadline passes, the referee is shown a recommendation" with scenarios {
+  with_server(() => {
+    Duel { olga, ann, path, .. } = start_duel()
+    first = "{path}/matches/1"
+    expect offer(ann, first, "2027-03-05T09:00", "2027-03-05T13:00").status() == 201
+    expect not olga.get(first).contains("recommendation")
+
+    wait(2 * day)
+    expect olga.get(path).text_at("matches.0.status") == "awaiting_ruling"
+    expect olga.get(first).json_at("recommendation") == `{"ruling":"forfeit","team":"Foxes"}`
+  })
+}

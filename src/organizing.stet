@@ -34,6 +34,7 @@ data NewTournament is Json {
 
 fn create(caller: Staff<Text>, request: Request, new: NewTournament) -> Response {
   database.write(request, caller, (state, tx) => {
+    now = spans.minute_of(tx.now)
     home = inputs.zone_named(new.zone, "zone")
     var tournament = Tournament {
       name: new.name,
@@ -47,9 +48,9 @@ fn create(caller: Staff<Text>, request: Request, new: NewTournament) -> Response
     for at, name in new.referees { add_referee(edit tournament, tx, name, "referees[{at}]") }
     id = tx.new_id()
     elsewhere = state.duties_elsewhere(id, tournament)
-    timetable.draw_up(edit tournament, elsewhere, spans.minute_of(tx.now))
+    timetable.draw_up(edit tournament, elsewhere, now)
     state.tournaments.insert(id, tournament)
-    Created(views.tournament_view(id, tournament, home)).respond()
+    Created(views.tournament_view(id, tournament, home, now)).respond()
   })
 }
 
@@ -89,6 +90,7 @@ fn reserve(
   sent: Reservation,
 ) -> Response {
   database.write(request, caller, (state, tx) => {
+    now = spans.minute_of(tx.now)
     var tournament = error.found(state.tournaments.get(id))
     at = tournament.match_numbered(number)
     home = tournament.zone_for(caller.id)
@@ -99,9 +101,9 @@ fn reserve(
       sent.channel,
       state.airtime_elsewhere(id, sent.channel),
       state.duties_elsewhere(id, tournament),
-      spans.minute_of(tx.now),
+      now,
     )
     state.tournaments.put(id, tournament)
-    Created(views.match_view(tournament, at, home)).respond()
+    Created(views.match_view(tournament, at, home, now)).respond()
   })
 }

@@ -24,6 +24,7 @@ fn report(
   sent: Report,
 ) -> Response {
   database.write(request, caller, (state, tx) => {
+    now = spans.minute_of(tx.now)
     var tournament = access.tournament_for(state, caller, id)
     at = tournament.match_numbered(number)
     access.permit_result(tournament, at, caller)
@@ -32,8 +33,8 @@ fn report(
     winner = inputs.side_named(tournament, at, sent.winner, "winner")
     finish = inputs.minute(sent.finish, home, "finish")
     elsewhere = state.duties_elsewhere(id, tournament)
-    results.report(edit tournament, at, winner, finish, elsewhere, spans.minute_of(tx.now))
+    results.report(edit tournament, at, winner, finish, elsewhere, now)
     state.tournaments.put(id, tournament)
-    http.json_of(200, views.match_view(tournament, at, home))
+    http.json_of(200, views.match_view(tournament, at, home, now))
   })
 }

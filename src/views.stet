@@ -7,9 +7,10 @@ import ./inputs { Period }
 import ./negotiation { Negotiation }
 import ./offers { Answer }
 import ./results
+import ./rulings { Basis }
 import ./spans { Minute, Span }
 import ./timetable
-import ./tournament { Booking, Side, Slot, Terms, Tournament }
+import ./tournament { Booking, Match, Side, Slot, Terms, Tournament }
 
 pub data TournamentView is Json {
   id: Text,
@@ -51,7 +52,7 @@ pub data SlotView { start: Text, finish: Text, referee: Text }
 
 pub data SideView { from: Text, team: Text? }
 
-pub fn tournament_view(id: Str, tournament: Tournament, home: Zone) -> TournamentView {
+pub fn tournament_view(id: Str, tournament: Tournament, home: Zone, now: Minute) -> TournamentView {
   TournamentView {
     id,
     name: tournament.name,
@@ -61,7 +62,7 @@ pub fn tournament_view(id: Str, tournament: Tournament, home: Zone) -> Tournamen
     terms: tournament.terms,
     teams: List.filled_by(tournament.teams.size, at => team_view(tournament, at)),
     referees: tournament.referees.map(referee => referee.person.name),
-    matches: List.filled_by(tournament.matches.size, at => match_view(tournament, at, home)),
+    matches: List.filled_by(tournament.matches.size, at => match_view(tournament, at, home, now)),
     champion: results.champion(tournament).map(team => tournament.teams[team].name),
   }
 }
@@ -78,13 +79,13 @@ fn team_view(tournament: Tournament, at: Size) -> TeamView {
   }
 }
 
-pub fn match_view(tournament: Tournament, at: Size, home: Zone) -> MatchView {
+pub fn match_view(tournament: Tournament, at: Size, home: Zone, now: Minute) -> MatchView {
   game = tournament.matches[at]
   var view = MatchView {
     number: at + 1,
     round: game.round.title(),
     sides: [side_view(tournament, at, 0), side_view(tournament, at, 1)],
-    status: status_name(tournament, at),
+    status: status_name(game, now),
     lost_broadcast: game.lost_broadcast,
   }
 
@@ -108,9 +109,12 @@ pub fn match_view(tournament: Tournament, at: Size, home: Zone) -> MatchView {
   view
 }
 
-fn status_name(tournament: Tournament, at: Size) -> Text {
-  match tournament.matches[at].status {
-    :held(_) => if tournament.knows_teams(at) { "negotiating" } else { "awaiting_teams" }
+fn status_name(game: Match, now: Minute) -> Text {
+  match game.status {
+    :held(_) => match game.deadline {
+      none => "awaiting_teams"
+      some(deadline) => if deadline.has_passed(now) { "awaiting_ruling" } else { "negotiating" }
+    }
     :booked(Booking { reason: :agreed, .. }) => "agreed"
     :booked(Booking { reason: :broadcast(_), .. }) => "reserved"
     :decided(_) => "played"
@@ -148,6 +152,7 @@ pub data NegotiationView {
   open_starts: List<StartsView>,
   offers: List<OfferView>,
   conduct: List<ConductView>,
+  recommendation: RecommendationView?,
 }
 
 pub NegotiationView is Json { game as "match" }
@@ -173,11 +178,18 @@ pub data ConductView {
   meets_requirements: Bool,
 }
 
+pub data RecommendationView {
+  ruling: Text,
+  team: Text? = none,
+  start: Text? = none,
+  basis: Basis? = none,
+}
+
 pub fn negotiation_view(talks: Negotiation, home: Zone, now: Minute) -> NegotiationView {
   window = timetable.window(talks.tournament, talks.at, now)
   evidence = talks.deadline().map(deadline => talks.evidence(deadline))
   NegotiationView {
-    game: match_view(talks.tournament, talks.at, home),
+    game: match_view(talks.tournament, talks.at, home, now),
     earliest_start: show_time(window.earliest_start, home),
     latest_finish: show_time(window.latest_finish, home),
     open_starts: talks.open_starts(now).map(starts => {
@@ -185,6 +197,22 @@ pub fn negotiation_view(talks: Negotiation, home: Zone, now: Minute) -> Negotiat
     }),
     offers: List.filled_by(talks.offers.size, at => offer_view(talks, at, evidence, home)),
     conduct: if evidence is some(record) { conduct_views(talks, record, now) } else { [] },
+    recommendation: recommendation_view(talks, home, now),
+  }
+}
+
+fn recommendation_view(talks: Negotiation, home: Zone, now: Minute) -> RecommendationView? {
+  match try rulings.recommend(talks, now) {
+    :forfeit(side) => RecommendationView {
+      ruling: "forfeit",
+      team: team_name(talks.tournament, talks.at, side),
+    }
+    :default_time(start, basis) => RecommendationView {
+      ruling: "default_time",
+      start: show_time(start, home),
+      basis,
+    }
+    :no_room => RecommendationView { ruling: "no_room" }
   }
 }
 

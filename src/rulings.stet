@@ -1,0 +1,90 @@
+// What happens to a match whose captains didn't agree by the deadline.
+import ./conduct { Evidence, met_requirements }
+import ./negotiation { Negotiation }
+import ./spans { Minute, Span }
+import ./tournament { Side }
+
+// Why a default time was chosen, from the best reason to the worst.
+pub type Basis = both_offered | offered | offered_but_declined | earliest_open | short_notice
+
+pub type Recommendation =
+  | forfeit(Side)
+  | default_time(start: Minute, basis: Basis)
+  | no_room  // The match can't be played unless an organizer makes room.
+
+// Returns none unless the match is waiting for a ruling.
+pub fn recommend(talks: Negotiation, now: Minute) -> Recommendation? {
+  claim (result is not none) == (talks.deadline() is some(deadline) and now >= deadline.at)
+
+  // **No unfair forfeit.** It's never recommended against a team that met the requirements.
+  claim if result is some(:forfeit(side)) {
+    talks.deadline() is some(deadline) and not met_requirements(talks.evidence(deadline), side)
+  }
+
+  // It's recommended just when the captains had their full chance, and only one of them took it.
+  claim if talks.deadline() is some(deadline) and now >= deadline.at {
+    (result is some(:forfeit(_)))
+      == (not deadline.is_rushed
+        and met_requirements(talks.evidence(deadline), 0)
+          != met_requirements(talks.evidence(deadline), 1))
+  }
+
+  deadline = try talks.deadline()
+  if not deadline.has_passed(now) { return none }
+  evidence = talks.evidence(deadline)
+  (first, second) = (evidence.conduct(0, now), evidence.conduct(1, now))
+  if not deadline.is_rushed and first.meets_requirements != second.meets_requirements {
+    return :forfeit(if first.meets_requirements { 1 } else { 0 })
+  }
+
+  favored = favored_side(evidence, first.offered_minutes, second.offered_minutes)
+  (start, basis) = default_time(evidence, favored, talks.open_starts(now), now) else return :no_room
+  :default_time(start, basis)
+}
+
+// The team that offered more time gets its way. In a tie, it's the one that offered first.
+fn favored_side(evidence: Evidence, first_minutes: Int, second_minutes: Int) -> Side {
+  if first_minutes == second_minutes { return evidence.offers.first()?.side else 0 }
+  if first_minutes > second_minutes { 0 } else { 1 }
+}
+
+// Returns the earliest of the best times that give the teams a reply period's notice. If no open
+// time gives that much, it returns the one that gives the most.
+fn default_time(
+  evidence: Evidence,
+  favored: Side,
+  open_starts: [Span],
+  now: Minute,
+) -> (Minute, Basis)? {
+  last_start = (try open_starts.last()).finish - 1
+  first_start = now + evidence.terms.reply_minutes
+  if last_start < first_start { return (last_start, :short_notice) }
+  with_notice = spans.common(open_starts, [Span { start: first_start, finish: last_start + 1 }])
+
+  (offered, others) = (offered_by(evidence, favored), offered_by(evidence, 1 - favored))
+  choices: List<(List<Span>, Basis)> = [
+    (spans.common(offered, others), :both_offered),
+    (spans.common(offered, not_declined(evidence, favored)), :offered),
+    (spans.common(others, not_declined(evidence, 1 - favored)), :offered),
+    (offered, :offered_but_declined),
+    (others, :offered_but_declined),
+  ]
+
+  for (times, basis) in choices {
+    starts = spans.starts_inside(times, evidence.terms.match_minutes)
+    if spans.common(starts, with_notice).first() is some(found) { return (found.start, basis) }
+  }
+
+  (with_notice[0].start, :earliest_open)
+}
+
+fn offered_by(evidence: Evidence, side: Side) -> List<Span> {
+  spans.merged(evidence.offers.filter(offer => offer.side == side).flat_map(offer => offer.times))
+}
+
+// A time that was declined stays so, even if this side offers it again.
+fn not_declined(evidence: Evidence, side: Side) -> List<Span> {
+  declined =
+    evidence.offers.filter(offer => offer.side == side and offer.reply?.answer == :declined)
+  spans.gaps(declined.flat_map(offer => offer.times), evidence.period)
+}

@@ -1,0 +1,69 @@
+import ./samples { cup, span }
+import ./timetable
+import ./tournament { Deadline }
+
+// The deadline is minute 500, by which each team has to offer 240 minutes. A reply is due in 100.
+fn first_of_four() -> Negotiation { Negotiation { tournament: cup(4), at: 0 } }
+
+// Makes an offer that the opponent declines at once.
+fn offer_in_vain(edit talks: Negotiation, side: Side, start: Minute, finish: Minute) {
+  talks.offer(side, [span(start, finish)], 10)
+  talks.decline(1 - side, talks.offers.size, 10)
+}
+
+test "a team that offered too little forfeits, once the deadline has passed" {
+  var talks = first_of_four()
+  side: Side = each(0, 1)
+  offer_in_vain(edit talks, 1 - side, 2_000, 2_240)
+  for _ in 0..3 { offer_in_vain(edit talks, side, 3_000, 3_239) }
+  expect recommend(talks, 499) is none
+  expect recommend(talks, 500) == :forfeit(side)
+}
+
+test "a team that ignored an offer forfeits, and can't make up for it later" {
+  var talks = first_of_four()
+  offer_in_vain(edit talks, 1, 3_000, 4_000)
+  talks.offer(0, [span(2_000, 2_240)], 10)
+  talks.decline(1, 2, 600)
+  expect recommend(talks, 600) == :forfeit(1)
+}
+
+test "nobody forfeits if both are at fault, or if the deadline was rushed" {
+  expect recommend(first_of_four(), 500) == :default_time(1_000, :earliest_open)
+
+  var talks = first_of_four()
+  talks.tournament.matches[0].deadline = Deadline { at: 500, is_rushed: true }
+  talks.offer(0, [span(2_000, 3_000)], 10)
+  expect recommend(talks, 500) == :default_time(2_000, :offered)
+}
+
+test "the default is a time that both offered, or else one of the more available team's" {
+  var talks = first_of_four()
+  offer_in_vain(edit talks, 0, 2_000, 2_300)
+  offer_in_vain(edit talks, 1, 3_000, 3_300)
+  expect recommend(talks, 500) == :default_time(2_000, :offered_but_declined)
+
+  offer_in_vain(edit talks, 1, 2_241, 2_400)  // That's a minute short of a match in common.
+  expect recommend(talks, 500) == :default_time(2_241, :offered_but_declined)
+
+  offer_in_vain(edit talks, 0, 3_240, 3_300)
+  expect recommend(talks, 500) == :default_time(3_240, :both_offered)
+}
+
+test "a time that wasn't declined comes first, and offering a declined one again doesn't help" {
+  var talks = first_of_four()
+  offer_in_vain(edit talks, 0, 2_000, 2_900)
+  offer_in_vain(edit talks, 1, 3_000, 3_300)
+  talks.offer(0, [span(2_000, 2_900)], 499)
+  talks.offer(1, [span(4_000, 4_060)], 499)
+  expect recommend(talks, 500) == :default_time(4_000, :offered)
+}
+
+test "a default time has a free referee, and as much notice as there's room for" {
+  var talks = first_of_four()
+  timetable.book(edit talks.tournament, 1, 1_030, :agreed, [], 0)
+  expect recommend(talks, 500) == :default_time(1_090, :earliest_open)
+  expect recommend(talks, 2_000) == :default_time(2_100, :earliest_open)
+  expect recommend(talks, 9_519) == :default_time(9_520, :short_notice)
+  expect recommend(talks, 9_520) == :no_room
+}
