@@ -47,9 +47,16 @@ pub fn side_of(talks: Negotiation, caller: SignedIn<Text>) -> Side {
   talks.tournament.side_of(talks.at, caller.id) else fail not_a_captain()
 }
 
+// Any of the tournament's referees may rule, since a match that has no time has no referee yet.
+pub fn permit_ruling(tournament: Tournament, caller: SignedIn<Text>) {
+  if not tournament.has_referee(caller.id) {
+    fail error.forbidden("you aren't a referee of this tournament", code: "not_a_referee")
+  }
+}
+
 // An organizer may stand in, so that an absent referee can't stall the bracket.
 pub fn permit_result(tournament: Tournament, at: Size, caller: SignedIn<Text>) {
-  slot = tournament.matches[at].slot() else tournament.matches[at].outcome()?.played.slot
+  slot = tournament.matches[at].slot() else tournament.matches[at].outcome()?.played?.slot
   is_its_referee = slot is some(found) and tournament.duty(found).referee_id == caller.id
   if not is_its_referee and not is_organizer(caller) {
     fail error.forbidden("you aren't this match's referee", code: "not_the_referee")

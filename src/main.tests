@@ -239,3 +239,25 @@ test "when the deadline passes, the referee is shown a recommendation" with scen
     expect olga.get(first).json_at("recommendation") == `{"ruling":"forfeit","team":"Foxes"}`
   })
 }
+
+test "a referee rules a forfeit, and then a default time" with scenarios {
+  with_server(() => {
+    Duel { olga, ann, bo, path } = start_duel()
+    (first, final) = ("{path}/matches/1", "{path}/matches/2")
+    expect offer(ann, first, "2027-03-05T09:00", "2027-03-05T13:00").status() == 201
+    wait(2 * day)
+    expect ann.post("{first}/ruling", `{"forfeit":"Foxes"}`).status() == 403
+    expect olga.post("{first}/ruling", "\{}").status() == 400
+    expect olga.post("{first}/ruling", `{"forfeit":"Owls"}`).text_at("error") == "met_requirements"
+    expect olga.post("{first}/ruling", `{"forfeit":"Foxes"}`).text_at("status") == "forfeited"
+
+    expect offer(ann, final, "2027-03-08T09:00", "2027-03-08T13:00").status() == 201
+    expect offer(bo, final, "2027-03-07T21:00", "2027-03-08T02:00").status() == 201
+    wait(2 * day)
+    start = olga.get(final).text_at("recommendation.start")
+    expect start == "2027-03-08T02:00:00+00:00"
+    expect olga.post("{final}/ruling", json.object().put("default_time", start).finish()).status()
+      == 200
+    expect ann.get(final).text_at("match.booking.start") == "2027-03-08T11:00:00+09:00"
+  })
+}

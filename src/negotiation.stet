@@ -35,7 +35,7 @@ pub fn Negotiation.evidence(self, deadline: Deadline) -> Evidence {
   }
 }
 
-fn Negotiation.check_open(self) {
+pub fn Negotiation.check_open(self) {
   @tournament.check_teams_known(@at)
   @tournament.check_unsettled(@at)
 }

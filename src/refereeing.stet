@@ -1,17 +1,45 @@
-// The routes by which referees report results.
+// The routes by which referees rule on missed deadlines and report results.
+import error
 import json { Json }
 import server/http { Request, Response, SignedIn }
 import server/verbs { Verbs }
 import ./access
 import ./inputs
 import ./results
+import ./rulings
 import ./spans
 import ./state { database }
 import ./tournament { Name }
 import ./views
 
 pub fn add_routes(edit router: http.Router<Text>) {
+  router.write("POST /tournaments/:id/matches/:number/ruling", rule)
   router.write("POST /tournaments/:id/matches/:number/result", report)
+}
+
+// Exactly one of these is sent.
+data Ruling is Json { default_time: Text?, forfeit: Name? }
+
+fn rule(caller: SignedIn<Text>, request: Request, id: Str, number: Int, sent: Ruling) -> Response {
+  database.write(request, caller, (state, tx) => {
+    now = spans.minute_of(tx.now)
+    var talks = access.negotiation_for(state, caller, id, number)
+    access.permit_ruling(talks.tournament, caller)
+
+    home = talks.tournament.zone_for(caller.id)
+    match (sent.default_time, sent.forfeit) {
+      (some(time), none) =>
+        rulings.set_default_time(edit talks, inputs.minute(time, home, "default_time"), now)
+      (none, some(team)) => {
+        side = inputs.side_named(talks.tournament, talks.at, team, "forfeit")
+        rulings.declare_forfeit(edit talks, side, now)
+      }
+      else => fail error.bad_request("send either default_time or forfeit")
+    }
+
+    state.tournaments.put(id, talks.tournament)
+    http.json_of(200, views.match_view(talks.tournament, talks.at, home, now))
+  })
 }
 
 data Report is Json { winner: Name, finish: Text }

@@ -24,24 +24,46 @@ pub fn report(
     )
   }
 
-  decide(edit tournament, at, winner, finish, booking)
-  timetable.absorb_delay(edit tournament, elsewhere, now)
-  deadlines.update(edit tournament, now)
+  decide(edit tournament, at, outcome(tournament, at, winner, finish, booking), elsewhere, now)
 }
 
-fn decide(
-  edit tournament: Tournament,
+// A forfeit is a loss, in a match that finishes when it's ruled.
+pub fn forfeit(edit tournament: Tournament, at: Size, loser: Side, elsewhere: [Duty], now: Minute) {
+  // Even if the clock was set back, it can't finish before its feeders, or it would shorten a rest.
+  var finish = now
+  for source in tournament.matches[at].sources {
+    feeder = source.feeder() else continue
+    if tournament.matches[feeder].outcome() is some(earlier) {
+      finish = max(finish, earlier.finish)
+    }
+  }
+
+  decide(edit tournament, at, outcome(tournament, at, 1 - loser, finish, none), elsewhere, now)
+}
+
+fn outcome(
+  tournament: Tournament,
   at: Size,
-  winning_side: Side,
+  winner: Side,
   finish: Minute,
-  played: Booking,
-) {
-  winner = tournament.known_team(at, winning_side)
-  loser = tournament.known_team(at, 1 - winning_side)
-  tournament.matches[at].status = :decided(Outcome { winner, loser, finish, played })
-  if tournament.matches[at].round is :final and is_eliminated(tournament, loser) {
+  played: Booking?,
+) -> Outcome {
+  Outcome {
+    winner: tournament.known_team(at, winner),
+    loser: tournament.known_team(at, 1 - winner),
+    finish,
+    played,
+  }
+}
+
+fn decide(edit tournament: Tournament, at: Size, decided: Outcome, elsewhere: [Duty], now: Minute) {
+  tournament.matches[at].status = :decided(decided)
+  if tournament.matches[at].round is :final and is_eliminated(tournament, decided.loser) {
     tournament.matches[at + 1].status = :not_needed
   }
+
+  timetable.absorb_delay(edit tournament, elsewhere, now)
+  deadlines.update(edit tournament, now)
 }
 
 pub fn losses(tournament: Tournament, team: Size) -> Int {

@@ -1,8 +1,11 @@
 // What happens to a match whose captains didn't agree by the deadline.
+import error
 import ./conduct { Evidence, met_requirements }
 import ./negotiation { Negotiation }
+import ./results
 import ./spans { Minute, Span }
-import ./tournament { Side }
+import ./timetable
+import ./tournament { Deadline, Side }
 
 // Why a default time was chosen, from the best reason to the worst.
 pub type Basis = both_offered | offered | offered_but_declined | earliest_open | short_notice
@@ -40,6 +43,37 @@ pub fn recommend(talks: Negotiation, now: Minute) -> Recommendation? {
   favored = favored_side(evidence, first.offered_minutes, second.offered_minutes)
   (start, basis) = default_time(evidence, favored, talks.open_starts(now), now) else return :no_room
   :default_time(start, basis)
+}
+
+// A referee may choose any time that could be booked, and not only the recommended one.
+pub fn set_default_time(edit talks: Negotiation, start: Minute, now: Minute) {
+  _ = missed_deadline(talks, now)
+  timetable.book(edit talks.tournament, talks.at, start, :ruled, talks.elsewhere, now)
+}
+
+pub fn declare_forfeit(edit talks: Negotiation, side: Side, now: Minute) {
+  // Not even a referee can make a team forfeit that met the requirements.
+  claim if succeeds {
+    (old talks).deadline() is some(deadline)
+      and now >= deadline.at
+      and not met_requirements((old talks).evidence(deadline), side)
+  }
+
+  if talks.evidence(missed_deadline(talks, now)).conduct(side, now).meets_requirements {
+    fail error.conflict("this team met the offer and reply requirements", code: "met_requirements")
+  }
+
+  results.forfeit(edit talks.tournament, talks.at, side, talks.elsewhere, now)
+}
+
+fn missed_deadline(talks: Negotiation, now: Minute) -> Deadline {
+  talks.check_open()
+  deadline = talks.deadline() else panic("a match that's open has a deadline")
+  if not deadline.has_passed(now) {
+    fail error.conflict("the captains still have time to agree", code: "before_deadline")
+  }
+
+  deadline
 }
 
 // The team that offered more time gets its way. In a tie, it's the one that offered first.

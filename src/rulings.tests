@@ -1,6 +1,4 @@
-import ./samples { cup, span }
-import ./timetable
-import ./tournament { Deadline }
+import ./samples { cup, refusal, span }
 
 // The deadline is minute 500, by which each team has to offer 240 minutes. A reply is due in 100.
 fn first_of_four() -> Negotiation { Negotiation { tournament: cup(4), at: 0 } }
@@ -66,4 +64,32 @@ test "a default time has a free referee, and as much notice as there's room for"
   expect recommend(talks, 2_000) == :default_time(2_100, :earliest_open)
   expect recommend(talks, 9_519) == :default_time(9_520, :short_notice)
   expect recommend(talks, 9_520) == :no_room
+}
+
+test "a referee rules only after the deadline, and only once" {
+  var talks = first_of_four()
+  expect refusal(() => set_default_time(edit talks, 2_000, 499)) == "before_deadline"
+  expect refusal(() => declare_forfeit(edit talks, 0, 499)) == "before_deadline"
+  expect refusal(() => set_default_time(edit talks, 9_521, 500)) == "too_late"
+
+  set_default_time(edit talks, 2_000, 500)
+  expect recommend(talks, 500) is none
+  expect refusal(() => declare_forfeit(edit talks, 0, 500)) == "settled"
+}
+
+test "a forfeit is a loss, and can't be given to a team that met the requirements" {
+  var talks = first_of_four()
+  talks.offer(0, [span(2_000, 2_240)], 10)
+  expect refusal(() => declare_forfeit(edit talks, 0, 500)) == "met_requirements"
+
+  declare_forfeit(edit talks, 1, 500)
+  expect results.losses(talks.tournament, 3) == 1
+  expect talks.tournament.team_at(2, 0) == 0 and talks.tournament.team_at(3, 0) == 3
+}
+
+test "captains may still agree until the referee has ruled" {
+  var talks = first_of_four()
+  talks.offer(0, [span(2_000, 2_240)], 10)
+  talks.accept(1, 1, 2_000, 900)
+  expect recommend(talks, 900) is none
 }

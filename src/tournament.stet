@@ -37,11 +37,12 @@ pub type Channel = Text
     "must be 1 to 40 lower-case letters, digits and hyphens"
 
 // How a match got its time.
-pub type Reason = agreed | broadcast(Channel)
+pub type Reason = agreed | ruled | broadcast(Channel)
 
 pub data Booking { slot: Slot, reason: Reason }
 
-pub data Outcome { winner: Size, loser: Size, finish: Minute, played: Booking }
+// `played` is none for a forfeit.
+pub data Outcome { winner: Size, loser: Size, finish: Minute, played: Booking? }
 
 pub type Status =
   | held(Slot)  // It has no time yet. This is its last chance, which no other match may take.

@@ -99,7 +99,7 @@ pub fn match_view(tournament: Tournament, at: Size, home: Zone, now: Minute) -> 
       if booking.reason is :broadcast(channel) { view.channel = channel }
     }
     :decided(outcome) => {
-      view.booking = slot_view(tournament, outcome.played.slot, home)
+      view.booking = outcome.played.map(booking => slot_view(tournament, booking.slot, home))
       view.winner = tournament.teams[outcome.winner].name
       view.finish = show_time(outcome.finish, home)
     }
@@ -116,8 +116,9 @@ fn status_name(game: Match, now: Minute) -> Text {
       some(deadline) => if deadline.has_passed(now) { "awaiting_ruling" } else { "negotiating" }
     }
     :booked(Booking { reason: :agreed, .. }) => "agreed"
+    :booked(Booking { reason: :ruled, .. }) => "default_time"
     :booked(Booking { reason: :broadcast(_), .. }) => "reserved"
-    :decided(_) => "played"
+    :decided(outcome) => if outcome.played is none { "forfeited" } else { "played" }
     :not_needed => "not_needed"
   }
 }
