@@ -1,7 +1,7 @@
 // Reserving a broadcast slot for a match whose teams aren't known yet.
 import error
+import ./holds
 import ./spans { Minute, Span }
-import ./timetable
 import ./tournament { Channel, Duty, Tournament }
 
 // Fixes the match's time, and moves the earlier rounds' holds up to make way. `on_air` has the
@@ -28,5 +28,5 @@ pub fn reserve(
     fail error.conflict("the channel has another match then", code: "channel_taken")
   }
 
-  timetable.book_over_holds(edit tournament, at, start, :broadcast(channel), elsewhere, now)
+  holds.book_over_holds(edit tournament, at, start, :broadcast(channel), elsewhere, now)
 }

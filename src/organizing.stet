@@ -6,10 +6,10 @@ import server/http { Created, Request, Response, Staff }
 import server/saved_state { Tx }
 import server/verbs { Verbs }
 import ./broadcasts
+import ./holds
 import ./inputs { Period, invalid }
 import ./spans
 import ./state { database }
-import ./timetable
 import ./tournament { Channel, Name, Referee, Team, Terms, Tournament, max_referees, max_teams }
 import ./views
 
@@ -48,7 +48,7 @@ fn create(caller: Staff<Text>, request: Request, new: NewTournament) -> Response
     for at, name in new.referees { add_referee(edit tournament, tx, name, "referees[{at}]") }
     id = tx.new_id()
     elsewhere = state.duties_elsewhere(id, tournament)
-    timetable.draw_up(edit tournament, elsewhere, now)
+    holds.draw_up(edit tournament, elsewhere, now)
     state.tournaments.insert(id, tournament)
     Created(views.tournament_view(id, tournament, home, now)).respond()
   })

@@ -1,8 +1,8 @@
 // Deciding matches, and what that means for the rest of the bracket.
 import error
 import ./deadlines
+import ./holds
 import ./spans { Minute }
-import ./timetable
 import ./tournament { Booking, Duty, Outcome, Side, Tournament }
 
 // Records who won a booked match. Rest is counted from when it really finished.
@@ -62,7 +62,7 @@ fn decide(edit tournament: Tournament, at: Size, decided: Outcome, elsewhere: [D
     tournament.matches[at + 1].status = :not_needed
   }
 
-  timetable.absorb_delay(edit tournament, elsewhere, now)
+  holds.absorb_delay(edit tournament, elsewhere, now)
   deadlines.update(edit tournament, now)
 }
 

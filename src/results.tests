@@ -1,4 +1,5 @@
 import ./samples { cup, refusal }
+import ./timetable
 
 // Books a match as early as it can be, and plays it to time.
 fn play(edit made: Tournament, at: Size, winner: Side) {

@@ -1,7 +1,7 @@
 // Tournaments for the tests of the rules. Each is created at minute 0, and begins at minute 1,000.
 import error
+import ./holds
 import ./spans { Minute, Span }
-import ./timetable
 import ./tournament { Duty, Person, Referee, Team, Terms, Tournament }
 
 pub const usual_terms = Terms {
@@ -40,7 +40,7 @@ pub fn cup(
     referees: List.filled_by(referees, at => referee(at)),
   }
 
-  timetable.draw_up(edit made, elsewhere, 0)
+  holds.draw_up(edit made, elsewhere, 0)
   made
 }
 

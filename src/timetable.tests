@@ -1,28 +1,7 @@
-import ./samples { cup, slot_starts, span }
+import ./samples { cup, span }
 
 test "each round can start once the one before has played and rested" {
   expect earliest_starts(cup(4), 1_000) == [1_000, 1_000, 1_090, 1_090, 1_180, 1_270, 1_360]
-}
-
-test "holds are as late as the later rounds allow" {
-  roomy = cup(4, referees: 2)
-  expect slot_starts(roomy) == [9_580, 9_580, 9_670, 9_670, 9_760, 9_850, 9_940]
-  expect latest_finish(roomy, 0) == 9_640 and latest_finish(roomy, 6) == 10_000
-}
-
-test "with one referee, a round's matches are held one after another" {
-  expect slot_starts(cup(4)) == [9_460, 9_520, 9_610, 9_670, 9_760, 9_850, 9_940]
-}
-
-test "holds avoid a referee's duties in other tournaments" {
-  duty = Duty { referee_id: "referee0", span: span(9_900, 9_950) }
-  expect slot_starts(cup(2, elsewhere: [duty])) == [9_660, 9_750, 9_840]
-}
-
-test "a tournament has to fit its period" {
-  expect slot_starts(cup(4, referees: 2, finish: 1_420))[0] == 1_000
-  expect cup(4, referees: 2, finish: 1_419) fails error.Error { status: 409, .. }
-  expect cup(4, referees: 1, finish: 1_420) fails error.Error { status: 409, .. }
 }
 
 test "a match can start whenever a referee is free, up to its latest finish" {
