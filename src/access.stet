@@ -47,6 +47,12 @@ pub fn side_of(talks: Negotiation, caller: SignedIn<Text>) -> Side {
   talks.tournament.side_of(talks.at, caller.id) else fail not_a_captain()
 }
 
+// Organizers appoint referees, who may then say when they're away.
+pub fn permit_referee_change(tournament: Tournament, caller: SignedIn<Text>, referee_id: Str?) {
+  is_own = referee_id == caller.id and tournament.has_referee(caller.id)
+  if not is_own and not is_organizer(caller) { fail error.forbidden(code: "not_allowed") }
+}
+
 // Any of the tournament's referees may rule, since a match that has no time has no referee yet.
 pub fn permit_ruling(tournament: Tournament, caller: SignedIn<Text>) {
   if not tournament.has_referee(caller.id) {

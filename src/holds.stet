@@ -62,12 +62,12 @@ pub fn absorb_delay(edit tournament: Tournament, elsewhere: [Duty], now: Minute)
 }
 
 // Plans the holds again, unless the old plan is better for some match.
-fn relax_holds(edit tournament: Tournament, elsewhere: [Duty], now: Minute) {
+pub fn relax_holds(edit tournament: Tournament, elsewhere: [Duty], now: Minute) {
   if replanned(tournament, tournament, elsewhere, now) is some(planned) { tournament = planned }
 }
 
 // Returns `changed` with new holds, or none if a match that had a usable slot would lose it.
-fn replanned(
+pub fn replanned(
   was: Tournament,
   take changed: Tournament,
   elsewhere: [Duty],
@@ -101,6 +101,6 @@ fn rota_of_bookings(tournament: Tournament, elsewhere: [Duty]) -> Rota {
   Rota(tournament, tournament.bookings().map(booking => tournament.duty(booking.slot)) + elsewhere)
 }
 
-fn no_room() -> error.Error {
+pub fn no_room() -> error.Error {
   error.conflict("that would leave a match with no time or no referee", code: "no_room")
 }

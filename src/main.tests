@@ -261,3 +261,24 @@ test "a referee rules a forfeit, and then a default time" with scenarios {
     expect ann.get(final).text_at("match.booking.start") == "2027-03-08T11:00:00+09:00"
   })
 }
+
+test "organizers extend a tournament and add referees, who say when they're away" with scenarios {
+  with_server(() => {
+    Duel { olga, ann, path, .. } = start_duel()
+    (rita, never_away) = (sign_up("rita"), `{"away":[]}`)
+    expect ann.patch(path, `{"finish":"2027-03-25T00:00"}`).status() == 403
+    expect olga.patch(path, `{"finish":"2027-03-25T00:00"}`).text_at("matches.2.hold.finish")
+      == "2027-03-25T00:00:00+00:00"
+
+    expect rita.put("{path}/referees/rita", never_away).status() == 404
+    expect ann.put("{path}/referees/ann", never_away).status() == 403
+    expect olga.put("{path}/referees/ann", never_away).status() == 400
+    expect olga.put("{path}/referees/rita", never_away).int_at("referees.size") == 2
+
+    last_day = `{"away":[{"start":"2027-03-24T00:00","finish":"2027-03-25T00:00"}]}`
+    expect rita.put("{path}/referees/olga", last_day).status() == 403
+    expect rita.put("{path}/referees/rita", last_day).text_at("matches.2.hold.referee") == "olga"
+    expect olga.put("{path}/referees/olga", last_day).text_at("matches.2.hold.finish")
+      == "2027-03-24T00:00:00+00:00"
+  })
+}

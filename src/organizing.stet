@@ -2,19 +2,25 @@
 import error
 import json { Json }
 import unicode
-import server/http { Created, Request, Response, Staff }
+import server/http { Created, Request, Response, SignedIn, Staff }
 import server/saved_state { Tx }
 import server/verbs { Verbs }
+import ./access
 import ./broadcasts
+import ./changes
 import ./holds
 import ./inputs { Period, invalid }
 import ./spans
 import ./state { database }
-import ./tournament { Channel, Name, Referee, Team, Terms, Tournament, max_referees, max_teams }
+import ./tournament {
+  Channel, Name, Person, Referee, Team, Terms, Tournament, max_absences, max_referees, max_teams,
+}
 import ./views
 
 pub fn add_routes(edit router: http.Router<Text>) {
   router.write("POST /tournaments", create)
+  router.write("PATCH /tournaments/:id", extend)
+  router.write("PUT /tournaments/:id/referees/:name", set_referee)
   router.write("POST /tournaments/:id/matches/:number/broadcast", reserve)
 }
 
@@ -45,9 +51,14 @@ fn create(caller: Staff<Text>, request: Request, new: NewTournament) -> Response
       referees: [],
     }
 
-    for at, name in new.referees { add_referee(edit tournament, tx, name, "referees[{at}]") }
+    for at, name in new.referees {
+      person = referee_named(tournament, tx, name, "referees[{at}]")
+      if tournament.has_referee(person.id) { fail invalid("referees[{at}]", "is listed twice") }
+      tournament.referees.push(Referee { person })
+    }
+
     id = tx.new_id()
-    elsewhere = state.duties_elsewhere(id, tournament)
+    elsewhere = state.duties_elsewhere(id, tournament.referees)
     holds.draw_up(edit tournament, elsewhere, now)
     state.tournaments.insert(id, tournament)
     Created(views.tournament_view(id, tournament, home, now)).respond()
@@ -73,11 +84,55 @@ fn teams_from(tx: Tx, entries: [NewTeam], default_zone: Str) -> List<Team> {
   teams
 }
 
-fn add_referee(edit tournament: Tournament, tx: Tx, name: Str, field: Str) {
+fn referee_named(tournament: Tournament, tx: Tx, name: Str, field: Str) -> Person {
   person = inputs.person_named(tx, name, field)
   if tournament.has_captain(person.id) { fail invalid(field, "a captain can't referee") }
-  if tournament.has_referee(person.id) { fail invalid(field, "this member is already a referee") }
-  tournament.referees.push(Referee { person })
+  person
+}
+
+data Extension is Json { finish: Text }
+
+fn extend(caller: Staff<Text>, request: Request, id: Str, sent: Extension) -> Response {
+  database.write(request, caller, (state, tx) => {
+    now = spans.minute_of(tx.now)
+    var tournament = error.found(state.tournaments.get(id))
+    home = tournament.zone_for(caller.id)
+    finish = inputs.minute(sent.finish, home, "finish")
+    changes.extend(edit tournament, finish, state.duties_elsewhere(id, tournament.referees), now)
+    state.tournaments.put(id, tournament)
+    http.json_of(200, views.tournament_view(id, tournament, home, now))
+  })
+}
+
+type Absences = List<Period> where it.size <= max_absences
+data RefereeTimes is Json { away: Absences }
+
+fn set_referee(
+  caller: SignedIn<Text>,
+  request: Request,
+  id: Str,
+  name: Str,
+  sent: RefereeTimes,
+) -> Response {
+  database.write(request, caller, (state, tx) => {
+    now = spans.minute_of(tx.now)
+    var tournament = access.tournament_for(state, caller, id)
+    access.permit_referee_change(tournament, caller, tx.members.by_name(name)?.id)
+    person = referee_named(tournament, tx, name, "name")
+    if tournament.referees.size == max_referees and not tournament.has_referee(person.id) {
+      fail error.conflict(
+        "a tournament may have {max_referees} referees",
+        code: "too_many_referees",
+      )
+    }
+
+    home = tournament.zone_for(caller.id)
+    referee = Referee { person, away: spans.merged(inputs.spans_of(sent.away, home, "away")) }
+    elsewhere = state.duties_elsewhere(id, tournament.referees + [referee])
+    changes.set_referee(edit tournament, referee, elsewhere, now)
+    state.tournaments.put(id, tournament)
+    http.json_of(200, views.tournament_view(id, tournament, home, now))
+  })
 }
 
 data Reservation is Json { start: Text, channel: Channel }
@@ -100,7 +155,7 @@ fn reserve(
       inputs.minute(sent.start, home, "start"),
       sent.channel,
       state.airtime_elsewhere(id, sent.channel),
-      state.duties_elsewhere(id, tournament),
+      state.duties_elsewhere(id, tournament.referees),
       now,
     )
     state.tournaments.put(id, tournament)

@@ -60,7 +60,7 @@ fn report(
     home = tournament.zone_for(caller.id)
     winner = inputs.side_named(tournament, at, sent.winner, "winner")
     finish = inputs.minute(sent.finish, home, "finish")
-    elsewhere = state.duties_elsewhere(id, tournament)
+    elsewhere = state.duties_elsewhere(id, tournament.referees)
     results.report(edit tournament, at, winner, finish, elsewhere, now)
     state.tournaments.put(id, tournament)
     http.json_of(200, views.match_view(tournament, at, home, now))

@@ -2,12 +2,12 @@
 import ./spans { Minute, Span }
 import ./tournament { Duty, Minutes, Slot, Tournament }
 
-// For each referee, the spans in which they're busy, in the order that those finish.
+// For each referee, the spans in which they're away or on duty, in the order that those finish.
 pub type Rota { busy: List<List<Span>> }
 
 // Duties of anyone who isn't one of the tournament's referees are ignored.
 pub fn Rota.new(tournament: Tournament, duties: [Duty]) -> Rota {
-  var by_referee = Map.of(tournament.referees, referee => (referee.person.id, List<Span>()))
+  var by_referee = Map.of(tournament.referees, referee => (referee.person.id, referee.away))
   for duty in duties {
     if edit by_referee.get(duty.referee_id) is some(busy) { busy.push(duty.span) }
   }

@@ -6,7 +6,7 @@ import ./negotiation { Negotiation }
 import ./offers { Offer }
 import ./spans { Span }
 import ./timetable
-import ./tournament { Duty, Side, Tournament }
+import ./tournament { Duty, Referee, Side, Tournament }
 
 pub data TournamentIndexes {
   person: store.Index<Text>,   // its captains and referees
@@ -33,10 +33,10 @@ pub State is store.Tables
 
 pub const database = saved_state.Database<State>.new()
 
-// Returns the duties of the other tournaments that share a referee with this one.
-pub fn State.duties_elsewhere(self, id: Str, tournament: Tournament) -> List<Duty> {
+// Returns the duties of the other tournaments that need any of these referees.
+pub fn State.duties_elsewhere(self, id: Str, referees: [Referee]) -> List<Duty> {
   var seen = Set<Text>(), duties = List<Duty>()
-  for referee in tournament.referees {
+  for referee in referees {
     for row in @tournaments.all_with_key(it => it.on_duty, referee.person.id) {
       if row.key() != id and seen.add(row.key()) { duties.append(row.value().duties()) }
     }
@@ -56,7 +56,7 @@ pub fn State.airtime_elsewhere(self, id: Str, channel: Str) -> List<Span> {
 }
 
 pub fn State.negotiation(self, id: Str, take tournament: Tournament, at: Size) -> Negotiation {
-  elsewhere = @duties_elsewhere(id, tournament)
+  elsewhere = @duties_elsewhere(id, tournament.referees)
   Negotiation { tournament, at, offers: @offers.get((id, at)) else [], elsewhere }
 }
 
@@ -83,6 +83,12 @@ pub State is saved_state.Stored {
     })
 
     tx.guard_rule("no referee has two matches at once", referees_free)
+
+    referees_present = tournaments.all_changes(before.tournaments, (_, _, saved) => {
+      saved is not some(tournament) or not tournament.has_slot_with_referee_away()
+    })
+
+    tx.guard_rule("no referee has a match while they're away", referees_present)
 
     channels_free = tournaments.all_changes(before.tournaments, (id, _, saved) => {
       saved is not some(tournament) or not has_channel_clash(after, id, tournament)
@@ -150,7 +156,7 @@ fn only_adds_words_of(side: Side?, was: [Offer], saved: [Offer]) -> Bool {
 }
 
 fn has_referee_clash(state: State, id: Str, tournament: Tournament) -> Bool {
-  duties = tournament.duties() + state.duties_elsewhere(id, tournament)
+  duties = tournament.duties() + state.duties_elsewhere(id, tournament.referees)
   has_overlap(duties.map(duty => (duty.referee_id, duty.span)))
 }
 

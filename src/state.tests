@@ -108,3 +108,11 @@ test "no channel has two matches at once" {
     broken_rule(holding(made), "olga", role: 1, state => state.tournaments.insert("other", other))
   expect broken == if start == 5_059 { "no channel has two matches at once" } else { "" }
 }
+
+test "no referee has a match while they're away" {
+  var made = cup(2)
+  before = holding(made)
+  made.referees[0].away = [span(9_999, 10_000)]
+  expect broken_rule(before, "olga", state => state.tournaments.put("cup", made))
+    == "no referee has a match while they're away"
+}

@@ -7,6 +7,7 @@ import ./spans { Minute, Span }
 
 pub const max_teams = 256
 pub const max_referees = 64
+pub const max_absences = 100
 
 pub type Name = Text where 1 <= it.char_count() <= 80
 
@@ -15,7 +16,7 @@ pub data Person { id: Text, name: Text }
 
 pub data Team { name: Name, captain: Person, zone: Text }
 
-pub data Referee { person: Person }
+pub data Referee { person: Person, away: List<Span> = [] }
 
 // A length of time of up to a year.
 pub type Minutes = Int where 1 <= it <= 525_600
@@ -181,3 +182,11 @@ pub fn Tournament.duty(self, slot: Slot) -> Duty {
 }
 
 pub fn Tournament.duties(self) -> List<Duty> { @matches.filter_map(game => @duty(try game.slot())) }
+
+pub fn Tournament.is_referee_away(self, slot: Slot) -> Bool {
+  @referees[slot.referee].away.any(span => span.overlaps(slot.span))
+}
+
+pub fn Tournament.has_slot_with_referee_away(self) -> Bool {
+  @matches.any(game => game.slot() is some(slot) and @is_referee_away(slot))
+}

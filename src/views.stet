@@ -20,7 +20,7 @@ pub data TournamentView is Json {
   finish: Text,
   terms: Terms,
   teams: List<TeamView>,
-  referees: List<Text>,
+  referees: List<RefereeView>,
   matches: List<MatchView>,
   champion: Text?,
 }
@@ -33,6 +33,8 @@ pub data TeamView {
   losses: Int,
   eliminated: Bool,
 }
+
+pub data RefereeView { name: Text, away: List<Period> }
 
 pub data MatchView is Json {
   number: Int,
@@ -61,7 +63,12 @@ pub fn tournament_view(id: Str, tournament: Tournament, home: Zone, now: Minute)
     finish: show_time(tournament.period.finish, home),
     terms: tournament.terms,
     teams: List.filled_by(tournament.teams.size, at => team_view(tournament, at)),
-    referees: tournament.referees.map(referee => referee.person.name),
+    referees: tournament.referees.map(referee => {
+      RefereeView {
+        name: referee.person.name,
+        away: referee.away.map(span => show_span(span, home)),
+      }
+    }),
     matches: List.filled_by(tournament.matches.size, at => match_view(tournament, at, home, now)),
     champion: results.champion(tournament).map(team => tournament.teams[team].name),
   }

@@ -1,0 +1,39 @@
+// How organizers and referees adjust a tournament that's under way.
+import error
+import ./deadlines
+import ./holds
+import ./spans { Minute }
+import ./tournament { Duty, Referee, Tournament }
+
+pub fn extend(edit tournament: Tournament, finish: Minute, elsewhere: [Duty], now: Minute) {
+  if finish < tournament.period.finish {
+    fail error.conflict("a tournament can't be shortened", code: "too_early")
+  }
+
+  tournament.period.finish = finish
+  holds.relax_holds(edit tournament, elsewhere, now)
+  deadlines.update(edit tournament, now)
+}
+
+// Adds a referee, or replaces the times at which one is away. Their holds move, but not their
+// bookings.
+pub fn set_referee(edit tournament: Tournament, referee: Referee, elsewhere: [Duty], now: Minute) {
+  var changed = copy tournament
+  match changed.referees.find_where(other => other.person.id == referee.person.id) {
+    some(at) => changed.referees[at] = referee
+    none => changed.referees.push(referee)
+  }
+
+  if changed.bookings().any(booking => changed.is_referee_away(booking.slot)) {
+    fail error.conflict("the referee has a match booked then", code: "referee_booked")
+  }
+
+  if changed.has_slot_with_referee_away() {
+    changed = holds.replanned(tournament, changed, elsewhere, now) else fail holds.no_room()
+  } else {
+    holds.relax_holds(edit changed, elsewhere, now)
+  }
+
+  tournament = changed
+  deadlines.update(edit tournament, now)
+}

@@ -1,0 +1,36 @@
+import ./samples { cup, referee, refusal, slot_starts, span }
+import ./spans { Span }
+import ./timetable
+
+fn away(number: Int, times: List<Span>) -> Referee { Referee { ..referee(number), away: times } }
+
+test "a later finish makes room for a match that has run out of time" {
+  var made = cup(2)
+  expect timetable.open_starts(made, 0, [], 9_800) == []
+  expect refusal(() => extend(edit made, 9_999, [], 9_800)) == "too_early"
+
+  extend(edit made, 11_000, [], 9_800)
+  expect timetable.open_starts(made, 0, [], 9_800) == [span(9_801, 10_761)]
+}
+
+test "another referee lets the first rounds be played later" {
+  var made = cup(4)
+  set_referee(edit made, referee(1), [], 0)
+  expect slot_starts(made) == slot_starts(cup(4, referees: 2))
+}
+
+test "nothing is held or booked while its referee is away" {
+  var made = cup(2)
+  set_referee(edit made, away(0, [span(2_000, 3_000), span(9_000, 10_000)]), [], 0)
+  expect slot_starts(made) == [8_760, 8_850, 8_940]
+  expect timetable.open_starts(made, 0, [], 0) == [span(1_000, 1_941), span(3_000, 8_761)]
+}
+
+test "a referee can't be away for a booking, or for a match's last chance" {
+  var made = cup(2)
+  timetable.book(edit made, 0, 2_000, :agreed, [], 0)
+  expect refusal(() => set_referee(edit made, away(0, [span(2_059, 2_060)]), [], 0))
+    == "referee_booked"
+  expect refusal(() => set_referee(edit made, away(0, [span(2_239, 10_000)]), [], 0)) == "no_room"
+  set_referee(edit made, away(0, [span(2_240, 10_000)]), [], 0)
+}
