@@ -37,3 +37,17 @@ pub fn set_referee(edit tournament: Tournament, referee: Referee, elsewhere: [Du
   tournament = changed
   deadlines.update(edit tournament, now)
 }
+
+// Frees a match's time. Its captains begin again, with a new deadline and no offers, so that nobody
+// is judged on what they did or didn't say while the match was booked.
+pub fn cancel_booking(edit tournament: Tournament, at: Size, elsewhere: [Duty], now: Minute) {
+  edit game = tournament.matches[at]
+  :booked(booking) =
+    game.status else fail error.conflict("the match isn't booked", code: "not_booked")
+  game.status = :held(booking.slot)
+  game.deadline = none
+  game.attempt += 1
+
+  holds.relax_holds(edit tournament, elsewhere, now)
+  deadlines.update(edit tournament, now)
+}

@@ -1,3 +1,4 @@
+import ./broadcasts
 import ./samples { cup, referee, refusal, slot_starts, span }
 import ./spans { Span }
 import ./timetable
@@ -33,4 +34,12 @@ test "a referee can't be away for a booking, or for a match's last chance" {
     == "referee_booked"
   expect refusal(() => set_referee(edit made, away(0, [span(2_239, 10_000)]), [], 0)) == "no_room"
   set_referee(edit made, away(0, [span(2_240, 10_000)]), [], 0)
+}
+
+test "canceling a broadcast gives the earlier rounds their time back" {
+  var made = cup(4)
+  expect refusal(() => cancel_booking(edit made, 5, [], 0)) == "not_booked"
+  broadcasts.reserve(edit made, 5, 5_000, "main", [], [], 0)
+  cancel_booking(edit made, 5, [], 0)
+  expect slot_starts(made) == slot_starts(cup(4)) and made.broadcasts() == []
 }

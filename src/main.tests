@@ -282,3 +282,27 @@ test "organizers extend a tournament and add referees, who say when they're away
       == "2027-03-24T00:00:00+00:00"
   })
 }
+
+test "after a booking is canceled, the captains begin again" with scenarios {
+  with_server(() => {
+    Duel { olga, ann, bo, path } = start_duel()
+    first = "{path}/matches/1"
+    expect offer(ann, first, "2027-03-05T09:00", "2027-03-05T13:00").status() == 201
+    expect accept(bo, first, 1, "2027-03-04T20:00").status() == 200
+    wait(3 * day)
+
+    expect bo.delete("{first}/booking").status() == 403
+    expect olga.delete("{first}/booking").text_at("deadline") == "2027-03-06T09:00:00+00:00"
+    expect bo.get(first).int_at("offers.size") == 0 and not bo.get(first).contains("recommendation")
+  })
+}
+
+test "deleting a tournament frees its referees" with scenarios {
+  with_server(() => {
+    Duel { olga, ann, path, .. } = start_duel()
+    expect ann.delete(path).status() == 403 and olga.delete(path).status() == 204
+    expect olga.get(path).status() == 404
+    expect olga.post("/tournaments", duel).text_at("matches.2.hold.finish")
+      == "2027-03-20T00:00:00+00:00"
+  })
+}

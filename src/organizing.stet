@@ -20,8 +20,10 @@ import ./views
 pub fn add_routes(edit router: http.Router<Text>) {
   router.write("POST /tournaments", create)
   router.write("PATCH /tournaments/:id", extend)
+  router.write("DELETE /tournaments/:id", delete)
   router.write("PUT /tournaments/:id/referees/:name", set_referee)
   router.write("POST /tournaments/:id/matches/:number/broadcast", reserve)
+  router.write("DELETE /tournaments/:id/matches/:number/booking", cancel_booking)
 }
 
 data NewTeam { name: Name, captain: Name, zone: Text? }
@@ -104,6 +106,14 @@ fn extend(caller: Staff<Text>, request: Request, id: Str, sent: Extension) -> Re
   })
 }
 
+fn delete(caller: Staff<Text>, request: Request, id: Str) -> Response {
+  database.write(request, caller, (state, _) => {
+    if not state.tournaments.has(id) { fail error.not_found() }
+    state.remove_tournament(id)
+    http.empty(204)
+  })
+}
+
 type Absences = List<Period> where it.size <= max_absences
 data RefereeTimes is Json { away: Absences }
 
@@ -160,5 +170,21 @@ fn reserve(
     )
     state.tournaments.put(id, tournament)
     Created(views.match_view(tournament, at, home, now)).respond()
+  })
+}
+
+fn cancel_booking(caller: Staff<Text>, request: Request, id: Str, number: Int) -> Response {
+  database.write(request, caller, (state, tx) => {
+    now = spans.minute_of(tx.now)
+    var tournament = error.found(state.tournaments.get(id))
+    at = tournament.match_numbered(number)
+    changes.cancel_booking(
+      edit tournament,
+      at,
+      state.duties_elsewhere(id, tournament.referees),
+      now,
+    )
+    state.tournaments.put(id, tournament)
+    http.json_of(200, views.match_view(tournament, at, tournament.zone_for(caller.id), now))
   })
 }

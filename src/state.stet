@@ -25,8 +25,8 @@ pub TournamentIndexes is store.Indexes<Text, Tournament> {
 
 pub type State {
   pub tournaments: store.Table<Text, Tournament, store.InMemory, TournamentIndexes> = store.Table(),
-  // By tournament and match. They're apart from the tournament, so that its row stays small.
-  pub offers: store.Table<(Text, Int), List<Offer>> = store.Table(),
+  // By tournament, match and attempt. They're kept apart so that the tournament's row stays small.
+  pub offers: store.Table<(Text, Int, Int), List<Offer>> = store.Table(),
 }
 
 pub State is store.Tables
@@ -57,12 +57,18 @@ pub fn State.airtime_elsewhere(self, id: Str, channel: Str) -> List<Span> {
 
 pub fn State.negotiation(self, id: Str, take tournament: Tournament, at: Size) -> Negotiation {
   elsewhere = @duties_elsewhere(id, tournament.referees)
-  Negotiation { tournament, at, offers: @offers.get((id, at)) else [], elsewhere }
+  offers = @offers.get((id, at, tournament.matches[at].attempt)) else []
+  Negotiation { tournament, at, offers, elsewhere }
 }
 
 pub fn State.save_negotiation(edit self, id: Str, talks: Negotiation) {
   if @tournaments.get(id) != talks.tournament { @tournaments.put(id, talks.tournament) }
-  @offers.put((id, talks.at), talks.offers)
+  @offers.put((id, talks.at, talks.tournament.matches[talks.at].attempt), talks.offers)
+}
+
+pub fn State.remove_tournament(edit self, id: Str) {
+  @tournaments.remove(id)
+  _ = @offers.remove_range(:under(id))
 }
 
 pub State is saved_state.Stored {
@@ -72,11 +78,11 @@ pub State is saved_state.Stored {
     // A new table won't compile until it's listed here.
     State { tournaments, offers } = after
 
-    by_organizer = tournaments.all_changes(before.tournaments, (_, was, _) => {
-      was is not none or tx.role >= access.organizer_role
+    by_organizer = tournaments.all_changes(before.tournaments, (_, was, saved) => {
+      (was is not none and saved is not none) or tx.role >= access.organizer_role
     })
 
-    tx.guard_rule("only an organizer creates a tournament", by_organizer)
+    tx.guard_rule("only an organizer creates or deletes a tournament", by_organizer)
 
     referees_free = tournaments.all_changes(before.tournaments, (id, _, saved) => {
       saved is not some(tournament) or not has_referee_clash(after, id, tournament)
@@ -114,9 +120,9 @@ pub State is saved_state.Stored {
 
     tx.guard_rule("a result is final", final_results)
 
-    own_words = offers.all_changes(before.offers, ((id, at), was, saved) => {
-      side = tournaments.get(id)?.side_of(at, tx.user_id)
-      only_adds_words_of(side, was else [], saved else [])
+    own_words = offers.all_changes(before.offers, ((id, at, _), was, saved) => {
+      tournament = tournaments.get(id) else return saved is none
+      only_adds_words_of(tournament.side_of(at, tx.user_id), was else [], saved else [])
     })
 
     tx.guard_rule("captains only add offers and replies of their own", own_words)

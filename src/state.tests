@@ -21,12 +21,23 @@ fn holding(tournament: Tournament) -> State {
   state
 }
 
-test "only an organizer creates a tournament" {
+test "only an organizer creates or deletes a tournament" {
   made = cup(2)
   expect broken_rule(State {}, "olga", role: 1, state => state.tournaments.insert("cup", made))
     == ""
   expect broken_rule(State {}, "ann", state => state.tournaments.insert("cup", made))
-    == "only an organizer creates a tournament"
+    == "only an organizer creates or deletes a tournament"
+}
+
+test "a tournament is deleted with its offers" {
+  var before = holding(cup(2))
+  before.offers.put(("cup", 0, 0), [Offer { side: 0, times: [span(1_000, 2_000)], made_at: 0 }])
+  expect broken_rule(before, "olga", role: 1, state => state.remove_tournament("cup")) == ""
+  expect broken_rule(before, "captain0", state => state.remove_tournament("cup"))
+    == "only an organizer creates or deletes a tournament"
+
+  before.remove_tournament("cup")
+  expect before.offers.size() == 0
 }
 
 test "no referee has two matches at once, in one tournament or in two" {
@@ -58,8 +69,8 @@ test "captains only add offers and replies of their own" {
 
   for (user_id, was, saved, broken) in cases {
     var before = holding(cup(2))
-    before.offers.put(("cup", 0), was)
-    expect broken_rule(before, user_id, state => state.offers.put(("cup", 0), saved)) == broken
+    before.offers.put(("cup", 0, 0), was)
+    expect broken_rule(before, user_id, state => state.offers.put(("cup", 0, 0), saved)) == broken
   }
 }
 

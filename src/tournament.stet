@@ -64,6 +64,7 @@ pub data Match {
   sources: [Source; 2],
   status: Status,
   deadline: Deadline? = none,    // set once its captains can negotiate
+  attempt: Int = 0,              // how many of its bookings have been canceled
   lost_broadcast: Bool = false,  // because an earlier match finished late
 }
 
