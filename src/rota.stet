@@ -20,8 +20,17 @@ pub fn Rota.free_starts(self, window: Span, length: Minutes) -> List<Span> {
   spans.merged(@busy.flat_map(busy => spans.starts_inside(spans.gaps(busy, window), length)))
 }
 
+spec fn is_free(busy: [Span], span: Span) -> Bool {
+  every other in busy { other.finish <= span.start or span.finish <= other.start }
+}
+
 // Returns a referee who is free for all of the span, choosing the least busy.
 pub fn Rota.free_referee(self, span: Span) -> Size? {
+  claim if result is some(referee) { referee < @busy.size and is_free(@busy[referee], span) }
+  claim if result is none {
+    every busy in @busy { not is_free(busy, span) }
+  }
+
   var chosen: Size? = none
   for referee, busy in @busy {
     if busy.any(other => other.overlaps(span)) { continue }

@@ -7,9 +7,43 @@ import ./rota { Rota }
 import ./spans { Minute, Span }
 import ./tournament { Booking, Duty, Reason, Slot, Tournament }
 
+// When a match can finish, if `earliest` is its earliest start. The claims use this.
+spec fn can_finish(tournament: Tournament, at: Int, earliest: Int) -> Int {
+  require 0 <= at < tournament.matches.size
+
+  match tournament.matches[at].status {
+    :booked(booking) => booking.slot.span.finish
+    :decided(outcome) => outcome.finish
+    else => earliest + tournament.terms.match_minutes
+  }
+}
+
+// Whether this match, starting then, lets each of its feeders finish and its teams rest, if those
+// start as `starts` says.
+pub spec fn follows_feeders(tournament: Tournament, starts: [Int], at: Int, start: Int) -> Bool {
+  require 0 <= at < tournament.matches.size and at <= starts.size
+
+  every source in tournament.matches[at].sources {
+    if source is :winner_of(feeder) | :loser_of(feeder) {
+      feeder < at
+        and start >= can_finish(tournament, feeder, starts[feeder]) + tournament.terms.rest_minutes
+    }
+  }
+}
+
 // Returns the earliest start of each match that allows for its feeders' play and their teams' rest,
 // if no match begins before `floor`.
 pub fn earliest_starts(tournament: Tournament, floor: Minute) -> List<Minute> {
+  claim result.size == tournament.matches.size
+  claim every at, start in result {
+    start >= floor and follows_feeders(tournament, result, at, start)
+  }
+
+  // No match is kept waiting for even a minute longer.
+  claim every at, start in result {
+    start == floor or not follows_feeders(tournament, result, at, start - 1)
+  }
+
   var starts = List<Minute>()
   for game in tournament.matches {
     var start = floor
@@ -36,8 +70,20 @@ pub fn first_open_minute(tournament: Tournament, now: Minute) -> Minute {
   max(tournament.period.start, now + 1)
 }
 
+// Whether this match, finishing then, lets its teams rest before the slot of each match that it
+// feeds.
+spec fn leaves_room(tournament: Tournament, at: Int, finish: Int) -> Bool {
+  finish <= tournament.period.finish and every game in tournament.matches {
+    if game.slot() is some(slot) and any source in game.sources { source.feeder() == at } {
+      finish + tournament.terms.rest_minutes <= slot.span.start
+    }
+  }
+}
+
 // Returns the latest finish of a match that leaves room for the later rounds.
 pub fn latest_finish(tournament: Tournament, at: Size) -> Minute {
+  claim leaves_room(tournament, at, result) and not leaves_room(tournament, at, result + 1)
+
   var latest = tournament.period.finish
   for game in tournament.matches {
     if game.is_fed_by(at) and game.slot() is some(slot) {
@@ -96,6 +142,18 @@ pub fn book(
   now: Minute,
 ) {
   require tournament.matches[at].status is :held(_)
+  claim if succeeds {
+    tournament.matches[at].status is :booked(booking)
+      and booking.slot.span.start == start > now
+      and booking.slot.span.finish == start + tournament.terms.match_minutes
+      and leaves_room(old tournament, at, booking.slot.span.finish)
+      and follows_feeders(
+        old tournament,
+        earliest_starts(old tournament, first_open_minute(old tournament, now)),
+        at,
+        start,
+      )
+  }
 
   span = tournament.span_from(start)
   window(tournament, at, now).admit(span)
@@ -103,8 +161,21 @@ pub fn book(
   tournament.matches[at].status = :booked(Booking { slot: Slot { span, referee }, reason })
 }
 
+// **Rest.** Every booked match follows its feeders.
+spec fn keeps_rest(tournament: Tournament, starts: [Int]) -> Bool {
+  starts.size == tournament.matches.size and every at, game in tournament.matches {
+    if game.status is :booked(booking) {
+      follows_feeders(tournament, starts, at, booking.slot.span.start)
+    }
+  }
+}
+
 // Returns the first match that's booked to start before its feeders can finish and rest.
 pub fn first_early_booking(tournament: Tournament) -> Size? {
+  claim if result is none {
+    keeps_rest(tournament, earliest_starts(tournament, tournament.period.start))
+  }
+
   starts = earliest_starts(tournament, tournament.period.start)
   for at, game in tournament.matches {
     if game.status is :booked(booking) and booking.slot.span.start < starts[at] { return at }

@@ -81,6 +81,10 @@ pub fn Match.outcome(self) -> Outcome? {
   if @status is :decided(outcome) { outcome } else { none }
 }
 
+fn Match.is_fed_from_before(self, at: Size) -> Bool {
+  @sources.all(source => source.feeder() is not some(feeder) or feeder < at)
+}
+
 pub fn Match.is_fed_by(self, feeder: Size) -> Bool {
   @sources[0].feeder() == feeder or @sources[1].feeder() == feeder
 }
@@ -95,7 +99,7 @@ pub data Tournament {
   teams: List<Team>,
   referees: List<Referee>,
   matches: List<Match> = [],
-}
+} where every at, game in matches { game.is_fed_from_before(at) }
 
 // Returns the zone in which this member writes and reads times: their team's, or the tournament's.
 pub fn Tournament.zone_for(self, member_id: Str) -> Zone {
