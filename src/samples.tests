@@ -1,4 +1,4 @@
-// Tournaments for the tests of the rules. Each is created at minute 0, and begins at minute 1,000.
+// Tournaments for the tests of the rules. Each begins at minute 1,000.
 import error
 import ./holds
 import ./spans { Minute, Span }
@@ -24,6 +24,7 @@ pub fn cup(
   finish: Minute = 10_000,
   terms: Terms = usual_terms,
   elsewhere: [Duty] = [],
+  now: Minute = 0,
 ) -> Tournament {
   var made = Tournament {
     name: "Cup",
@@ -40,7 +41,7 @@ pub fn cup(
     referees: List.filled_by(referees, at => referee(at)),
   }
 
-  holds.draw_up(edit made, elsewhere, 0)
+  holds.draw_up(edit made, elsewhere, now)
   made
 }
 
