@@ -1,6 +1,9 @@
 // These tests run the real server on a simulated network, disk and clock.
 import json
 import tasks
+import time
+import server/access_test { Customer }
+import server/request_search
 import server/scenarios { Reply, TestClient, anonymous, as_user, day, wait }
 
 fn with_server(scene: fn()) {
@@ -305,4 +308,145 @@ test "deleting a tournament frees its referees" with scenarios {
     expect olga.post("/tournaments", duel).text_at("matches.2.hold.finish")
       == "2027-03-20T00:00:00+00:00"
   })
+}
+
+test "whatever fails, an acknowledged offer is kept and a retry doesn't repeat it" with scenarios {
+  with_server(() => {
+    Duel { ann, path, .. } = start_duel()
+    first = "{path}/matches/1"
+    replies = simulate(() => tasks.map_index(2, i => keyed_offer(ann, first, i)))
+    for i, reply in replies {
+      if reply.end is :status(201) { expect ann.get(first).contains("2027-03-1{i}T09:00") }
+    }
+
+    for i in 0..2 { expect keyed_offer(ann, first, i).status() == 201 }
+    expect ann.get(first).int_at("offers.size") == 2
+  })
+}
+
+fn keyed_offer(captain: TestClient, match_path: Str, i: Int) -> Reply {
+  offer(
+    captain.with_header("idempotency-key", "key-{i}"),
+    match_path,
+    "2027-03-1{i}T09:00",
+    "2027-03-1{i}T13:00",
+  )
+}
+
+test "whatever fails, an acceptance and its booking are saved together" with scenarios {
+  with_server(() => {
+    Duel { ann, bo, path, .. } = start_duel()
+    first = "{path}/matches/1"
+    expect offer(ann, first, "2027-03-05T09:00", "2027-03-05T13:00").status() == 201
+    reply = simulate(() => accept(bo, first, 1, "2027-03-04T20:00"))
+
+    shown = ann.get(first)
+    is_booked = shown.text_at("match.status") == "agreed"
+    expect shown.contains("accepted") == is_booked
+    if reply.end is :status(200) { expect is_booked }
+  })
+}
+
+// Creates a tournament of four teams, with a referee and captains whose names begin with `name`.
+fn four_teams(olga: TestClient, name: Str) -> (Text, List<TestClient>, TestClient) {
+  captains = List.filled_by(4, seed => sign_up("{name}{seed}"))
+  referee = sign_up("{name}ref")
+  teams = List.filled_by(
+    4,
+    seed => json.object().put("name", "{name} {seed}").put("captain", "{name}{seed}").finish(),
+  )
+  made = olga.post(
+    "/tournaments",
+    """
+      \{"name": "{name} cup", "start": "2027-03-01T09:00", "finish": "2027-03-20T00:00",
+       "terms": \{"match_minutes": 1, "rest_minutes": 1,
+                 "agree_minutes": 2, "offer_minutes": 60, "reply_minutes": 1},
+       "referees": ["{name}ref"], "teams": [{teams.join(", ")}]}
+      """,
+  )
+  ("/tournaments/{made.text_at("id")}", captains, referee)
+}
+
+test "a match's offers are hidden from other captains, and its result is its referee's"
+    with scenarios {
+  with_server(() => {
+    (olga, rita) = (organizer(), sign_up("rita"))
+    (path, captains, referee) = four_teams(olga, "cup")
+    first = "{path}/matches/1"
+    expect offer(captains[0], first, "2027-03-01T10:00", "2027-03-01T11:00").status() == 201
+    expect captains[1].get(first).status() == 403 and referee.get(first).status() == 200
+    for outsider in [captains[1], referee, olga] {
+      expect offer(outsider, first, "2027-03-01T10:00", "2027-03-01T11:00").status() == 403
+      expect accept(outsider, first, 1, "2027-03-01T10:00").status() == 403
+      expect outsider.post("{first}/offers/1/decline", "").status() == 403
+    }
+
+    expect accept(captains[3], first, 1, "2027-03-01T10:00").status() == 200
+    expect olga.put("{path}/referees/rita", `{"away":[]}`).status() == 200
+    wait(day)
+    expect olga.post("{path}/matches/2/ruling", `{"forfeit":"cup 1"}`).status() == 403
+    expect report(rita, first, "cup 0", "2027-03-01T10:01").status() == 403
+    expect report(referee, first, "cup 0", "2027-03-01T10:01").status() == 200
+  })
+}
+
+// A customer is one tournament's people. This sends each route a request that works, for the next
+// two tests to vary.
+fn set_up_customer(name: Str) -> Customer {
+  olga = organizer()
+  (path, captains, referee) = four_teams(olga, name)
+  spare = duel
+    .replace(`"ann"`, "\"{name}0\"")
+    .replace(`"bo"`, "\"{name}1\"")
+    .replace(`"referees": ["olga"]`, "\"zone\": \"UTC\", \"referees\": [\"{name}2\", \"{name}3\"]")
+  expect olga.delete("/tournaments/{olga.post("/tournaments", spare).text_at("id")}").status()
+    == 204
+
+  first = "{path}/matches/1"
+  expect referee.put("{path}/referees/{name}ref", `{"away":[]}`).status() == 200
+  expect olga.patch(path, `{"finish":"2027-03-21T00:00"}`).status() == 200
+  for number in [6, 7] {
+    expect reserve(olga, "{path}/matches/{number}", "2027-03-1{number}T12:00", name).status() == 201
+  }
+
+  expect olga.delete("{path}/matches/7/booking").status() == 200
+
+  start = referee.get(first).text_at("earliest_start")
+  for _ in 0..2 {
+    expect offer(captains[0], first, start, "2027-03-02T00:00").status() == 201
+  }
+
+  expect captains[3].post("{first}/offers/1/decline", "").status() == 200
+  expect accept(captains[3], first, 2, start).status() == 200
+  wait(2m)
+  finish = time.format((time.parse(start) else panic("it's a time")) + 1m)
+  expect report(referee, first, "{name} 0", finish).status() == 200
+  expect referee.post("{path}/matches/2/ruling", json.object().put("forfeit", "{name} 2").finish())
+      .status()
+    == 200
+  expect offer(captains[0], "{path}/matches/3", "2027-03-05T00:00", "2027-03-06T00:00").status()
+    == 201
+
+  Customer {
+    people: [referee] + captains,
+    staff: [olga],
+    staff_only: [
+      "POST /tournaments",
+      "PATCH DELETE /tournaments/:id",
+      "/tournaments/:id/matches/:number/broadcast",
+      "/tournaments/:id/matches/:number/booking",
+    ],
+  }
+}
+
+test "each route keeps tournaments apart" with scenarios {
+  set_time_limit(5m)
+  access_test.run(with_server, set_up_customer)
+}
+
+// This sends thousands of generated requests, and fails if one breaks a rule in state.stet, causes
+// a panic or gets a 500.
+test "no sequence of requests breaks a rule" (seed: request_search.Seed) with scenarios {
+  set_time_limit(5m)
+  request_search.run(with_server, seed, set_up_customer)
 }
