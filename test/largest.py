@@ -1,0 +1,109 @@
+#!/usr/bin/env python3
+"""Runs the built server on the largest tournament, and checks that it survives a kill."""
+import json
+import os
+import subprocess
+import time
+import urllib.error
+import urllib.request
+from concurrent.futures import ThreadPoolExecutor
+from datetime import datetime, timedelta, timezone
+
+TEAMS, REFEREES, ABSENCES, OFFERS, TIMES = 256, 64, 100, 50, 20
+PASSWORD = "a long password"
+BEGIN = datetime.now(timezone.utc).replace(second=0, microsecond=0) + timedelta(days=1)
+opener = urllib.request.build_opener(urllib.request.ProxyHandler({}))
+slowest = {}
+
+
+def start_server():
+    env = dict(os.environ, ORGANIZER_NAME="olga", ORGANIZER_PASSWORD=PASSWORD)
+    server = subprocess.Popen([os.environ["PROGRAM"]], env=env, stdout=subprocess.PIPE)
+    assert server.stdout.readline(), "the server didn't start"
+    return server
+
+
+def call(label, token, method, path, body=None):
+    request = urllib.request.Request(os.environ["URL"] + path, method=method)
+    if token:
+        request.add_header("Authorization", f"Bearer {token}")
+    if body is not None:
+        request.add_header("Content-Type", "application/json")
+        request.data = json.dumps(body, ensure_ascii=False).encode()
+    began = time.monotonic()
+    try:
+        reply = opener.open(request, timeout=60).read()
+    except urllib.error.HTTPError as failure:
+        raise SystemExit(f"{label}: {failure.code} {failure.read()}")
+    slowest[label] = max(slowest.get(label, 0), time.monotonic() - began)
+    return json.loads(reply) if reply else None
+
+
+def enter(path, name):
+    return call("sign in", None, "POST", path, {"name": name, "password": PASSWORD})["token"]
+
+
+def at(minutes):
+    return (BEGIN + timedelta(minutes=minutes)).isoformat()
+
+
+def period(start, length):
+    return {"start": at(start), "finish": at(start + length)}
+
+
+server = start_server()
+try:
+    olga = enter("/login", "olga")
+    captains = [f"captain{i}" for i in range(TEAMS)]
+    referees = [f"referee{i}" for i in range(REFEREES)]
+    with ThreadPoolExecutor(3) as pool:
+        tokens = list(pool.map(lambda name: enter("/join", name), captains + referees))
+
+    zone = "America/Argentina/Buenos_Aires"
+    cup = {
+        "name": "Cup",
+        **period(0, 300_000),
+        "terms": {"match_minutes": 60, "rest_minutes": 30, "agree_minutes": 600,
+                  "offer_minutes": 240, "reply_minutes": 120},
+        "teams": [{"name": f"{i:03}" + "🦉" * 77, "captain": name, "zone": zone}
+                  for i, name in enumerate(captains)],
+        "referees": referees,
+    }
+    # The last one has to be planned around all the others, which share its referees.
+    for _ in range(20):
+        path = "/tournaments/" + call("create", olga, "POST", "/tournaments", cup)["id"]
+
+    for i, name in enumerate(referees):
+        away = [period(2_990 * n + 3 * i, 600) for n in range(ABSENCES)]
+        call("set away", olga, "PUT", f"{path}/referees/{name}", {"away": away})
+    call("extend", olga, "PATCH", path, {"finish": at(310_000)})
+    reservation = {"start": at(301_000), "channel": "main"}
+    for number in [510, 511]:
+        call("reserve", olga, "POST", f"{path}/matches/{number}/broadcast", reservation)
+        reservation["start"] = at(302_000)
+    call("cancel", olga, "DELETE", f"{path}/matches/511/booking")
+
+    first, sides = f"{path}/matches/1", [tokens[0], tokens[TEAMS - 1]]
+    for n in range(OFFERS):
+        for side, token in enumerate(sides):
+            times = [period(2_990 * n + 900 + 100 * k + 9 * side, 70) for k in range(TIMES)]
+            call("offer", token, "POST", f"{first}/offers", {"times": times})
+    declined = call("decline", sides[0], "POST", f"{first}/offers/2/decline")
+    assert declined["conduct"][0]["offered_minutes"] == OFFERS * TIMES * 70
+    call("accept", sides[1], "POST", f"{first}/offers/1/accept", {"start": at(900)})
+
+    shown = call("show", olga, "GET", path)
+    assert len(shown["matches"]) == 2 * TEAMS - 1 and shown["matches"][0]["status"] == "agreed"
+    server.kill()
+    server.wait()
+    server = start_server()
+    assert call("show", olga, "GET", path) == shown, "the tournament changed in a restart"
+    assert len(call("show match", olga, "GET", first)["offers"]) == 2 * OFFERS
+    call("delete", olga, "DELETE", path)
+
+    server.terminate()
+    assert server.wait(timeout=30) == 0, "the server didn't stop cleanly"
+    for label, seconds in slowest.items():
+        print(f"{label}: {seconds * 1000:.0f} ms at most")
+finally:
+    server.kill()
