@@ -18,3 +18,34 @@ SPEC.md is a brief, so these were decided here. The owner may want them otherwis
 5. A team that met the offer and reply requirements is never recommended for a forfeit.
 6. A team is out after its second loss, and not before.
 7. Only a team's captain speaks for it, and no offer, reply or result is rewritten afterward.
+
+## Other rules
+**Bracket**
+- The best seeds get the byes. The last match is a decider, which has a slot from the start and is played only if the final leaves both teams with one loss.
+- A member captains at most one team in a tournament, and can't also referee it. Teams belong to one tournament, so rest isn't tracked across tournaments.
+- A tournament is refused if its holds don't fit its period. The planner is greedy, so it may refuse a very tight period that some other plan would fit.
+
+**Times**
+- A clock time that daylight saving skips or repeats is refused. Times in error messages are in UTC.
+- Each offered time has to lie between the match's earliest start and latest finish, and hold a whole match with a free referee. It then counts in full.
+- An offer reserves nothing and can't be withdrawn. It gets one reply, and its time is checked again when it's accepted.
+- Only accepting or declining is a reply. A counter-offer isn't, and nor is an acceptance that was refused.
+- A booking gets the least busy referee who is free. A referee's time away applies to one tournament, and may move holds but not bookings.
+
+**Deadlines and rulings**
+- Offers count toward the requirements only if made before the deadline, and replies are owed only if due before it. Captains may still agree until the referee rules.
+- A deadline is brought forward if need be, to a reply period before the match's hold. It's never put back, even if the tournament is extended.
+- A deadline is *rushed* if it was brought forward, or if the match's window after it is too small for the required offer or its hold can't be used.
+- A default time is the earliest with a reply period's notice, from the first of these that has one: times both teams offered, offered times that weren't declined, declined times, any open time. The team that offered more time comes first, or in a tie the one that offered first. If no time gives that notice, it's the latest open one.
+- If no time is open, the recommendation is `no_room`. An organizer then has to extend the tournament, add a referee or cancel a later broadcast.
+- A forfeit is a loss. It finishes when it's ruled, and a rest follows as after any match.
+- A team that doesn't turn up for a booked match is reported as its loser.
+
+**Broadcasts and changes**
+- A reserved match is played at its reserved time, with no negotiation. Reserving moves earlier rounds' holds up, and is refused if that leaves one without a usable slot.
+- Rest counts from a match's reported finish. When that rules out a later broadcast, the match is marked `lost_broadcast` and goes back to its captains. Until its feeders are decided, a reservation stays listed even if they're overdue.
+- After a booking is canceled, the captains begin again with a new deadline and no offers.
+
+**Limits**
+- A tournament has 2 to 256 teams and 1 to 64 referees, each with up to 100 absences. A team may make 50 offers for a match, of up to 20 times each. Each term is at most a year, and times are in the years 2000 to 2999.
+- Accounts can't be renamed or deleted, since tournaments refer to them.

@@ -1,3 +1,72 @@
 # Tournament Match Appointments
 
-An HTTP service where the teams of a double-elimination tournament agree on match times.
+An HTTP service where the teams of a double-elimination tournament agree on match times. Captains offer and accept times in their own time zones, organizers reserve broadcast slots for later rounds, and if a deadline is missed, the referee is recommended a default time or a forfeit.
+
+Until a match is booked it has a *hold*: a last-chance slot with a referee, planned backward from the end of the tournament. No booking may take a hold's referee or run into a later round's slot, which is how room is left for those rounds. NOTES.md has the finer rules.
+
+## Running it
+
+    stet build
+    ORGANIZER_NAME=olga ORGANIZER_PASSWORD='a long password' tmp/main
+
+It listens on `HOST` and `PORT` (127.0.0.1:8080), and keeps its data in `DATA` (data/). To add another organizer, restart it with a new name and password. In another shell:
+
+```sh
+api() { curl -s "127.0.0.1:8080$2" -H "Authorization: Bearer $1" ${3:+--json "$3"}; }
+field() { python3 -c "import json, sys; print(json.load(sys.stdin)['$1'])"; }
+enter() { curl -s "127.0.0.1:8080$1" -d "name=$2&password=a long password" | field token; }
+olga=$(enter /login olga) ann=$(enter /join ann) bo=$(enter /join bo) rita=$(enter /join rita)
+
+cup=/tournaments/$(api $olga /tournaments '{
+  "name": "Spring Cup", "start": "2035-03-01T00:00", "finish": "2035-03-20T00:00",
+  "terms": {"match_minutes": 60, "rest_minutes": 30,
+            "agree_minutes": 2880, "offer_minutes": 240, "reply_minutes": 720},
+  "teams": [{"name": "Owls", "captain": "ann", "zone": "Asia/Seoul"},
+            {"name": "Foxes", "captain": "bo", "zone": "America/New_York"}],
+  "referees": ["rita"]}' | field id)
+
+api $olga $cup/matches/2/broadcast '{"start": "2035-03-15T18:00", "channel": "main"}'
+api $ann $cup/matches/1/offers '{"times": [{"start": "2035-03-05T09:00", "finish": "2035-03-05T13:00"}]}'
+api $bo $cup/matches/1/offers/1/accept '{"start": "2035-03-04T20:00"}'
+api $rita $cup
+```
+
+## Routes
+A time is a whole minute, either with an offset (`2035-03-05T09:00:00+09:00`) or as a clock time (`2035-03-05T09:00`). Clock times are read, and replies are written, in the zone of the caller's team, or else the tournament's `zone`, which is UTC by default. Below, T is `/tournaments/:id` and M is `T/matches/:number`.
+
+| Route | Who | What |
+|-|-|-|
+| `POST /join`, `/login`, `/logout` | anyone | Accounts, with `name` and `password` |
+| `POST /tournaments` | organizer | Draws the bracket, as above. Teams are in seed order |
+| `GET /tournaments` | member | Those that the caller takes part in, paged by `from` and `limit` |
+| `GET T` | anyone in it | Teams, losses, and each match's status, deadline and time |
+| `GET M` | its captains, referees, organizer | Open times, offers, each team's conduct, and the recommendation |
+| `POST M/offers` | its captain | `{"times": [{"start", "finish"}]}` |
+| `POST M/offers/:offer/accept` | the other captain | `{"start"}` books the match |
+| `POST M/offers/:offer/decline` | the other captain | No body |
+| `POST M/ruling` | any of the referees | `{"default_time": time}` or `{"forfeit": team}` |
+| `POST M/result` | its referee, organizer | `{"winner": team, "finish"}` |
+| `POST M/broadcast` | organizer | `{"start", "channel"}`, while its teams are unknown |
+| `DELETE M/booking` | organizer | Cancels any booking |
+| `PUT T/referees/:name` | organizer, that referee | `{"away": [{"start", "finish"}]}` adds or updates a referee |
+| `PATCH T` | organizer | `{"finish"}` extends the tournament |
+| `DELETE T` | organizer | Deletes it with its offers |
+
+In `terms`, captains have `agree_minutes` from when both teams are known. By then each has to offer `offer_minutes` of distinct time, and reply to each offer within `reply_minutes`. A refusal is JSON with a `message` and an `error` code, such as `too_early`, `too_late`, `no_referee` or `no_room`.
+
+## What's checked
+**Proved**
+- A team's availability is the number of distinct minutes that it offered, so overlaps count once.
+- A team that met the offer and reply requirements is never recommended for a forfeit, and a referee can't give it one. A forfeit is recommended exactly when the deadline has passed, wasn't rushed, and only one team met them. Setting the deadline, judging it rushed and loading the right offers are only tested.
+- A match's earliest start is the first minute at which its feeders can have finished and their teams rested, and its latest finish is the last that leaves a rest before the slots of the matches that it feeds. An agreed or default time is in the future and within both.
+
+**Checked on every save,** which fails if one is broken
+- No match, including a broadcast, is booked before its feeders can finish and their teams rest. This check is proved to miss no such booking.
+- Every slot leaves a rest before the later rounds' slots, and ends within the tournament.
+- No referee or channel has two matches at once, even across tournaments, and no referee has one while away.
+- Results are final, and captains only add offers and replies of their own.
+
+**Only tested**
+- The bracket at every size, and elimination after two losses.
+- Planning holds, choosing default times, time zones, and who may call each route.
+- Generated tournaments against a plain model, simultaneous requests, crashes and disk faults, and the largest tournament on the built server.
