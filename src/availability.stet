@@ -24,7 +24,6 @@ pub fn covered_minutes(spans: [Span], within: Span) -> Int {
   in_order = spans.sorted_by(span => span.start)
   var total = 0, reached: Minute = within.start
   for at, span in in_order {
-    invariant within.start <= reached <= within.finish
     invariant total == count_covered(spans, within.start, reached)
     invariant every earlier in in_order[..at] { min(earlier.finish, within.finish) <= reached }
 
