@@ -58,7 +58,7 @@ In `terms`, captains have `agree_minutes` from when both teams are known. By the
 **Proved**
 - A team's availability is the number of distinct minutes that it offered, so overlaps count once.
 - A team that met the offer and reply requirements is never recommended for a forfeit, and a referee can't give it one. A forfeit is recommended exactly when the deadline has passed, wasn't rushed, and only one team met them. Setting the deadline, judging it rushed and loading the right offers are only tested.
-- A match's earliest start is the first minute at which its feeders can have finished and their teams rested, and its latest finish is the last that leaves a rest before the slots of the matches that it feeds. An agreed or default time is in the future and within both.
+- A match's earliest start is the first open minute at which its feeders can have finished and their teams rested, and its latest finish is the last that leaves a rest before the slots of the matches that it feeds. An agreed or default time is in the future and within both.
 
 **Checked on every save,** which fails if one is broken
 - No match, including a broadcast, is booked before its feeders can finish and their teams rest. This check is proved to miss no such booking.
