@@ -1,6 +1,7 @@
 // Generated tournaments, played through and compared with the rules as NOTES.md words them. The
 // checks here look at each minute and each pair, and call none of the scheduling code.
 import random
+import server/saved_state
 import ./broadcasts
 import ./changes
 import ./negotiation { Negotiation }
@@ -9,8 +10,9 @@ import ./results
 import ./rulings
 import ./samples { cup, referee, refusal, span }
 import ./spans { Minute, Span }
+import ./state { State }
 import ./timetable
-import ./tournament { Referee, Side, Terms, Tournament }
+import ./tournament { Channel, Referee, Side, Terms, Tournament }
 
 const terms = Terms {
   match_minutes: 3,
@@ -20,48 +22,88 @@ const terms = Terms {
   reply_minutes: 3,
 }
 
+const channels: List<Channel> = ["main", "side"]
+
 type TeamCount = Int where 2 <= it <= 7
 type RefereeCount = Int where 1 <= it <= 3
+type CupCount = Int where 1 <= it <= 3
 
-data World { made: Tournament, offers: Map<(Int, Int), List<Offer>> = Map(), now: Minute = 995 }
+// Tournaments that share referees and channels. `cups` is a plain copy of what the store holds, so
+// that the checks don't depend on its indexes.
+data World { state: State = State {}, cups: List<Tournament> = [], now: Minute = 995 }
 
-fn World.talks(self, at: Size) -> Negotiation {
-  Negotiation {
-    tournament: @made,
-    at,
-    offers: @offers.get((at, @made.matches[at].attempt)) else [],
+// Makes a change as this user, which no rule of the store may object to.
+fn World.save(edit self, user_id: Str, role: Int, change: fn(edit State)) {
+  before = copy @state
+  change(edit @state)
+  var tx = saved_state.fake_tx(user_id, spans.moment_of(@now), role)
+  saved_state.run_rules(before, @state, edit tx)
+  expect tx.broken_rule.map(rule => "{rule.text()}") == none
+}
+
+// The first tournament always fits. Later ones have longer matches and list their referees in other
+// positions, and may be refused.
+fn World.add_cup(edit self, teams: Size, referees: Size, finish: Minute, first_referee: Int) {
+  id = "cup{@cups.size}"
+  elsewhere =
+    @state.duties_elsewhere(id, List.filled_by(referees, at => referee(first_referee + at)))
+  own_terms = Terms { ..terms, match_minutes: 3 + @cups.size }
+  made = cup(teams, referees, finish, own_terms, elsewhere, @now, first_referee) catch e {
+    expect not @cups.is_empty() and e.client_code() == "no_room"
+    return
   }
+
+  @save("olga", 1, state => state.tournaments.insert(id, made))
+  @cups.push(made)
+}
+
+fn World.talks(self, which: Size, at: Size) -> Negotiation {
+  @state.negotiation("cup{which}", @cups[which], at)
 }
 
 // Tries one thing that a user might, on a match that's still to be played. Many are refused.
 fn World.act(edit self, edit rng: random.Rng) {
+  which = rng.below(@cups.size)
+  (id, made) = ("cup{which}", copy @cups[which])
   pending =
-    List.filled_by(@made.matches.size, at => at).filter(at => @made.matches[at].slot() is not none)
-  ready = pending.filter(at => @made.knows_teams(at))
-  at = rng.choice(ready) else return
+    List.filled_by(made.matches.size, at => at).filter(at => made.matches[at].slot() is not none)
+  at = rng.choice(pending.filter(at => made.knows_teams(at))) else return
   other = rng.choice(pending) else return
-  (side, soon, later) = (rng.below(2), @now + rng.below(20), @now + rng.below(70))
+  (side, soon) = (rng.below(2), @now + rng.below(20))
+  later = @now + rng.below(max(70, made.period.finish - @now))
 
-  var talks = @talks(at)
-  newest = talks.offers.size
-  code = refusal(() => match rng.below(20) {
+  var talks = @talks(which, at)
+  (newest, elsewhere) = (talks.offers.size, copy talks.elsewhere)
+  code = refusal(() => match rng.below(22) {
     0..=6 => talks.offer(side, [span(soon, soon + 3 + rng.below(8))], @now)
     7 | 8 => talks.decline(side, newest, @now)
     9 | 10 => talks.accept(side, newest, talks.offers.last()?.times[0].start else soon, @now)
     11 | 12 => follow_recommendation(edit talks, @now)
-    13..=15 => results.report(edit talks.tournament, at, side, @now - rng.below(2), [], @now)
-    16 => broadcasts.reserve(edit talks.tournament, other, later, "main", [], [], @now)
-    17 => changes.cancel_booking(edit talks.tournament, other, [], @now)
-    18 => {
-      absent = Referee { ..referee(rng.below(3)), away: [span(later, later + 10)] }
-      changes.set_referee(edit talks.tournament, absent, [], @now)
+    13..=15 => results.report(edit talks.tournament, at, side, @now - rng.below(2), elsewhere, @now)
+    16 | 17 => {
+      channel = channels[rng.below(2)]
+      on_air = @state.airtime_elsewhere(id, channel)
+      broadcasts.reserve(edit talks.tournament, other, later, channel, on_air, elsewhere, @now)
     }
-    else => changes.extend(edit talks.tournament, @made.period.finish + rng.below(9), [], @now)
+    18 => changes.cancel_booking(edit talks.tournament, other, elsewhere, @now)
+    19 | 20 => {
+      absent = Referee { ..referee(rng.below(3)), away: [span(later, later + 10)] }
+      duties = @state.duties_elsewhere(id, made.referees + [absent])
+      changes.set_referee(edit talks.tournament, absent, duties, @now)
+    }
+    else =>
+      changes.extend(edit talks.tournament, made.period.finish + rng.below(9), elsewhere, @now)
   })
 
   if code != "" { return }
-  @offers[(at, @made.matches[at].attempt)] = talks.offers
-  @made = talks.tournament
+  if talks.offers == @talks(which, at).offers {
+    @save("olga", 1, state => state.tournaments.put(id, talks.tournament))
+  } else {
+    captain = made.teams[made.known_team(at, side)].captain
+    @save(captain.id, 0, state => state.save_negotiation(id, talks))
+  }
+
+  @cups[which] = talks.tournament
 }
 
 // A recommendation can always be followed.
@@ -82,8 +124,8 @@ fn rested_at(made: Tournament, at: Size) -> Minute {
     feeder = source.feeder() else continue
     finish = match made.matches[feeder].status {
       :decided(outcome) => outcome.finish
-      :booked(booking) => booking.slot.span.start + 3
-      else => rested_at(made, feeder) + 3
+      :booked(booking) => booking.slot.span.start + made.terms.match_minutes
+      else => rested_at(made, feeder) + made.terms.match_minutes
     }
 
     rested = max(rested, finish + 2)
@@ -92,27 +134,46 @@ fn rested_at(made: Tournament, at: Size) -> Minute {
   rested
 }
 
-fn is_referee_free(made: Tournament, number: Size, start: Minute, apart_from: Size) -> Bool {
-  var busy = copy made.referees[number].away
-  for at, game in made.matches {
-    if at != apart_from and game.slot() is some(slot) and slot.referee == number {
-      busy.push(slot.span)
+// The minutes in which a referee is away or has any other match, in any tournament.
+fn World.busy_minutes(self, which: Size, apart_from: Size, person: Referee) -> Set<Minute> {
+  var busy = copy person.away
+  for other, made in @cups {
+    for at, game in made.matches {
+      slot = game.slot() else continue
+      is_theirs = made.referees[slot.referee].person == person.person
+      if is_theirs and (other, at) != (which, apart_from) { busy.push(slot.span) }
     }
   }
 
-  every minute in start..start + 3 {
-    busy.all(taken => not (taken.start <= minute < taken.finish))
+  var minutes = Set<Minute>()
+  for taken in busy {
+    for minute in taken.start..taken.finish { _ = minutes.add(minute) }
   }
+
+  minutes
 }
 
-fn could_start(made: Tournament, at: Size, start: Minute, now: Minute) -> Bool {
-  if start <= now or start < rested_at(made, at) or start + 3 > made.period.finish { return false }
+fn is_free(busy: Set<Minute>, start: Minute, length: Int) -> Bool {
+  every minute in start..start + length { not busy.has(minute) }
+}
+
+// Every minute at which the match could be booked to start.
+fn World.possible_starts(self, which: Size, at: Size) -> List<Minute> {
+  made = @cups[which]
+  var latest = made.period.finish
   for game in made.matches {
     is_next = game.sources.has(:winner_of(at)) or game.sources.has(:loser_of(at))
-    if is_next and game.slot() is some(slot) and slot.span.start < start + 5 { return false }
+    if is_next and game.slot() is some(slot) { latest = min(latest, slot.span.start - 2) }
   }
 
-  any number in 0..made.referees.size { is_referee_free(made, number, start, at) }
+  rota = made.referees.map(person => @busy_minutes(which, at, person))
+  length = made.terms.match_minutes
+  var starts = List<Minute>()
+  for start in max(@now + 1, rested_at(made, at))..latest - length + 1 {
+    if rota.any(busy => is_free(busy, start, length)) { starts.push(start) }
+  }
+
+  starts
 }
 
 fn kept_the_requirements(offers: [Offer], side: Side, deadline: Minute) -> Bool {
@@ -132,29 +193,33 @@ fn kept_the_requirements(offers: [Offer], side: Side, deadline: Minute) -> Bool 
 }
 
 fn World.check(self) {
-  for at, game in @made.matches {
-    booking = if game.status is :booked(found) { some(found) } else { game.outcome()?.played }
-    if booking is some(found) { expect found.slot.span.start >= rested_at(@made, at) }
-    if game.slot() is some(slot) {
-      expect is_referee_free(@made, slot.referee, slot.span.start, at)
+  var on_air = Set<(Text, Minute)>()
+  for which, made in @cups {
+    for at, game in made.matches {
+      booking = if game.status is :booked(found) { some(found) } else { game.outcome()?.played }
+      if booking is some(found) { expect found.slot.span.start >= rested_at(made, at) }
+      slot = game.slot() else continue
+      busy = @busy_minutes(which, at, made.referees[slot.referee])
+      expect is_free(busy, slot.span.start, made.terms.match_minutes)
+
+      if booking?.reason is some(:broadcast(channel)) {
+        for minute in slot.span.start..slot.span.finish { expect on_air.add((channel, minute)) }
+      }
+
+      if game.status is :held(_) and made.knows_teams(at) { @check_talks(which, at) }
     }
-
-    if game.status is :held(_) and @made.knows_teams(at) { @check_talks(at) }
-  }
-
-  on_air = @made.airtime("main")
-  for at, shown in on_air {
-    expect on_air[..at].all(other => (other.start - shown.start).abs() >= 3)
   }
 }
 
-fn World.check_talks(self, at: Size) {
-  talks = @talks(at)
+fn World.check_talks(self, which: Size, at: Size) {
+  talks = @talks(which, at)
   deadline = talks.deadline() else panic("a match whose teams are known has a deadline")
-  open = talks.open_starts(@now)
-  for start in 995..@made.period.finish {
-    expect open.any(it => it.start <= start < it.finish) == could_start(@made, at, start, @now)
+  var open = List<Minute>()
+  for starts in talks.open_starts(@now) {
+    for start in starts.start..starts.finish { open.push(start) }
   }
+
+  expect open == @possible_starts(which, at)
 
   if rulings.recommend(talks, @now) is some(:forfeit(side)) {
     expect not kept_the_requirements(talks.offers, side, deadline.at)
@@ -163,17 +228,26 @@ fn World.check_talks(self, at: Size) {
 
   // Unless the deadline is rushed, a captain who acts at the last minute can still offer enough.
   if @now < deadline.at and not deadline.is_rushed {
-    var late = Negotiation { tournament: @made, at }
-    window = timetable.window(@made, at, deadline.at - 1)
+    var late = Negotiation { ..talks, offers: [] }
+    window = timetable.window(talks.tournament, at, deadline.at - 1)
     late.offer(0, [span(window.earliest_start, window.latest_finish)], deadline.at - 1)
     expect kept_the_requirements(late.offers, 0, deadline.at)
   }
 }
 
-test "whatever people do, the rules hold" (teams: TeamCount, referees: RefereeCount, seed: u64) {
+test "whatever people do, the rules hold" (
+  teams: TeamCount,
+  referees: RefereeCount,
+  cups: CupCount,
+  seed: u64,
+) {
   set_time_limit(120s)
-  var rng = random.new(seed)
-  var world = World { made: cup(teams, referees, 1_060 + rng.below(60), terms, now: 995) }
+  var rng = random.new(seed), world = World {}
+  world.add_cup(teams, referees, 1_060 + rng.below(60), 0)
+  for _ in 1..cups {
+    world.add_cup(2 + rng.below(4), 1 + rng.below(2), 1_060 + rng.below(60), rng.below(2))
+  }
+
   for _ in 0..100 {
     for _ in 0..3 { world.act(edit rng) }
     world.check()

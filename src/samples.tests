@@ -25,6 +25,7 @@ pub fn cup(
   terms: Terms = usual_terms,
   elsewhere: [Duty] = [],
   now: Minute = 0,
+  first_referee: Int = 0,
 ) -> Tournament {
   var made = Tournament {
     name: "Cup",
@@ -38,7 +39,7 @@ pub fn cup(
         zone: "UTC",
       }
     }),
-    referees: List.filled_by(referees, at => referee(at)),
+    referees: List.filled_by(referees, at => referee(first_referee + at)),
   }
 
   holds.draw_up(edit made, elsewhere, now)
