@@ -62,3 +62,11 @@ test "a match that runs late drops just the broadcasts that would cut into a res
   expect kept_after(1_971, 2_091) == [false, true]
   expect kept_after(1_971, 2_090) == [false, false]
 }
+
+test "a reservation can't push an overdue hold into the rest after a booked feeder" {
+  // Match 0 is overdue, so match 2's hold at 9,610 can't be used. Match 1 feeds it too.
+  var made = cup(4)
+  timetable.book(edit made, 1, 9_520, :agreed, [], 0)
+  expect refusal(() => reserve(edit made, 3, 9_669, "main", [], [], 9_530)) == "no_room"
+  reserve(edit made, 3, 9_670, "main", [], [], 9_530)
+}

@@ -43,3 +43,11 @@ test "canceling a broadcast gives the earlier rounds their time back" {
   cancel_booking(edit made, 5, [], 0)
   expect slot_starts(made) == slot_starts(cup(4)) and made.broadcasts() == []
 }
+
+test "a hold that's already overdue isn't moved into the rest after a booked feeder" {
+  // Match 0 is overdue, so match 2's hold at 9,610 can't be used. Match 1 feeds it too.
+  var made = cup(4)
+  timetable.book(edit made, 1, 9_520, :agreed, [], 0)
+  expect refusal(() => set_referee(edit made, away(0, [span(9_669, 9_670)]), [], 9_530))
+    == "no_room"
+}

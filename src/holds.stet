@@ -66,7 +66,8 @@ pub fn relax_holds(edit tournament: Tournament, elsewhere: [Duty], now: Minute) 
   if replanned(tournament, tournament, elsewhere, now) is some(planned) { tournament = planned }
 }
 
-// Returns `changed` with new holds, or none if a match that had a usable slot would lose it.
+// Returns `changed` with new holds, or none if a match that had a usable slot would lose it, or a
+// booked match would lose the rest after it.
 pub fn replanned(
   was: Tournament,
   take changed: Tournament,
@@ -74,8 +75,23 @@ pub fn replanned(
   now: Minute,
 ) -> Tournament? {
   plan_holds(edit changed, elsewhere)
+  if crowds_a_booking(changed) { return none }
   (lapsed_before, lapsed_after) = (lapsed_slots(was, now), lapsed_slots(changed, now))
   if any at, lapsed in lapsed_after { lapsed and not lapsed_before[at] } { none } else { changed }
+}
+
+// Whether a slot begins before the teams of a booked feeder have rested. `lapsed_slots` doesn't
+// show that if the slot had already lapsed, because its other feeder is overdue.
+fn crowds_a_booking(tournament: Tournament) -> Bool {
+  for game in tournament.matches {
+    slot = game.slot() else continue
+    for source in game.sources {
+      :booked(booking) = tournament.matches[source.feeder() else continue].status else continue
+      if booking.slot.span.finish + tournament.terms.rest_minutes > slot.span.start { return true }
+    }
+  }
+
+  false
 }
 
 // Returns, for each match, whether its slot can no longer be used.

@@ -235,13 +235,7 @@ fn World.check_talks(self, which: Size, at: Size) {
   }
 }
 
-test "whatever people do, the rules hold" (
-  teams: TeamCount,
-  referees: RefereeCount,
-  cups: CupCount,
-  seed: u64,
-) {
-  set_time_limit(120s)
+fn play_through(teams: Size, referees: Size, cups: Size, seed: u64) {
   var rng = random.new(seed), world = World {}
   world.add_cup(teams, referees, 1_060 + rng.below(60), 0)
   for _ in 1..cups {
@@ -254,6 +248,18 @@ test "whatever people do, the rules hold" (
     world.now += rng.below(3)
   }
 }
+
+test "whatever people do, the rules hold" (
+  teams: TeamCount,
+  referees: RefereeCount,
+  cups: CupCount,
+  seed: u64,
+) {
+  set_time_limit(120s)
+  play_through(teams, referees, cups, seed)
+}
+
+test "the playthrough that once moved an overdue hold into a rest" { play_through(4, 1, 3, 26) }
 
 test "however late the captains choose to play, the later rounds have room" (
   teams: TeamCount,
