@@ -7,17 +7,27 @@ import ./tournament { Side, Terms }
 // All that a team is judged on. Every offer lies inside `period`.
 pub data Evidence { offers: List<Offer>, terms: Terms, period: Span, deadline: Minute }
 
+// A team's availability, as the claims use it: the minutes that are in at least one of the offers
+// that it made before the deadline.
+pub spec fn distinct_minutes(evidence: Evidence, side: Side) -> Int {
+  Evidence { offers, period, deadline, .. } = evidence
+  own = offers.filter(offer => offer.side == side and offer.made_at < deadline)
+  count_covered(own.flat_map(offer => offer.times), period.start, period.finish)
+}
+
+// Whether this team's reply to the offer fell due before `until`, and didn't come in time.
+pub spec fn missed_reply(offer: Offer, side: Side, terms: Terms, until: Int) -> Bool {
+  offer.side != side
+    and offer.made_at + terms.reply_minutes < until
+    and not (offer.reply is some(reply) and reply.made_at - offer.made_at <= terms.reply_minutes)
+}
+
 // The requirements, as the claims use them. Before the deadline, the team offered enough distinct
 // minutes, and it replied in time to each offer whose reply fell due before the deadline.
 pub spec fn met_requirements(evidence: Evidence, side: Side) -> Bool {
-  Evidence { offers, terms, period, deadline } = evidence
-  own = offers.filter(offer => offer.side == side and offer.made_at < deadline)
-  count_covered(own.flat_map(offer => offer.times), period.start, period.finish)
-      >= terms.offer_minutes
-    and every offer in offers {
-      if offer.side != side and offer.made_at + terms.reply_minutes < deadline {
-        offer.reply is some(reply) and reply.made_at - offer.made_at <= terms.reply_minutes
-      }
+  distinct_minutes(evidence, side) >= evidence.terms.offer_minutes
+    and every offer in evidence.offers {
+      not missed_reply(offer, side, evidence.terms, evidence.deadline)
     }
 }
 
@@ -25,13 +35,21 @@ pub data Conduct { offered_minutes: Int, missed_replies: Int, meets_requirements
 
 // Before the deadline, this is the team's conduct so far.
 pub fn Evidence.conduct(self, side: Side, now: Minute) -> Conduct {
+  claim result.offered_minutes == distinct_minutes(self, side)
+  claim result.missed_replies
+    == @offers.count(offer => missed_reply(offer, side, @terms, min(now, @deadline)))
+  claim result.meets_requirements
+    == (result.offered_minutes >= @terms.offer_minutes and result.missed_replies == 0)
   claim if now >= @deadline { result.meets_requirements == met_requirements(self, side) }
 
   own = @offers.filter(offer => offer.side == side and offer.made_at < @deadline)
   offered_minutes = availability.covered_minutes(own.flat_map(offer => offer.times), @period)
 
   var missed_replies = 0
-  for offer in @offers {
+  for at, offer in @offers {
+    invariant missed_replies
+      == @offers[..at].count(offer => missed_reply(offer, side, @terms, min(now, @deadline)))
+
     due = @reply_due(offer) else continue
     is_answered = offer.reply is some(reply) and reply.made_at <= due
     if offer.side != side and due < now and not is_answered { missed_replies += 1 }

@@ -2,7 +2,7 @@
 import json { Json }
 import zone { Zone }
 import ./bracket { Source }
-import ./conduct { Conduct, Evidence }
+import ./conduct { Conduct, Evidence, distinct_minutes, met_requirements }
 import ./inputs { Period }
 import ./negotiation { Negotiation }
 import ./offers { Answer }
@@ -194,6 +194,22 @@ pub data RecommendationView {
 }
 
 pub fn negotiation_view(talks: Negotiation, home: Zone, now: Minute) -> NegotiationView {
+  // **What the referee sees.** Each team is shown with the distinct minutes that it offered.
+  claim if talks.deadline() is some(deadline) {
+    result.conduct.size == 2 and every side in 0..2 {
+      result.conduct[side].team == team_name(talks.tournament, talks.at, side)
+        and result.conduct[side].offered_minutes == distinct_minutes(talks.evidence(deadline), side)
+    }
+  }
+
+  // A forfeit that's shown names a team that didn't meet the requirements.
+  claim if result.recommendation is some(shown) and shown.ruling == "forfeit" {
+    talks.deadline() is some(deadline) and any side in 0..2 {
+      shown.team == team_name(talks.tournament, talks.at, side)
+        and not met_requirements(talks.evidence(deadline), side)
+    }
+  }
+
   window = timetable.window(talks.tournament, talks.at, now)
   evidence = talks.deadline().map(deadline => talks.evidence(deadline))
   NegotiationView {
