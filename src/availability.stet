@@ -1,9 +1,5 @@
 // Measuring how much time a team has offered.
-import ./spans { Minute, Span }
-
-pub spec fn covers(spans: [Span], minute: Int) -> Bool {
-  any span in spans { span.start <= minute < span.finish }
-}
+import ./spans { Minute, Span, covers }
 
 // Looks at each minute in turn, so none can count twice.
 pub spec fn count_covered(spans: [Span], from: Int, to: Int) -> Int {

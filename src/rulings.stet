@@ -90,6 +90,8 @@ fn default_time(
   open_starts: [Span],
   now: Minute,
 ) -> (Minute, Basis)? {
+  proved require spans.is_merged(open_starts)
+
   last_start = (try open_starts.last()).finish - 1
   first_start = now + evidence.terms.reply_minutes
   if last_start < first_start { return (last_start, :short_notice) }
