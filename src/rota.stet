@@ -1,34 +1,100 @@
 // When each of a tournament's referees is busy.
-import ./spans { Minute, Span }
-import ./tournament { Duty, Minutes, Slot, Tournament }
+import ./spans { Minute, Span, covers, fits, is_merged }
+import ./tournament { Duty, Minutes, Referee, Slot, Tournament }
 
 // For each referee, the spans in which they're away or on duty, in the order that those finish.
 pub type Rota { busy: List<List<Span>> }
 
+pub spec fn avoids(span: Span, start: Int, finish: Int) -> Bool {
+  span.finish <= start or finish <= span.start
+}
+
+// Whether the referee is neither away nor on one of these duties, from `start` to `finish`.
+pub spec fn is_available(referee: Referee, duties: [Duty], start: Int, finish: Int) -> Bool {
+  (every span in referee.away { avoids(span, start, finish) }) and every duty in duties {
+    if duty.referee_id == referee.person.id { avoids(duty.span, start, finish) }
+  }
+}
+
+spec fn is_free(busy: [Span], start: Int, finish: Int) -> Bool {
+  every other in busy { avoids(other, start, finish) }
+}
+
+pub spec fn Rota.size(self) -> Int { @busy.size }
+
+pub spec fn Rota.is_free(self, referee: Int, start: Int, finish: Int) -> Bool {
+  0 <= referee < @busy.size and is_free(@busy[referee], start, finish)
+}
+
 // Duties of anyone who isn't one of the tournament's referees are ignored.
 pub fn Rota.new(tournament: Tournament, duties: [Duty]) -> Rota {
-  var by_referee = Map.of(tournament.referees, referee => (referee.person.id, referee.away))
-  for duty in duties {
-    if edit by_referee.get(duty.referee_id) is some(busy) { busy.push(duty.span) }
+  claim result.size() == tournament.referees.size
+  claim every at, referee in tournament.referees {
+    every start: Minute {
+      every length: Minutes {
+        result.is_free(at, start, start + length)
+          == is_available(referee, duties, start, start + length)
+      }
+    }
   }
 
-  Rota { busy: by_referee.map((_, busy) => busy.sorted_by(span => span.finish)) }
+  var by_referee = Map<Text, List<Span>>()
+  for done, duty in duties {
+    invariant every id: Text {
+      every span: Span {
+        (by_referee.get(id) is some(busy) and busy.has(span))
+          == any earlier in duties[..done] { earlier.referee_id == id and earlier.span == span }
+      }
+    }
+
+    by_referee.get_or_insert(duty.referee_id, []).push(duty.span)
+  }
+
+  Rota {
+    busy: tournament.referees.map(referee => {
+      (referee.away + (by_referee.get(referee.person.id) else [])).sorted_by(span => span.finish)
+    }),
+  }
 }
 
 // Returns the minutes at which a match can start inside `window`, with one referee throughout.
 pub fn Rota.free_starts(self, window: Span, length: Minutes) -> List<Span> {
-  spans.merged(@busy.flat_map(busy => spans.starts_inside(spans.gaps(busy, window), length)))
+  claim is_merged(result)
+  claim every start: Minute {
+    covers(result, start)
+      == (window.start <= start
+        and start + length <= window.finish
+        and any referee in 0..@size() { @is_free(referee, start, start + length) })
+  }
+
+  spans.merged(@busy.flat_map(busy => starts_between(busy, window, length)))
 }
 
-spec fn is_free(busy: [Span], span: Span) -> Bool {
-  every other in busy { other.finish <= span.start or span.finish <= other.start }
+fn starts_between(busy: [Span], window: Span, length: Minutes) -> List<Span> {
+  claim every start: Minute {
+    covers(result, start)
+      == (window.start <= start
+        and start + length <= window.finish
+        and is_free(busy, start, start + length))
+  }
+
+  gaps = spans.gaps(busy, window)
+  prove every start: Minute {
+    if fits(gaps, start, length) {
+      covers(gaps, start) and covers(gaps, start + length - 1) and every span in busy {
+        avoids(span, start, start + length) or covers(gaps, max(start, span.start))
+      }
+    }
+  }
+
+  spans.starts_inside(gaps, length)
 }
 
 // Returns a referee who is free for all of the span, choosing the least busy.
 pub fn Rota.free_referee(self, span: Span) -> Size? {
-  claim if result is some(referee) { referee < @busy.size and is_free(@busy[referee], span) }
+  claim if result is some(referee) { @is_free(referee, span.start, span.finish) }
   claim if result is none {
-    every busy in @busy { not is_free(busy, span) }
+    every referee in 0..@size() { not @is_free(referee, span.start, span.finish) }
   }
 
   var chosen: Size? = none

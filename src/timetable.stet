@@ -3,8 +3,8 @@
 // A match has to finish a rest period before the slots of those that it feeds, so they always have
 // room. Until one of those is booked, its slot is a hold (holds.stet).
 import error
-import ./rota { Rota }
-import ./spans { Minute, Span }
+import ./rota { Rota, avoids, is_available }
+import ./spans { Minute, Span, covers, is_merged }
 import ./tournament { Booking, Duty, Reason, Slot, Tournament }
 
 // When a match can finish, if `earliest` is its earliest start. The claims use this.
@@ -31,10 +31,38 @@ pub spec fn follows_feeders(tournament: Tournament, starts: [Int], at: Int, star
   }
 }
 
+// The earliest start of one match, if no match begins before `floor`.
+pub spec fn earliest(tournament: Tournament, floor: Int, at: Int) -> Int {
+  require 0 <= at < tournament.matches.size
+  decreases at
+  claim result >= floor
+
+  [first, second] = tournament.matches[at].sources
+  var start = floor
+  if first is :winner_of(feeder) | :loser_of(feeder) and feeder < at {
+    start = max(
+      start,
+      can_finish(tournament, feeder, earliest(tournament, floor, feeder))
+        + tournament.terms.rest_minutes,
+    )
+  }
+
+  if second is :winner_of(feeder) | :loser_of(feeder) and feeder < at {
+    start = max(
+      start,
+      can_finish(tournament, feeder, earliest(tournament, floor, feeder))
+        + tournament.terms.rest_minutes,
+    )
+  }
+
+  start
+}
+
 // Returns the earliest start of each match that allows for its feeders' play and their teams' rest,
 // if no match begins before `floor`.
 pub fn earliest_starts(tournament: Tournament, floor: Minute) -> List<Minute> {
   claim result.size == tournament.matches.size
+  claim every at, start in result { start == earliest(tournament, floor, at) }
   claim every at, start in result {
     start >= floor and follows_feeders(tournament, result, at, start)
   }
@@ -46,6 +74,8 @@ pub fn earliest_starts(tournament: Tournament, floor: Minute) -> List<Minute> {
 
   var starts = List<Minute>()
   for game in tournament.matches {
+    invariant every at, start in starts { start == earliest(tournament, floor, at) }
+
     var start = floor
     for source in game.sources {
       feeder = source.feeder() else continue
@@ -72,7 +102,7 @@ pub fn first_open_minute(tournament: Tournament, now: Minute) -> Minute {
 
 // Whether this match, finishing then, lets its teams rest before the slot of each match that it
 // feeds.
-spec fn leaves_room(tournament: Tournament, at: Int, finish: Int) -> Bool {
+pub spec fn leaves_room(tournament: Tournament, at: Int, finish: Int) -> Bool {
   finish <= tournament.period.finish and every game in tournament.matches {
     if game.slot() is some(slot) and any source in game.sources { source.feeder() == at } {
       finish + tournament.terms.rest_minutes <= slot.span.start
@@ -98,6 +128,12 @@ pub fn latest_finish(tournament: Tournament, at: Size) -> Minute {
 pub data Window { earliest_start: Minute, latest_finish: Minute }
 
 pub fn window(tournament: Tournament, at: Size, now: Minute) -> Window {
+  claim every start: Minute {
+    is_in_window(tournament, at, start, now)
+      == (result.earliest_start <= start
+        and start + tournament.terms.match_minutes <= result.latest_finish)
+  }
+
   Window {
     earliest_start: earliest_starts(tournament, first_open_minute(tournament, now))[at],
     latest_finish: latest_finish(tournament, at),
@@ -124,8 +160,54 @@ pub fn no_referee() -> error.Error {
   error.conflict("no referee is free then", code: "no_referee")
 }
 
+// Whether this referee could take the match if it started then: they aren't away, and have no other
+// match here or elsewhere.
+pub spec fn is_referee_free(
+  tournament: Tournament,
+  at: Int,
+  elsewhere: [Duty],
+  referee: Int,
+  start: Int,
+) -> Bool {
+  Tournament { referees, matches, terms, .. } = tournament
+  0 <= referee < referees.size
+    and is_available(referees[referee], elsewhere, start, start + terms.match_minutes)
+    and every other, game in matches {
+      if other != at
+          and game.slot() is some(slot)
+          and slot.referee < referees.size
+          and referees[slot.referee].person.id == referees[referee].person.id {
+        avoids(slot.span, start, start + terms.match_minutes)
+      }
+    }
+}
+
+// Whether a start is in the future, follows the match's feeders and leaves room for later rounds.
+pub spec fn is_in_window(tournament: Tournament, at: Int, start: Int, now: Int) -> Bool {
+  0 <= at < tournament.matches.size
+    and start >= earliest(tournament, max(tournament.period.start, now + 1), at)
+    and leaves_room(tournament, at, start + tournament.terms.match_minutes)
+}
+
+pub spec fn can_book(
+  tournament: Tournament,
+  at: Int,
+  start: Int,
+  elsewhere: [Duty],
+  now: Int,
+) -> Bool {
+  is_in_window(tournament, at, start, now) and any referee in 0..tournament.referees.size {
+    is_referee_free(tournament, at, elsewhere, referee, start)
+  }
+}
+
 // Returns the minutes at which this match could be booked to start.
 pub fn open_starts(tournament: Tournament, at: Size, elsewhere: [Duty], now: Minute) -> List<Span> {
+  claim is_merged(result)
+  claim every start: Minute {
+    covers(result, start) == can_book(tournament, at, start, elsewhere, now)
+  }
+
   limits = window(tournament, at, now)
   if limits.latest_finish <= limits.earliest_start { return [] }
   room = Span { start: limits.earliest_start, finish: limits.latest_finish }
@@ -153,6 +235,18 @@ pub fn book(
         at,
         start,
       )
+  }
+
+  // It's refused only if it has to be, and then nothing changes.
+  claim succeeds == can_book(old tournament, at, start, elsewhere, now)
+  claim if fails { identical(tournament, old tournament) }
+
+  // Its referee is free, and the other matches keep their bookings and their holds.
+  claim if succeeds {
+    tournament.differs_only_at(old tournament, at)
+      and tournament.matches[at].status is :booked(booking)
+      and booking.reason == reason
+      and is_referee_free(old tournament, at, elsewhere, booking.slot.referee, start)
   }
 
   span = tournament.span_from(start)
@@ -186,8 +280,31 @@ pub fn first_early_booking(tournament: Tournament) -> Size? {
 
 // The referees' duties, apart from this match's own slot.
 pub fn rota_without(tournament: Tournament, at: Size, elsewhere: [Duty]) -> Rota {
+  claim result.size() == tournament.referees.size
+  claim every referee in 0..tournament.referees.size {
+    every start: Minute {
+      result.is_free(referee, start, start + tournament.terms.match_minutes)
+        == is_referee_free(tournament, at, elsewhere, referee, start)
+    }
+  }
+
   var duties = copy elsewhere
   for other, game in tournament.matches {
+    invariant every duty in elsewhere { duties.has(duty) }
+    invariant every done in 0..other {
+      if done != at and tournament.matches[done].slot() is some(slot) {
+        any duty in duties { tournament.is_duty_for(duty, slot) }
+      }
+    }
+
+    invariant every duty in duties {
+      elsewhere.has(duty) or any done in 0..other {
+        done != at
+          and tournament.matches[done].slot() is some(slot)
+          and tournament.is_duty_for(duty, slot)
+      }
+    }
+
     if other != at and game.slot() is some(slot) { duties.push(tournament.duty(slot)) }
   }
 

@@ -101,6 +101,23 @@ pub data Tournament {
   matches: List<Match> = [],
 } where every at, game in matches { game.is_fed_from_before(at) }
 
+// For claims: nothing but the matches has changed, and there are as many of those.
+pub spec fn Tournament.has_setup_of(self, was: Tournament) -> Bool {
+  identical(self, Tournament { ..was, matches: @matches }) and @matches.size == was.matches.size
+}
+
+// For claims: nothing but this match's status has changed.
+pub spec fn Tournament.differs_only_at(self, was: Tournament, at: Int) -> Bool {
+  @has_setup_of(was) and every other, game in @matches {
+    game
+      == if other == at {
+        Match { ..was.matches[at], status: game.status }
+      } else {
+        was.matches[other]
+      }
+  }
+}
+
 // Returns the zone in which this member writes and reads times: their team's, or the tournament's.
 pub fn Tournament.zone_for(self, member_id: Str) -> Zone {
   name = @teams.first_where(team => team.captain.id == member_id)?.zone else @zone
@@ -181,6 +198,12 @@ pub fn Tournament.airtime(self, channel: Str) -> List<Span> {
 
 // A time for which a referee is taken, by a hold or a booking.
 pub data Duty { referee_id: Text, span: Span }
+
+pub spec fn Tournament.is_duty_for(self, duty: Duty, slot: Slot) -> Bool {
+  slot.referee < @referees.size
+    and duty.referee_id == @referees[slot.referee].person.id
+    and duty.span == slot.span
+}
 
 pub fn Tournament.duty(self, slot: Slot) -> Duty {
   Duty { referee_id: @referees[slot.referee].person.id, span: slot.span }
