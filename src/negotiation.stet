@@ -15,6 +15,10 @@ pub data Negotiation {
   elsewhere: List<Duty> = [],
 }
 
+pub spec fn Negotiation.can_book(self, start: Int, now: Int) -> Bool {
+  timetable.can_book(@tournament, @at, start, @elsewhere, now)
+}
+
 pub fn Negotiation.open_starts(self, now: Minute) -> List<Span> {
   if @tournament.matches[@at].status is not :held(_) { return [] }
   timetable.open_starts(@tournament, @at, @elsewhere, now)

@@ -2,13 +2,25 @@
 import error
 import ./conduct { Evidence, met_requirements }
 import ./negotiation { Negotiation }
+import ./preference { favorite, is_of_kind, is_preferred, rank, suits, was_declined, was_offered }
 import ./results
-import ./spans { Minute, Span }
+import ./spans { Minute, Span, covers, fits, is_merged }
 import ./timetable
 import ./tournament { Deadline, Side }
 
 // Why a default time was chosen, from the best reason to the worst.
 pub type Basis = both_offered | offered | offered_but_declined | earliest_open | short_notice
+
+// The reason that goes with a start, for the claims.
+spec fn basis_of(evidence: Evidence, favored: Side, start: Int, now: Int) -> Basis {
+  if start < now + evidence.terms.reply_minutes { return :short_notice }
+  match rank(evidence, favored, start) {
+    0 => :both_offered
+    1 | 2 => :offered
+    3 | 4 => :offered_but_declined
+    else => :earliest_open
+  }
+}
 
 pub type Recommendation =
   | forfeit(Side)
@@ -32,6 +44,22 @@ pub fn recommend(talks: Negotiation, now: Minute) -> Recommendation? {
           != met_requirements(talks.evidence(deadline), 1))
   }
 
+  // **A usable default.** It can be booked, and there's no room only if no time can.
+  claim if result is some(:default_time(start, _)) { talks.can_book(start, now) }
+  claim if result is some(:no_room) {
+    every start: Minute { not talks.can_book(start, now) }
+  }
+
+  // No time that could be booked comes before it in the order of preference.
+  claim if result is some(:default_time(start, basis)) and talks.deadline() is some(deadline) {
+    evidence = talks.evidence(deadline)
+    basis == basis_of(evidence, favorite(evidence), start, now) and every other: Minute {
+      if talks.can_book(other, now) {
+        is_preferred(evidence, favorite(evidence), start, other, now)
+      }
+    }
+  }
+
   deadline = try talks.deadline()
   if not deadline.has_passed(now) { return none }
   evidence = talks.evidence(deadline)
@@ -47,6 +75,11 @@ pub fn recommend(talks: Negotiation, now: Minute) -> Recommendation? {
 
 // A referee may choose any time that could be booked, and not only the recommended one.
 pub fn set_default_time(edit talks: Negotiation, start: Minute, now: Minute) {
+  claim if (old talks).tournament.knows_teams(talks.at)
+      and (old talks).deadline() is some(deadline) {
+    succeeds == (now >= deadline.at and (old talks).can_book(start, now))
+  }
+
   _ = missed_deadline(talks, now)
   timetable.book(edit talks.tournament, talks.at, start, :ruled, talks.elsewhere, now)
 }
@@ -90,9 +123,25 @@ fn default_time(
   open_starts: [Span],
   now: Minute,
 ) -> (Minute, Basis)? {
-  proved require spans.is_merged(open_starts)
+  proved require is_merged(open_starts) and every start: Minute {
+    if covers(open_starts, start) {
+      evidence.period.start <= start <= evidence.period.finish - evidence.terms.match_minutes
+    }
+  }
 
-  last_start = (try open_starts.last()).finish - 1
+  claim if result is none {
+    every start: Minute { not covers(open_starts, start) }
+  }
+
+  claim if result is some((start, basis)) {
+    covers(open_starts, start)
+      and basis == basis_of(evidence, favored, start, now)
+      and every other: Minute {
+        if covers(open_starts, other) { is_preferred(evidence, favored, start, other, now) }
+      }
+  }
+
+  last_start = try spans.latest(open_starts)
   first_start = now + evidence.terms.reply_minutes
   if last_start < first_start { return (last_start, :short_notice) }
   with_notice = spans.common(open_starts, [Span { start: first_start, finish: last_start + 1 }])
@@ -106,20 +155,46 @@ fn default_time(
     (others, :offered_but_declined),
   ]
 
-  for (times, basis) in choices {
-    starts = spans.starts_inside(times, evidence.terms.match_minutes)
-    if spans.common(starts, with_notice).first() is some(found) { return (found.start, basis) }
+  prove every kind in 0..5 {
+    every minute in evidence.period.start..evidence.period.finish {
+      covers(choices[kind].0, minute) == is_of_kind(evidence, favored, kind, minute)
+    }
   }
 
-  (with_notice[0].start, :earliest_open)
+  for kind, (times, basis) in choices {
+    invariant every start: Minute {
+      if covers(with_notice, start) { rank(evidence, favored, start) >= kind }
+    }
+
+    starts = spans.starts_inside(times, evidence.terms.match_minutes)
+    prove every start: Minute {
+      if covers(with_notice, start) {
+        covers(starts, start) == suits(evidence, favored, kind, start)
+      }
+    }
+
+    if spans.earliest(spans.common(starts, with_notice)) is some(start) { return (start, basis) }
+  }
+
+  (spans.earliest(with_notice) else panic("the last start gives notice"), :earliest_open)
 }
 
 fn offered_by(evidence: Evidence, side: Side) -> List<Span> {
+  claim is_merged(result)
+  claim every minute: Minute {
+    covers(result, minute) == was_offered(evidence, side, minute)
+  }
+
   spans.merged(evidence.offers.filter(offer => offer.side == side).flat_map(offer => offer.times))
 }
 
 // A time that was declined stays so, even if this side offers it again.
 fn not_declined(evidence: Evidence, side: Side) -> List<Span> {
+  claim is_merged(result)
+  claim every minute in evidence.period.start..evidence.period.finish {
+    covers(result, minute) == not was_declined(evidence, side, minute)
+  }
+
   declined =
     evidence.offers.filter(offer => offer.side == side and offer.reply?.answer == :declined)
   spans.gaps(declined.flat_map(offer => offer.times), evidence.period)

@@ -141,3 +141,25 @@ pub fn common(left: [Span], right: [Span]) -> List<Span> {
 
   found
 }
+
+// Returns the first minute of some merged spans.
+pub fn earliest(spans: [Span]) -> Minute? {
+  proved require is_merged(spans)
+  claim if result is some(first) { covers(spans, first) }
+  claim every minute: Minute {
+    if covers(spans, minute) { result is some(first) and first <= minute }
+  }
+
+  spans.first()?.start
+}
+
+// Returns the last minute of some merged spans.
+pub fn latest(spans: [Span]) -> Minute? {
+  proved require is_merged(spans)
+  claim if result is some(last) { covers(spans, last) }
+  claim every minute: Minute {
+    if covers(spans, minute) { result is some(last) and minute <= last }
+  }
+
+  (try spans.last()).finish - 1
+}
