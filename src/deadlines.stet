@@ -1,28 +1,78 @@
 // How long captains have to agree.
 import ./spans { Minute }
-import ./timetable
-import ./tournament { Deadline, Tournament }
+import ./timetable { earliest, leaves_room }
+import ./tournament { Deadline, Match, Tournament }
+
+// Whether the timetable gives the captains their full chance if their deadline is at `due`. The
+// hold can be used, with a reply period's notice, and the window after `due` holds the required
+// offer.
+pub spec fn is_full_chance(tournament: Tournament, at: Int, due: Int, now: Int) -> Bool {
+  require 0 <= at < tournament.matches.size
+
+  first_start = earliest(tournament, max(tournament.period.start, now + 1), at)
+  tournament.matches[at].status is :held(hold)
+    and hold.span.start >= max(first_start, due + tournament.terms.reply_minutes)
+    and leaves_room(tournament, at, max(first_start, due) + tournament.terms.offer_minutes)
+}
+
+// Whether `deadline` is the one that this match should now have.
+spec fn is_updated(was: Tournament, at: Int, deadline: Deadline?, now: Int) -> Bool {
+  require 0 <= at < was.matches.size
+
+  game = was.matches[at]
+  :held(hold) = game.status else return deadline == game.deadline
+  promised = if game.deadline is some(earlier) { earlier.at } else { now + was.terms.agree_minutes }
+  if not was.has_teams(at) or promised <= now { return deadline == game.deadline }
+
+  deadline is some(set)
+    and set.at == min(promised, max(hold.span.start - was.terms.reply_minutes, now + 1))
+    and set.is_rushed
+      == (game.deadline?.is_rushed == true or not is_full_chance(was, at, promised, now))
+}
 
 // Gives a deadline to each match whose teams have become known, and brings forward any that the
 // timetable no longer has room for. Call it after any change to the holds or the results.
 pub fn update(edit tournament: Tournament, now: Minute) {
-  starts = timetable.earliest_starts(tournament, timetable.first_open_minute(tournament, now))
-  terms = tournament.terms
-  for at in 0..tournament.matches.size {
-    :held(hold) = tournament.matches[at].status else continue
-    if not tournament.knows_teams(at) { continue }
-    var deadline = tournament.matches[at].deadline else Deadline { at: now + terms.agree_minutes }
-    if deadline.has_passed(now) { continue }  // The record that it closed mustn't change.
-
-    // If the hold has to be the default time, the teams need notice of it.
-    last_call = hold.span.start - terms.reply_minutes
-    if last_call < deadline.at {
-      deadline = Deadline { at: max(last_call, now + 1), is_rushed: true }
-    }
-
-    // Even a captain who waits until the deadline has to have enough time left to offer.
-    room = timetable.latest_finish(tournament, at) - max(starts[at], deadline.at)
-    if room < terms.offer_minutes or hold.span.start < starts[at] { deadline.is_rushed = true }
-    tournament.matches[at].deadline = deadline
+  claim every at, game in tournament.matches { is_updated(old tournament, at, game.deadline, now) }
+  claim tournament.has_setup_of(old tournament) and every at, game in tournament.matches {
+    game == Match { ..(old tournament).matches[at], deadline: game.deadline }
   }
+
+  // No captain loses time that they were promised, and can still forfeit for it.
+  claim every at, game in tournament.matches {
+    if game.deadline is some(set) and not set.is_rushed {
+      if (old tournament).matches[at].deadline is some(earlier) {
+        set == earlier
+      } else {
+        set.at == now + tournament.terms.agree_minutes
+      }
+    }
+  }
+
+  starts = timetable.earliest_starts(tournament, timetable.first_open_minute(tournament, now))
+  updated = List.filled_by(starts.size, at => deadline_for(tournament, at, starts[at], now))
+  for at, deadline in updated { tournament.matches[at].deadline = deadline }
+}
+
+fn deadline_for(tournament: Tournament, at: Size, first_start: Minute, now: Minute) -> Deadline? {
+  claim if first_start == earliest(tournament, max(tournament.period.start, now + 1), at) {
+    is_updated(tournament, at, result, now)
+  }
+
+  (game, terms) = (tournament.matches[at], tournament.terms)
+  :held(hold) = game.status else return game.deadline
+  if not tournament.knows_teams(at) { return game.deadline }
+  var deadline = game.deadline else Deadline { at: now + terms.agree_minutes }
+  if deadline.has_passed(now) { return deadline }  // The record that it closed mustn't change.
+
+  // If the hold has to be the default time, the teams need notice of it.
+  last_call = hold.span.start - terms.reply_minutes
+  if last_call < deadline.at {
+    deadline = Deadline { at: max(last_call, now + 1), is_rushed: true }
+  }
+
+  // Even a captain who waits until the deadline has to have enough time left to offer.
+  room = timetable.latest_finish(tournament, at) - max(first_start, deadline.at)
+  if room < terms.offer_minutes or hold.span.start < first_start { deadline.is_rushed = true }
+  deadline
 }

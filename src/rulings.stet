@@ -75,8 +75,7 @@ pub fn recommend(talks: Negotiation, now: Minute) -> Recommendation? {
 
 // A referee may choose any time that could be booked, and not only the recommended one.
 pub fn set_default_time(edit talks: Negotiation, start: Minute, now: Minute) {
-  claim if (old talks).tournament.knows_teams(talks.at)
-      and (old talks).deadline() is some(deadline) {
+  claim if (old talks).tournament.has_teams(talks.at) and (old talks).deadline() is some(deadline) {
     succeeds == (now >= deadline.at and (old talks).can_book(start, now))
   }
 

@@ -151,7 +151,18 @@ pub fn Tournament.known_team(self, at: Size, side: Side) -> Size {
   @team_at(at, side) else panic("the match's teams are known")
 }
 
+// A match's teams are known once all of its feeders are decided.
+pub spec fn Tournament.has_teams(self, at: Int) -> Bool {
+  0 <= at < @matches.size and every source in @matches[at].sources {
+    if source is :winner_of(feeder) | :loser_of(feeder) {
+      feeder < at and @matches[feeder].status is :decided(_)
+    }
+  }
+}
+
 pub fn Tournament.knows_teams(self, at: Size) -> Bool {
+  claim result == @has_teams(at)
+
   @team_at(at, 0) is not none and @team_at(at, 1) is not none
 }
 
