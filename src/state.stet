@@ -4,9 +4,9 @@ import server/store
 import ./access
 import ./negotiation { Negotiation }
 import ./offers { Offer }
-import ./spans { Span }
+import ./spans { Minute, Span }
 import ./timetable
-import ./tournament { Duty, Referee, Side, Tournament }
+import ./tournament { Deadline, Duty, Referee, Side, Tournament }
 
 pub data TournamentIndexes {
   person: store.Index<Text>,   // its captains and referees
@@ -126,6 +126,34 @@ pub State is saved_state.Stored {
     })
 
     tx.guard_rule("captains only add offers and replies of their own", own_words)
+
+    // The rest protect the other facts that a forfeit is judged on.
+    now = spans.minute_of(tx.now)
+    true_record = offers.all_changes(before.offers, ((id, at, attempt), was, saved) => {
+      tournament = tournaments.get(id) else return true
+      tournament.matches[at].attempt == attempt
+        and is_recorded_truly(tournament.period, was else [], saved else [], now)
+    })
+
+    tx.guard_rule("offers and replies are recorded where and when they're made", true_record)
+
+    same_terms = tournaments.all_changes(before.tournaments, (_, was, saved) => {
+      (was, saved) is not (some(earlier), some(later)) or keeps_terms(earlier, later)
+    })
+
+    tx.guard_rule("the teams, terms and bracket are fixed, and the period only grows", same_terms)
+
+    offers_stand = tournaments.all_changes(before.tournaments, (_, was, saved) => {
+      (was, saved) is not (some(earlier), some(later)) or keeps_attempts(earlier, later)
+    })
+
+    tx.guard_rule("offers are set aside only when a booking is canceled", offers_stand)
+
+    fair_deadlines = tournaments.all_changes(before.tournaments, (_, was, saved) => {
+      saved is not some(tournament) or has_fair_deadlines(was, tournament, now)
+    })
+
+    tx.guard_rule("a deadline gives the captains their full chance, or is rushed", fair_deadlines)
   }
 }
 
@@ -159,6 +187,93 @@ fn only_adds_words_of(side: Side?, was: [Offer], saved: [Offer]) -> Bool {
   }
 
   saved[was.size..].all(offer => side == offer.side and offer.reply is none)
+}
+
+// Whether each new offer is inside the period, and each new offer and reply is dated `now`.
+fn is_recorded_truly(period: Span, was: [Offer], saved: [Offer], now: Minute) -> Bool {
+  for at, offer in saved {
+    if at >= was.size
+        and not (offer.made_at == now and offer.times.all(it => period.contains(it))) {
+      return false
+    }
+
+    is_new_reply = offer.reply != was.get(at)?.reply
+    if is_new_reply and offer.reply?.made_at != now { return false }
+  }
+
+  true
+}
+
+fn keeps_terms(was: Tournament, saved: Tournament) -> Bool {
+  saved.teams == was.teams
+    and saved.terms == was.terms
+    and saved.period.start == was.period.start
+    and saved.period.finish >= was.period.finish
+    and saved.matches.map(game => (game.round, game.sources))
+      == was.matches.map(game => (game.round, game.sources))
+}
+
+fn keeps_attempts(was: Tournament, saved: Tournament) -> Bool {
+  for at, game in was.matches {
+    later = saved.matches.get(at) else return false
+    is_canceled = game.status is :booked(_) and later.status is :held(_)
+    if later.attempt != game.attempt and not (is_canceled and later.attempt == game.attempt + 1) {
+      return false
+    }
+  }
+
+  true
+}
+
+fn has_fair_deadlines(was: Tournament?, saved: Tournament, now: Minute) -> Bool {
+  for at, game in saved.matches {
+    promised = if was is some(earlier)
+        and earlier.matches.get(at) is some(same)
+        and same.attempt == game.attempt {
+      same.deadline
+    } else {
+      none
+    }
+
+    is_fair = match (promised, game.deadline) {
+      (none, none) => not (game.status is :held(_) and saved.knows_teams(at))
+      (none, some(set)) =>
+        saved.knows_teams(at) and (set.is_rushed or set.at == now + saved.terms.agree_minutes)
+      (some(_), none) => false
+      (some(first), some(set)) => set == first or (set.is_rushed and now < set.at <= first.at)
+    }
+
+    if not is_fair { return false }
+
+    // If the clock is set back, a deadline that had passed may be short of room through no fault of
+    // this change.
+    if is_short_of_room(saved, at, now) {
+      if not (was is some(earlier)
+          and at < earlier.matches.size
+          and is_short_of_room(earlier, at, now)) {
+        return false
+      }
+    }
+  }
+
+  true
+}
+
+// Whether a deadline that's still to come should be rushed, and isn't.
+fn is_short_of_room(tournament: Tournament, at: Size, now: Minute) -> Bool {
+  (game, terms) = (tournament.matches[at], tournament.terms)
+  (:held(hold), some(Deadline { at: due, is_rushed: false })) =
+    (game.status, game.deadline) else return false
+  if due <= now { return false }
+
+  var rested = tournament.period.start
+  for source in game.sources {
+    outcome = tournament.matches[source.feeder() else continue].outcome() else continue
+    rested = max(rested, outcome.finish + terms.rest_minutes)
+  }
+
+  hold.span.start < max(rested, due + terms.reply_minutes)
+    or timetable.latest_finish(tournament, at) - max(rested, due) < terms.offer_minutes
 }
 
 fn has_referee_clash(state: State, id: Str, tournament: Tournament) -> Bool {

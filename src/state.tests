@@ -1,6 +1,9 @@
 // These tests break each rule in `State.rules` on purpose. The routes never do, so nothing else
 // would notice if a rule were weakened or removed.
+import error
 import ./broadcasts
+import ./changes
+import ./deadlines
 import ./offers { Reply }
 import ./results
 import ./samples { cup, span }
@@ -8,8 +11,14 @@ import ./spans { Minute }
 import ./tournament { Booking, Slot }
 
 // Returns the name of the rule that `user_id` would break by making this edit, or "".
-fn broken_rule(before: State, user_id: Str, role: Int = 0, make_edit: fn(edit State)) -> Text {
-  var after = copy before, tx = saved_state.fake_tx(user_id, Moment.epoch(), role)
+fn broken_rule(
+  before: State,
+  user_id: Str,
+  role: Int = 0,
+  now: Minute = 0,
+  make_edit: fn(edit State),
+) -> Text {
+  var after = copy before, tx = saved_state.fake_tx(user_id, spans.moment_of(now), role)
   make_edit(edit after)
   saved_state.run_rules(before, after, edit tx)
   if tx.broken_rule is some(rule) { "{rule.text()}" } else { "" }
@@ -54,7 +63,7 @@ test "no referee has two matches at once, in one tournament or in two" {
 test "captains only add offers and replies of their own" {
   rule = "captains only add offers and replies of their own"
   offer = Offer { side: 0, times: [span(1_000, 2_000)], made_at: 0 }
-  declined = Offer { ..offer, reply: Reply { answer: :declined, made_at: 1 } }
+  declined = Offer { ..offer, reply: Reply { answer: :declined, made_at: 0 } }
   cases: List<(Str, List<Offer>, List<Offer>, Str)> = [
     ("captain0", [], [offer], ""),
     ("captain1", [], [offer], rule),
@@ -84,6 +93,7 @@ fn broken_by_booking(at: Size, start: Minute) -> Text {
 
   slot = Slot { span: made.span_from(start), referee: 0 }
   made.matches[at].status = :booked(Booking { slot, reason: :agreed })
+  deadlines.update(edit made, 0)
   broken_rule(before, "olga", state => state.tournaments.put("cup", made))
 }
 
@@ -126,4 +136,109 @@ test "no referee has a match while they're away" {
   made.referees[0].away = [span(9_999, 10_000)]
   expect broken_rule(before, "olga", state => state.tournaments.put("cup", made))
     == "no referee has a match while they're away"
+}
+
+test "offers and replies are recorded where and when they're made" {
+  rule = "offers and replies are recorded where and when they're made"
+  offer = Offer { side: 0, times: [span(1_000, 10_000)], made_at: 7 }
+  declined = Offer { ..offer, reply: Reply { answer: :declined, made_at: 9 } }
+  cases: List<(Str, Minute, Int, List<Offer>, Offer, Str)> = [
+    ("captain0", 7, 0, [], offer, ""),
+    ("captain0", 8, 0, [], offer, rule),
+    ("captain0", 7, 1, [], offer, rule),
+    ("captain0", 7, 0, [], Offer { ..offer, times: [span(1_000, 10_001)] }, rule),
+    ("captain1", 9, 0, [offer], declined, ""),
+    ("captain1", 10, 0, [offer], declined, rule),
+  ]
+
+  for (user_id, now, attempt, was, saved, broken) in cases {
+    var before = holding(cup(2))
+    before.offers.put(("cup", 0, attempt), was)
+    expect broken_rule(before, user_id, now: now, state => state.offers.put(("cup", 0, attempt), [
+      saved,
+    ])) == broken
+  }
+}
+
+// Returns the rule that it would break to change a stored tournament like this.
+fn broken_by(
+  made: Tournament,
+  now: Minute = 0,
+  change: fn(edit Tournament) fails error.Error,
+) -> Text {
+  var changed = copy made
+  change(edit changed)
+  broken_rule(holding(made), "olga", now: now, state => state.tournaments.put("cup", changed))
+}
+
+test "the teams, terms and bracket are fixed, and the period only grows" {
+  rule = "the teams, terms and bracket are fixed, and the period only grows"
+  var made = cup(4)
+  made.period.finish = 11_000
+  expect broken_by(made, it => it.period.finish += 1) == ""
+  expect broken_by(made, it => it.period.finish -= 1) == rule
+  expect broken_by(made, it => it.period.start += 1) == rule
+  expect broken_by(made, it => it.terms.offer_minutes += 1) == rule
+  expect broken_by(made, it => it.teams.swap(0, 1)) == rule
+  expect broken_by(made, it => it.matches[0].sources = [:seed(3), :seed(0)]) == rule
+}
+
+test "offers are set aside only when a booking is canceled" {
+  rule = "offers are set aside only when a booking is canceled"
+  var made = cup(2)
+  expect broken_by(made, it => it.matches[0].attempt += 1) == rule
+
+  timetable.book(edit made, 0, 1_000, :agreed, [], 0)
+  expect broken_by(made, it => it.matches[0].attempt += 1) == rule
+  expect broken_by(made, now: 9, it => changes.cancel_booking(edit it, 0, [], 9)) == ""
+}
+
+const unfair_deadline = "a deadline gives the captains their full chance, or is rushed"
+
+test "a deadline is set by the terms, and moves only to be rushed before it has passed" {
+  cases: List<(Deadline?, Deadline?, Minute, Bool)> = [
+    (none, Deadline { at: 510 }, 10, true),
+    (none, Deadline { at: 509 }, 10, false),
+    (none, none, 10, false),
+    (Deadline { at: 500 }, none, 10, false),
+    (Deadline { at: 500 }, Deadline { at: 499 }, 10, false),
+    (Deadline { at: 500 }, Deadline { at: 11, is_rushed: true }, 10, true),
+    (Deadline { at: 500 }, Deadline { at: 10, is_rushed: true }, 10, false),
+    (Deadline { at: 500 }, Deadline { at: 501, is_rushed: true }, 10, false),
+    (Deadline { at: 500 }, Deadline { at: 500, is_rushed: true }, 500, false),
+    (Deadline { at: 500, is_rushed: true }, Deadline { at: 500 }, 10, false),
+  ]
+
+  for (was, saved, now, is_fair) in cases {
+    var made = cup(2)
+    made.matches[0].deadline = was
+    broken = broken_by(made, now: now, it => {
+      it.matches[0].deadline = saved
+      it.period.finish += 1
+    })
+
+    expect broken == if is_fair { "" } else { unfair_deadline }
+  }
+
+  expect broken_by(cup(2), it => it.matches[1].deadline = Deadline { at: 500 }) == unfair_deadline
+}
+
+// Moves the holds of a two-team tournament's first match and final, and leaves the deadline alone.
+fn move_holds(edit made: Tournament, first: Minute, final: Minute) {
+  made.matches[0].status = :held(Slot { span: made.span_from(first), referee: 0 })
+  made.matches[1].status = :held(Slot { span: made.span_from(final), referee: 0 })
+}
+
+test "a change that takes the captains' room has to rush their deadline" {
+  var made = cup(2)
+  expect broken_by(made, it => move_holds(edit it, 1_000, 1_270)) == ""
+  expect broken_by(made, it => move_holds(edit it, 999, 1_270)) == unfair_deadline
+  expect broken_by(made, it => move_holds(edit it, 1_000, 1_269)) == unfair_deadline
+  expect broken_by(cup(2, now: 401), now: 401, it => move_holds(edit it, 1_000, 1_270))
+    == unfair_deadline
+
+  // That's allowed once the deadline has passed, and stays so if the clock is set back.
+  expect broken_by(made, now: 500, it => move_holds(edit it, 1_000, 1_269)) == ""
+  move_holds(edit made, 1_000, 1_269)
+  expect broken_by(made, now: 499, it => it.period.finish += 1) == ""
 }
