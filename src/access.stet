@@ -35,7 +35,24 @@ pub fn tournament_names(
 }
 
 // A match's offers are for its two captains, the referees and the organizers.
+spec fn may_see_offers(tournament: Tournament, caller: SignedIn<Text>, number: Int) -> Bool {
+  1 <= number <= tournament.matches.size
+    and (caller.role >= organizer_role
+      or (any referee in tournament.referees { referee.person.id == caller.id })
+      or any side in 0..2 { tournament.is_captain_of(number - 1, side, caller.id) })
+}
+
 pub fn negotiation_for(state: State, caller: SignedIn<Text>, id: Str, number: Int) -> Negotiation {
+  // It's the stored match that was asked for, with all of its stored offers.
+  claim if succeeds {
+    state.tournaments.row(id) == result.tournament
+      and result.at == number - 1 < result.tournament.matches.size
+      and result.offers == state.offers_for(id, result.at, result.tournament.matches[result.at])
+  }
+
+  claim succeeds
+    == (state.tournaments.row(id) is some(stored) and may_see_offers(stored, caller, number))
+
   found = tournament_for(state, caller, id)
   at = found.match_numbered(number)
   is_official = is_organizer(caller) or found.has_referee(caller.id)

@@ -26,11 +26,23 @@ pub fn Negotiation.open_starts(self, now: Minute) -> List<Span> {
 
 // Returns none unless the captains are negotiating, which they may do until the referee rules.
 pub fn Negotiation.deadline(self) -> Deadline? {
+  claim @at < @tournament.matches.size
+    and result
+      == if @tournament.matches[@at].status is :held(_) {
+        @tournament.matches[@at].deadline
+      } else {
+        none
+      }
+
   game = @tournament.matches[@at]
   if game.status is :held(_) { game.deadline } else { none }
 }
 
 pub fn Negotiation.evidence(self, deadline: Deadline) -> Evidence {
+  // The claims about forfeits call this too, so it mustn't leave anything out.
+  claim result.offers == @offers and result.deadline == deadline.at
+  claim result.terms == @tournament.terms and result.period == @tournament.period
+
   Evidence {
     offers: @offers,
     terms: @tournament.terms,
@@ -45,6 +57,12 @@ pub fn Negotiation.check_open(self) {
 }
 
 pub fn Negotiation.offer(edit self, side: Side, times: [Span], now: Minute) {
+  claim @tournament == old @tournament and @at == old @at
+  claim if fails { @offers == old @offers }
+  claim if succeeds {
+    @offers == old @offers + [Offer { side, times, made_at: now }]
+  }
+
   @check_open()
   if @offers.count(offer => offer.side == side) >= max_offers_per_team {
     fail error.conflict(
@@ -68,8 +86,25 @@ pub fn Negotiation.offer(edit self, side: Side, times: [Span], now: Minute) {
   @offers.push(Offer { side, times, made_at: now })
 }
 
+// Whether the only change is this side's reply to an opponent's offer that had none.
+spec fn adds_reply(was: [Offer], offers: [Offer], side: Side, number: Int, reply: Reply) -> Bool {
+  1 <= number <= was.size
+    and was[number - 1].side != side
+    and was[number - 1].reply is none
+    and offers == was.with_item_at(number - 1, Offer { ..was[number - 1], reply })
+}
+
 // Books the match. An offer holds nothing, so its time is checked again.
 pub fn Negotiation.accept(edit self, side: Side, number: Int, start: Minute, now: Minute) {
+  claim if succeeds {
+    adds_reply(old @offers, @offers, side, number, Reply { answer: :accepted, made_at: now })
+  }
+
+  // The opponent offered every minute of the match.
+  claim if succeeds {
+    spans.fits(@offers[number - 1].times, start, @tournament.terms.match_minutes)
+  }
+
   @check_open()
   offer_at = @awaiting_reply(side, number)
   span = @tournament.span_from(start)
@@ -82,6 +117,19 @@ pub fn Negotiation.accept(edit self, side: Side, number: Int, start: Minute, now
 }
 
 pub fn Negotiation.decline(edit self, side: Side, number: Int, now: Minute) {
+  claim @tournament == old @tournament and @at == old @at
+  claim if succeeds {
+    adds_reply(old @offers, @offers, side, number, Reply { answer: :declined, made_at: now })
+  }
+
+  // While the match is open, nothing can keep a team from meeting the reply requirement.
+  claim if @tournament.has_teams(@at) and @tournament.matches[@at].status is :held(_) {
+    succeeds
+      == ((old @offers).get(number - 1) is some(offer)
+        and offer.side != side
+        and offer.reply is none)
+  }
+
   @check_open()
   @offers[@awaiting_reply(side, number)].reply = Reply { answer: :declined, made_at: now }
 }

@@ -6,7 +6,7 @@ import ./negotiation { Negotiation }
 import ./offers { Offer }
 import ./spans { Minute, Span }
 import ./timetable
-import ./tournament { Deadline, Duty, Referee, Side, Tournament }
+import ./tournament { Deadline, Duty, Match, Referee, Side, Tournament }
 
 pub data TournamentIndexes {
   person: store.Index<Text>,   // its captains and referees
@@ -55,13 +55,26 @@ pub fn State.airtime_elsewhere(self, id: Str, channel: Str) -> List<Span> {
   taken
 }
 
+// For claims: the stored offers of a match, since its last canceled booking.
+pub spec fn State.offers_for(self, id: Str, at: Size, game: Match) -> [Offer] {
+  @offers.row((id, at, game.attempt)) else []
+}
+
 pub fn State.negotiation(self, id: Str, take tournament: Tournament, at: Size) -> Negotiation {
+  claim result.tournament == tournament and result.at == at
+  claim at < tournament.matches.size
+    and result.offers == @offers_for(id, at, tournament.matches[at])
+
   elsewhere = @duties_elsewhere(id, tournament.referees)
   offers = @offers.get((id, at, tournament.matches[at].attempt)) else []
   Negotiation { tournament, at, offers, elsewhere }
 }
 
 pub fn State.save_negotiation(edit self, id: Str, talks: Negotiation) {
+  claim @tournaments.row(id) == talks.tournament
+  claim talks.at < talks.tournament.matches.size
+    and @offers_for(id, talks.at, talks.tournament.matches[talks.at]) == talks.offers
+
   if @tournaments.get(id) != talks.tournament { @tournaments.put(id, talks.tournament) }
   @offers.put((id, talks.at, talks.tournament.matches[talks.at].attempt), talks.offers)
 }

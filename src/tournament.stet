@@ -178,8 +178,20 @@ pub fn Tournament.check_unsettled(self, at: Size) {
   }
 }
 
+pub spec fn Tournament.is_captain_of(self, at: Size, side: Side, member_id: Str) -> Bool {
+  at < @matches.size
+    and @team_at(at, side) is some(team)
+    and @teams.get(team)?.captain.id == member_id
+}
+
 // Returns the side of a match that this member captains.
 pub fn Tournament.side_of(self, at: Size, member_id: Str) -> Side? {
+  claim if result is some(side) {
+    @is_captain_of(at, side, member_id)
+  } else {
+    every side in 0..2 { not @is_captain_of(at, side, member_id) }
+  }
+
   for side in 0..2 {
     if @team_at(at, side) is some(team) and @teams[team].captain.id == member_id { return side }
   }
