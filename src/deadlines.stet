@@ -1,4 +1,5 @@
 // How long captains have to agree.
+import ./soundness { is_sound }
 import ./spans { Minute }
 import ./timetable { earliest, leaves_room }
 import ./tournament { Deadline, Match, Tournament }
@@ -38,6 +39,8 @@ pub fn update(edit tournament: Tournament, now: Minute) {
     game == Match { ..(old tournament).matches[at], deadline: game.deadline }
   }
 
+  claim if is_sound(old tournament) { is_sound(tournament) }
+
   // No captain loses time that they were promised, and can still forfeit for it.
   claim every at, game in tournament.matches {
     if game.deadline is some(set) and not set.is_rushed {
@@ -52,6 +55,7 @@ pub fn update(edit tournament: Tournament, now: Minute) {
   starts = timetable.earliest_starts(tournament, timetable.first_open_minute(tournament, now))
   updated = List.filled_by(starts.size, at => deadline_for(tournament, at, starts[at], now))
   for at, deadline in updated { tournament.matches[at].deadline = deadline }
+  proof soundness.same_earliest(old tournament, tournament, tournament.period.start, starts.size)
 }
 
 fn deadline_for(tournament: Tournament, at: Size, first_start: Minute, now: Minute) -> Deadline? {

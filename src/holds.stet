@@ -6,13 +6,43 @@ import error
 import ./bracket
 import ./deadlines
 import ./rota { Rota }
+import ./soundness { is_good_slot, is_sound, keeps_room }
 import ./spans { Minute }
-import ./timetable
+import ./timetable { earliest, is_early, keeps_rest }
 import ./tournament { Booking, Duty, Match, Reason, Slot, Tournament }
+
+// Whether this match is as it was, except that its hold may have moved.
+pub spec fn only_hold_moved(was: Match, game: Match) -> Bool {
+  game == was
+    or (was.status is :held(_)
+      and game.status is :held(_)
+      and game == Match { ..was, status: game.status })
+}
+
+pub spec fn only_holds_moved(was: Tournament, tournament: Tournament) -> Bool {
+  tournament.has_setup_of(was)
+    and every at, game in tournament.matches { only_hold_moved(was.matches[at], game) }
+}
+
+// Whether this match's slot can no longer be used.
+pub spec fn has_lapsed(tournament: Tournament, at: Int, now: Int) -> Bool {
+  0 <= at < tournament.matches.size
+    and tournament.matches[at].slot() is some(slot)
+    and slot.span.start < earliest(tournament, max(tournament.period.start, now + 1), at)
+}
+
+// Whether every match that had a usable slot still has one.
+pub spec fn keeps_usable_slots(was: Tournament, tournament: Tournament, now: Int) -> Bool {
+  every at, _ in tournament.matches {
+    if has_lapsed(tournament, at, now) { has_lapsed(was, at, now) }
+  }
+}
 
 // Draws the bracket of a new tournament, and holds a slot for each match. `elsewhere` has its
 // referees' duties in other tournaments.
 pub fn draw_up(edit tournament: Tournament, elsewhere: [Duty], now: Minute) {
+  claim if succeeds { is_sound(tournament) }
+
   unplanned = Slot { span: tournament.period, referee: 0 }
   tournament.matches = bracket.draw(tournament.teams.size).map(pairing => {
     Match { round: pairing.round, sources: pairing.sources, status: :held(unplanned) }
@@ -33,6 +63,30 @@ pub fn book_over_holds(
   now: Minute,
 ) {
   require tournament.matches[at].status is :held(_)
+  claim if fails { identical(tournament, old tournament) }
+  claim if succeeds {
+    tournament.matches[at].status is :booked(booking)
+      and booking.reason == reason
+      and booking.slot.span.start == start
+      and timetable.is_in_window(old tournament, at, start, now)
+  }
+
+  // The other matches keep their bookings and results, and any usable slot that they had.
+  claim if succeeds {
+    tournament.has_setup_of(old tournament)
+      and keeps_usable_slots(old tournament, tournament, now)
+      and every other, game in (old tournament).matches {
+        if other != at {
+          if game.status is :held(_) {
+            tournament.matches[other].status is :held(_)
+          } else {
+            tournament.matches[other] == game
+          }
+        }
+      }
+  }
+
+  claim if is_sound(old tournament) { is_sound(tournament) }
 
   span = tournament.span_from(start)
   timetable.window(tournament, at, now).admit(span)
@@ -43,27 +97,102 @@ pub fn book_over_holds(
   var changed = copy tournament
   changed.matches[at].status = :booked(Booking { slot: Slot { span, referee }, reason })
   tournament = replanned(tournament, changed, elsewhere, now) else fail no_room()
+  proof soundness.later_floor(
+    old tournament,
+    tournament.period.start,
+    max(tournament.period.start, now + 1),
+    at,
+  )
+  prove if is_sound(old tournament) { is_sound(tournament) } by {
+    soundness.room_keeps_rest(old tournament, tournament)
+  }
+
+  spec planned = tournament
   deadlines.update(edit tournament, now)
+  proof soundness.same_earliest(
+    planned,
+    tournament,
+    max(tournament.period.start, now + 1),
+    tournament.matches.size,
+  )
 }
 
 // After a match has finished late, drops the broadcasts that would cut into a team's rest, and
 // finds later holds where it can.
 pub fn absorb_delay(edit tournament: Tournament, elsewhere: [Duty], now: Minute) {
-  while timetable.first_early_booking(tournament) is some(at) {
-    slot = tournament.matches[at].slot() else panic("a booked match has a slot")
-    tournament.matches[at].status = :held(slot)
-    tournament.matches[at].lost_broadcast = true
+  claim keeps_rest(tournament)
+  claim if keeps_room(old tournament) { keeps_room(tournament) }
+
+  // A booking is dropped only if it would cut into a rest, and is then marked.
+  claim tournament.has_setup_of(old tournament) and every at, game in tournament.matches {
+    only_hold_moved((old tournament).matches[at], game)
+      or was_dropped(old tournament, tournament, at)
   }
 
+  drop_early_bookings(edit tournament)
+  spec rested = tournament
   lapsed = lapsed_slots(tournament, now)
   if any at, game in tournament.matches { game.status is :held(_) and lapsed[at] } {
     relax_holds(edit tournament, elsewhere, now)
+  }
+
+  proof soundness.same_earliest(
+    rested, tournament, tournament.period.start, tournament.matches.size,
+  )
+}
+
+pub spec fn was_dropped(was: Tournament, tournament: Tournament, at: Int) -> Bool {
+  require 0 <= at < was.matches.size == tournament.matches.size
+
+  game = tournament.matches[at]
+  was.matches[at].status is :booked(booking)
+    and booking.slot.span.start < earliest(tournament, tournament.period.start, at)
+    and game.status is :held(_)
+    and game == Match { ..was.matches[at], status: game.status, lost_broadcast: true }
+}
+
+fn drop_early_bookings(edit tournament: Tournament) {
+  claim keeps_rest(tournament) and tournament.has_setup_of(old tournament)
+  claim every at, game in tournament.matches {
+    game == (old tournament).matches[at]
+      or (was_dropped(old tournament, tournament, at)
+        and game.slot() == (old tournament).matches[at].slot())
+  }
+
+  spec var done = 0
+  while timetable.first_early_booking(tournament) is some(at) {
+    invariant tournament.has_setup_of(old tournament) and 0 <= done <= tournament.matches.size
+    invariant every earlier in 0..done { not is_early(tournament, earlier) }
+    invariant every other, game in tournament.matches {
+      game == (old tournament).matches[other]
+        or (other < done
+          and was_dropped(old tournament, tournament, other)
+          and game.slot() == (old tournament).matches[other].slot())
+    }
+
+    spec before = tournament
+    slot = tournament.matches[at].slot() else panic("a booked match has a slot")
+    tournament.matches[at].status = :held(slot)
+    tournament.matches[at].lost_broadcast = true
+    proof soundness.same_earliest(before, tournament, tournament.period.start, at)
+    spec done = at + 1
   }
 }
 
 // Plans the holds again, unless the old plan is better for some match.
 pub fn relax_holds(edit tournament: Tournament, elsewhere: [Duty], now: Minute) {
+  claim only_holds_moved(old tournament, tournament)
+    and keeps_usable_slots(old tournament, tournament, now)
+  claim if keeps_room(old tournament) { keeps_room(tournament) }
+  claim if keeps_rest(old tournament) { keeps_rest(tournament) }
+
   if replanned(tournament, tournament, elsewhere, now) is some(planned) { tournament = planned }
+  proof soundness.same_earliest(
+    old tournament,
+    tournament,
+    tournament.period.start,
+    tournament.matches.size,
+  )
 }
 
 // Returns `changed` with new holds, or none if a match that had a usable slot would lose it, or a
@@ -74,15 +203,38 @@ pub fn replanned(
   elsewhere: [Duty],
   now: Minute,
 ) -> Tournament? {
+  claim if result is some(planned) {
+    only_holds_moved(changed, planned) and keeps_usable_slots(was, planned, now)
+  }
+
+  claim if result is some(planned) and has_whole_bookings(changed) { keeps_room(planned) }
+
   plan_holds(edit changed, elsewhere)
   if crowds_a_booking(changed) { return none }
   (lapsed_before, lapsed_after) = (lapsed_slots(was, now), lapsed_slots(changed, now))
   if any at, lapsed in lapsed_after { lapsed and not lapsed_before[at] } { none } else { changed }
 }
 
+// Whether each booking holds a whole match, and ends within the tournament.
+pub spec fn has_whole_bookings(tournament: Tournament) -> Bool {
+  every game in tournament.matches {
+    if game.status is :booked(booking) {
+      booking.slot.span.start + tournament.terms.match_minutes
+        == booking.slot.span.finish
+        <= tournament.period.finish
+    }
+  }
+}
+
 // Whether a slot begins before the teams of a booked feeder have rested. `lapsed_slots` doesn't
 // show that if the slot had already lapsed, because its other feeder is overdue.
 fn crowds_a_booking(tournament: Tournament) -> Bool {
+  claim if not result and has_whole_bookings(tournament) {
+    every at, game in tournament.matches {
+      if game.status is :booked(booking) { is_good_slot(tournament, at, booking.slot) }
+    }
+  }
+
   for game in tournament.matches {
     slot = game.slot() else continue
     for source in game.sources {
@@ -96,6 +248,9 @@ fn crowds_a_booking(tournament: Tournament) -> Bool {
 
 // Returns, for each match, whether its slot can no longer be used.
 pub fn lapsed_slots(tournament: Tournament, now: Minute) -> List<Bool> {
+  claim result.size == tournament.matches.size
+  claim every at, lapsed in result { lapsed == has_lapsed(tournament, at, now) }
+
   starts = timetable.earliest_starts(tournament, timetable.first_open_minute(tournament, now))
   List.filled_by(starts.size, at => {
     tournament.matches[at].slot() is some(slot) and slot.span.start < starts[at]
@@ -104,8 +259,18 @@ pub fn lapsed_slots(tournament: Tournament, now: Minute) -> List<Bool> {
 
 // Puts each hold as late as the later rounds and the referees allow.
 fn plan_holds(edit tournament: Tournament, elsewhere: [Duty]) {
+  claim only_holds_moved(old tournament, tournament)
+  claim every at, game in tournament.matches {
+    if game.status is :held(slot) { is_good_slot(tournament, at, slot) }
+  }
+
   var rota = rota_of_bookings(tournament, elsewhere)
   for at in reverse 0..tournament.matches.size {
+    invariant only_holds_moved(old tournament, tournament)
+    invariant every later, game in tournament.matches {
+      if later >= at and game.status is :held(slot) { is_good_slot(tournament, later, slot) }
+    }
+
     if tournament.matches[at].status is not :held(_) { continue }
     slot =
       rota.assign_latest(timetable.latest_finish(tournament, at), tournament.terms.match_minutes)

@@ -109,6 +109,8 @@ pub fn Rota.free_referee(self, span: Span) -> Size? {
 // Gives a referee the latest slot that's over by `finish_by`, and returns it. There always is one,
 // though it may be too early to be of use.
 pub fn Rota.assign_latest(edit self, finish_by: Minute, length: Minutes) -> Slot {
+  claim result.span.finish == result.span.start + length <= finish_by
+
   starts = @busy.map(busy => latest_free_start(busy, finish_by, length))
   referee = starts.find_max_by(start => start) else panic("a tournament has a referee")
   span = Span { start: starts[referee], finish: starts[referee] + length }
@@ -117,6 +119,8 @@ pub fn Rota.assign_latest(edit self, finish_by: Minute, length: Minutes) -> Slot
 }
 
 fn latest_free_start(busy: [Span], finish_by: Minute, length: Minutes) -> Minute {
+  claim result + length <= finish_by
+
   var start = finish_by - length
   for span in reverse busy {
     if span.finish <= start { break }

@@ -4,6 +4,7 @@
 // room. Until one of those is booked, its slot is a hold (holds.stet).
 import error
 import ./rota { Rota, avoids, is_available }
+import ./soundness { is_sound }
 import ./spans { Minute, Span, covers, is_merged }
 import ./tournament { Booking, Duty, Reason, Slot, Tournament }
 
@@ -39,7 +40,9 @@ pub spec fn earliest(tournament: Tournament, floor: Int, at: Int) -> Int {
 
   [first, second] = tournament.matches[at].sources
   var start = floor
-  if first is :winner_of(feeder) | :loser_of(feeder) and feeder < at {
+  if first is :winner_of(feeder) | :loser_of(feeder)
+      and feeder < at
+      and tournament.matches[feeder].status is not :not_needed {
     start = max(
       start,
       can_finish(tournament, feeder, earliest(tournament, floor, feeder))
@@ -47,7 +50,9 @@ pub spec fn earliest(tournament: Tournament, floor: Int, at: Int) -> Int {
     )
   }
 
-  if second is :winner_of(feeder) | :loser_of(feeder) and feeder < at {
+  if second is :winner_of(feeder) | :loser_of(feeder)
+      and feeder < at
+      and tournament.matches[feeder].status is not :not_needed {
     start = max(
       start,
       can_finish(tournament, feeder, earliest(tournament, floor, feeder))
@@ -224,6 +229,7 @@ pub fn book(
   now: Minute,
 ) {
   require tournament.matches[at].status is :held(_)
+  proved require tournament.has_teams(at)  // Otherwise its feeders' holds may have to move.
   claim if succeeds {
     tournament.matches[at].status is :booked(booking)
       and booking.slot.span.start == start > now
@@ -249,25 +255,40 @@ pub fn book(
       and is_referee_free(old tournament, at, elsewhere, booking.slot.referee, start)
   }
 
+  claim if is_sound(old tournament) { is_sound(tournament) }
+
   span = tournament.span_from(start)
   window(tournament, at, now).admit(span)
   referee = rota_without(tournament, at, elsewhere).free_referee(span) else fail no_referee()
   tournament.matches[at].status = :booked(Booking { slot: Slot { span, referee }, reason })
+  proof soundness.later_floor(
+    old tournament,
+    tournament.period.start,
+    max(tournament.period.start, now + 1),
+    at,
+  )
+  prove if is_sound(old tournament) { is_sound(tournament) } by {
+    soundness.room_keeps_rest(old tournament, tournament)
+  }
+}
+
+// Whether this match is booked to start before its feeders can finish and their teams rest.
+pub spec fn is_early(tournament: Tournament, at: Int) -> Bool {
+  0 <= at < tournament.matches.size
+    and tournament.matches[at].status is :booked(booking)
+    and booking.slot.span.start < earliest(tournament, tournament.period.start, at)
 }
 
 // **Rest.** Every booked match follows its feeders.
-spec fn keeps_rest(tournament: Tournament, starts: [Int]) -> Bool {
-  starts.size == tournament.matches.size and every at, game in tournament.matches {
-    if game.status is :booked(booking) {
-      follows_feeders(tournament, starts, at, booking.slot.span.start)
-    }
-  }
+pub spec fn keeps_rest(tournament: Tournament) -> Bool {
+  every at, _ in tournament.matches { not is_early(tournament, at) }
 }
 
 // Returns the first match that's booked to start before its feeders can finish and rest.
 pub fn first_early_booking(tournament: Tournament) -> Size? {
-  claim if result is none {
-    keeps_rest(tournament, earliest_starts(tournament, tournament.period.start))
+  claim (result is none) == keeps_rest(tournament)
+  claim if result is some(first) {
+    is_early(tournament, first) and every at in 0..first { not is_early(tournament, at) }
   }
 
   starts = earliest_starts(tournament, tournament.period.start)

@@ -1,0 +1,106 @@
+// The rules on rest and on room for the later rounds, as one fact about a tournament, and the
+// lemmas by which each change is proved to keep it. None of this runs.
+import ./timetable { earliest, keeps_rest, leaves_room }
+import ./tournament { Slot, Tournament }
+
+// Whether the slot holds a whole match, and leaves room for the later rounds.
+pub spec fn is_good_slot(tournament: Tournament, at: Int, slot: Slot) -> Bool {
+  slot.span.finish == slot.span.start + tournament.terms.match_minutes
+    and leaves_room(tournament, at, slot.span.finish)
+}
+
+// **Room.** Every booking and every hold leaves room for the later rounds.
+pub spec fn keeps_room(tournament: Tournament) -> Bool {
+  every at, game in tournament.matches {
+    if game.slot() is some(slot) { is_good_slot(tournament, at, slot) }
+  }
+}
+
+pub spec fn is_sound(tournament: Tournament) -> Bool {
+  keeps_rest(tournament) and keeps_room(tournament)
+}
+
+pub spec fn same_bracket(was: Tournament, tournament: Tournament) -> Bool {
+  tournament.terms == was.terms
+    and tournament.period.start == was.period.start
+    and tournament.matches.size == was.matches.size
+    and every at, game in tournament.matches { game.sources == was.matches[at].sources }
+}
+
+// Whether the matches before `end` have the same bookings and results. Their holds may differ.
+pub spec fn same_times(was: Tournament, tournament: Tournament, end: Int) -> Bool {
+  same_bracket(was, tournament) and every at, game in tournament.matches {
+    if at < end {
+      earlier = was.matches[at].status
+      game.status == earlier or (game.status is :held(_) and earlier is :held(_))
+    }
+  }
+}
+
+// An earliest start depends only on the bookings and results of the matches before it.
+pub proof fn same_earliest(was: Tournament, tournament: Tournament, floor: Int, end: Int) {
+  require 0 <= end <= was.matches.size, same_times(was, tournament, end)
+  decreases end
+  claim every at, _ in tournament.matches {
+    if at <= end { earliest(tournament, floor, at) == earliest(was, floor, at) }
+  }
+
+  if end > 0 { same_earliest(was, tournament, floor, end - 1) }
+}
+
+pub proof fn later_floor(tournament: Tournament, floor: Int, later: Int, at: Int) {
+  require 0 <= at < tournament.matches.size, floor <= later
+  decreases at
+  claim earliest(tournament, floor, at) <= earliest(tournament, later, at)
+
+  [first, second] = tournament.matches[at].sources
+  if first.feeder() is some(feeder) and feeder < at {
+    later_floor(tournament, floor, later, feeder)
+  }
+
+  if second.feeder() is some(feeder) and feeder < at {
+    later_floor(tournament, floor, later, feeder)
+  }
+}
+
+// Whether only bookings and holds have changed, and each booking follows its feeders as they were.
+pub spec fn is_rescheduled(was: Tournament, tournament: Tournament) -> Bool {
+  same_bracket(was, tournament) and every at, game in tournament.matches {
+    earlier = was.matches[at]
+    match game.status {
+      :held(_) => earlier.slot() is not none
+      :booked(booking) => booking.slot.span.start >= earliest(was, was.period.start, at)
+      else => game.status == earlier.status
+    }
+  }
+}
+
+// A booking can't cut into the rest before a match several rounds later, since each slot between
+// the two leaves room for the next.
+pub proof fn room_keeps_rest(was: Tournament, tournament: Tournament) {
+  require is_sound(was), is_rescheduled(was, tournament), keeps_room(tournament)
+  claim is_sound(tournament)
+
+  prove every at, game in tournament.matches {
+    if game.slot() is some(slot) {
+      earliest(tournament, was.period.start, at)
+        <= max(earliest(was, was.period.start, at), slot.span.start)
+    }
+  } by {
+    slot_bounds_delay(was, tournament, at)
+  }
+}
+
+proof fn slot_bounds_delay(was: Tournament, tournament: Tournament, at: Int) {
+  require is_sound(was), is_rescheduled(was, tournament), keeps_room(tournament)
+  require 0 <= at < tournament.matches.size
+  decreases at
+  claim if tournament.matches[at].slot() is some(slot) {
+    earliest(tournament, was.period.start, at)
+      <= max(earliest(was, was.period.start, at), slot.span.start)
+  }
+
+  [first, second] = tournament.matches[at].sources
+  if first.feeder() is some(feeder) and feeder < at { slot_bounds_delay(was, tournament, feeder) }
+  if second.feeder() is some(feeder) and feeder < at { slot_bounds_delay(was, tournament, feeder) }
+}
