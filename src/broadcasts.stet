@@ -1,6 +1,7 @@
 // Reserving a broadcast slot for a match whose teams aren't known yet.
 import error
 import ./holds
+import ./soundness { is_sound }
 import ./spans { Minute, Span }
 import ./tournament { Channel, Duty, Tournament }
 
@@ -15,6 +16,14 @@ pub fn reserve(
   elsewhere: [Duty],
   now: Minute,
 ) {
+  claim if is_sound(old tournament) { is_sound(tournament) }
+  claim if succeeds {
+    tournament.matches[at].status is :booked(booking)
+      and booking.reason == :broadcast(channel)
+      and booking.slot.span.start == start
+      and not (old tournament).has_teams(at)
+  }
+
   if tournament.knows_teams(at) {
     fail error.conflict(
       "the match's teams are known, so its time is theirs to agree",

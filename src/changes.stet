@@ -2,15 +2,24 @@
 import error
 import ./deadlines
 import ./holds
+import ./soundness { is_sound }
 import ./spans { Minute }
 import ./tournament { Duty, Referee, Tournament }
 
 pub fn extend(edit tournament: Tournament, finish: Minute, elsewhere: [Duty], now: Minute) {
+  claim if is_sound(old tournament) { is_sound(tournament) }
+
   if finish < tournament.period.finish {
     fail error.conflict("a tournament can't be shortened", code: "too_early")
   }
 
   tournament.period.finish = finish
+  proof soundness.same_earliest(
+    old tournament,
+    tournament,
+    tournament.period.start,
+    tournament.matches.size,
+  )
   holds.relax_holds(edit tournament, elsewhere, now)
   deadlines.update(edit tournament, now)
 }
@@ -18,6 +27,8 @@ pub fn extend(edit tournament: Tournament, finish: Minute, elsewhere: [Duty], no
 // Adds a referee, or replaces the times at which one is away. Their holds move, but not their
 // bookings.
 pub fn set_referee(edit tournament: Tournament, referee: Referee, elsewhere: [Duty], now: Minute) {
+  claim if is_sound(old tournament) { is_sound(tournament) }
+
   var changed = copy tournament
   match changed.referees.find_where(other => other.person.id == referee.person.id) {
     some(at) => changed.referees[at] = referee
@@ -34,6 +45,9 @@ pub fn set_referee(edit tournament: Tournament, referee: Referee, elsewhere: [Du
     holds.relax_holds(edit changed, elsewhere, now)
   }
 
+  proof soundness.same_earliest(
+    tournament, changed, tournament.period.start, tournament.matches.size,
+  )
   tournament = changed
   deadlines.update(edit tournament, now)
 }
@@ -41,12 +55,17 @@ pub fn set_referee(edit tournament: Tournament, referee: Referee, elsewhere: [Du
 // Frees a match's time. Its captains begin again, with a new deadline and no offers, so that nobody
 // is judged on what they did or didn't say while the match was booked.
 pub fn cancel_booking(edit tournament: Tournament, at: Size, elsewhere: [Duty], now: Minute) {
+  claim if is_sound(old tournament) { is_sound(tournament) }
+
   edit game = tournament.matches[at]
   :booked(booking) =
     game.status else fail error.conflict("the match isn't booked", code: "not_booked")
   game.status = :held(booking.slot)
   game.deadline = none
   game.attempt += 1
+  prove if is_sound(old tournament) { is_sound(tournament) } by {
+    soundness.room_keeps_rest(old tournament, tournament)
+  }
 
   holds.relax_holds(edit tournament, elsewhere, now)
   deadlines.update(edit tournament, now)

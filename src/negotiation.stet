@@ -2,6 +2,7 @@
 import error
 import ./conduct { Evidence }
 import ./offers { Offer, Reply, max_offers_per_team }
+import ./soundness { is_sound }
 import ./spans { Minute, Span }
 import ./timetable
 import ./tournament { Deadline, Duty, Side, Tournament }
@@ -99,6 +100,8 @@ pub fn Negotiation.accept(edit self, side: Side, number: Int, start: Minute, now
   claim if succeeds {
     adds_reply(old @offers, @offers, side, number, Reply { answer: :accepted, made_at: now })
   }
+
+  claim if is_sound(old @tournament) { is_sound(@tournament) }
 
   // The opponent offered every minute of the match.
   claim if succeeds {

@@ -2,6 +2,7 @@
 import error
 import ./deadlines
 import ./holds
+import ./soundness { is_sound }
 import ./spans { Minute }
 import ./tournament { Booking, Duty, Outcome, Side, Tournament }
 
@@ -14,6 +15,8 @@ pub fn report(
   elsewhere: [Duty],
   now: Minute,
 ) {
+  claim if is_sound(old tournament) { is_sound(tournament) }
+
   tournament.check_teams_known(at)
   :booked(booking) = tournament.matches[at].status
     else fail error.conflict("only a booked match can have a result", code: "not_booked")
@@ -29,6 +32,8 @@ pub fn report(
 
 // A forfeit is a loss, in a match that finishes when it's ruled.
 pub fn forfeit(edit tournament: Tournament, at: Size, loser: Side, elsewhere: [Duty], now: Minute) {
+  claim if is_sound(old tournament) { is_sound(tournament) }
+
   // Even if the clock was set back, it can't finish before its feeders, or it would shorten a rest.
   var finish = now
   for source in tournament.matches[at].sources {
@@ -57,6 +62,8 @@ fn outcome(
 }
 
 fn decide(edit tournament: Tournament, at: Size, decided: Outcome, elsewhere: [Duty], now: Minute) {
+  claim if is_sound(old tournament) { is_sound(tournament) }
+
   tournament.matches[at].status = :decided(decided)
   if tournament.matches[at].round is :final and is_eliminated(tournament, decided.loser) {
     tournament.matches[at + 1].status = :not_needed

@@ -4,6 +4,7 @@ import ./conduct { Evidence, met_requirements }
 import ./negotiation { Negotiation }
 import ./preference { favorite, is_of_kind, is_preferred, rank, suits, was_declined, was_offered }
 import ./results
+import ./soundness { is_sound }
 import ./spans { Minute, Span, covers, fits, is_merged }
 import ./timetable
 import ./tournament { Deadline, Side }
@@ -79,6 +80,8 @@ pub fn set_default_time(edit talks: Negotiation, start: Minute, now: Minute) {
     succeeds == (now >= deadline.at and (old talks).can_book(start, now))
   }
 
+  claim if is_sound((old talks).tournament) { is_sound(talks.tournament) }
+
   _ = missed_deadline(talks, now)
   timetable.book(edit talks.tournament, talks.at, start, :ruled, talks.elsewhere, now)
 }
@@ -90,6 +93,8 @@ pub fn declare_forfeit(edit talks: Negotiation, side: Side, now: Minute) {
       and now >= deadline.at
       and not met_requirements((old talks).evidence(deadline), side)
   }
+
+  claim if is_sound((old talks).tournament) { is_sound(talks.tournament) }
 
   if talks.evidence(missed_deadline(talks, now)).conduct(side, now).meets_requirements {
     fail error.conflict("this team met the offer and reply requirements", code: "met_requirements")

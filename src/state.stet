@@ -4,6 +4,7 @@ import server/store
 import ./access
 import ./negotiation { Negotiation }
 import ./offers { Offer }
+import ./soundness { is_sound }
 import ./spans { Minute, Span }
 import ./timetable
 import ./tournament { Deadline, Duty, Match, Referee, Side, Tournament }
@@ -30,6 +31,15 @@ pub type State {
 }
 
 pub State is store.Tables
+
+// Every stored tournament keeps the rules on rest and room.
+spec fn State.is_valid(self) -> Bool {
+  every id: Text {
+    if @tournaments.row(id) is some(tournament) { is_sound(tournament) }
+  }
+}
+
+pub proof fn new_state_is_valid() { claim State {}.is_valid() }
 
 pub const database = saved_state.Database<State>.new()
 
@@ -167,10 +177,20 @@ pub State is saved_state.Stored {
     })
 
     tx.guard_rule("a deadline gives the captains their full chance, or is rushed", fair_deadlines)
+
+    // No route can break the rules on rest and room, so their checks above never fail.
+    if not tx.skips_proof {
+      proved require if before.is_valid() { after.is_valid() }
+      proved require if before.is_valid() { rested and has_room }
+    }
   }
 }
 
 fn slots_leave_room(tournament: Tournament) -> Bool {
+  claim result == every at, game in tournament.matches {
+    if game.slot() is some(slot) { timetable.leaves_room(tournament, at, slot.span.finish) }
+  }
+
   for game in tournament.matches {
     slot = game.slot() else continue
     if slot.span.finish > tournament.period.finish { return false }
