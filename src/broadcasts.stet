@@ -1,8 +1,10 @@
 // Reserving a broadcast slot for a match whose teams aren't known yet.
 import error
 import ./holds
+import ./rota { avoids }
 import ./soundness { is_sound }
 import ./spans { Minute, Span }
+import ./staffing { is_staffed }
 import ./tournament { Channel, Duty, Tournament }
 
 // Fixes the match's time, and moves the earlier rounds' holds up to make way. `on_air` has the
@@ -17,6 +19,21 @@ pub fn reserve(
   now: Minute,
 ) {
   claim if is_sound(old tournament) { is_sound(tournament) }
+  claim if is_staffed(old tournament, elsewhere) { is_staffed(tournament, elsewhere) }
+
+  // No other match is on the channel then, here or in `on_air`.
+  claim if succeeds {
+    finish = start + tournament.terms.match_minutes
+    (every span in on_air { avoids(span, start, finish) })
+      and every other, game in tournament.matches {
+        if other != at
+            and game.status is :booked(booking)
+            and booking.reason == :broadcast(channel) {
+          avoids(booking.slot.span, start, finish)
+        }
+      }
+  }
+
   claim if succeeds {
     tournament.matches[at].status is :booked(booking)
       and booking.reason == :broadcast(channel)

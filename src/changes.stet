@@ -4,10 +4,12 @@ import ./deadlines
 import ./holds
 import ./soundness { is_sound }
 import ./spans { Minute }
+import ./staffing { is_staffed }
 import ./tournament { Duty, Referee, Tournament }
 
 pub fn extend(edit tournament: Tournament, finish: Minute, elsewhere: [Duty], now: Minute) {
   claim if is_sound(old tournament) { is_sound(tournament) }
+  claim if is_staffed(old tournament, elsewhere) { is_staffed(tournament, elsewhere) }
 
   if finish < tournament.period.finish {
     fail error.conflict("a tournament can't be shortened", code: "too_early")
@@ -28,6 +30,7 @@ pub fn extend(edit tournament: Tournament, finish: Minute, elsewhere: [Duty], no
 // bookings.
 pub fn set_referee(edit tournament: Tournament, referee: Referee, elsewhere: [Duty], now: Minute) {
   claim if is_sound(old tournament) { is_sound(tournament) }
+  claim if is_staffed(old tournament, elsewhere) { is_staffed(tournament, elsewhere) }
 
   var changed = copy tournament
   match changed.referees.find_where(other => other.person.id == referee.person.id) {
@@ -56,6 +59,7 @@ pub fn set_referee(edit tournament: Tournament, referee: Referee, elsewhere: [Du
 // is judged on what they did or didn't say while the match was booked.
 pub fn cancel_booking(edit tournament: Tournament, at: Size, elsewhere: [Duty], now: Minute) {
   claim if is_sound(old tournament) { is_sound(tournament) }
+  claim if is_staffed(old tournament, elsewhere) { is_staffed(tournament, elsewhere) }
 
   edit game = tournament.matches[at]
   :booked(booking) =

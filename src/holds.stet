@@ -8,6 +8,7 @@ import ./deadlines
 import ./rota { Rota }
 import ./soundness { is_good_slot, is_sound, keeps_room }
 import ./spans { Minute }
+import ./staffing { could_take, has_distinct_referees, is_staffed, is_staffed_from }
 import ./timetable { earliest, is_early, keeps_rest }
 import ./tournament { Booking, Duty, Match, Reason, Slot, Tournament }
 
@@ -42,6 +43,7 @@ pub spec fn keeps_usable_slots(was: Tournament, tournament: Tournament, now: Int
 // referees' duties in other tournaments.
 pub fn draw_up(edit tournament: Tournament, elsewhere: [Duty], now: Minute) {
   claim if succeeds { is_sound(tournament) }
+  claim if succeeds and has_distinct_referees(old tournament) { is_staffed(tournament, elsewhere) }
 
   unplanned = Slot { span: tournament.period, referee: 0 }
   tournament.matches = bracket.draw(tournament.teams.size).map(pairing => {
@@ -87,6 +89,7 @@ pub fn book_over_holds(
   }
 
   claim if is_sound(old tournament) { is_sound(tournament) }
+  claim if is_staffed(old tournament, elsewhere) { is_staffed(tournament, elsewhere) }
 
   span = tournament.span_from(start)
   timetable.window(tournament, at, now).admit(span)
@@ -122,6 +125,7 @@ pub fn book_over_holds(
 pub fn absorb_delay(edit tournament: Tournament, elsewhere: [Duty], now: Minute) {
   claim keeps_rest(tournament)
   claim if keeps_room(old tournament) { keeps_room(tournament) }
+  claim if is_staffed(old tournament, elsewhere) { is_staffed(tournament, elsewhere) }
 
   // A booking is dropped only if it would cut into a rest, and is then marked.
   claim tournament.has_setup_of(old tournament) and every at, game in tournament.matches {
@@ -185,6 +189,7 @@ pub fn relax_holds(edit tournament: Tournament, elsewhere: [Duty], now: Minute) 
     and keeps_usable_slots(old tournament, tournament, now)
   claim if keeps_room(old tournament) { keeps_room(tournament) }
   claim if keeps_rest(old tournament) { keeps_rest(tournament) }
+  claim if is_staffed(old tournament, elsewhere) { is_staffed(tournament, elsewhere) }
 
   if replanned(tournament, tournament, elsewhere, now) is some(planned) { tournament = planned }
   proof soundness.same_earliest(
@@ -208,6 +213,9 @@ pub fn replanned(
   }
 
   claim if result is some(planned) and has_whole_bookings(changed) { keeps_room(planned) }
+  claim if result is some(planned) and is_staffed_from(changed, elsewhere, changed.matches.size) {
+    is_staffed(planned, elsewhere)
+  }
 
   plan_holds(edit changed, elsewhere)
   if crowds_a_booking(changed) { return none }
@@ -264,8 +272,17 @@ fn plan_holds(edit tournament: Tournament, elsewhere: [Duty]) {
     if game.status is :held(slot) { is_good_slot(tournament, at, slot) }
   }
 
+  claim if is_staffed_from(old tournament, elsewhere, tournament.matches.size) {
+    is_staffed(tournament, elsewhere)
+  }
+
   var rota = rota_of_bookings(tournament, elsewhere)
   for at in reverse 0..tournament.matches.size {
+    invariant shows_only_free_time(rota, tournament, elsewhere, at)
+    invariant if is_staffed_from(old tournament, elsewhere, tournament.matches.size) {
+      is_staffed_from(tournament, elsewhere, at)
+    }
+
     invariant only_holds_moved(old tournament, tournament)
     invariant every later, game in tournament.matches {
       if later >= at and game.status is :held(slot) { is_good_slot(tournament, later, slot) }
@@ -278,7 +295,25 @@ fn plan_holds(edit tournament: Tournament, elsewhere: [Duty]) {
   }
 }
 
+// Whether a referee who is free in the rota could take another match, given the planned slots.
+spec fn shows_only_free_time(
+  rota: Rota,
+  tournament: Tournament,
+  elsewhere: [Duty],
+  from: Int,
+) -> Bool {
+  rota.size() == tournament.referees.size and every referee in 0..rota.size() {
+    every start: Minute {
+      if rota.is_free(referee, start, start + tournament.terms.match_minutes) {
+        could_take(tournament, tournament.matches.size, elsewhere, referee, start, from)
+      }
+    }
+  }
+}
+
 fn rota_of_bookings(tournament: Tournament, elsewhere: [Duty]) -> Rota {
+  claim shows_only_free_time(result, tournament, elsewhere, tournament.matches.size)
+
   Rota(tournament, tournament.bookings().map(booking => tournament.duty(booking.slot)) + elsewhere)
 }
 

@@ -4,6 +4,7 @@ import ./deadlines
 import ./holds
 import ./soundness { is_sound }
 import ./spans { Minute }
+import ./staffing { is_staffed }
 import ./tournament { Booking, Duty, Outcome, Side, Tournament }
 
 // Records who won a booked match. Rest is counted from when it really finished.
@@ -16,6 +17,7 @@ pub fn report(
   now: Minute,
 ) {
   claim if is_sound(old tournament) { is_sound(tournament) }
+  claim if is_staffed(old tournament, elsewhere) { is_staffed(tournament, elsewhere) }
 
   tournament.check_teams_known(at)
   :booked(booking) = tournament.matches[at].status
@@ -33,6 +35,7 @@ pub fn report(
 // A forfeit is a loss, in a match that finishes when it's ruled.
 pub fn forfeit(edit tournament: Tournament, at: Size, loser: Side, elsewhere: [Duty], now: Minute) {
   claim if is_sound(old tournament) { is_sound(tournament) }
+  claim if is_staffed(old tournament, elsewhere) { is_staffed(tournament, elsewhere) }
 
   // Even if the clock was set back, it can't finish before its feeders, or it would shorten a rest.
   var finish = now
@@ -63,6 +66,7 @@ fn outcome(
 
 fn decide(edit tournament: Tournament, at: Size, decided: Outcome, elsewhere: [Duty], now: Minute) {
   claim if is_sound(old tournament) { is_sound(tournament) }
+  claim if is_staffed(old tournament, elsewhere) { is_staffed(tournament, elsewhere) }
 
   tournament.matches[at].status = :decided(decided)
   if tournament.matches[at].round is :final and is_eliminated(tournament, decided.loser) {

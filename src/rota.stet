@@ -4,6 +4,13 @@ import ./tournament { Duty, Minutes, Referee, Slot, Tournament }
 
 // For each referee, the spans in which they're away or on duty, in the order that those finish.
 pub type Rota { busy: List<List<Span>> }
+  claim every busy in @busy { is_by_finish(busy) }
+
+spec fn is_by_finish(busy: [Span]) -> Bool {
+  every later, span in busy {
+    every earlier in 0..later { busy[earlier].finish <= span.finish }
+  }
+}
 
 pub spec fn avoids(span: Span, start: Int, finish: Int) -> Bool {
   span.finish <= start or finish <= span.start
@@ -110,6 +117,17 @@ pub fn Rota.free_referee(self, span: Span) -> Size? {
 // though it may be too early to be of use.
 pub fn Rota.assign_latest(edit self, finish_by: Minute, length: Minutes) -> Slot {
   claim result.span.finish == result.span.start + length <= finish_by
+  claim (old self).is_free(result.referee, result.span.start, result.span.finish)
+
+  // The slot is taken from then on, and no other time is freed.
+  claim @size() == (old self).size() and every referee in 0..@size() {
+    every start: Minute {
+      if @is_free(referee, start, start + length) {
+        (old self).is_free(referee, start, start + length)
+          and (referee != result.referee or avoids(result.span, start, start + length))
+      }
+    }
+  }
 
   starts = @busy.map(busy => latest_free_start(busy, finish_by, length))
   referee = starts.find_max_by(start => start) else panic("a tournament has a referee")
@@ -120,9 +138,13 @@ pub fn Rota.assign_latest(edit self, finish_by: Minute, length: Minutes) -> Slot
 
 fn latest_free_start(busy: [Span], finish_by: Minute, length: Minutes) -> Minute {
   claim result + length <= finish_by
+  claim if is_by_finish(busy) { is_free(busy, result, result + length) }
 
   var start = finish_by - length
-  for span in reverse busy {
+  for at, span in reverse busy {
+    invariant start + length <= finish_by
+    invariant every later in at..busy.size { avoids(busy[later], start, start + length) }
+
     if span.finish <= start { break }
     if span.start < start + length { start = span.start - length }
   }

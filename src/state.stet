@@ -325,6 +325,14 @@ fn has_channel_clash(state: State, id: Str, tournament: Tournament) -> Bool {
 
 // Whether two spans with the same owner overlap. If any do, two that are next in order do.
 fn has_overlap(take taken: List<(Text, Span)>) -> Bool {
+  claim if not result {
+    every at, (owner, span) in old taken {
+      every earlier in 0..at {
+        (old taken)[earlier].0 != owner or not (old taken)[earlier].1.overlaps(span)
+      }
+    }
+  }
+
   taken.sort_by(((owner, span)) => (owner[..], span.start))
   any at in 1..taken.size {
     taken[at - 1].0 == taken[at].0 and taken[at].1.start < taken[at - 1].1.finish

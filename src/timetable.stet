@@ -6,6 +6,7 @@ import error
 import ./rota { Rota, avoids, is_available }
 import ./soundness { is_sound }
 import ./spans { Minute, Span, covers, is_merged }
+import ./staffing { is_staffed }
 import ./tournament { Booking, Duty, Reason, Slot, Tournament }
 
 // When a match can finish, if `earliest` is its earliest start. The claims use this.
@@ -256,6 +257,7 @@ pub fn book(
   }
 
   claim if is_sound(old tournament) { is_sound(tournament) }
+  claim if is_staffed(old tournament, elsewhere) { is_staffed(tournament, elsewhere) }
 
   span = tournament.span_from(start)
   window(tournament, at, now).admit(span)

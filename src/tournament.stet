@@ -216,6 +216,12 @@ pub fn Tournament.broadcasts(self) -> List<(Text, Span)> {
 }
 
 pub fn Tournament.airtime(self, channel: Str) -> List<Span> {
+  claim every game in @matches {
+    if game.status is :booked(Booking { slot, reason: :broadcast(name) }) and name == channel {
+      result.has(slot.span)
+    }
+  }
+
   @broadcasts().filter(((name, _)) => name == channel).map(((_, span)) => span)
 }
 
