@@ -7,7 +7,7 @@ import ./offers { Offer }
 import ./soundness { is_sound }
 import ./spans { Minute, Span }
 import ./timetable
-import ./tournament { Deadline, Duty, Match, Referee, Side, Tournament }
+import ./tournament { Deadline, Duty, Match, Outcome, Referee, Side, Tournament }
 
 pub data TournamentIndexes {
   person: store.Index<Text>,   // its captains and referees
@@ -143,6 +143,12 @@ pub State is saved_state.Stored {
 
     tx.guard_rule("a result is final", final_results)
 
+    two_losses = tournaments.all_changes(before.tournaments, (_, _, saved) => {
+      saved is not some(tournament) or has_true_standings(tournament)
+    })
+
+    tx.guard_rule("a team is out after its second loss, and not before", two_losses)
+
     own_words = offers.all_changes(before.offers, ((id, at, _), was, saved) => {
       tournament = tournaments.get(id) else return saved is none
       only_adds_words_of(tournament.side_of(at, tx.user_id), was else [], saved else [])
@@ -205,6 +211,33 @@ fn slots_leave_room(tournament: Tournament) -> Bool {
 
 fn keeps_results(was: Tournament, saved: Tournament) -> Bool {
   every at, game in was.matches { game.outcome() is none or saved.matches.get(at) == game }
+}
+
+// Whether each result is between its match's own teams, and each team either has two losses, or has
+// one match to play next, or has won.
+fn has_true_standings(tournament: Tournament) -> Bool {
+  var losses = List.filled(tournament.teams.size, 0), seats = List.filled(tournament.teams.size, 0)
+  var last_winner: Size? = none
+  for at, game in tournament.matches {
+    teams = [tournament.team_at(at, 0), tournament.team_at(at, 1)]
+    match game.status {
+      :decided(Outcome { winner, loser, .. }) => {
+        if teams != [winner, loser] and teams != [loser, winner] { return false }
+        losses[loser] += 1
+        last_winner = winner
+      }
+      :held(_) | :booked(_) => for team in teams { seats[team else continue] += 1 }
+      :not_needed => {}
+    }
+  }
+
+  if tournament.matches.all(game => game.slot() is none) {
+    seats[last_winner else return false] += 1
+  }
+
+  every team, lost in losses {
+    if lost < 2 { seats[team] == 1 } else { lost == 2 and seats[team] == 0 }
+  }
 }
 
 fn only_adds_words_of(side: Side?, was: [Offer], saved: [Offer]) -> Bool {

@@ -119,6 +119,31 @@ test "a result is final" {
     == "a result is final"
 }
 
+test "a team is out after its second loss, and not before" {
+  rule = "a team is out after its second loss, and not before"
+  var made = cup(2)
+  timetable.book(edit made, 0, 1_000, :agreed, [], 0)
+  results.report(edit made, 0, 0, 1_060, [], 1_060)
+  timetable.book(edit made, 1, 2_000, :agreed, [], 1_060)
+
+  // The final's winner is side 0, which is unbeaten, or side 1, which has lost once.
+  winner: Side = each(0, 1)
+  expect broken_by(made, now: 2_060, it => results.report(edit it, 1, winner, 2_060, [], 2_060))
+    == ""
+  expect broken_by(made, now: 2_060, it => {
+    results.report(edit it, 1, winner, 2_060, [], 2_060)
+    it.matches[2].status = if winner == 0 { made.matches[2].status } else { :not_needed }
+  }) == rule
+}
+
+test "a result is between the match's own teams" {
+  for (winner, loser) in [(0, 1), (1, 3), (0, 0)] {
+    outcome = Outcome { winner, loser, finish: 600, played: none }
+    expect broken_by(cup(4), it => it.matches[0].status = :decided(outcome))
+      == "a team is out after its second loss, and not before"
+  }
+}
+
 test "no channel has two matches at once" {
   var made = cup(2), other = cup(2)
   other.referees = [samples.referee(1)]
