@@ -1,4 +1,5 @@
 // The shape of a double-elimination bracket: which matches there are, and what feeds each.
+import ./double_elimination { is_double_elimination }
 
 // Where one of a match's teams comes from. The number is a team's or a match's position.
 pub type Source = seed(Size) | winner_of(Size) | loser_of(Size)
@@ -29,6 +30,7 @@ pub fn Round.title(self) -> Text {
 // the byes.
 pub fn draw(team_count: Size) -> List<Pairing> {
   require team_count >= 2
+  claim is_double_elimination(result, team_count)
 
   var pairings = List<Pairing>(), winners_round = 1, losers_round = 1
   var (unbeaten, beaten_once) = play(edit pairings, :winners(1), seeded(team_count))
@@ -49,6 +51,7 @@ pub fn draw(team_count: Size) -> List<Pairing> {
   final = pairings.size
   pairings.push(Pairing { round: :final, sources: [first, second] })
   pairings.push(Pairing { round: :decider, sources: [:winner_of(final), :loser_of(final)] })
+  if not double_elimination.check(pairings, team_count) { panic("the tests draw every size") }
   pairings
 }
 
