@@ -9,6 +9,7 @@ import ./rota { Rota }
 import ./soundness { is_good_slot, is_sound, keeps_room }
 import ./spans { Minute }
 import ./staffing { could_take, has_distinct_referees, is_staffed, is_staffed_from }
+import ./standings
 import ./timetable { earliest, is_early, keeps_rest }
 import ./tournament { Booking, Duty, Match, Reason, Slot, Tournament }
 
@@ -51,6 +52,8 @@ pub fn draw_up(edit tournament: Tournament, elsewhere: [Duty], now: Minute) {
   })
 
   plan_holds(edit tournament, elsewhere)
+  prove standings.of(tournament).pairings == bracket.draw(tournament.teams.size)
+  proof standings.starts_fair(standings.of(tournament))
   if lapsed_slots(tournament, now).has(true) { fail no_room() }
   deadlines.update(edit tournament, now)
 }

@@ -92,6 +92,8 @@ pub fn declare_forfeit(edit talks: Negotiation, side: Side, now: Minute) {
     (old talks).deadline() is some(deadline)
       and now >= deadline.at
       and not met_requirements((old talks).evidence(deadline), side)
+      and talks.tournament.matches[talks.at].status is :decided(outcome)
+      and outcome.loser == (old talks).tournament.team_at(talks.at, side)
   }
 
   claim if is_sound((old talks).tournament) { is_sound(talks.tournament) }

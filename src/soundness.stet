@@ -1,5 +1,6 @@
-// The rules on rest and on room for the later rounds, as one fact about a tournament, and the
-// lemmas by which each change is proved to keep it. None of this runs.
+// The rules on rest, on room for the later rounds and on elimination, as one fact about a
+// tournament, and the lemmas by which each change is proved to keep it. None of this runs.
+import ./standings
 import ./timetable { earliest, keeps_rest, leaves_room }
 import ./tournament { Slot, Tournament }
 
@@ -17,7 +18,7 @@ pub spec fn keeps_room(tournament: Tournament) -> Bool {
 }
 
 pub spec fn is_sound(tournament: Tournament) -> Bool {
-  keeps_rest(tournament) and keeps_room(tournament)
+  keeps_rest(tournament) and keeps_room(tournament) and standings.of(tournament).is_fair()
 }
 
 pub spec fn same_bracket(was: Tournament, tournament: Tournament) -> Bool {
@@ -79,7 +80,7 @@ pub spec fn is_rescheduled(was: Tournament, tournament: Tournament) -> Bool {
 // the two leaves room for the next.
 pub proof fn room_keeps_rest(was: Tournament, tournament: Tournament) {
   require is_sound(was), is_rescheduled(was, tournament), keeps_room(tournament)
-  claim is_sound(tournament)
+  claim keeps_rest(tournament)
 
   prove every at, game in tournament.matches {
     if game.slot() is some(slot) {
@@ -103,4 +104,14 @@ proof fn slot_bounds_delay(was: Tournament, tournament: Tournament, at: Int) {
   [first, second] = tournament.matches[at].sources
   if first.feeder() is some(feeder) and feeder < at { slot_bounds_delay(was, tournament, feeder) }
   if second.feeder() is some(feeder) and feeder < at { slot_bounds_delay(was, tournament, feeder) }
+}
+
+// Once a match's feeders are decided, nothing changes its earliest start.
+pub proof fn earliest_is_settled(was: Tournament, tournament: Tournament, at: Int) {
+  require same_bracket(was, tournament), was.has_teams(at)
+  require every other, game in was.matches {
+    if game.status is :decided(_) { tournament.matches[other].status == game.status }
+  }
+
+  claim earliest(tournament, was.period.start, at) == earliest(was, was.period.start, at)
 }
