@@ -351,6 +351,10 @@ test "whatever fails, an acceptance and its booking are saved together" with sce
 fn four_teams(olga: TestClient, name: Str) -> (Text, List<TestClient>, TestClient) {
   captains = List.filled_by(4, seed => sign_up("{name}{seed}"))
   referee = sign_up("{name}ref")
+  (draw_four(olga, name, "{name} cup"), captains, referee)
+}
+
+fn draw_four(olga: TestClient, name: Str, title: Str) -> Text {
   teams = List.filled_by(
     4,
     seed => json.object().put("name", "{name} {seed}").put("captain", "{name}{seed}").finish(),
@@ -358,13 +362,13 @@ fn four_teams(olga: TestClient, name: Str) -> (Text, List<TestClient>, TestClien
   made = olga.post(
     "/tournaments",
     """
-      \{"name": "{name} cup", "start": "2027-03-01T09:00", "finish": "2027-03-20T00:00",
+      \{"name": "{title}", "start": "2027-03-01T09:00", "finish": "2027-03-20T00:00",
        "terms": \{"match_minutes": 1, "rest_minutes": 1,
                  "agree_minutes": 2, "offer_minutes": 60, "reply_minutes": 1},
        "referees": ["{name}ref"], "teams": [{teams.join(", ")}]}
       """,
   )
-  ("/tournaments/{made.text_at("id")}", captains, referee)
+  "/tournaments/{made.text_at("id")}"
 }
 
 test "a match's offers are hidden from other captains, and its result is its referee's"
@@ -418,8 +422,14 @@ fn set_up_customer(name: Str) -> Customer {
 
   expect captains[3].post("{first}/offers/1/decline", "").status() == 200
   expect accept(captains[3], first, 2, start).status() == 200
-  wait(2m)
-  finish = time.format((time.parse(start) else panic("it's a time")) + 1m)
+
+  // The twin's first match is played but not reported, so the same result is still good for it.
+  twin = "{draw_four(olga, name, "{name} twin")}/matches/1"
+  next = (time.parse(start) else panic("it's a time")) + 1m
+  expect offer(captains[0], twin, time.format(next), "2027-03-02T00:00").status() == 201
+  expect accept(captains[3], twin, 1, time.format(next)).status() == 200
+  wait(3m)
+  finish = time.format(next + 1m)
   expect report(referee, first, "{name} 0", finish).status() == 200
   expect referee.post("{path}/matches/2/ruling", json.object().put("forfeit", "{name} 2").finish())
       .status()
