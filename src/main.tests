@@ -1,10 +1,12 @@
 // These tests run the real server on a simulated network, disk and clock.
 import json
+import random
 import tasks
 import time
 import server/access_test { Customer }
 import server/request_search
 import server/scenarios { Reply, TestClient, anonymous, as_user, day, wait }
+import ./season { Season }
 
 fn with_server(scene: fn()) {
   settings: List<Str> = ["ORGANIZER_NAME=olga", "ORGANIZER_PASSWORD=olga password"]
@@ -459,4 +461,26 @@ test "each route keeps tournaments apart" with scenarios {
 test "no sequence of requests breaks a rule" (seed: request_search.Seed) with scenarios {
   set_time_limit(5m)
   request_search.run(with_server, seed, set_up_customer)
+}
+
+test "two tournaments that share their people are played to the end" (seed: u64) with scenarios {
+  set_time_limit(5m)
+  with_server(() => {
+    var rng = random.new(seed)
+    names: List<Str> = ["ann", "bo", "cy", "di", "rita", "rob"]
+    var season = Season {
+      olga: organizer(),
+      people: Map.of(names, name => (copy name, sign_up(name))),
+    }
+
+    season.add_cup(names[..4], ["rita"])
+    season.add_cup(names[1..3 + rng.below(2)], ["rob", "rita"])
+    for _ in 0..40 {
+      for _ in 0..3 { season.act(edit rng) }
+      season.check()
+      wait(rng.below(4) * 1m)
+    }
+
+    season.finish()
+  })
 }
