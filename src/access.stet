@@ -3,6 +3,7 @@ import error
 import server/http { SignedIn }
 import server/store
 import ./negotiation { Negotiation }
+import ./offers { Offer }
 import ./state { State }
 import ./tournament { Side, Tournament }
 
@@ -58,6 +59,32 @@ pub fn negotiation_for(state: State, caller: SignedIn<Text>, id: Str, number: In
   is_official = is_organizer(caller) or found.has_referee(caller.id)
   if not is_official and found.side_of(at, caller.id) is none { fail not_a_captain() }
   state.negotiation(id, found, at)
+}
+
+type Loaded = found(Negotiation) | refused(error.Error)
+
+fn load(state: State, caller: SignedIn<Text>, id: Str, number: Int) -> Loaded {
+  :found(negotiation_for(state, caller, id, number) catch e { return :refused(e) })
+}
+
+// A proof, which nothing calls. Changing the offers of a match that the caller may not see makes no
+// difference to any match that they ask for, or to how they're refused.
+pub fn keeps_offers_hidden(
+  edit state: State,
+  caller: SignedIn<Text>,
+  asked_id: Str,
+  asked_number: Int,
+  hidden: (Text, Int, Int),
+  other_offers: List<Offer>,
+) -> ProofOnly<Bool> fails nothing {
+  claim result
+
+  spec is_allowed =
+    state.tournaments.row(hidden.0) is some(stored) and may_see_offers(stored, caller, hidden.1 + 1)
+  before = load(state, caller, asked_id, asked_number)
+  state.offers.put(hidden, other_offers)
+  after = load(state, caller, asked_id, asked_number)
+  proof_only(is_allowed or identical(before, after))
 }
 
 pub fn side_of(talks: Negotiation, caller: SignedIn<Text>) -> Side {

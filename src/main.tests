@@ -6,6 +6,7 @@ import time
 import server/access_test { Customer }
 import server/request_search
 import server/scenarios { Reply, TestClient, anonymous, as_user, day, wait }
+import server/two_worlds
 import ./season { Season }
 
 fn with_server(scene: fn()) {
@@ -482,5 +483,36 @@ test "two tournaments that share their people are played to the end" (seed: u64)
     }
 
     season.finish()
+  })
+}
+
+test "another match's captain can't tell that an offer was made" with scenarios {
+  set_time_limit(5m)
+  two_worlds.run(with_server, worlds => {
+    (path, captains, _) = four_teams(organizer(), "cup")
+    _ = worlds.secretly(
+      owner: captains[0],
+      outsiders: [captains[1], sign_up("sam"), anonymous()],
+      () => offer(captains[0], "{path}/matches/1", "2027-03-01T10:00", "2027-03-01T11:00"),
+    )
+    worlds.also_get(["{path}/matches/1", "{path}/matches/2"])
+  })
+}
+
+test "a stranger can't tell that a tournament exists" with scenarios {
+  set_time_limit(5m)
+  two_worlds.run(with_server, worlds => {
+    (olga, _, _, sam) = (organizer(), sign_up("ann"), sign_up("bo"), sign_up("sam"))
+    outsiders = [sam, anonymous()]
+    made = worlds.secretly(owner: olga, outsiders: outsiders, () => olga.post("/tournaments", duel))
+    first = "/tournaments/{made.text_at("id")}/matches/1"
+    for outsider in outsiders {
+      _ = outsider.delete("{first}/booking")
+      _ = reserve(outsider, first, "2027-03-10T18:00")
+      _ = outsider.post("{first}/ruling", `{"forfeit":"Foxes"}`)
+      _ = report(outsider, first, "Foxes", "2027-03-01T09:00")
+    }
+
+    worlds.also_get(["/tournaments?limit=1"])
   })
 }
