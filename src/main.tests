@@ -191,6 +191,21 @@ test "two wins take a two-team tournament" with scenarios {
   })
 }
 
+test "a late result doesn't move holds onto a referee's time in another tournament" with scenarios {
+  with_server(() => {
+    Duel { olga, ann, bo, .. } = start_duel()
+    other = "/tournaments/{olga.post("/tournaments", duel).text_at("id")}"
+    first = "{other}/matches/1"
+    expect offer(ann, first, "2027-03-05T09:00", "2027-03-05T12:00").status() == 201
+    expect accept(bo, first, 1, "2027-03-04T20:00").status() == 200
+
+    // That's too late for the final's hold, and the first tournament has all the later slots.
+    wait(19 * day)
+    expect report(olga, first, "Foxes", "2027-03-19T17:10").status() == 200
+    expect olga.get(other).text_at("matches.1.hold.start") == "2027-03-19T17:30:00+00:00"
+  })
+}
+
 fn reserve(client: TestClient, match_path: Str, start: Str, channel: Str = "main") -> Reply {
   client.post(
     "{match_path}/broadcast",
