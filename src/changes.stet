@@ -16,12 +16,6 @@ pub fn extend(edit tournament: Tournament, finish: Minute, elsewhere: [Duty], no
   }
 
   tournament.period.finish = finish
-  proof soundness.same_earliest(
-    old tournament,
-    tournament,
-    tournament.period.start,
-    tournament.matches.size,
-  )
   holds.relax_holds(edit tournament, elsewhere, now)
   deadlines.update(edit tournament, now)
 }

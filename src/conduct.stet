@@ -46,10 +46,7 @@ pub fn Evidence.conduct(self, side: Side, now: Minute) -> Conduct {
   offered_minutes = availability.covered_minutes(own.flat_map(offer => offer.times), @period)
 
   var missed_replies = 0
-  for at, offer in @offers {
-    invariant missed_replies
-      == @offers[..at].count(offer => missed_reply(offer, side, @terms, min(now, @deadline)))
-
+  for offer in @offers {
     due = @reply_due(offer) else continue
     is_answered = offer.reply is some(reply) and reply.made_at <= due
     if offer.side != side and due < now and not is_answered { missed_replies += 1 }

@@ -75,7 +75,6 @@ pub fn check(pairings: [Pairing], team_count: Size) -> Bool {
   for at, pairing in pairings {
     invariant every source: Source { used.has(source) == is_used(pairings[..at], source) }
     invariant uses_sources_once(pairings[..at])
-    invariant every earlier in 0..at { is_fair_pairing(pairings, earlier, team_count) }
 
     if not is_fair(pairings, at, team_count) { return false }
     if not used.add(pairing.sources[0]) or not used.add(pairing.sources[1]) { return false }

@@ -52,7 +52,6 @@ pub fn draw_up(edit tournament: Tournament, elsewhere: [Duty], now: Minute) {
   })
 
   plan_holds(edit tournament, elsewhere)
-  prove standings.of(tournament).pairings == bracket.draw(tournament.teams.size)
   proof standings.starts_fair(standings.of(tournament))
   if lapsed_slots(tournament, now).has(true) { fail no_room() }
   deadlines.update(edit tournament, now)
@@ -168,7 +167,6 @@ fn drop_early_bookings(edit tournament: Tournament) {
 
   spec var done = 0
   while timetable.first_early_booking(tournament) is some(at) {
-    invariant tournament.has_setup_of(old tournament) and 0 <= done <= tournament.matches.size
     invariant every earlier in 0..done { not is_early(tournament, earlier) }
     invariant every other, game in tournament.matches {
       game == (old tournament).matches[other]

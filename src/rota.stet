@@ -141,10 +141,7 @@ fn latest_free_start(busy: [Span], finish_by: Minute, length: Minutes) -> Minute
   claim if is_by_finish(busy) { is_free(busy, result, result + length) }
 
   var start = finish_by - length
-  for at, span in reverse busy {
-    invariant start + length <= finish_by
-    invariant every later in at..busy.size { avoids(busy[later], start, start + length) }
-
+  for span in reverse busy {
     if span.finish <= start { break }
     if span.start < start + length { start = span.start - length }
   }

@@ -161,6 +161,7 @@ fn default_time(
     (others, :offered_but_declined),
   ]
 
+  // The choices are the kinds of time in preference.stet, in order.
   prove every kind in 0..5 {
     every minute in evidence.period.start..evidence.period.finish {
       covers(choices[kind].0, minute) == is_of_kind(evidence, favored, kind, minute)

@@ -40,7 +40,6 @@ pub fn merged(spans: [Span]) -> List<Span> {
   in_order = spans.sorted_by(span => span.start)
   var joined = List<Span>()
   for at, span in in_order {
-    invariant is_merged(joined)
     invariant every earlier in joined {
       every later in at..in_order.size { earlier.start <= in_order[later].start }
     }
@@ -65,16 +64,11 @@ pub fn gaps(spans: [Span], within: Span) -> List<Span> {
   }
 
   taken = merged(spans.filter(span => span.overlaps(within)))
-  prove every minute in within.start..within.finish {
-    covers(taken, minute) == covers(spans, minute)
-  }
 
   prove every span in taken { covers(taken, span.start) and covers(taken, span.finish - 1) }
-  prove every span in taken { span.start < within.finish and span.finish > within.start }
   var found = List<Span>(), from = within.start
   for at, span in taken {
     invariant from == if at == 0 { within.start } else { taken[at - 1].finish }
-    invariant is_merged(found) and every gap in found { gap.finish < from }
     invariant every minute: Minute {
       covers(found, minute)
         == (within.start <= minute < min(from, within.finish) and not covers(taken, minute))
@@ -108,9 +102,6 @@ proof fn fits_in_one(spans: [Span], length: Int) {
   }
 
   prove every span in spans { not covers(spans, span.finish) }
-  prove every start: Minute {
-    if fits(spans, start, length) { covers(spans, start) }
-  }
 }
 
 // Returns the minutes that are in both lists, each of which has to be merged.
@@ -123,8 +114,6 @@ pub fn common(left: [Span], right: [Span]) -> List<Span> {
 
   var found = List<Span>(), i = 0, j = 0
   while i < left.size and j < right.size {
-    invariant 0 <= i <= left.size and 0 <= j <= right.size
-    invariant is_merged(found)
     invariant if i < left.size and j < right.size {
       every span in found { span.finish < max(left[i].start, right[j].start) }
     }

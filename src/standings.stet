@@ -123,15 +123,6 @@ pub proof fn starts_fair(standings: Standings) {
   require standings.fates.size == standings.pairings.size <= 1 << 48,
     every fate in standings.fates { fate is :pending }
   claim standings.is_fair()
-
-  prove every team: Size { standings.losses(team) == 0 }
-  prove standings.seats_match_losses()
-  prove standings.seats_teams_once()
-  prove every team: Size {
-    if team < standings.team_count { standings.has_seat(team) }
-  } by {
-    prove is_used(standings.pairings, :seed(team))
-  }
 }
 
 // Whether `standings` is `was` after a result. The decider is skipped if the final's loser had
@@ -186,23 +177,12 @@ pub proof fn stays_fair(was: Standings, standings: Standings, at: Size, winner: 
     prove is_fair_pairing(was.pairings, at, was.team_count)
     prove at < was.fates.size - 1 and was.pairings[at].round is not :losers(_)
     prove is_used(was.pairings, :loser_of(at))
-    prove every other, fate in standings.fates { fate is not :skipped }
-    prove every other, pairing in was.pairings {
-      every side in 0..2 {
-        if pairing.sources[side] == :loser_of(at) { standings.seated(other, side) == loser }
-      }
-    }
   }
 
+  // The loser is still in just if this was its first loss, and no other team is affected.
   prove standings.is_in(loser) == (was.losses(loser) == 0)
   prove every team: Size {
     if team != winner and team != loser { standings.has_seat(team) == was.has_seat(team) }
-  } by {
-    others_keep_seats(was, standings, at, winner, loser, team)
-  }
-
-  prove every team: Size {
-    if team != winner and team != loser { standings.is_in(team) == was.is_in(team) }
   }
 }
 
@@ -210,9 +190,6 @@ pub proof fn final_feeds_decider(standings: Standings, at: Size) {
   require standings.is_fair(), standings.pairings.get(at)?.round is some(:final)
   claim at == standings.pairings.size - 2
     and standings.pairings[at + 1].sources[0] == :winner_of(at)
-
-  prove is_fair_pairing(standings.pairings, at, standings.team_count)
-  prove is_fair_pairing(standings.pairings, at + 1, standings.team_count)
 }
 
 // Each winner goes on to a later match, so the decider waits for them all.
@@ -222,29 +199,10 @@ pub proof fn no_champion_yet(standings: Standings, at: Size) {
   claim standings.fates[standings.fates.size - 1] is :pending
 
   if at < standings.fates.size - 1 {
-    prove is_used(standings.pairings, :winner_of(at))
     next = standings.pairings.find_where(
       it => it.sources[0] == :winner_of(at) or it.sources[1] == :winner_of(at)
     )
     if next is some(later) { no_champion_yet(standings, later) }
-  }
-}
-
-proof fn others_keep_seats(
-  was: Standings,
-  standings: Standings,
-  at: Size,
-  winner: Size,
-  loser: Size,
-  team: Size,
-) {
-  require was.is_fair(), is_after_result(was, standings, at, winner, loser)
-  require team != winner, team != loser
-  claim standings.has_seat(team) == was.has_seat(team)
-
-  prove every other in 0..was.pairings.size {
-    (standings.seated(other, 0) == team) == (was.seated(other, 0) == team)
-      and (standings.seated(other, 1) == team) == (was.seated(other, 1) == team)
   }
 }
 

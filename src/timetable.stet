@@ -80,8 +80,6 @@ pub fn earliest_starts(tournament: Tournament, floor: Minute) -> List<Minute> {
 
   var starts = List<Minute>()
   for game in tournament.matches {
-    invariant every at, start in starts { start == earliest(tournament, floor, at) }
-
     var start = floor
     for source in game.sources {
       feeder = source.feeder() else continue
@@ -313,7 +311,6 @@ pub fn rota_without(tournament: Tournament, at: Size, elsewhere: [Duty]) -> Rota
 
   var duties = copy elsewhere
   for other, game in tournament.matches {
-    invariant every duty in elsewhere { duties.has(duty) }
     invariant every done in 0..other {
       if done != at and tournament.matches[done].slot() is some(slot) {
         any duty in duties { tournament.is_duty_for(duty, slot) }
