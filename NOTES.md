@@ -37,6 +37,7 @@ SPEC.md is a brief, so these were decided here. The owner may want them otherwis
 - A deadline is brought forward if need be, to a reply period before the match's hold. It's never put back, even if the tournament is extended.
 - A deadline is *rushed* if it was brought forward, or if the match's window after it is too small for the required offer or its hold can't be used.
 - A default time is the earliest with a reply period's notice, from the first of these that has one: times both teams offered, offered times that weren't declined, declined times, any open time. The team that offered more time comes first, or in a tie the one that offered first. If no time gives that notice, it's the latest open one.
+- Offers and refusals made after the deadline also count in choosing a default time, so the recommendation can change until the referee rules. The time that a team offered, which decides whose times come first, is counted only up to the deadline.
 - If no time is open, the recommendation is `no_room`. An organizer then has to extend the tournament, add a referee or cancel a later broadcast.
 - A forfeit is a loss. It finishes when it's ruled, and a rest follows as after any match.
 - A team that doesn't turn up for a booked match is reported as its loser.

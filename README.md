@@ -55,18 +55,33 @@ A time is a whole minute, either with an offset (`2035-03-05T09:00:00+09:00`) or
 In `terms`, captains have `agree_minutes` from when both teams are known. By then each has to offer `offer_minutes` of distinct time, and reply to each offer within `reply_minutes`. A refusal is JSON with a `message` and an `error` code, such as `too_early`, `too_late`, `no_referee` or `no_room`.
 
 ## What's checked
-**Proved**
-- A team's availability is the number of distinct minutes that it offered, so overlaps count once.
-- A team that met the offer and reply requirements is never recommended for a forfeit, and a referee can't give it one. A forfeit is recommended exactly when the deadline has passed, wasn't rushed, and only one team met them. Setting the deadline, judging it rushed and loading the right offers are only tested.
-- A match's earliest start is the first open minute at which its feeders can have finished and their teams rested, and its latest finish is the last that leaves a rest before the slots of the matches that it feeds. An agreed or default time is in the future and within both.
+**Proved for every route.** The proof starts from an empty store, and trusts the store's library. All three rules are also checked on every save, which covers older data.
+- No match, including a broadcast, is booked before its feeders can finish and their teams rest.
+- Every booking and hold leaves a rest before the slots of the matches that it feeds, and ends within the tournament. When holds are planned again, the new plan is checked for this on every call, and isn't used if it fails.
+- A team has a match to come, or is the champion, until its second loss and never after it. That relies on the bracket's shape, which is checked each time one is drawn, and tested at every size.
+
+**Proved of the code that decides.** That each route passes it the right match, team and time is only tested, and so is reading and writing times.
+- The availability that a referee is shown is the number of distinct minutes that the team offered before the deadline, so overlaps count once. The same number picks the team whose times are favored.
+- A team that met the offer and reply requirements is never recommended for a forfeit, and a referee can't give it one. A forfeit is recommended exactly when the deadline has passed, wasn't rushed, and only one team met them.
+- An offer or a reply is recorded as it was made, and a match's offers are saved and loaded whole. An accepted time is one that the opponent offered, and an unanswered offer can be declined for as long as the match is open.
+- Deadlines are set, brought forward and marked rushed just as NOTES.md says. That this happens after every change is checked on save.
+- An agreed or default time is booked exactly when it's in the future, follows its feeders, leaves room for later rounds and has a free referee. Those are the open times, and booking one changes no other match.
+- A recommended default time can be booked at that moment, and no open time comes before it in NOTES.md's order of preference. `no_room` means that no time can be booked with the holds as they are, though another plan of holds might have one.
+- A reservation has a free channel, and changes no other booking or result. It's checked on every call not to take another match's usable hold.
+- A late finish drops a booking only if it would cut into a rest, and never one whose teams were already known, such as an agreed time.
+- No booking, reservation, result or replanning gives a referee two matches at once, or one while they're away. Finding a referee's duties and a channel's airtime in other tournaments is only tested, as is refusing a referee who's listed twice.
+- A match's offers are loaded only for its captains, the referees and the organizers, and make no difference to how anyone else is refused. That no other reply gives them away is only tested.
 
 **Checked on every save,** which fails if one is broken
-- No match, including a broadcast, is booked before its feeders can finish and their teams rest. This check is proved to miss no such booking.
-- Every slot leaves a rest before the later rounds' slots, and ends within the tournament.
 - No referee or channel has two matches at once, even across tournaments, and no referee has one while away.
-- Results are final, and captains only add offers and replies of their own.
+- Results are final, and are between the match's own teams. The teams, terms and bracket never change, and the period only grows.
+- Captains only add offers and replies of their own, dated when they're made. Offers are set aside only when a booking is canceled.
+- A deadline gives the captains their full time and room, or is marked rushed. It isn't changed once it has passed, unless a booking is canceled.
+- Only an organizer creates or deletes a tournament.
 
 **Only tested**
-- The bracket at every size, and elimination after two losses.
-- Planning holds, choosing default times, time zones, and who may call each route.
-- Generated tournaments against a plain model, simultaneous requests, crashes and disk faults, and the largest tournament on the built server.
+- That a tournament, a reservation or a referee's absence is accepted when there's room for it, and that holds are as late as they can be.
+- Extending a tournament and canceling a booking, beyond their keeping the rules above.
+- Seeding, time zones, who may call each route, and that a stranger can't tell that a tournament exists.
+- Up to three generated tournaments that share referees and channels, against a plain model, and two that are played to the end over HTTP.
+- Generated requests on every route, simultaneous requests, crashes and disk faults, and the largest tournament on the built server.
