@@ -53,6 +53,23 @@ test "only an organizer creates a tournament, of distinct teams with real captai
   })
 }
 
+fn join_as(name: Str) -> Reply {
+  anonymous()
+    .post("/join", json.object().put("name", name).put("password", "a long password").finish())
+}
+
+test "an email address is refused as a name" with scenarios {
+  with_server(() => {
+    reply = join_as("ann@example.com")
+    expect reply.status() == 400 and reply.text_at("field") == "name"
+    expect anonymous()
+        .post("/login", "name=ann@example.com&password=a+long+password", :form)
+        .status()
+      == 401
+    expect join_as("@ann").status() == 200
+  })
+}
+
 test "a tournament and its bracket are shown only to those who take part" with scenarios {
   with_server(() => {
     (olga, ann, _, stranger) = (organizer(), sign_up("ann"), sign_up("bo"), sign_up("sam"))
