@@ -70,6 +70,25 @@ test "an email address is refused as a name" with scenarios {
   })
 }
 
+test "whoever can join can be made a captain and a referee" (seed: u64) with scenarios {
+  with_server(() => {
+    var rng = random.new(seed)
+    (olga, _, _) = (organizer(), sign_up("ann"), sign_up("bo"))
+    path = "/tournaments/{olga.post("/tournaments", duel).text_at("id")}"
+    pieces: List<Str> = ["x", "É", "İ", "ß", "7", "🦉", " ", "@", ".", "/", "%", "+", "?", "\""]
+    for size in 1..6 {
+      name = List.filled_by(size, _ => pieces[rng.below(pieces.size)]).join("")
+      joined = join_as(name)
+      if joined.status() is 400 | 409 { continue }
+
+      shown = joined.text_at("name")
+      made = olga.post("/tournaments", duel.replace(`"ann"`, json.quote(name)))
+      expect made.text_at("teams.0.captain") == shown
+      expect olga.put("{path}/referees/{name.percent_encode()}", `{"away":[]}`).status() == 200
+    }
+  })
+}
+
 test "a tournament and its bracket are shown only to those who take part" with scenarios {
   with_server(() => {
     (olga, ann, _, stranger) = (organizer(), sign_up("ann"), sign_up("bo"), sign_up("sam"))
