@@ -1,7 +1,9 @@
 import ./broadcasts
+import ./results
 import ./samples { cup, referee, refusal, slot_starts, span }
 import ./spans { Span }
 import ./timetable
+import ./tournament { Deadline }
 
 fn away(number: Int, times: List<Span>) -> Referee { Referee { ..referee(number), away: times } }
 
@@ -12,6 +14,34 @@ test "a later finish makes room for a match that has run out of time" {
 
   extend(edit made, 11_000, [], 9_800)
   expect timetable.open_starts(made, 0, [], 9_800) == [span(9_801, 10_761)]
+}
+
+test "a later finish doesn't take time from captains who are negotiating" {
+  // A reservation leaves match 4 held at 9,430. Planning afresh would give that time to match 6.
+  var made = cup(8)
+  broadcasts.reserve(edit made, 7, 9_370, "main", [], [], 0)
+  for at in 0..2 { results.forfeit(edit made, at, 1, [], 8_700) }
+  expect made.matches[4].deadline == Deadline { at: 9_200 }
+
+  extend(edit made, 10_060, [], 8_700)
+  expect made.matches[4].deadline == Deadline { at: 9_200 }
+  expect made.matches[14].slot()?.span.finish == 10_060
+}
+
+test "another referee, or a canceled broadcast, moves no hold earlier" {
+  is_cancel = each(false, true)
+  var made = if is_cancel { cup(6) } else { cup(13, referees: 3) }
+  (at, start) = if is_cancel { (3, 9_280) } else { (20, 9_520) }
+  broadcasts.reserve(edit made, at, start, "main", [], [], 0)
+  before = slot_starts(made)
+
+  if is_cancel {
+    cancel_booking(edit made, at, [], 0)
+  } else {
+    set_referee(edit made, referee(3), [], 0)
+  }
+
+  for other, held in slot_starts(made) { expect held >= before[other] }
 }
 
 test "another referee lets the first rounds be played later" {
