@@ -10,6 +10,7 @@ import ./tournament { Duty, Referee, Tournament }
 pub fn extend(edit tournament: Tournament, finish: Minute, elsewhere: [Duty], now: Minute) {
   claim if is_sound(old tournament) { is_sound(tournament) }
   claim if is_staffed(old tournament, elsewhere) { is_staffed(tournament, elsewhere) }
+  claim holds.takes_no_time(old tournament, tournament, now)
 
   if finish < tournament.period.finish {
     fail error.conflict("a tournament can't be shortened", code: "too_early")
@@ -25,6 +26,9 @@ pub fn extend(edit tournament: Tournament, finish: Minute, elsewhere: [Duty], no
 pub fn set_referee(edit tournament: Tournament, referee: Referee, elsewhere: [Duty], now: Minute) {
   claim if is_sound(old tournament) { is_sound(tournament) }
   claim if is_staffed(old tournament, elsewhere) { is_staffed(tournament, elsewhere) }
+  claim if is_staffed(old tournament, elsewhere) and referee.away.is_empty() {
+    holds.takes_no_time(old tournament, tournament, now)
+  }
 
   var changed = copy tournament
   match changed.referees.find_where(other => other.person.id == referee.person.id) {
@@ -54,6 +58,7 @@ pub fn set_referee(edit tournament: Tournament, referee: Referee, elsewhere: [Du
 pub fn cancel_booking(edit tournament: Tournament, at: Size, elsewhere: [Duty], now: Minute) {
   claim if is_sound(old tournament) { is_sound(tournament) }
   claim if is_staffed(old tournament, elsewhere) { is_staffed(tournament, elsewhere) }
+  claim holds.takes_no_time(old tournament, tournament, now)
 
   edit game = tournament.matches[at]
   :booked(booking) =

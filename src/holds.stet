@@ -40,6 +40,31 @@ pub spec fn keeps_usable_slots(was: Tournament, tournament: Tournament, now: Int
   }
 }
 
+// Whether no slot has moved earlier.
+spec fn keeps_time(was: Tournament, tournament: Tournament) -> Bool {
+  every at, game in tournament.matches {
+    if game.slot() is some(slot) {
+      was.matches.get(at)?.slot() is some(earlier) and earlier.span.start <= slot.span.start
+    }
+  }
+}
+
+// Whether a match has a usable hold in place of a slot that it couldn't have used.
+spec fn rescues_a_match(was: Tournament, tournament: Tournament, now: Int) -> Bool {
+  any at, game in tournament.matches {
+    game.status is :held(hold)
+      and was.matches.get(at)?.slot() is some(earlier)
+      and earlier.span.start
+        < earliest(tournament, max(tournament.period.start, now + 1), at)
+        <= hold.span.start
+  }
+}
+
+// **Making room.** It costs no match any time, unless another one had no usable slot.
+pub spec fn takes_no_time(was: Tournament, tournament: Tournament, now: Int) -> Bool {
+  keeps_time(was, tournament) or rescues_a_match(was, tournament, now)
+}
+
 // Draws the bracket of a new tournament, and holds a slot for each match. `elsewhere` has its
 // referees' duties in other tournaments.
 pub fn draw_up(edit tournament: Tournament, elsewhere: [Duty], now: Minute) {
@@ -126,6 +151,7 @@ pub fn book_over_holds(
 // finds later holds where it can.
 pub fn absorb_delay(edit tournament: Tournament, elsewhere: [Duty], now: Minute) {
   claim keeps_rest(tournament)
+  claim takes_no_time(old tournament, tournament, now)
   claim if keeps_room(old tournament) { keeps_room(tournament) }
   claim if is_staffed(old tournament, elsewhere) { is_staffed(tournament, elsewhere) }
 
@@ -188,6 +214,7 @@ fn drop_early_bookings(edit tournament: Tournament) {
 pub fn relax_holds(edit tournament: Tournament, elsewhere: [Duty], now: Minute) {
   claim only_holds_moved(old tournament, tournament)
     and keeps_usable_slots(old tournament, tournament, now)
+  claim takes_no_time(old tournament, tournament, now)
   claim if keeps_room(old tournament) { keeps_room(tournament) }
   claim if keeps_rest(old tournament) { keeps_rest(tournament) }
   claim if is_staffed(old tournament, elsewhere) { is_staffed(tournament, elsewhere) }
