@@ -16,6 +16,13 @@ test "a later finish makes room for a match that has run out of time" {
   expect timetable.open_starts(made, 0, [], 9_800) == [span(9_801, 10_761)]
 }
 
+test "with nothing in the way, every hold moves by as much as the finish" {
+  var made = cup(12, referees: 3)
+  before = slot_starts(made)
+  extend(edit made, 10_030, [], 0)
+  expect slot_starts(made) == before.map(start => start + 30)
+}
+
 test "a later finish doesn't take time from captains who are negotiating" {
   // A reservation leaves match 4 held at 9,430. Planning afresh would give that time to match 6.
   var made = cup(8)

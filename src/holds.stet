@@ -210,7 +210,8 @@ fn drop_early_bookings(edit tournament: Tournament) {
   }
 }
 
-// Plans the holds again, unless the old plan is better for some match.
+// Moves the holds later where there's room. A new plan makes the most of it, but may put some holds
+// earlier, and is then used only if there's no other way to give a match a usable one.
 pub fn relax_holds(edit tournament: Tournament, elsewhere: [Duty], now: Minute) {
   claim only_holds_moved(old tournament, tournament)
     and keeps_usable_slots(old tournament, tournament, now)
@@ -219,13 +220,71 @@ pub fn relax_holds(edit tournament: Tournament, elsewhere: [Duty], now: Minute) 
   claim if keeps_rest(old tournament) { keeps_rest(tournament) }
   claim if is_staffed(old tournament, elsewhere) { is_staffed(tournament, elsewhere) }
 
-  if replanned(tournament, tournament, elsewhere, now) is some(planned) { tournament = planned }
+  var relaxed = copy tournament
+  postpone_holds(edit relaxed, elsewhere)
+  spec floor = max(tournament.period.start, now + 1)
+  proof soundness.same_earliest(tournament, relaxed, floor, tournament.matches.size)
+  if replanned(relaxed, copy tournament, elsewhere, now) is some(planned) {
+    proof soundness.same_earliest(tournament, planned, floor, tournament.matches.size)
+    still_lapsed = lapsed_slots(planned, now)
+    is_rescue = any at, lapsed in lapsed_slots(relaxed, now) { lapsed and not still_lapsed[at] }
+    prove if is_rescue { rescues_a_match(tournament, planned, now) }
+    if is_rescue or not moves_a_slot_up(tournament, planned) { relaxed = planned }
+  }
+
+  tournament = relaxed
   proof soundness.same_earliest(
     old tournament,
     tournament,
     tournament.period.start,
     tournament.matches.size,
   )
+}
+
+fn moves_a_slot_up(was: Tournament, planned: Tournament) -> Bool {
+  claim if only_holds_moved(was, planned) { result != keeps_time(was, planned) }
+
+  for at, game in planned.matches {
+    (some(before), some(after)) = (was.matches[at].slot(), game.slot()) else continue
+    if after.span.start < before.span.start { return true }
+  }
+
+  false
+}
+
+// Moves each hold as late as the later rounds and the other slots allow.
+fn postpone_holds(edit tournament: Tournament, elsewhere: [Duty]) {
+  claim only_holds_moved(old tournament, tournament) and keeps_time(old tournament, tournament)
+  claim if keeps_room(old tournament) { keeps_room(tournament) }
+  claim if is_staffed(old tournament, elsewhere) { is_staffed(tournament, elsewhere) }
+
+  var rota = Rota(tournament, tournament.duties() + elsewhere)
+  for at in reverse 0..tournament.matches.size {
+    invariant has_all_busy_time(rota, tournament, elsewhere)
+      or not is_staffed(old tournament, elsewhere)
+    invariant if is_staffed(old tournament, elsewhere) { is_staffed(tournament, elsewhere) }
+    invariant if keeps_room(old tournament) { keeps_room(tournament) }
+    invariant only_holds_moved(old tournament, tournament)
+      and keeps_time(old tournament, tournament)
+
+    :held(hold) = tournament.matches[at].status else continue
+    finish_by = timetable.latest_finish(tournament, at)
+    tournament.matches[at].status =
+      :held(rota.postpone(hold, finish_by, tournament.terms.match_minutes))
+  }
+}
+
+// Whether the rota has each referee's absences, their duties elsewhere and their slots here.
+spec fn has_all_busy_time(rota: Rota, tournament: Tournament, elsewhere: [Duty]) -> Bool {
+  rota.size() == tournament.referees.size
+    and (every game in tournament.matches {
+      if game.slot() is some(slot) { rota.has(slot.referee, slot.span) }
+    })
+    and every at, referee in tournament.referees {
+      (every span in referee.away { rota.has(at, span) }) and every duty in elsewhere {
+        if duty.referee_id == referee.person.id { rota.has(at, duty.span) }
+      }
+    }
 }
 
 // Returns `changed` with new holds, or none if a match that had a usable slot would lose it, or a

@@ -33,6 +33,10 @@ pub spec fn Rota.is_free(self, referee: Int, start: Int, finish: Int) -> Bool {
   0 <= referee < @busy.size and is_free(@busy[referee], start, finish)
 }
 
+pub spec fn Rota.has(self, referee: Int, span: Span) -> Bool {
+  0 <= referee < @busy.size and @busy[referee].has(span)
+}
+
 // Duties of anyone who isn't one of the tournament's referees are ignored.
 pub fn Rota.new(tournament: Tournament, duties: [Duty]) -> Rota {
   claim result.size() == tournament.referees.size
@@ -42,6 +46,12 @@ pub fn Rota.new(tournament: Tournament, duties: [Duty]) -> Rota {
         result.is_free(at, start, start + length)
           == is_available(referee, duties, start, start + length)
       }
+    }
+  }
+
+  claim every at, referee in tournament.referees {
+    (every span in referee.away { result.has(at, span) }) and every duty in duties {
+      if duty.referee_id == referee.person.id { result.has(at, duty.span) }
     }
   }
 
@@ -129,11 +139,49 @@ pub fn Rota.assign_latest(edit self, finish_by: Minute, length: Minutes) -> Slot
     }
   }
 
+  slot = @latest_free_slot(finish_by, length)
+  @add(slot)
+  slot
+}
+
+// Swaps a slot that's in the rota for the latest one that's over by `finish_by`, if that's later.
+// Returns the one that's kept.
+pub fn Rota.postpone(edit self, slot: Slot, finish_by: Minute, length: Minutes) -> Slot {
+  claim result == slot
+    or (slot.span.start < result.span.start
+      and result.span.finish == result.span.start + length <= finish_by
+      and every span: Span {
+        if (old self).has(result.referee, span)
+            and (result.referee, span) != (slot.referee, slot.span) {
+          avoids(span, result.span.start, result.span.finish)
+        }
+      })
+
+  claim @size() == (old self).size() and @has(result.referee, result.span)
+  claim every referee in 0..@size() {
+    every span: Span {
+      if (old self).has(referee, span) and (referee, span) != (slot.referee, slot.span) {
+        @has(referee, span)
+      }
+    }
+  }
+
+  @busy[slot.referee].retain(span => span != slot.span)
+  latest = @latest_free_slot(finish_by, length)
+  kept = if latest.span.start > slot.span.start { latest } else { slot }
+  @add(kept)
+  kept
+}
+
+fn Rota.add(edit self, slot: Slot) {
+  edit busy = @busy[slot.referee]
+  busy.insert(busy.partition_point(other => other.finish < slot.span.finish), slot.span)
+}
+
+fn Rota.latest_free_slot(self, finish_by: Minute, length: Minutes) -> Slot {
   starts = @busy.map(busy => latest_free_start(busy, finish_by, length))
   referee = starts.find_max_by(start => start) else panic("a tournament has a referee")
-  span = Span { start: starts[referee], finish: starts[referee] + length }
-  @busy[referee].insert(@busy[referee].partition_point(other => other.finish < span.finish), span)
-  Slot { span, referee }
+  Slot { span: Span { start: starts[referee], finish: starts[referee] + length }, referee }
 }
 
 fn latest_free_start(busy: [Span], finish_by: Minute, length: Minutes) -> Minute {
