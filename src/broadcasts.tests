@@ -70,3 +70,15 @@ test "a reservation can't push an overdue hold into the rest after a booked feed
   expect refusal(() => reserve(edit made, 3, 9_669, "main", [], [], 9_530)) == "no_room"
   reserve(edit made, 3, 9_670, "main", [], [], 9_530)
 }
+
+test "a reservation leaves time for a feeder that has missed its hold but can still be played" {
+  // Match 0's hold is at 9,010. The referee has match 1 until 9,130, and both feed match 4.
+  var made = cup(8)
+  for at in 2..4 { results.forfeit(edit made, at, 1, [], 600) }
+  timetable.book(edit made, 1, 9_070, :agreed, [], 600)
+  expect timetable.open_starts(made, 0, [], 9_010) == [span(9_130, 9_161)]
+
+  expect refusal(() => reserve(edit made, 4, 9_219, "main", [], [], 9_010)) == "no_room"
+  reserve(edit made, 4, 9_220, "main", [], [], 9_010)
+  expect timetable.open_starts(made, 0, [], 9_010) == [span(9_130, 9_131)]
+}

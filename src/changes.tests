@@ -73,6 +73,17 @@ test "a referee can't be away for a booking, or for a match's last chance" {
   set_referee(edit made, away(0, [span(2_240, 10_000)]), [], 0)
 }
 
+test "a referee can't be away for the last time of a match that has missed its hold" {
+  // Match 0's hold is from 9,460 to 9,520. With match 1 out of the way, it can start until 9,520.
+  var made = cup(4)
+  results.forfeit(edit made, 1, 1, [], 600)
+  from = each(9_519, 9_520)
+  expect refusal(() => set_referee(edit made, away(0, [span(from, 9_521)]), [], 9_470)) == "no_room"
+
+  set_referee(edit made, away(0, [span(9_471, 9_520)]), [], 9_470)
+  expect timetable.open_starts(made, 0, [], 9_470) == [span(9_520, 9_521)]
+}
+
 test "canceling a broadcast gives the earlier rounds their time back" {
   var made = cup(4)
   expect refusal(() => cancel_booking(edit made, 5, [], 0)) == "not_booked"
