@@ -20,6 +20,7 @@ pub fn reserve(
 ) {
   claim if is_sound(old tournament) { is_sound(tournament) }
   claim if is_staffed(old tournament, elsewhere) { is_staffed(tournament, elsewhere) }
+  claim holds.keeps_playable(old tournament, tournament, elsewhere, now)
 
   // No other match is on the channel then, here or in `on_air`.
   claim if succeeds {

@@ -30,6 +30,16 @@ pub fn set_referee(edit tournament: Tournament, referee: Referee, elsewhere: [Du
     holds.takes_no_time(old tournament, tournament, now)
   }
 
+  // An absence takes no match's last time. One may still go to another match that's overdue.
+  claim holds.keeps_playable(old tournament, tournament, elsewhere, now)
+    or (holds.rescues_a_match(old tournament, tournament, now)
+      and holds.keeps_playable(
+        old tournament,
+        Tournament { ..old tournament, referees: tournament.referees },
+        elsewhere,
+        now,
+      ))
+
   var changed = copy tournament
   match changed.referees.find_where(other => other.person.id == referee.person.id) {
     some(at) => changed.referees[at] = referee

@@ -50,7 +50,7 @@ spec fn keeps_time(was: Tournament, tournament: Tournament) -> Bool {
 }
 
 // Whether a match has a usable hold in place of a slot that it couldn't have used.
-spec fn rescues_a_match(was: Tournament, tournament: Tournament, now: Int) -> Bool {
+pub spec fn rescues_a_match(was: Tournament, tournament: Tournament, now: Int) -> Bool {
   any at, game in tournament.matches {
     game.status is :held(hold)
       and was.matches.get(at)?.slot() is some(earlier)
@@ -63,6 +63,27 @@ spec fn rescues_a_match(was: Tournament, tournament: Tournament, now: Int) -> Bo
 // **Making room.** It costs no match any time, unless another one had no usable slot.
 pub spec fn takes_no_time(was: Tournament, tournament: Tournament, now: Int) -> Bool {
   keeps_time(was, tournament) or rescues_a_match(was, tournament, now)
+}
+
+// Whether this match is held, and has a time left: its hold, or any other that could be booked.
+spec fn is_playable(tournament: Tournament, at: Int, elsewhere: [Duty], now: Int) -> Bool {
+  tournament.matches.get(at)?.status is some(:held(_))
+    and (not has_lapsed(tournament, at, now)
+      or any start: Minute { timetable.can_book(tournament, at, start, elsewhere, now) })
+}
+
+// **Last chances.** No match that had a time left is waiting with none.
+pub spec fn keeps_playable(
+  was: Tournament,
+  tournament: Tournament,
+  elsewhere: [Duty],
+  now: Int,
+) -> Bool {
+  every at, game in tournament.matches {
+    if game.status is :held(_) and is_playable(was, at, elsewhere, now) {
+      is_playable(tournament, at, elsewhere, now)
+    }
+  }
 }
 
 // Draws the bracket of a new tournament, and holds a slot for each match. `elsewhere` has its
@@ -115,6 +136,7 @@ pub fn book_over_holds(
       }
   }
 
+  claim keeps_playable(old tournament, tournament, elsewhere, now)
   claim if is_sound(old tournament) { is_sound(tournament) }
   claim if is_staffed(old tournament, elsewhere) { is_staffed(tournament, elsewhere) }
 
@@ -216,6 +238,11 @@ pub fn relax_holds(edit tournament: Tournament, elsewhere: [Duty], now: Minute) 
   claim only_holds_moved(old tournament, tournament)
     and keeps_usable_slots(old tournament, tournament, now)
   claim takes_no_time(old tournament, tournament, now)
+
+  // Two overdue matches may have had only one time between them.
+  claim keeps_playable(old tournament, tournament, elsewhere, now)
+    or rescues_a_match(old tournament, tournament, now)
+
   claim if keeps_room(old tournament) { keeps_room(tournament) }
   claim if keeps_rest(old tournament) { keeps_rest(tournament) }
   claim if is_staffed(old tournament, elsewhere) { is_staffed(tournament, elsewhere) }
