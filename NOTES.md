@@ -44,6 +44,7 @@ SPEC.md is a brief, so these were decided here. The owner may want them otherwis
 
 **Broadcasts and changes**
 - A reserved match is played at its reserved time, with no negotiation. Reserving moves earlier rounds' holds up, and is refused if that leaves one without a usable slot.
+- A match that has missed its hold can still be booked at any open time. A reservation or an absence that would leave it with none is refused with `no_room`, but other matches' bookings may take those times.
 - No hold is moved into the rest after a booked match, even if the hold is already overdue. A reservation or an absence that would need that is refused with `no_room`.
 - An extension, a new referee, a canceled booking or a late finish moves holds only later, unless moving some earlier is what gives another match a usable hold.
 - Rest counts from a match's reported finish. When that rules out a later broadcast, the match is marked `lost_broadcast` and goes back to its captains. Until its feeders are decided, a reservation stays listed even if they're overdue.

@@ -67,7 +67,8 @@ In `terms`, captains have `agree_minutes` from when both teams are known. By the
 - Deadlines are set, brought forward and marked rushed just as NOTES.md says. That this happens after every change is checked on save.
 - An agreed or default time is booked exactly when it's in the future, follows its feeders, leaves room for later rounds and has a free referee. Those are the open times, and booking one changes no other match.
 - A recommended default time can be booked at that moment, and no open time comes before it in NOTES.md's order of preference. `no_room` means that no time can be booked with the holds as they are, though another plan of holds might have one.
-- A reservation has a free channel, and changes no other booking or result. It's checked on every call not to take another match's usable hold.
+- A reservation has a free channel, and changes no other booking or result.
+- A reservation or a referee's absence is checked on every call not to take the last time at which another match could be played.
 - Extending a tournament, canceling a booking or adding a referee who is never away moves no hold earlier, unless that gives a usable hold to a match that had none.
 - A late finish drops a booking only if it would cut into a rest, and never one whose teams were already known, such as an agreed time.
 - No booking, reservation, result or replanning gives a referee two matches at once, or one while they're away. Finding a referee's duties and a channel's airtime in other tournaments is only tested, as is refusing a referee who's listed twice.

@@ -50,8 +50,15 @@ pub fn set_referee(edit tournament: Tournament, referee: Referee, elsewhere: [Du
     fail error.conflict("the referee has a match booked then", code: "referee_booked")
   }
 
-  if changed.has_slot_with_referee_away() {
-    changed = holds.replanned(tournament, changed, elsewhere, now) else fail holds.no_room()
+  prove if is_staffed(tournament, elsewhere) and referee.away.is_empty() {
+    holds.keeps_playable(tournament, changed, elsewhere, now)
+  } by {
+    holds.stays_playable(tournament, changed, elsewhere, now)
+  }
+
+  if changed.has_slot_with_referee_away()
+      or holds.strands_a_match(tournament, changed, elsewhere, now) {
+    changed = holds.make_way(tournament, changed, elsewhere, now)
   } else {
     holds.relax_holds(edit changed, elsewhere, now)
   }
@@ -59,8 +66,16 @@ pub fn set_referee(edit tournament: Tournament, referee: Referee, elsewhere: [Du
   proof soundness.same_earliest(
     tournament, changed, tournament.period.start, tournament.matches.size,
   )
+  spec planned = changed
   tournament = changed
   deadlines.update(edit tournament, now)
+  proof holds.stays_playable(planned, tournament, elsewhere, now)
+  proof soundness.same_earliest(
+    planned,
+    tournament,
+    max(tournament.period.start, now + 1),
+    tournament.matches.size,
+  )
 }
 
 // Frees a match's time. Its captains begin again, with a new deadline and no offers, so that nobody

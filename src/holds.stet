@@ -86,6 +86,39 @@ pub spec fn keeps_playable(
   }
 }
 
+// Whether the slots and results are the same, and each referee is at least as free.
+pub spec fn is_no_tighter(was: Tournament, tournament: Tournament) -> Bool {
+  soundness.same_bracket(was, tournament)
+    and tournament.period == was.period
+    and (every at, game in tournament.matches {
+      game.status == was.matches[at].status
+        and if game.slot() is some(slot) {
+          (slot.referee < tournament.referees.size) == (slot.referee < was.referees.size)
+        }
+    })
+    and every at, referee in was.referees {
+      tournament.referees.get(at) is some(same)
+        and same.person.id == referee.person.id
+        and every span in same.away { referee.away.has(span) }
+    }
+}
+
+pub proof fn stays_playable(was: Tournament, tournament: Tournament, elsewhere: [Duty], now: Int) {
+  require is_no_tighter(was, tournament)
+  claim keeps_playable(was, tournament, elsewhere, now)
+
+  soundness.same_earliest(was, tournament, max(was.period.start, now + 1), was.matches.size)
+  prove every at, _ in was.matches {
+    every start: Minute {
+      every referee in 0..was.referees.size {
+        if timetable.is_referee_free(was, at, elsewhere, referee, start) {
+          timetable.is_referee_free(tournament, at, elsewhere, referee, start)
+        }
+      }
+    }
+  }
+}
+
 // Draws the bracket of a new tournament, and holds a slot for each match. `elsewhere` has its
 // referees' duties in other tournaments.
 pub fn draw_up(edit tournament: Tournament, elsewhere: [Duty], now: Minute) {
@@ -148,7 +181,7 @@ pub fn book_over_holds(
 
   var changed = copy tournament
   changed.matches[at].status = :booked(Booking { slot: Slot { span, referee }, reason })
-  tournament = replanned(tournament, changed, elsewhere, now) else fail no_room()
+  tournament = make_way(tournament, changed, elsewhere, now)
   proof soundness.later_floor(
     old tournament,
     tournament.period.start,
@@ -161,6 +194,7 @@ pub fn book_over_holds(
 
   spec planned = tournament
   deadlines.update(edit tournament, now)
+  proof stays_playable(planned, tournament, elsewhere, now)
   proof soundness.same_earliest(
     planned,
     tournament,
@@ -253,19 +287,25 @@ pub fn relax_holds(edit tournament: Tournament, elsewhere: [Duty], now: Minute) 
   proof soundness.same_earliest(tournament, relaxed, floor, tournament.matches.size)
   if replanned(relaxed, copy tournament, elsewhere, now) is some(planned) {
     proof soundness.same_earliest(tournament, planned, floor, tournament.matches.size)
-    still_lapsed = lapsed_slots(planned, now)
-    is_rescue = any at, lapsed in lapsed_slots(relaxed, now) { lapsed and not still_lapsed[at] }
+    is_rescue = revives_a_slot(relaxed, planned, now)
     prove if is_rescue { rescues_a_match(tournament, planned, now) }
     if is_rescue or not moves_a_slot_up(tournament, planned) { relaxed = planned }
   }
 
-  tournament = relaxed
+  is_rescue = revives_a_slot(tournament, relaxed, now)
+  prove if is_rescue { rescues_a_match(tournament, relaxed, now) }
+  if is_rescue or not strands_a_match(tournament, relaxed, elsewhere, now) { tournament = relaxed }
   proof soundness.same_earliest(
     old tournament,
     tournament,
     tournament.period.start,
     tournament.matches.size,
   )
+}
+
+fn revives_a_slot(was: Tournament, planned: Tournament, now: Minute) -> Bool {
+  still_lapsed = lapsed_slots(planned, now)
+  any at, lapsed in lapsed_slots(was, now) { lapsed and not still_lapsed[at] }
 }
 
 fn moves_a_slot_up(was: Tournament, planned: Tournament) -> Bool {
@@ -314,9 +354,66 @@ spec fn has_all_busy_time(rota: Rota, tournament: Tournament, elsewhere: [Duty])
     }
 }
 
+// Whether a match that had a time left has none. One that has missed its hold may still have
+// others.
+pub fn strands_a_match(
+  was: Tournament,
+  changed: Tournament,
+  elsewhere: [Duty],
+  now: Minute,
+) -> Bool {
+  claim result != keeps_playable(was, changed, elsewhere, now)
+
+  (lapsed_before, lapsed_after) = (lapsed_slots(was, now), lapsed_slots(changed, now))
+  any at, game in changed.matches {
+    game.status is :held(_)
+      and not has_time_left(changed, at, lapsed_after, elsewhere, now)
+      and has_time_left(was, at, lapsed_before, elsewhere, now)
+  }
+}
+
+fn has_time_left(
+  tournament: Tournament,
+  at: Size,
+  lapsed: [Bool],
+  elsewhere: [Duty],
+  now: Minute,
+) -> Bool {
+  claim if lapsed.get(at) == has_lapsed(tournament, at, now) {
+    result == is_playable(tournament, at, elsewhere, now)
+  }
+
+  if tournament.matches[at].status is not :held(_) { return false }
+  not lapsed[at]
+    or spans.earliest(timetable.open_starts(tournament, at, elsewhere, now)) is not none
+}
+
+// Returns `changed` with its holds planned around a reservation or an absence.
+pub fn make_way(
+  was: Tournament,
+  take changed: Tournament,
+  elsewhere: [Duty],
+  now: Minute,
+) -> Tournament {
+  claim if succeeds {
+    only_holds_moved(changed, result)
+      and keeps_usable_slots(was, result, now)
+      and keeps_playable(was, result, elsewhere, now)
+  }
+
+  claim if succeeds and has_whole_bookings(changed) { keeps_room(result) }
+  claim if succeeds and is_staffed_from(changed, elsewhere, changed.matches.size) {
+    is_staffed(result, elsewhere)
+  }
+
+  planned = replanned(was, changed, elsewhere, now) else fail no_room()
+  if strands_a_match(was, planned, elsewhere, now) { fail no_room() }
+  planned
+}
+
 // Returns `changed` with new holds, or none if a match that had a usable slot would lose it, or a
 // booked match would lose the rest after it.
-pub fn replanned(
+fn replanned(
   was: Tournament,
   take changed: Tournament,
   elsewhere: [Duty],
@@ -431,6 +528,6 @@ fn rota_of_bookings(tournament: Tournament, elsewhere: [Duty]) -> Rota {
   Rota(tournament, tournament.bookings().map(booking => tournament.duty(booking.slot)) + elsewhere)
 }
 
-pub fn no_room() -> error.Error {
+fn no_room() -> error.Error {
   error.conflict("that would leave a match with no time or no referee", code: "no_room")
 }
