@@ -29,7 +29,7 @@ def call(label, token, method, path, body=None):
         request.add_header("Authorization", f"Bearer {token}")
     if body is not None:
         request.add_header("Content-Type", "application/json")
-        request.data = json.dumps(body, ensure_ascii=False).encode()
+        request.data = json.dumps(body).encode()  # with \u escapes, which take the most room
     began = time.monotonic()
     try:
         reply = opener.open(request, timeout=60).read()
@@ -65,7 +65,7 @@ try:
         **period(0, 300_000),
         "terms": {"match_minutes": 60, "rest_minutes": 30, "agree_minutes": 600,
                   "offer_minutes": 240, "reply_minutes": 120},
-        "teams": [{"name": f"{i:03}" + "🦉" * 77, "captain": name, "zone": zone}
+        "teams": [{"name": chr(0x1F400 + i) + "🦉" * 79, "captain": name, "zone": zone}
                   for i, name in enumerate(captains)],
         "referees": referees,
     }
