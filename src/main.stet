@@ -34,7 +34,7 @@ fn main() {
   host = settings.host("HOST") else "127.0.0.1"
   port = settings.port("PORT") else 8080
   http_config = http.Config {
-    max_body: 256 << 10,  // enough for the largest list of teams
+    max_body: 512 << 10,  // enough for the largest list of teams, even in \u escapes
     logged_params: ["id"],
     staff_role: access.organizer_role,
   }
