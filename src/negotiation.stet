@@ -5,7 +5,7 @@ import ./offers { Offer, Reply, max_offers_per_team }
 import ./soundness { is_sound }
 import ./spans { Minute, Span }
 import ./timetable
-import ./tournament { Deadline, Duty, Side, Tournament }
+import ./tournament { Deadline, Duty, Reason, Side, Tournament }
 
 // One match, with all that bears on its time. `elsewhere` has the duties of the tournament's
 // referees in other tournaments.
@@ -18,6 +18,21 @@ pub data Negotiation {
 
 pub spec fn Negotiation.can_book(self, start: Int, now: Int) -> Bool {
   timetable.can_book(@tournament, @at, start, @elsewhere, now)
+}
+
+// Whether the only change to the tournament is this match's booking, at a start that was open.
+pub spec fn Negotiation.is_booking(
+  self,
+  was: Negotiation,
+  start: Int,
+  reason: Reason,
+  now: Int,
+) -> Bool {
+  was.can_book(start, now)
+    and @tournament.differs_only_at(was.tournament, was.at)
+    and @tournament.matches[was.at].status is :booked(booking)
+    and booking.slot.span.start == start
+    and booking.reason == reason
 }
 
 pub fn Negotiation.open_starts(self, now: Minute) -> List<Span> {
@@ -103,9 +118,10 @@ pub fn Negotiation.accept(edit self, side: Side, number: Int, start: Minute, now
 
   claim if is_sound(old @tournament) { is_sound(@tournament) }
 
-  // The opponent offered every minute of the match.
+  // It's booked at the chosen start, and the opponent offered every minute of it.
   claim if succeeds {
-    spans.fits(@offers[number - 1].times, start, @tournament.terms.match_minutes)
+    @is_booking(old self, start, :agreed, now)
+      and spans.fits(@offers[number - 1].times, start, @tournament.terms.match_minutes)
   }
 
   @check_open()

@@ -80,6 +80,7 @@ pub fn set_default_time(edit talks: Negotiation, start: Minute, now: Minute) {
     succeeds == (now >= deadline.at and (old talks).can_book(start, now))
   }
 
+  claim if succeeds { talks.is_booking(old talks, start, :ruled, now) }
   claim if is_sound((old talks).tournament) { is_sound(talks.tournament) }
 
   _ = missed_deadline(talks, now)
