@@ -6,6 +6,7 @@ import ./soundness { is_sound }
 import ./spans { Minute, Span }
 import ./staffing { is_staffed }
 import ./tournament { Channel, Duty, Tournament }
+import ./chances
 
 // Fixes the match's time, and moves the earlier rounds' holds up to make way. `on_air` has the
 // times at which other tournaments use the channel.
@@ -20,7 +21,7 @@ pub fn reserve(
 ) {
   claim if is_sound(old tournament) { is_sound(tournament) }
   claim if is_staffed(old tournament, elsewhere) { is_staffed(tournament, elsewhere) }
-  claim holds.keeps_playable(old tournament, tournament, elsewhere, now)
+  claim chances.keeps_playable(old tournament, tournament, elsewhere, now)
 
   // No other match is on the channel then, here or in `on_air`.
   claim if succeeds {

@@ -6,11 +6,12 @@ import ./soundness { is_sound }
 import ./spans { Minute }
 import ./staffing { is_staffed }
 import ./tournament { Duty, Referee, Tournament }
+import ./chances
 
 pub fn extend(edit tournament: Tournament, finish: Minute, elsewhere: [Duty], now: Minute) {
   claim if is_sound(old tournament) { is_sound(tournament) }
   claim if is_staffed(old tournament, elsewhere) { is_staffed(tournament, elsewhere) }
-  claim holds.takes_no_time(old tournament, tournament, now)
+  claim chances.takes_no_time(old tournament, tournament, now)
 
   if finish < tournament.period.finish {
     fail error.conflict("a tournament can't be shortened", code: "too_early")
@@ -27,13 +28,13 @@ pub fn set_referee(edit tournament: Tournament, referee: Referee, elsewhere: [Du
   claim if is_sound(old tournament) { is_sound(tournament) }
   claim if is_staffed(old tournament, elsewhere) { is_staffed(tournament, elsewhere) }
   claim if is_staffed(old tournament, elsewhere) and referee.away.is_empty() {
-    holds.takes_no_time(old tournament, tournament, now)
+    chances.takes_no_time(old tournament, tournament, now)
   }
 
   // An absence takes no match's last time. One may still go to another match that's overdue.
-  claim holds.keeps_playable(old tournament, tournament, elsewhere, now)
-    or (holds.rescues_a_match(old tournament, tournament, now)
-      and holds.keeps_playable(
+  claim chances.keeps_playable(old tournament, tournament, elsewhere, now)
+    or (chances.rescues_a_match(old tournament, tournament, now)
+      and chances.keeps_playable(
         old tournament,
         Tournament { ..old tournament, referees: tournament.referees },
         elsewhere,
@@ -51,9 +52,9 @@ pub fn set_referee(edit tournament: Tournament, referee: Referee, elsewhere: [Du
   }
 
   prove if is_staffed(tournament, elsewhere) and referee.away.is_empty() {
-    holds.keeps_playable(tournament, changed, elsewhere, now)
+    chances.keeps_playable(tournament, changed, elsewhere, now)
   } by {
-    holds.stays_playable(tournament, changed, elsewhere, now)
+    chances.stays_playable(tournament, changed, elsewhere, now)
   }
 
   if changed.has_slot_with_referee_away()
@@ -69,7 +70,7 @@ pub fn set_referee(edit tournament: Tournament, referee: Referee, elsewhere: [Du
   spec planned = changed
   tournament = changed
   deadlines.update(edit tournament, now)
-  proof holds.stays_playable(planned, tournament, elsewhere, now)
+  proof chances.stays_playable(planned, tournament, elsewhere, now)
   proof soundness.same_earliest(
     planned,
     tournament,
@@ -83,7 +84,7 @@ pub fn set_referee(edit tournament: Tournament, referee: Referee, elsewhere: [Du
 pub fn cancel_booking(edit tournament: Tournament, at: Size, elsewhere: [Duty], now: Minute) {
   claim if is_sound(old tournament) { is_sound(tournament) }
   claim if is_staffed(old tournament, elsewhere) { is_staffed(tournament, elsewhere) }
-  claim holds.takes_no_time(old tournament, tournament, now)
+  claim chances.takes_no_time(old tournament, tournament, now)
 
   edit game = tournament.matches[at]
   :booked(booking) =

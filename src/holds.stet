@@ -12,6 +12,7 @@ import ./staffing { could_take, has_distinct_referees, is_staffed, is_staffed_fr
 import ./standings
 import ./timetable { earliest, is_early, keeps_rest }
 import ./tournament { Booking, Duty, Match, Reason, Slot, Tournament }
+import ./chances { has_lapsed, keeps_playable, keeps_time, keeps_usable_slots, rescues_a_match }
 
 // Whether this match is as it was, except that its hold may have moved.
 pub spec fn only_hold_moved(was: Match, game: Match) -> Bool {
@@ -24,99 +25,6 @@ pub spec fn only_hold_moved(was: Match, game: Match) -> Bool {
 pub spec fn only_holds_moved(was: Tournament, tournament: Tournament) -> Bool {
   tournament.has_setup_of(was)
     and every at, game in tournament.matches { only_hold_moved(was.matches[at], game) }
-}
-
-// Whether this match's slot can no longer be used.
-pub spec fn has_lapsed(tournament: Tournament, at: Int, now: Int) -> Bool {
-  0 <= at < tournament.matches.size
-    and tournament.matches[at].slot() is some(slot)
-    and slot.span.start < earliest(tournament, max(tournament.period.start, now + 1), at)
-}
-
-// Whether every match that had a usable slot still has one.
-pub spec fn keeps_usable_slots(was: Tournament, tournament: Tournament, now: Int) -> Bool {
-  every at, _ in tournament.matches {
-    if has_lapsed(tournament, at, now) { has_lapsed(was, at, now) }
-  }
-}
-
-// Whether no slot has moved earlier.
-spec fn keeps_time(was: Tournament, tournament: Tournament) -> Bool {
-  every at, game in tournament.matches {
-    if game.slot() is some(slot) {
-      was.matches.get(at)?.slot() is some(earlier) and earlier.span.start <= slot.span.start
-    }
-  }
-}
-
-// Whether a match has a usable hold in place of a slot that it couldn't have used.
-pub spec fn rescues_a_match(was: Tournament, tournament: Tournament, now: Int) -> Bool {
-  any at, game in tournament.matches {
-    game.status is :held(hold)
-      and was.matches.get(at)?.slot() is some(earlier)
-      and earlier.span.start
-        < earliest(tournament, max(tournament.period.start, now + 1), at)
-        <= hold.span.start
-  }
-}
-
-// **Making room.** It costs no match any time, unless another one had no usable slot.
-pub spec fn takes_no_time(was: Tournament, tournament: Tournament, now: Int) -> Bool {
-  keeps_time(was, tournament) or rescues_a_match(was, tournament, now)
-}
-
-// Whether this match is held, and has a time left: its hold, or any other that could be booked.
-spec fn is_playable(tournament: Tournament, at: Int, elsewhere: [Duty], now: Int) -> Bool {
-  tournament.matches.get(at)?.status is some(:held(_))
-    and (not has_lapsed(tournament, at, now)
-      or any start: Minute { timetable.can_book(tournament, at, start, elsewhere, now) })
-}
-
-// **Last chances.** No match that had a time left is waiting with none.
-pub spec fn keeps_playable(
-  was: Tournament,
-  tournament: Tournament,
-  elsewhere: [Duty],
-  now: Int,
-) -> Bool {
-  every at, game in tournament.matches {
-    if game.status is :held(_) and is_playable(was, at, elsewhere, now) {
-      is_playable(tournament, at, elsewhere, now)
-    }
-  }
-}
-
-// Whether the slots and results are the same, and each referee is at least as free.
-pub spec fn is_no_tighter(was: Tournament, tournament: Tournament) -> Bool {
-  soundness.same_bracket(was, tournament)
-    and tournament.period == was.period
-    and (every at, game in tournament.matches {
-      game.status == was.matches[at].status
-        and if game.slot() is some(slot) {
-          (slot.referee < tournament.referees.size) == (slot.referee < was.referees.size)
-        }
-    })
-    and every at, referee in was.referees {
-      tournament.referees.get(at) is some(same)
-        and same.person.id == referee.person.id
-        and every span in same.away { referee.away.has(span) }
-    }
-}
-
-pub proof fn stays_playable(was: Tournament, tournament: Tournament, elsewhere: [Duty], now: Int) {
-  require is_no_tighter(was, tournament)
-  claim keeps_playable(was, tournament, elsewhere, now)
-
-  soundness.same_earliest(was, tournament, max(was.period.start, now + 1), was.matches.size)
-  prove every at, _ in was.matches {
-    every start: Minute {
-      every referee in 0..was.referees.size {
-        if timetable.is_referee_free(was, at, elsewhere, referee, start) {
-          timetable.is_referee_free(tournament, at, elsewhere, referee, start)
-        }
-      }
-    }
-  }
 }
 
 // Draws the bracket of a new tournament, and holds a slot for each match. `elsewhere` has its
@@ -194,7 +102,7 @@ pub fn book_over_holds(
 
   spec planned = tournament
   deadlines.update(edit tournament, now)
-  proof stays_playable(planned, tournament, elsewhere, now)
+  proof chances.stays_playable(planned, tournament, elsewhere, now)
   proof soundness.same_earliest(
     planned,
     tournament,
@@ -207,7 +115,7 @@ pub fn book_over_holds(
 // finds later holds where it can.
 pub fn absorb_delay(edit tournament: Tournament, elsewhere: [Duty], now: Minute) {
   claim keeps_rest(tournament)
-  claim takes_no_time(old tournament, tournament, now)
+  claim chances.takes_no_time(old tournament, tournament, now)
   claim if keeps_room(old tournament) { keeps_room(tournament) }
   claim if is_staffed(old tournament, elsewhere) { is_staffed(tournament, elsewhere) }
 
@@ -267,11 +175,11 @@ fn drop_early_bookings(edit tournament: Tournament) {
 }
 
 // Moves the holds later where there's room. A new plan makes the most of it, but may put some holds
-// earlier, and is then used only if there's no other way to give a match a usable one.
+// earlier. It's then used only if it gives a usable hold to a match that would have none.
 pub fn relax_holds(edit tournament: Tournament, elsewhere: [Duty], now: Minute) {
   claim only_holds_moved(old tournament, tournament)
     and keeps_usable_slots(old tournament, tournament, now)
-  claim takes_no_time(old tournament, tournament, now)
+  claim chances.takes_no_time(old tournament, tournament, now)
 
   // Two overdue matches may have had only one time between them.
   claim keeps_playable(old tournament, tournament, elsewhere, now)
@@ -292,6 +200,7 @@ pub fn relax_holds(edit tournament: Tournament, elsewhere: [Duty], now: Minute) 
     if is_rescue or not moves_a_slot_up(tournament, planned) { relaxed = planned }
   }
 
+  // A hold that has moved may cover an overdue match's last time.
   is_rescue = revives_a_slot(tournament, relaxed, now)
   prove if is_rescue { rescues_a_match(tournament, relaxed, now) }
   if is_rescue or not strands_a_match(tournament, relaxed, elsewhere, now) { tournament = relaxed }
@@ -303,6 +212,7 @@ pub fn relax_holds(edit tournament: Tournament, elsewhere: [Duty], now: Minute) 
   )
 }
 
+// Whether a slot that couldn't be used now can.
 fn revives_a_slot(was: Tournament, planned: Tournament, now: Minute) -> Bool {
   still_lapsed = lapsed_slots(planned, now)
   any at, lapsed in lapsed_slots(was, now) { lapsed and not still_lapsed[at] }
@@ -380,7 +290,7 @@ fn has_time_left(
   now: Minute,
 ) -> Bool {
   claim if lapsed.get(at) == has_lapsed(tournament, at, now) {
-    result == is_playable(tournament, at, elsewhere, now)
+    result == chances.is_playable(tournament, at, elsewhere, now)
   }
 
   if tournament.matches[at].status is not :held(_) { return false }
@@ -388,7 +298,8 @@ fn has_time_left(
     or spans.earliest(timetable.open_starts(tournament, at, elsewhere, now)) is not none
 }
 
-// Returns `changed` with its holds planned around a reservation or an absence.
+// Returns `changed` with its holds planned around a reservation or an absence, or fails if that
+// leaves a match with no time.
 pub fn make_way(
   was: Tournament,
   take changed: Tournament,
