@@ -87,13 +87,4 @@ pub proof fn stays_playable(was: Tournament, tournament: Tournament, elsewhere: 
   claim keeps_playable(was, tournament, elsewhere, now)
 
   soundness.same_earliest(was, tournament, max(was.period.start, now + 1), was.matches.size)
-  prove every at, _ in was.matches {
-    every start: Minute {
-      every referee in 0..was.referees.size {
-        if timetable.is_referee_free(was, at, elsewhere, referee, start) {
-          timetable.is_referee_free(tournament, at, elsewhere, referee, start)
-        }
-      }
-    }
-  }
 }
