@@ -10,6 +10,17 @@ SPEC.md is a brief, so these were decided here. The owner may want them otherwis
 - **Is the referee bound by the recommendation?** No, except that a team that met the requirements can't be made to forfeit.
 - **What if a match runs so late that a broadcast can't be kept?** Rest wins, and the broadcast is dropped.
 
+These follow from the rules below, and could hurt someone.
+
+- **Should an acceptance that the service refused count as a reply?** It doesn't. A captain who accepts in time, is refused because a broadcast took that time, and doesn't then decline, is recommended for a forfeit.
+- **Should offers be harder to exploit?** Five days with a referee for one hour count as five days. An offer made after the deadline can change the recommended time. An offer can be accepted for a start one minute away, and the team that made it loses if it doesn't turn up.
+- **Should a deadline be put back when room returns?** It isn't. A referee's mistaken absence can bring it forward to the next minute for good, and a referee may then give a forfeit, though none is recommended.
+- **Should a broadcast be dropped once an overdue feeder rules it out?** It stays `reserved`, even after its start, until that feeder is decided or an organizer cancels it. Extending the tournament doesn't help the feeder.
+- **Should people's time be shared across tournaments?** Only referees' matches are. A captain can be booked in two tournaments at once, and a referee can be booked in one while away in another.
+- **May an organizer captain a team?** They may, and can then report their own match's result.
+- **Can a mistake be undone?** A wrong result can't be corrected, and a captain or a referee can't be removed.
+- **Should holds be planned better, or more often?** The planner is greedy, and holds don't move when other matches or tournaments free a referee. So a tight tournament can get `no_room` where there is room.
+
 ## Rules that must always hold
 1. No match starts before the matches feeding it can finish and their teams can rest.
 2. No booking takes the time or the referee that a later round needs.
@@ -23,14 +34,14 @@ SPEC.md is a brief, so these were decided here. The owner may want them otherwis
 **Bracket**
 - The best seeds get the byes. The last match is a decider, which has a slot from the start and is played only if the final leaves both teams with one loss.
 - A member captains at most one team in a tournament, and can't also referee it. Teams belong to one tournament, so rest isn't tracked across tournaments.
-- A tournament is refused if its holds don't fit its period. The planner is greedy, so it may refuse a very tight period that some other plan would fit.
+- A tournament is refused if its holds don't fit its period. The planner is greedy, so it may refuse a tight period, a reservation or an absence that some other plan would fit. Planning around one of the last two may also move unrelated holds earlier.
 
 **Times**
-- A clock time that daylight saving skips or repeats is refused. Times in error messages are in UTC.
+- A clock time that daylight saving skips or repeats is refused. A date alone means the midnight that begins it. Times in error messages are in UTC.
 - Each offered time has to lie between the match's earliest start and latest finish, and hold a whole match with a free referee. It then counts in full.
 - An offer reserves nothing and can't be withdrawn. It gets one reply, and its time is checked again when it's accepted.
 - Only accepting or declining is a reply. A counter-offer isn't, and nor is an acceptance that was refused.
-- A booking gets the least busy referee who is free. A referee's time away applies to one tournament, and may move holds but not bookings.
+- A booking gets the least busy referee who is free, counting each hold, booking and absence as one. A referee's time away applies to one tournament, and may move holds but not bookings.
 
 **Deadlines and rulings**
 - Offers count toward the requirements only if made before the deadline, and replies are owed only if due before it. Captains may still agree until the referee rules.
@@ -38,16 +49,16 @@ SPEC.md is a brief, so these were decided here. The owner may want them otherwis
 - A deadline is *rushed* if it was brought forward, or if the match's window after it is too small for the required offer or its hold can't be used.
 - A default time is the earliest with a reply period's notice, from the first of these that has one: times both teams offered, offered times that weren't declined, declined times, any open time. The team that offered more time comes first, or in a tie the one that offered first. If no time gives that notice, it's the latest open one.
 - Offers and refusals made after the deadline also count in choosing a default time, so the recommendation can change until the referee rules. The time that a team offered, which decides whose times come first, is counted only up to the deadline.
-- If no time is open, the recommendation is `no_room`. An organizer then has to extend the tournament, add a referee or cancel a later broadcast.
+- If no time is open, the recommendation is `no_room`. An organizer then has to extend the tournament, add a referee or cancel a later broadcast. Extending it to the same finish just plans the holds again.
 - A forfeit is a loss. It finishes when it's ruled, and a rest follows as after any match.
 - A team that doesn't turn up for a booked match is reported as its loser.
 
 **Broadcasts and changes**
 - A reserved match is played at its reserved time, with no negotiation. Reserving moves earlier rounds' holds up, and is refused if that leaves one without a usable slot.
-- A match that has missed its hold can still be booked at any open time. A reservation or an absence that would leave it with none is refused with `no_room`, but other matches' bookings may take those times.
+- A match that has missed its hold can still be booked at any open time. A reservation or an absence that would leave it with none is refused with `no_room`, so while two such matches have one time between them, an unrelated one may be refused too. Other matches' bookings may take those times.
 - No hold is moved into the rest after a booked match, even if the hold is already overdue. A reservation or an absence that would need that is refused with `no_room`.
 - An extension, a new referee, a canceled booking or a late finish moves holds only later, unless moving some earlier is what gives another match a usable hold.
-- Rest counts from a match's reported finish. When that rules out a later broadcast, the match is marked `lost_broadcast` and goes back to its captains. Until its feeders are decided, a reservation stays listed even if they're overdue.
+- Rest counts from a match's reported finish. When that rules out a later broadcast, the match is marked `lost_broadcast`, even if it's reserved again, and goes back to its captains. Until its feeders are decided, a reservation stays listed even if they're overdue.
 - After a booking is canceled, the captains begin again with a new deadline and no offers.
 
 **Limits**

@@ -56,7 +56,7 @@ In `terms`, captains have `agree_minutes` from when both teams are known. By the
 
 ## What's checked
 **Proved for every route.** The proof starts from an empty store, and trusts the store's library. All three rules are also checked on every save, which covers older data.
-- No match, including a broadcast, is booked before its feeders can finish and their teams rest.
+- No match, including a broadcast, is booked before its feeders can finish and their teams rest. That counts from the tournament's start and the times that are booked or reported, so a broadcast can stay listed after an overdue feeder has ruled it out.
 - Every booking and hold leaves a rest before the slots of the matches that it feeds, and ends within the tournament. When holds are planned again, the new plan is checked for this on every call, and isn't used if it fails.
 - A team has a match to come, or is the champion, until its second loss and never after it. That relies on the bracket's shape, which is checked each time one is drawn, and tested at every size.
 
@@ -65,7 +65,7 @@ In `terms`, captains have `agree_minutes` from when both teams are known. By the
 - A team that met the offer and reply requirements is never recommended for a forfeit, and a referee can't give it one. A forfeit is recommended exactly when the deadline has passed, wasn't rushed, and only one team met them.
 - An offer or a reply is recorded as it was made, and a match's offers are saved and loaded whole. An accepted time is one that the opponent offered, and an unanswered offer can be declined for as long as the match is open.
 - Deadlines are set, brought forward and marked rushed just as NOTES.md says. That this happens after every change is checked on save.
-- An agreed or default time is booked exactly when it's in the future, follows its feeders, leaves room for later rounds and has a free referee. Those are the open times, and booking one changes no other match.
+- An agreed or default time is booked exactly when it's in the future, follows its feeders, leaves room for later rounds and has a free referee. Those are the open times, and booking one changes no other match. That a captain's acceptance goes through whenever its time is open is only tested.
 - A recommended default time can be booked at that moment, and no open time comes before it in NOTES.md's order of preference. `no_room` means that no time can be booked with the holds as they are, though another plan of holds might have one.
 - A reservation has a free channel, and changes no other booking or result.
 - A reservation or a referee's absence is checked on every call not to take the last time at which another match could be played.
@@ -82,7 +82,8 @@ In `terms`, captains have `agree_minutes` from when both teams are known. By the
 - Only an organizer creates or deletes a tournament.
 
 **Only tested**
-- That a tournament, a reservation or a referee's absence is accepted when there's room for it, and that holds are as late as they can be.
+- That an offer is taken when its times fit, which a team needs in order to meet the requirements.
+- That a tournament, a reservation or a referee's absence is accepted when there's room for it, and that holds are planned late. The planner is greedy, and does miss room in some tight timetables.
 - Extending a tournament and canceling a booking, beyond their keeping the rules above.
 - Seeding, time zones, who may call each route, and that a stranger can't tell that a tournament exists.
 - Up to three generated tournaments that share referees and channels, against a plain model, and two that are played to the end over HTTP.
