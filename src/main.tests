@@ -5,7 +5,7 @@ import tasks
 import time
 import server/access_test { Customer }
 import server/request_search
-import server/scenarios { Reply, TestClient, anonymous, as_user, day, wait }
+import server/scenarios { Reply, TestClient, anonymous, as_user, day, kill, start, wait }
 import server/two_worlds
 import ./season { Season }
 
@@ -398,6 +398,123 @@ test "whatever fails, an acceptance and its booking are saved together" with sce
     is_booked = shown.text_at("match.status") == "agreed"
     expect shown.contains("accepted") == is_booked
     if reply.end is :status(200) { expect is_booked }
+  })
+}
+
+// Owls and Foxes play in March 2035, in UTC, and Rita referees. The first deadline is on the 3rd.
+data March {
+  olga: TestClient,
+  owls: TestClient,
+  foxes: TestClient,
+  rita: TestClient,
+  path: Text,
+  first: Text,
+  final: Text,
+}
+
+// Writes a day and a time, such as "01T13:00", as the server does.
+fn march(when: Str) -> Text { "2035-03-{when}:00+00:00" }
+
+fn time_until(when: Str) -> Duration {
+  (time.parse(march(when)) else panic("it's a time")) - Clock.now()
+}
+
+fn wait_until(when: Str) { wait(time_until(when)) }
+
+fn start_march() -> March {
+  scenarios.move_clock(time_until("01T00:00"))
+  (olga, owls, foxes, rita) = (organizer(), sign_up("ann"), sign_up("bo"), sign_up("rita"))
+  made = olga.post(
+    "/tournaments",
+    """
+      \{"name": "Cup", "start": "2035-03-01T00:00", "finish": "2035-03-20T00:00",
+       "terms": \{"match_minutes": 60, "rest_minutes": 30,
+                 "agree_minutes": 2880, "offer_minutes": 240, "reply_minutes": 720},
+       "referees": ["rita"],
+       "teams": [\{"name": "Owls", "captain": "ann"}, \{"name": "Foxes", "captain": "bo"}]}
+      """,
+  )
+  expect made.text_at("matches.0.deadline") == march("03T00:00")
+  path = "/tournaments/{made.text_at("id")}"
+  March { olga, owls, foxes, rita, path, first: "{path}/matches/1", final: "{path}/matches/2" }
+}
+
+fn is_refused(reply: Reply, status: Int, code: Str) -> Bool {
+  reply.status() == status and reply.text_at("error") == code
+}
+
+// Both teams offer enough. Foxes owe a reply to offer 1 by 13:00, but a broadcast has ruled it out.
+fn outrun_by_a_broadcast() -> March {
+  cup = start_march()
+  wait_until("01T01:00")
+  expect offer(cup.owls, cup.first, march("10T18:00"), march("10T22:00")).status() == 201
+  expect offer(cup.foxes, cup.first, march("05T18:00"), march("05T22:00")).status() == 201
+  expect cup.owls.post("{cup.first}/offers/2/decline", "").status() == 200
+  wait_until("01T02:00")
+  expect reserve(cup.olga, cup.final, march("08T18:00")).status() == 201
+  cup
+}
+
+test "a captain who said yes in time has replied, though the time was refused" with scenarios {
+  declines_later = each(false, true)
+  with_server(() => {
+    March { foxes, rita, first, .. } = outrun_by_a_broadcast()
+    wait_until("01T13:00")
+    expect is_refused(accept(foxes, first, 1, march("10T18:00")), 409, "too_late")
+
+    kill()
+    start([])
+    expect rita.get(first).text_at("offers.0.tried_at") == march("01T13:00")
+    expect not rita.get(first).contains("reply_due")
+    if declines_later {
+      wait_until("02T09:00")
+      expect foxes.post("{first}/offers/1/decline", "").status() == 200
+    }
+
+    wait_until("03T00:00")
+    shown = rita.get(first)
+    expect shown.text_at("offers.0.tried_at") == march("01T13:00")
+    for side in 0..2 {
+      expect shown.json_at("conduct.{side}.meets_requirements") == "true"
+    }
+
+    expect shown.text_at("recommendation.start") == march("05T18:00")
+    expect shown.text_at("recommendation.basis") == "offered_but_declined"
+    expect is_refused(rita.post("{first}/ruling", `{"forfeit":"Foxes"}`), 409, "met_requirements")
+  })
+}
+
+test "saying yes late, or to a start that wasn't offered, is a missed reply" with scenarios {
+  is_late = each(false, true)
+  with_server(() => {
+    March { foxes, rita, first, .. } = outrun_by_a_broadcast()
+    if is_late {
+      wait_until("01T13:01")
+      expect is_refused(accept(foxes, first, 1, march("10T18:00")), 409, "too_late")
+      expect rita.get(first).text_at("offers.0.tried_at") == march("01T13:01")
+    } else {
+      wait_until("01T13:00")
+      expect is_refused(accept(foxes, first, 1, march("10T21:01")), 409, "not_offered")
+      expect not rita.get(first).contains("tried_at")
+    }
+
+    wait_until("03T00:00")
+    expect rita.get(first).int_at("conduct.1.missed_replies") == 1
+    expect rita.get(first).json_at("recommendation") == `{"ruling":"forfeit","team":"Foxes"}`
+  })
+}
+
+test "a refused acceptance can be sent again under its idempotency key" with scenarios {
+  again = each("10T18:00", "10T19:00")
+  with_server(() => {
+    March { olga, foxes, first, final, .. } = outrun_by_a_broadcast()
+    keyed = foxes.with_header("idempotency-key", "yes")
+    expect accept(keyed, first, 1, march("10T18:00")).body
+      == `{"error":"too_late","message":"the match has to finish by 2035-03-08T17:30:00.000Z"}`
+    expect olga.delete("{final}/booking").status() == 200
+    for _ in 0..2 {
+      expect accept(keyed, first, 1, march(again)).text_at("match.booking.start") == march(again)
+    }
   })
 }
 
