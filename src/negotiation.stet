@@ -1,6 +1,6 @@
 // How two captains arrive at a time for their match.
 import error
-import ./conduct { Evidence }
+import ./conduct { Evidence, missed_reply }
 import ./offers { Offer, Reply, max_offers_per_team }
 import ./soundness { is_sound }
 import ./spans { Minute, Span }
@@ -110,6 +110,16 @@ spec fn adds_reply(was: [Offer], offers: [Offer], side: Side, number: Int, reply
     and offers == was.with_item_at(number - 1, Offer { ..was[number - 1], reply })
 }
 
+// Whether the offer is waiting for this side's reply, and covers a match that starts then.
+spec fn Negotiation.is_offered(self, side: Side, number: Int, start: Int) -> Bool {
+  @tournament.has_teams(@at)
+    and @tournament.matches[@at].status is :held(_)
+    and @offers.get(number - 1) is some(offer)
+    and offer.side != side
+    and offer.reply is none
+    and spans.fits(offer.times, start, @tournament.terms.match_minutes)
+}
+
 // Books the match. An offer holds nothing, so its time is checked again.
 pub fn Negotiation.accept(edit self, side: Side, number: Int, start: Minute, now: Minute) {
   claim if succeeds {
@@ -122,6 +132,13 @@ pub fn Negotiation.accept(edit self, side: Side, number: Int, start: Minute, now
   claim if succeeds {
     @is_booking(old self, start, :agreed, now)
       and spans.fits(@offers[number - 1].times, start, @tournament.terms.match_minutes)
+  }
+
+  // **Yes is a reply.** Booked or not, a team that says it in time has never missed that reply.
+  claim if (old self).is_offered(side, number, start) {
+    (terms, offer) = (@tournament.terms, @offers[number - 1])
+    now > offer.made_at + terms.reply_minutes
+      or every until: Minute { not missed_reply(offer, side, terms, until) }
   }
 
   @check_open()
