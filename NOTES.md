@@ -12,7 +12,6 @@ SPEC.md is a brief, so these were decided here. The owner may want them otherwis
 
 These follow from the rules below, and could hurt someone.
 
-- **Should an acceptance that the service refused count as a reply?** It doesn't. A captain who accepts in time, is refused because a broadcast took that time, and doesn't then decline, is recommended for a forfeit.
 - **Should offers be harder to exploit?** Five days with a referee for one hour count as five days. An offer made after the deadline can change the recommended time. An offer can be accepted for a start one minute away, and the team that made it loses if it doesn't turn up.
 - **Should a deadline be put back when room returns?** It isn't. A referee's mistaken absence can bring it forward to the next minute for good, and a referee may then give a forfeit, though none is recommended.
 - **Should a broadcast be dropped once an overdue feeder rules it out?** It stays `reserved`, even after its start, until that feeder is decided or an organizer cancels it. Extending the tournament doesn't help the feeder.
@@ -29,6 +28,7 @@ These follow from the rules below, and could hurt someone.
 5. A team that met the offer and reply requirements is never recommended for a forfeit.
 6. A team is out after its second loss, and not before.
 7. Only a team's captain speaks for it, and no offer, reply or result is rewritten afterward.
+8. A captain who tried in time to accept an offered start has never missed that reply.
 
 ## Other rules
 **Bracket**
@@ -40,7 +40,9 @@ These follow from the rules below, and could hurt someone.
 - A clock time that daylight saving skips or repeats is refused. A date alone means the midnight that begins it. Times in error messages are in UTC.
 - Each offered time has to lie between the match's earliest start and latest finish, and hold a whole match with a free referee. It then counts in full.
 - An offer reserves nothing and can't be withdrawn. It gets one reply, and its time is checked again when it's accepted.
-- Only accepting or declining is a reply. A counter-offer isn't, and nor is an acceptance that was refused.
+- Accepting or declining is a reply, and a counter-offer isn't.
+- An acceptance of an offered start that's refused as `too_early`, `too_late` or `no_referee` is an *attempt*. No other refusal is stored. The offer shows the earliest attempt, in time or not, as `tried_at`, and then no `reply_due`.
+- An attempt by the time the reply was due meets the reply requirement, even if a late reply follows. The offer can still be accepted or declined, and an attempt isn't a decline when a default time is chosen.
 - A booking gets the least busy referee who is free, counting each hold, booking and absence as one. A referee's time away applies to one tournament, and may move holds but not bookings.
 
 **Deadlines and rulings**

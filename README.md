@@ -52,7 +52,7 @@ A time is a whole minute, either with an offset (`2035-03-05T09:00:00+09:00`) or
 | `PATCH T` | organizer | `{"finish"}` extends the tournament |
 | `DELETE T` | organizer | Deletes it with its offers |
 
-In `terms`, captains have `agree_minutes` from when both teams are known. By then each has to offer `offer_minutes` of distinct time, and reply to each offer within `reply_minutes`. A refusal is JSON with a `message` and an `error` code, such as `too_early`, `too_late`, `no_referee` or `no_room`.
+In `terms`, captains have `agree_minutes` from when both teams are known. By then each has to offer `offer_minutes` of distinct time, and reply to each offer within `reply_minutes`. Accepting an offered start counts as a reply even if it can't be booked, and the offer then shows `tried_at`. A refusal is JSON with a `message` and an `error` code, such as `too_early`, `too_late`, `no_referee` or `no_room`.
 
 ## What's checked
 **Proved for every route.** The proof starts from an empty store, and trusts the store's library. All three rules are also checked on every save, which covers older data.
@@ -63,6 +63,7 @@ In `terms`, captains have `agree_minutes` from when both teams are known. By the
 **Proved of the code that decides.** That each route passes it the right match, team and time is only tested, and so is reading and writing times.
 - The availability that a referee is shown is the number of distinct minutes that the team offered before the deadline, so overlaps count once. The same number picks the team whose times are favored.
 - A team that met the offer and reply requirements is never recommended for a forfeit, and a referee can't give it one. A forfeit is recommended exactly when the deadline has passed, wasn't rushed, and only one team met them.
+- A captain who accepts an offered start in time has never missed that reply, even if the start can't be booked. No other refusal of an acceptance changes anything. That the route saves the attempt is only tested.
 - An offer or a reply is recorded as it was made, and a match's offers are saved and loaded whole. An accepted time is one that the opponent offered, and an unanswered offer can be declined for as long as the match is open.
 - Deadlines are set, brought forward and marked rushed just as NOTES.md says. That this happens after every change is checked on save.
 - An agreed or default time is booked exactly when it's in the future, follows its feeders, leaves room for later rounds and has a free referee. Those are the open times, and booking one changes no other match. That a captain's acceptance goes through whenever its time is open is only tested.
@@ -77,7 +78,7 @@ In `terms`, captains have `agree_minutes` from when both teams are known. By the
 **Checked on every save,** which fails if one is broken
 - No referee or channel has two matches at once, even across tournaments, and no referee has one while away.
 - Results are final, and are between the match's own teams. The teams, terms and bracket never change, and the period only grows.
-- Captains only add offers and replies of their own, dated when they're made. Offers are set aside only when a booking is canceled.
+- Captains only add offers, replies and attempts of their own, dated when they're made. Offers are set aside only when a booking is canceled.
 - A deadline gives the captains their full time and room, or is marked rushed. It isn't changed once it has passed, unless a booking is canceled.
 - Only an organizer creates or deletes a tournament.
 

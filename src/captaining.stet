@@ -8,7 +8,7 @@ import ./inputs { Period }
 import ./negotiation { Negotiation }
 import ./offers { max_times_per_offer }
 import ./spans { Minute }
-import ./state { database }
+import ./state { State, database }
 import ./tournament { Side }
 import ./views
 
@@ -44,7 +44,8 @@ fn accept(
   offer: Int,
   chosen: Acceptance,
 ) -> Response {
-  as_captain(caller, request, id, number, 200, (talks, side, now) => {
+  recorded: List<Str> = ["too_early", "too_late", "no_referee"]
+  as_captain(caller, request, id, number, 200, recorded, (talks, side, now) => {
     start = inputs.minute(chosen.start, talks.tournament.zone_for(caller.id), "start")
     talks.accept(side, offer, start, now)
   })
@@ -62,19 +63,50 @@ fn decline(caller: SignedIn<Text>, request: Request, id: Str, number: Int, offer
 }
 
 // Takes a step for the caller's team in one change, and replies with the negotiation as it then is.
+// A step that's refused saves nothing, unless its code is one of `recorded`.
 fn as_captain(
   caller: SignedIn<Text>,
   request: Request,
   id: Str,
   number: Int,
   status: u16,
-  step: pure fn(edit Negotiation, Side, Minute) fails error.Error,
+  recorded: [Str] = [],
+  step: Step,
 ) -> Response {
   database.write(request, caller, (state, tx) => {
-    now = spans.minute_of(tx.now)
-    var talks = access.negotiation_for(state, caller, id, number)
-    step(edit talks, access.side_of(talks, caller), now)
+    take_step(edit state, caller, id, number, status, spans.minute_of(tx.now), step).to_response()
+  }) catch e {
+    if not recorded.has(e.client_code()) { fail e }
+
+    // The store discards a write that's refused, but keeps a plain change. Other requests may have
+    // come in between, so the step is taken afresh, and this answer is the one that counts.
+    answer = database.change(caller, (state, tx) => {
+      take_step(edit state, caller, id, number, status, spans.minute_of(tx.now), step)
+    })
+
+    answer.to_response()
+  }
+}
+
+type Step = pure fn(edit Negotiation, Side, Minute) fails error.Error
+
+fn take_step(
+  edit state: State,
+  caller: SignedIn<Text>,
+  id: Str,
+  number: Int,
+  status: u16,
+  now: Minute,
+  step: Step,
+) -> http.Attempt<Response> {
+  var talks = access.negotiation_for(state, caller, id, number)
+  side = access.side_of(talks, caller)
+  step(edit talks, side, now) catch e {
     state.save_negotiation(id, talks)
-    http.json_of(status, views.negotiation_view(talks, talks.tournament.zone_for(caller.id), now))
-  })
+    return :refused(e)
+  }
+
+  state.save_negotiation(id, talks)
+  home = talks.tournament.zone_for(caller.id)
+  :passed(http.json_of(status, views.negotiation_view(talks, home, now)))
 }

@@ -15,11 +15,13 @@ pub spec fn distinct_minutes(evidence: Evidence, side: Side) -> Int {
   count_covered(own.flat_map(offer => offer.times), period.start, period.finish)
 }
 
-// Whether this team's reply to the offer fell due before `until`, and didn't come in time.
+// Whether this team's reply to the offer fell due before `until`, and neither it nor an attempt to
+// accept came in time.
 pub spec fn missed_reply(offer: Offer, side: Side, terms: Terms, until: Int) -> Bool {
   offer.side != side
     and offer.made_at + terms.reply_minutes < until
     and not (offer.reply is some(reply) and reply.made_at - offer.made_at <= terms.reply_minutes)
+    and not (offer.tried_at is some(tried) and tried - offer.made_at <= terms.reply_minutes)
 }
 
 // The requirements, as the claims use them. Before the deadline, the team offered enough distinct
@@ -48,7 +50,8 @@ pub fn Evidence.conduct(self, side: Side, now: Minute) -> Conduct {
   var missed_replies = 0
   for offer in @offers {
     due = @reply_due(offer) else continue
-    is_answered = offer.reply is some(reply) and reply.made_at <= due
+    is_answered = (offer.reply is some(reply) and reply.made_at <= due)
+      or (offer.tried_at is some(tried) and tried <= due)
     if offer.side != side and due < now and not is_answered { missed_replies += 1 }
   }
 

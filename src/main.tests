@@ -415,8 +415,9 @@ data March {
 // Writes a day and a time, such as "01T13:00", as the server does.
 fn march(when: Str) -> Text { "2035-03-{when}:00+00:00" }
 
+// It aims a second into the minute, since the server's clock may be a little behind the scene's.
 fn time_until(when: Str) -> Duration {
-  (time.parse(march(when)) else panic("it's a time")) - Clock.now()
+  (time.parse(march(when)) else panic("it's a time")) + 1s - Clock.now()
 }
 
 fn wait_until(when: Str) { wait(time_until(when)) }
@@ -501,6 +502,33 @@ test "saying yes late, or to a start that wasn't offered, is a missed reply" wit
     wait_until("03T00:00")
     expect rita.get(first).int_at("conduct.1.missed_replies") == 1
     expect rita.get(first).json_at("recommendation") == `{"ruling":"forfeit","team":"Foxes"}`
+  })
+}
+
+test "whatever fails, a captain who is told that it's too late has their attempt on record"
+    with scenarios {
+  with_server(() => {
+    March { foxes, rita, first, .. } = outrun_by_a_broadcast()
+    reply = simulate(() => accept(foxes, first, 1, march("10T18:00")))
+    if reply.end is :status(409) { expect rita.get(first).contains("tried_at") }
+  })
+}
+
+test "an acceptance that races a canceled broadcast is either booked or on record" with scenarios {
+  with_server(() => {
+    March { olga, foxes, rita, first, final, .. } = outrun_by_a_broadcast()
+    replies = simulate(only: [], () => tasks.map_index(2, i => {
+      if i == 0 {
+        accept(foxes, first, 1, march("10T18:00"))
+      } else {
+        olga.delete("{final}/booking")
+      }
+    }))
+
+    shown = rita.get(first)
+    is_booked = shown.text_at("match.status") == "agreed"
+    expect replies.map(reply => reply.status()) == [if is_booked { 200 } else { 409 }, 200]
+    expect shown.contains("tried_at") != is_booked
   })
 }
 

@@ -120,13 +120,28 @@ spec fn Negotiation.is_offered(self, side: Side, number: Int, start: Int) -> Boo
     and spans.fits(offer.times, start, @tournament.terms.match_minutes)
 }
 
-// Books the match. An offer holds nothing, so its time is checked again.
+// Books the match. An offer holds nothing, so its time is checked again. If that fails, the offer
+// records the attempt, which the caller has to save.
 pub fn Negotiation.accept(edit self, side: Side, number: Int, start: Minute, now: Minute) {
   claim if succeeds {
     adds_reply(old @offers, @offers, side, number, Reply { answer: :accepted, made_at: now })
   }
 
   claim if is_sound(old @tournament) { is_sound(@tournament) }
+
+  // A refusal changes nothing, except to record an attempt at an offered start that wasn't open.
+  claim if fails {
+    @tournament == old @tournament
+      and if (old self).is_offered(side, number, start) and not (old self).can_book(start, now) {
+        was = (old @offers)[number - 1]
+        @offers == (old @offers).with_item_at(number - 1, Offer {
+          ..was,
+          tried_at: min(was.tried_at else now, now),
+        })
+      } else {
+        @offers == old @offers
+      }
+  }
 
   // It's booked at the chosen start, and the opponent offered every minute of it.
   claim if succeeds {
@@ -144,11 +159,16 @@ pub fn Negotiation.accept(edit self, side: Side, number: Int, start: Minute, now
   @check_open()
   offer_at = @awaiting_reply(side, number)
   span = @tournament.span_from(start)
-  if not spans.merged(@offers[offer_at].times).any(time => time.contains(span)) {
+  if not spans.includes(@offers[offer_at].times, span) {
     fail error.conflict("the offer doesn't cover a match that starts then", code: "not_offered")
   }
 
-  timetable.book(edit @tournament, @at, start, :agreed, @elsewhere, now)
+  timetable.book(edit @tournament, @at, start, :agreed, @elsewhere, now) catch e {
+    // Even if the clock was set back, a late attempt mustn't hide a timely one.
+    @offers[offer_at].tried_at = min(@offers[offer_at].tried_at else now, now)
+    fail e
+  }
+
   @offers[offer_at].reply = Reply { answer: :accepted, made_at: now }
 }
 

@@ -63,3 +63,28 @@ test "an offer can't be accepted once its time has passed or its referee is take
   expect talks.offers[0].reply is none
   talks.accept(1, 1, 1_440, 5)
 }
+
+test "an offer keeps the first attempt at an offered start, and no other refusal" {
+  var talks = first_of_four()
+  talks.offer(0, [span(1_000, 2_000)], 0)
+  timetable.book(edit talks.tournament, 1, 1_500, :agreed, [], 0)
+  expect refusal(() => talks.accept(0, 1, 1_500, 4)) == "own_offer"
+  expect refusal(() => talks.accept(1, 1, 999, 4)) == "not_offered"
+  expect talks.offers[0].tried_at is none
+
+  expect refusal(() => talks.accept(1, 1, 1_500, 5)) == "no_referee"
+  expect refusal(() => talks.accept(1, 1, 1_000, 1_000)) == "too_early"
+  talks.accept(1, 1, 1_900, 1_000)
+  expect talks.offers[0].tried_at == 5
+}
+
+test "a late attempt doesn't hide a timely one, if the clock is set back" {
+  var talks = first_of_four()
+  talks.offer(0, [span(1_000, 2_000)], 0)
+  timetable.book(edit talks.tournament, 1, 1_500, :agreed, [], 0)
+  for now in [101, 100] {
+    expect refusal(() => talks.accept(1, 1, 1_500, now)) == "no_referee"
+  }
+
+  expect talks.offers[0].tried_at == 100
+}

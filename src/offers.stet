@@ -9,4 +9,11 @@ pub type Answer = accepted | declined
 pub data Reply { answer: Answer, made_at: Minute }
 
 // A team is willing to play at any time inside one of these spans.
-pub data Offer { side: Side, times: List<Span>, made_at: Minute, reply: Reply? = none }
+pub data Offer {
+  side: Side,
+  times: List<Span>,
+  made_at: Minute,
+  reply: Reply? = none,
+  // the opponent's earliest acceptance of a start that couldn't be booked
+  tried_at: Minute? = none,
+}

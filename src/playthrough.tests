@@ -95,8 +95,9 @@ fn World.act(edit self, edit rng: random.Rng) {
       changes.extend(edit talks.tournament, made.period.finish + rng.below(9), elsewhere, @now)
   })
 
-  if code != "" { return }
-  if talks.offers == @talks(which, at).offers {
+  is_unsaid = talks.offers == @talks(which, at).offers
+  if code != "" and is_unsaid { return }
+  if is_unsaid {
     @save("olga", 1, state => state.tournaments.put(id, talks.tournament))
   } else {
     captain = made.teams[made.known_team(at, side)].captain
@@ -185,7 +186,7 @@ fn kept_the_requirements(offers: [Offer], side: Side, deadline: Minute) -> Bool 
       }
     }
 
-    replied_at = offer.reply?.made_at else deadline
+    replied_at = offer.tried_at else offer.reply?.made_at else deadline
     if offer.side != side and min(replied_at, deadline) - offer.made_at > 3 { return false }
   }
 

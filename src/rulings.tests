@@ -57,6 +57,15 @@ test "a time that wasn't declined comes first, and offering a declined one again
   expect recommend(talks, 500) == :default_time(4_000, :offered)
 }
 
+test "a time that a team tried to accept wasn't declined" {
+  var talks = first_of_four()
+  talks.offer(0, [span(2_000, 2_300)], 10)
+  offer_in_vain(edit talks, 1, 3_000, 3_900)
+  timetable.book(edit talks.tournament, 1, 2_000, :agreed, [], 10)
+  expect refusal(() => talks.accept(1, 1, 2_000, 20)) == "no_referee"
+  expect recommend(talks, 500) == :default_time(2_060, :offered)
+}
+
 test "a default time has a free referee, and as much notice as there's room for" {
   var talks = first_of_four()
   timetable.book(edit talks.tournament, 1, 1_030, :agreed, [], 0)

@@ -79,7 +79,11 @@ pub fn Season.act(edit self, edit rng: random.Rng) {
         ("decline", "")
       }
 
-      _ = is_accepted(@client(team).post("{path}/offers/{offer.number}/{verb}", body))
+      reply = @client(team).post("{path}/offers/{offer.number}/{verb}", body)
+      is_attempt = not is_accepted(reply)
+        and reply.text_at("error")[..] is "too_early" | "too_late" | "no_referee"
+      tried_at = @talks(path).offers[offer.number - 1].tried_at
+      expect (tried_at is not none) == (is_attempt or offer.tried_at is not none)
     }
     10..=14 => @officiate(path, shown.referees[0].name, team)
     15 | 16 => {

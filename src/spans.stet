@@ -93,6 +93,17 @@ pub fn starts_inside(spans: [Span], length: Int) -> List<Span> {
   long_enough.map(span => Span { start: span.start, finish: span.finish - length + 1 })
 }
 
+// Whether the spans cover every minute of `inner`.
+pub fn includes(spans: [Span], inner: Span) -> Bool {
+  claim result == fits(spans, inner.start, inner.finish - inner.start)
+
+  joined = merged(spans)
+  proof fits_in_one(joined, inner.finish - inner.start)
+  prove fits(joined, inner.start, inner.finish - inner.start)
+    == fits(spans, inner.start, inner.finish - inner.start)
+  joined.any(span => span.contains(inner))
+}
+
 // Merged spans don't touch, so a stretch that they cover is inside one of them.
 proof fn fits_in_one(spans: [Span], length: Int) {
   require is_merged(spans), length > 0

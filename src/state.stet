@@ -250,12 +250,18 @@ fn only_adds_words_of(side: Side?, was: [Offer], saved: [Offer]) -> Bool {
 
     may_reply = offer.reply is none and side == 1 - offer.side
     if kept.reply != offer.reply and not may_reply { return false }
+
+    is_earliest_try = kept.tried_at is some(tried) and tried <= (offer.tried_at else tried)
+    if kept.tried_at != offer.tried_at and not (may_reply and is_earliest_try) { return false }
   }
 
-  saved[was.size..].all(offer => side == offer.side and offer.reply is none)
+  saved[was.size..].all(
+    offer => side == offer.side and offer.reply is none and offer.tried_at is none
+  )
 }
 
-// Whether each new offer is inside the period, and each new offer and reply is dated `now`.
+// Whether each new offer is inside the period, and each new offer, reply and attempt is dated
+// `now`.
 fn is_recorded_truly(period: Span, was: [Offer], saved: [Offer], now: Minute) -> Bool {
   for at, offer in saved {
     if at >= was.size
@@ -265,6 +271,7 @@ fn is_recorded_truly(period: Span, was: [Offer], saved: [Offer], now: Minute) ->
 
     is_new_reply = offer.reply != was.get(at)?.reply
     if is_new_reply and offer.reply?.made_at != now { return false }
+    if offer.tried_at != was.get(at)?.tried_at and offer.tried_at != now { return false }
   }
 
   true

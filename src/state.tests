@@ -64,6 +64,7 @@ test "captains only add offers and replies of their own" {
   rule = "captains only add offers and replies of their own"
   offer = Offer { side: 0, times: [span(1_000, 2_000)], made_at: 0 }
   declined = Offer { ..offer, reply: Reply { answer: :declined, made_at: 0 } }
+  tried = Offer { ..offer, tried_at: 0 }
   cases: List<(Str, List<Offer>, List<Offer>, Str)> = [
     ("captain0", [], [offer], ""),
     ("captain1", [], [offer], rule),
@@ -74,6 +75,14 @@ test "captains only add offers and replies of their own" {
     ("captain1", [declined], [offer], rule),
     ("captain0", [offer], [Offer { ..offer, made_at: -5 }], rule),
     ("captain0", [offer], [], rule),
+    ("captain1", [offer], [tried], ""),
+    ("captain0", [offer], [tried], rule),
+    ("captain0", [], [tried], rule),
+    ("captain1", [tried], [offer], rule),
+    ("captain1", [tried], [declined], rule),
+    ("captain1", [declined], [Offer { ..declined, tried_at: 0 }], rule),
+    ("captain1", [Offer { ..offer, tried_at: -1 }], [tried], rule),
+    ("captain1", [Offer { ..offer, tried_at: 1 }], [tried], ""),
   ]
 
   for (user_id, was, saved, broken) in cases {
@@ -174,6 +183,8 @@ test "offers and replies are recorded where and when they're made" {
     ("captain0", 7, 0, [], Offer { ..offer, times: [span(1_000, 10_001)] }, rule),
     ("captain1", 9, 0, [offer], declined, ""),
     ("captain1", 10, 0, [offer], declined, rule),
+    ("captain1", 9, 0, [offer], Offer { ..offer, tried_at: 9 }, ""),
+    ("captain1", 10, 0, [offer], Offer { ..offer, tried_at: 9 }, rule),
   ]
 
   for (user_id, now, attempt, was, saved, broken) in cases {

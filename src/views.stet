@@ -174,6 +174,7 @@ pub data OfferView {
   times: List<Period>,
   made_at: Text,
   reply_due: Text?,
+  tried_at: Text?,
   reply: ReplyView?,
 }
 
@@ -251,13 +252,19 @@ fn conduct_views(talks: Negotiation, evidence: Evidence, now: Minute) -> List<Co
 
 fn offer_view(talks: Negotiation, at: Size, evidence: Evidence?, home: Zone) -> OfferView {
   offer = talks.offers[at]
-  due = if offer.reply is none { evidence?.reply_due(offer) } else { none }
+  due = if offer.reply is none and offer.tried_at is none {
+    evidence?.reply_due(offer)
+  } else {
+    none
+  }
+
   OfferView {
     number: at + 1,
     team: team_name(talks.tournament, talks.at, offer.side),
     times: offer.times.map(time => show_span(time, home)),
     made_at: show_time(offer.made_at, home),
     reply_due: due.map(minute => show_time(minute, home)),
+    tried_at: offer.tried_at.map(minute => show_time(minute, home)),
     reply: offer.reply.map(reply => ReplyView {
       answer: reply.answer,
       made_at: show_time(reply.made_at, home),
