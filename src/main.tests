@@ -546,6 +546,38 @@ test "a refused acceptance can be sent again under its idempotency key" with sce
   })
 }
 
+test "an old offer can't be accepted at less than a reply period's notice" with scenarios {
+  when = each("02T06:01", "02T17:59")
+  with_server(() => {
+    March { owls, foxes, first, .. } = start_march()
+    wait_until("01T01:00")
+    expect offer(owls, first, march("02T18:00"), march("02T22:00")).status() == 201
+    wait_until(when)
+    before = foxes.get(first).body
+    expect is_refused(accept(foxes, first, 1, march("02T18:00")), 409, "short_notice")
+    expect foxes.get(first).body == before
+    if when == "02T06:01" {
+      expect accept(foxes, first, 1, march("02T18:01")).text_at("match.status") == "agreed"
+    }
+  })
+}
+
+test "an offer can be accepted at any notice until its reply is due" with scenarios {
+  is_late = each(false, true)
+  with_server(() => {
+    March { owls, foxes, first, .. } = start_march()
+    wait_until("01T01:00")
+    expect offer(owls, first, march("01T13:30"), march("01T17:30")).status() == 201
+    wait_until(if is_late { "01T13:01" } else { "01T13:00" })
+    reply = accept(foxes, first, 1, march("01T13:30"))
+    if is_late {
+      expect is_refused(reply, 409, "short_notice")
+    } else {
+      expect reply.text_at("match.booking.start") == march("01T13:30")
+    }
+  })
+}
+
 // Creates a tournament of four teams, with a referee and captains whose names begin with `name`.
 fn four_teams(olga: TestClient, name: Str) -> (Text, List<TestClient>, TestClient) {
   captains = List.filled_by(4, seed => sign_up("{name}{seed}"))

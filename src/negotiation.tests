@@ -88,3 +88,16 @@ test "a late attempt doesn't hide a timely one, if the clock is set back" {
 
   expect talks.offers[0].tried_at == 100
 }
+
+test "short notice is refused last, and also after the deadline or a timely attempt" {
+  var talks = first_of_four()
+  talks.offer(0, [span(1_000, 2_000)], 0)
+  timetable.book(edit talks.tournament, 1, 1_500, :agreed, [], 0)
+  expect refusal(() => talks.accept(1, 1, 1_500, 5)) == "no_referee"
+
+  expect refusal(() => talks.accept(1, 1, 1_941, 1_900)) == "not_offered"
+  expect refusal(() => talks.accept(1, 1, 1_400, 1_400)) == "too_early"
+  expect refusal(() => talks.accept(1, 1, 1_441, 1_400)) == "no_referee"
+  expect refusal(() => talks.accept(1, 1, 1_440, 1_341)) == "short_notice"
+  talks.accept(1, 1, 1_440, 1_340)
+}
