@@ -149,6 +149,14 @@ pub fn Negotiation.accept(edit self, side: Side, number: Int, start: Minute, now
       and spans.fits(@offers[number - 1].times, start, @tournament.terms.match_minutes)
   }
 
+  // **No ambush.** The team that offered has a reply period's notice, unless it was still waiting
+  // for the reply.
+  claim if succeeds {
+    wait = @tournament.terms.reply_minutes
+    @tournament.matches[@at].slot() is some(slot)
+      and (slot.span.start - now >= wait or now - @offers[number - 1].made_at <= wait)
+  }
+
   // **Yes is a reply.** Booked or not, a team that says it in time has never missed that reply.
   claim if (old self).is_offered(side, number, start) {
     (terms, offer) = (@tournament.terms, @offers[number - 1])
