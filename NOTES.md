@@ -12,7 +12,7 @@ SPEC.md is a brief, so these were decided here. The owner may want them otherwis
 
 These follow from the rules below, and could hurt someone.
 
-- **Should offers be harder to exploit?** Five days with a referee for one hour count as five days. An offer made after the deadline can change the recommended time. An offer can be accepted for a start one minute away, and the team that made it loses if it doesn't turn up.
+- **Should offers be harder to exploit?** Five days with a referee for one hour count as five days. An offer made after the deadline can change the recommended time.
 - **Should a deadline be put back when room returns?** It isn't. A referee's mistaken absence can bring it forward to the next minute for good, and a referee may then give a forfeit, though none is recommended.
 - **Should a broadcast be dropped once an overdue feeder rules it out?** It stays `reserved`, even after its start, until that feeder is decided or an organizer cancels it. Extending the tournament doesn't help the feeder.
 - **Should people's time be shared across tournaments?** Only referees' matches are. A captain can be booked in two tournaments at once, and a referee can be booked in one while away in another.
@@ -29,6 +29,7 @@ These follow from the rules below, and could hurt someone.
 6. A team is out after its second loss, and not before.
 7. Only a team's captain speaks for it, and no offer, reply or result is rewritten afterward.
 8. A captain who tried in time to accept an offered start has never missed that reply.
+9. A late acceptance never books a match at less than a reply period's notice.
 
 ## Other rules
 **Bracket**
@@ -43,6 +44,7 @@ These follow from the rules below, and could hurt someone.
 - Accepting or declining is a reply, and a counter-offer isn't.
 - An acceptance of an offered start that's refused as `too_early`, `too_late` or `no_referee` is an *attempt*. No other refusal is stored. The offer shows the earliest attempt, in time or not, as `tried_at`, and then no `reply_due`.
 - An attempt by the time the reply was due meets the reply requirement, even if a late reply follows. The offer can still be accepted or declined, and an attempt isn't a decline when a default time is chosen.
+- An acceptance is *late* if it comes more than a reply period after its offer, whatever the deadline is. One that gives too little notice is refused with `short_notice`, after every other refusal, and changes nothing. That never applies to a referee's default time.
 - A booking gets the least busy referee who is free, counting each hold, booking and absence as one. A referee's time away applies to one tournament, and may move holds but not bookings.
 
 **Deadlines and rulings**

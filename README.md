@@ -52,7 +52,7 @@ A time is a whole minute, either with an offset (`2035-03-05T09:00:00+09:00`) or
 | `PATCH T` | organizer | `{"finish"}` extends the tournament |
 | `DELETE T` | organizer | Deletes it with its offers |
 
-In `terms`, captains have `agree_minutes` from when both teams are known. By then each has to offer `offer_minutes` of distinct time, and reply to each offer within `reply_minutes`. Accepting an offered start counts as a reply even if it can't be booked, and the offer then shows `tried_at`. A refusal is JSON with a `message` and an `error` code, such as `too_early`, `too_late`, `no_referee` or `no_room`.
+In `terms`, captains have `agree_minutes` from when both teams are known. By then each has to offer `offer_minutes` of distinct time, and reply to each offer within `reply_minutes`. Accepting an offered start counts as a reply even if it can't be booked, and the offer then shows `tried_at`. An offer that's more than `reply_minutes` old can be accepted only for a start at least that far away. A refusal is JSON with a `message` and an `error` code, such as `too_early`, `too_late`, `no_referee`, `short_notice` or `no_room`.
 
 ## What's checked
 **Proved for every route.** The proof starts from an empty store, and trusts the store's library. All three rules are also checked on every save, which covers older data.
@@ -66,7 +66,8 @@ In `terms`, captains have `agree_minutes` from when both teams are known. By the
 - A captain who accepts an offered start in time has never missed that reply, even if the start can't be booked. No other refusal of an acceptance changes anything. That the route saves the attempt is only tested.
 - An offer or a reply is recorded as it was made, and a match's offers are saved and loaded whole. An accepted time is one that the opponent offered, and an unanswered offer can be declined for as long as the match is open.
 - Deadlines are set, brought forward and marked rushed just as NOTES.md says. That this happens after every change is checked on save.
-- An agreed or default time is booked exactly when it's in the future, follows its feeders, leaves room for later rounds and has a free referee. Those are the open times, and booking one changes no other match. That a captain's acceptance goes through whenever its time is open is only tested.
+- A time is open exactly when it's in the future, follows its feeders, leaves room for later rounds and has a free referee. A default time is booked exactly when it's open, and booking one, or an agreed time, changes no other match.
+- An acceptance of an offered start is booked exactly when that time is open, and either the offer is at most a reply period old or the start is at least a reply period away.
 - A recommended default time can be booked at that moment, and no open time comes before it in NOTES.md's order of preference. `no_room` means that no time can be booked with the holds as they are, though another plan of holds might have one.
 - A reservation has a free channel, and changes no other booking or result.
 - A reservation or a referee's absence is checked on every call not to take the last time at which another match could be played.

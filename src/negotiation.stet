@@ -157,6 +157,11 @@ pub fn Negotiation.accept(edit self, side: Side, number: Int, start: Minute, now
       and (slot.span.start - now >= wait or now - @offers[number - 1].made_at <= wait)
   }
 
+  // Nothing else keeps an offered start that's open from being booked.
+  claim if (old self).is_offered(side, number, start) and (old self).can_book(start, now) {
+    succeeds or start - now < @tournament.terms.reply_minutes < now - @offers[number - 1].made_at
+  }
+
   // **Yes is a reply.** Booked or not, a team that says it in time has never missed that reply.
   claim if (old self).is_offered(side, number, start) {
     (terms, offer) = (@tournament.terms, @offers[number - 1])
@@ -171,12 +176,22 @@ pub fn Negotiation.accept(edit self, side: Side, number: Int, start: Minute, now
     fail error.conflict("the offer doesn't cover a match that starts then", code: "not_offered")
   }
 
-  timetable.book(edit @tournament, @at, start, :agreed, @elsewhere, now) catch e {
+  var booked = copy @tournament
+  timetable.book(edit booked, @at, start, :agreed, @elsewhere, now) catch e {
     // Even if the clock was set back, a late attempt mustn't hide a timely one.
     @offers[offer_at].tried_at = min(@offers[offer_at].tried_at else now, now)
     fail e
   }
 
+  notice = @tournament.terms.reply_minutes
+  if now > @offers[offer_at].made_at + notice and start < now + notice {
+    fail error.conflict(
+      "an offer this old can't be accepted for a start before {spans.moment_of(now + notice)}",
+      code: "short_notice",
+    )
+  }
+
+  @tournament = booked
   @offers[offer_at].reply = Reply { answer: :accepted, made_at: now }
 }
 
