@@ -578,6 +578,29 @@ test "an offer can be accepted at any notice until its reply is due" with scenar
   })
 }
 
+test "a deadline that was cut short shows it, and no team forfeits on it" with scenarios {
+  with_server(() => {
+    March { rita, path, first, .. } = start_march()
+    before = rita.get(first)
+    wait_until("01T01:00")
+    mistyped = `{"away":[{"start":"2035-03-01T06:00","finish":"2035-03-20T00:00"}]}`
+    expect rita.put("{path}/referees/rita", mistyped).status() == 200
+    wait_until("01T01:05")
+    expect rita.put("{path}/referees/rita", `{"away":[]}`).status() == 200
+    expect is_refused(rita.post("{first}/ruling", `{"forfeit":"Foxes"}`), 409, "rushed")
+
+    shown = rita.get(first)
+    expect before.json_at("match.rushed") == "false" and shown.json_at("match.rushed") == "true"
+    expect shown.text_at("match.deadline") == march("01T01:01")
+    expect shown.text_at("recommendation.start") == march("01T13:05")
+    expect rita.get(path).json_at("matches.0.rushed") == "true"
+    expect not rita.get(path).json_at("matches.1").contains("rushed")
+
+    ruled = rita.post("{first}/ruling", `{"default_time":"2035-03-01T01:06"}`)
+    expect ruled.text_at("status") == "default_time" and not ruled.contains("rushed")
+  })
+}
+
 // Creates a tournament of four teams, with a referee and captains whose names begin with `name`.
 fn four_teams(olga: TestClient, name: Str) -> (Text, List<TestClient>, TestClient) {
   captains = List.filled_by(4, seed => sign_up("{name}{seed}"))

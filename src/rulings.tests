@@ -96,6 +96,15 @@ test "a forfeit is a loss, and can't be given to a team that met the requirement
   expect talks.tournament.team_at(2, 0) == 0 and talks.tournament.team_at(3, 0) == 3
 }
 
+test "a forfeit on a rushed deadline is refused, after the other refusals" {
+  var talks = first_of_four()
+  talks.tournament.matches[0].deadline = Deadline { at: 500, is_rushed: true }
+  talks.offer(0, [span(2_000, 2_240)], 10)
+  expect refusal(() => declare_forfeit(edit talks, 1, 499)) == "before_deadline"
+  expect refusal(() => declare_forfeit(edit talks, 0, 500)) == "met_requirements"
+  expect refusal(() => declare_forfeit(edit talks, 1, 500)) == "rushed"
+}
+
 test "captains may still agree until the referee has ruled" {
   var talks = first_of_four()
   talks.offer(0, [span(2_000, 2_240)], 10)
