@@ -88,10 +88,11 @@ pub fn set_default_time(edit talks: Negotiation, start: Minute, now: Minute) {
 }
 
 pub fn declare_forfeit(edit talks: Negotiation, side: Side, now: Minute) {
-  // Not even a referee can make a team forfeit that met the requirements.
+  // Not even a referee can make a team forfeit that met the requirements, or never had its time.
   claim if succeeds {
     (old talks).deadline() is some(deadline)
       and now >= deadline.at
+      and not deadline.is_rushed
       and not met_requirements((old talks).evidence(deadline), side)
       and talks.tournament.matches[talks.at].status is :decided(outcome)
       and outcome.loser == (old talks).tournament.team_at(talks.at, side)

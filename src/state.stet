@@ -184,6 +184,12 @@ pub State is saved_state.Stored {
 
     tx.guard_rule("a deadline gives the captains their full chance, or is rushed", fair_deadlines)
 
+    fair_forfeits = tournaments.all_changes(before.tournaments, (_, was, saved) => {
+      (was, saved) is not (some(earlier), some(later)) or not has_rushed_forfeit(earlier, later)
+    })
+
+    tx.guard_rule("no team forfeits on a rushed deadline", fair_forfeits)
+
     // No route can break the rules on rest and room, so their checks above never fail.
     if not tx.skips_proof {
       proved require if before.is_valid() { after.is_valid() }
@@ -347,6 +353,15 @@ fn is_short_of_room(tournament: Tournament, at: Size, now: Minute) -> Bool {
 
   hold.span.start < max(rested, due + terms.reply_minutes)
     or timetable.latest_finish(tournament, at) - max(rested, due) < terms.offer_minutes
+}
+
+// Only a new forfeit counts, since older data may have such a one, and results are final.
+fn has_rushed_forfeit(was: Tournament, saved: Tournament) -> Bool {
+  any at, game in was.matches {
+    game.status is not :decided(_)
+      and game.deadline?.is_rushed == true
+      and saved.matches.get(at)?.status is some(:decided(Outcome { played: none, .. }))
+  }
 }
 
 fn has_referee_clash(state: State, id: Str, tournament: Tournament) -> Bool {

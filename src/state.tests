@@ -278,3 +278,14 @@ test "a change that takes the captains' room has to rush their deadline" {
   move_holds(edit made, 1_000, 1_269)
   expect broken_by(made, now: 499, it => it.period.finish += 1) == ""
 }
+
+test "no team forfeits on a rushed deadline, but one that already did can be played on from" {
+  var made = cup(2)
+  expect broken_by(made, now: 500, it => results.forfeit(edit it, 0, 1, [], 500)) == ""
+  made.matches[0].deadline = Deadline { at: 500, is_rushed: true }
+  expect broken_by(made, now: 500, it => results.forfeit(edit it, 0, 1, [], 500))
+    == "no team forfeits on a rushed deadline"
+
+  results.forfeit(edit made, 0, 1, [], 500)
+  expect broken_by(made, now: 1_000, it => results.forfeit(edit it, 1, 1, [], 1_000)) == ""
+}
