@@ -5,15 +5,15 @@ SPEC.md is a brief, so these were decided here. The owner may want them otherwis
 
 - **What are the offer and reply requirements?** Each tournament sets them: so many distinct minutes offered before the deadline, and a reply to each of the opponent's offers within so many minutes.
 - **What if neither team met them?** A default time is recommended, since a double forfeit would leave a hole in the bracket.
-- **What if the timetable left the captains too little time?** Then no forfeit is recommended against either.
+- **What if the timetable left the captains too little time?** Then neither can be made to forfeit.
 - **Does "room for later rounds" include time for their captains to negotiate?** No. It covers their play, their rest and a referee. Early rounds that play as late as they may leave later ones no choice of time.
-- **Is the referee bound by the recommendation?** No, except that a team that met the requirements can't be made to forfeit.
+- **Is the referee bound by the recommendation?** No, except that a team can't be made to forfeit if it met the requirements, or on a rushed deadline.
 - **What if a match runs so late that a broadcast can't be kept?** Rest wins, and the broadcast is dropped.
 
 These follow from the rules below, and could hurt someone.
 
 - **Should offers be harder to exploit?** Five days with a referee for one hour count as five days. An offer made after the deadline can change the recommended time.
-- **Should a deadline be put back when room returns?** It isn't. A referee's mistaken absence can bring it forward to the next minute for good, and a referee may then give a forfeit, though none is recommended.
+- **Should a deadline be put back when room returns?** It isn't. A referee's mistaken absence can bring it forward to the next minute for good.
 - **Should a broadcast be dropped once an overdue feeder rules it out?** It stays `reserved`, even after its start, until that feeder is decided or an organizer cancels it. Extending the tournament doesn't help the feeder.
 - **Should people's time be shared across tournaments?** Only referees' matches are. A captain can be booked in two tournaments at once, and a referee can be booked in one while away in another.
 - **May an organizer captain a team?** They may, and can then report their own match's result.
@@ -30,6 +30,7 @@ These follow from the rules below, and could hurt someone.
 7. Only a team's captain speaks for it, and no offer, reply or result is rewritten afterward.
 8. A captain who tried in time to accept an offered start has never missed that reply.
 9. A late acceptance never books a match at less than a reply period's notice.
+10. No team forfeits, by recommendation or by ruling, on a rushed deadline.
 
 ## Other rules
 **Bracket**
@@ -50,7 +51,7 @@ These follow from the rules below, and could hurt someone.
 **Deadlines and rulings**
 - Offers count toward the requirements only if made before the deadline, and replies are owed only if due before it. Captains may still agree until the referee rules.
 - A deadline is brought forward if need be, to a reply period before the match's hold. It's never put back, even if the tournament is extended.
-- A deadline is *rushed* if it was brought forward, or if the match's window after it is too small for the required offer or its hold can't be used.
+- A deadline is *rushed* if it was brought forward, or if the match's window after it is too small for the required offer or its hold can't be used. Wherever a match shows its `deadline`, it shows `rushed`. A forfeit on a rushed one is refused with `rushed`, after every other refusal.
 - A default time is the earliest with a reply period's notice, from the first of these that has one: times both teams offered, offered times that weren't declined, declined times, any open time. The team that offered more time comes first, or in a tie the one that offered first. If no time gives that notice, it's the latest open one.
 - Offers and refusals made after the deadline also count in choosing a default time, so the recommendation can change until the referee rules. The time that a team offered, which decides whose times come first, is counted only up to the deadline.
 - If no time is open, the recommendation is `no_room`. An organizer then has to extend the tournament, add a referee or cancel a later broadcast. Extending it to the same finish just plans the holds again.

@@ -39,12 +39,12 @@ A time is a whole minute, either with an offset (`2035-03-05T09:00:00+09:00`) or
 | `POST /join`, `/login`, `/logout` | anyone | Accounts, with `name` and `password` |
 | `POST /tournaments` | organizer | Draws the bracket, as above. Teams are in seed order |
 | `GET /tournaments` | member | Those that the caller takes part in, paged by `from` and `limit` |
-| `GET T` | anyone in it | Teams, losses, and each match's status, deadline and time |
+| `GET T` | anyone in it | Teams, losses, and each match's status, time and deadline, and whether that's `rushed` |
 | `GET M` | its captains, referees, organizer | Open times, offers, each team's conduct, and the recommendation |
 | `POST M/offers` | its captain | `{"times": [{"start", "finish"}]}` |
 | `POST M/offers/:offer/accept` | the other captain | `{"start"}` books the match |
 | `POST M/offers/:offer/decline` | the other captain | No body |
-| `POST M/ruling` | any of the referees | `{"default_time": time}` or `{"forfeit": team}` |
+| `POST M/ruling` | any of the referees | `{"default_time": time}` or `{"forfeit": team}`. No forfeit on a rushed deadline |
 | `POST M/result` | its referee, organizer | `{"winner": team, "finish"}` |
 | `POST M/broadcast` | organizer | `{"start", "channel"}`, while its teams are unknown |
 | `DELETE M/booking` | organizer | Cancels any booking |
@@ -62,7 +62,7 @@ In `terms`, captains have `agree_minutes` from when both teams are known. By the
 
 **Proved of the code that decides.** That each route passes it the right match, team and time is only tested, and so is reading and writing times.
 - The availability that a referee is shown is the number of distinct minutes that the team offered before the deadline, so overlaps count once. The same number picks the team whose times are favored.
-- A team that met the offer and reply requirements is never recommended for a forfeit, and a referee can't give it one. A forfeit is recommended exactly when the deadline has passed, wasn't rushed, and only one team met them.
+- A team that met the offer and reply requirements is never recommended for a forfeit, and a referee can't give it one, or give any team one on a rushed deadline. A forfeit is recommended exactly when the deadline has passed, wasn't rushed, and only one team met them.
 - A captain who accepts an offered start in time has never missed that reply, even if the start can't be booked. No other refusal of an acceptance changes anything. That the route saves the attempt is only tested.
 - An offer or a reply is recorded as it was made, and a match's offers are saved and loaded whole. An accepted time is one that the opponent offered, and an unanswered offer can be declined for as long as the match is open.
 - Deadlines are set, brought forward and marked rushed just as NOTES.md says. That this happens after every change is checked on save.
@@ -80,7 +80,7 @@ In `terms`, captains have `agree_minutes` from when both teams are known. By the
 - No referee or channel has two matches at once, even across tournaments, and no referee has one while away.
 - Results are final, and are between the match's own teams. The teams, terms and bracket never change, and the period only grows.
 - Captains only add offers, replies and attempts of their own, dated when they're made. Offers are set aside only when a booking is canceled.
-- A deadline gives the captains their full time and room, or is marked rushed. It isn't changed once it has passed, unless a booking is canceled.
+- A deadline gives the captains their full time and room, or is marked rushed. It isn't changed once it has passed, unless a booking is canceled. No forfeit is recorded on a rushed one.
 - Only an organizer creates or deletes a tournament.
 
 **Only tested**

@@ -100,8 +100,13 @@ pub fn declare_forfeit(edit talks: Negotiation, side: Side, now: Minute) {
 
   claim if is_sound((old talks).tournament) { is_sound(talks.tournament) }
 
-  if talks.evidence(missed_deadline(talks, now)).conduct(side, now).meets_requirements {
+  deadline = missed_deadline(talks, now)
+  if talks.evidence(deadline).conduct(side, now).meets_requirements {
     fail error.conflict("this team met the offer and reply requirements", code: "met_requirements")
+  }
+
+  if deadline.is_rushed {
+    fail error.conflict("the captains didn't have their full chance to agree", code: "rushed")
   }
 
   results.forfeit(edit talks.tournament, talks.at, side, talks.elsewhere, now)

@@ -42,6 +42,7 @@ pub data MatchView is Json {
   sides: List<SideView>,
   status: Text,
   deadline: Text? = none,
+  rushed: Bool? = none,
   hold: SlotView? = none,
   booking: SlotView? = none,
   channel: Text? = none,
@@ -99,6 +100,7 @@ pub fn match_view(tournament: Tournament, at: Size, home: Zone, now: Minute) -> 
   match game.status {
     :held(slot) => {
       view.deadline = game.deadline.map(deadline => show_time(deadline.at, home))
+      view.rushed = game.deadline?.is_rushed
       view.hold = slot_view(tournament, slot, home)
     }
     :booked(booking) => {
