@@ -601,6 +601,59 @@ test "a deadline that was cut short shows it, and no team forfeits on it" with s
   })
 }
 
+// The final is reserved for the 8th at 18:00, and nobody books the match before it.
+fn final_at_risk() -> March {
+  cup = start_march()
+  wait_until("01T02:00")
+  expect reserve(cup.olga, cup.final, march("08T18:00")).status() == 201
+  wait_until("08T16:29")
+  reserved = cup.olga.get(cup.final).json_at("match")
+  expect reserved.contains(`"status":"reserved"`)
+
+  wait_until("08T16:30")
+  at_risk = reserved.replace(`"status":"reserved"`, `"status":"at_risk"`)
+  expect cup.olga.get(cup.final).json_at("match") == at_risk
+  expect cup.owls.get(cup.path).json_at("matches.1") == at_risk
+  cup
+}
+
+test "a broadcast is at risk once its feeder can't finish, until a forfeit saves it"
+    with scenarios {
+  with_server(() => {
+    March { rita, first, final, .. } = final_at_risk()
+    wait_until("08T17:00")
+    expect rita.post("{first}/ruling", `{"forfeit":"Foxes"}`).status() == 200
+    expect rita.get(final).text_at("match.status") == "reserved"
+    wait_until("08T18:30")
+    expect rita.get(final).text_at("match.status") == "reserved"
+  })
+}
+
+test "a broadcast that's at risk keeps its channel until an organizer cancels it" with scenarios {
+  with_server(() => {
+    March { olga, final, .. } = final_at_risk()
+    other = "/tournaments/{olga.post("/tournaments", duel.replace("2027", "2035")).text_at("id")}"
+    expect is_refused(reserve(olga, "{other}/matches/2", march("08T18:30")), 409, "channel_taken")
+    expect olga.delete("{final}/booking").text_at("status") == "awaiting_teams"
+    expect reserve(olga, "{other}/matches/2", march("08T18:30")).text_at("status") == "reserved"
+  })
+}
+
+test "a later broadcast counts an earlier one as booked, but not what that's waiting for"
+    with scenarios {
+  with_server(() => {
+    March { olga, path, .. } = final_at_risk()
+    decider = "{path}/matches/3"
+    expect reserve(olga, decider, march("08T19:30")).text_at("status") == "reserved"
+    wait_until("08T17:59")
+    expect olga.get(decider).text_at("match.status") == "reserved"
+
+    // Match 1 would now finish at 19:01.
+    wait_until("08T18:00")
+    expect olga.get(decider).text_at("match.status") == "at_risk"
+  })
+}
+
 // Creates a tournament of four teams, with a referee and captains whose names begin with `name`.
 fn four_teams(olga: TestClient, name: Str) -> (Text, List<TestClient>, TestClient) {
   captains = List.filled_by(4, seed => sign_up("{name}{seed}"))
