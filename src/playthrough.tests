@@ -13,6 +13,7 @@ import ./spans { Minute, Span }
 import ./state { State }
 import ./timetable
 import ./tournament { Channel, Referee, Side, Terms, Tournament }
+import ./views
 
 const terms = Terms {
   match_minutes: 3,
@@ -135,6 +136,34 @@ fn rested_at(made: Tournament, at: Size) -> Minute {
   rested
 }
 
+// The first minute at which a match can be over, as things stand now.
+fn over_at(made: Tournament, at: Size, now: Minute) -> Minute {
+  match made.matches[at].status {
+    :decided(outcome) => outcome.finish
+    :booked(booking) => booking.slot.span.start + made.terms.match_minutes
+    else => {
+      var start = max(1_000, now + 1)
+      for source in made.matches[at].sources {
+        start = max(start, over_at(made, source.feeder() else continue, now) + 2)
+      }
+
+      start + made.terms.match_minutes
+    }
+  }
+}
+
+// Whether every match before this one can be over by `start`, with its rest.
+fn can_be_ready(made: Tournament, at: Size, start: Minute, now: Minute) -> Bool {
+  for source in made.matches[at].sources {
+    feeder = source.feeder() else continue
+    if over_at(made, feeder, now) + 2 > start or not can_be_ready(made, feeder, start, now) {
+      return false
+    }
+  }
+
+  true
+}
+
 // The minutes in which a referee is away or has any other match, in any tournament.
 fn World.busy_minutes(self, which: Size, apart_from: Size, person: Referee) -> Set<Minute> {
   var busy = copy person.away
@@ -205,6 +234,8 @@ fn World.check(self) {
 
       if booking?.reason is some(:broadcast(channel)) {
         for minute in slot.span.start..slot.span.finish { expect on_air.add((channel, minute)) }
+        expect views.match_view(made, at, made.zone_for("olga"), @now).status
+          == if can_be_ready(made, at, slot.span.start, @now) { "reserved" } else { "at_risk" }
       }
 
       if game.status is :held(_) and made.knows_teams(at) { @check_talks(which, at) }
