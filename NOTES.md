@@ -14,7 +14,7 @@ These follow from the rules below, and could hurt someone.
 
 - **Should offers be harder to exploit?** Five days with a referee for one hour count as five days. An offer made after the deadline can change the recommended time.
 - **Should a deadline be put back when room returns?** It isn't. A referee's mistaken absence can bring it forward to the next minute for good.
-- **Should a broadcast be dropped once an overdue feeder rules it out?** It stays `reserved`, even after its start, until that feeder is decided or an organizer cancels it. Extending the tournament doesn't help the feeder.
+- **Should a broadcast be dropped once an overdue feeder rules it out?** It's kept, and shown as `at_risk`.
 - **Should people's time be shared across tournaments?** Only referees' matches are. A captain can be booked in two tournaments at once, and a referee can be booked in one while away in another.
 - **May an organizer captain a team?** They may, and can then report their own match's result.
 - **Can a mistake be undone?** A wrong result can't be corrected, and a captain or a referee can't be removed.
@@ -63,7 +63,8 @@ These follow from the rules below, and could hurt someone.
 - A match that has missed its hold can still be booked at any open time. A reservation or an absence that would leave it with none is refused with `no_room`, so while two such matches have one time between them, an unrelated one may be refused too. Other matches' bookings may take those times.
 - No hold is moved into the rest after a booked match, even if the hold is already overdue. A reservation or an absence that would need that is refused with `no_room`.
 - An extension, a new referee, a canceled booking or a late finish moves holds only later, unless moving some earlier is what gives another match a usable hold.
-- Rest counts from a match's reported finish. When that rules out a later broadcast, the match is marked `lost_broadcast`, even if it's reserved again, and goes back to its captains. Until its feeders are decided, a reservation stays listed even if they're overdue.
+- Rest counts from a match's reported finish. When that rules out a later broadcast, the match is marked `lost_broadcast`, even if it's reserved again, and goes back to its captains.
+- A broadcast is `at_risk`, and not `reserved`, for as long as any match that leads to it can't finish, with its rest, by its start. For this, an unbooked match starts next minute at the earliest, a booked one finishes as booked, and referees don't matter. It keeps its slot, channel and referee, and is `reserved` again if a forfeit saves it.
 - After a booking is canceled, the captains begin again with a new deadline and no offers.
 
 **Limits**

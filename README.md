@@ -46,7 +46,7 @@ A time is a whole minute, either with an offset (`2035-03-05T09:00:00+09:00`) or
 | `POST M/offers/:offer/decline` | the other captain | No body |
 | `POST M/ruling` | any of the referees | `{"default_time": time}` or `{"forfeit": team}`. No forfeit on a rushed deadline |
 | `POST M/result` | its referee, organizer | `{"winner": team, "finish"}` |
-| `POST M/broadcast` | organizer | `{"start", "channel"}`, while its teams are unknown |
+| `POST M/broadcast` | organizer | `{"start", "channel"}`, while its teams are unknown. Its status is `reserved`, or `at_risk` while the matches before it can't finish in time |
 | `DELETE M/booking` | organizer | Cancels any booking |
 | `PUT T/referees/:name` | organizer, that referee | `{"away": [{"start", "finish"}]}` adds or updates a referee |
 | `PATCH T` | organizer | `{"finish"}` extends the tournament |
@@ -56,7 +56,7 @@ In `terms`, captains have `agree_minutes` from when both teams are known. By the
 
 ## What's checked
 **Proved for every route.** The proof starts from an empty store, and trusts the store's library. All three rules are also checked on every save, which covers older data.
-- No match, including a broadcast, is booked before its feeders can finish and their teams rest. That counts from the tournament's start and the times that are booked or reported, so a broadcast can stay listed after an overdue feeder has ruled it out.
+- No match, including a broadcast, is booked before its feeders can finish and their teams rest. That counts from the tournament's start and the times that are booked or reported, so a broadcast keeps its slot after an overdue feeder has ruled it out. Showing it as `at_risk` is only tested.
 - Every booking and hold leaves a rest before the slots of the matches that it feeds, and ends within the tournament. When holds are planned again, the new plan is checked for this on every call, and isn't used if it fails.
 - A team has a match to come, or is the champion, until its second loss and never after it. That relies on the bracket's shape, which is checked each time one is drawn, and tested at every size.
 

@@ -5,6 +5,7 @@ import ./rota { avoids }
 import ./soundness { is_sound }
 import ./spans { Minute, Span }
 import ./staffing { is_staffed }
+import ./timetable
 import ./tournament { Channel, Duty, Tournament }
 import ./chances
 
@@ -57,4 +58,21 @@ pub fn reserve(
   }
 
   holds.book_over_holds(edit tournament, at, start, :broadcast(channel), elsewhere, now)
+}
+
+// Whether the matches before a broadcast that starts then can no longer finish, with their rests.
+// Bookings and results always leave those, so only a match that's unbooked can be too late.
+pub fn is_at_risk(tournament: Tournament, at: Size, start: Minute, now: Minute) -> Bool {
+  starts = timetable.earliest_starts(tournament, timetable.first_open_minute(tournament, now))
+  last_start = start - tournament.terms.rest_minutes - tournament.terms.match_minutes
+
+  // For each match, whether it's too late, or is waiting for one that is.
+  var is_behind = List<Bool>()
+  for earlier, game in tournament.matches[..at + 1] {
+    is_late = game.status is :held(_) and starts[earlier] > last_start
+    is_waiting = game.sources.any(source => source.feeder() is some(feeder) and is_behind[feeder])
+    is_behind.push(is_late or is_waiting)
+  }
+
+  is_behind[at]
 }

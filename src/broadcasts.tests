@@ -82,3 +82,18 @@ test "a reservation leaves time for a feeder that has missed its hold but can st
   reserve(edit made, 4, 9_220, "main", [], [], 9_010)
   expect timetable.open_starts(made, 0, [], 9_010) == [span(9_130, 9_131)]
 }
+
+test "a broadcast's risk counts every round before it, and no referees" {
+  // Matches 0 and 1 feed match 2, which feeds the final. One referee couldn't take both at once.
+  var made = cup(4)
+  expect try_reserve(edit made, 2, 3_000) == "" and try_reserve(edit made, 5, 5_000) == ""
+  expect not is_at_risk(made, 2, 3_000, 2_909) and is_at_risk(made, 2, 3_000, 2_910)
+  expect not is_at_risk(made, 5, 5_000, 4_729) and is_at_risk(made, 5, 5_000, 4_730)
+
+  // A booked match finishes as booked, however long its result takes.
+  for at in 0..2 {
+    timetable.book(edit made, at, 2_000 + 60 * at, :agreed, [], 0)
+  }
+
+  expect not is_at_risk(made, 2, 3_000, 9_000)
+}

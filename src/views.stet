@@ -2,6 +2,7 @@
 import json { Json }
 import zone { Zone }
 import ./bracket { Source }
+import ./broadcasts
 import ./conduct { Conduct, Evidence, distinct_minutes, met_requirements }
 import ./inputs { Period }
 import ./negotiation { Negotiation }
@@ -10,7 +11,7 @@ import ./results
 import ./rulings { Basis }
 import ./spans { Minute, Span }
 import ./timetable
-import ./tournament { Booking, Match, Side, Slot, Terms, Tournament }
+import ./tournament { Booking, Side, Slot, Terms, Tournament }
 
 pub data TournamentView is Json {
   id: Text,
@@ -93,7 +94,7 @@ pub fn match_view(tournament: Tournament, at: Size, home: Zone, now: Minute) -> 
     number: at + 1,
     round: game.round.title(),
     sides: [side_view(tournament, at, 0), side_view(tournament, at, 1)],
-    status: status_name(game, now),
+    status: status_name(tournament, at, now),
     lost_broadcast: game.lost_broadcast,
   }
 
@@ -118,7 +119,8 @@ pub fn match_view(tournament: Tournament, at: Size, home: Zone, now: Minute) -> 
   view
 }
 
-fn status_name(game: Match, now: Minute) -> Text {
+fn status_name(tournament: Tournament, at: Size, now: Minute) -> Text {
+  game = tournament.matches[at]
   match game.status {
     :held(_) => match game.deadline {
       none => "awaiting_teams"
@@ -126,7 +128,13 @@ fn status_name(game: Match, now: Minute) -> Text {
     }
     :booked(Booking { reason: :agreed, .. }) => "agreed"
     :booked(Booking { reason: :ruled, .. }) => "default_time"
-    :booked(Booking { reason: :broadcast(_), .. }) => "reserved"
+    :booked(Booking { reason: :broadcast(_), slot }) => if broadcasts.is_at_risk(
+      tournament, at, slot.span.start, now,
+    ) {
+      "at_risk"
+    } else {
+      "reserved"
+    }
     :decided(outcome) => if outcome.played is none { "forfeited" } else { "played" }
     :not_needed => "not_needed"
   }
