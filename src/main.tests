@@ -422,9 +422,10 @@ fn time_until(when: Str) -> Duration {
 
 fn wait_until(when: Str) { wait(time_until(when)) }
 
-fn start_march() -> March {
+fn start_march(organizer_plays: Bool = false) -> March {
   scenarios.move_clock(time_until("01T00:00"))
-  (olga, owls, foxes, rita) = (organizer(), sign_up("ann"), sign_up("bo"), sign_up("rita"))
+  (olga, foxes, rita) = (organizer(), sign_up("bo"), sign_up("rita"))
+  (captain, owls) = if organizer_plays { ("olga", olga) } else { ("ann", sign_up("ann")) }
   made = olga.post(
     "/tournaments",
     """
@@ -432,7 +433,7 @@ fn start_march() -> March {
        "terms": \{"match_minutes": 60, "rest_minutes": 30,
                  "agree_minutes": 2880, "offer_minutes": 240, "reply_minutes": 720},
        "referees": ["rita"],
-       "teams": [\{"name": "Owls", "captain": "ann"}, \{"name": "Foxes", "captain": "bo"}]}
+       "teams": [\{"name": "Owls", "captain": "{captain}"}, \{"name": "Foxes", "captain": "bo"}]}
       """,
   )
   expect made.text_at("matches.0.deadline") == march("03T00:00")
@@ -651,6 +652,36 @@ test "a later broadcast counts an earlier one as booked, but not what that's wai
     // Match 1 would now finish at 19:01.
     wait_until("08T18:00")
     expect olga.get(decider).text_at("match.status") == "at_risk"
+  })
+}
+
+test "an organizer can't report their own team's match, but its referee can" with scenarios {
+  with_server(() => {
+    March { olga, foxes, rita, first, .. } = start_march(organizer_plays: true)
+    expect offer(olga, first, march("02T18:00"), march("02T22:00")).status() == 201
+    expect accept(foxes, first, 1, march("02T18:00")).status() == 200
+    wait_until("02T19:00")
+    for captain in [olga, foxes] {
+      for winner in ["Owls", "Foxes"] {
+        expect is_refused(report(captain, first, winner, march("02T19:00")), 403, "own_match")
+      }
+    }
+
+    expect report(rita, first, "Owls", march("02T19:00")).text_at("winner") == "Owls"
+  })
+}
+
+test "an organizer who captains a team can still report another match" with scenarios {
+  with_server(() => {
+    (olga, ann, bo, _) = (organizer(), sign_up("ann"), sign_up("bo"), sign_up("rita"))
+    with_bye = duel
+      .replace(`["olga"]`, `["rita"]`)
+      .replace(`"teams": [`, `"teams": [{"name": "Hares", "captain": "olga"}, `)
+    first = "/tournaments/{olga.post("/tournaments", with_bye).text_at("id")}/matches/1"
+    expect offer(ann, first, "2027-03-03T09:00", "2027-03-03T12:00").status() == 201
+    expect accept(bo, first, 1, "2027-03-03T01:00:00Z").status() == 200
+    wait(2 * day)
+    expect report(olga, first, "Owls", "2027-03-03T02:00").text_at("winner") == "Owls"
   })
 }
 
