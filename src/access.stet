@@ -106,6 +106,10 @@ pub fn permit_ruling(tournament: Tournament, caller: SignedIn<Text>) {
 
 // An organizer may stand in, so that an absent referee can't stall the bracket.
 pub fn permit_result(tournament: Tournament, at: Size, caller: SignedIn<Text>) {
+  claim if succeeds {
+    every side in 0..2 { not tournament.is_captain_of(at, side, caller.id) }
+  }
+
   slot = tournament.matches[at].slot() else tournament.matches[at].outcome()?.played?.slot
   is_its_referee = slot is some(found) and tournament.duty(found).referee_id == caller.id
   if not is_its_referee and not is_organizer(caller) {

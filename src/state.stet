@@ -143,6 +143,13 @@ pub State is saved_state.Stored {
 
     tx.guard_rule("a result is final", final_results)
 
+    impartial = tournaments.all_changes(before.tournaments, (_, was, saved) => {
+      (was, saved) is not (some(earlier), some(later))
+        or not decides_own_match(tx.user_id, earlier, later)
+    })
+
+    tx.guard_rule("no captain decides their own team's match", impartial)
+
     two_losses = tournaments.all_changes(before.tournaments, (_, _, saved) => {
       saved is not some(tournament) or has_true_standings(tournament)
     })
@@ -217,6 +224,12 @@ fn slots_leave_room(tournament: Tournament) -> Bool {
 
 fn keeps_results(was: Tournament, saved: Tournament) -> Bool {
   every at, game in was.matches { game.outcome() is none or saved.matches.get(at) == game }
+}
+
+fn decides_own_match(user_id: Str, was: Tournament, saved: Tournament) -> Bool {
+  any at, game in saved.matches {
+    game.outcome() != was.matches.get(at)?.outcome() and saved.side_of(at, user_id) is not none
+  }
 }
 
 // Whether each result is between its match's own teams, and each team either has two losses, or has

@@ -128,6 +128,28 @@ test "a result is final" {
     == "a result is final"
 }
 
+test "no captain decides their own team's match, whatever their role" {
+  var made = cup(4)
+  timetable.book(edit made, 0, 1_000, :agreed, [], 0)
+  var decided = copy made
+  results.report(edit decided, 0, 0, 1_060, [], 1_060)
+  for (user_id, plays) in [("captain0", true), ("captain3", true), ("captain1", false)] {
+    broken = broken_rule(holding(made), user_id, 1, 1_060, it => it.tournaments.put("cup", decided))
+    expect broken == if plays { "no captain decides their own team's match" } else { "" }
+  }
+
+  // Older data may have such a result, and its captain can still make other changes.
+  var extended = copy decided
+  extended.period.finish += 1
+  expect broken_rule(
+    holding(decided),
+    "captain0",
+    1,
+    1_060,
+    it => it.tournaments.put("cup", extended),
+  ) == ""
+}
+
 test "a team is out after its second loss, and not before" {
   rule = "a team is out after its second loss, and not before"
   var made = cup(2)
