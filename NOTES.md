@@ -16,7 +16,6 @@ These follow from the rules below, and could hurt someone.
 - **Should a deadline be put back when room returns?** It isn't. A referee's mistaken absence can bring it forward to the next minute for good.
 - **Should a broadcast be dropped once an overdue feeder rules it out?** It's kept, and shown as `at_risk`.
 - **Should people's time be shared across tournaments?** Only referees' matches are. A captain can be booked in two tournaments at once, and a referee can be booked in one while away in another.
-- **May an organizer captain a team?** They may, and can then report their own match's result.
 - **Can a mistake be undone?** A wrong result can't be corrected, and a captain or a referee can't be removed.
 - **Should holds be planned better, or more often?** The planner is greedy, and holds don't move when other matches or tournaments free a referee. So a tight tournament can get `no_room` where there is room.
 
@@ -36,6 +35,7 @@ These follow from the rules below, and could hurt someone.
 **Bracket**
 - The best seeds get the byes. The last match is a decider, which has a slot from the start and is played only if the final leaves both teams with one loss.
 - A member captains at most one team in a tournament, and can't also referee it. Teams belong to one tournament, so rest isn't tracked across tournaments.
+- An organizer may captain a team. Any captain who reports their own team's match gets `own_match`, whether or not they're an organizer.
 - A tournament is refused if its holds don't fit its period. The planner is greedy, so it may refuse a tight period, a reservation or an absence that some other plan would fit. Planning around one of the last two may also move unrelated holds earlier.
 
 **Times**

@@ -45,7 +45,7 @@ A time is a whole minute, either with an offset (`2035-03-05T09:00:00+09:00`) or
 | `POST M/offers/:offer/accept` | the other captain | `{"start"}` books the match |
 | `POST M/offers/:offer/decline` | the other captain | No body |
 | `POST M/ruling` | any of the referees | `{"default_time": time}` or `{"forfeit": team}`. No forfeit on a rushed deadline |
-| `POST M/result` | its referee, organizer | `{"winner": team, "finish"}` |
+| `POST M/result` | its referee, an organizer whose team isn't in it | `{"winner": team, "finish"}` |
 | `POST M/broadcast` | organizer | `{"start", "channel"}`, while its teams are unknown. Its status is `reserved`, or `at_risk` while the matches before it can't finish in time |
 | `DELETE M/booking` | organizer | Cancels any booking |
 | `PUT T/referees/:name` | organizer, that referee | `{"away": [{"start", "finish"}]}` adds or updates a referee |
@@ -78,7 +78,7 @@ In `terms`, captains have `agree_minutes` from when both teams are known. By the
 
 **Checked on every save,** which fails if one is broken
 - No referee or channel has two matches at once, even across tournaments, and no referee has one while away.
-- Results are final, and are between the match's own teams. The teams, terms and bracket never change, and the period only grows.
+- Results are final, are between the match's own teams, and aren't recorded by either team's captain. The teams, terms and bracket never change, and the period only grows.
 - Captains only add offers, replies and attempts of their own, dated when they're made. Offers are set aside only when a booking is canceled.
 - A deadline gives the captains their full time and room, or is marked rushed. It isn't changed once it has passed, unless a booking is canceled. No forfeit is recorded on a rushed one.
 - Only an organizer creates or deletes a tournament.

@@ -110,6 +110,10 @@ pub fn permit_result(tournament: Tournament, at: Size, caller: SignedIn<Text>) {
     every side in 0..2 { not tournament.is_captain_of(at, side, caller.id) }
   }
 
+  if tournament.side_of(at, caller.id) is not none {
+    fail error.forbidden("you can't report your own team's match", code: "own_match")
+  }
+
   slot = tournament.matches[at].slot() else tournament.matches[at].outcome()?.played?.slot
   is_its_referee = slot is some(found) and tournament.duty(found).referee_id == caller.id
   if not is_its_referee and not is_organizer(caller) {
