@@ -1,23 +1,11 @@
 # Notes
 
 ## Open questions
-SPEC.md is a brief, so these were decided here. The owner may want them otherwise.
+These were decided here. The owner may want them otherwise.
 
-- **What are the offer and reply requirements?** Each tournament sets them: so many distinct minutes offered before the deadline, and a reply to each of the opponent's offers within so many minutes.
-- **What if neither team met them?** A default time is recommended, since a double forfeit would leave a hole in the bracket.
-- **What if the timetable left the captains too little time?** Then neither can be made to forfeit.
-- **Does "room for later rounds" include time for their captains to negotiate?** No. It covers their play, their rest and a referee. Early rounds that play as late as they may leave later ones no choice of time.
-- **Is the referee bound by the recommendation?** No, except that a team can't be made to forfeit if it met the requirements, or on a rushed deadline.
-- **What if a match runs so late that a broadcast can't be kept?** Rest wins, and the broadcast is dropped.
-
-These follow from the rules below, and could hurt someone.
-
-- **Should offers be harder to exploit?** Five days with a referee for one hour count as five days. An offer made after the deadline can change the recommended time.
-- **Should a deadline be put back when room returns?** It isn't. A referee's mistaken absence can bring it forward to the next minute for good.
-- **Should a broadcast be dropped once an overdue feeder rules it out?** It's kept, and shown as `at_risk`.
-- **Should people's time be shared across tournaments?** Only referees' matches are. A captain can be booked in two tournaments at once, and a referee can be booked in one while away in another.
-- **Can a mistake be undone?** A wrong result can't be corrected, and a captain or a referee can't be removed.
-- **Should holds be planned better, or more often?** The planner is greedy, and holds don't move when other matches or tournaments free a referee. So a tight tournament can get `no_room` where there is room.
+- **Is a broadcast at risk when it follows another that is?** The earlier one finishes as booked, so not at first. It is once the overdue match behind them both can't finish by its start either.
+- **Which refusal does a captain who isn't an organizer get for reporting their own match?** `own_match`, as an organizer does, and not `not_the_referee`.
+- **Should an organizer who captains a team be kept from more than its results?** They aren't. They can still cancel their own match's booking, which sets its offers aside, and reserve broadcasts or change referees' absences, which can rush their own deadline and so rule out a forfeit.
 
 ## Rules that must always hold
 1. No match starts before the matches feeding it can finish and their teams can rest.
@@ -35,12 +23,15 @@ These follow from the rules below, and could hurt someone.
 **Bracket**
 - The best seeds get the byes. The last match is a decider, which has a slot from the start and is played only if the final leaves both teams with one loss.
 - A member captains at most one team in a tournament, and can't also referee it. Teams belong to one tournament, so rest isn't tracked across tournaments.
+- Across tournaments, only referees' matches and channels are shared. A captain can be booked in two at once, and a referee can be booked in one while away in another.
+- Room for later rounds covers their play, their rest and a referee, but no time for their captains to negotiate. Early rounds that play as late as they may leave later ones no choice of time.
 - An organizer may captain a team. Any captain who reports their own team's match gets `own_match`, whether or not they're an organizer.
-- A tournament is refused if its holds don't fit its period. The planner is greedy, so it may refuse a tight period, a reservation or an absence that some other plan would fit. Planning around one of the last two may also move unrelated holds earlier.
+- A tournament is refused if its holds don't fit its period. The planner is greedy, so it may refuse a tight period, a reservation or an absence that some other plan would fit. Planning around one of the last two may also move unrelated holds earlier. Holds don't move when other matches or tournaments free a referee.
+- Results are final, and captains and referees aren't removed.
 
 **Times**
 - A clock time that daylight saving skips or repeats is refused. A date alone means the midnight that begins it. Times in error messages are in UTC.
-- Each offered time has to lie between the match's earliest start and latest finish, and hold a whole match with a free referee. It then counts in full.
+- Each offered time has to lie between the match's earliest start and latest finish, and hold a whole match with a free referee. It then counts in full though referees cover only part of it, since a team can't control referees.
 - An offer reserves nothing and can't be withdrawn. It gets one reply, and its time is checked again when it's accepted.
 - Accepting or declining is a reply, and a counter-offer isn't.
 - An acceptance of an offered start that's refused as `too_early`, `too_late` or `no_referee` is an *attempt*. No other refusal is stored. The offer shows the earliest attempt, in time or not, as `tried_at`, and then no `reply_due`.
@@ -49,11 +40,14 @@ These follow from the rules below, and could hurt someone.
 - A booking gets the least busy referee who is free, counting each hold, booking and absence as one. A referee's time away applies to one tournament, and may move holds but not bookings.
 
 **Deadlines and rulings**
+- Each tournament sets the requirements: so many distinct minutes offered, and a reply to each of the opponent's offers within so many minutes.
 - Offers count toward the requirements only if made before the deadline, and replies are owed only if due before it. Captains may still agree until the referee rules.
-- A deadline is brought forward if need be, to a reply period before the match's hold. It's never put back, even if the tournament is extended.
+- A deadline is brought forward if need be, to a reply period before the match's hold. It's never put back, even if the tournament is extended or a mistaken absence is taken back.
 - A deadline is *rushed* if it was brought forward, or if the match's window after it is too small for the required offer or its hold can't be used. Wherever a match shows its `deadline`, it shows `rushed`. A forfeit on a rushed one is refused with `rushed`, after every other refusal.
+- If neither team met the requirements, a default time is recommended, since a double forfeit would leave a hole in the bracket.
+- The referee isn't bound by the recommendation, except that a team can't be made to forfeit if it met the requirements, or on a rushed deadline.
 - A default time is the earliest with a reply period's notice, from the first of these that has one: times both teams offered, offered times that weren't declined, declined times, any open time. The team that offered more time comes first, or in a tie the one that offered first. If no time gives that notice, it's the latest open one.
-- Offers and refusals made after the deadline also count in choosing a default time, so the recommendation can change until the referee rules. The time that a team offered, which decides whose times come first, is counted only up to the deadline.
+- Offers and declines made after the deadline also count in choosing a default time, so the recommendation can change until the referee rules. The time that a team offered, which decides whose times come first, is counted only up to the deadline.
 - If no time is open, the recommendation is `no_room`. An organizer then has to extend the tournament, add a referee or cancel a later broadcast. Extending it to the same finish just plans the holds again.
 - A forfeit is a loss. It finishes when it's ruled, and a rest follows as after any match.
 - A team that doesn't turn up for a booked match is reported as its loser.
@@ -63,8 +57,9 @@ These follow from the rules below, and could hurt someone.
 - A match that has missed its hold can still be booked at any open time. A reservation or an absence that would leave it with none is refused with `no_room`, so while two such matches have one time between them, an unrelated one may be refused too. Other matches' bookings may take those times.
 - No hold is moved into the rest after a booked match, even if the hold is already overdue. A reservation or an absence that would need that is refused with `no_room`.
 - An extension, a new referee, a canceled booking or a late finish moves holds only later, unless moving some earlier is what gives another match a usable hold.
-- Rest counts from a match's reported finish. When that rules out a later broadcast, the match is marked `lost_broadcast`, even if it's reserved again, and goes back to its captains.
+- Rest counts from a match's reported finish. When that, or a forfeit's rest, rules out a later broadcast, rest wins and the broadcast is dropped. The match is marked `lost_broadcast`, even if it's reserved again, and goes back to its captains.
 - A broadcast is `at_risk`, and not `reserved`, for as long as any match that leads to it can't finish, with its rest, by its start. For this, an unbooked match starts next minute at the earliest, a booked one finishes as booked, and referees don't matter. It keeps its slot, channel and referee, and is `reserved` again if a forfeit saves it.
+- Only an organizer cancels a broadcast that's at risk. Until then, or until the overdue match is decided, it stays even after its start. Extending the tournament doesn't help that match.
 - After a booking is canceled, the captains begin again with a new deadline and no offers.
 
 **Limits**

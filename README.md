@@ -54,6 +54,15 @@ A time is a whole minute, either with an offset (`2035-03-05T09:00:00+09:00`) or
 
 In `terms`, captains have `agree_minutes` from when both teams are known. By then each has to offer `offer_minutes` of distinct time, and reply to each offer within `reply_minutes`. Accepting an offered start counts as a reply even if it can't be booked, and the offer then shows `tried_at`. An offer that's more than `reply_minutes` old can be accepted only for a start at least that far away. A refusal is JSON with a `message` and an `error` code, such as `too_early`, `too_late`, `no_referee`, `short_notice` or `no_room`.
 
+## Limits
+- Later rounds are left room to play and rest, but not to negotiate, so they may have no choice of time.
+- An offer counts in full even if referees cover only part of it. Offers and declines after the deadline still steer the default time.
+- A deadline that was brought forward is never put back, even if that was a mistake. It's marked `rushed`, and no team can forfeit on it, even one that never answers.
+- A broadcast that's `at_risk` keeps its slot until an organizer cancels it, and nobody is notified. It's dropped if a match before it is then decided too late for its teams to rest.
+- Across tournaments, only referees' matches and channels are shared. A captain can be booked in two at once, and a referee in one while away in another.
+- A wrong result can't be corrected, and a captain or a referee can't be removed.
+- The planner is greedy, and holds don't move when a referee is freed elsewhere, so a tight tournament can get `no_room` where there is room.
+
 ## What's checked
 **Proved for every route.** The proof starts from an empty store, and trusts the store's library. All three rules are also checked on every save, which covers older data.
 - No match, including a broadcast, is booked before its feeders can finish and their teams rest. That counts from the tournament's start and the times that are booked or reported, so a broadcast keeps its slot after an overdue feeder has ruled it out. Showing it as `at_risk` is only tested.
@@ -85,7 +94,7 @@ In `terms`, captains have `agree_minutes` from when both teams are known. By the
 
 **Only tested**
 - That an offer is taken when its times fit, which a team needs in order to meet the requirements.
-- That a tournament, a reservation or a referee's absence is accepted when there's room for it, and that holds are planned late. The planner is greedy, and does miss room in some tight timetables.
+- That a tournament, a reservation or a referee's absence is accepted when there's room for it, and that holds are planned late. The planner does miss room in some tight timetables.
 - Extending a tournament and canceling a booking, beyond their keeping the rules above.
 - Seeding, time zones, who may call each route, and that a stranger can't tell that a tournament exists.
 - Up to three generated tournaments that share referees and channels, against a plain model, and two that are played to the end over HTTP.
