@@ -23,7 +23,7 @@ def start_server():
     return server
 
 
-def call(label, token, method, path, body=None):
+def call(label, token, method, path, body=None, refusal=None):
     request = urllib.request.Request(os.environ["URL"] + path, method=method)
     if token:
         request.add_header("Authorization", f"Bearer {token}")
@@ -33,8 +33,11 @@ def call(label, token, method, path, body=None):
     began = time.monotonic()
     try:
         reply = opener.open(request, timeout=60).read()
+        assert refusal is None, f"{label}: it wasn't refused"
     except urllib.error.HTTPError as failure:
-        raise SystemExit(f"{label}: {failure.code} {failure.read()}")
+        reply = failure.read()
+        if refusal is None or json.loads(reply)["error"] != refusal:
+            raise SystemExit(f"{label}: {failure.code} {reply}")
     slowest[label] = max(slowest.get(label, 0), time.monotonic() - began)
     return json.loads(reply) if reply else None
 
@@ -90,6 +93,11 @@ try:
             call("offer", token, "POST", f"{first}/offers", {"times": times})
     declined = call("decline", sides[0], "POST", f"{first}/offers/2/decline")
     assert declined["conduct"][0]["offered_minutes"] == OFFERS * TIMES * 70
+    # This broadcast follows the first match, and rules out the last offers.
+    reservation["start"] = at(2_990 * 40 + 900)
+    call("reserve", olga, "POST", f"{path}/matches/129/broadcast", reservation)
+    call("try", sides[1], "POST", f"{first}/offers/99/accept", {"start": at(2_990 * 49 + 900)},
+         refusal="too_late")
     call("accept", sides[1], "POST", f"{first}/offers/1/accept", {"start": at(900)})
 
     shown = call("show", olga, "GET", path)
@@ -98,7 +106,9 @@ try:
     server.wait()
     server = start_server()
     assert call("show", olga, "GET", path) == shown, "the tournament changed in a restart"
-    assert len(call("show match", olga, "GET", first)["offers"]) == 2 * OFFERS
+    offers = call("show match", olga, "GET", first)["offers"]
+    assert len(offers) == 2 * OFFERS
+    assert [offer["number"] for offer in offers if "tried_at" in offer] == [99]
     call("delete", olga, "DELETE", path)
 
     server.terminate()
