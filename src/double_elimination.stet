@@ -73,6 +73,7 @@ pub fn check(pairings: [Pairing], team_count: Size) -> Bool {
   if pairings.size < 3 { return false }
   var used = Set<Source>()
   for at, pairing in pairings {
+    // `used` has just the sources of the pairings so far, and none of those came twice.
     invariant every source: Source { used.has(source) == is_used(pairings[..at], source) }
     invariant uses_sources_once(pairings[..at])
 

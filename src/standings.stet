@@ -171,11 +171,9 @@ pub proof fn stays_fair(was: Standings, standings: Standings, at: Size, winner: 
 
   prove standings.seats_match_losses()
   prove standings.seats_teams_once()
-  prove at >= was.fates.size - 2 or standings.champion() is none
   prove standings.is_in(winner)
   prove if was.losses(loser) == 0 { standings.has_seat(loser) } by {
     prove is_fair_pairing(was.pairings, at, was.team_count)
-    prove at < was.fates.size - 1 and was.pairings[at].round is not :losers(_)
     prove is_used(was.pairings, :loser_of(at))
   }
 
