@@ -75,8 +75,8 @@ In `terms`, captains have `agree_minutes` from when both teams are known. By the
 - A captain who accepts an offered start in time has never missed that reply, even if the start can't be booked. No other refusal of an acceptance changes anything. That the route saves the attempt is only tested.
 - An offer or a reply is recorded as it was made, and a match's offers are saved and loaded whole. An accepted time is one that the opponent offered, and an unanswered offer can be declined for as long as the match is open.
 - Deadlines are set, brought forward and marked rushed just as NOTES.md says. That this happens after every change is checked on save.
-- A time is open exactly when it's in the future, follows its feeders, leaves room for later rounds and has a free referee. A default time is booked exactly when it's open, and booking one, or an agreed time, changes no other match.
-- An acceptance of an offered start is booked exactly when that time is open, and either the offer is at most a reply period old or the start is at least a reply period away.
+- A time is open exactly when it's in the future, follows its feeders, leaves room for later rounds and has a free referee. After the deadline, a default time is booked exactly when it's open, and booking one, or an agreed time, changes no other match.
+- An acceptance of a start that an unanswered offer covers is booked exactly when that time is open, and either the offer is at most a reply period old or the start is at least a reply period away.
 - A recommended default time can be booked at that moment, and no open time comes before it in NOTES.md's order of preference. `no_room` means that no time can be booked with the holds as they are, though another plan of holds might have one.
 - A reservation has a free channel, and changes no other booking or result.
 - A reservation or a referee's absence is checked on every call not to take the last time at which another match could be played.
@@ -95,6 +95,7 @@ In `terms`, captains have `agree_minutes` from when both teams are known. By the
 **Only tested**
 - That an offer is taken when its times fit, which a team needs in order to meet the requirements.
 - That a tournament, a reservation or a referee's absence is accepted when there's room for it, and that holds are planned late. The planner does miss room in some tight timetables.
+- When a broadcast is shown as `at_risk`, against a plain model, and that `rushed` and `tried_at` are shown as they're stored.
 - Extending a tournament and canceling a booking, beyond their keeping the rules above.
 - Seeding, time zones, who may call each route, and that a stranger can't tell that a tournament exists.
 - Up to three generated tournaments that share referees and channels, against a plain model, and two that are played to the end over HTTP.

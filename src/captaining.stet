@@ -90,6 +90,7 @@ fn as_captain(
 
 type Step = pure fn(edit Negotiation, Side, Minute) fails error.Error
 
+// A refusal is returned, and not raised, so that the caller chooses whether its edits are kept.
 fn take_step(
   edit state: State,
   caller: SignedIn<Text>,

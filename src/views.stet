@@ -128,12 +128,9 @@ fn status_name(tournament: Tournament, at: Size, now: Minute) -> Text {
     }
     :booked(Booking { reason: :agreed, .. }) => "agreed"
     :booked(Booking { reason: :ruled, .. }) => "default_time"
-    :booked(Booking { reason: :broadcast(_), slot }) => if broadcasts.is_at_risk(
-      tournament, at, slot.span.start, now,
-    ) {
-      "at_risk"
-    } else {
-      "reserved"
+    :booked(Booking { reason: :broadcast(_), slot }) => {
+      is_at_risk = broadcasts.is_at_risk(tournament, at, slot.span.start, now)
+      if is_at_risk { "at_risk" } else { "reserved" }
     }
     :decided(outcome) => if outcome.played is none { "forfeited" } else { "played" }
     :not_needed => "not_needed"
