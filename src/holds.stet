@@ -1,7 +1,7 @@
 // Keeping room for every match that has no time yet.
 //
 // Each such match has a hold: a slot with a referee, which is its last chance. Holds are planned
-// backward from the end of the tournament.
+// backward from the end of the tournament, and of each round's window.
 import error
 import ./bracket
 import ./deadlines
@@ -229,7 +229,7 @@ fn moves_a_slot_up(was: Tournament, planned: Tournament) -> Bool {
   false
 }
 
-// Moves each hold as late as the later rounds and the other slots allow.
+// Moves each hold as late as its round's dates, the later rounds and the other slots allow.
 fn postpone_holds(edit tournament: Tournament, elsewhere: [Duty]) {
   claim only_holds_moved(old tournament, tournament) and keeps_time(old tournament, tournament)
   claim if keeps_room(old tournament) { keeps_room(tournament) }
@@ -345,13 +345,13 @@ fn replanned(
   if any at, lapsed in lapsed_after { lapsed and not lapsed_before[at] } { none } else { changed }
 }
 
-// Whether each booking holds a whole match, and ends within the tournament.
+// Whether each booking holds a whole match, and ends within the tournament and its round's dates.
 pub spec fn has_whole_bookings(tournament: Tournament) -> Bool {
   every game in tournament.matches {
     if game.status is :booked(booking) {
       booking.slot.span.start + tournament.terms.match_minutes
         == booking.slot.span.finish
-        <= tournament.period.finish
+        <= min(tournament.period.finish, tournament.dates_of(game.round).finish)
     }
   }
 }
@@ -387,7 +387,7 @@ pub fn lapsed_slots(tournament: Tournament, now: Minute) -> List<Bool> {
   })
 }
 
-// Puts each hold as late as the later rounds and the referees allow.
+// Puts each hold as late as its round's dates, the later rounds and the referees allow.
 fn plan_holds(edit tournament: Tournament, elsewhere: [Duty]) {
   claim only_holds_moved(old tournament, tournament)
   claim every at, game in tournament.matches {

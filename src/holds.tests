@@ -1,4 +1,4 @@
-import ./samples { cup, slot_starts, span }
+import ./samples { cup, dated, refusal, slot_starts, span }
 
 test "holds are as late as the later rounds allow" {
   roomy = cup(4, referees: 2)
@@ -19,4 +19,17 @@ test "a tournament has to fit its period" {
   expect slot_starts(cup(4, referees: 2, finish: 1_420))[0] == 1_000
   expect cup(4, referees: 2, finish: 1_419) fails error.Error { status: 409, .. }
   expect cup(4, referees: 1, finish: 1_420) fails error.Error { status: 409, .. }
+}
+
+test "holds are as late as their windows allow, even if those overlap" {
+  rounds = [dated(:winners(1), 2_000, 6_000), dated(:final, 3_000, 5_000)]
+  expect slot_starts(cup(2, rounds: rounds)) == [4_850, 4_940, 9_940]
+}
+
+test "a tournament has to fit its windows" {
+  expect slot_starts(cup(4, rounds: [dated(:winners(1), 2_000, 2_120)]))[..2] == [2_000, 2_060]
+  expect refusal(() => { _ = cup(4, rounds: [dated(:winners(1), 2_000, 2_119)]) }) == "no_room"
+
+  backward = [dated(:winners(1), 5_000, 6_000), dated(:final, 2_000, 3_000)]
+  expect refusal(() => { _ = cup(2, rounds: backward) }) == "no_room"
 }

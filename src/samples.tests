@@ -1,8 +1,9 @@
 // Tournaments for the tests of the rules. Each begins at minute 1,000.
 import error
+import ./bracket { Round }
 import ./holds
 import ./spans { Minute, Span }
-import ./tournament { Duty, Person, Referee, Team, Terms, Tournament }
+import ./tournament { Duty, Person, Referee, RoundWindow, Team, Terms, Tournament }
 
 pub const usual_terms = Terms {
   match_minutes: 60,
@@ -13,6 +14,10 @@ pub const usual_terms = Terms {
 }
 
 pub fn span(start: Minute, finish: Minute) -> Span { Span { start, finish } }
+
+pub fn dated(round: Round, start: Minute, finish: Minute) -> RoundWindow {
+  RoundWindow { round, span: span(start, finish) }
+}
 
 pub fn referee(number: Int) -> Referee {
   Referee { person: Person { id: "referee{number}", name: "referee{number}" } }
@@ -26,6 +31,7 @@ pub fn cup(
   elsewhere: [Duty] = [],
   now: Minute = 0,
   first_referee: Int = 0,
+  rounds: List<RoundWindow> = [],
 ) -> Tournament {
   var made = Tournament {
     name: "Cup",
@@ -40,6 +46,7 @@ pub fn cup(
       }
     }),
     referees: List.filled_by(referees, at => referee(first_referee + at)),
+    rounds,
   }
 
   holds.draw_up(edit made, elsewhere, now)

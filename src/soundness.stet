@@ -24,8 +24,11 @@ pub spec fn is_sound(tournament: Tournament) -> Bool {
 pub spec fn same_bracket(was: Tournament, tournament: Tournament) -> Bool {
   tournament.terms == was.terms
     and tournament.period.start == was.period.start
+    and tournament.rounds == was.rounds
     and tournament.matches.size == was.matches.size
-    and every at, game in tournament.matches { game.sources == was.matches[at].sources }
+    and every at, game in tournament.matches {
+      game.round == was.matches[at].round and game.sources == was.matches[at].sources
+    }
 }
 
 // Whether the matches before `end` have the same bookings and results. Their holds may differ.

@@ -213,6 +213,7 @@ fn slots_leave_room(tournament: Tournament) -> Bool {
   for game in tournament.matches {
     slot = game.slot() else continue
     if slot.span.finish > tournament.period.finish { return false }
+    if slot.span.finish > tournament.dates_of(game.round).finish { return false }
     for source in game.sources {
       earlier = tournament.matches[source.feeder() else continue].slot() else continue
       if earlier.span.finish + tournament.terms.rest_minutes > slot.span.start { return false }
@@ -358,7 +359,7 @@ fn is_short_of_room(tournament: Tournament, at: Size, now: Minute) -> Bool {
     (game.status, game.deadline) else return false
   if due <= now { return false }
 
-  var rested = tournament.period.start
+  var rested = tournament.dates_of(game.round).start
   for source in game.sources {
     outcome = tournament.matches[source.feeder() else continue].outcome() else continue
     rested = max(rested, outcome.finish + terms.rest_minutes)

@@ -6,7 +6,7 @@ import ./changes
 import ./deadlines
 import ./offers { Reply }
 import ./results
-import ./samples { cup, span }
+import ./samples { cup, dated, span }
 import ./spans { Minute }
 import ./tournament { Booking, Slot }
 
@@ -310,4 +310,19 @@ test "no team forfeits on a rushed deadline, but one that already did can be pla
 
   results.forfeit(edit made, 0, 1, [], 500)
   expect broken_by(made, now: 1_000, it => results.forfeit(edit it, 1, 1, [], 1_000)) == ""
+}
+
+test "no match is booked outside its round's window" {
+  made = cup(2, rounds: [dated(:winners(1), 2_000, 3_000)])
+  cases: List<(Minute, Str)> = [
+    (1_999, "no match is booked before its feeders can finish and rest"),
+    (2_000, ""),
+    (2_940, ""),
+    (2_941, "every slot leaves room for the later rounds"),
+  ]
+
+  for (start, rule) in cases {
+    booking = Booking { slot: Slot { span: made.span_from(start), referee: 0 }, reason: :agreed }
+    expect broken_by(made, it => it.matches[0].status = :booked(booking)) == rule
+  }
 }

@@ -1,7 +1,8 @@
 // When each match may be played, and booking it.
 //
-// A match has to finish a rest period before the slots of those that it feeds, so they always have
-// room. Until one of those is booked, its slot is a hold (holds.stet).
+// A match has to be inside its round's dates. It also has to finish a rest period before the slots
+// of those that it feeds, so they always have room. Until one of those is booked, its slot is a
+// hold (holds.stet).
 import error
 import ./rota { Rota, avoids, is_available }
 import ./soundness { is_sound }
@@ -37,10 +38,10 @@ pub spec fn follows_feeders(tournament: Tournament, starts: [Int], at: Int, star
 pub spec fn earliest(tournament: Tournament, floor: Int, at: Int) -> Int {
   require 0 <= at < tournament.matches.size
   decreases at
-  claim result >= floor
+  claim result >= floor and result >= tournament.dates_of(tournament.matches[at].round).start
 
   [first, second] = tournament.matches[at].sources
-  var start = floor
+  var start = max(floor, tournament.dates_of(tournament.matches[at].round).start)
   if first is :winner_of(feeder) | :loser_of(feeder)
       and feeder < at
       and tournament.matches[feeder].status is not :not_needed {
@@ -64,8 +65,8 @@ pub spec fn earliest(tournament: Tournament, floor: Int, at: Int) -> Int {
   start
 }
 
-// Returns the earliest start of each match that allows for its feeders' play and their teams' rest,
-// if no match begins before `floor`.
+// Returns the earliest start of each match that allows for its round's dates, its feeders' play and
+// their teams' rest, if no match begins before `floor`.
 pub fn earliest_starts(tournament: Tournament, floor: Minute) -> List<Minute> {
   claim result.size == tournament.matches.size
   claim every at, start in result { start == earliest(tournament, floor, at) }
@@ -75,12 +76,13 @@ pub fn earliest_starts(tournament: Tournament, floor: Minute) -> List<Minute> {
 
   // No match is kept waiting for even a minute longer.
   claim every at, start in result {
-    start == floor or not follows_feeders(tournament, result, at, start - 1)
+    start == max(floor, tournament.dates_of(tournament.matches[at].round).start)
+      or not follows_feeders(tournament, result, at, start - 1)
   }
 
   var starts = List<Minute>()
   for game in tournament.matches {
-    var start = floor
+    var start = max(floor, tournament.dates_of(game.round).start)
     for source in game.sources {
       feeder = source.feeder() else continue
       finish = match tournament.matches[feeder].status {
@@ -104,21 +106,26 @@ pub fn first_open_minute(tournament: Tournament, now: Minute) -> Minute {
   max(tournament.period.start, now + 1)
 }
 
-// Whether this match, finishing then, lets its teams rest before the slot of each match that it
-// feeds.
+// Whether this match, finishing then, is over within its round's dates, and lets its teams rest
+// before the slot of each match that it feeds.
 pub spec fn leaves_room(tournament: Tournament, at: Int, finish: Int) -> Bool {
-  finish <= tournament.period.finish and every game in tournament.matches {
-    if game.slot() is some(slot) and any source in game.sources { source.feeder() == at } {
-      finish + tournament.terms.rest_minutes <= slot.span.start
+  0 <= at < tournament.matches.size
+    and finish <= tournament.period.finish
+    and finish <= tournament.dates_of(tournament.matches[at].round).finish
+    and every game in tournament.matches {
+      if game.slot() is some(slot) and any source in game.sources { source.feeder() == at } {
+        finish + tournament.terms.rest_minutes <= slot.span.start
+      }
     }
-  }
 }
 
-// Returns the latest finish of a match that leaves room for the later rounds.
+// Returns the latest finish of a match that's in its round's dates and leaves room for later
+// rounds.
 pub fn latest_finish(tournament: Tournament, at: Size) -> Minute {
   claim leaves_room(tournament, at, result) and not leaves_room(tournament, at, result + 1)
 
-  var latest = tournament.period.finish
+  var latest =
+    min(tournament.period.finish, tournament.dates_of(tournament.matches[at].round).finish)
   for game in tournament.matches {
     if game.is_fed_by(at) and game.slot() is some(slot) {
       latest = min(latest, slot.span.start - tournament.terms.rest_minutes)
@@ -186,7 +193,8 @@ pub spec fn is_referee_free(
     }
 }
 
-// Whether a start is in the future, follows the match's feeders and leaves room for later rounds.
+// Whether a start is in the future and the round's dates, follows the match's feeders and leaves
+// room for later rounds.
 pub spec fn is_in_window(tournament: Tournament, at: Int, start: Int, now: Int) -> Bool {
   0 <= at < tournament.matches.size
     and start >= earliest(tournament, max(tournament.period.start, now + 1), at)
@@ -272,7 +280,8 @@ pub fn book(
   }
 }
 
-// Whether this match is booked to start before its feeders can finish and their teams rest.
+// Whether this match is booked to start before its round does, or before its feeders can finish and
+// their teams rest.
 pub spec fn is_early(tournament: Tournament, at: Int) -> Bool {
   0 <= at < tournament.matches.size
     and tournament.matches[at].status is :booked(booking)
@@ -284,7 +293,8 @@ pub spec fn keeps_rest(tournament: Tournament) -> Bool {
   every at, _ in tournament.matches { not is_early(tournament, at) }
 }
 
-// Returns the first match that's booked to start before its feeders can finish and rest.
+// Returns the first match that's booked to start before its round, or its feeders' play and rest,
+// allow.
 pub fn first_early_booking(tournament: Tournament) -> Size? {
   claim (result is none) == keeps_rest(tournament)
   claim if result is some(first) {

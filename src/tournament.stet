@@ -89,6 +89,14 @@ pub fn Match.is_fed_by(self, feeder: Size) -> Bool {
   @sources[0].feeder() == feeder or @sources[1].feeder() == feeder
 }
 
+// A round's matches have to start and finish inside its window.
+pub data RoundWindow { round: Round, span: Span }
+
+pub type Calendar = List<RoundWindow>
+  where every at, window in it {
+    every earlier in 0..at { it[earlier].round != window.round }
+  }
+
 // Teams, referees and matches are referred to by their position. The teams are in seed order, and a
 // match comes after those that feed it.
 pub data Tournament {
@@ -99,6 +107,7 @@ pub data Tournament {
   teams: List<Team>,
   referees: List<Referee>,
   matches: List<Match> = [],
+  rounds: Calendar = [],
 } where every at, game in matches { game.is_fed_from_before(at) }
 
 // For claims: nothing but the matches has changed, and there are as many of those.
@@ -117,6 +126,18 @@ pub spec fn Tournament.differs_only_at(self, was: Tournament, at: Int) -> Bool {
       }
   }
 }
+
+pub fn Tournament.window_of(self, round: Round) -> Span? {
+  claim (result is none) == every window in @rounds { window.round != round }
+  claim every window in @rounds {
+    if window.round == round { result == window.span }
+  }
+
+  @rounds.first_where(window => window.round == round)?.span
+}
+
+// When a round may be played. One that has no window has the whole period.
+pub fn Tournament.dates_of(self, round: Round) -> Span { @window_of(round) else @period }
 
 // Returns the zone in which this member writes and reads times: their team's, or the tournament's.
 pub fn Tournament.zone_for(self, member_id: Str) -> Zone {
