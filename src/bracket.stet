@@ -55,6 +55,11 @@ pub fn draw(team_count: Size) -> List<Pairing> {
   pairings
 }
 
+// Returns a bracket's rounds, in the order of their first matches.
+pub fn rounds(team_count: Size) -> List<Round> {
+  Set.of(draw(team_count).map(pairing => pairing.round)).keys()
+}
+
 // A place in a round, which is none for a bye.
 type Place = Source?
 

@@ -34,3 +34,8 @@ test "at every size, a team goes on to one later match until it has lost twice" 
     }
   }
 }
+
+test "the rounds are listed once each, in the order of their first matches" {
+  expect rounds(2) == [:winners(1), :final, :decider]
+  expect rounds(4) == [:winners(1), :winners(2), :losers(1), :losers(2), :final, :decider]
+}

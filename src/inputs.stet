@@ -6,8 +6,9 @@ import tzdata
 import unicode
 import zone { LocalTime, Zone }
 import server/saved_state { Tx }
+import ./bracket { Round }
 import ./spans { Minute, Span }
-import ./tournament { Person, Side, Tournament }
+import ./tournament { Calendar, Person, RoundWindow, Side, Tournament }
 
 pub fn invalid(field: Str, reason: error.Sentence) -> error.Error {
   error.with_field(error.bad_request(reason), field)
@@ -58,6 +59,33 @@ pub fn spans_of(periods: [Period], home: Zone, field: Str) -> List<Span> {
   var found = List<Span>()
   for at, period in periods { found.push(period.span(home, "{field}[{at}].")) }
   found
+}
+
+pub data RoundPeriod { round: Text, start: Text, finish: Text }
+
+// Returns the windows in the order of their rounds' first matches.
+pub fn calendar(tournament: Tournament, entries: [RoundPeriod], home: Zone) -> Calendar {
+  rounds = bracket.rounds(tournament.teams.size)
+  var windows = Map<Round, Span>()
+  for at, entry in entries {
+    path = "rounds[{at}]."
+    round = rounds.first_where(it => it.title() == entry.round)
+      else fail invalid("{path}round", "must be one of the tournament's rounds")
+    if windows.has(round) { fail invalid("{path}round", "is listed twice") }
+
+    span = Period { start: entry.start, finish: entry.finish }.span(home, path)
+    if span.start < tournament.period.start {
+      fail invalid("{path}start", "can't be before the tournament's start")
+    }
+
+    if span.finish > tournament.period.finish {
+      fail invalid("{path}finish", "can't be after the tournament's finish")
+    }
+
+    windows[round] = span
+  }
+
+  rounds.filter_map(round => RoundWindow { round, span: try windows.get(round) })
 }
 
 // Returns the side of a match that the team with this name is on.

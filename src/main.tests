@@ -685,6 +685,114 @@ test "an organizer who captains a team can still report another match" with scen
   })
 }
 
+// Writes a round's window in March 2035.
+fn window(round: Str, start: Str, finish: Str) -> Text {
+  json.object().put("round", round).put("start", march(start)).put("finish", march(finish)).finish()
+}
+
+const first_window = window("winners 1", "10T00:00", "12T00:00")
+const final_window = window("final", "17T00:00", "19T00:00")
+
+const two_teams =
+  `{"name": "Owls", "captain": "ann", "zone": "Asia/Seoul"}, {"name": "Foxes", "captain": "bo"}`
+
+fn create_dated(olga: TestClient, windows: [Text], teams: Str = two_teams) -> Reply {
+  olga.post(
+    "/tournaments",
+    """
+      \{"name": "Cup", "start": "2035-03-01", "finish": "2035-03-30",
+       "terms": \{"match_minutes": 60, "rest_minutes": 30,
+                 "agree_minutes": 2880, "offer_minutes": 240, "reply_minutes": 720},
+       "referees": ["rita"], "teams": [{teams}], "rounds": [{windows.join(", ")}]}
+      """,
+  )
+}
+
+// Match 1 has the 10th to the 12th, the final has the 17th to the 19th, and the decider has no
+// window. The tournament ends on the 30th, and Owls are in Seoul.
+fn start_dated() -> March {
+  scenarios.move_clock(time_until("01T00:00"))
+  (olga, owls, foxes, rita) = (organizer(), sign_up("ann"), sign_up("bo"), sign_up("rita"))
+  path = "/tournaments/{create_dated(olga, [final_window, first_window]).text_at("id")}"
+  March { olga, owls, foxes, rita, path, first: "{path}/matches/1", final: "{path}/matches/2" }
+}
+
+test "each round is held at the end of its window, and that outlasts a restart" with scenarios {
+  with_server(() => {
+    March { owls, rita, path, first, .. } = start_dated()
+    for _ in 0..2 {
+      shown = rita.get(path)
+      expect shown.json_at("rounds") == "[{first_window},{final_window}]"
+      for at, date in ["11", "18", "29"] {
+        expect shown.text_at("matches.{at}.hold.start") == march("{date}T23:00")
+      }
+
+      expect rita.get(first).text_at("earliest_start") == march("10T00:00")
+      expect rita.get(first).text_at("latest_finish") == march("12T00:00")
+      expect rita.get("{path}/matches/3").text_at("earliest_start") == march("17T01:30")
+      expect owls.get(path).text_at("rounds.0.start") == "2035-03-10T09:00:00+09:00"
+
+      kill()
+      start([])
+    }
+  })
+}
+
+test "a tournament without windows shows an empty calendar" with scenarios {
+  with_server(() => {
+    Duel { ann, path, .. } = start_duel()
+    expect ann.get(path).json_at("rounds") == "[]"
+  })
+}
+
+test "a broadcast has to be in its window, and follow the rounds before it in theirs"
+    with scenarios {
+  with_server(() => {
+    March { olga, path, final, .. } = start_dated()
+    decider = "{path}/matches/3"
+    expect is_refused(reserve(olga, final, march("16T18:00")), 409, "too_early")
+    expect is_refused(reserve(olga, final, march("18T23:01")), 409, "too_late")
+    expect is_refused(reserve(olga, decider, march("17T01:29")), 409, "too_early")
+    expect reserve(olga, decider, march("18T18:00")).text_at("status") == "reserved"
+  })
+}
+
+// Calendars that a tournament of two teams refuses, each with the field that's at fault.
+const bad_calendars: List<(List<Text>, Text)> = [
+  ([window("losers 1", "10T00:00", "12T00:00")], "rounds[0].round"),
+  ([final_window, first_window, final_window], "rounds[2].round"),
+  ([first_window, window("final", "17T00:00", "31T00:00")], "rounds[1].finish"),
+  ([window("final", "17T00:00", "17T00:00")], "rounds[0].finish"),
+  ([final_window.replace("03-17T00:00", "02-28T23:59")], "rounds[0].start"),
+]
+
+test "a new tournament's windows are for its own rounds, and inside its period" with scenarios {
+  with_server(() => {
+    March { olga, .. } = start_dated()
+    for (windows, field) in bad_calendars {
+      reply = create_dated(olga, windows)
+      expect reply.status() == 400 and reply.text_at("field") == field
+    }
+
+    expect create_dated(olga, [window("final", "01T00:00", "30T00:00")]).status() == 201
+  })
+}
+
+test "a window has to hold all of its round's matches" with scenarios {
+  with_server(() => {
+    March { olga, .. } = start_dated()
+    (_, _) = (sign_up("cy"), sign_up("di"))
+    teams = two_teams + `, {"name": "Hares", "captain": "cy"}, {"name": "Moles", "captain": "di"}`
+    tight = create_dated(olga, [window("winners 1", "10T18:00", "10T19:59")], teams)
+    expect is_refused(tight, 409, "no_room")
+
+    made = create_dated(olga, [window("winners 1", "10T18:00", "10T20:00")], teams)
+    for at, hour in [18, 19] {
+      expect made.text_at("matches.{at}.hold.start") == march("10T{hour}:00")
+    }
+  })
+}
+
 // Creates a tournament of four teams, with a referee and captains whose names begin with `name`.
 fn four_teams(olga: TestClient, name: Str) -> (Text, List<TestClient>, TestClient) {
   captains = List.filled_by(4, seed => sign_up("{name}{seed}"))
@@ -741,6 +849,10 @@ fn set_up_customer(name: Str) -> Customer {
     .replace(`"ann"`, "\"{name}0\"")
     .replace(`"bo"`, "\"{name}1\"")
     .replace(`"referees": ["olga"]`, "\"zone\": \"UTC\", \"referees\": [\"{name}2\", \"{name}3\"]")
+    .replace(
+      `"terms"`,
+      `"rounds": [{"round": "final", "start": "2027-03-10", "finish": "2027-03-12"}], "terms"`,
+    )
   expect olga.delete("/tournaments/{olga.post("/tournaments", spare).text_at("id")}").status()
     == 204
 

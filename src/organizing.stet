@@ -9,7 +9,7 @@ import ./access
 import ./broadcasts
 import ./changes
 import ./holds
-import ./inputs { Period, invalid }
+import ./inputs { Period, RoundPeriod, invalid }
 import ./spans
 import ./state { database }
 import ./tournament {
@@ -38,6 +38,7 @@ data NewTournament is Json {
   terms: Terms,
   teams: NewTeams,
   referees: NewReferees,
+  rounds: List<RoundPeriod> = [],
 }
 
 fn create(caller: Staff<Text>, request: Request, new: NewTournament) -> Response {
@@ -59,6 +60,7 @@ fn create(caller: Staff<Text>, request: Request, new: NewTournament) -> Response
       tournament.referees.push(Referee { person })
     }
 
+    tournament.rounds = inputs.calendar(tournament, new.rounds, home)
     id = tx.new_id()
     elsewhere = state.duties_elsewhere(id, tournament.referees)
     holds.draw_up(edit tournament, elsewhere, now)

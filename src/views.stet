@@ -4,7 +4,7 @@ import zone { Zone }
 import ./bracket { Source }
 import ./broadcasts
 import ./conduct { Conduct, Evidence, distinct_minutes, met_requirements }
-import ./inputs { Period }
+import ./inputs { Period, RoundPeriod }
 import ./negotiation { Negotiation }
 import ./offers { Answer }
 import ./results
@@ -19,6 +19,7 @@ pub data TournamentView is Json {
   zone: Text,
   start: Text,
   finish: Text,
+  rounds: List<RoundPeriod>,
   terms: Terms,
   teams: List<TeamView>,
   referees: List<RefereeView>,
@@ -63,6 +64,10 @@ pub fn tournament_view(id: Str, tournament: Tournament, home: Zone, now: Minute)
     zone: tournament.zone,
     start: show_time(tournament.period.start, home),
     finish: show_time(tournament.period.finish, home),
+    rounds: tournament.rounds.map(window => {
+      Period { start, finish } = show_span(window.span, home)
+      RoundPeriod { round: window.round.title(), start, finish }
+    }),
     terms: tournament.terms,
     teams: List.filled_by(tournament.teams.size, at => team_view(tournament, at)),
     referees: tournament.referees.map(referee => {
