@@ -16,19 +16,33 @@ pub spec fn is_full_chance(tournament: Tournament, at: Int, due: Int, now: Int) 
     and leaves_room(tournament, at, max(first_start, due) + tournament.terms.offer_minutes)
 }
 
+// A new deadline, ahead of any bringing forward.
+spec fn first_promised(tournament: Tournament, at: Int, now: Int) -> Int {
+  require 0 <= at < tournament.matches.size
+
+  usual = now + tournament.terms.agree_minutes
+  window = tournament.window_of(tournament.matches[at].round) else return usual
+  max(usual, window.start - tournament.terms.reply_minutes)
+}
+
 // Whether `deadline` is the one that this match should now have.
 spec fn is_updated(was: Tournament, at: Int, deadline: Deadline?, now: Int) -> Bool {
   require 0 <= at < was.matches.size
 
   game = was.matches[at]
   :held(hold) = game.status else return deadline == game.deadline
-  promised = if game.deadline is some(earlier) { earlier.at } else { now + was.terms.agree_minutes }
+  promised = if game.deadline is some(earlier) { earlier.at } else { first_promised(was, at, now) }
   if not was.has_teams(at) or promised <= now { return deadline == game.deadline }
 
   deadline is some(set)
     and set.at == min(promised, max(hold.span.start - was.terms.reply_minutes, now + 1))
     and set.is_rushed
       == (game.deadline?.is_rushed == true or not is_full_chance(was, at, promised, now))
+    and if game.deadline is some(earlier) {
+      set.time_begins == earlier.time_begins
+    } else {
+      (set.time_begins else now) == promised - was.terms.agree_minutes and set.time_begins != now
+    }
 }
 
 // Gives a deadline to each match whose teams have become known, and brings forward any that the
@@ -47,7 +61,7 @@ pub fn update(edit tournament: Tournament, now: Minute) {
       if (old tournament).matches[at].deadline is some(earlier) {
         set == earlier
       } else {
-        set.at == now + tournament.terms.agree_minutes
+        set.at - tournament.terms.agree_minutes == (set.time_begins else now) >= now
       }
     }
   }
@@ -66,17 +80,26 @@ fn deadline_for(tournament: Tournament, at: Size, first_start: Minute, now: Minu
   (game, terms) = (tournament.matches[at], tournament.terms)
   :held(hold) = game.status else return game.deadline
   if not tournament.knows_teams(at) { return game.deadline }
-  var deadline = game.deadline else Deadline { at: now + terms.agree_minutes }
+  var deadline = game.deadline else new_deadline(tournament, at, now)
   if deadline.has_passed(now) { return deadline }  // The record that it closed mustn't change.
 
   // If the hold has to be the default time, the teams need notice of it.
   last_call = hold.span.start - terms.reply_minutes
   if last_call < deadline.at {
-    deadline = Deadline { at: max(last_call, now + 1), is_rushed: true }
+    deadline = Deadline { ..deadline, at: max(last_call, now + 1), is_rushed: true }
   }
 
   // Even a captain who waits until the deadline has to have enough time left to offer.
   room = timetable.latest_finish(tournament, at) - max(first_start, deadline.at)
   if room < terms.offer_minutes or hold.span.start < first_start { deadline.is_rushed = true }
   deadline
+}
+
+// Nobody has to agree sooner than a reply period before their round's window.
+fn new_deadline(tournament: Tournament, at: Size, now: Minute) -> Deadline {
+  terms = tournament.terms
+  usual = Deadline { at: now + terms.agree_minutes }
+  window = tournament.window_of(tournament.matches[at].round) else return usual
+  due = window.start - terms.reply_minutes
+  if due > usual.at { Deadline { at: due, time_begins: due - terms.agree_minutes } } else { usual }
 }

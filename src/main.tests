@@ -727,6 +727,8 @@ test "each round is held at the end of its window, and that outlasts a restart" 
         expect shown.text_at("matches.{at}.hold.start") == march("{date}T23:00")
       }
 
+      expect shown.text_at("matches.0.deadline") == march("09T12:00")
+      expect shown.json_at("matches.0.rushed") == "false"
       expect rita.get(first).text_at("earliest_start") == march("10T00:00")
       expect rita.get(first).text_at("latest_finish") == march("12T00:00")
       expect rita.get("{path}/matches/3").text_at("earliest_start") == march("17T01:30")
@@ -742,6 +744,44 @@ test "a tournament without windows shows an empty calendar" with scenarios {
   with_server(() => {
     Duel { ann, path, .. } = start_duel()
     expect ann.get(path).json_at("rounds") == "[]"
+  })
+}
+
+test "a match is agreed inside its window, may overrun it, and the next waits for its own"
+    with scenarios {
+  (reported, deadline) = each(("12T00:30", "16T12:00"), ("15T00:00", "17T00:00"))
+  with_server(() => {
+    March { owls, foxes, rita, first, final, .. } = start_dated()
+    wait_until("01T01:00")
+    expect is_refused(offer(owls, first, march("09T22:00"), march("10T02:00")), 409, "too_early")
+    expect is_refused(offer(owls, first, march("11T21:00"), march("12T01:00")), 409, "too_late")
+    expect offer(owls, first, march("11T20:00"), march("12T00:00")).status() == 201
+    wait_until("01T02:00")
+    expect accept(foxes, first, 1, march("11T23:00")).status() == 200
+
+    wait_until(reported)
+    expect report(rita, first, "Owls", march("12T00:20")).status() == 200
+    expect rita.get(final).text_at("match.deadline") == march(deadline)
+    expect rita.get(final).json_at("match.rushed") == "false"
+  })
+}
+
+test "a default time is inside the window, which an extension doesn't move" with scenarios {
+  with_server(() => {
+    March { olga, rita, path, first, .. } = start_dated()
+    wait_until("09T11:59")
+    expect not rita.get(first).contains("recommendation")
+    wait_until("09T12:00")
+    expect rita.get(first).text_at("recommendation.start") == march("10T00:00")
+    expect rita.get(first).text_at("recommendation.basis") == "earliest_open"
+    ruled = rita.post("{first}/ruling", `{"default_time":"2035-03-12T18:00"}`)
+    expect is_refused(ruled, 409, "too_late")
+
+    wait_until("12T00:00")
+    expect rita.get(first).text_at("recommendation.ruling") == "no_room"
+    expect olga.patch(path, `{"finish":"2035-04-05"}`).json_at("rounds")
+      == "[{first_window},{final_window}]"
+    expect rita.get(first).text_at("recommendation.ruling") == "no_room"
   })
 }
 
@@ -789,6 +829,8 @@ test "a window has to hold all of its round's matches" with scenarios {
     made = create_dated(olga, [window("winners 1", "10T18:00", "10T20:00")], teams)
     for at, hour in [18, 19] {
       expect made.text_at("matches.{at}.hold.start") == march("10T{hour}:00")
+      expect made.text_at("matches.{at}.deadline") == march("10T06:00")
+      expect made.json_at("matches.{at}.rushed") == "true"
     }
   })
 }

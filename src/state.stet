@@ -7,7 +7,7 @@ import ./offers { Offer }
 import ./soundness { is_sound }
 import ./spans { Minute, Span }
 import ./timetable
-import ./tournament { Deadline, Duty, Match, Outcome, Referee, Side, Tournament }
+import ./tournament { Deadline, Duty, Match, Outcome, Referee, Side, Terms, Tournament }
 
 pub data TournamentIndexes {
   person: store.Index<Text>,   // its captains and referees
@@ -330,10 +330,10 @@ fn has_fair_deadlines(was: Tournament?, saved: Tournament, now: Minute) -> Bool 
 
     is_fair = match (promised, game.deadline) {
       (none, none) => not (game.status is :held(_) and saved.knows_teams(at))
-      (none, some(set)) =>
-        saved.knows_teams(at) and (set.is_rushed or set.at == now + saved.terms.agree_minutes)
+      (none, some(set)) => saved.knows_teams(at) and is_set_by_terms(saved, game, set, now)
       (some(_), none) => false
-      (some(first), some(set)) => set == first or (set.is_rushed and now < set.at <= first.at)
+      (some(first), some(set)) => set == first
+        or (set.is_rushed and now < set.at <= first.at and set.time_begins == first.time_begins)
     }
 
     if not is_fair { return false }
@@ -352,10 +352,22 @@ fn has_fair_deadlines(was: Tournament?, saved: Tournament, now: Minute) -> Bool 
   true
 }
 
+// Whether the captains' time begins now, or as late as their round's window calls for, and runs in
+// full unless it's rushed.
+fn is_set_by_terms(tournament: Tournament, game: Match, set: Deadline, now: Minute) -> Bool {
+  Terms { agree_minutes, reply_minutes, .. } = tournament.terms
+  var begins = now
+  if tournament.window_of(game.round) is some(window) {
+    begins = max(now, window.start - reply_minutes - agree_minutes)
+  }
+
+  (set.time_begins else now) == begins and (set.is_rushed or set.at == begins + agree_minutes)
+}
+
 // Whether a deadline that's still to come should be rushed, and isn't.
 fn is_short_of_room(tournament: Tournament, at: Size, now: Minute) -> Bool {
   (game, terms) = (tournament.matches[at], tournament.terms)
-  (:held(hold), some(Deadline { at: due, is_rushed: false })) =
+  (:held(hold), some(Deadline { at: due, is_rushed: false, time_begins: _ })) =
     (game.status, game.deadline) else return false
   if due <= now { return false }
 

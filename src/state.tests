@@ -281,6 +281,25 @@ test "a deadline is set by the terms, and moves only to be rushed before it has 
   expect broken_by(cup(2), it => it.matches[1].deadline = Deadline { at: 500 }) == unfair_deadline
 }
 
+test "the captains' time begins as their window calls for, and never moves" {
+  waiting = Deadline { at: 1_900, time_begins: 1_400 }
+  cases: List<(Deadline?, Deadline, Bool)> = [
+    (none, waiting, true),
+    (none, Deadline { at: 500 }, false),
+    (none, Deadline { at: 1_900 }, false),
+    (none, Deadline { at: 1_899, time_begins: 1_399 }, false),
+    (waiting, Deadline { ..waiting, at: 600, is_rushed: true }, true),
+    (waiting, Deadline { at: 600, is_rushed: true }, false),
+  ]
+
+  for (was, saved, is_fair) in cases {
+    var made = cup(2, rounds: [dated(:winners(1), 2_000, 3_000)])
+    made.matches[0].deadline = was
+    expect broken_by(made, it => it.matches[0].deadline = saved)
+      == if is_fair { "" } else { unfair_deadline }
+  }
+}
+
 // Moves the holds of a two-team tournament's first match and final, and leaves the deadline alone.
 fn move_holds(edit made: Tournament, first: Minute, final: Minute) {
   made.matches[0].status = :held(Slot { span: made.span_from(first), referee: 0 })

@@ -25,7 +25,7 @@ pub type RestMinutes = Int where 0 <= it <= 525_600
 pub data Terms {
   match_minutes: Minutes,
   rest_minutes: RestMinutes,
-  agree_minutes: Minutes,  // from when a match's teams are known to its deadline
+  agree_minutes: Minutes,  // from when the captains' time begins to their deadline
   offer_minutes: Minutes,  // how much time each team has to offer by the deadline
   reply_minutes: Minutes,  // how soon a team has to reply to an offer
 }
@@ -52,7 +52,12 @@ pub type Status =
   | not_needed  // a decider, after a final that settled the tournament
 
 // A rushed deadline left the captains less time or less room than the terms promise.
-pub data Deadline { at: Minute, is_rushed: Bool = false }
+pub data Deadline {
+  at: Minute,
+  is_rushed: Bool = false,
+  // when the captains' time begins, if their round's window put that off
+  time_begins: Minute? = none,
+}
 
 pub fn Deadline.has_passed(self, now: Minute) -> Bool { now >= @at }
 
