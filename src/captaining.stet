@@ -44,7 +44,7 @@ fn accept(
   offer: Int,
   chosen: Acceptance,
 ) -> Response {
-  recorded: List<Str> = ["too_early", "too_late", "no_referee"]
+  recorded: List<Str> = ["too_early", "too_late", "no_referee", "short_notice"]
   as_captain(caller, request, id, number, 200, recorded, (talks, side, now) => {
     start = inputs.minute(chosen.start, talks.tournament.zone_for(caller.id), "start")
     talks.accept(side, offer, start, now)
@@ -63,7 +63,7 @@ fn decline(caller: SignedIn<Text>, request: Request, id: Str, number: Int, offer
 }
 
 // Takes a step for the caller's team in one change, and replies with the negotiation as it then is.
-// A step that's refused saves nothing, unless its code is one of `recorded`.
+// A step that's refused saves nothing, unless its code is one of `recorded` and it edited an offer.
 fn as_captain(
   caller: SignedIn<Text>,
   request: Request,
@@ -102,8 +102,9 @@ fn take_step(
 ) -> http.Attempt<Response> {
   var talks = access.negotiation_for(state, caller, id, number)
   side = access.side_of(talks, caller)
+  offers_before = talks.offers
   step(edit talks, side, now) catch e {
-    state.save_negotiation(id, talks)
+    if talks.offers != offers_before { state.save_negotiation(id, talks) }
     return :refused(e)
   }
 

@@ -5,7 +5,13 @@ import ./spans { Minute, Span }
 import ./tournament { Side, Terms }
 
 // All that a team is judged on. Every offer lies inside `period`.
-pub data Evidence { offers: List<Offer>, terms: Terms, period: Span, deadline: Minute }
+pub data Evidence {
+  offers: List<Offer>,
+  terms: Terms,
+  period: Span,
+  deadline: Minute,
+  time_begins: Minute?,
+}
 
 // A team's availability, as the claims use it: the minutes that are in at least one of the offers
 // that it made before the deadline.
@@ -15,13 +21,24 @@ pub spec fn distinct_minutes(evidence: Evidence, side: Side) -> Int {
   count_covered(own.flat_map(offer => offer.times), period.start, period.finish)
 }
 
+// When the reply to an offer falls due, as the claims use it: a reply period after the offer, or
+// after the captains' time begins if the offer came sooner.
+pub spec fn falls_due(evidence: Evidence, offer: Offer) -> Int {
+  if evidence.time_begins is some(begins) and offer.made_at < begins {
+    begins + evidence.terms.reply_minutes
+  } else {
+    offer.made_at + evidence.terms.reply_minutes
+  }
+}
+
 // Whether this team's reply to the offer fell due before `until`, and neither it nor an attempt to
 // accept came in time.
-pub spec fn missed_reply(offer: Offer, side: Side, terms: Terms, until: Int) -> Bool {
+pub spec fn missed_reply(evidence: Evidence, offer: Offer, side: Side, until: Int) -> Bool {
+  due = falls_due(evidence, offer)
   offer.side != side
-    and offer.made_at + terms.reply_minutes < until
-    and not (offer.reply is some(reply) and reply.made_at - offer.made_at <= terms.reply_minutes)
-    and not (offer.tried_at is some(tried) and tried - offer.made_at <= terms.reply_minutes)
+    and due < until
+    and not (offer.reply is some(reply) and reply.made_at <= due)
+    and not (offer.tried_at is some(tried) and tried <= due)
 }
 
 // The requirements, as the claims use them. Before the deadline, the team offered enough distinct
@@ -29,7 +46,7 @@ pub spec fn missed_reply(offer: Offer, side: Side, terms: Terms, until: Int) -> 
 pub spec fn met_requirements(evidence: Evidence, side: Side) -> Bool {
   distinct_minutes(evidence, side) >= evidence.terms.offer_minutes
     and every offer in evidence.offers {
-      not missed_reply(offer, side, evidence.terms, evidence.deadline)
+      not missed_reply(evidence, offer, side, evidence.deadline)
     }
 }
 
@@ -39,7 +56,7 @@ pub data Conduct { offered_minutes: Int, missed_replies: Int, meets_requirements
 pub fn Evidence.conduct(self, side: Side, now: Minute) -> Conduct {
   claim result.offered_minutes == distinct_minutes(self, side)
   claim result.missed_replies
-    == @offers.count(offer => missed_reply(offer, side, @terms, min(now, @deadline)))
+    == @offers.count(offer => missed_reply(self, offer, side, min(now, @deadline)))
   claim result.meets_requirements
     == (result.offered_minutes >= @terms.offer_minutes and result.missed_replies == 0)
   claim if now >= @deadline { result.meets_requirements == met_requirements(self, side) }
@@ -62,6 +79,12 @@ pub fn Evidence.conduct(self, side: Side, now: Minute) -> Conduct {
 // Returns the last minute in which a reply is in time. An offer that comes too near the deadline
 // needs no reply, so that a team can't trap its opponent with one.
 pub fn Evidence.reply_due(self, offer: Offer) -> Minute? {
-  due = offer.made_at + @terms.reply_minutes
+  claim if falls_due(self, offer) < @deadline {
+    result == falls_due(self, offer)
+  } else {
+    result is none
+  }
+
+  due = offer.last_timely_minute(@terms, @time_begins)
   if due < @deadline { due } else { none }
 }

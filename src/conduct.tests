@@ -2,11 +2,9 @@ import ./offers { Reply }
 import ./samples { span, usual_terms }
 
 // 240 minutes have to be offered by minute 500, and a reply is due within 100.
-fn judged(offers: List<Offer>, now: Minute = 500) -> Conduct {
-  Evidence { offers, terms: usual_terms, period: span(1_000, 10_000), deadline: 500 }.conduct(
-    0,
-    now,
-  )
+fn judged(offers: List<Offer>, now: Minute = 500, time_begins: Minute? = none) -> Conduct {
+  period = span(1_000, 10_000)
+  Evidence { offers, terms: usual_terms, period, deadline: 500, time_begins }.conduct(0, now)
 }
 
 fn own(start: Minute, finish: Minute, made_at: Minute = 0) -> Offer {
@@ -40,4 +38,11 @@ test "a reply isn't missed before it's due, or if it's due after the deadline" {
   expect judged([theirs(10, none)], now: 111).missed_replies == 1
   expect judged([theirs(399, none)]).missed_replies == 1
   expect judged([theirs(400, none)], now: 9_000).missed_replies == 0
+}
+
+test "an offer from before the captains' time counts, and its reply period runs from then" {
+  expect judged([own(1_000, 1_240, 10), theirs(10, 300)], time_begins: 200).meets_requirements
+  expect judged([theirs(10, 301)], time_begins: 200).missed_replies == 1
+  expect judged([theirs(250, 350), theirs(250, 351)], time_begins: 200).missed_replies == 1
+  expect judged([theirs(10, none)], time_begins: 400).missed_replies == 0
 }

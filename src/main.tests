@@ -563,6 +563,18 @@ test "an old offer can't be accepted at less than a reply period's notice" with 
   })
 }
 
+test "short notice after the reply was due saves nothing, so a full disk makes no difference"
+    with scenarios {
+  with_server(() => {
+    March { owls, foxes, first, .. } = start_march()
+    expect offer(owls, first, march("02T18:00"), march("02T22:00")).status() == 201
+    wait_until("02T17:00")
+    scenarios.set_disk_fault(:full)
+    expect is_refused(accept(foxes, first, 1, march("02T18:00")), 409, "short_notice")
+    scenarios.set_disk_fault(:ok)
+  })
+}
+
 test "an offer can be accepted at any notice until its reply is due" with scenarios {
   is_late = each(false, true)
   with_server(() => {
@@ -763,6 +775,23 @@ test "a match is agreed inside its window, may overrun it, and the next waits fo
     expect report(rita, first, "Owls", march("12T00:20")).status() == 200
     expect rita.get(final).text_at("match.deadline") == march(deadline)
     expect rita.get(final).json_at("match.rushed") == "false"
+  })
+}
+
+test "the reply to an early offer is due a reply period after the captains' time begins"
+    with scenarios {
+  (declined, missed) = each(("08T00:00", 0), ("08T00:01", 1))
+  with_server(() => {
+    March { owls, foxes, first, .. } = start_dated()
+    wait_until("01T01:00")
+    offered = offer(owls, first, march("11T18:00"), march("11T22:00"))
+    expect offered.json_at("conduct.0.meets_requirements") == "true"
+    expect foxes.get(first).text_at("offers.0.reply_due") == march("08T00:00")
+
+    wait_until(declined)
+    expect foxes.post("{first}/offers/1/decline", "").status() == 200
+    wait_until("09T12:00")
+    expect foxes.get(first).int_at("conduct.1.missed_replies") == missed
   })
 }
 

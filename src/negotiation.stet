@@ -1,6 +1,6 @@
 // How two captains arrive at a time for their match.
 import error
-import ./conduct { Evidence, missed_reply }
+import ./conduct { Evidence, falls_due, missed_reply }
 import ./offers { Offer, Reply, max_offers_per_team }
 import ./soundness { is_sound }
 import ./spans { Minute, Span }
@@ -58,12 +58,14 @@ pub fn Negotiation.evidence(self, deadline: Deadline) -> Evidence {
   // The claims about forfeits call this too, so it mustn't leave anything out.
   claim result.offers == @offers and result.deadline == deadline.at
   claim result.terms == @tournament.terms and result.period == @tournament.period
+  claim result.time_begins == deadline.time_begins
 
   Evidence {
     offers: @offers,
     terms: @tournament.terms,
     period: @tournament.period,
     deadline: deadline.at,
+    time_begins: deadline.time_begins,
   }
 }
 
@@ -120,8 +122,19 @@ spec fn Negotiation.is_offered(self, side: Side, number: Int, start: Int) -> Boo
     and spans.fits(offer.times, start, @tournament.terms.match_minutes)
 }
 
+// Whether a reply to the offer with this number would be in time.
+spec fn Negotiation.is_in_time(self, number: Int, now: Int) -> Bool {
+  @offers.get(number - 1) is some(offer)
+    and if @deadline() is some(deadline) {
+      now <= falls_due(@evidence(deadline), offer)
+    } else {
+      now <= offer.made_at + @tournament.terms.reply_minutes
+    }
+}
+
 // Books the match. An offer holds nothing, so its time is checked again. If that fails, the offer
-// records the attempt, which the caller has to save.
+// records the attempt, which the caller has to save. So it does at short notice, until the reply is
+// due.
 pub fn Negotiation.accept(edit self, side: Side, number: Int, start: Minute, now: Minute) {
   claim if succeeds {
     adds_reply(old @offers, @offers, side, number, Reply { answer: :accepted, made_at: now })
@@ -129,18 +142,20 @@ pub fn Negotiation.accept(edit self, side: Side, number: Int, start: Minute, now
 
   claim if is_sound(old @tournament) { is_sound(@tournament) }
 
-  // A refusal changes nothing, except to record an attempt at an offered start that wasn't open.
+  // A refusal changes nothing, except to record an attempt at an offered start that wasn't open, or
+  // one that was in time.
   claim if fails {
     @tournament == old @tournament
-      and if (old self).is_offered(side, number, start) and not (old self).can_book(start, now) {
-        was = (old @offers)[number - 1]
-        @offers == (old @offers).with_item_at(number - 1, Offer {
-          ..was,
-          tried_at: min(was.tried_at else now, now),
-        })
-      } else {
-        @offers == old @offers
-      }
+      and if (old self).is_offered(side, number, start)
+          and (not (old self).can_book(start, now) or (old self).is_in_time(number, now)) {
+            was = (old @offers)[number - 1]
+            @offers == (old @offers).with_item_at(number - 1, Offer {
+              ..was,
+              tried_at: min(was.tried_at else now, now),
+            })
+          } else {
+            @offers == old @offers
+          }
   }
 
   // It's booked at the chosen start, and the opponent offered every minute of it.
@@ -149,8 +164,8 @@ pub fn Negotiation.accept(edit self, side: Side, number: Int, start: Minute, now
       and spans.fits(@offers[number - 1].times, start, @tournament.terms.match_minutes)
   }
 
-  // **No ambush.** The team that offered has a reply period's notice, unless it was still waiting
-  // for the reply.
+  // **No ambush.** The team that offered has a reply period's notice, unless its offer is at most
+  // that old.
   claim if succeeds {
     wait = @tournament.terms.reply_minutes
     @tournament.matches[@at].slot() is some(slot)
@@ -163,10 +178,10 @@ pub fn Negotiation.accept(edit self, side: Side, number: Int, start: Minute, now
   }
 
   // **Yes is a reply.** Booked or not, a team that says it in time has never missed that reply.
-  claim if (old self).is_offered(side, number, start) {
-    (terms, offer) = (@tournament.terms, @offers[number - 1])
-    now > offer.made_at + terms.reply_minutes
-      or every until: Minute { not missed_reply(offer, side, terms, until) }
+  claim if (old self).is_offered(side, number, start) and (old self).deadline() is some(deadline) {
+    (evidence, offer) = ((old self).evidence(deadline), @offers[number - 1])
+    now > falls_due(evidence, offer)
+      or every until: Minute { not missed_reply(evidence, offer, side, until) }
   }
 
   @check_open()
@@ -178,13 +193,14 @@ pub fn Negotiation.accept(edit self, side: Side, number: Int, start: Minute, now
 
   var booked = copy @tournament
   timetable.book(edit booked, @at, start, :agreed, @elsewhere, now) catch e {
-    // Even if the clock was set back, a late attempt mustn't hide a timely one.
-    @offers[offer_at].tried_at = min(@offers[offer_at].tried_at else now, now)
+    @offers[offer_at].record_attempt(now)
     fail e
   }
 
   notice = @tournament.terms.reply_minutes
   if now > @offers[offer_at].made_at + notice and start < now + notice {
+    due = @offers[offer_at].last_timely_minute(@tournament.terms, @deadline()?.time_begins)
+    if now <= due { @offers[offer_at].record_attempt(now) }
     fail error.conflict(
       "an offer this old can't be accepted for a start before {spans.moment_of(now + notice)}",
       code: "short_notice",

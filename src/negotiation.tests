@@ -1,4 +1,5 @@
-import ./samples { cup, refusal, span }
+import ./samples { cup, dated, refusal, span, usual_terms }
+import ./tournament { Terms }
 
 // Its window is from 1,000 to 9,580, and the referee is held for the other match from 9,520.
 fn first_of_four() -> Negotiation { Negotiation { tournament: cup(4), at: 0 } }
@@ -100,4 +101,16 @@ test "short notice is refused last, and also after the deadline or a timely atte
   expect refusal(() => talks.accept(1, 1, 1_441, 1_400)) == "no_referee"
   expect refusal(() => talks.accept(1, 1, 1_440, 1_341)) == "short_notice"
   talks.accept(1, 1, 1_440, 1_340)
+}
+
+test "an acceptance at short notice is an attempt until the reply is due" {
+  // The captains' time begins at 1,850, so the reply falls due at 1,950.
+  terms = Terms { ..usual_terms, agree_minutes: 50 }
+  made = cup(2, terms: terms, rounds: [dated(:winners(1), 2_000, 3_000)])
+  var talks = Negotiation { tournament: made, at: 0 }
+  talks.offer(0, [span(2_000, 3_000)], 0)
+
+  now = each(1_950, 1_951)
+  expect refusal(() => talks.accept(1, 1, 2_000, now)) == "short_notice"
+  expect talks.offers[0].tried_at == if now == 1_950 { some(now) } else { none }
 }

@@ -1,6 +1,6 @@
 // The record of what the two captains of a match have said.
 import ./spans { Minute, Span }
-import ./tournament { Side }
+import ./tournament { Side, Terms }
 
 pub const max_offers_per_team = 50
 pub const max_times_per_offer = 20
@@ -17,3 +17,12 @@ pub data Offer {
   // the opponent's earliest acceptance of a start that couldn't be booked
   tried_at: Minute? = none,
 }
+
+// Nobody is on call before the captains' time begins, so a sooner offer's reply period runs from
+// then.
+pub fn Offer.last_timely_minute(self, terms: Terms, time_begins: Minute?) -> Minute {
+  max(@made_at, time_begins else @made_at) + terms.reply_minutes
+}
+
+// Even if the clock was set back, a late attempt mustn't hide a timely one.
+pub fn Offer.record_attempt(edit self, now: Minute) { @tried_at = min(@tried_at else now, now) }
