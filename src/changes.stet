@@ -5,7 +5,8 @@ import ./holds
 import ./soundness { is_sound }
 import ./spans { Minute }
 import ./staffing { is_staffed }
-import ./tournament { Duty, Referee, Tournament }
+import ./timetable
+import ./tournament { Calendar, Duty, Referee, Tournament }
 import ./chances
 
 pub fn extend(edit tournament: Tournament, finish: Minute, elsewhere: [Duty], now: Minute) {
@@ -20,6 +21,40 @@ pub fn extend(edit tournament: Tournament, finish: Minute, elsewhere: [Duty], no
   tournament.period.finish = finish
   holds.relax_holds(edit tournament, elsewhere, now)
   deadlines.update(edit tournament, now)
+}
+
+// Replaces the rounds' windows. Holds move, but not bookings.
+pub fn set_rounds(edit tournament: Tournament, rounds: Calendar, elsewhere: [Duty], now: Minute) {
+  claim if is_sound(old tournament) { is_sound(tournament) }
+  claim if is_staffed(old tournament, elsewhere) { is_staffed(tournament, elsewhere) }
+
+  var changed = Tournament { ..tournament, rounds }
+  if rules_out_a_booking(changed) {
+    fail error.conflict("those dates would rule out a match that's booked", code: "round_booked")
+  }
+
+  if only_widens(tournament, changed) {
+    holds.relax_holds(edit changed, elsewhere, now)
+  } else {
+    changed = holds.make_way(tournament, changed, elsewhere, now)
+  }
+
+  tournament = changed
+  deadlines.update(edit tournament, now)
+}
+
+fn rules_out_a_booking(tournament: Tournament) -> Bool {
+  timetable.first_early_booking(tournament) is not none or tournament.matches.any(game => {
+    game.status is :booked(booking)
+      and not tournament.dates_of(game.round).contains(booking.slot.span)
+  })
+}
+
+// Whether each match that's still to be played keeps all of its dates.
+fn only_widens(was: Tournament, changed: Tournament) -> Bool {
+  was.matches.all(game => {
+    game.slot() is none or changed.dates_of(game.round).contains(was.dates_of(game.round))
+  })
 }
 
 // Adds a referee, or replaces the times at which one is away. Their holds move, but not their

@@ -1,6 +1,6 @@
 import ./broadcasts
 import ./results
-import ./samples { cup, referee, refusal, slot_starts, span }
+import ./samples { cup, dated, referee, refusal, slot_starts, span }
 import ./spans { Span }
 import ./timetable
 import ./tournament { Deadline }
@@ -98,4 +98,55 @@ test "a hold that's already overdue isn't moved into the rest after a booked fee
   timetable.book(edit made, 1, 9_520, :agreed, [], 0)
   expect refusal(() => set_referee(edit made, away(0, [span(9_669, 9_670)]), [], 9_530))
     == "no_room"
+}
+
+test "a calendar can't rule out a booking, which is refused ahead of a lack of room" {
+  var made = cup(2)
+  timetable.book(edit made, 0, 2_000, :agreed, [], 0)
+  cramped = dated(:final, 5_000, 5_001)
+  for window in [dated(:winners(1), 2_001, 3_000), dated(:winners(1), 1_000, 2_059)] {
+    expect refusal(() => set_rounds(edit made, [window, cramped], [], 0)) == "round_booked"
+  }
+
+  // A booking counts until it has a result, even when its time has passed.
+  later = dated(:winners(1), 3_000, 4_000)
+  expect refusal(() => set_rounds(edit made, [later], [], 2_500)) == "round_booked"
+  expect refusal(() => set_rounds(edit made, [cramped], [], 0)) == "no_room"
+  set_rounds(edit made, [dated(:winners(1), 2_000, 2_060)], [], 0)
+}
+
+test "a calendar can't take the last time of a match that has missed its hold" {
+  // Match 0's hold is from 9,460 to 9,520. With match 1 out of the way, it can start until 9,520.
+  var made = cup(4)
+  results.forfeit(edit made, 1, 1, [], 600)
+  expect refusal(() => set_rounds(edit made, [dated(:winners(1), 2_000, 9_530)], [], 9_470))
+    == "no_room"
+
+  set_rounds(edit made, [dated(:winners(1), 2_000, 9_531)], [], 9_470)
+  expect timetable.open_starts(made, 0, [], 9_470) == [span(9_471, 9_472)]
+}
+
+test "widening moves no hold earlier, whatever happens to the window of a decided round" {
+  // A reservation leaves match 4 held at 9,430. Planning afresh would give that time to match 6.
+  var made = cup(8, rounds: [dated(:decider, 9_000, 10_000)])
+  broadcasts.reserve(edit made, 7, 9_370, "main", [], [], 0)
+  for at in 0..4 { results.forfeit(edit made, at, 1, [], 8_700) }
+  before = slot_starts(made)
+
+  set_rounds(
+    edit made,
+    [dated(:winners(1), 9_990, 9_991), dated(:decider, 8_000, 10_000)],
+    [],
+    8_700,
+  )
+  for at, held in slot_starts(made) { expect held >= before[at] }
+}
+
+test "a broadcast that's at risk doesn't keep its feeder's window from being widened" {
+  var made = cup(2, rounds: [dated(:winners(1), 2_000, 3_000)])
+  broadcasts.reserve(edit made, 1, 5_000, "main", [], [], 0)
+  expect not broadcasts.is_at_risk(made, 1, 5_000, 4_909)
+  expect broadcasts.is_at_risk(made, 1, 5_000, 4_910)
+  set_rounds(edit made, [], [], 4_910)
+  expect slot_starts(made) == [4_910, 5_000, 9_940]
 }

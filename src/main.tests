@@ -729,6 +729,15 @@ fn start_dated() -> March {
   March { olga, owls, foxes, rita, path, first: "{path}/matches/1", final: "{path}/matches/2" }
 }
 
+fn put_rounds(client: TestClient, path: Str, windows: [Text]) -> Reply {
+  client.put("{path}/rounds", "\{\"rounds\": [{windows.join(", ")}]}")
+}
+
+// Gives match 1 these dates, and leaves the final its own.
+fn move_first(olga: TestClient, path: Str, start: Str, finish: Str) -> Reply {
+  put_rounds(olga, path, [window("winners 1", start, finish), final_window])
+}
+
 test "each round is held at the end of its window, and that outlasts a restart" with scenarios {
   with_server(() => {
     March { owls, rita, path, first, .. } = start_dated()
@@ -795,7 +804,8 @@ test "the reply to an early offer is due a reply period after the captains' time
   })
 }
 
-test "a default time is inside the window, which an extension doesn't move" with scenarios {
+test "a match that has missed its window is rescued by widening that, and not by an extension"
+    with scenarios {
   with_server(() => {
     March { olga, rita, path, first, .. } = start_dated()
     wait_until("09T11:59")
@@ -811,6 +821,11 @@ test "a default time is inside the window, which an extension doesn't move" with
     expect olga.patch(path, `{"finish":"2035-04-05"}`).json_at("rounds")
       == "[{first_window},{final_window}]"
     expect rita.get(first).text_at("recommendation.ruling") == "no_room"
+
+    widened = move_first(olga, path, "10T00:00", "14T00:00")
+    expect widened.text_at("matches.0.hold.start") == march("13T23:00")
+    expect widened.text_at("matches.0.deadline") == march("09T12:00")
+    expect rita.get(first).text_at("recommendation.start") == march("12T12:00")
   })
 }
 
@@ -823,6 +838,70 @@ test "a broadcast has to be in its window, and follow the rounds before it in th
     expect is_refused(reserve(olga, final, march("18T23:01")), 409, "too_late")
     expect is_refused(reserve(olga, decider, march("17T01:29")), 409, "too_early")
     expect reserve(olga, decider, march("18T18:00")).text_at("status") == "reserved"
+  })
+}
+
+test "a change of calendar has to suit the bookings and leave room, or changes nothing"
+    with scenarios {
+  with_server(() => {
+    March { olga, path, .. } = start_dated()
+    expect reserve(olga, "{path}/matches/3", march("18T18:00")).status() == 201
+    before = olga.get(path).body
+    refused: List<(List<Text>, Str)> = [
+      ([final_window, window("decider", "20T00:00", "22T00:00")], "round_booked"),
+      ([window("final", "18T16:31", "21T00:00")], "round_booked"),
+      ([window("final", "09T00:00", "10T02:29")], "no_room"),
+    ]
+
+    for (windows, code) in refused {
+      expect is_refused(put_rounds(olga, path, [first_window] + windows), 409, code)
+      expect olga.get(path).body == before
+    }
+
+    taken = put_rounds(olga, path, [first_window, window("final", "18T16:30", "21T00:00")])
+    expect taken.status() == 200 and taken.text_at("matches.1.hold.start") == march("18T16:30")
+    expect taken.text_at("matches.2.booking.start") == march("18T18:00")
+  })
+}
+
+test "an acceptance at short notice before the reply is due is kept as an attempt" with scenarios {
+  with_server(() => {
+    March { olga, owls, foxes, rita, path, first, .. } = start_dated()
+    wait_until("01T00:30")
+    expect move_first(olga, path, "02T00:00", "12T00:00").text_at("matches.0.deadline")
+      == march("09T12:00")
+    wait_until("01T01:00")
+    expect offer(owls, first, march("02T18:00"), march("02T22:00")).status() == 201
+    expect rita.get(first).text_at("offers.0.reply_due") == march("08T00:00")
+
+    wait_until("02T17:00")
+    expect is_refused(accept(foxes, first, 1, march("02T18:00")), 409, "short_notice")
+    expect rita.get(first).text_at("offers.0.tried_at") == march("02T17:00")
+    wait_until("09T12:00")
+    expect rita.get(first).int_at("conduct.1.missed_replies") == 0
+  })
+}
+
+test "moving a window up rushes the deadline for good, and offers still count" with scenarios {
+  with_server(() => {
+    March { olga, owls, foxes, rita, path, first, .. } = start_dated()
+    wait_until("01T01:00")
+    expect offer(owls, first, march("11T18:00"), march("11T22:00")).status() == 201
+    wait_until("01T02:00")
+    moved = move_first(olga, path, "02T00:00", "04T00:00")
+    expect moved.text_at("matches.0.hold.start") == march("03T23:00")
+
+    wait_until("01T03:00")
+    expect is_refused(accept(foxes, first, 1, march("11T18:00")), 409, "too_late")
+    expect rita.get(first).json_at("conduct.0.meets_requirements") == "true"
+
+    wait_until("01T04:00")
+    back = move_first(olga, path, "10T00:00", "12T00:00")
+    expect back.text_at("matches.0.hold.start") == march("11T23:00")
+    for shown in [moved, back] {
+      expect shown.text_at("matches.0.deadline") == march("03T11:00")
+      expect shown.json_at("matches.0.rushed") == "true"
+    }
   })
 }
 
@@ -844,6 +923,53 @@ test "a new tournament's windows are for its own rounds, and inside its period" 
     }
 
     expect create_dated(olga, [window("final", "01T00:00", "30T00:00")]).status() == 201
+  })
+}
+
+test "only an organizer changes the calendar, which may be emptied" with scenarios {
+  with_server(() => {
+    March { olga, owls, rita, path, .. } = start_dated()
+    for client in [rita, owls] { expect put_rounds(client, path, []).status() == 403 }
+    expect olga.put("{path}/rounds", "\{}").status() == 400
+    for (windows, field) in bad_calendars {
+      reply = put_rounds(olga, path, windows)
+      expect reply.status() == 400 and reply.text_at("field") == field
+    }
+
+    emptied = put_rounds(olga, path, [])
+    expect emptied.json_at("rounds") == "[]"
+    expect emptied.text_at("matches.0.hold.start") == march("29T20:00")
+    expect emptied.text_at("matches.0.deadline") == march("09T12:00")
+  })
+}
+
+test "an organizer who captains a team changes the calendar in their team's zone" with scenarios {
+  with_server(() => {
+    March { olga, rita, .. } = start_dated()
+    made = create_dated(olga, [], two_teams.replace(`"ann"`, `"olga"`))
+    path = "/tournaments/{made.text_at("id")}"
+    changed =
+      put_rounds(olga, path, [`{"round":"final","start":"2035-03-20","finish":"2035-03-22"}`])
+    expect changed.text_at("rounds.0.start") == "2035-03-20T00:00:00+09:00"
+    expect rita.get(path).text_at("rounds.0.start") == march("19T15:00")
+  })
+}
+
+test "when an acceptance races a change that rules it out, just one is taken" with scenarios {
+  with_server(() => {
+    March { olga, owls, foxes, path, first, .. } = start_dated()
+    expect offer(owls, first, march("11T18:00"), march("11T22:00")).status() == 201
+    replies = simulate(only: [], () => tasks.map_index(2, i => {
+      if i == 0 {
+        accept(foxes, first, 1, march("11T18:00"))
+      } else {
+        move_first(olga, path, "05T00:00", "07T00:00")
+      }
+    }))
+
+    is_booked = olga.get(first).text_at("match.status") == "agreed"
+    (taken, code) = if is_booked { (0, "round_booked") } else { (1, "too_late") }
+    expect replies[taken].status() == 200 and is_refused(replies[1 - taken], 409, code)
   })
 }
 
@@ -930,6 +1056,8 @@ fn set_up_customer(name: Str) -> Customer {
   first = "{path}/matches/1"
   expect referee.put("{path}/referees/{name}ref", `{"away":[]}`).status() == 200
   expect olga.patch(path, `{"finish":"2027-03-21T00:00"}`).status() == 200
+  rounds = `{"rounds": [{"round": "final", "start": "2027-03-10", "finish": "2027-03-19"}]}`
+  expect olga.put("{path}/rounds", rounds).status() == 200
   for number in [6, 7] {
     expect reserve(olga, "{path}/matches/{number}", "2027-03-1{number}T12:00", name).status() == 201
   }
@@ -964,6 +1092,7 @@ fn set_up_customer(name: Str) -> Customer {
     staff_only: [
       "POST /tournaments",
       "PATCH DELETE /tournaments/:id",
+      "/tournaments/:id/rounds",
       "/tournaments/:id/matches/:number/broadcast",
       "/tournaments/:id/matches/:number/booking",
     ],
@@ -1025,6 +1154,7 @@ test "a stranger can't tell that a tournament exists" with scenarios {
     made = worlds.secretly(owner: olga, outsiders: outsiders, () => olga.post("/tournaments", duel))
     first = "/tournaments/{made.text_at("id")}/matches/1"
     for outsider in outsiders {
+      _ = put_rounds(outsider, "/tournaments/{made.text_at("id")}", [])
       _ = outsider.delete("{first}/booking")
       _ = reserve(outsider, first, "2027-03-10T18:00")
       _ = outsider.post("{first}/ruling", `{"forfeit":"Foxes"}`)

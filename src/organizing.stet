@@ -21,6 +21,7 @@ pub fn add_routes(edit router: http.Router<Text>) {
   router.write("POST /tournaments", create)
   router.write("PATCH /tournaments/:id", extend)
   router.write("DELETE /tournaments/:id", delete)
+  router.write("PUT /tournaments/:id/rounds", set_rounds)
   router.write("PUT /tournaments/:id/referees/:name", set_referee)
   router.write("POST /tournaments/:id/matches/:number/broadcast", reserve)
   router.write("DELETE /tournaments/:id/matches/:number/booking", cancel_booking)
@@ -103,6 +104,25 @@ fn extend(caller: Staff<Text>, request: Request, id: Str, sent: Extension) -> Re
     home = tournament.zone_for(caller.id)
     finish = inputs.minute(sent.finish, home, "finish")
     changes.extend(edit tournament, finish, state.duties_elsewhere(id, tournament.referees), now)
+    state.tournaments.put(id, tournament)
+    http.json_of(200, views.tournament_view(id, tournament, home, now))
+  })
+}
+
+data NewRounds is Json { rounds: List<RoundPeriod> }
+
+fn set_rounds(caller: Staff<Text>, request: Request, id: Str, sent: NewRounds) -> Response {
+  database.write(request, caller, (state, tx) => {
+    now = spans.minute_of(tx.now)
+    var tournament = error.found(state.tournaments.get(id))
+    home = tournament.zone_for(caller.id)
+    rounds = inputs.calendar(tournament, sent.rounds, home)
+    changes.set_rounds(
+      edit tournament,
+      rounds,
+      state.duties_elsewhere(id, tournament.referees),
+      now,
+    )
     state.tournaments.put(id, tournament)
     http.json_of(200, views.tournament_view(id, tournament, home, now))
   })
