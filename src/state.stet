@@ -137,6 +137,17 @@ pub State is saved_state.Stored {
 
     tx.guard_rule("every slot leaves room for the later rounds", has_room)
 
+    calendar_kept = tournaments.all_changes(before.tournaments, (_, was, saved) => {
+      (was, saved) is not (some(earlier), some(later))
+        or earlier.rounds == later.rounds
+        or (tx.role >= access.organizer_role and keeps_bookings(earlier, later))
+    })
+
+    tx.guard_rule(
+      "only an organizer changes the calendar, and that moves no booking",
+      calendar_kept,
+    )
+
     final_results = tournaments.all_changes(before.tournaments, (_, was, saved) => {
       (was, saved) is not (some(earlier), some(later)) or keeps_results(earlier, later)
     })
@@ -221,6 +232,12 @@ fn slots_leave_room(tournament: Tournament) -> Bool {
   }
 
   true
+}
+
+fn keeps_bookings(was: Tournament, saved: Tournament) -> Bool {
+  every at, game in was.matches {
+    game.status is not :booked(_) or saved.matches.get(at) == game
+  }
 }
 
 fn keeps_results(was: Tournament, saved: Tournament) -> Bool {

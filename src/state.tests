@@ -345,3 +345,17 @@ test "no match is booked outside its round's window" {
     expect broken_by(made, it => it.matches[0].status = :booked(booking)) == rule
   }
 }
+
+test "only an organizer changes the calendar, and that moves no booking" {
+  rule = "only an organizer changes the calendar, and that moves no booking"
+  var made = cup(2)
+  timetable.book(edit made, 0, 2_000, :agreed, [], 0)
+  var changed = copy made
+  changes.set_rounds(edit changed, [dated(:final, 5_000, 6_000)], [], 0)
+  expect broken_rule(holding(made), "olga", 1, it => it.tournaments.put("cup", changed)) == ""
+  expect broken_rule(holding(made), "referee0", it => it.tournaments.put("cup", changed)) == rule
+
+  changes.cancel_booking(edit changed, 0, [], 0)
+  if each(false, true) { timetable.book(edit changed, 0, 2_001, :agreed, [], 0) }
+  expect broken_rule(holding(made), "olga", 1, it => it.tournaments.put("cup", changed)) == rule
+}
