@@ -2,17 +2,18 @@
 // checks here look at each minute and each pair, and call none of the scheduling code.
 import random
 import server/saved_state
+import ./bracket
 import ./broadcasts
 import ./changes
 import ./negotiation { Negotiation }
 import ./offers { Offer }
 import ./results
 import ./rulings
-import ./samples { cup, referee, refusal, span }
+import ./samples { cup, dated, referee, refusal, span }
 import ./spans { Minute, Span }
 import ./state { State }
 import ./timetable
-import ./tournament { Channel, Referee, Side, Terms, Tournament }
+import ./tournament { Channel, Referee, RoundWindow, Side, Terms, Tournament }
 import ./views
 
 const terms = Terms {
@@ -31,7 +32,13 @@ type CupCount = Int where 1 <= it <= 3
 
 // Tournaments that share referees and channels. `cups` is a plain copy of what the store holds, so
 // that the checks don't depend on its indexes.
-data World { state: State = State {}, cups: List<Tournament> = [], now: Minute = 995 }
+data World {
+  state: State = State {},
+  cups: List<Tournament> = [],
+  now: Minute = 995,
+  // when the captains' time begins, by tournament, match and attempt
+  time_begins: Map<(Size, Size, Int), Minute> = Map(),
+}
 
 // Makes a change as this user, which no rule of the store may object to.
 fn World.save(edit self, user_id: Str, role: Int, change: fn(edit State)) {
@@ -56,6 +63,24 @@ fn World.add_cup(edit self, teams: Size, referees: Size, finish: Minute, first_r
 
   @save("olga", 1, state => state.tournaments.insert(id, made))
   @cups.push(made)
+  @note_new_talks(@cups.size - 1)
+}
+
+// Works out when the captains' time begins, for each match that they can newly negotiate.
+fn World.note_new_talks(edit self, which: Size) {
+  made = copy @cups[which]
+  for at, game in made.matches {
+    key = (which, at, game.attempt)
+    if game.status is not :held(_) or not made.knows_teams(at) or @time_begins.has(key) { continue }
+    var deadline = @now + 8
+    for window in made.rounds {
+      if window.round == game.round { deadline = max(deadline, window.span.start - 3) }
+    }
+
+    expect game.deadline is some(set)
+      and (set.at == deadline or (set.is_rushed and set.at < deadline))
+    @time_begins[key] = deadline - 8
+  }
 }
 
 fn World.talks(self, which: Size, at: Size) -> Negotiation {
@@ -106,6 +131,93 @@ fn World.act(edit self, edit rng: random.Rng) {
   }
 
   @cups[which] = talks.tournament
+  @note_new_talks(which)
+}
+
+// Widens, removes or redraws some windows, and checks the answer and what it did to the captains.
+fn World.change_calendar(edit self, edit rng: random.Rng) {
+  which = rng.below(@cups.size)
+  (id, was) = ("cup{which}", copy @cups[which])
+  (all_rounds, length) = (bracket.rounds(was.teams.size), was.period.finish - 1_000)
+  var rounds = List<RoundWindow>()
+  for at, round in all_rounds {
+    kept = was.rounds.first_where(window => window.round == round)
+    start = 1_000 + rng.below(length * (at + 1) / all_rounds.size)
+    match (rng.below(8), kept) {
+      (0, _) => {}
+      (1 | 2, _) =>
+        rounds.push(dated(round, start, min(start + 3 + rng.below(40), was.period.finish)))
+      (3, some(RoundWindow { span: old_span, .. })) => rounds.push(
+        dated(round, max(old_span.start - 4, 1_000), min(old_span.finish + 4, was.period.finish))
+      )
+      else => if kept is some(window) { rounds.push(window) }
+    }
+  }
+
+  var made = copy was
+  elsewhere = @state.duties_elsewhere(id, was.referees)
+  code = refusal(() => changes.set_rounds(edit made, rounds, elsewhere, @now))
+  asked = Tournament { ..was, rounds }
+  expect (code == "round_booked") == not suits_its_bookings(asked)
+  is_wider = every at, game in was.matches {
+    game.slot() is none
+      or (opens_at(asked, at) <= opens_at(was, at) and closes_at(asked, at) >= closes_at(was, at))
+  }
+
+  if is_wider { expect code == "" }
+  if code != "" { return }
+
+  @save("olga", 1, state => state.tournaments.put(id, made))
+  expect made.rounds == rounds and made.bookings() == was.bookings()
+  for at in 0..was.matches.size {
+    before = @talks(which, at)
+    expect_no_harder(before, Negotiation { ..before, tournament: made }, @now)
+  }
+
+  @cups[which] = made
+}
+
+// As the captains are shown it, no reply is due sooner, and a team that met the requirements does.
+fn expect_no_harder(before: Negotiation, after: Negotiation, now: Minute) {
+  home = before.tournament.zone_for("olga")
+  (was, shown) =
+    (views.negotiation_view(before, home, now), views.negotiation_view(after, home, now))
+  for at, offer in shown.offers {
+    expect offer.reply_due is none or offer.reply_due == was.offers[at].reply_due
+  }
+
+  for side, conduct in was.conduct {
+    if conduct.meets_requirements { expect shown.conduct[side].meets_requirements }
+  }
+}
+
+fn opens_at(made: Tournament, at: Size) -> Minute {
+  for window in made.rounds {
+    if window.round == made.matches[at].round { return window.span.start }
+  }
+
+  1_000
+}
+
+fn closes_at(made: Tournament, at: Size) -> Minute {
+  for window in made.rounds {
+    if window.round == made.matches[at].round { return window.span.finish }
+  }
+
+  made.period.finish
+}
+
+// Whether each booking is inside its window, and follows the matches before it in theirs.
+fn suits_its_bookings(made: Tournament) -> Bool {
+  for at, game in made.matches {
+    :booked(booking) = game.status else continue
+    Span { start, finish } = booking.slot.span
+    if start < max(opens_at(made, at), rested_at(made, at)) or finish > closes_at(made, at) {
+      return false
+    }
+  }
+
+  true
 }
 
 // A recommendation can always be followed.
@@ -127,7 +239,7 @@ fn rested_at(made: Tournament, at: Size) -> Minute {
     finish = match made.matches[feeder].status {
       :decided(outcome) => outcome.finish
       :booked(booking) => booking.slot.span.start + made.terms.match_minutes
-      else => rested_at(made, feeder) + made.terms.match_minutes
+      else => max(opens_at(made, feeder), rested_at(made, feeder)) + made.terms.match_minutes
     }
 
     rested = max(rested, finish + 2)
@@ -142,7 +254,7 @@ fn over_at(made: Tournament, at: Size, now: Minute) -> Minute {
     :decided(outcome) => outcome.finish
     :booked(booking) => booking.slot.span.start + made.terms.match_minutes
     else => {
-      var start = max(1_000, now + 1)
+      var start = max(opens_at(made, at), now + 1)
       for source in made.matches[at].sources {
         start = max(start, over_at(made, source.feeder() else continue, now) + 2)
       }
@@ -190,7 +302,7 @@ fn is_free(busy: Set<Minute>, start: Minute, length: Int) -> Bool {
 // Every minute at which the match could be booked to start.
 fn World.possible_starts(self, which: Size, at: Size) -> List<Minute> {
   made = @cups[which]
-  var latest = made.period.finish
+  var latest = closes_at(made, at)
   for game in made.matches {
     is_next = game.sources.has(:winner_of(at)) or game.sources.has(:loser_of(at))
     if is_next and game.slot() is some(slot) { latest = min(latest, slot.span.start - 2) }
@@ -199,14 +311,15 @@ fn World.possible_starts(self, which: Size, at: Size) -> List<Minute> {
   rota = made.referees.map(person => @busy_minutes(which, at, person))
   length = made.terms.match_minutes
   var starts = List<Minute>()
-  for start in max(@now + 1, rested_at(made, at))..latest - length + 1 {
+  first = max(@now + 1, max(opens_at(made, at), rested_at(made, at)))
+  for start in first..latest - length + 1 {
     if rota.any(busy => is_free(busy, start, length)) { starts.push(start) }
   }
 
   starts
 }
 
-fn kept_the_requirements(offers: [Offer], side: Side, deadline: Minute) -> Bool {
+fn kept_the_requirements(offers: [Offer], side: Side, begins: Minute, deadline: Minute) -> Bool {
   var minutes = Set<Minute>()
   for offer in offers {
     if offer.side == side and offer.made_at < deadline {
@@ -216,7 +329,9 @@ fn kept_the_requirements(offers: [Offer], side: Side, deadline: Minute) -> Bool 
     }
 
     replied_at = offer.tried_at else offer.reply?.made_at else deadline
-    if offer.side != side and min(replied_at, deadline) - offer.made_at > 3 { return false }
+    if offer.side != side and min(replied_at, deadline) - max(offer.made_at, begins) > 3 {
+      return false
+    }
   }
 
   minutes.size >= 6
@@ -225,6 +340,7 @@ fn kept_the_requirements(offers: [Offer], side: Side, deadline: Minute) -> Bool 
 fn World.check(self) {
   var on_air = Set<(Text, Minute)>()
   for which, made in @cups {
+    expect suits_its_bookings(made)
     for at, game in made.matches {
       booking = if game.status is :booked(found) { some(found) } else { game.outcome()?.played }
       if booking is some(found) { expect found.slot.span.start >= rested_at(made, at) }
@@ -253,9 +369,15 @@ fn World.check_talks(self, which: Size, at: Size) {
 
   expect open == @possible_starts(which, at)
 
-  if rulings.recommend(talks, @now) is some(:forfeit(side)) {
-    expect not kept_the_requirements(talks.offers, side, deadline.at)
-    expect kept_the_requirements(talks.offers, 1 - side, deadline.at)
+  begins = @time_begins.get((which, at, talks.tournament.matches[at].attempt))
+    else panic("it was noted when the teams became known")
+  match rulings.recommend(talks, @now) {
+    some(:forfeit(side)) => {
+      expect not kept_the_requirements(talks.offers, side, begins, deadline.at)
+      expect kept_the_requirements(talks.offers, 1 - side, begins, deadline.at)
+    }
+    some(:default_time(start, _)) => expect open.has(start)
+    some(:no_room) | none => {}
   }
 
   // Unless the deadline is rushed, a captain who acts at the last minute can still offer enough.
@@ -263,11 +385,11 @@ fn World.check_talks(self, which: Size, at: Size) {
     var late = Negotiation { ..talks, offers: [] }
     window = timetable.window(talks.tournament, at, deadline.at - 1)
     late.offer(0, [span(window.earliest_start, window.latest_finish)], deadline.at - 1)
-    expect kept_the_requirements(late.offers, 0, deadline.at)
+    expect kept_the_requirements(late.offers, 0, begins, deadline.at)
   }
 }
 
-fn play_through(teams: Size, referees: Size, cups: Size, seed: u64) {
+fn play_through(teams: Size, referees: Size, cups: Size, seed: u64, has_windows: Bool = false) {
   var rng = random.new(seed), world = World {}
   world.add_cup(teams, referees, 1_060 + rng.below(60), 0)
   for _ in 1..cups {
@@ -275,6 +397,7 @@ fn play_through(teams: Size, referees: Size, cups: Size, seed: u64) {
   }
 
   for _ in 0..100 {
+    if has_windows { world.change_calendar(edit rng) }
     for _ in 0..3 { world.act(edit rng) }
     world.check()
     world.now += rng.below(3)
@@ -289,6 +412,16 @@ test "whatever people do, the rules hold" (
 ) {
   set_time_limit(120s)
   play_through(teams, referees, cups, seed)
+}
+
+test "however the calendar is changed, the rules hold" (
+  teams: TeamCount,
+  referees: RefereeCount,
+  cups: CupCount,
+  seed: u64,
+) {
+  set_time_limit(120s)
+  play_through(teams, referees, cups, seed, has_windows: true)
 }
 
 test "the playthrough that once moved an overdue hold into a rest" { play_through(4, 1, 3, 26) }
