@@ -2,7 +2,7 @@
 import error
 import ./deadlines
 import ./holds
-import ./soundness { is_sound }
+import ./soundness { is_sound, is_widened }
 import ./spans { Minute }
 import ./staffing { is_staffed }
 import ./timetable
@@ -27,8 +27,45 @@ pub fn extend(edit tournament: Tournament, finish: Minute, elsewhere: [Duty], no
 pub fn set_rounds(edit tournament: Tournament, rounds: Calendar, elsewhere: [Duty], now: Minute) {
   claim if is_sound(old tournament) { is_sound(tournament) }
   claim if is_staffed(old tournament, elsewhere) { is_staffed(tournament, elsewhere) }
+  claim if fails { identical(tournament, old tournament) }
+  claim if succeeds {
+    tournament.has_setup_of(Tournament { ..old tournament, rounds })
+  }
+
+  // Bookings, results and offers stay, and a deadline can only be brought forward.
+  claim every at, game in (old tournament).matches {
+    kept = tournament.matches[at]
+    if game.status is :held(_) {
+      kept.status is :held(_)
+        and kept.attempt == game.attempt
+        and if game.deadline is some(earlier) {
+          kept.deadline is some(set) and deadlines.is_kept_or_advanced(earlier, set, now)
+        }
+    } else {
+      kept == game
+    }
+  }
+
+  // Widening is always taken, and moves holds as an extension does. Any other change leaves each
+  // match its usable hold, or else a time.
+  claim if is_widened(old tournament, Tournament { ..old tournament, rounds }) {
+    chances.takes_no_time(old tournament, tournament, now)
+      and if is_sound(old tournament) { succeeds }
+  } else {
+    chances.keeps_usable_slots(old tournament, tournament, now)
+      and chances.keeps_playable(old tournament, tournament, elsewhere, now)
+  }
 
   var changed = Tournament { ..tournament, rounds }
+  prove every at, _ in changed.matches {
+    if is_sound(tournament) and is_widened(tournament, changed) {
+      not timetable.is_early(changed, at)
+    }
+  } by {
+    soundness.widening_delays_nothing(tournament, changed, at)
+  }
+
+  spec asked = changed
   if rules_out_a_booking(changed) {
     fail error.conflict("those dates would rule out a match that's booked", code: "round_booked")
   }
@@ -39,8 +76,17 @@ pub fn set_rounds(edit tournament: Tournament, rounds: Calendar, elsewhere: [Dut
     changed = holds.make_way(tournament, changed, elsewhere, now)
   }
 
+  proof soundness.same_earliest(asked, changed, changed.period.start, changed.matches.size)
+  spec planned = changed
   tournament = changed
   deadlines.update(edit tournament, now)
+  proof chances.stays_playable(planned, tournament, elsewhere, now)
+  proof soundness.same_earliest(
+    planned,
+    tournament,
+    max(tournament.period.start, now + 1),
+    tournament.matches.size,
+  )
 }
 
 fn rules_out_a_booking(tournament: Tournament) -> Bool {

@@ -45,6 +45,11 @@ spec fn is_updated(was: Tournament, at: Int, deadline: Deadline?, now: Int) -> B
     }
 }
 
+// Whether a deadline is as it was, or was brought forward to a time that's still to come.
+pub spec fn is_kept_or_advanced(was: Deadline, deadline: Deadline, now: Int) -> Bool {
+  deadline.time_begins == was.time_begins and (deadline.at == was.at or now < deadline.at < was.at)
+}
+
 // Gives a deadline to each match whose teams have become known, and brings forward any that the
 // timetable no longer has room for. Call it after any change to the holds or the results.
 pub fn update(edit tournament: Tournament, now: Minute) {

@@ -1,6 +1,7 @@
 // How two captains arrive at a time for their match.
 import error
 import ./conduct { Evidence, falls_due, missed_reply }
+import ./deadlines
 import ./offers { Offer, Reply, max_offers_per_team }
 import ./soundness { is_sound }
 import ./spans { Minute, Span }
@@ -66,6 +67,42 @@ pub fn Negotiation.evidence(self, deadline: Deadline) -> Evidence {
     period: @tournament.period,
     deadline: deadline.at,
     time_begins: deadline.time_begins,
+  }
+}
+
+// **No harder.** A change of calendar does no more than this to a deadline. No reply then falls due
+// sooner, and a team that met the requirements, so far or in the end, still does.
+pub proof fn asks_no_more(
+  was: Negotiation,
+  talks: Negotiation,
+  earlier: Deadline,
+  deadline: Deadline,
+  side: Side,
+  now: Minute,
+  judged_at: Minute,
+) {
+  require deadlines.is_kept_or_advanced(earlier, deadline, now), talks.offers == was.offers
+  require talks.tournament.terms == was.tournament.terms,
+    talks.tournament.period == was.tournament.period
+  claim every offer in talks.offers {
+    falls_due(talks.evidence(deadline), offer) == falls_due(was.evidence(earlier), offer)
+  }
+
+  // An offer is dated after `now` only if the clock was set back.
+  claim if (every offer in was.offers { offer.made_at <= now })
+      and was.evidence(earlier).conduct(side, judged_at).meets_requirements {
+    talks.evidence(deadline).conduct(side, judged_at).meets_requirements
+  }
+
+  (before, after) = (was.evidence(earlier), talks.evidence(deadline))
+  prove if every offer in was.offers { offer.made_at <= now } {
+    conduct.distinct_minutes(after, side) == conduct.distinct_minutes(before, side)
+  }
+
+  prove every offer in was.offers {
+    if missed_reply(after, offer, side, min(judged_at, deadline.at)) {
+      missed_reply(before, offer, side, min(judged_at, earlier.at))
+    }
   }
 }
 

@@ -4,7 +4,7 @@ import ./conduct { Evidence, met_requirements }
 import ./negotiation { Negotiation }
 import ./preference { favorite, is_of_kind, is_preferred, rank, suits, was_declined, was_offered }
 import ./results
-import ./soundness { is_sound }
+import ./soundness { is_on_calendar, is_sound }
 import ./spans { Minute, Span, covers, fits, is_merged }
 import ./timetable
 import ./tournament { Deadline, Side }
@@ -49,6 +49,11 @@ pub fn recommend(talks: Negotiation, now: Minute) -> Recommendation? {
   claim if result is some(:default_time(start, _)) { talks.can_book(start, now) }
   claim if result is some(:no_room) {
     every start: Minute { not talks.can_book(start, now) }
+  }
+
+  // It's never outside the round's window.
+  claim if result is some(:default_time(start, _)) {
+    is_on_calendar(talks.tournament, talks.at, start)
   }
 
   // No time that could be booked comes before it in the order of preference.

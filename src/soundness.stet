@@ -21,6 +21,51 @@ pub spec fn is_sound(tournament: Tournament) -> Bool {
   keeps_rest(tournament) and keeps_room(tournament) and standings.of(tournament).is_fair()
 }
 
+// Whether this match, starting then, is inside any window that its round has.
+pub spec fn is_on_calendar(tournament: Tournament, at: Int, start: Int) -> Bool {
+  0 <= at < tournament.matches.size and every window in tournament.rounds {
+    if window.round == tournament.matches[at].round {
+      window.span.start <= start and start + tournament.terms.match_minutes <= window.span.finish
+    }
+  }
+}
+
+// **Windows.** Every route keeps a tournament sound, so none books a match outside its window.
+pub proof fn bookings_are_on_calendar(tournament: Tournament) {
+  require is_sound(tournament)
+  claim every at, game in tournament.matches {
+    if game.status is :booked(booking) { is_on_calendar(tournament, at, booking.slot.span.start) }
+  }
+}
+
+// Whether only the calendar differs, and each match that's still to be played keeps all its dates.
+pub spec fn is_widened(was: Tournament, tournament: Tournament) -> Bool {
+  identical(tournament, Tournament { ..was, rounds: tournament.rounds })
+    and every game in was.matches {
+      if game.status is :held(_) | :booked(_) {
+        tournament.dates_of(game.round).start <= was.dates_of(game.round).start
+          and tournament.dates_of(game.round).finish >= was.dates_of(game.round).finish
+      }
+    }
+}
+
+pub proof fn widening_delays_nothing(was: Tournament, tournament: Tournament, at: Int) {
+  require is_widened(was, tournament), 0 <= at < was.matches.size
+  decreases at
+  claim if was.matches[at].slot() is not none {
+    earliest(tournament, was.period.start, at) <= earliest(was, was.period.start, at)
+  }
+
+  [first, second] = was.matches[at].sources
+  if first.feeder() is some(feeder) and feeder < at {
+    widening_delays_nothing(was, tournament, feeder)
+  }
+
+  if second.feeder() is some(feeder) and feeder < at {
+    widening_delays_nothing(was, tournament, feeder)
+  }
+}
+
 pub spec fn same_bracket(was: Tournament, tournament: Tournament) -> Bool {
   tournament.terms == was.terms
     and tournament.period.start == was.period.start
