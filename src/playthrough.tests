@@ -51,12 +51,19 @@ fn World.save(edit self, user_id: Str, role: Int, change: fn(edit State)) {
 
 // The first tournament always fits. Later ones have longer matches and list their referees in other
 // positions, and may be refused.
-fn World.add_cup(edit self, teams: Size, referees: Size, finish: Minute, first_referee: Int) {
+fn World.add_cup(
+  edit self,
+  teams: Size,
+  referees: Size,
+  finish: Minute,
+  first_referee: Int,
+  rounds: List<RoundWindow> = [],
+) {
   id = "cup{@cups.size}"
   elsewhere =
     @state.duties_elsewhere(id, List.filled_by(referees, at => referee(first_referee + at)))
   own_terms = Terms { ..terms, match_minutes: 3 + @cups.size }
-  made = cup(teams, referees, finish, own_terms, elsewhere, @now, first_referee) catch e {
+  made = cup(teams, referees, finish, own_terms, elsewhere, @now, first_referee, rounds) catch e {
     expect not @cups.is_empty() and e.client_code() == "no_room"
     return
   }
@@ -391,7 +398,13 @@ fn World.check_talks(self, which: Size, at: Size) {
 
 fn play_through(teams: Size, referees: Size, cups: Size, seed: u64, has_windows: Bool = false) {
   var rng = random.new(seed), world = World {}
-  world.add_cup(teams, referees, 1_060 + rng.below(60), 0)
+  if has_windows {
+    // Play begins well after the draw, so the first captains' time is put off.
+    world.add_cup(teams, referees, 1_090 + rng.below(60), 0, [dated(:winners(1), 1_030, 1_060)])
+  } else {
+    world.add_cup(teams, referees, 1_060 + rng.below(60), 0)
+  }
+
   for _ in 1..cups {
     world.add_cup(2 + rng.below(4), 1 + rng.below(2), 1_060 + rng.below(60), rng.below(2))
   }
