@@ -54,6 +54,15 @@ def period(start, length):
     return {"start": at(start), "finish": at(start + length)}
 
 
+def calendar(length):
+    """Gives every round a window, each starting later than the one before."""
+    rounds = ["winners 1"]
+    for n in range(2, 9):
+        rounds += [f"winners {n}", f"losers {2 * n - 3}", f"losers {2 * n - 2}"]
+    rounds += ["final", "decider"]
+    return [{"round": name, **period(800 + 100 * n, length)} for n, name in enumerate(rounds)]
+
+
 server = start_server()
 try:
     olga = enter("/login", "olga")
@@ -76,10 +85,17 @@ try:
     for _ in range(20):
         path = "/tournaments/" + call("create", olga, "POST", "/tournaments", cup)["id"]
 
+    dated = call("create dated", olga, "POST", "/tournaments", {**cup, "rounds": calendar(200_000)})
+    assert [window["round"] for window in dated["rounds"]] == list(
+        dict.fromkeys(match["round"] for match in dated["matches"]))
+
     for i, name in enumerate(referees):
         away = [period(2_990 * n + 3 * i, 600) for n in range(ABSENCES)]
         call("set away", olga, "PUT", f"{path}/referees/{name}", {"away": away})
     call("extend", olga, "PATCH", path, {"finish": at(310_000)})
+    call("narrow", olga, "PUT", f"{path}/rounds", {"rounds": calendar(250_000)})
+    call("cramp", olga, "PUT", f"{path}/rounds", {"rounds": calendar(60)}, refusal="no_room")
+    call("widen", olga, "PUT", f"{path}/rounds", {"rounds": calendar(305_000)})
     reservation = {"start": at(301_000), "channel": "main"}
     for number in [510, 511]:
         call("reserve", olga, "POST", f"{path}/matches/{number}/broadcast", reservation)
@@ -99,6 +115,8 @@ try:
     call("try", sides[1], "POST", f"{first}/offers/99/accept", {"start": at(2_990 * 49 + 900)},
          refusal="too_late")
     call("accept", sides[1], "POST", f"{first}/offers/1/accept", {"start": at(900)})
+    call("rule out", olga, "PUT", f"{path}/rounds", {"rounds": calendar(250_000)},
+         refusal="round_booked")
 
     shown = call("show", olga, "GET", path)
     assert len(shown["matches"]) == 2 * TEAMS - 1 and shown["matches"][0]["status"] == "agreed"
