@@ -94,15 +94,10 @@ pub proof fn asks_no_more(
     talks.evidence(deadline).conduct(side, judged_at).meets_requirements
   }
 
+  // Every offer was made before both deadlines, so the same minutes count.
   (before, after) = (was.evidence(earlier), talks.evidence(deadline))
   prove if every offer in was.offers { offer.made_at <= now } {
     conduct.distinct_minutes(after, side) == conduct.distinct_minutes(before, side)
-  }
-
-  prove every offer in was.offers {
-    if missed_reply(after, offer, side, min(judged_at, deadline.at)) {
-      missed_reply(before, offer, side, min(judged_at, earlier.at))
-    }
   }
 }
 

@@ -105,6 +105,8 @@ fn decide(edit tournament: Tournament, at: Size, decided: Outcome, elsewhere: [D
 
   record(edit tournament, at, decided)
   holds.absorb_delay(edit tournament, elsewhere, now)
+
+  // A match whose feeders were already decided has the same earliest start, so it isn't dropped.
   prove every other, _ in tournament.matches {
     if is_sound(old tournament) and (old tournament).has_teams(other) {
       earliest(tournament, tournament.period.start, other)

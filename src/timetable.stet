@@ -269,6 +269,8 @@ pub fn book(
   window(tournament, at, now).admit(span)
   referee = rota_without(tournament, at, elsewhere).free_referee(span) else fail no_referee()
   tournament.matches[at].status = :booked(Booking { slot: Slot { span, referee }, reason })
+
+  // A start that follows its feeders from now also follows them from the tournament's start.
   proof soundness.later_floor(
     old tournament,
     tournament.period.start,
