@@ -2,7 +2,7 @@
 
 An HTTP service where the teams of a double-elimination tournament agree on match times. Captains offer and accept times in their own time zones, organizers reserve broadcast slots for later rounds, and if a deadline is missed, the referee is recommended a default time or a forfeit.
 
-Until a match is booked it has a *hold*: a last-chance slot with a referee, planned backward from the end of the tournament. No booking may take a hold's referee or run into a later round's slot, which is how room is left for those rounds. NOTES.md has the finer rules.
+Until a match is booked it has a *hold*: a last-chance slot with a referee, planned backward from the end of the tournament and of its round's window. No booking may take a hold's referee or run into a later round's slot, which is how room is left for those rounds. NOTES.md has the finer rules.
 
 ## Running it
 
@@ -37,9 +37,9 @@ A time is a whole minute, either with an offset (`2035-03-05T09:00:00+09:00`) or
 | Route | Who | What |
 |-|-|-|
 | `POST /join`, `/login`, `/logout` | anyone | Accounts, with `name` and `password` |
-| `POST /tournaments` | organizer | Draws the bracket, as above. Teams are in seed order |
+| `POST /tournaments` | organizer | Draws the bracket, as above. Teams are in seed order. It may have `rounds` |
 | `GET /tournaments` | member | Those that the caller takes part in, paged by `from` and `limit` |
-| `GET T` | anyone in it | Teams, losses, and each match's status, time and deadline, and whether that's `rushed` |
+| `GET T` | anyone in it | Teams, losses, `rounds`, and each match's status, time and deadline, and whether that's `rushed` |
 | `GET M` | its captains, referees, organizer | Open times, offers, each team's conduct, and the recommendation |
 | `POST M/offers` | its captain | `{"times": [{"start", "finish"}]}` |
 | `POST M/offers/:offer/accept` | the other captain | `{"start"}` books the match |
@@ -49,38 +49,52 @@ A time is a whole minute, either with an offset (`2035-03-05T09:00:00+09:00`) or
 | `POST M/broadcast` | organizer | `{"start", "channel"}`, while its teams are unknown. Its status is `reserved`, or `at_risk` while the matches before it can't finish in time |
 | `DELETE M/booking` | organizer | Cancels any booking |
 | `PUT T/referees/:name` | organizer, that referee | `{"away": [{"start", "finish"}]}` adds or updates a referee |
-| `PATCH T` | organizer | `{"finish"}` extends the tournament |
+| `PUT T/rounds` | organizer | `{"rounds": [{"round", "start", "finish"}]}` replaces the calendar |
+| `PATCH T` | organizer | `{"finish"}` extends the tournament, and moves no window |
 | `DELETE T` | organizer | Deletes it with its offers |
 
 In `terms`, captains have `agree_minutes` from when both teams are known. By then each has to offer `offer_minutes` of distinct time, and reply to each offer within `reply_minutes`. Accepting an offered start counts as a reply even if it can't be booked, and the offer then shows `tried_at`. An offer that's more than `reply_minutes` old can be accepted only for a start at least that far away. A refusal is JSON with a `message` and an `error` code, such as `too_early`, `too_late`, `no_referee`, `short_notice` or `no_room`.
 
+## The calendar
+`rounds` gives rounds their own dates, as in `[{"round": "winners 1", "start": "2035-03-10", "finish": "2035-03-12"}]`. A round is named as its matches show it, and they have to start and finish inside its *window*. A round without one has the whole period.
+
+A deadline is set no sooner than `reply_minutes` before the window starts, unless it's rushed, and the captains' time begins `agree_minutes` before that. They may offer and agree sooner, but the time to reply runs only from then.
+
+A change of calendar is refused with `round_booked` if it rules out a booking, or with `no_room` if it takes a match's usable hold or its last open time. Widening or removing windows is always taken, and is how to rescue a match that has missed its window.
+
 ## Limits
+- An organizer who captains a team is kept only from reporting its results. They can change the calendar, reserve broadcasts or change referees' absences, which can rush their own deadline and so rule out their forfeit. They can also cancel their own booking.
+- Moving a window later doesn't move a deadline that's already set, so there can still be a forfeit long before the new dates.
+- A match that has missed its window doesn't by itself put a later broadcast `at_risk`.
 - Later rounds are left room to play and rest, but not to negotiate, so they may have no choice of time.
 - An offer counts in full even if referees cover only part of it. Offers and declines after the deadline still steer the default time.
 - A deadline that was brought forward is never put back, even if that was a mistake. It's marked `rushed`, and no team can forfeit on it, even one that never answers.
 - A broadcast that's `at_risk` keeps its slot until an organizer cancels it, and nobody is notified. It's dropped if a match before it is then decided too late for its teams to rest.
 - Across tournaments, only referees' matches and channels are shared. A captain can be booked in two at once, and a referee in one while away in another.
 - A wrong result can't be corrected, and a captain or a referee can't be removed.
-- The planner is greedy, and holds don't move when a referee is freed elsewhere, so a tight tournament can get `no_room` where there is room.
+- The planner is greedy, and holds don't move when a referee is freed elsewhere, so a tight tournament or calendar can get `no_room` where there is room.
 
 ## What's checked
-**Proved for every route.** The proof starts from an empty store, and trusts the store's library. All three rules are also checked on every save, which covers older data.
-- No match, including a broadcast, is booked before its feeders can finish and their teams rest. That counts from the tournament's start and the times that are booked or reported, so a broadcast keeps its slot after an overdue feeder has ruled it out. Showing it as `at_risk` is only tested.
-- Every booking and hold leaves a rest before the slots of the matches that it feeds, and ends within the tournament. When holds are planned again, the new plan is checked for this on every call, and isn't used if it fails.
+**Proved for every route.** The proof starts from an empty store, and trusts the store's library. All four rules are also checked on every save, which covers older data.
+- No match, including a broadcast, is booked before its feeders can finish and their teams rest. That counts from the tournament's start, the windows' starts and the times that are booked or reported, so a broadcast keeps its slot after an overdue feeder has ruled it out. Showing it as `at_risk` is only tested.
+- Every booking that has no result is inside its round's window. A change of calendar is checked for this on every call.
+- Every booking and hold leaves a rest before the slots of the matches that it feeds, and ends within the tournament and its window. When holds are planned again, the new plan is checked for this on every call, and isn't used if it fails.
 - A team has a match to come, or is the champion, until its second loss and never after it. That relies on the bracket's shape, which is checked each time one is drawn, and tested at every size.
 
 **Proved of the code that decides.** That each route passes it the right match, team and time is only tested, and so is reading and writing times.
 - The availability that a referee is shown is the number of distinct minutes that the team offered before the deadline, so overlaps count once. The same number picks the team whose times are favored.
 - A team that met the offer and reply requirements is never recommended for a forfeit, and a referee can't give it one, or give any team one on a rushed deadline. A forfeit is recommended exactly when the deadline has passed, wasn't rushed, and only one team met them.
-- A captain who accepts an offered start in time has never missed that reply, even if the start can't be booked. No other refusal of an acceptance changes anything. That the route saves the attempt is only tested.
+- A reply is due a reply period after its offer, or after the captains' time begins if that's later. A captain who accepts an offered start by then has never missed that reply, even if the start can't be booked or gives too little notice. A later try at a start that can't be booked is recorded too, and no other refusal of an acceptance changes anything. That the route saves the attempt is only tested.
 - An offer or a reply is recorded as it was made, and a match's offers are saved and loaded whole. An accepted time is one that the opponent offered, and an unanswered offer can be declined for as long as the match is open.
 - Deadlines are set, brought forward and marked rushed just as NOTES.md says. That this happens after every change is checked on save.
-- A time is open exactly when it's in the future, follows its feeders, leaves room for later rounds and has a free referee. After the deadline, a default time is booked exactly when it's open, and booking one, or an agreed time, changes no other match.
+- A time is open exactly when it's in the future and its round's window, follows its feeders, leaves room for later rounds and has a free referee. After the deadline, a default time is booked exactly when it's open, and booking one, or an agreed time, changes no other match.
 - An acceptance of a start that an unanswered offer covers is booked exactly when that time is open, and either the offer is at most a reply period old or the start is at least a reply period away.
-- A recommended default time can be booked at that moment, and no open time comes before it in NOTES.md's order of preference. `no_room` means that no time can be booked with the holds as they are, though another plan of holds might have one.
+- A recommended default time can be booked at that moment, is inside its round's window, and no open time comes before it in NOTES.md's order of preference. `no_room` means that no time can be booked with the holds as they are, though another plan of holds might have one.
 - A reservation has a free channel, and changes no other booking or result.
-- A reservation or a referee's absence is checked on every call not to take the last time at which another match could be played.
-- Extending a tournament, canceling a booking or adding a referee who is never away moves no hold earlier, unless that gives a usable hold to a match that had none.
+- A change of calendar moves or drops no booking, changes no result and sets no offers aside. One that's refused changes nothing, and one that only widens or removes windows is never refused.
+- It makes no reply fall due sooner. A team that met the requirements still does, unless the clock was set back to before an offer was made.
+- A reservation, a referee's absence or a narrower calendar is checked on every call not to take the last time at which another match could be played.
+- Extending a tournament, widening its windows, canceling a booking or adding a referee who is never away moves no hold earlier, unless that gives a usable hold to a match that had none.
 - A late finish drops a booking only if it would cut into a rest, and never one whose teams were already known, such as an agreed time.
 - No booking, reservation, result or replanning gives a referee two matches at once, or one while they're away. Finding a referee's duties and a channel's airtime in other tournaments is only tested, as is refusing a referee who's listed twice.
 - A match's offers are loaded only for its captains, the referees and the organizers, and make no difference to how anyone else is refused. That no other reply gives them away is only tested.
@@ -89,14 +103,15 @@ In `terms`, captains have `agree_minutes` from when both teams are known. By the
 - No referee or channel has two matches at once, even across tournaments, and no referee has one while away.
 - Results are final, are between the match's own teams, and aren't recorded by either team's captain. The teams, terms and bracket never change, and the period only grows.
 - Captains only add offers, replies and attempts of their own, dated when they're made. Offers are set aside only when a booking is canceled.
-- A deadline gives the captains their full time and room, or is marked rushed. It isn't changed once it has passed, unless a booking is canceled. No forfeit is recorded on a rushed one.
-- Only an organizer creates or deletes a tournament.
+- A deadline gives the captains their full time and room, or is marked rushed. It isn't changed once it has passed, and the start of their time never is, unless a booking is canceled. No forfeit is recorded on a rushed one.
+- Only an organizer creates or deletes a tournament, or changes its calendar, which moves no booking.
 
 **Only tested**
 - That an offer is taken when its times fit, which a team needs in order to meet the requirements.
-- That a tournament, a reservation or a referee's absence is accepted when there's room for it, and that holds are planned late. The planner does miss room in some tight timetables.
+- That a window is for one of the tournament's rounds and inside its period, the order in which windows are shown, and which refusal a change of calendar gets.
+- That a tournament, a narrower calendar, a reservation or a referee's absence is accepted when there's room for it, and that holds are planned late. The planner does miss room in some tight timetables.
 - When a broadcast is shown as `at_risk`, against a plain model, and that `rushed` and `tried_at` are shown as they're stored.
 - Extending a tournament and canceling a booking, beyond their keeping the rules above.
 - Seeding, time zones, who may call each route, and that a stranger can't tell that a tournament exists.
-- Up to three generated tournaments that share referees and channels, against a plain model, and two that are played to the end over HTTP.
+- Up to three generated tournaments that share referees and channels, with and without changing calendars, against a plain model, and two that are played to the end over HTTP.
 - Generated requests on every route, simultaneous requests, crashes and disk faults, and the largest tournament on the built server.
