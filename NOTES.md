@@ -1,11 +1,9 @@
 # Notes
 
 ## Open questions
-These were decided here. The owner may want them otherwise.
+This was decided here. The owner may want it otherwise.
 
-- **Is a broadcast at risk once a match before it has missed its window?** Not for that alone, since widening the window rescues the match. It is once that match can't finish by the broadcast's start either.
-- **Does a round without a window get a later deadline, if the period starts much later?** No, even if other rounds have windows. To keep a bracket that's drawn early from having forfeits early, give its first rounds windows.
-- **Is a `short_notice` refusal an attempt if the reply falls due after the deadline, and so isn't owed?** Yes, up to the time at which it falls due, though the offer shows no `reply_due`.
+- **Does a withdrawal after the deadline change who met the requirements?** No. The team can't make the time up by then, so one that had met them could be recommended for a forfeit, against rule 5. Its `offered_minutes` fall and the default time ignores the offer, but `meets_requirements` stays as it was at the deadline, and so does a recommended forfeit of its opponent.
 
 ## Rules that must always hold
 1. No match starts before the matches feeding it can finish and their teams can rest.
@@ -20,6 +18,8 @@ These were decided here. The owner may want them otherwise.
 10. No team forfeits, by recommendation or by ruling, on a rushed deadline.
 11. No match is booked or recommended outside its round's window, and a change of calendar never moves or drops a booking.
 12. No change of calendar makes a reply fall due sooner, or makes a team that met the requirements miss them.
+13. A withdrawn offer is never accepted, and withdrawing one never makes the other team miss a reply.
+14. Withdrawing changes no booking, hold, deadline or other offer.
 
 ## Other rules
 **Bracket**
@@ -42,16 +42,24 @@ These were decided here. The owner may want them otherwise.
 **Times**
 - A clock time that daylight saving skips or repeats is refused. A date alone means the midnight that begins it. Times in error messages are in UTC.
 - Each offered time has to lie between the match's earliest start and latest finish, and hold a whole match with a free referee. It then counts in full though referees cover only part of it, since a team can't control referees.
-- An offer reserves nothing and can't be withdrawn. It gets one reply, and its time is checked again when it's accepted.
+- An offer reserves nothing. It gets one reply, and its time is checked again when it's accepted.
 - Accepting or declining is a reply, and a counter-offer isn't.
-- An acceptance of an offered start that's refused as `too_early`, `too_late` or `no_referee` is an *attempt*. So is one that's refused as `short_notice` by the time the reply is due. No other refusal is stored. The offer shows the earliest attempt, in time or not, as `tried_at`, and then no `reply_due`.
-- An attempt by the time the reply was due meets the reply requirement, even if a late reply follows. The offer can still be accepted or declined, and an attempt isn't a decline when a default time is chosen.
+- An acceptance of an offered start that's refused as `too_early`, `too_late` or `no_referee` is an *attempt*. So is one that's refused as `short_notice` by the time the reply falls due, even if that's after the deadline, so that the reply isn't owed and the offer shows no `reply_due`. No other refusal is stored. The offer shows the earliest attempt, in time or not, as `tried_at`, and then no `reply_due`.
+- An attempt by the time the reply was due meets the reply requirement, even if a late reply follows. The offer can still be accepted, declined or withdrawn, and an attempt isn't a decline when a default time is chosen.
 - An acceptance is *late* if it comes more than a reply period after its offer, whatever the deadline is, and even if the reply isn't due yet. One that gives too little notice is refused with `short_notice`, after every other refusal. That never applies to a referee's default time.
 - A booking gets the least busy referee who is free, counting each hold, booking and absence as one. A referee's time away applies to one tournament, and may move holds but not bookings.
 
+**Withdrawals**
+- The captain who made an offer may withdraw all of it while it has no reply, even after an attempt or the deadline, until the match is booked or decided. It keeps its number and any `tried_at`, shows `withdrawn_at` and no `reply_due`, and still counts toward the team's 50.
+- A withdrawal is refused as a decline is for an outsider, a settled match or an unknown offer. After those come `not_your_offer`, `answered` and `withdrawn`. A refusal changes nothing.
+- Accepting or declining a withdrawn offer gets `withdrawn`, where an answered one gets `answered`. That isn't an attempt.
+- Its times no longer count toward the team's offered minutes, unless another of its offers covers them, and may be offered again. The requirements are judged on the offers that stood when the deadline came.
+- No reply is owed if it's withdrawn by the time the reply is due. A reply that was already missed stays missed.
+- A default time is chosen as if it had never been made, and that includes which team offered more, or first.
+
 **Deadlines and rulings**
 - Each tournament sets the requirements: so many distinct minutes offered, and a reply to each of the opponent's offers within so many minutes.
-- A deadline is set `agree_minutes` from when both teams are known or the booking is canceled, or a reply period before its round's window starts if that's later.
+- A deadline is set `agree_minutes` from when both teams are known or the booking is canceled, or a reply period before its round's window starts if that's later. A round without a window gets no later deadline, even if the period starts much later or other rounds have windows.
 - The captains' time begins `agree_minutes` before the deadline as it was first set, ahead of any bringing forward, and never moves. They may offer and agree sooner, and such offers count. A reply is due a reply period after its offer, or after their time begins if that's later.
 - Offers count toward the requirements only if made before the deadline, and replies are owed only if due before it. Captains may still agree until the referee rules.
 - A deadline is brought forward if need be, to a reply period before the match's hold. It's never put back, even if the tournament is extended, its window is moved later or a mistaken absence is taken back.
@@ -72,6 +80,7 @@ These were decided here. The owner may want them otherwise.
 - Rest counts from a match's reported finish. When that, or a forfeit's rest, rules out a later broadcast, rest wins and the broadcast is dropped. The match is marked `lost_broadcast`, even if it's reserved again, and goes back to its captains.
 - A broadcast is `at_risk`, and not `reserved`, for as long as any match that leads to it can't finish, with its rest, by its start. For this, an unbooked match starts next minute at the earliest, or when its window does, a booked one finishes as booked, and referees don't matter. It keeps its slot, channel and referee, and is `reserved` again if a forfeit saves it.
 - A broadcast that follows one at risk stays `reserved` at first, since the earlier one finishes as booked. It's at risk once the overdue match behind them both can't finish by its start either.
+- A match that has missed its window doesn't by that alone put a later broadcast at risk, since widening the window rescues it. It does once it can't finish by the broadcast's start either.
 - Only an organizer cancels a broadcast that's at risk. Until then, or until the overdue match is decided, it stays even after its start. Extending the tournament doesn't help that match.
 - An organizer who captains a team may still cancel their own match's booking, which sets its offers aside. They may also reserve broadcasts, and change referees' absences or the calendar, which can rush their own deadline and so rule out a forfeit.
 - After a booking is canceled, the captains begin again with a new deadline and no offers.
