@@ -16,6 +16,7 @@ pub fn add_routes(edit router: http.Router<Text>) {
   router.write("POST /tournaments/:id/matches/:number/offers", make_offer)
   router.write("POST /tournaments/:id/matches/:number/offers/:offer/accept", accept)
   router.write("POST /tournaments/:id/matches/:number/offers/:offer/decline", decline)
+  router.write("POST /tournaments/:id/matches/:number/offers/:offer/withdraw", withdraw)
 }
 
 type Times = List<Period> where 1 <= it.size <= max_times_per_offer
@@ -59,6 +60,23 @@ fn decline(caller: SignedIn<Text>, request: Request, id: Str, number: Int, offer
     number,
     200,
     (talks, side, now) => talks.decline(side, offer, now),
+  )
+}
+
+fn withdraw(
+  caller: SignedIn<Text>,
+  request: Request,
+  id: Str,
+  number: Int,
+  offer: Int,
+) -> Response {
+  as_captain(
+    caller,
+    request,
+    id,
+    number,
+    200,
+    (talks, side, now) => talks.withdraw(side, offer, now),
   )
 }
 

@@ -722,12 +722,7 @@ fn create_dated(olga: TestClient, windows: [Text], teams: Str = two_teams) -> Re
 
 // Match 1 has the 10th to the 12th, the final has the 17th to the 19th, and the decider has no
 // window. The tournament ends on the 30th, and Owls are in Seoul.
-fn start_dated() -> March {
-  scenarios.move_clock(time_until("01T00:00"))
-  (olga, owls, foxes, rita) = (organizer(), sign_up("ann"), sign_up("bo"), sign_up("rita"))
-  path = "/tournaments/{create_dated(olga, [final_window, first_window]).text_at("id")}"
-  March { olga, owls, foxes, rita, path, first: "{path}/matches/1", final: "{path}/matches/2" }
-}
+fn start_dated() -> March { start_month([final_window, first_window]) }
 
 fn put_rounds(client: TestClient, path: Str, windows: [Text]) -> Reply {
   client.put("{path}/rounds", "\{\"rounds\": [{windows.join(", ")}]}")
@@ -990,6 +985,75 @@ test "a window has to hold all of its round's matches" with scenarios {
   })
 }
 
+fn withdraw(captain: TestClient, match_path: Str, number: Int) -> Reply {
+  captain.post("{match_path}/offers/{number}/withdraw", "")
+}
+
+// The tournament ends on the 30th, and Owls are in Seoul. Without windows, the first deadline is on
+// the 3rd.
+fn start_month(windows: [Text] = []) -> March {
+  scenarios.move_clock(time_until("01T00:00"))
+  (olga, owls, foxes, rita) = (organizer(), sign_up("ann"), sign_up("bo"), sign_up("rita"))
+  path = "/tournaments/{create_dated(olga, windows).text_at("id")}"
+  March { olga, owls, foxes, rita, path, first: "{path}/matches/1", final: "{path}/matches/2" }
+}
+
+// Owls make offer 1 at 01:00, for the evening of the 5th. Foxes owe a reply by 13:00.
+fn offered_the_fifth() -> March {
+  cup = start_month()
+  wait_until("01T01:00")
+  expect offer(cup.owls, cup.first, march("05T18:00"), march("05T22:00")).status() == 201
+  cup
+}
+
+test "a withdrawn offer stays in the list and takes no reply, even after a restart" with scenarios {
+  with_server(() => {
+    March { owls, foxes, rita, path, first, .. } = offered_the_fifth()
+    (offered, bracket) = (rita.get(first).json_at("offers.0"), rita.get(path).body)
+    wait_until("01T02:00")
+    reply = withdraw(owls, first, 1)
+    expect reply.status() == 200 and reply.body == owls.get(first).body
+    expect reply.text_at("offers.0.withdrawn_at") == "2035-03-01T11:00:00+09:00"
+
+    wait_until("01T03:00")
+    for _ in 0..2 {
+      expect is_refused(accept(foxes, first, 1, march("05T18:00")), 409, "withdrawn")
+      expect is_refused(foxes.post("{first}/offers/1/decline", ""), 409, "withdrawn")
+      expect is_refused(withdraw(owls, first, 1), 409, "withdrawn")
+
+      shown = rita.get(first)
+      expect shown.json_at("offers.0")
+        == offered.replace(`"reply_due":"2035-03-01T13:00`, `"withdrawn_at":"2035-03-01T02:00`)
+      expect not shown.contains("reply_due") and not shown.contains("tried_at")
+      expect rita.get(path).body == bracket
+
+      kill()
+      start([])
+    }
+  })
+}
+
+test "only its own captain withdraws an offer, and not once it's answered" with scenarios {
+  with_server(() => {
+    March { olga, owls, foxes, rita, first, .. } = offered_the_fifth()
+    wait_until("01T02:00")
+    before = rita.get(first).body
+    expect is_refused(withdraw(foxes, first, 1), 403, "not_your_offer")
+    for official in [rita, olga] {
+      reply = withdraw(official, first, 1)
+      expect reply.status() == 403
+      expect reply.body == official.post("{first}/offers/1/decline", "").body
+    }
+
+    expect withdraw(owls, first, 2).status() == 404
+    expect rita.get(first).body == before
+
+    expect foxes.post("{first}/offers/1/decline", "").status() == 200
+    expect is_refused(withdraw(owls, first, 1), 409, "answered")
+    expect rita.get(first).int_at("conduct.0.offered_minutes") == 240
+  })
+}
+
 // Creates a tournament of four teams, with a referee and captains whose names begin with `name`.
 fn four_teams(olga: TestClient, name: Str) -> (Text, List<TestClient>, TestClient) {
   captains = List.filled_by(4, seed => sign_up("{name}{seed}"))
@@ -1026,6 +1090,7 @@ test "a match's offers are hidden from other captains, and its result is its ref
       expect offer(outsider, first, "2027-03-01T10:00", "2027-03-01T11:00").status() == 403
       expect accept(outsider, first, 1, "2027-03-01T10:00").status() == 403
       expect outsider.post("{first}/offers/1/decline", "").status() == 403
+      expect withdraw(outsider, first, 1).status() == 403
     }
 
     expect accept(captains[3], first, 1, "2027-03-01T10:00").status() == 200
@@ -1065,11 +1130,12 @@ fn set_up_customer(name: Str) -> Customer {
   expect olga.delete("{path}/matches/7/booking").status() == 200
 
   start = referee.get(first).text_at("earliest_start")
-  for _ in 0..2 {
+  for _ in 0..3 {
     expect offer(captains[0], first, start, "2027-03-02T00:00").status() == 201
   }
 
   expect captains[3].post("{first}/offers/1/decline", "").status() == 200
+  expect withdraw(captains[0], first, 3).status() == 200
   expect accept(captains[3], first, 2, start).status() == 200
 
   // The twin's first match is played but not reported, so the same result is still good for it.
@@ -1155,6 +1221,7 @@ test "a stranger can't tell that a tournament exists" with scenarios {
     first = "/tournaments/{made.text_at("id")}/matches/1"
     for outsider in outsiders {
       _ = put_rounds(outsider, "/tournaments/{made.text_at("id")}", [])
+      _ = withdraw(outsider, first, 1)
       _ = outsider.delete("{first}/booking")
       _ = reserve(outsider, first, "2027-03-10T18:00")
       _ = outsider.post("{first}/ruling", `{"forfeit":"Foxes"}`)

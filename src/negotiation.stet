@@ -136,11 +136,12 @@ pub fn Negotiation.offer(edit self, side: Side, times: [Span], now: Minute) {
   @offers.push(Offer { side, times, made_at: now })
 }
 
-// Whether the only change is this side's reply to an opponent's offer that had none.
+// Whether the only change is this side's reply to an opponent's offer that was waiting for one.
 spec fn adds_reply(was: [Offer], offers: [Offer], side: Side, number: Int, reply: Reply) -> Bool {
   1 <= number <= was.size
     and was[number - 1].side != side
     and was[number - 1].reply is none
+    and was[number - 1].withdrawn_at is none
     and offers == was.with_item_at(number - 1, Offer { ..was[number - 1], reply })
 }
 
@@ -151,6 +152,7 @@ spec fn Negotiation.is_offered(self, side: Side, number: Int, start: Int) -> Boo
     and @offers.get(number - 1) is some(offer)
     and offer.side != side
     and offer.reply is none
+    and offer.withdrawn_at is none
     and spans.fits(offer.times, start, @tournament.terms.match_minutes)
 }
 
@@ -254,24 +256,48 @@ pub fn Negotiation.decline(edit self, side: Side, number: Int, now: Minute) {
     succeeds
       == ((old @offers).get(number - 1) is some(offer)
         and offer.side != side
-        and offer.reply is none)
+        and offer.reply is none
+        and offer.withdrawn_at is none)
   }
 
   @check_open()
   @offers[@awaiting_reply(side, number)].reply = Reply { answer: :declined, made_at: now }
 }
 
+// The offer stays on record, since a reply to it may already have been missed.
+pub fn Negotiation.withdraw(edit self, side: Side, number: Int, now: Minute) {
+  @check_open()
+  offer_at = @offer_numbered(number)
+  if @offers[offer_at].side != side {
+    fail error.forbidden("a team can withdraw only its own offer", code: "not_your_offer")
+  }
+
+  check_waiting(@offers[offer_at])
+  @offers[offer_at].withdrawn_at = now
+}
+
 // Returns the position of the offer with this number, if it's this side's to answer.
 fn Negotiation.awaiting_reply(self, side: Side, number: Int) -> Size {
-  if not (1 <= number <= @offers.size) { fail error.not_found() }
-  offer = @offers[number - 1]
-  if offer.side == side {
+  offer_at = @offer_numbered(number)
+  if @offers[offer_at].side == side {
     fail error.forbidden("a team can't reply to its own offer", code: "own_offer")
   }
 
+  check_waiting(@offers[offer_at])
+  offer_at
+}
+
+fn Negotiation.offer_numbered(self, number: Int) -> Size {
+  if not (1 <= number <= @offers.size) { fail error.not_found() }
+  number - 1
+}
+
+fn check_waiting(offer: Offer) {
   if offer.reply is not none {
     fail error.conflict("this offer has a reply", code: "answered")
   }
 
-  number - 1
+  if offer.withdrawn_at is not none {
+    fail error.conflict("this offer was withdrawn", code: "withdrawn")
+  }
 }

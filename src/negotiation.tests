@@ -114,3 +114,49 @@ test "an acceptance at short notice is an attempt until the reply is due" {
   expect refusal(() => talks.accept(1, 1, 2_000, now)) == "short_notice"
   expect talks.offers[0].tried_at == if now == 1_950 { some(now) } else { none }
 }
+
+test "a withdrawn offer takes no reply, and its times may be offered again" {
+  var talks = first_of_four()
+  talks.offer(0, [span(1_000, 2_000)], 0)
+  talks.withdraw(0, 1, 5)
+  expect refusal(() => talks.decline(0, 1, 6)) == "own_offer"
+  expect refusal(() => talks.decline(1, 1, 6)) == "withdrawn"
+  expect refusal(() => talks.accept(1, 1, each(999, 1_000, 1_500), 1_200)) == "withdrawn"
+  expect talks.offers
+    == [Offer { side: 0, times: [span(1_000, 2_000)], made_at: 0, withdrawn_at: 5 }]
+
+  talks.offer(0, [span(1_000, 2_000)], 7)
+  talks.accept(1, 2, 1_500, 8)
+}
+
+test "a withdrawal's refusals come in order, and change nothing" {
+  var talks = first_of_four()
+  for _ in 0..3 { talks.offer(0, [span(1_000, 2_000)], 0) }
+  talks.decline(1, 1, 5)
+  talks.withdraw(0, 2, 5)
+  before = talks.offers
+  expect talks.withdraw(0, each(Int.min_value(), 0, 4), 6) fails error.Error { status: 404, .. }
+  for number in 1..=3 {
+    expect refusal(() => talks.withdraw(1, number, 6)) == "not_your_offer"
+  }
+
+  expect refusal(() => talks.withdraw(0, 1, 6)) == "answered"
+  expect refusal(() => talks.withdraw(0, 2, 6)) == "withdrawn"
+
+  timetable.book(edit talks.tournament, 0, 1_500, :ruled, [], 500)
+  for number in 1..=4 {
+    expect refusal(() => talks.withdraw(0, number, 501)) == "settled"
+  }
+
+  expect talks.offers == before
+}
+
+test "withdrawn offers count toward a team's limit" {
+  var talks = first_of_four()
+  for number in 1..=50 {
+    talks.offer(0, [span(1_000, 2_000)], 0)
+    talks.withdraw(0, number, 0)
+  }
+
+  expect refusal(() => talks.offer(0, [span(1_000, 2_000)], 0)) == "too_many_offers"
+}

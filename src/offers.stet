@@ -16,6 +16,7 @@ pub data Offer {
   reply: Reply? = none,
   // the opponent's earliest acceptance of a start that couldn't be booked
   tried_at: Minute? = none,
+  withdrawn_at: Minute? = none,
 }
 
 // Nobody is on call before the captains' time begins, so a sooner offer's reply period runs from

@@ -187,6 +187,7 @@ pub data OfferView {
   made_at: Text,
   reply_due: Text?,
   tried_at: Text?,
+  withdrawn_at: Text?,
   reply: ReplyView?,
 }
 
@@ -264,7 +265,7 @@ fn conduct_views(talks: Negotiation, evidence: Evidence, now: Minute) -> List<Co
 
 fn offer_view(talks: Negotiation, at: Size, evidence: Evidence?, home: Zone) -> OfferView {
   offer = talks.offers[at]
-  due = if offer.reply is none and offer.tried_at is none {
+  due = if offer.reply is none and offer.tried_at is none and offer.withdrawn_at is none {
     evidence?.reply_due(offer)
   } else {
     none
@@ -277,6 +278,7 @@ fn offer_view(talks: Negotiation, at: Size, evidence: Evidence?, home: Zone) -> 
     made_at: show_time(offer.made_at, home),
     reply_due: due.map(minute => show_time(minute, home)),
     tried_at: offer.tried_at.map(minute => show_time(minute, home)),
+    withdrawn_at: offer.withdrawn_at.map(minute => show_time(minute, home)),
     reply: offer.reply.map(reply => ReplyView {
       answer: reply.answer,
       made_at: show_time(reply.made_at, home),
