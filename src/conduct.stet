@@ -14,11 +14,30 @@ pub data Evidence {
 }
 
 // A team's availability, as the claims use it: the minutes that are in at least one of the offers
-// that it made before the deadline.
+// that it made before the deadline, and hasn't withdrawn.
 pub spec fn distinct_minutes(evidence: Evidence, side: Side) -> Int {
   Evidence { offers, period, deadline, .. } = evidence
-  own = offers.filter(offer => offer.side == side and offer.made_at < deadline)
+  own = offers.filter(
+    offer => offer.side == side and offer.made_at < deadline and offer.withdrawn_at is none
+  )
   count_covered(own.flat_map(offer => offer.times), period.start, period.finish)
+}
+
+// The times that a team had on offer when the deadline came, which are what it's judged on.
+pub spec fn times_at_deadline(evidence: Evidence, side: Side) -> List<Span> {
+  Evidence { offers, deadline, .. } = evidence
+  own = offers.filter(offer => {
+    offer.side == side
+      and offer.made_at < deadline
+      and not (offer.withdrawn_at is some(withdrawn) and withdrawn < deadline)
+  })
+
+  own.flat_map(offer => offer.times)
+}
+
+pub spec fn offered_enough(evidence: Evidence, side: Side) -> Bool {
+  count_covered(times_at_deadline(evidence, side), evidence.period.start, evidence.period.finish)
+    >= evidence.terms.offer_minutes
 }
 
 // When the reply to an offer falls due, as the claims use it: a reply period after the offer, or
@@ -31,23 +50,23 @@ pub spec fn falls_due(evidence: Evidence, offer: Offer) -> Int {
   }
 }
 
-// Whether this team's reply to the offer fell due before `until`, and neither it nor an attempt to
-// accept came in time.
+// Whether this team's reply to the offer fell due before `until`, and neither it, an attempt to
+// accept nor a withdrawal came in time.
 pub spec fn missed_reply(evidence: Evidence, offer: Offer, side: Side, until: Int) -> Bool {
   due = falls_due(evidence, offer)
   offer.side != side
     and due < until
     and not (offer.reply is some(reply) and reply.made_at <= due)
     and not (offer.tried_at is some(tried) and tried <= due)
+    and not (offer.withdrawn_at is some(withdrawn) and withdrawn <= due)
 }
 
-// The requirements, as the claims use them. Before the deadline, the team offered enough distinct
-// minutes, and it replied in time to each offer whose reply fell due before the deadline.
+// The requirements, as the claims use them. When the deadline came, the team had enough distinct
+// minutes on offer, and it replied in time to each offer whose reply fell due before the deadline.
 pub spec fn met_requirements(evidence: Evidence, side: Side) -> Bool {
-  distinct_minutes(evidence, side) >= evidence.terms.offer_minutes
-    and every offer in evidence.offers {
-      not missed_reply(evidence, offer, side, evidence.deadline)
-    }
+  offered_enough(evidence, side) and every offer in evidence.offers {
+    not missed_reply(evidence, offer, side, evidence.deadline)
+  }
 }
 
 pub data Conduct { offered_minutes: Int, missed_replies: Int, meets_requirements: Bool }
@@ -57,23 +76,30 @@ pub fn Evidence.conduct(self, side: Side, now: Minute) -> Conduct {
   claim result.offered_minutes == distinct_minutes(self, side)
   claim result.missed_replies
     == @offers.count(offer => missed_reply(self, offer, side, min(now, @deadline)))
-  claim result.meets_requirements
-    == (result.offered_minutes >= @terms.offer_minutes and result.missed_replies == 0)
+  claim result.meets_requirements == (offered_enough(self, side) and result.missed_replies == 0)
   claim if now >= @deadline { result.meets_requirements == met_requirements(self, side) }
 
-  own = @offers.filter(offer => offer.side == side and offer.made_at < @deadline)
-  offered_minutes = availability.covered_minutes(own.flat_map(offer => offer.times), @period)
+  offered_minutes = @minutes_offered(side, offer => offer.withdrawn_at is none)
+
+  // After the deadline a team can't make up time that it withdraws, so it mustn't forfeit for that.
+  minutes_at_deadline = @minutes_offered(side, offer => not offer.is_withdrawn_by(@deadline - 1))
 
   var missed_replies = 0
   for offer in @offers {
     due = @reply_due(offer) else continue
     is_answered = (offer.reply is some(reply) and reply.made_at <= due)
       or (offer.tried_at is some(tried) and tried <= due)
-    if offer.side != side and due < now and not is_answered { missed_replies += 1 }
+    is_owed = offer.side != side and not offer.is_withdrawn_by(due)
+    if is_owed and due < now and not is_answered { missed_replies += 1 }
   }
 
-  meets_requirements = offered_minutes >= @terms.offer_minutes and missed_replies == 0
+  meets_requirements = minutes_at_deadline >= @terms.offer_minutes and missed_replies == 0
   Conduct { offered_minutes, missed_replies, meets_requirements }
+}
+
+fn Evidence.minutes_offered(self, side: Side, stands: fn(Offer) -> Bool) -> Int {
+  own = @offers.filter(offer => offer.side == side and offer.made_at < @deadline and stands(offer))
+  availability.covered_minutes(own.flat_map(offer => offer.times), @period)
 }
 
 // Returns the last minute in which a reply is in time. An offer that comes too near the deadline

@@ -46,3 +46,23 @@ test "an offer from before the captains' time counts, and its reply period runs 
   expect judged([theirs(250, 350), theirs(250, 351)], time_begins: 200).missed_replies == 1
   expect judged([theirs(10, none)], time_begins: 400).missed_replies == 0
 }
+
+test "a withdrawn offer's minutes count only where another offer covers them" {
+  withdrawn = Offer { ..own(1_000, 1_240), withdrawn_at: 499 }
+  expect judged([withdrawn, own(1_120, 1_300)])
+    == Conduct { offered_minutes: 180, missed_replies: 0, meets_requirements: false }
+  expect judged([withdrawn, own(1_000, 1_240, 499)]).meets_requirements
+}
+
+test "a team that met the requirements still does if it withdraws once the deadline has come" {
+  expect judged([Offer { ..own(1_000, 1_240), withdrawn_at: each(500, 9_000) }], now: 9_000)
+    == Conduct { offered_minutes: 0, missed_replies: 0, meets_requirements: true }
+}
+
+test "no reply is owed to an offer that's withdrawn by the time it's due" {
+  (time_begins, due) = each((none, 110), (some(200), 300))
+  for late in 0..2 {
+    withdrawn = Offer { ..theirs(10, none), withdrawn_at: due + late }
+    expect judged([withdrawn], time_begins: time_begins).missed_replies == late
+  }
+}

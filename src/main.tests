@@ -1025,6 +1025,8 @@ test "a withdrawn offer stays in the list and takes no reply, even after a resta
       expect shown.json_at("offers.0")
         == offered.replace(`"reply_due":"2035-03-01T13:00`, `"withdrawn_at":"2035-03-01T02:00`)
       expect not shown.contains("reply_due") and not shown.contains("tried_at")
+      expect shown.json_at("conduct.0")
+        == `{"team":"Owls","offered_minutes":0,"missed_replies":0,"meets_requirements":false}`
       expect rita.get(path).body == bracket
 
       kill()
@@ -1051,6 +1053,51 @@ test "only its own captain withdraws an offer, and not once it's answered" with 
     expect foxes.post("{first}/offers/1/decline", "").status() == 200
     expect is_refused(withdraw(owls, first, 1), 409, "answered")
     expect rita.get(first).int_at("conduct.0.offered_minutes") == 240
+  })
+}
+
+test "a withdrawal leaves the times that another offer covers" with scenarios {
+  with_server(() => {
+    March { owls, foxes, first, .. } = offered_the_fifth()
+    wait_until("01T01:30")
+    second = offer(owls, first, march("05T20:00"), march("05T23:00"))
+    expect second.int_at("conduct.0.offered_minutes") == 300
+    wait_until("01T02:00")
+    expect withdraw(owls, first, 1).int_at("conduct.0.offered_minutes") == 180
+
+    expect is_refused(accept(foxes, first, 2, march("05T19:00")), 409, "not_offered")
+    expect accept(foxes, first, 2, march("05T20:00")).text_at("match.booking.start")
+      == march("05T20:00")
+    expect is_refused(withdraw(owls, first, 2), 409, "settled")
+  })
+}
+
+test "a withdrawal excuses a reply until it's due, and not after" with scenarios {
+  (when, missed) = each(("01T13:00", 0), ("01T13:01", 1))
+  with_server(() => {
+    March { owls, rita, first, .. } = offered_the_fifth()
+    wait_until(when)
+    expect withdraw(owls, first, 1).status() == 200
+    wait_until("03T00:00")
+    expect rita.get(first).int_at("conduct.1.missed_replies") == missed
+  })
+}
+
+test "an offer that was tried can be withdrawn, and keeps its attempt" with scenarios {
+  with_server(() => {
+    March { olga, owls, foxes, rita, path, first, .. } = offered_the_fifth()
+    wait_until("01T01:30")
+    away = `{"away":[{"start":"2035-03-05T18:00","finish":"2035-03-05T20:00"}]}`
+    expect olga.put("{path}/referees/rita", away).status() == 200
+    wait_until("01T02:00")
+    expect is_refused(accept(foxes, first, 1, march("05T18:00")), 409, "no_referee")
+    wait_until("02T00:00")
+    expect withdraw(owls, first, 1).status() == 200
+
+    wait_until("03T00:00")
+    shown = rita.get(first)
+    expect shown.text_at("offers.0.tried_at") == march("01T02:00")
+    expect shown.int_at("conduct.1.missed_replies") == 0
   })
 }
 

@@ -27,3 +27,7 @@ pub fn Offer.last_timely_minute(self, terms: Terms, time_begins: Minute?) -> Min
 
 // Even if the clock was set back, a late attempt mustn't hide a timely one.
 pub fn Offer.record_attempt(edit self, now: Minute) { @tried_at = min(@tried_at else now, now) }
+
+pub fn Offer.is_withdrawn_by(self, minute: Minute) -> Bool {
+  @withdrawn_at is some(withdrawn) and withdrawn <= minute
+}

@@ -111,3 +111,23 @@ test "captains may still agree until the referee has ruled" {
   talks.accept(1, 1, 2_000, 900)
   expect recommend(talks, 900) is none
 }
+
+test "a withdrawal costs a team the match only if it comes before the deadline" {
+  var talks = first_of_four()
+  talks.offer(0, [span(2_000, 2_240)], 499)
+  offer_in_vain(edit talks, 1, 3_000, 3_240)
+  var sooner = copy talks
+  sooner.withdraw(0, 1, 499)
+  expect recommend(sooner, 500) == :forfeit(0)
+
+  talks.withdraw(0, 1, 500)
+  expect recommend(talks, 500) is some(:default_time(_, _))
+  expect refusal(() => declare_forfeit(edit talks, 0, 500)) == "met_requirements"
+}
+
+test "a withdrawal after the deadline doesn't save an opponent who missed the requirements" {
+  var talks = first_of_four()
+  talks.offer(0, [span(2_000, 2_240)], 10)
+  talks.withdraw(0, 1, 500)
+  expect recommend(talks, 500) == :forfeit(1)
+}
