@@ -1101,6 +1101,70 @@ test "an offer that was tried can be withdrawn, and keeps its attempt" with scen
   })
 }
 
+test "a team that withdraws its offer forfeits, unless it offers again, and then it offered second"
+    with scenarios {
+  offers_again = each(false, true)
+  with_server(() => {
+    March { owls, foxes, rita, first, .. } = offered_the_fifth()
+    wait_until("01T02:00")
+    expect withdraw(owls, first, 1).status() == 200
+    wait_until("01T03:00")
+    expect offer(foxes, first, march("06T18:00"), march("06T22:00")).status() == 201
+    wait_until("01T04:00")
+    expect owls.post("{first}/offers/2/decline", "").status() == 200
+    if offers_again {
+      wait_until("01T05:00")
+      expect offer(owls, first, march("05T18:00"), march("05T22:00")).status() == 201
+      wait_until("01T06:00")
+      expect foxes.post("{first}/offers/3/decline", "").status() == 200
+    }
+
+    wait_until("03T00:00")
+    shown = rita.get(first)
+    if offers_again {
+      for side in 0..2 { expect shown.int_at("conduct.{side}.offered_minutes") == 240 }
+      expect recommends(shown, "06T18:00", "offered_but_declined")
+    } else {
+      expect shown.json_at("recommendation") == `{"ruling":"forfeit","team":"Owls"}`
+    }
+  })
+}
+
+fn recommends(shown: Reply, start: Str, basis: Str) -> Bool {
+  shown.text_at("recommendation.start") == march(start)
+    and shown.text_at("recommendation.basis") == basis
+}
+
+test "an offer from after the deadline steers the default time until it's withdrawn"
+    with scenarios {
+  with_server(() => {
+    March { owls, rita, first, .. } = start_month()
+    wait_until("03T01:00")
+    expect offer(owls, first, march("05T18:00"), march("05T22:00")).status() == 201
+    expect recommends(rita.get(first), "05T18:00", "offered")
+    wait_until("03T02:00")
+    expect withdraw(owls, first, 1).status() == 200
+    expect recommends(rita.get(first), "03T14:00", "earliest_open")
+  })
+}
+
+test "an early offer that's withdrawn before the captains' time is owed no reply" with scenarios {
+  with_server(() => {
+    March { owls, rita, first, .. } = start_month([first_window])
+    wait_until("01T01:00")
+    expect offer(owls, first, march("11T18:00"), march("11T22:00")).status() == 201
+    expect rita.get(first).text_at("offers.0.reply_due") == march("08T00:00")
+    wait_until("07T00:00")
+    expect withdraw(owls, first, 1).status() == 200
+
+    wait_until("09T12:00")
+    shown = rita.get(first)
+    expect shown.text_at("match.deadline") == march("09T12:00")
+    expect shown.int_at("conduct.1.missed_replies") == 0
+    expect recommends(shown, "10T00:00", "earliest_open")
+  })
+}
+
 // Creates a tournament of four teams, with a referee and captains whose names begin with `name`.
 fn four_teams(olga: TestClient, name: Str) -> (Text, List<TestClient>, TestClient) {
   captains = List.filled_by(4, seed => sign_up("{name}{seed}"))

@@ -1,5 +1,5 @@
 // The order of preference among default times, minute by minute, as NOTES.md words it. Only claims
-// use this.
+// use this. A withdrawn offer counts for nothing here.
 import ./conduct { Evidence, distinct_minutes }
 import ./spans { covers }
 import ./tournament { Side }
@@ -9,11 +9,14 @@ pub spec fn favorite(evidence: Evidence) -> Side {
   lead = distinct_minutes(evidence, 0) - distinct_minutes(evidence, 1)
   if lead > 0 { return 0 }
   if lead < 0 { return 1 }
-  if evidence.offers.size > 0 { evidence.offers[0].side } else { 0 }
+  standing = evidence.offers.filter(offer => offer.withdrawn_at is none)
+  if standing.size > 0 { standing[0].side } else { 0 }
 }
 
 pub spec fn was_offered(evidence: Evidence, side: Int, minute: Int) -> Bool {
-  any offer in evidence.offers { offer.side == side and covers(offer.times, minute) }
+  any offer in evidence.offers {
+    offer.side == side and offer.withdrawn_at is none and covers(offer.times, minute)
+  }
 }
 
 pub spec fn was_declined(evidence: Evidence, side: Int, minute: Int) -> Bool {

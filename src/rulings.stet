@@ -129,7 +129,10 @@ fn missed_deadline(talks: Negotiation, now: Minute) -> Deadline {
 
 // The team that offered more time gets its way. In a tie, it's the one that offered first.
 fn favored_side(evidence: Evidence, first_minutes: Int, second_minutes: Int) -> Side {
-  if first_minutes == second_minutes { return evidence.offers.first()?.side else 0 }
+  if first_minutes == second_minutes {
+    return evidence.offers.first_where(offer => offer.withdrawn_at is none)?.side else 0
+  }
+
   if first_minutes > second_minutes { 0 } else { 1 }
 }
 
@@ -204,7 +207,8 @@ fn offered_by(evidence: Evidence, side: Side) -> List<Span> {
     covers(result, minute) == was_offered(evidence, side, minute)
   }
 
-  spans.merged(evidence.offers.filter(offer => offer.side == side).flat_map(offer => offer.times))
+  standing = evidence.offers.filter(offer => offer.side == side and offer.withdrawn_at is none)
+  spans.merged(standing.flat_map(offer => offer.times))
 }
 
 // A time that was declined stays so, even if this side offers it again.

@@ -131,3 +131,14 @@ test "a withdrawal after the deadline doesn't save an opponent who missed the re
   talks.withdraw(0, 1, 500)
   expect recommend(talks, 500) == :forfeit(1)
 }
+
+test "an offer that's withdrawn after the deadline neither gives a time nor wins its team the choice" {
+  var talks = first_of_four()
+  talks.offer(0, [span(2_000, 2_900)], 499)
+  talks.offer(0, [span(4_000, 4_100)], 499)
+  talks.offer(1, [span(2_800, 3_100)], 499)
+  expect recommend(talks, 500) == :default_time(2_800, :both_offered)
+
+  talks.withdraw(0, 1, 500)
+  expect recommend(talks, 500) == :default_time(2_800, :offered)
+}
