@@ -285,7 +285,12 @@ fn only_adds_words_of(side: Side?, was: [Offer], saved: [Offer]) -> Bool {
       return false
     }
 
-    may_reply = offer.reply is none and side == 1 - offer.side
+    is_waiting = offer.reply is none and offer.withdrawn_at is none
+    if kept.withdrawn_at != offer.withdrawn_at and not (is_waiting and side == offer.side) {
+      return false
+    }
+
+    may_reply = is_waiting and side == 1 - offer.side
     if kept.reply != offer.reply and not may_reply { return false }
 
     is_earliest_try = kept.tried_at is some(tried) and tried <= (offer.tried_at else tried)
@@ -293,12 +298,15 @@ fn only_adds_words_of(side: Side?, was: [Offer], saved: [Offer]) -> Bool {
   }
 
   saved[was.size..].all(
-    offer => side == offer.side and offer.reply is none and offer.tried_at is none
+    offer => side == offer.side
+      and offer.reply is none
+      and offer.tried_at is none
+      and offer.withdrawn_at is none
   )
 }
 
-// Whether each new offer is inside the period, and each new offer, reply and attempt is dated
-// `now`.
+// Whether each new offer is inside the period, and each new offer, reply, attempt and withdrawal is
+// dated `now`.
 fn is_recorded_truly(period: Span, was: [Offer], saved: [Offer], now: Minute) -> Bool {
   for at, offer in saved {
     if at >= was.size
@@ -309,6 +317,9 @@ fn is_recorded_truly(period: Span, was: [Offer], saved: [Offer], now: Minute) ->
     is_new_reply = offer.reply != was.get(at)?.reply
     if is_new_reply and offer.reply?.made_at != now { return false }
     if offer.tried_at != was.get(at)?.tried_at and offer.tried_at != now { return false }
+    if offer.withdrawn_at != was.get(at)?.withdrawn_at and offer.withdrawn_at != now {
+      return false
+    }
   }
 
   true

@@ -65,6 +65,7 @@ test "captains only add offers and replies of their own" {
   offer = Offer { side: 0, times: [span(1_000, 2_000)], made_at: 0 }
   declined = Offer { ..offer, reply: Reply { answer: :declined, made_at: 0 } }
   tried = Offer { ..offer, tried_at: 0 }
+  withdrawn = Offer { ..offer, withdrawn_at: 0 }
   cases: List<(Str, List<Offer>, List<Offer>, Str)> = [
     ("captain0", [], [offer], ""),
     ("captain1", [], [offer], rule),
@@ -83,6 +84,17 @@ test "captains only add offers and replies of their own" {
     ("captain1", [declined], [Offer { ..declined, tried_at: 0 }], rule),
     ("captain1", [Offer { ..offer, tried_at: -1 }], [tried], rule),
     ("captain1", [Offer { ..offer, tried_at: 1 }], [tried], ""),
+    ("captain0", [offer], [withdrawn], ""),
+    ("captain0", [tried], [Offer { ..tried, withdrawn_at: 0 }], ""),
+    ("captain1", [offer], [withdrawn], rule),
+    ("referee0", [offer], [withdrawn], rule),
+    ("captain0", [], [withdrawn], rule),
+    ("captain0", [withdrawn], [offer], rule),
+    ("captain0", [tried], [withdrawn], rule),
+    ("captain0", [declined], [Offer { ..declined, withdrawn_at: 0 }], rule),
+    ("captain0", [Offer { ..offer, withdrawn_at: -1 }], [withdrawn], rule),
+    ("captain1", [withdrawn], [Offer { ..declined, withdrawn_at: 0 }], rule),
+    ("captain1", [withdrawn], [Offer { ..tried, withdrawn_at: 0 }], rule),
   ]
 
   for (user_id, was, saved, broken) in cases {
@@ -207,6 +219,8 @@ test "offers and replies are recorded where and when they're made" {
     ("captain1", 10, 0, [offer], declined, rule),
     ("captain1", 9, 0, [offer], Offer { ..offer, tried_at: 9 }, ""),
     ("captain1", 10, 0, [offer], Offer { ..offer, tried_at: 9 }, rule),
+    ("captain0", 9, 0, [offer], Offer { ..offer, withdrawn_at: 9 }, ""),
+    ("captain0", 10, 0, [offer], Offer { ..offer, withdrawn_at: 9 }, rule),
   ]
 
   for (user_id, now, attempt, was, saved, broken) in cases {
