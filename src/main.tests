@@ -1165,6 +1165,45 @@ test "an early offer that's withdrawn before the captains' time is owed no reply
   })
 }
 
+test "when an acceptance races a withdrawal, just one is taken" with scenarios {
+  with_server(() => {
+    March { owls, foxes, rita, first, .. } = offered_the_fifth()
+    replies = simulate(only: [], () => tasks.map_index(2, i => {
+      if i == 0 { accept(foxes, first, 1, march("05T18:00")) } else { withdraw(owls, first, 1) }
+    }))
+
+    shown = rita.get(first)
+    is_booked = shown.text_at("match.status") == "agreed"
+    (taken, code) = if is_booked { (0, "settled") } else { (1, "withdrawn") }
+    expect replies[taken].status() == 200 and is_refused(replies[1 - taken], 409, code)
+    expect shown.contains("withdrawn_at") != is_booked
+  })
+}
+
+test "an attempt that races a withdrawal is on record just if it came first" with scenarios {
+  with_server(() => {
+    March { owls, foxes, rita, first, .. } = outrun_by_a_broadcast()
+    replies = simulate(only: [], () => tasks.map_index(2, i => {
+      if i == 0 { accept(foxes, first, 1, march("10T18:00")) } else { withdraw(owls, first, 1) }
+    }))
+
+    shown = rita.get(first)
+    code = if shown.contains("tried_at") { "too_late" } else { "withdrawn" }
+    expect is_refused(replies[0], 409, code) and replies[1].status() == 200
+    expect shown.text_at("offers.0.withdrawn_at") == march("01T02:00")
+  })
+}
+
+test "whatever fails, an acknowledged withdrawal is kept and can be sent again" with scenarios {
+  with_server(() => {
+    March { owls, rita, first, .. } = offered_the_fifth()
+    keyed = owls.with_header("idempotency-key", "oops")
+    reply = simulate(() => withdraw(keyed, first, 1))
+    if reply.end is :status(200) { expect rita.get(first).contains("withdrawn_at") }
+    expect withdraw(keyed, first, 1).contains("withdrawn_at")
+  })
+}
+
 // Creates a tournament of four teams, with a referee and captains whose names begin with `name`.
 fn four_teams(olga: TestClient, name: Str) -> (Text, List<TestClient>, TestClient) {
   captains = List.filled_by(4, seed => sign_up("{name}{seed}"))

@@ -13,7 +13,7 @@ import ./samples { cup, dated, referee, refusal, span }
 import ./spans { Minute, Span }
 import ./state { State }
 import ./timetable
-import ./tournament { Channel, Referee, RoundWindow, Side, Terms, Tournament }
+import ./tournament { Channel, Deadline, Referee, RoundWindow, Side, Terms, Tournament }
 import ./views
 
 const terms = Terms {
@@ -139,6 +139,32 @@ fn World.act(edit self, edit rng: random.Rng) {
 
   @cups[which] = talks.tournament
   @note_new_talks(which)
+}
+
+// Has a captain try to withdraw an offer, and checks the answer and what it did to both teams.
+fn World.withdraw_any(edit self, edit rng: random.Rng) {
+  which = rng.below(@cups.size)
+  matches = List.filled_by(@cups[which].matches.size, at => @talks(which, at))
+  before =
+    rng.choice(matches.filter(it => it.deadline() is not none and it.offers.size > 0)) else return
+  (side, offer_at) = (rng.below(2), rng.below(before.offers.size))
+  offer = before.offers[offer_at]
+  var talks = copy before
+  code = refusal(() => talks.withdraw(side, offer_at + 1, @now))
+  expect (code == "") == (offer.side == side and offer.reply is none and offer.withdrawn_at is none)
+  if code != "" { return }
+
+  captain = talks.tournament.teams[talks.tournament.known_team(talks.at, side)].captain
+  @save(captain.id, 0, state => state.save_negotiation("cup{which}", talks))
+  expect talks.tournament == before.tournament
+
+  home = before.tournament.zone_for("olga")
+  (was, shown) =
+    (views.negotiation_view(before, home, @now), views.negotiation_view(talks, home, @now))
+  expect shown.conduct[1 - side] == was.conduct[1 - side]
+  if was.game.status == "awaiting_ruling" {
+    expect shown.conduct[side].meets_requirements == was.conduct[side].meets_requirements
+  }
 }
 
 // Widens, removes or redraws some windows, and checks the answer and what it did to the captains.
@@ -329,14 +355,15 @@ fn World.possible_starts(self, which: Size, at: Size) -> List<Minute> {
 fn kept_the_requirements(offers: [Offer], side: Side, begins: Minute, deadline: Minute) -> Bool {
   var minutes = Set<Minute>()
   for offer in offers {
-    if offer.side == side and offer.made_at < deadline {
+    stood_until = min(offer.withdrawn_at else deadline, deadline)
+    if offer.side == side and offer.made_at < deadline and stood_until == deadline {
       for time in offer.times {
         for minute in time.start..time.finish { _ = minutes.add(minute) }
       }
     }
 
     replied_at = offer.tried_at else offer.reply?.made_at else deadline
-    if offer.side != side and min(replied_at, deadline) - max(offer.made_at, begins) > 3 {
+    if offer.side != side and min(replied_at, stood_until) - max(offer.made_at, begins) > 3 {
       return false
     }
   }
@@ -383,7 +410,18 @@ fn World.check_talks(self, which: Size, at: Size) {
       expect not kept_the_requirements(talks.offers, side, begins, deadline.at)
       expect kept_the_requirements(talks.offers, 1 - side, begins, deadline.at)
     }
-    some(:default_time(start, _)) => expect open.has(start)
+    some(:default_time(start, basis)) => {
+      expect open.has(start)
+
+      // It's the same without the withdrawn offers. A rushed deadline keeps a forfeit out of it.
+      var never_made = Negotiation {
+        ..talks,
+        offers: talks.offers.filter(it => it.withdrawn_at is none),
+      }
+
+      never_made.tournament.matches[at].deadline = Deadline { ..deadline, is_rushed: true }
+      expect rulings.recommend(never_made, @now) == :default_time(start, basis)
+    }
     some(:no_room) | none => {}
   }
 
@@ -396,7 +434,14 @@ fn World.check_talks(self, which: Size, at: Size) {
   }
 }
 
-fn play_through(teams: Size, referees: Size, cups: Size, seed: u64, has_windows: Bool = false) {
+fn play_through(
+  teams: Size,
+  referees: Size,
+  cups: Size,
+  seed: u64,
+  has_windows: Bool = false,
+  has_withdrawals: Bool = false,
+) {
   var rng = random.new(seed), world = World {}
   if has_windows {
     // Play begins well after the draw, so the first captains' time is put off.
@@ -412,6 +457,7 @@ fn play_through(teams: Size, referees: Size, cups: Size, seed: u64, has_windows:
   for _ in 0..100 {
     if has_windows { world.change_calendar(edit rng) }
     for _ in 0..3 { world.act(edit rng) }
+    if has_withdrawals { world.withdraw_any(edit rng) }
     world.check()
     world.now += rng.below(3)
   }
@@ -435,6 +481,15 @@ test "however the calendar is changed, the rules hold" (
 ) {
   set_time_limit(120s)
   play_through(teams, referees, cups, seed, has_windows: true)
+}
+
+test "whichever offers are withdrawn, the rules hold" (
+  teams: TeamCount,
+  has_windows: Bool,
+  seed: u64,
+) {
+  set_time_limit(120s)
+  play_through(teams, 2, 1, seed, has_windows, has_withdrawals: true)
 }
 
 test "the playthrough that once moved an overdue hold into a rest" { play_through(4, 1, 3, 26) }

@@ -109,6 +109,9 @@ try:
             call("offer", token, "POST", f"{first}/offers", {"times": times})
     declined = call("decline", sides[0], "POST", f"{first}/offers/2/decline")
     assert declined["conduct"][0]["offered_minutes"] == OFFERS * TIMES * 70
+    for number in range(4, 2 * OFFERS + 1, 2):
+        withdrawn = call("withdraw", sides[1], "POST", f"{first}/offers/{number}/withdraw")
+    assert withdrawn["conduct"][1]["offered_minutes"] == TIMES * 70
     # This broadcast follows the first match, and rules out the last offers.
     reservation["start"] = at(2_990 * 40 + 900)
     call("reserve", olga, "POST", f"{path}/matches/129/broadcast", reservation)
@@ -127,6 +130,7 @@ try:
     offers = call("show match", olga, "GET", first)["offers"]
     assert len(offers) == 2 * OFFERS
     assert [offer["number"] for offer in offers if "tried_at" in offer] == [99]
+    assert sum("withdrawn_at" in offer for offer in offers) == OFFERS - 1
     call("delete", olga, "DELETE", path)
 
     server.terminate()
