@@ -37,6 +37,17 @@ pub fn covered_minutes(spans: [Span], within: Span) -> Int {
   total
 }
 
+pub proof fn covering_more_counts_more(fewer: [Span], more: [Span], from: Int, to: Int) {
+  require every minute: Minute {
+    if covers(fewer, minute) { covers(more, minute) }
+  }
+
+  decreases to - from
+  claim count_covered(fewer, from, to) <= count_covered(more, from, to)
+
+  if from < to { covering_more_counts_more(fewer, more, from, to - 1) }
+}
+
 proof fn gap_adds_nothing(spans: [Span], origin: Int, from: Int, to: Int) {
   require origin <= from <= to, every minute in from..to { not covers(spans, minute) }
   decreases to - from

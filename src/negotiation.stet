@@ -1,6 +1,7 @@
 // How two captains arrive at a time for their match.
 import error
-import ./conduct { Evidence, falls_due, missed_reply }
+import ./availability
+import ./conduct { Evidence, falls_due, met_requirements, missed_reply, times_at_deadline }
 import ./deadlines
 import ./offers { Offer, Reply, max_offers_per_team }
 import ./soundness { is_sound }
@@ -94,10 +95,18 @@ pub proof fn asks_no_more(
     talks.evidence(deadline).conduct(side, judged_at).meets_requirements
   }
 
-  // Every offer was made before both deadlines, so the same minutes count.
+  // Every offer was made before both deadlines, so one that stood at the old one stands at the new.
   (before, after) = (was.evidence(earlier), talks.evidence(deadline))
-  prove if every offer in was.offers { offer.made_at <= now } {
-    conduct.distinct_minutes(after, side) == conduct.distinct_minutes(before, side)
+  prove if (every offer in was.offers { offer.made_at <= now })
+      and conduct.offered_enough(before, side) {
+    conduct.offered_enough(after, side)
+  } by {
+    availability.covering_more_counts_more(
+      times_at_deadline(before, side),
+      times_at_deadline(after, side),
+      before.period.start,
+      before.period.finish,
+    )
   }
 }
 
@@ -198,6 +207,11 @@ pub fn Negotiation.accept(edit self, side: Side, number: Int, start: Minute, now
       and spans.fits(@offers[number - 1].times, start, @tournament.terms.match_minutes)
   }
 
+  // **Withdrawn for good.** It can't be accepted, and trying to isn't an attempt.
+  claim if (old @offers).get(number - 1) is some(offer) and offer.withdrawn_at is not none {
+    fails and @offers == old @offers and @tournament == old @tournament
+  }
+
   // **No ambush.** The team that offered has a reply period's notice, unless its offer is at most
   // that old.
   claim if succeeds {
@@ -266,6 +280,47 @@ pub fn Negotiation.decline(edit self, side: Side, number: Int, now: Minute) {
 
 // The offer stays on record, since a reply to it may already have been missed.
 pub fn Negotiation.withdraw(edit self, side: Side, number: Int, now: Minute) {
+  claim @tournament == old @tournament and @at == old @at
+  claim succeeds
+    == (@tournament.has_teams(@at)
+      and @tournament.matches[@at].status is :held(_)
+      and (old @offers).get(number - 1) is some(offer)
+      and offer.side == side
+      and offer.reply is none
+      and offer.withdrawn_at is none)
+
+  claim if fails { @offers == old @offers }
+  claim if succeeds {
+    @offers == (old @offers).with_item_at(number - 1, Offer {
+      ..(old @offers)[number - 1],
+      withdrawn_at: now,
+    })
+  }
+
+  // **No trap.** The other team has missed a reply just if it would have anyway, and this one was
+  // overdue already.
+  claim if succeeds and @deadline() is some(deadline) {
+    (evidence, was) = (@evidence(deadline), (old @offers)[number - 1])
+    every until: Minute {
+      missed_reply(evidence, @offers[number - 1], 1 - side, until)
+        == missed_reply(evidence, was, 1 - side, min(until, now))
+    }
+  }
+
+  // It never costs the other team the requirements.
+  claim if @deadline() is some(deadline)
+      and met_requirements((old self).evidence(deadline), 1 - side) {
+    met_requirements(@evidence(deadline), 1 - side)
+  }
+
+  // **The verdict stands.** Once the deadline has passed, it doesn't change who met them.
+  claim if @deadline() is some(deadline) and now >= deadline.at {
+    every team: Side {
+      met_requirements(@evidence(deadline), team)
+        == met_requirements((old self).evidence(deadline), team)
+    }
+  }
+
   @check_open()
   offer_at = @offer_numbered(number)
   if @offers[offer_at].side != side {
@@ -274,6 +329,14 @@ pub fn Negotiation.withdraw(edit self, side: Side, number: Int, now: Minute) {
 
   check_waiting(@offers[offer_at])
   @offers[offer_at].withdrawn_at = now
+
+  // After the deadline, the times that stood at it are the same as before.
+  prove every team: Side {
+    if @deadline() is some(deadline) and now >= deadline.at {
+      times_at_deadline(@evidence(deadline), team)
+        == times_at_deadline((old self).evidence(deadline), team)
+    }
+  }
 }
 
 // Returns the position of the offer with this number, if it's this side's to answer.

@@ -1,5 +1,5 @@
 // The order of preference among default times, minute by minute, as NOTES.md words it. Only claims
-// use this. A withdrawn offer counts for nothing here.
+// use this. A withdrawn offer counts for nothing here, and is never one that was declined.
 import ./conduct { Evidence, distinct_minutes }
 import ./spans { covers }
 import ./tournament { Side }
