@@ -44,6 +44,7 @@ A time is a whole minute, either with an offset (`2035-03-05T09:00:00+09:00`) or
 | `POST M/offers` | its captain | `{"times": [{"start", "finish"}]}` |
 | `POST M/offers/:offer/accept` | the other captain | `{"start"}` books the match |
 | `POST M/offers/:offer/decline` | the other captain | No body |
+| `POST M/offers/:offer/withdraw` | the captain who made it | No body. Takes back an offer that has no reply |
 | `POST M/ruling` | any of the referees | `{"default_time": time}` or `{"forfeit": team}`. No forfeit on a rushed deadline |
 | `POST M/result` | its referee, an organizer whose team isn't in it | `{"winner": team, "finish"}` |
 | `POST M/broadcast` | organizer | `{"start", "channel"}`, while its teams are unknown. Its status is `reserved`, or `at_risk` while the matches before it can't finish in time |
@@ -54,6 +55,8 @@ A time is a whole minute, either with an offset (`2035-03-05T09:00:00+09:00`) or
 | `DELETE T` | organizer | Deletes it with its offers |
 
 In `terms`, captains have `agree_minutes` from when both teams are known. By then each has to offer `offer_minutes` of distinct time, and reply to each offer within `reply_minutes`. Accepting an offered start counts as a reply even if it can't be booked, and the offer then shows `tried_at`. An offer that's more than `reply_minutes` old can be accepted only for a start at least that far away. A refusal is JSON with a `message` and an `error` code, such as `too_early`, `too_late`, `no_referee`, `short_notice` or `no_room`.
+
+A withdrawn offer stays in the list, and shows `withdrawn_at`. It can't be accepted or declined, and counts toward neither its team's `offered_minutes` nor a default time. No reply to it is owed, unless one was already missed.
 
 ## The calendar
 `rounds` gives rounds their own dates, as in `[{"round": "winners 1", "start": "2035-03-10", "finish": "2035-03-12"}]`. A round is named as its matches show it, and they have to start and finish inside its *window*. A round without one has the whole period.
@@ -67,7 +70,8 @@ A change of calendar is refused with `round_booked` if it rules out a booking, o
 - Moving a window later doesn't move a deadline that's already set, so there can still be a forfeit long before the new dates.
 - A match that has missed its window doesn't by itself put a later broadcast `at_risk`.
 - Later rounds are left room to play and rest, but not to negotiate, so they may have no choice of time.
-- An offer counts in full even if referees cover only part of it. Offers and declines after the deadline still steer the default time.
+- An offer counts in full even if referees cover only part of it. Offers, declines and withdrawals after the deadline still steer the default time.
+- Teams are judged on the offers that stood at the deadline. One that withdraws later may show too few `offered_minutes` and still meet the requirements, and its opponent can still forfeit.
 - A deadline that was brought forward is never put back, even if that was a mistake. It's marked `rushed`, and no team can forfeit on it, even one that never answers.
 - A broadcast that's `at_risk` keeps its slot until an organizer cancels it, and nobody is notified. It's dropped if a match before it is then decided too late for its teams to rest.
 - Across tournaments, only referees' matches and channels are shared. A captain can be booked in two at once, and a referee in one while away in another.
@@ -82,14 +86,16 @@ A change of calendar is refused with `round_booked` if it rules out a booking, o
 - A team has a match to come, or is the champion, until its second loss and never after it. That relies on the bracket's shape, which is checked each time one is drawn, and tested at every size.
 
 **Proved of the code that decides.** That each route passes it the right match, team and time is only tested, and so is reading and writing times.
-- The availability that a referee is shown is the number of distinct minutes that the team offered before the deadline, so overlaps count once. The same number picks the team whose times are favored.
+- The availability that a referee is shown is the number of distinct minutes that the team offered before the deadline and hasn't withdrawn, so overlaps count once. The same number picks the team whose times are favored.
 - A team that met the offer and reply requirements is never recommended for a forfeit, and a referee can't give it one, or give any team one on a rushed deadline. A forfeit is recommended exactly when the deadline has passed, wasn't rushed, and only one team met them.
 - A reply is due a reply period after its offer, or after the captains' time begins if that's later. A captain who accepts an offered start by then has never missed that reply, even if the start can't be booked or gives too little notice. A later try at a start that can't be booked is recorded too, and no other refusal of an acceptance changes anything. That the route saves the attempt is only tested.
-- An offer or a reply is recorded as it was made, and a match's offers are saved and loaded whole. An accepted time is one that the opponent offered, and an unanswered offer can be declined for as long as the match is open.
+- An offer or a reply is recorded as it was made, and a match's offers are saved and loaded whole. An accepted time is one that the opponent offered, and an unanswered offer can be declined for as long as the match is open, unless it's withdrawn.
+- A withdrawal is taken exactly when the match is open and the offer is the team's own, with no reply and not yet withdrawn. It changes no booking, hold, deadline or other offer, and one that's refused changes nothing. A withdrawn offer is never accepted or declined, and trying to accept it isn't an attempt.
+- The reply to a withdrawn offer is missed only if it already was, and then stays so. A withdrawal never costs the other team the requirements, and one after the deadline doesn't change who met them.
 - Deadlines are set, brought forward and marked rushed just as NOTES.md says. That this happens after every change is checked on save.
 - A time is open exactly when it's in the future and its round's window, follows its feeders, leaves room for later rounds and has a free referee. After the deadline, a default time is booked exactly when it's open, and booking one, or an agreed time, changes no other match.
-- An acceptance of a start that an unanswered offer covers is booked exactly when that time is open, and either the offer is at most a reply period old or the start is at least a reply period away.
-- A recommended default time can be booked at that moment, is inside its round's window, and no open time comes before it in NOTES.md's order of preference. `no_room` means that no time can be booked with the holds as they are, though another plan of holds might have one.
+- An acceptance of a start that an unanswered offer covers, if that isn't withdrawn, is booked exactly when that time is open, and either the offer is at most a reply period old or the start is at least a reply period away.
+- A recommended default time can be booked at that moment, is inside its round's window, and no open time comes before it in NOTES.md's order of preference, which leaves out withdrawn offers. `no_room` means that no time can be booked with the holds as they are, though another plan of holds might have one.
 - A reservation has a free channel, and changes no other booking or result.
 - A change of calendar moves or drops no booking, changes no result and sets no offers aside. One that's refused changes nothing, and one that only widens or removes windows is never refused.
 - It makes no reply fall due sooner. A team that met the requirements still does, unless the clock was set back to before an offer was made.
@@ -102,7 +108,7 @@ A change of calendar is refused with `round_booked` if it rules out a booking, o
 **Checked on every save,** which fails if one is broken
 - No referee or channel has two matches at once, even across tournaments, and no referee has one while away.
 - Results are final, are between the match's own teams, and aren't recorded by either team's captain. The teams, terms and bracket never change, and the period only grows.
-- Captains only add offers, replies and attempts of their own, dated when they're made. Offers are set aside only when a booking is canceled.
+- Captains only add offers, replies, attempts and withdrawals of their own, dated when they're made. A withdrawn offer never changes again. Offers are set aside only when a booking is canceled.
 - A deadline gives the captains their full time and room, or is marked rushed. It isn't changed once it has passed, and the start of their time never is, unless a booking is canceled. No forfeit is recorded on a rushed one.
 - Only an organizer creates or deletes a tournament, or changes its calendar, which moves no booking.
 
@@ -110,8 +116,9 @@ A change of calendar is refused with `round_booked` if it rules out a booking, o
 - That an offer is taken when its times fit, which a team needs in order to meet the requirements.
 - That a window is for one of the tournament's rounds and inside its period, the order in which windows are shown, and which refusal a change of calendar gets.
 - That a tournament, a narrower calendar, a reservation or a referee's absence is accepted when there's room for it, and that holds are planned late. The planner does miss room in some tight timetables.
-- When a broadcast is shown as `at_risk`, against a plain model, and that `rushed` and `tried_at` are shown as they're stored.
+- When a broadcast is shown as `at_risk`, against a plain model, and that `rushed`, `tried_at` and `withdrawn_at` are shown as they're stored.
+- Which refusal a withdrawal gets, and that a withdrawn offer shows no `reply_due` and counts toward the team's 50.
 - Extending a tournament and canceling a booking, beyond their keeping the rules above.
 - Seeding, time zones, who may call each route, and that a stranger can't tell that a tournament exists.
-- Up to three generated tournaments that share referees and channels, with and without changing calendars, against a plain model, and two that are played to the end over HTTP.
+- Up to three generated tournaments that share referees and channels, with and without changing calendars, and one with withdrawals, against a plain model, and two that are played to the end over HTTP.
 - Generated requests on every route, simultaneous requests, crashes and disk faults, and the largest tournament on the built server.
