@@ -63,7 +63,7 @@ A withdrawn offer stays in the list, and shows `withdrawn_at`. It can't be accep
 
 A deadline is set no sooner than `reply_minutes` before the window starts, unless it's rushed, and the captains' time begins `agree_minutes` before that. They may offer and agree sooner, but the time to reply runs only from then.
 
-A change of calendar is refused with `round_booked` if it rules out a booking, or with `no_room` if it takes a match's usable hold or its last open time. Widening or removing windows is always taken, and is how to rescue a match that has missed its window.
+A change of calendar is refused with `round_booked` if it rules out a booking, or with `no_room` if it takes a match's usable hold or its last open time. Widening windows within the tournament's period, or removing them, is always taken, and is how to rescue a match that has missed its window.
 
 ## Limits
 - An organizer who captains a team is kept only from reporting its results. They can change the calendar, reserve broadcasts or change referees' absences, which can rush their own deadline and so rule out their forfeit. They can also cancel their own booking.
@@ -80,27 +80,27 @@ A change of calendar is refused with `round_booked` if it rules out a booking, o
 
 ## What's checked
 **Proved for every route.** The proof starts from an empty store, and trusts the store's library. All four rules are also checked on every save, which covers older data.
-- No match, including a broadcast, is booked before its feeders can finish and their teams rest. That counts from the tournament's start, the windows' starts and the times that are booked or reported, so a broadcast keeps its slot after an overdue feeder has ruled it out. Showing it as `at_risk` is only tested.
+- No match, including a broadcast, is booked before its feeders can finish and their teams rest. Its *feeders* are the matches that its teams come from. This goes by the tournament's start, the windows and the times that are booked or reported, and not by the clock. So a broadcast keeps its slot after an overdue feeder has ruled it out.
 - Every booking that has no result is inside its round's window. A change of calendar is checked for this on every call.
-- Every booking and hold leaves a rest before the slots of the matches that it feeds, and ends within the tournament and its window. When holds are planned again, the new plan is checked for this on every call, and isn't used if it fails.
+- Every booking and hold leaves a rest before the slots of the matches that it feeds, and ends within the tournament and its window. When holds are planned again, the new plan is checked for this on every call, and isn't used if it fails. This doesn't say that a hold can be used: it may be in the past, or before its window.
 - A team has a match to come, or is the champion, until its second loss and never after it. That relies on the bracket's shape, which is checked each time one is drawn, and tested at every size.
 
-**Proved of the code that decides.** That each route passes it the right match, team and time is only tested, and so is reading and writing times.
-- The availability that a referee is shown is the number of distinct minutes that the team offered before the deadline and hasn't withdrawn, so overlaps count once. The same number picks the team whose times are favored.
+**Proved of the code that decides.** That each route passes it the right match, team and time, and then saves and shows its answer, is only tested. So is reading and writing times.
+- The availability that a referee is shown is the number of distinct minutes that the team offered before the deadline and hasn't withdrawn, so overlaps count once. The same number picks the team whose times are favored. The offer requirement is counted the same way, but from the offers that stood at the deadline.
 - A team that met the offer and reply requirements is never recommended for a forfeit, and a referee can't give it one, or give any team one on a rushed deadline. A forfeit is recommended exactly when the deadline has passed, wasn't rushed, and only one team met them.
-- A reply is due a reply period after its offer, or after the captains' time begins if that's later. A captain who accepts an offered start by then has never missed that reply, even if the start can't be booked or gives too little notice. A later try at a start that can't be booked is recorded too, and no other refusal of an acceptance changes anything. That the route saves the attempt is only tested.
+- A reply is due a reply period after its offer, or after the captains' time begins if that's later. A captain who accepts an offered start by then has never missed that reply, even if the start can't be booked or gives too little notice. A late try at an offered start that can't be booked is recorded too. No other refused acceptance changes anything.
 - An offer or a reply is recorded as it was made, and a match's offers are saved and loaded whole. An accepted time is one that the opponent offered, and an unanswered offer can be declined for as long as the match is open, unless it's withdrawn.
 - A withdrawal is taken exactly when the match is open and the offer is the team's own, with no reply and not yet withdrawn. It changes no booking, hold, deadline or other offer, and one that's refused changes nothing. A withdrawn offer is never accepted or declined, and trying to accept it isn't an attempt.
 - The reply to a withdrawn offer is missed only if it already was, and then stays so. A withdrawal never costs the other team the requirements, and one after the deadline doesn't change who met them.
-- Deadlines are set, brought forward and marked rushed just as NOTES.md says. That this happens after every change is checked on save.
+- Whenever deadlines are updated, they're set, brought forward and marked rushed just as NOTES.md says. That every change updates them is only tested, apart from the check on save below.
 - A time is open exactly when it's in the future and its round's window, follows its feeders, leaves room for later rounds and has a free referee. After the deadline, a default time is booked exactly when it's open, and booking one, or an agreed time, changes no other match.
-- An acceptance of a start that an unanswered offer covers, if that isn't withdrawn, is booked exactly when that time is open, and either the offer is at most a reply period old or the start is at least a reply period away.
+- Accepting an offered start, while the offer is neither answered nor withdrawn, books it exactly when that time is open and gives enough notice. An offer that's more than a reply period old needs a reply period's notice, and a newer one needs none.
 - A recommended default time can be booked at that moment, is inside its round's window, and no open time comes before it in NOTES.md's order of preference, which leaves out withdrawn offers. `no_room` means that no time can be booked with the holds as they are, though another plan of holds might have one.
 - A reservation has a free channel, and changes no other booking or result.
 - A change of calendar moves or drops no booking, changes no result and sets no offers aside. One that's refused changes nothing, and one that only widens or removes windows is never refused.
-- It makes no reply fall due sooner. A team that met the requirements still does, unless the clock was set back to before an offer was made.
-- A reservation, a referee's absence or a narrower calendar is checked on every call not to take the last time at which another match could be played.
-- Extending a tournament, widening its windows, canceling a booking or adding a referee who is never away moves no hold earlier, unless that gives a usable hold to a match that had none.
+- A change of calendar makes no reply fall due sooner. A team that met the requirements still does, unless the clock was set back to before an offer was made.
+- A reservation, a referee's absence or a narrower calendar is checked on every call not to take the last time at which another match could be played. For an absence, that covers only the time away. Recording one also moves holds, which can give an overdue match's last time to another overdue match (see REVIEWS.md).
+- Extending a tournament, widening its windows, canceling a booking or adding a referee who is never away moves no hold earlier, unless the change gives a usable hold to a match that had none. If it does, it may move any hold earlier, or take another overdue match's last time.
 - A late finish drops a booking only if it would cut into a rest, and never one whose teams were already known, such as an agreed time.
 - No booking, reservation, result or replanning gives a referee two matches at once, or one while they're away. Finding a referee's duties and a channel's airtime in other tournaments is only tested, as is refusing a referee who's listed twice.
 - A match's offers are loaded only for its captains, the referees and the organizers, and make no difference to how anyone else is refused. That no other reply gives them away is only tested.
@@ -113,7 +113,8 @@ A change of calendar is refused with `round_booked` if it rules out a booking, o
 - Only an organizer creates or deletes a tournament, or changes its calendar, which moves no booking.
 
 **Only tested**
-- That an offer is taken when its times fit, which a team needs in order to meet the requirements.
+- That an offer is taken when its times fit, which a team needs in order to meet the requirements, and refused when they don't.
+- That a new tournament is refused unless every match gets a hold that can be used.
 - That a window is for one of the tournament's rounds and inside its period, the order in which windows are shown, and which refusal a change of calendar gets.
 - That a tournament, a narrower calendar, a reservation or a referee's absence is accepted when there's room for it, and that holds are planned late. The planner does miss room in some tight timetables.
 - When a broadcast is shown as `at_risk`, against a plain model, and that `rushed`, `tried_at` and `withdrawn_at` are shown as they're stored.
