@@ -1204,6 +1204,82 @@ test "whatever fails, an acknowledged withdrawal is kept and can be sent again" 
   })
 }
 
+// Makes one offer of these times in March 2035.
+fn offer_all(captain: TestClient, match_path: Str, times: [(Str, Str)]) -> Reply {
+  periods = times.map(((start, finish)) => period(start, finish))
+  captain.post("{match_path}/offers", "\{\"times\": [{periods.join(", ")}]}")
+}
+
+fn period(start: Str, finish: Str) -> Text {
+  json.object().put("start", march(start)).put("finish", march(finish)).finish()
+}
+
+test "a team that doesn't decline a time that's gone has missed no reply" with scenarios {
+  foxes_offer = each(true, false)
+  with_server(() => {
+    March { owls, foxes, rita, first, .. } = start_month()
+    wait_until("01T01:00")
+    offered = offer(owls, first, march("01T02:00"), march("01T06:00"))
+    expect offered.status() == 201 and not offered.contains("reply_due")
+    if foxes_offer {
+      wait_until("01T09:00")
+      evenings = offer_all(foxes, first, [("05T18:00", "05T22:00"), ("06T18:00", "06T22:00")])
+      expect evenings.status() == 201
+      wait_until("01T10:00")
+      expect owls.post("{first}/offers/2/decline", "").status() == 200
+    }
+
+    wait_until("03T00:00")
+    shown = rita.get(first)
+    expect shown.json_at("conduct.0")
+      == `{"team":"Owls","offered_minutes":240,"missed_replies":0,"meets_requirements":true}`
+    if foxes_offer {
+      expect shown.json_at("conduct.1")
+        == `{"team":"Foxes","offered_minutes":480,"missed_replies":0,"meets_requirements":true}`
+      expect recommends(shown, "05T18:00", "offered_but_declined")
+      expect is_refused(rita.post("{first}/ruling", `{"forfeit":"Foxes"}`), 409, "met_requirements")
+    } else {
+      expect shown.int_at("conduct.1.missed_replies") == 0
+      expect shown.json_at("recommendation") == `{"ruling":"forfeit","team":"Foxes"}`
+    }
+  })
+}
+
+test "a reply is owed only if an offered match can start after it's due" with scenarios {
+  cases: List<(List<(Str, Str)>, Bool)> = [
+    ([("01T10:00", "01T14:00")], false),
+    ([("01T10:00", "01T14:01")], true),
+    ([("01T02:00", "01T05:00"), ("05T18:00", "05T19:00")], true),
+  ]
+
+  (times, is_owed) = cases[each(0..cases.size)]
+  with_server(() => {
+    March { owls, rita, first, .. } = start_month()
+    wait_until("01T01:00")
+    expect offer_all(owls, first, times).contains("reply_due") == is_owed
+    if is_owed {
+      expect rita.get(first).text_at("offers.0.reply_due") == march("01T13:00")
+    }
+
+    wait_until("03T00:00")
+    expect rita.get(first).int_at("conduct.1.missed_replies") == Int(is_owed)
+  })
+}
+
+test "an offer that needs no reply can still be accepted, declined or withdrawn" with scenarios {
+  with_server(() => {
+    March { owls, foxes, first, .. } = start_month()
+    wait_until("01T01:00")
+    for _ in 0..3 {
+      expect not offer(owls, first, march("01T02:00"), march("01T06:00")).contains("reply_due")
+    }
+
+    expect withdraw(owls, first, 1).status() == 200
+    expect foxes.post("{first}/offers/2/decline", "").status() == 200
+    expect accept(foxes, first, 3, march("01T02:00")).text_at("match.status") == "agreed"
+  })
+}
+
 // Creates a tournament of four teams, with a referee and captains whose names begin with `name`.
 fn four_teams(olga: TestClient, name: Str) -> (Text, List<TestClient>, TestClient) {
   captains = List.filled_by(4, seed => sign_up("{name}{seed}"))
