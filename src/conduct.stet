@@ -1,7 +1,7 @@
 // Whether a team met the offer and reply requirements.
 import ./availability { count_covered }
 import ./offers { Offer }
-import ./spans { Minute, Span }
+import ./spans { Minute, Span, fits }
 import ./tournament { Side, Terms }
 
 // All that a team is judged on. Every offer lies inside `period`.
@@ -50,11 +50,20 @@ pub spec fn falls_due(evidence: Evidence, offer: Offer) -> Int {
   }
 }
 
-// Whether this team's reply to the offer fell due before `until`, and neither it, an attempt to
-// accept nor a withdrawal came in time.
+// Whether a whole match fits in one of the offer's times, starting after the reply falls due.
+spec fn needs_reply(evidence: Evidence, offer: Offer) -> Bool {
+  any time in offer.times {
+    last_start = time.finish - evidence.terms.match_minutes
+    last_start >= time.start and last_start > falls_due(evidence, offer)
+  }
+}
+
+// Whether this team owed the offer a reply that fell due before `until`, and neither that, an
+// attempt to accept nor a withdrawal came in time.
 pub spec fn missed_reply(evidence: Evidence, offer: Offer, side: Side, until: Int) -> Bool {
   due = falls_due(evidence, offer)
   offer.side != side
+    and needs_reply(evidence, offer)
     and due < until
     and not (offer.reply is some(reply) and reply.made_at <= due)
     and not (offer.tried_at is some(tried) and tried <= due)
@@ -62,7 +71,7 @@ pub spec fn missed_reply(evidence: Evidence, offer: Offer, side: Side, until: In
 }
 
 // The requirements, as the claims use them. When the deadline came, the team had enough distinct
-// minutes on offer, and it replied in time to each offer whose reply fell due before the deadline.
+// minutes on offer, and it gave in time each reply that it owed and that fell due before the deadline.
 pub spec fn met_requirements(evidence: Evidence, side: Side) -> Bool {
   offered_enough(evidence, side) and every offer in evidence.offers {
     not missed_reply(evidence, offer, side, evidence.deadline)
@@ -105,10 +114,15 @@ fn Evidence.minutes_offered(self, side: Side, stands: fn(Offer) -> Bool) -> Int 
 // Returns the last minute in which a reply is in time. An offer that comes too near the deadline
 // needs no reply, so that a team can't trap its opponent with one.
 pub fn Evidence.reply_due(self, offer: Offer) -> Minute? {
-  claim if falls_due(self, offer) < @deadline {
+  claim if needs_reply(self, offer) and falls_due(self, offer) < @deadline {
     result == falls_due(self, offer)
   } else {
     result is none
+  }
+
+  // **Something to say yes to.** No reply is owed to an offer whose every start has gone by then.
+  claim if result is some(due) {
+    any start: Minute { start > due and fits(offer.times, start, @terms.match_minutes) }
   }
 
   due = offer.last_timely_minute(@terms, @time_begins)

@@ -352,9 +352,16 @@ fn World.possible_starts(self, which: Size, at: Size) -> List<Minute> {
   starts
 }
 
-fn kept_the_requirements(offers: [Offer], side: Side, begins: Minute, deadline: Minute) -> Bool {
+// Whether a match can start after `due`, and stay inside one of the offer's times.
+fn outlasts(offer: Offer, due: Minute, length: Int) -> Bool {
+  any time in offer.times {
+    any start in time.start..time.finish { start > due and start + length <= time.finish }
+  }
+}
+
+fn kept_the_requirements(talks: Negotiation, side: Side, begins: Minute, deadline: Minute) -> Bool {
   var minutes = Set<Minute>()
-  for offer in offers {
+  for offer in talks.offers {
     stood_until = min(offer.withdrawn_at else deadline, deadline)
     if offer.side == side and offer.made_at < deadline and stood_until == deadline {
       for time in offer.times {
@@ -363,9 +370,9 @@ fn kept_the_requirements(offers: [Offer], side: Side, begins: Minute, deadline: 
     }
 
     replied_at = offer.tried_at else offer.reply?.made_at else deadline
-    if offer.side != side and min(replied_at, stood_until) - max(offer.made_at, begins) > 3 {
-      return false
-    }
+    due = max(offer.made_at, begins) + 3
+    is_owed = offer.side != side and outlasts(offer, due, talks.tournament.terms.match_minutes)
+    if is_owed and min(replied_at, stood_until) > due { return false }
   }
 
   minutes.size >= 6
@@ -407,8 +414,8 @@ fn World.check_talks(self, which: Size, at: Size) {
     else panic("it was noted when the teams became known")
   match rulings.recommend(talks, @now) {
     some(:forfeit(side)) => {
-      expect not kept_the_requirements(talks.offers, side, begins, deadline.at)
-      expect kept_the_requirements(talks.offers, 1 - side, begins, deadline.at)
+      expect not kept_the_requirements(talks, side, begins, deadline.at)
+      expect kept_the_requirements(talks, 1 - side, begins, deadline.at)
     }
     some(:default_time(start, basis)) => {
       expect open.has(start)
@@ -430,7 +437,7 @@ fn World.check_talks(self, which: Size, at: Size) {
     var late = Negotiation { ..talks, offers: [] }
     window = timetable.window(talks.tournament, at, deadline.at - 1)
     late.offer(0, [span(window.earliest_start, window.latest_finish)], deadline.at - 1)
-    expect kept_the_requirements(late.offers, 0, begins, deadline.at)
+    expect kept_the_requirements(late, 0, begins, deadline.at)
   }
 }
 
