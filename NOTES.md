@@ -20,6 +20,7 @@ This was decided here. The owner may want it otherwise.
 12. No change of calendar makes a reply fall due sooner, or makes a team that met the requirements miss them.
 13. A withdrawn offer is never accepted, and withdrawing one never makes the other team miss a reply.
 14. Withdrawing changes no booking, hold, deadline or other offer.
+15. No team misses a reply to an offer whose every start had gone by when the reply was due.
 
 ## Other rules
 **Bracket**
@@ -62,6 +63,7 @@ This was decided here. The owner may want it otherwise.
 - A deadline is set `agree_minutes` from when both teams are known or the booking is canceled, or a reply period before its round's window starts if that's later. A round without a window gets no later deadline, even if the period starts much later or other rounds have windows.
 - The captains' time begins `agree_minutes` before the deadline as it was first set, ahead of any bringing forward, and never moves. They may offer and agree sooner, and such offers count. A reply is due a reply period after its offer, or after their time begins if that's later.
 - Offers count toward the requirements only if made before the deadline, and replies are owed only if due before it. Captains may still agree until the referee rules.
+- No reply is owed to an offer unless a whole match fits in one of its times, starting after the minute in which the reply is due. One that needs no reply shows no `reply_due`, but can be answered or withdrawn, and its minutes count.
 - A deadline is brought forward if need be, to a reply period before the match's hold. It's never put back, even if the tournament is extended, its window is moved later or a mistaken absence is taken back.
 - A deadline is *rushed* if it was brought forward, or if the time in which the match can be played after it is too small for the required offer or its hold can't be used. Wherever a match shows its `deadline`, it shows `rushed`. A forfeit on a rushed one is refused with `rushed`, after every other refusal.
 - If neither team met the requirements, a default time is recommended, since a double forfeit would leave a hole in the bracket.

@@ -54,7 +54,7 @@ A time is a whole minute, either with an offset (`2035-03-05T09:00:00+09:00`) or
 | `PATCH T` | organizer | `{"finish"}` extends the tournament, and moves no window |
 | `DELETE T` | organizer | Deletes it with its offers |
 
-In `terms`, captains have `agree_minutes` from when both teams are known. By then each has to offer `offer_minutes` of distinct time, and reply to each offer within `reply_minutes`. Accepting an offered start counts as a reply even if it can't be booked, and the offer then shows `tried_at`. An offer that's more than `reply_minutes` old can be accepted only for a start at least that far away. A refusal is JSON with a `message` and an `error` code, such as `too_early`, `too_late`, `no_referee`, `short_notice` or `no_room`.
+In `terms`, captains have `agree_minutes` from when both teams are known. By then each has to offer `offer_minutes` of distinct time, and reply to each offer within `reply_minutes`, unless none of its starts is left by then. Accepting an offered start counts as a reply even if it can't be booked, and the offer then shows `tried_at`. An offer that's more than `reply_minutes` old can be accepted only for a start at least that far away. A refusal is JSON with a `message` and an `error` code, such as `too_early`, `too_late`, `no_referee`, `short_notice` or `no_room`.
 
 A withdrawn offer stays in the list, and shows `withdrawn_at`. It can't be accepted or declined, and counts toward neither its team's `offered_minutes` nor a default time. No reply to it is owed, unless one was already missed.
 
@@ -89,6 +89,7 @@ A change of calendar is refused with `round_booked` if it rules out a booking, o
 - The availability that a referee is shown is the number of distinct minutes that the team offered before the deadline and hasn't withdrawn, so overlaps count once. The same number picks the team whose times are favored. The offer requirement is counted the same way, but from the offers that stood at the deadline.
 - A team that met the offer and reply requirements is never recommended for a forfeit, and a referee can't give it one, or give any team one on a rushed deadline. A forfeit is recommended exactly when the deadline has passed, wasn't rushed, and only one team met them.
 - A reply is due a reply period after its offer, or after the captains' time begins if that's later. A captain who accepts an offered start by then has never missed that reply, even if the start can't be booked or gives too little notice. A late try at an offered start that can't be booked is recorded too. No other refused acceptance changes anything.
+- A reply is owed only if a whole match fits in one of the offer's times, starting after the minute in which it's due.
 - An offer or a reply is recorded as it was made, and a match's offers are saved and loaded whole. An accepted time is one that the opponent offered, and an unanswered offer can be declined for as long as the match is open, unless it's withdrawn.
 - A withdrawal is taken exactly when the match is open and the offer is the team's own, with no reply and not yet withdrawn. It changes no booking, hold, deadline or other offer, and one that's refused changes nothing. A withdrawn offer is never accepted or declined, and trying to accept it isn't an attempt.
 - The reply to a withdrawn offer is missed only if it already was, and then stays so. A withdrawal never costs the other team the requirements, and one after the deadline doesn't change who met them.

@@ -71,7 +71,8 @@ pub spec fn missed_reply(evidence: Evidence, offer: Offer, side: Side, until: In
 }
 
 // The requirements, as the claims use them. When the deadline came, the team had enough distinct
-// minutes on offer, and it gave in time each reply that it owed and that fell due before the deadline.
+// minutes on offer, and it gave in time each reply that it owed and that fell due before the
+// deadline.
 pub spec fn met_requirements(evidence: Evidence, side: Side) -> Bool {
   offered_enough(evidence, side) and every offer in evidence.offers {
     not missed_reply(evidence, offer, side, evidence.deadline)
@@ -111,8 +112,8 @@ fn Evidence.minutes_offered(self, side: Side, stands: fn(Offer) -> Bool) -> Int 
   availability.covered_minutes(own.flat_map(offer => offer.times), @period)
 }
 
-// Returns the last minute in which a reply is in time. An offer that comes too near the deadline
-// needs no reply, so that a team can't trap its opponent with one.
+// Returns the last minute in which a reply is in time. An offer needs no reply if it comes too near
+// the deadline, or if its times are gone by then, so that a team can't trap its opponent with one.
 pub fn Evidence.reply_due(self, offer: Offer) -> Minute? {
   claim if needs_reply(self, offer) and falls_due(self, offer) < @deadline {
     result == falls_due(self, offer)
@@ -122,9 +123,20 @@ pub fn Evidence.reply_due(self, offer: Offer) -> Minute? {
 
   // **Something to say yes to.** No reply is owed to an offer whose every start has gone by then.
   claim if result is some(due) {
-    any start: Minute { start > due and fits(offer.times, start, @terms.match_minutes) }
+    any start: Minute {
+      start > due and fits(offer.times, start, @terms.match_minutes)
+    }
   }
 
   due = offer.last_timely_minute(@terms, @time_begins)
-  if due < @deadline { due } else { none }
+  has_later_start =
+    offer.times.any(time => max(time.start, due + 1) + @terms.match_minutes <= time.finish)
+
+  // The last start of such a time is one that's still to come.
+  prove every time in offer.times {
+    last_start = time.finish - @terms.match_minutes
+    if last_start >= time.start { fits(offer.times, last_start, @terms.match_minutes) }
+  }
+
+  if has_later_start and due < @deadline { due } else { none }
 }

@@ -866,7 +866,8 @@ test "an acceptance at short notice before the reply is due is kept as an attemp
     expect move_first(olga, path, "02T00:00", "12T00:00").text_at("matches.0.deadline")
       == march("09T12:00")
     wait_until("01T01:00")
-    expect offer(owls, first, march("02T18:00"), march("02T22:00")).status() == 201
+    times = [("02T18:00", "02T22:00"), ("11T18:00", "11T22:00")]
+    expect offer_all(owls, first, times).status() == 201
     expect rita.get(first).text_at("offers.0.reply_due") == march("08T00:00")
 
     wait_until("02T17:00")
