@@ -1281,6 +1281,54 @@ test "an offer that needs no reply can still be accepted, declined or withdrawn"
   })
 }
 
+// Foxes offer too little, which Owls decline. In the last minute, Owls offer the evening of the
+// 5th.
+fn offered_at_the_last_minute() -> March {
+  cup = start_month()
+  wait_until("01T01:00")
+  expect offer(cup.foxes, cup.first, march("06T18:00"), march("06T21:00")).status() == 201
+  wait_until("01T02:00")
+  expect cup.owls.post("{cup.first}/offers/1/decline", "").status() == 200
+  wait_until("02T23:59")
+  expect offer(cup.owls, cup.first, march("05T18:00"), march("05T22:00")).status() == 201
+  cup
+}
+
+test "an offer that's withdrawn at the deadline wins no forfeit, but the referee may still give one"
+    with scenarios {
+  with_server(() => {
+    March { owls, rita, first, .. } = offered_at_the_last_minute()
+    wait_until("03T00:00")
+    expect rita.get(first).json_at("recommendation") == `{"ruling":"forfeit","team":"Foxes"}`
+    expect withdraw(owls, first, 2).status() == 200
+
+    shown = rita.get(first)
+    expect shown.text_at("recommendation.ruling") == "default_time"
+    expect recommends(shown, "06T18:00", "offered_but_declined")
+    expect shown.json_at("conduct.0")
+      == `{"team":"Owls","offered_minutes":0,"missed_replies":0,"meets_requirements":true}`
+    expect is_refused(rita.post("{first}/ruling", `{"forfeit":"Owls"}`), 409, "met_requirements")
+    expect rita.post("{first}/ruling", `{"forfeit":"Foxes"}`).text_at("status") == "forfeited"
+  })
+}
+
+test "a forfeit is recommended while enough stays on offer, and offering again doesn't restore it"
+    with scenarios {
+  with_server(() => {
+    March { owls, rita, first, .. } = offered_at_the_last_minute()
+    expect offer(owls, first, march("07T18:00"), march("07T22:00")).status() == 201
+    wait_until("03T00:00")
+    expect withdraw(owls, first, 2).int_at("conduct.0.offered_minutes") == 240
+    expect rita.get(first).json_at("recommendation") == `{"ruling":"forfeit","team":"Foxes"}`
+
+    expect withdraw(owls, first, 3).status() == 200
+    again = offer(owls, first, march("07T18:00"), march("07T22:00"))
+    expect again.int_at("conduct.0.offered_minutes") == 0
+    expect again.text_at("recommendation.ruling") == "default_time"
+    expect recommends(rita.get(first), "07T18:00", "offered")
+  })
+}
+
 // Creates a tournament of four teams, with a referee and captains whose names begin with `name`.
 fn four_teams(olga: TestClient, name: Str) -> (Text, List<TestClient>, TestClient) {
   captains = List.filled_by(4, seed => sign_up("{name}{seed}"))
