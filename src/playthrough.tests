@@ -416,6 +416,10 @@ fn World.check_talks(self, which: Size, at: Size) {
     some(:forfeit(side)) => {
       expect not kept_the_requirements(talks, side, begins, deadline.at)
       expect kept_the_requirements(talks, 1 - side, begins, deadline.at)
+
+      // The other team would have kept them even without the offers that it has withdrawn since.
+      standing = Negotiation { ..talks, offers: talks.offers.filter(it => it.withdrawn_at is none) }
+      expect kept_the_requirements(standing, 1 - side, begins, deadline.at)
     }
     some(:default_time(start, basis)) => {
       expect open.has(start)

@@ -1,6 +1,6 @@
 // What happens to a match whose captains didn't agree by the deadline.
 import error
-import ./conduct { Evidence, met_requirements }
+import ./conduct { Evidence, distinct_minutes, met_requirements }
 import ./negotiation { Negotiation }
 import ./preference { favorite, is_of_kind, is_preferred, rank, suits, was_declined, was_offered }
 import ./results
@@ -37,12 +37,17 @@ pub fn recommend(talks: Negotiation, now: Minute) -> Recommendation? {
     talks.deadline() is some(deadline) and not met_requirements(talks.evidence(deadline), side)
   }
 
-  // It's recommended just when the captains had their full chance, and only one of them took it.
+  // It's recommended just when the captains had their full chance, only one of them took it, and
+  // that one still has enough on offer.
   claim if talks.deadline() is some(deadline) and now >= deadline.at {
-    (result is some(:forfeit(_)))
-      == (not deadline.is_rushed
-        and met_requirements(talks.evidence(deadline), 0)
-          != met_requirements(talks.evidence(deadline), 1))
+    evidence = talks.evidence(deadline)
+    every side: Side {
+      (result == :forfeit(side))
+        == (not deadline.is_rushed
+          and not met_requirements(evidence, side)
+          and met_requirements(evidence, 1 - side)
+          and distinct_minutes(evidence, 1 - side) >= evidence.terms.offer_minutes)
+    }
   }
 
   // **A usable default.** It can be booked, and there's no room only if no time can.

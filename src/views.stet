@@ -216,11 +216,13 @@ pub fn negotiation_view(talks: Negotiation, home: Zone, now: Minute) -> Negotiat
     }
   }
 
-  // A forfeit that's shown names a team that didn't meet the requirements.
+  // A forfeit that's shown names a team that didn't meet the requirements, and its opponent is shown
+  // with the required minutes on offer.
   claim if result.recommendation is some(shown) and shown.ruling == "forfeit" {
     talks.deadline() is some(deadline) and any side in 0..2 {
       shown.team == team_name(talks.tournament, talks.at, side)
         and not met_requirements(talks.evidence(deadline), side)
+        and result.conduct[1 - side].offered_minutes >= talks.tournament.terms.offer_minutes
     }
   }
 
