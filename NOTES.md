@@ -1,9 +1,7 @@
 # Notes
 
 ## Open questions
-This was decided here. The owner may want it otherwise.
-
-- **Does a withdrawal after the deadline change who met the requirements?** No. The team can't make the time up by then, so one that had met them could be recommended for a forfeit, against rule 5. Its `offered_minutes` fall and the default time ignores the offer, but `meets_requirements` stays as it was at the deadline, and so does a recommended forfeit of its opponent.
+None.
 
 ## Rules that must always hold
 1. No match starts before the matches feeding it can finish and their teams can rest.
@@ -21,6 +19,7 @@ This was decided here. The owner may want it otherwise.
 13. A withdrawn offer is never accepted, and withdrawing one never makes the other team miss a reply.
 14. Withdrawing changes no booking, hold, deadline or other offer.
 15. No team misses a reply to an offer whose every start had gone by when the reply was due.
+16. A forfeit is recommended only while the other team still has the required minutes on offer.
 
 ## Other rules
 **Bracket**
@@ -54,7 +53,7 @@ This was decided here. The owner may want it otherwise.
 - The captain who made an offer may withdraw all of it while it has no reply, even after an attempt or the deadline, until the match is booked or decided. It keeps its number and any `tried_at`, shows `withdrawn_at` and no `reply_due`, and still counts toward the team's 50.
 - A withdrawal is refused as a decline is for an outsider, a settled match or an unknown offer. After those come `not_your_offer`, `answered` and `withdrawn`. A refusal changes nothing.
 - Accepting or declining a withdrawn offer gets `withdrawn`, where an answered one gets `answered`. That isn't an attempt.
-- Its times no longer count toward the team's offered minutes, unless another of its offers covers them, and may be offered again. The requirements are judged on the offers that stood when the deadline came.
+- Its times no longer count toward the team's offered minutes, unless another of its offers covers them, and may be offered again. The requirements are judged on the offers that stood when the deadline came, so a later withdrawal doesn't change who met them.
 - No reply is owed if it's withdrawn by the time the reply is due. A reply that was already missed stays missed.
 - A default time is chosen as if it had never been made, and that includes which team offered more, or first.
 
@@ -67,6 +66,7 @@ This was decided here. The owner may want it otherwise.
 - A deadline is brought forward if need be, to a reply period before the match's hold. It's never put back, even if the tournament is extended, its window is moved later or a mistaken absence is taken back.
 - A deadline is *rushed* if it was brought forward, or if the time in which the match can be played after it is too small for the required offer or its hold can't be used. Wherever a match shows its `deadline`, it shows `rushed`. A forfeit on a rushed one is refused with `rushed`, after every other refusal.
 - If neither team met the requirements, a default time is recommended, since a double forfeit would leave a hole in the bracket.
+- If just one team met them, the other's forfeit is recommended only while the first still shows `offered_minutes` of at least `offer_minutes`. Otherwise it's as if neither had. Offers made after the deadline don't restore those minutes.
 - The referee isn't bound by the recommendation, except that a team can't be made to forfeit if it met the requirements, or on a rushed deadline.
 - A default time is the earliest with a reply period's notice, from the first of these that has one: times both teams offered, offered times that weren't declined, declined times, any open time. The team that offered more time comes first, or in a tie the one that offered first. If no time gives that notice, it's the latest open one.
 - Offers and declines made after the deadline also count in choosing a default time, so the recommendation can change until the referee rules. The time that a team offered, which decides whose times come first, is counted only up to the deadline.

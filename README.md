@@ -71,7 +71,7 @@ A change of calendar is refused with `round_booked` if it rules out a booking, o
 - A match that has missed its window doesn't by itself put a later broadcast `at_risk`.
 - Later rounds are left room to play and rest, but not to negotiate, so they may have no choice of time.
 - An offer counts in full even if referees cover only part of it. Offers, declines and withdrawals after the deadline still steer the default time.
-- Teams are judged on the offers that stood at the deadline. One that withdraws later may show too few `offered_minutes` and still meet the requirements, and its opponent can still forfeit.
+- Teams are judged on the offers that stood at the deadline. One that withdraws later may show too few `offered_minutes` and still meet the requirements. Its opponent's forfeit is then no longer recommended, but a referee can still give it.
 - A deadline that was brought forward is never put back, even if that was a mistake. It's marked `rushed`, and no team can forfeit on it, even one that never answers.
 - A broadcast that's `at_risk` keeps its slot until an organizer cancels it, and nobody is notified. It's dropped if a match before it is then decided too late for its teams to rest.
 - Across tournaments, only referees' matches and channels are shared. A captain can be booked in two at once, and a referee in one while away in another.
@@ -87,7 +87,7 @@ A change of calendar is refused with `round_booked` if it rules out a booking, o
 
 **Proved of the code that decides.** That each route passes it the right match, team and time, and then saves and shows its answer, is only tested. So is reading and writing times.
 - The availability that a referee is shown is the number of distinct minutes that the team offered before the deadline and hasn't withdrawn, so overlaps count once. The same number picks the team whose times are favored. The offer requirement is counted the same way, but from the offers that stood at the deadline.
-- A team that met the offer and reply requirements is never recommended for a forfeit, and a referee can't give it one, or give any team one on a rushed deadline. A forfeit is recommended exactly when the deadline has passed, wasn't rushed, and only one team met them.
+- A team that met the offer and reply requirements is never recommended for a forfeit, and a referee can't give it one, or give any team one on a rushed deadline. A forfeit is recommended exactly when the deadline has passed, wasn't rushed, only one team met them, and that team is still shown with the required minutes on offer.
 - A reply is due a reply period after its offer, or after the captains' time begins if that's later. A captain who accepts an offered start by then has never missed that reply, even if the start can't be booked or gives too little notice. A late try at an offered start that can't be booked is recorded too. No other refused acceptance changes anything.
 - A reply is owed only if a whole match fits in one of the offer's times, starting after the minute in which it's due.
 - An offer or a reply is recorded as it was made, and a match's offers are saved and loaded whole. An accepted time is one that the opponent offered, and an unanswered offer can be declined for as long as the match is open, unless it's withdrawn.

@@ -1,6 +1,6 @@
 // What happens to a match whose captains didn't agree by the deadline.
 import error
-import ./conduct { Evidence, distinct_minutes, met_requirements }
+import ./conduct { Conduct, Evidence, distinct_minutes, met_requirements }
 import ./negotiation { Negotiation }
 import ./preference { favorite, is_of_kind, is_preferred, rank, suits, was_declined, was_offered }
 import ./results
@@ -76,7 +76,8 @@ pub fn recommend(talks: Negotiation, now: Minute) -> Recommendation? {
   evidence = talks.evidence(deadline)
   (first, second) = (evidence.conduct(0, now), evidence.conduct(1, now))
   if not deadline.is_rushed and first.meets_requirements != second.meets_requirements {
-    return :forfeit(if first.meets_requirements { 1 } else { 0 })
+    (met, missed): (Conduct, Side) = if first.meets_requirements { (first, 1) } else { (second, 0) }
+    if met.offered_minutes >= evidence.terms.offer_minutes { return :forfeit(missed) }
   }
 
   favored = favored_side(evidence, first.offered_minutes, second.offered_minutes)

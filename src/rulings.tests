@@ -125,11 +125,15 @@ test "a withdrawal costs a team the match only if it comes before the deadline" 
   expect refusal(() => declare_forfeit(edit talks, 0, 500)) == "met_requirements"
 }
 
-test "a withdrawal after the deadline doesn't save an opponent who missed the requirements" {
+test "a withdrawal after the deadline ends a recommended forfeit if it leaves too little on offer" {
   var talks = first_of_four()
-  talks.offer(0, [span(2_000, 2_240)], 10)
-  talks.withdraw(0, 1, 500)
-  expect recommend(talks, 500) == :forfeit(1)
+  (side, left): (Side, Int) = (each(0, 1), each(239, 240))
+  talks.offer(side, [span(2_000, 2_240)], 10)
+  talks.offer(side, [span(3_000, 3_000 + left)], 10)
+  talks.withdraw(side, 1, 500)
+  expect recommend(talks, 500)
+    == if left == 240 { :forfeit(1 - side) } else { :default_time(3_000, :offered) }
+  declare_forfeit(edit talks, 1 - side, 500)
 }
 
 test "an offer that's withdrawn after the deadline neither gives a time nor wins its team the choice" {

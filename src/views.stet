@@ -216,8 +216,8 @@ pub fn negotiation_view(talks: Negotiation, home: Zone, now: Minute) -> Negotiat
     }
   }
 
-  // A forfeit that's shown names a team that didn't meet the requirements, and its opponent is shown
-  // with the required minutes on offer.
+  // A forfeit that's shown names a team that didn't meet the requirements, and its opponent is
+  // shown with the required minutes on offer.
   claim if result.recommendation is some(shown) and shown.ruling == "forfeit" {
     talks.deadline() is some(deadline) and any side in 0..2 {
       shown.team == team_name(talks.tournament, talks.at, side)
