@@ -89,6 +89,102 @@ test "whoever can join can be made a captain and a referee" (seed: u64) with sce
   })
 }
 
+fn log_in(name: Str, password: Str) -> Reply {
+  anonymous().post("/login", json.object().put("name", name).put("password", password).finish())
+}
+
+fn change_password(member: TestClient, from: Str, to: Str) -> Reply {
+  member.post("/password", json.object().put("old_password", from).put("new_password", to).finish())
+}
+
+test "a new password ends the old one and every earlier session, even after a restart"
+    with scenarios {
+  with_server(() => {
+    (_, _, earlier) = (sign_up("ann"), sign_up("bo"), [organizer(), organizer()])
+    shown = log_in("olga", "olga password")
+    changed = change_password(earlier[0], "olga password", "a better secret")
+    expect changed.status() == 200
+    expect changed.body == shown.body.replace(shown.text_at("token"), changed.text_at("token"))
+
+    // The server restarts with the old one as ORGANIZER_PASSWORD.
+    for _ in 0..2 {
+      expect as_user("olga").with_login(changed).post("/tournaments", duel).status() == 201
+      for session in earlier { expect session.get("/tournaments").status() == 401 }
+      expect log_in("olga", "olga password").status() == 401
+      expect log_in("olga", "a better secret").status() == 200
+      kill()
+      start([])
+    }
+  })
+}
+
+test "a change of password that's refused changes nothing" with scenarios {
+  with_server(() => {
+    (olga, spare) = (organizer(), organizer())
+    expect change_password(anonymous(), "olga password", "a better secret").status() == 401
+    expect is_refused(
+      change_password(olga, "a wrong guess", "a better secret"),
+      403,
+      "bad_password",
+    )
+    expect olga.post("/password", `{"old_password":"olga password"}`).status() == 400
+    expect olga.post("/password", `{"new_password":"a better secret"}`).status() == 400
+    for weak in ["", "7 chars", "password", "x".repeat(4_097)] {
+      joined =
+        anonymous().post("/join", json.object().put("name", "sam").put("password", weak).finish())
+      expect joined.status() == 400
+      expect is_refused(change_password(olga, "olga password", weak), 400, joined.text_at("error"))
+    }
+
+    for session in [olga, spare] { expect session.get("/tournaments").status() == 200 }
+    expect log_in("olga", "a better secret").status() == 401
+    expect log_in("olga", "olga password").status() == 200
+  })
+}
+
+test "a captain who changes their password by a form still speaks for their team" with scenarios {
+  with_server(() => {
+    Duel { ann, bo, path, .. } = start_duel()
+    changed = ann.post("/password", "old_password=ann+password&new_password=a+better+secret", :form)
+    first = "{path}/matches/1"
+    offered = offer(as_user("ann").with_login(changed), first, "2027-03-05", "2027-03-06")
+    expect offered.text_at("offers.0.team") == "Owls"
+    expect ann.get(first).status() == 401 and bo.get(first).status() == 200
+  })
+}
+
+test "a login that races a change of password leaves no session on the old one" with scenarios {
+  with_server(() => {
+    olga = organizer()
+    replies = simulate(only: [], () => tasks.map_index(2, i => {
+      if i == 0 {
+        change_password(olga, "olga password", "a better secret")
+      } else {
+        log_in("olga", "olga password")
+      }
+    }))
+
+    expect replies[0].status() == 200
+    if replies[1].status() != 401 {
+      expect as_user("thief").with_login(replies[1]).get("/tournaments").status() == 401
+    }
+  })
+}
+
+test "when two sessions change the password at once, just one is taken" with scenarios {
+  with_server(() => {
+    (sessions, secrets) = ([organizer(), organizer()], ["a better secret", "the other secret"])
+    replies = simulate(
+      only: [],
+      () => tasks.map_index(2, i => change_password(sessions[i], "olga password", secrets[i])),
+    )
+    expect replies.count(reply => reply.status() == 200) == 1
+    for i, reply in replies {
+      expect (log_in("olga", secrets[i]).status() == 200) == (reply.status() == 200)
+    }
+  })
+}
+
 test "a tournament and its bracket are shown only to those who take part" with scenarios {
   with_server(() => {
     (olga, ann, _, stranger) = (organizer(), sign_up("ann"), sign_up("bo"), sign_up("sam"))
