@@ -89,4 +89,5 @@ None.
 
 **Limits**
 - A tournament has 2 to 256 teams and 1 to 64 referees, each with up to 100 absences. A team may make 50 offers for a match, of up to 20 times each. Each term is at most a year, and times are in the years 2000 to 2999.
+- A new password has the same rules as at joining. A wrong old one gets 403 `bad_password`, and a refusal changes nothing.
 - Accounts can't be renamed or deleted, since tournaments refer to them. A name that has an @ after its first character is refused, since the service can't confirm whose address it is.

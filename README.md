@@ -37,6 +37,7 @@ A time is a whole minute, either with an offset (`2035-03-05T09:00:00+09:00`) or
 | Route | Who | What |
 |-|-|-|
 | `POST /join`, `/login`, `/logout` | anyone | Accounts, with `name` and `password` |
+| `POST /password` | member | `old_password` and `new_password`, sent and answered as for a login. All of the member's earlier sessions end |
 | `POST /tournaments` | organizer | Draws the bracket, as above. Teams are in seed order. It may have `rounds` |
 | `GET /tournaments` | member | Those that the caller takes part in, paged by `from` and `limit` |
 | `GET T` | anyone in it | Teams, losses, `rounds`, and each match's status, time and deadline, and whether that's `rushed` |
@@ -66,6 +67,7 @@ A deadline is set no sooner than `reply_minutes` before the window starts, unles
 A change of calendar is refused with `round_booked` if it rules out a booking, or with `no_room` if it takes a match's usable hold or its last open time. Widening windows within the tournament's period, or removing them, is always taken, and is how to rescue a match that has missed its window.
 
 ## Limits
+- A restart resets no password, even with a new `ORGANIZER_PASSWORD`, and an organizer can't be removed. So a forgotten password can't be replaced, and whoever changes a leaked one first keeps the account.
 - An organizer who captains a team is kept only from reporting its results. They can change the calendar, reserve broadcasts or change referees' absences, which can rush their own deadline and so rule out their forfeit. They can also cancel their own booking.
 - Moving a window later doesn't move a deadline that's already set, so there can still be a forfeit long before the new dates.
 - A match that has missed its window doesn't by itself put a later broadcast `at_risk`.
@@ -121,6 +123,7 @@ A change of calendar is refused with `round_booked` if it rules out a booking, o
 - When a broadcast is shown as `at_risk`, against a plain model, and that `rushed`, `tried_at` and `withdrawn_at` are shown as they're stored.
 - Which refusal a withdrawal gets, and that a withdrawn offer shows no `reply_due` and counts toward the team's 50.
 - Extending a tournament and canceling a booking, beyond their keeping the rules above.
+- Changing a password, and that it ends the earlier sessions.
 - Seeding, time zones, who may call each route, and that a stranger can't tell that a tournament exists.
 - Up to three generated tournaments that share referees and channels, with and without changing calendars, and one with withdrawals, against a plain model, and two that are played to the end over HTTP.
 - Generated requests on every route, simultaneous requests, crashes and disk faults, and the largest tournament on the built server.

@@ -1523,8 +1523,12 @@ fn set_up_customer(name: Str) -> Customer {
   expect offer(captains[0], "{path}/matches/3", "2027-03-05T00:00", "2027-03-06T00:00").status()
     == 201
 
+  // This captain then goes on with the session that their new password began.
+  renewed = as_user("{name}1")
+    .with_login(change_password(captains[1], "{name}1 password", "{name}1 password"))
+
   Customer {
-    people: [referee] + captains,
+    people: [referee, captains[0], renewed] + captains[2..],
     staff: [olga],
     staff_only: [
       "POST /tournaments",
@@ -1574,11 +1578,16 @@ test "another match's captain can't tell that an offer was made" with scenarios 
   set_time_limit(5m)
   two_worlds.run(with_server, worlds => {
     (path, captains, _) = four_teams(organizer(), "cup")
+    outsiders = [captains[1], sign_up("sam"), anonymous()]
     _ = worlds.secretly(
       owner: captains[0],
-      outsiders: [captains[1], sign_up("sam"), anonymous()],
+      outsiders: outsiders,
       () => offer(captains[0], "{path}/matches/1", "2027-03-01T10:00", "2027-03-01T11:00"),
     )
+    for outsider in outsiders {
+      _ = change_password(outsider, "a wrong guess", "a better secret")
+    }
+
     worlds.also_get(["{path}/matches/1", "{path}/matches/2"])
   })
 }
@@ -1592,6 +1601,7 @@ test "a stranger can't tell that a tournament exists" with scenarios {
     first = "/tournaments/{made.text_at("id")}/matches/1"
     for outsider in outsiders {
       _ = put_rounds(outsider, "/tournaments/{made.text_at("id")}", [])
+      _ = change_password(outsider, "a wrong guess", "a better secret")
       _ = withdraw(outsider, first, 1)
       _ = outsider.delete("{first}/booking")
       _ = reserve(outsider, first, "2027-03-10T18:00")
