@@ -1,0 +1,113 @@
+#!/usr/bin/env python3
+"""Runs the built server with many overdue matches, whose referees serve 300 large tournaments.
+
+It waits for the real clock, so it takes about six minutes. Run it as `slow/crowded.py tmp/main`.
+"""
+import json
+import os
+import socket
+import subprocess
+import sys
+import tempfile
+import time
+import urllib.error
+import urllib.request
+from concurrent.futures import ThreadPoolExecutor
+from datetime import datetime, timezone
+
+TEAMS, REFEREES, OTHERS = 256, 32, 300
+PASSWORD = "a long password"
+CAPTAINS = [f"captain{i}" for i in range(TEAMS)]
+OFFICIALS = [f"referee{i}" for i in range(REFEREES)]
+opener = urllib.request.build_opener(urllib.request.ProxyHandler({}))
+slowest = {}
+
+
+def call(label, token, method, path, body):
+    request = urllib.request.Request(f"http://127.0.0.1:{port}{path}", method=method)
+    if token:
+        request.add_header("Authorization", f"Bearer {token}")
+    request.add_header("Content-Type", "application/json")
+    request.data = json.dumps(body).encode()
+    began = time.monotonic()
+    try:
+        reply = opener.open(request, timeout=60).read()
+    except urllib.error.HTTPError as failure:
+        raise SystemExit(f"{label}: {failure.code} {failure.read()}")
+    slowest[label] = max(slowest.get(label, 0), time.monotonic() - began)
+    return json.loads(reply)
+
+
+def enter(path, name):
+    return call("sign in", None, "POST", path, {"name": name, "password": PASSWORD})["token"]
+
+
+def this_minute():
+    return int(time.time() // 60)
+
+
+def wait_until(minute):
+    while this_minute() < begin + minute:
+        time.sleep(0.1)
+
+
+def at(minute):
+    return datetime.fromtimestamp((begin + minute) * 60, timezone.utc).isoformat()
+
+
+def period(start, finish):
+    return {"start": at(start), "finish": at(finish)}
+
+
+def create(start, finish, rounds=()):
+    cup = {
+        "name": "Cup",
+        **period(start, finish),
+        "terms": {"match_minutes": 1, "rest_minutes": 0, "agree_minutes": 1, "offer_minutes": 1,
+                  "reply_minutes": 1},
+        "teams": [{"name": name, "captain": name} for name in CAPTAINS],
+        "referees": OFFICIALS,
+        "rounds": rounds,
+    }
+    return "/tournaments/" + call("create", olga, "POST", "/tournaments", cup)["id"]
+
+
+with socket.socket() as probe:
+    probe.bind(("127.0.0.1", 0))
+    port = probe.getsockname()[1]
+
+with tempfile.TemporaryDirectory() as folder:
+    env = dict(os.environ, PORT=str(port), ORGANIZER_NAME="olga", ORGANIZER_PASSWORD=PASSWORD)
+    server = subprocess.Popen([os.path.abspath(sys.argv[1])], env=env, cwd=folder,
+                              stdout=subprocess.PIPE, stderr=subprocess.DEVNULL)
+    try:
+        assert server.stdout.readline(), "the server didn't start"
+        olga = enter("/login", "olga")
+        with ThreadPoolExecutor(3) as pool:
+            tokens = list(pool.map(lambda name: enter("/join", name), CAPTAINS + OFFICIALS))
+
+        begin = this_minute()
+        others = [create(10_000, 400_000) for _ in range(OTHERS)]
+
+        # The next three requests have to fall in one minute, which becomes minute 0.
+        wait_until(this_minute() - begin + 1)
+        begin = this_minute()
+        path = create(0, 5_000, [{"round": "winners 1", **period(1, 6)}])
+        first = f"{path}/matches/1"
+        call("offer", tokens[0], "POST", f"{first}/offers", {"times": [period(1, 2)]})
+        call("accept", tokens[TEAMS - 1], "POST", f"{first}/offers/1/accept", {"start": at(1)})
+
+        # By now 95 matches have missed their holds.
+        wait_until(4)
+        call("result", olga, "POST", f"{first}/result", {"winner": CAPTAINS[0], "finish": at(2)})
+        away = {"away": [period(3_000, 3_001)]}
+        call("absence", tokens[TEAMS], "PUT", f"{path}/referees/{OFFICIALS[0]}", away)
+        call("extend", olga, "PATCH", path, {"finish": at(6_000)})
+        reservation = {"start": at(5_900), "channel": "main"}
+        call("reserve", olga, "POST", f"{path}/matches/510/broadcast", reservation)
+
+        for label, seconds in slowest.items():
+            print(f"{label}: {seconds * 1000:.0f} ms at most")
+    finally:
+        server.kill()
+        server.wait()
