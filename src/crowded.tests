@@ -1,9 +1,11 @@
 // A change gets about a second of CPU time on the server. These tests count that in calls and loop
 // passes, so they don't depend on the machine. slow/crowded.py runs the built server.
+import random
 import tasks
+import ./broadcasts
 import ./changes
 import ./results
-import ./samples { cup, dated, referee, span }
+import ./samples { cup, dated, referee, refusal, span }
 import ./spans { Minute }
 import ./timetable
 import ./tournament { Duty, Referee, Terms, Tournament }
@@ -26,18 +28,50 @@ fn duties_from(start: Minute, count: Size) -> List<Duty> {
   })
 }
 
-test "a result or an absence is taken with 95 overdue matches, beside 300 large tournaments" {
-  is_result = each(true, false)
-  elsewhere = duties_from(390_000, 300 * 511)
-  var made = cup(256, 32, 6_000, brisk, now: 1_000, rounds: [dated(:winners(1), 1_001, 1_006)])
+// Its first round has until `finish`, and its first match is agreed for the round's first minute.
+fn large_cup(finish: Minute) -> Tournament {
+  var made = cup(256, 32, 6_000, brisk, now: 1_000, rounds: [dated(:winners(1), 1_001, finish)])
   timetable.book(edit made, 0, 1_001, :agreed, [], 1_000)
+  made
+}
+
+type Change = result | forfeit | absence | extension | calendar | reservation | cancellation
+
+// Returns the code that the change is refused with, or "". The test fails if it takes too long.
+fn timed(change: Change, was: Tournament, elsewhere: [Duty], now: Minute) -> Text {
   tasks.isolated(limits: tasks.Limits { cpu: :total(1s) }, () => {
-    var changed = copy made
-    if is_result {
-      results.report(edit changed, 0, 0, 1_002, elsewhere, 1_004)
-    } else {
-      absent = Referee { ..referee(0), away: [span(4_000, 4_001)] }
-      changes.set_referee(edit changed, absent, elsewhere, 1_004)
-    }
+    var made = copy was
+    absent = Referee { ..referee(0), away: [span(4_000, 4_001)] }
+    rounds = made.rounds + [dated(:final, 5_000, 5_900)]
+    refusal(() => match change {
+      :result => results.report(edit made, 0, 0, 1_002, elsewhere, now)
+      :forfeit => results.forfeit(edit made, 1, 0, elsewhere, now)
+      :absence => changes.set_referee(edit made, absent, elsewhere, now)
+      :extension => changes.extend(edit made, 6_100, elsewhere, now)
+      :calendar => changes.set_rounds(edit made, rounds, elsewhere, now)
+      :reservation => broadcasts.reserve(edit made, 509, 5_900, "main", [], elsewhere, now)
+      :cancellation => changes.cancel_booking(edit made, 0, elsewhere, now)
+    })
   })
+}
+
+test "a result or an absence is taken with 95 overdue matches, beside 300 large tournaments" {
+  elsewhere = duties_from(390_000, 300 * 511)
+  expect timed(each(:result, :absence), large_cup(1_006), elsewhere, 1_004) == ""
+}
+
+test "no change takes too long, however many matches are overdue" (is_before: Bool, seed: u64) {
+  set_time_limit(120s)
+  var rng = random.new(seed)
+
+  // The first round is held in its last four minutes, and the other rounds just before 6,000.
+  finish = rng.choice([1_006, 2_000, 6_000]) else panic("there are three")
+  made = large_cup(finish)
+  now = min(finish, 5_975) - 4 + rng.below(12)
+
+  // The other tournaments are before or after this one, so they can't change an answer.
+  elsewhere = duties_from(if is_before { -4_000 } else { 7_000 + rng.below(400_000) }, 300 * 511)
+  for change in Change.all {
+    expect timed(change, made, elsewhere, now) == timed(change, made, [], now)
+  }
 }
