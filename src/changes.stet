@@ -2,6 +2,7 @@
 import error
 import ./deadlines
 import ./holds
+import ./overdue
 import ./soundness { is_sound, is_widened }
 import ./spans { Minute }
 import ./staffing { is_staffed }
@@ -139,7 +140,7 @@ pub fn set_referee(edit tournament: Tournament, referee: Referee, elsewhere: [Du
   }
 
   if changed.has_slot_with_referee_away()
-      or holds.strands_a_match(tournament, changed, elsewhere, now) {
+      or overdue.strands_a_match(tournament, changed, elsewhere, now) {
     changed = holds.make_way(tournament, changed, elsewhere, now)
   } else {
     holds.relax_holds(edit changed, elsewhere, now)

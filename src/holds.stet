@@ -5,6 +5,7 @@
 import error
 import ./bracket
 import ./deadlines
+import ./overdue
 import ./rota { Rota }
 import ./soundness { is_good_slot, is_sound, keeps_room }
 import ./spans { Minute }
@@ -203,7 +204,10 @@ pub fn relax_holds(edit tournament: Tournament, elsewhere: [Duty], now: Minute) 
   // A hold that has moved may cover an overdue match's last time.
   is_rescue = revives_a_slot(tournament, relaxed, now)
   prove if is_rescue { rescues_a_match(tournament, relaxed, now) }
-  if is_rescue or not strands_a_match(tournament, relaxed, elsewhere, now) { tournament = relaxed }
+  if is_rescue or not overdue.strands_a_match(tournament, relaxed, elsewhere, now) {
+    tournament = relaxed
+  }
+
   proof soundness.same_earliest(
     old tournament,
     tournament,
@@ -235,7 +239,7 @@ fn postpone_holds(edit tournament: Tournament, elsewhere: [Duty]) {
   claim if keeps_room(old tournament) { keeps_room(tournament) }
   claim if is_staffed(old tournament, elsewhere) { is_staffed(tournament, elsewhere) }
 
-  var rota = Rota(tournament, tournament.duties() + elsewhere)
+  var rota = Rota(tournament, tournament.duties() + before_the_end(tournament, elsewhere))
   for at in reverse 0..tournament.matches.size {
     invariant has_all_busy_time(rota, tournament, elsewhere)
       or not is_staffed(old tournament, elsewhere)
@@ -251,7 +255,8 @@ fn postpone_holds(edit tournament: Tournament, elsewhere: [Duty]) {
   }
 }
 
-// Whether the rota has each referee's absences, their duties elsewhere and their slots here.
+// Whether the rota has each referee's absences, their slots here, and their duties elsewhere until
+// the tournament ends.
 spec fn has_all_busy_time(rota: Rota, tournament: Tournament, elsewhere: [Duty]) -> Bool {
   rota.size() == tournament.referees.size
     and (every game in tournament.matches {
@@ -259,43 +264,11 @@ spec fn has_all_busy_time(rota: Rota, tournament: Tournament, elsewhere: [Duty])
     })
     and every at, referee in tournament.referees {
       (every span in referee.away { rota.has(at, span) }) and every duty in elsewhere {
-        if duty.referee_id == referee.person.id { rota.has(at, duty.span) }
+        if duty.referee_id == referee.person.id and duty.span.start < tournament.period.finish {
+          rota.has(at, duty.span)
+        }
       }
     }
-}
-
-// Whether a match that had a time left has none. One that has missed its hold may still have
-// others.
-pub fn strands_a_match(
-  was: Tournament,
-  changed: Tournament,
-  elsewhere: [Duty],
-  now: Minute,
-) -> Bool {
-  claim result != keeps_playable(was, changed, elsewhere, now)
-
-  (lapsed_before, lapsed_after) = (lapsed_slots(was, now), lapsed_slots(changed, now))
-  any at, game in changed.matches {
-    game.status is :held(_)
-      and not has_time_left(changed, at, lapsed_after, elsewhere, now)
-      and has_time_left(was, at, lapsed_before, elsewhere, now)
-  }
-}
-
-fn has_time_left(
-  tournament: Tournament,
-  at: Size,
-  lapsed: [Bool],
-  elsewhere: [Duty],
-  now: Minute,
-) -> Bool {
-  claim if lapsed.get(at) == has_lapsed(tournament, at, now) {
-    result == chances.is_playable(tournament, at, elsewhere, now)
-  }
-
-  if tournament.matches[at].status is not :held(_) { return false }
-  not lapsed[at]
-    or spans.earliest(timetable.open_starts(tournament, at, elsewhere, now)) is not none
 }
 
 // Returns `changed` with its holds planned around a reservation or an absence, or fails if that
@@ -318,7 +291,7 @@ pub fn make_way(
   }
 
   planned = replanned(was, changed, elsewhere, now) else fail no_room()
-  if strands_a_match(was, planned, elsewhere, now) { fail no_room() }
+  if overdue.strands_a_match(was, planned, elsewhere, now) { fail no_room() }
   planned
 }
 
@@ -398,7 +371,7 @@ fn plan_holds(edit tournament: Tournament, elsewhere: [Duty]) {
     is_staffed(tournament, elsewhere)
   }
 
-  var rota = rota_of_bookings(tournament, elsewhere)
+  var rota = rota_of_bookings(tournament, before_the_end(tournament, elsewhere))
   for at in reverse 0..tournament.matches.size {
     invariant shows_only_free_time(rota, tournament, elsewhere, at)
     invariant if is_staffed_from(old tournament, elsewhere, tournament.matches.size) {
@@ -426,7 +399,8 @@ spec fn shows_only_free_time(
 ) -> Bool {
   rota.size() == tournament.referees.size and every referee in 0..rota.size() {
     every start: Minute {
-      if rota.is_free(referee, start, start + tournament.terms.match_minutes) {
+      finish = start + tournament.terms.match_minutes
+      if finish <= tournament.period.finish and rota.is_free(referee, start, finish) {
         could_take(tournament, tournament.matches.size, elsewhere, referee, start, from)
       }
     }
@@ -437,6 +411,11 @@ fn rota_of_bookings(tournament: Tournament, elsewhere: [Duty]) -> Rota {
   claim shows_only_free_time(result, tournament, elsewhere, tournament.matches.size)
 
   Rota(tournament, tournament.bookings().map(booking => tournament.duty(booking.slot)) + elsewhere)
+}
+
+// No hold can meet a duty that begins after the tournament, so planning needn't look through those.
+fn before_the_end(tournament: Tournament, elsewhere: [Duty]) -> List<Duty> {
+  elsewhere.filter(duty => duty.span.start < tournament.period.finish)
 }
 
 fn no_room() -> error.Error {

@@ -142,6 +142,16 @@ pub fn common(left: [Span], right: [Span]) -> List<Span> {
   found
 }
 
+// Returns a span that contains all of these, unless there are none.
+pub fn hull(spans: [Span]) -> Span? {
+  claim every span in spans { result is some(outer) and outer.contains(span) }
+
+  Span {
+    start: (try spans.min_by(span => span.start)).start,
+    finish: (try spans.max_by(span => span.finish)).finish,
+  }
+}
+
 // Returns the first minute of some merged spans.
 pub fn earliest(spans: [Span]) -> Minute? {
   proved require is_merged(spans)

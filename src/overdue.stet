@@ -1,0 +1,134 @@
+// The time that's left to matches that have missed their holds.
+//
+// There may be hundreds of those, and their referees may have a great many duties elsewhere. So the
+// referees' free time is worked out once for a tournament, and only where such a match could use
+// it.
+import ./chances { has_lapsed, is_playable, keeps_playable }
+import ./holds
+import ./spans { Minute, Span, covers, is_merged }
+import ./timetable { is_in_window, is_referee_free }
+import ./tournament { Duty, Tournament }
+
+// Whether a match that had a time left has none. One that has missed its hold may still have
+// others.
+pub fn strands_a_match(
+  was: Tournament,
+  changed: Tournament,
+  elsewhere: [Duty],
+  now: Minute,
+) -> Bool {
+  claim result != keeps_playable(was, changed, elsewhere, now)
+
+  (before, after) = (playable(was, elsewhere, now), playable(changed, elsewhere, now))
+  any at, game in changed.matches {
+    game.status is :held(_) and before.get(at) == true and not after[at]
+  }
+}
+
+// Returns, for each match, whether it's held and has a time left.
+fn playable(tournament: Tournament, elsewhere: [Duty], now: Minute) -> List<Bool> {
+  claim result.size == tournament.matches.size
+  claim every at, has_time in result { has_time == is_playable(tournament, at, elsewhere, now) }
+
+  (lapsed, rooms) = (holds.lapsed_slots(tournament, now), overdue_rooms(tournament, now))
+  reach = spans.hull(rooms.filter_map(room => room))
+
+  // No match is at `rooms.size`, so these starts are in no match's slot.
+  unused = if reach is some(span) {
+    free_starts(tournament, rooms.size, elsewhere, span)
+  } else {
+    []
+  }
+
+  List.filled_by(rooms.size, at => {
+    if rooms[at] is some(room) {
+      has_start(tournament, at, room, unused, elsewhere)
+    } else {
+      tournament.matches[at].status is :held(_) and not lapsed[at]
+    }
+  })
+}
+
+// Returns, for each match that has missed its hold, the time in which it could still be played if a
+// referee were free.
+fn overdue_rooms(tournament: Tournament, now: Minute) -> List<Span?> {
+  claim result.size == tournament.matches.size
+  claim every at, room in result {
+    is_overdue = tournament.matches[at].status is :held(_) and has_lapsed(tournament, at, now)
+    (is_overdue or room is none) and every start: Minute {
+      (is_overdue and is_in_window(tournament, at, start, now))
+        == (room is some(span) and is_inside(tournament, start, span))
+    }
+  }
+
+  starts = timetable.earliest_starts(tournament, timetable.first_open_minute(tournament, now))
+  List.filled_by(starts.size, at => {
+    (game, start) = (tournament.matches[at], starts[at])
+    :held(hold) = game.status else return none
+    if hold.span.start >= start { return none }
+
+    // This is quicker to tell than the latest finish, and abandoned tournaments pile up.
+    first_finish = start + tournament.terms.match_minutes
+    if first_finish > tournament.dates_of(game.round).finish { return none }
+    finish = timetable.latest_finish(tournament, at)
+    if first_finish <= finish { some(Span { start, finish }) } else { none }
+  })
+}
+
+// Whether all of a match that starts then is inside the span.
+spec fn is_inside(tournament: Tournament, start: Int, span: Span) -> Bool {
+  span.start <= start and start + tournament.terms.match_minutes <= span.finish
+}
+
+// Whether a referee is free for a match that starts then, apart from the slot of the one at `at`.
+spec fn has_referee(tournament: Tournament, at: Int, elsewhere: [Duty], start: Int) -> Bool {
+  any referee in 0..tournament.referees.size {
+    is_referee_free(tournament, at, elsewhere, referee, start)
+  }
+}
+
+// Returns the starts inside `span` that have a free referee, apart from the slot of the match at
+// `at`.
+fn free_starts(tournament: Tournament, at: Size, elsewhere: [Duty], span: Span) -> List<Span> {
+  claim is_merged(result)
+  claim every start: Minute {
+    covers(result, start)
+      == (is_inside(tournament, start, span) and has_referee(tournament, at, elsewhere, start))
+  }
+
+  rota = timetable.rota_without(tournament, at, during(elsewhere, span))
+  rota.free_starts(span, tournament.terms.match_minutes)
+}
+
+// Whether a match can start in its room, either at one of the `unused` starts, or in what's left of
+// its own hold.
+fn has_start(
+  tournament: Tournament,
+  at: Size,
+  room: Span,
+  unused: [Span],
+  elsewhere: [Duty],
+) -> Bool {
+  proved require is_merged(unused) and every start: Minute {
+    if is_inside(tournament, start, room) {
+      covers(unused, start) == has_referee(tournament, tournament.matches.size, elsewhere, start)
+    }
+  }
+
+  claim result == any start: Minute {
+    is_inside(tournament, start, room) and has_referee(tournament, at, elsewhere, start)
+  }
+
+  length = tournament.terms.match_minutes
+  in_room = spans.starts_inside([room], length)
+  if spans.earliest(spans.common(in_room, unused)) is not none { return true }
+
+  hold = tournament.matches[at].slot() else return false
+  if hold.span.finish <= room.start { return false }
+  near = Span { start: room.start, finish: min(room.finish, hold.span.finish + length) }
+  spans.earliest(free_starts(tournament, at, elsewhere, near)) is not none
+}
+
+fn during(duties: [Duty], span: Span) -> List<Duty> {
+  duties.filter(duty => duty.span.overlaps(span))
+}
