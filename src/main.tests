@@ -804,14 +804,19 @@ const final_window = window("final", "17T00:00", "19T00:00")
 const two_teams =
   `{"name": "Owls", "captain": "ann", "zone": "Asia/Seoul"}, {"name": "Foxes", "captain": "bo"}`
 
-fn create_dated(olga: TestClient, windows: [Text], teams: Str = two_teams) -> Reply {
+fn create_dated(
+  olga: TestClient,
+  windows: [Text],
+  teams: Str = two_teams,
+  referee: Str = "rita",
+) -> Reply {
   olga.post(
     "/tournaments",
     """
       \{"name": "Cup", "start": "2035-03-01", "finish": "2035-03-30",
        "terms": \{"match_minutes": 60, "rest_minutes": 30,
                  "agree_minutes": 2880, "offer_minutes": 240, "reply_minutes": 720},
-       "referees": ["rita"], "teams": [{teams}], "rounds": [{windows.join(", ")}]}
+       "referees": ["{referee}"], "teams": [{teams}], "rounds": [{windows.join(", ")}]}
       """,
   )
 }
@@ -1422,6 +1427,125 @@ test "a forfeit is recommended while enough stays on offer, and offering again d
     expect again.int_at("conduct.0.offered_minutes") == 0
     expect again.text_at("recommendation.ruling") == "default_time"
     expect recommends(rita.get(first), "07T18:00", "offered")
+  })
+}
+
+const other_teams = `{"name": "Owls", "captain": "ed"}, {"name": "Foxes", "captain": "flo"}`
+
+// Rita referees A, which has four teams, and the 10th 17:00 to 21:00 for its first round. Match 2
+// is agreed for 17:00, so once match 1 misses its hold at 19:00, it can start from 19:01 to 20:00.
+data Shared { olga: TestClient, rita: TestClient, a: Text }
+
+fn start_shared() -> Shared {
+  scenarios.move_clock(time_until("01T00:00"))
+  (olga, rita, bo, cy) = (organizer(), sign_up("rita"), sign_up("bo"), sign_up("cy"))
+  for name in ["ann", "di", "ed", "flo", "rob"] { _ = sign_up(name) }
+  teams = two_teams + `, {"name": "Hares", "captain": "cy"}, {"name": "Moles", "captain": "di"}`
+  a = path_of(create_dated(olga, [window("winners 1", "10T17:00", "10T21:00")], teams))
+  expect offer(bo, "{a}/matches/2", march("10T17:00"), march("10T18:00")).status() == 201
+  expect accept(cy, "{a}/matches/2", 1, march("10T17:00")).status() == 200
+  expect olga.get(a).text_at("matches.0.hold.start") == march("10T19:00")
+  Shared { olga, rita, a }
+}
+
+fn path_of(made: Reply) -> Text { "/tournaments/{made.text_at("id")}" }
+
+fn is_still_playable(rita: TestClient, a: Str) -> Bool {
+  rita.get("{a}/matches/1").text_at("recommendation.ruling") == "default_time"
+}
+
+fn put_away(client: TestClient, path: Str, name: Str, times: [Text]) -> Reply {
+  client.put("{path}/referees/{name}", "\{\"away\": [{times.join(", ")}]}")
+}
+
+test "a reservation can't take the last time of another tournament's overdue match" with scenarios {
+  with_server(() => {
+    Shared { olga, rita, a } = start_shared()
+    b = path_of(create_dated(olga, [], other_teams))
+    wait_until("10T19:00")
+    expect rita.get("{a}/matches/1").json_at("open_starts")
+      == json.encode([Map.of_pairs([("first", march("10T19:01")), ("last", march("10T20:00"))])])
+
+    before = [a, b].map(path => olga.get(path).body)
+    expect is_refused(reserve(olga, "{b}/matches/2", march("10T21:30")), 409, "no_room")
+    expect [a, b].map(path => olga.get(path).body) == before
+
+    expect reserve(olga, "{b}/matches/2", march("10T21:31")).status() == 201
+    expect rita.get("{a}/matches/1").text_at("recommendation.start") == march("10T19:01")
+  })
+}
+
+test "a calendar, a new tournament or an absence can't take that time from another tournament"
+    with scenarios {
+  change = each("calendar", "tournament", "absence")
+  with_server(() => {
+    Shared { olga, rita, a } = start_shared()
+    evening = [window("winners 1", "10T19:00", "10T22:00")]
+    b = path_of(create_dated(olga, if change == "absence" { evening } else { [] }, other_teams))
+    wait_until("10T19:00")
+
+    before = [a, b, "/tournaments"].map(path => olga.get(path).body)
+    tight = [window("winners 1", "10T19:00", "10T21:00")]
+    reply = match change {
+      "calendar" => put_rounds(olga, b, tight)
+      "tournament" => create_dated(olga, tight, other_teams)
+      else => put_away(rita, b, "rita", [period("10T21:00", "10T22:00")])
+    }
+
+    expect is_refused(reply, 409, "no_room") and is_still_playable(rita, a)
+    expect [a, b, "/tournaments"].map(path => olga.get(path).body) == before
+  })
+}
+
+test "a default time may take the last time of another tournament's overdue match" with scenarios {
+  with_server(() => {
+    Shared { olga, rita, a } = start_shared()
+    b = path_of(create_dated(olga, [], other_teams))
+    wait_until("10T19:00")
+    expect rita.post("{b}/matches/1/ruling", `{"default_time":"2035-03-10T20:00"}`).status() == 200
+    expect rita.get("{a}/matches/1").text_at("recommendation.ruling") == "no_room"
+  })
+}
+
+test "a new referee gets a hold at another tournament's last time only if that's a rescue"
+    with scenarios {
+  is_rescue = each(false, true)
+  with_server(() => {
+    // Rob's absence leaves B's match 1 held at 19:30, or at 18:30, which it will miss.
+    Shared { olga, rita, a } = start_shared()
+    b = path_of(
+      create_dated(olga, [window("winners 1", "10T17:00", "10T21:00")], other_teams, "rob")
+    )
+    from = if is_rescue { "10T19:30" } else { "10T20:30" }
+    expect put_away(olga, b, "rob", [period(from, "10T21:00")]).status() == 200
+
+    wait_until("10T19:00")
+    expect put_away(olga, b, "rita", []).text_at("matches.0.hold.start")
+      == march(if is_rescue { "10T20:00" } else { "10T19:30" })
+    expect is_still_playable(rita, a) != is_rescue
+  })
+}
+
+test "when a reservation races a cancellation, an overdue match keeps the time that's freed"
+    with scenarios {
+  with_server(() => {
+    // B's match 1 has taken 20:00. Canceling it leaves a hold there, which is then moved later.
+    Shared { olga, rita, a } = start_shared()
+    (b, c) =
+      (path_of(create_dated(olga, [], other_teams)), path_of(create_dated(olga, [], other_teams)))
+    wait_until("10T19:00")
+    expect rita.post("{b}/matches/1/ruling", `{"default_time":"2035-03-10T20:00"}`).status() == 200
+
+    replies = simulate(only: [], () => tasks.map_index(2, i => {
+      if i == 0 {
+        olga.delete("{b}/matches/1/booking")
+      } else {
+        reserve(olga, "{c}/matches/2", march("10T21:30"))
+      }
+    }))
+
+    expect replies[0].status() == 200 and is_refused(replies[1], 409, "no_room")
+    expect is_still_playable(rita, a)
   })
 }
 
