@@ -62,13 +62,14 @@ fn World.add_cup(
   id = "cup{@cups.size}"
   elsewhere =
     @state.duties_elsewhere(id, List.filled_by(referees, at => referee(first_referee + at)))
-  own_terms = Terms { ..terms, match_minutes: 3 + @cups.size }
+  own_terms = Terms { ..terms, match_minutes: 3 + @cups.size % 3 }
   made = cup(teams, referees, finish, own_terms, elsewhere, @now, first_referee, rounds) catch e {
     expect not @cups.is_empty() and e.client_code() == "no_room"
     return
   }
 
   @save("olga", 1, state => state.tournaments.insert(id, made))
+  expect not @strands_another(@cups.size, made)
   @cups.push(made)
   @note_new_talks(@cups.size - 1)
 }
@@ -107,7 +108,8 @@ fn World.act(edit self, edit rng: random.Rng) {
 
   var talks = @talks(which, at)
   (newest, elsewhere) = (talks.offers.size, copy talks.elsewhere)
-  code = refusal(() => match rng.below(22) {
+  action = rng.below(22)
+  code = refusal(() => match action {
     0..=6 => talks.offer(side, [span(soon, soon + 3 + rng.below(8))], @now)
     7 | 8 => talks.decline(side, newest, @now)
     9 | 10 => talks.accept(side, newest, talks.offers.last()?.times[0].start else soon, @now)
@@ -135,6 +137,13 @@ fn World.act(edit self, edit rng: random.Rng) {
   } else {
     captain = made.teams[made.known_team(at, side)].captain
     @save(captain.id, 0, state => state.save_negotiation(id, talks))
+  }
+
+  if @strands_another(which, talks.tournament) {
+    // Only an agreed or a default time may do that, or a hold that rescues a match.
+    is_booking =
+      made.matches[at].status is :held(_) and talks.tournament.matches[at].status is :booked(_)
+    expect action is not 16 | 17 and (is_booking or is_rescue(made, talks.tournament, @now))
   }
 
   @cups[which] = talks.tournament
@@ -201,6 +210,7 @@ fn World.change_calendar(edit self, edit rng: random.Rng) {
   if code != "" { return }
 
   @save("olga", 1, state => state.tournaments.put(id, made))
+  if @strands_another(which, made) { expect is_wider and is_rescue(was, made, @now) }
   expect made.rounds == rounds and made.bookings() == was.bookings()
   for at in 0..was.matches.size {
     before = @talks(which, at)
@@ -297,6 +307,20 @@ fn over_at(made: Tournament, at: Size, now: Minute) -> Minute {
   }
 }
 
+// The first minute at which a held match can start, as things stand now.
+fn first_start(made: Tournament, at: Size, now: Minute) -> Minute {
+  over_at(made, at, now) - made.terms.match_minutes
+}
+
+// Whether a match has a hold that it can use, in place of a slot that it couldn't.
+fn is_rescue(was: Tournament, made: Tournament, now: Minute) -> Bool {
+  any at, game in made.matches {
+    game.status is :held(hold)
+      and was.matches[at].slot() is some(earlier)
+      and earlier.span.start < first_start(made, at, now) <= hold.span.start
+  }
+}
+
 // Whether every match before this one can be over by `start`, with its rest.
 fn can_be_ready(made: Tournament, at: Size, start: Minute, now: Minute) -> Bool {
   for source in made.matches[at].sources {
@@ -344,12 +368,29 @@ fn World.possible_starts(self, which: Size, at: Size) -> List<Minute> {
   rota = made.referees.map(person => @busy_minutes(which, at, person))
   length = made.terms.match_minutes
   var starts = List<Minute>()
-  first = max(@now + 1, max(opens_at(made, at), rested_at(made, at)))
-  for start in first..latest - length + 1 {
+  for start in first_start(made, at, @now)..latest - length + 1 {
     if rota.any(busy => is_free(busy, start, length)) { starts.push(start) }
   }
 
   starts
+}
+
+// Whether saving this tournament would leave a match of another that had a time with none.
+fn World.strands_another(self, which: Size, made: Tournament) -> Bool {
+  var after = World { cups: @cups, now: @now }
+  if which < @cups.size { after.cups[which] = made } else { after.cups.push(made) }
+  for other, theirs in @cups {
+    for at, game in theirs.matches {
+      :held(hold) = game.status else continue
+      if other == which or hold.span.start >= first_start(theirs, at, @now) { continue }
+      if after.possible_starts(other, at).is_empty()
+          and not @possible_starts(other, at).is_empty() {
+        return true
+      }
+    }
+  }
+
+  false
 }
 
 // Whether a match can start after `due`, and stay inside one of the offer's times.
@@ -501,6 +542,27 @@ test "whichever offers are withdrawn, the rules hold" (
 ) {
   set_time_limit(120s)
   play_through(teams, 2, 1, seed, has_windows, has_withdrawals: true)
+}
+
+// Short tournaments keep being made, so that some have overdue matches while others are planned.
+test "no tournament takes the last time of another's match" (referees: RefereeCount, seed: u64) {
+  set_time_limit(120s)
+  var rng = random.new(seed), world = World {}
+  world.add_cup(4 + rng.below(4), referees, 1_060, 0)
+  world.now = 1_010
+  for _ in 0..60 {
+    finish = world.now + 15 + rng.below(40)
+    rounds: List<RoundWindow> = [dated(:winners(1), 1_000, world.now + 5 + rng.below(10))]
+    if rng.below(4) == 0 {
+      world.add_cup(2 + rng.below(3), 1 + rng.below(2), finish, rng.below(3), rounds)
+    }
+
+    world.change_calendar(edit rng)
+    for _ in 0..4 { world.act(edit rng) }
+    world.now += rng.below(2)
+  }
+
+  world.check()
 }
 
 test "the playthrough that once moved an overdue hold into a rest" { play_through(4, 1, 3, 26) }
