@@ -1,7 +1,10 @@
 # Notes
 
 ## Open questions
-None.
+These were decided here. The owner may want them otherwise.
+
+- **May an unrelated absence give an overdue match the last time of one in another tournament?** No, though it may within one tournament. It's taken, and moves no hold. An absence here is any change that leaves one of the referees away in a minute when they weren't.
+- **If a change that's always taken rescues one match, may its other holds take an overdue match's last time too?** Yes, in any tournament. The new plan is judged as a whole, and no other is looked for.
 
 ## Rules that must always hold
 1. No match starts before the matches feeding it can finish and their teams can rest.
@@ -20,6 +23,7 @@ None.
 14. Withdrawing changes no booking, hold, deadline or other offer.
 15. No team misses a reply to an offer whose every start had gone by when the reply was due.
 16. A forfeit is recommended only while the other team still has the required minutes on offer.
+17. No reservation, narrower calendar or new tournament leaves a match that had a time with none, in any tournament.
 
 ## Other rules
 **Bracket**
@@ -36,7 +40,7 @@ None.
 - An unknown or repeated round gets a 400 for `rounds[i].round`. A window that starts before the period gets one for its `start`, and one that's empty or ends after the period for its `finish`.
 - A match starts and finishes inside its round's window, and a hold outside it can't be used. A later match can't start until those before it can be played, from their windows' starts, and their teams can rest. A reported finish may overrun the window, and a forfeit may be ruled outside it.
 - A change is refused with `round_booked` if a booking that has no result would lie outside its window, or would start before the windows let the matches before it finish and rest. That a match is overdue doesn't count toward this.
-- After that, it's refused with `no_room` as a reservation is, if a match would lose its usable hold or its last open time. Otherwise the holds are planned again. Offers stay and still count, though their times may no longer be open.
+- After that, it's refused with `no_room` as a reservation is, if a match would lose its usable hold, or one in any tournament its last open time. Otherwise the holds are planned again. Offers stay and still count, though their times may no longer be open.
 - A change that takes no time from any round that's still to be played is always taken, and moves holds as an extension does. So the window of a round that's all decided can be changed freely.
 
 **Times**
@@ -76,7 +80,9 @@ None.
 
 **Broadcasts and changes**
 - A reserved match is played at its reserved time, with no negotiation. Reserving moves earlier rounds' holds up, and is refused if that leaves one without a usable slot.
-- A match that has missed its hold can still be booked at any open time. A reservation or an absence that would leave it with none is refused with `no_room`, so while two such matches have one time between them, an unrelated one may be refused too. Other matches' bookings may take those times.
+- A match that has missed its hold can still be booked at any open time. A reservation, an absence, a narrower calendar or a new tournament that would leave it with none is refused with `no_room`, whichever tournament it's in. Agreed and default times may take those times.
+- While two such matches have one time between them, an unrelated change of those kinds may be refused too. But if both are in one tournament, an unrelated absence there can be taken, and give that time to one of them.
+- A change that's always taken moves no hold onto such a match's last time, in any tournament, unless it gives a usable hold to a match that had none. Where it otherwise would, its holds all stay as they are. These changes are an extension, a wider calendar, a new referee, an absence that's taken back, a canceled booking, a result and a forfeit.
 - No hold is moved into the rest after a booked match, even if the hold is already overdue. A reservation or an absence that would need that is refused with `no_room`.
 - An extension, a new referee, a canceled booking or a late finish moves holds only later, unless moving some earlier is what gives another match a usable hold.
 - Rest counts from a match's reported finish. When that, or a forfeit's rest, rules out a later broadcast, rest wins and the broadcast is dropped. The match is marked `lost_broadcast`, even if it's reserved again, and goes back to its captains.

@@ -64,7 +64,7 @@ A withdrawn offer stays in the list, and shows `withdrawn_at`. It can't be accep
 
 A deadline is set no sooner than `reply_minutes` before the window starts, unless it's rushed, and the captains' time begins `agree_minutes` before that. They may offer and agree sooner, but the time to reply runs only from then.
 
-A change of calendar is refused with `round_booked` if it rules out a booking, or with `no_room` if it takes a match's usable hold or its last open time. Widening windows within the tournament's period, or removing them, is always taken, and is how to rescue a match that has missed its window.
+A change of calendar is refused with `round_booked` if it rules out a booking, or with `no_room` if it takes a match's usable hold or its last open time, even in another tournament. Widening windows within the tournament's period, or removing them, is always taken, and is how to rescue a match that has missed its window.
 
 ## Limits
 - A restart resets no password, even with a new `ORGANIZER_PASSWORD`, and an organizer can't be removed. So a forgotten password can't be replaced, and whoever changes a leaked one first keeps the account.
@@ -78,6 +78,7 @@ A change of calendar is refused with `round_booked` if it rules out a booking, o
 - A broadcast that's `at_risk` keeps its slot until an organizer cancels it, and nobody is notified. It's dropped if a match before it is then decided too late for its teams to rest.
 - Across tournaments, only referees' matches and channels are shared. A captain can be booked in two at once, and a referee in one while away in another.
 - A wrong result can't be corrected, and a captain or a referee can't be removed.
+- An agreed or a default time can take an overdue match's last time, in any tournament that shares the referee, and so can a hold that rescues another match. Nobody is notified.
 - The planner is greedy, and holds don't move when a referee is freed elsewhere, so a tight tournament or calendar can get `no_room` where there is room.
 
 ## What's checked
@@ -102,7 +103,8 @@ A change of calendar is refused with `round_booked` if it rules out a booking, o
 - A reservation has a free channel, and changes no other booking or result.
 - A change of calendar moves or drops no booking, changes no result and sets no offers aside. One that's refused changes nothing, and one that only widens or removes windows is never refused.
 - A change of calendar makes no reply fall due sooner. A team that met the requirements still does, unless the clock was set back to before an offer was made.
-- A reservation, a referee's absence or a narrower calendar is checked on every call not to take the last time at which another match could be played. For an absence, that covers only the time away. Recording one also moves holds, which can give an overdue match's last time to another overdue match (see REVIEWS.md).
+- A reservation, a referee's absence or a narrower calendar is checked on every call not to take the last time at which another match of its tournament could be played. For an absence, that covers only the time away. Recording one also moves holds, which can give an overdue match's last time to another overdue match of that tournament.
+- Those three, and a new tournament, are checked on every call not to take the last time of a match in another tournament. An extension, a wider calendar, any other change of referees, a canceled booking and the holds that are moved after a result or a forfeit take one only if they give a usable hold to a match that had none. Finding those tournaments and their referees' duties is only tested.
 - Extending a tournament, widening its windows, canceling a booking or adding a referee who is never away moves no hold earlier, unless the change gives a usable hold to a match that had none. If it does, it may move any hold earlier, or take another overdue match's last time.
 - A late finish drops a booking only if it would cut into a rest, and never one whose teams were already known, such as an agreed time.
 - No booking, reservation, result or replanning gives a referee two matches at once, or one while they're away. Finding a referee's duties and a channel's airtime in other tournaments is only tested, as is refusing a referee who's listed twice.
@@ -126,4 +128,5 @@ A change of calendar is refused with `round_booked` if it rules out a booking, o
 - Changing a password, and that it ends the earlier sessions.
 - Seeding, time zones, who may call each route, and that a stranger can't tell that a tournament exists.
 - Up to three generated tournaments that share referees and channels, with and without changing calendars, and one with withdrawals, against a plain model, and two that are played to the end over HTTP.
+- Generated tournaments that are made while others have overdue matches, against the same model.
 - Generated requests on every route, simultaneous requests, crashes and disk faults, and the largest tournament on the built server.

@@ -106,6 +106,12 @@ with tempfile.TemporaryDirectory() as folder:
         reservation = {"start": at(5_900), "channel": "main"}
         call("reserve", olga, "POST", f"{path}/matches/510/broadcast", reservation)
 
+        # The others have to leave those matches whatever time they have.
+        call("extend another", olga, "PATCH", others[-1], {"finish": at(401_000)})
+        reservation["start"] = at(390_000)
+        call("reserve in another", olga, "POST", f"{others[0]}/matches/510/broadcast", reservation)
+        create(0, 100)
+
         for label, seconds in slowest.items():
             print(f"{label}: {seconds * 1000:.0f} ms at most")
     finally:

@@ -1,6 +1,7 @@
 // Reserving a broadcast slot for a match whose teams aren't known yet.
 import error
 import ./holds
+import ./overdue { Neighbors }
 import ./rota { avoids }
 import ./soundness { is_sound }
 import ./spans { Minute, Span }
@@ -18,11 +19,13 @@ pub fn reserve(
   channel: Channel,
   on_air: [Span],
   elsewhere: [Duty],
+  neighbors: Neighbors,
   now: Minute,
 ) {
   claim if is_sound(old tournament) { is_sound(tournament) }
   claim if is_staffed(old tournament, elsewhere) { is_staffed(tournament, elsewhere) }
   claim chances.keeps_playable(old tournament, tournament, elsewhere, now)
+  claim chances.spares_neighbors(old tournament, tournament, neighbors, now)
 
   // No other match is on the channel then, here or in `on_air`.
   claim if succeeds {
@@ -57,7 +60,7 @@ pub fn reserve(
     fail error.conflict("the channel has another match then", code: "channel_taken")
   }
 
-  holds.book_over_holds(edit tournament, at, start, :broadcast(channel), elsewhere, now)
+  holds.book_over_holds(edit tournament, at, start, :broadcast(channel), elsewhere, neighbors, now)
 }
 
 // Whether the matches before a broadcast that starts then can no longer finish, with their rests.

@@ -1,5 +1,7 @@
 // What time each match has left when holds are planned again, as the claims use it. None of this
 // runs.
+import ./overdue { Neighbors }
+import ./rota { avoids }
 import ./soundness
 import ./spans { Minute }
 import ./timetable { earliest }
@@ -61,6 +63,83 @@ pub spec fn keeps_playable(
   every at, game in tournament.matches {
     if game.status is :held(_) and is_playable(was, at, elsewhere, now) {
       is_playable(tournament, at, elsewhere, now)
+    }
+  }
+}
+
+// Whether this referee could take a neighbor's match that starts then: they have no other match
+// there, none in `tournament`, and none in any third one.
+pub spec fn is_free_beside(
+  neighbor: Tournament,
+  at: Int,
+  referee: Int,
+  start: Int,
+  duties: [Duty],
+  tournament: Tournament,
+) -> Bool {
+  timetable.is_referee_free(neighbor, at, [], referee, start) and every duty: Duty {
+    is_elsewhere = tournament.has_duty(duty) or (duties.has(duty) and not neighbor.has_duty(duty))
+    if is_elsewhere and duty.referee_id == neighbor.referees[referee].person.id {
+      avoids(duty.span, start, start + neighbor.terms.match_minutes)
+    }
+  }
+}
+
+// Whether a neighbor's match is held, and has a time left beside this tournament's slots.
+pub spec fn is_playable_beside(
+  neighbor: Tournament,
+  at: Int,
+  duties: [Duty],
+  tournament: Tournament,
+  now: Int,
+) -> Bool {
+  neighbor.matches.get(at)?.status is some(:held(_))
+    and (not has_lapsed(neighbor, at, now) or any start: Minute {
+      timetable.is_in_window(neighbor, at, start, now)
+        and any referee in 0..neighbor.referees.size {
+          is_free_beside(neighbor, at, referee, start, duties, tournament)
+        }
+    })
+}
+
+// **Neighbors.** No match of another tournament had a time left, and has none after this change.
+pub spec fn spares_neighbors(
+  was: Tournament,
+  tournament: Tournament,
+  neighbors: Neighbors,
+  now: Int,
+) -> Bool {
+  every neighbor in neighbors.tournaments {
+    every at, _ in neighbor.matches {
+      if is_playable_beside(neighbor, at, neighbors.duties, was, now) {
+        is_playable_beside(neighbor, at, neighbors.duties, tournament, now)
+      }
+    }
+  }
+}
+
+// A change that's always taken may cost a neighbor its last time only as part of a rescue.
+pub spec fn spares_or_rescues(
+  was: Tournament,
+  tournament: Tournament,
+  neighbors: Neighbors,
+  now: Int,
+) -> Bool {
+  spares_neighbors(was, tournament, neighbors, now) or rescues_a_match(was, tournament, now)
+}
+
+// A neighbor sees nothing of a tournament but its referees' duties.
+pub proof fn looks_the_same(
+  was: Tournament,
+  tournament: Tournament,
+  neighbors: Neighbors,
+  now: Int,
+) {
+  require every duty: Duty { tournament.has_duty(duty) == was.has_duty(duty) }
+  claim every neighbor in neighbors.tournaments {
+    every at, _ in neighbor.matches {
+      is_playable_beside(neighbor, at, neighbors.duties, tournament, now)
+        == is_playable_beside(neighbor, at, neighbors.duties, was, now)
     }
   }
 }

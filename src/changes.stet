@@ -2,30 +2,43 @@
 import error
 import ./deadlines
 import ./holds
-import ./overdue
+import ./overdue { Neighbors }
 import ./soundness { is_sound, is_widened }
-import ./spans { Minute }
+import ./spans { Minute, covers }
 import ./staffing { is_staffed }
 import ./timetable
 import ./tournament { Calendar, Duty, Referee, Tournament }
 import ./chances
 
-pub fn extend(edit tournament: Tournament, finish: Minute, elsewhere: [Duty], now: Minute) {
+pub fn extend(
+  edit tournament: Tournament,
+  finish: Minute,
+  elsewhere: [Duty],
+  neighbors: Neighbors,
+  now: Minute,
+) {
   claim if is_sound(old tournament) { is_sound(tournament) }
   claim if is_staffed(old tournament, elsewhere) { is_staffed(tournament, elsewhere) }
   claim chances.takes_no_time(old tournament, tournament, now)
+  claim chances.spares_or_rescues(old tournament, tournament, neighbors, now)
 
   if finish < tournament.period.finish {
     fail error.conflict("a tournament can't be shortened", code: "too_early")
   }
 
   tournament.period.finish = finish
-  holds.relax_holds(edit tournament, elsewhere, now)
+  holds.relax_holds(edit tournament, elsewhere, neighbors, now)
   deadlines.update(edit tournament, now)
 }
 
 // Replaces the rounds' windows. Holds move, but not bookings.
-pub fn set_rounds(edit tournament: Tournament, rounds: Calendar, elsewhere: [Duty], now: Minute) {
+pub fn set_rounds(
+  edit tournament: Tournament,
+  rounds: Calendar,
+  elsewhere: [Duty],
+  neighbors: Neighbors,
+  now: Minute,
+) {
   claim if is_sound(old tournament) { is_sound(tournament) }
   claim if is_staffed(old tournament, elsewhere) { is_staffed(tournament, elsewhere) }
   claim if fails { identical(tournament, old tournament) }
@@ -48,13 +61,15 @@ pub fn set_rounds(edit tournament: Tournament, rounds: Calendar, elsewhere: [Dut
   }
 
   // Widening is always taken, and moves holds as an extension does. Any other change leaves each
-  // match its usable hold, or else a time.
+  // match its usable hold, or else a time, here and in other tournaments.
   claim if is_widened(old tournament, Tournament { ..old tournament, rounds }) {
     chances.takes_no_time(old tournament, tournament, now)
+      and chances.spares_or_rescues(old tournament, tournament, neighbors, now)
       and if is_sound(old tournament) { succeeds }
   } else {
     chances.keeps_usable_slots(old tournament, tournament, now)
       and chances.keeps_playable(old tournament, tournament, elsewhere, now)
+      and chances.spares_neighbors(old tournament, tournament, neighbors, now)
   }
 
   var changed = Tournament { ..tournament, rounds }
@@ -67,14 +82,15 @@ pub fn set_rounds(edit tournament: Tournament, rounds: Calendar, elsewhere: [Dut
   }
 
   spec asked = changed
+  proof chances.looks_the_same(tournament, changed, neighbors, now)
   if rules_out_a_booking(changed) {
     fail error.conflict("those dates would rule out a match that's booked", code: "round_booked")
   }
 
   if only_widens(tournament, changed) {
-    holds.relax_holds(edit changed, elsewhere, now)
+    holds.relax_holds(edit changed, elsewhere, neighbors, now)
   } else {
-    changed = holds.make_way(tournament, changed, elsewhere, now)
+    changed = holds.make_way(tournament, changed, elsewhere, neighbors, now)
   }
 
   proof soundness.same_earliest(asked, changed, changed.period.start, changed.matches.size)
@@ -82,6 +98,7 @@ pub fn set_rounds(edit tournament: Tournament, rounds: Calendar, elsewhere: [Dut
   tournament = changed
   deadlines.update(edit tournament, now)
   proof chances.stays_playable(planned, tournament, elsewhere, now)
+  proof chances.looks_the_same(planned, tournament, neighbors, now)
   proof soundness.same_earliest(
     planned,
     tournament,
@@ -106,7 +123,13 @@ fn only_widens(was: Tournament, changed: Tournament) -> Bool {
 
 // Adds a referee, or replaces the times at which one is away. Their holds move, but not their
 // bookings.
-pub fn set_referee(edit tournament: Tournament, referee: Referee, elsewhere: [Duty], now: Minute) {
+pub fn set_referee(
+  edit tournament: Tournament,
+  referee: Referee,
+  elsewhere: [Duty],
+  neighbors: Neighbors,
+  now: Minute,
+) {
   claim if is_sound(old tournament) { is_sound(tournament) }
   claim if is_staffed(old tournament, elsewhere) { is_staffed(tournament, elsewhere) }
   claim if is_staffed(old tournament, elsewhere) and referee.away.is_empty() {
@@ -122,6 +145,16 @@ pub fn set_referee(edit tournament: Tournament, referee: Referee, elsewhere: [Du
         elsewhere,
         now,
       ))
+
+  // Nor does it take one from another tournament. Only a change that's always taken may, in a
+  // rescue.
+  claim if is_staffed(old tournament, elsewhere) {
+    chances.spares_or_rescues(old tournament, tournament, neighbors, now)
+  }
+
+  claim if is_staffed(old tournament, elsewhere) and is_absence(old tournament, referee) {
+    chances.spares_neighbors(old tournament, tournament, neighbors, now)
+  }
 
   var changed = copy tournament
   match changed.referees.find_where(other => other.person.id == referee.person.id) {
@@ -139,11 +172,23 @@ pub fn set_referee(edit tournament: Tournament, referee: Referee, elsewhere: [Du
     chances.stays_playable(tournament, changed, elsewhere, now)
   }
 
+  prove if is_staffed(tournament, elsewhere) {
+    chances.spares_neighbors(tournament, changed, neighbors, now)
+  } by {
+    chances.looks_the_same(tournament, changed, neighbors, now)
+  }
+
   if changed.has_slot_with_referee_away()
       or overdue.strands_a_match(tournament, changed, elsewhere, now) {
-    changed = holds.make_way(tournament, changed, elsewhere, now)
+    changed = holds.make_way(tournament, changed, elsewhere, neighbors, now)
   } else {
-    holds.relax_holds(edit changed, elsewhere, now)
+    // An absence may give a time to one of this tournament's overdue matches, but not another's
+    // last.
+    var relaxed = copy changed
+    holds.relax_holds(edit relaxed, elsewhere, neighbors, now)
+    is_at_a_cost = adds_time_away(tournament, referee)
+      and overdue.strands_a_neighbor(tournament, relaxed, neighbors, now)
+    if not is_at_a_cost { changed = relaxed }
   }
 
   proof soundness.same_earliest(
@@ -153,6 +198,7 @@ pub fn set_referee(edit tournament: Tournament, referee: Referee, elsewhere: [Du
   tournament = changed
   deadlines.update(edit tournament, now)
   proof chances.stays_playable(planned, tournament, elsewhere, now)
+  proof chances.looks_the_same(planned, tournament, neighbors, now)
   proof soundness.same_earliest(
     planned,
     tournament,
@@ -161,12 +207,38 @@ pub fn set_referee(edit tournament: Tournament, referee: Referee, elsewhere: [Du
   )
 }
 
+// Whether one of the referees would be away in a minute when they weren't. Any other change of
+// referees is always taken.
+spec fn is_absence(tournament: Tournament, referee: Referee) -> Bool {
+  any was in tournament.referees {
+    was.person.id == referee.person.id and any minute: Minute {
+      covers(referee.away, minute) and not covers(was.away, minute)
+    }
+  }
+}
+
+fn adds_time_away(tournament: Tournament, referee: Referee) -> Bool {
+  claim result == is_absence(tournament, referee)
+
+  tournament.referees.any(was => {
+    was.person.id == referee.person.id
+      and referee.away.any(span => not spans.includes(was.away, span))
+  })
+}
+
 // Frees a match's time. Its captains begin again, with a new deadline and no offers, so that nobody
 // is judged on what they did or didn't say while the match was booked.
-pub fn cancel_booking(edit tournament: Tournament, at: Size, elsewhere: [Duty], now: Minute) {
+pub fn cancel_booking(
+  edit tournament: Tournament,
+  at: Size,
+  elsewhere: [Duty],
+  neighbors: Neighbors,
+  now: Minute,
+) {
   claim if is_sound(old tournament) { is_sound(tournament) }
   claim if is_staffed(old tournament, elsewhere) { is_staffed(tournament, elsewhere) }
   claim chances.takes_no_time(old tournament, tournament, now)
+  claim chances.spares_or_rescues(old tournament, tournament, neighbors, now)
 
   edit game = tournament.matches[at]
   :booked(booking) =
@@ -178,6 +250,9 @@ pub fn cancel_booking(edit tournament: Tournament, at: Size, elsewhere: [Duty], 
     soundness.room_keeps_rest(old tournament, tournament)
   }
 
-  holds.relax_holds(edit tournament, elsewhere, now)
+  proof chances.looks_the_same(old tournament, tournament, neighbors, now)
+  holds.relax_holds(edit tournament, elsewhere, neighbors, now)
+  spec planned = tournament
   deadlines.update(edit tournament, now)
+  proof chances.looks_the_same(planned, tournament, neighbors, now)
 }

@@ -5,7 +5,7 @@ import tasks
 import ./broadcasts
 import ./changes
 import ./results
-import ./samples { cup, dated, referee, refusal, span }
+import ./samples { alone, cup, dated, referee, refusal, span }
 import ./spans { Minute }
 import ./timetable
 import ./tournament { Duty, Referee, Terms, Tournament }
@@ -44,13 +44,13 @@ fn timed(change: Change, was: Tournament, elsewhere: [Duty], now: Minute) -> Tex
     absent = Referee { ..referee(0), away: [span(4_000, 4_001)] }
     rounds = made.rounds + [dated(:final, 5_000, 5_900)]
     refusal(() => match change {
-      :result => results.report(edit made, 0, 0, 1_002, elsewhere, now)
-      :forfeit => results.forfeit(edit made, 1, 0, elsewhere, now)
-      :absence => changes.set_referee(edit made, absent, elsewhere, now)
-      :extension => changes.extend(edit made, 6_100, elsewhere, now)
-      :calendar => changes.set_rounds(edit made, rounds, elsewhere, now)
-      :reservation => broadcasts.reserve(edit made, 509, 5_900, "main", [], elsewhere, now)
-      :cancellation => changes.cancel_booking(edit made, 0, elsewhere, now)
+      :result => results.report(edit made, 0, 0, 1_002, elsewhere, alone, now)
+      :forfeit => results.forfeit(edit made, 1, 0, elsewhere, alone, now)
+      :absence => changes.set_referee(edit made, absent, elsewhere, alone, now)
+      :extension => changes.extend(edit made, 6_100, elsewhere, alone, now)
+      :calendar => changes.set_rounds(edit made, rounds, elsewhere, alone, now)
+      :reservation => broadcasts.reserve(edit made, 509, 5_900, "main", [], elsewhere, alone, now)
+      :cancellation => changes.cancel_booking(edit made, 0, elsewhere, alone, now)
     })
   })
 }

@@ -5,7 +5,7 @@
 import error
 import ./bracket
 import ./deadlines
-import ./overdue
+import ./overdue { Neighbors }
 import ./rota { Rota }
 import ./soundness { is_good_slot, is_sound, keeps_room }
 import ./spans { Minute }
@@ -13,7 +13,10 @@ import ./staffing { could_take, has_distinct_referees, is_staffed, is_staffed_fr
 import ./standings
 import ./timetable { earliest, is_early, keeps_rest }
 import ./tournament { Booking, Duty, Match, Reason, Slot, Tournament }
-import ./chances { has_lapsed, keeps_playable, keeps_time, keeps_usable_slots, rescues_a_match }
+import ./chances {
+  has_lapsed, keeps_playable, keeps_time, keeps_usable_slots, rescues_a_match, spares_neighbors,
+  spares_or_rescues,
+}
 
 // Whether this match is as it was, except that its hold may have moved.
 pub spec fn only_hold_moved(was: Match, game: Match) -> Bool {
@@ -30,10 +33,12 @@ pub spec fn only_holds_moved(was: Tournament, tournament: Tournament) -> Bool {
 
 // Draws the bracket of a new tournament, and holds a slot for each match. `elsewhere` has its
 // referees' duties in other tournaments.
-pub fn draw_up(edit tournament: Tournament, elsewhere: [Duty], now: Minute) {
+pub fn draw_up(edit tournament: Tournament, elsewhere: [Duty], neighbors: Neighbors, now: Minute) {
   claim if succeeds { is_sound(tournament) }
+  claim if succeeds { spares_neighbors(old tournament, tournament, neighbors, now) }
   claim if succeeds and has_distinct_referees(old tournament) { is_staffed(tournament, elsewhere) }
 
+  was = copy tournament
   unplanned = Slot { span: tournament.period, referee: 0 }
   tournament.matches = bracket.draw(tournament.teams.size).map(pairing => {
     Match { round: pairing.round, sources: pairing.sources, status: :held(unplanned) }
@@ -42,6 +47,7 @@ pub fn draw_up(edit tournament: Tournament, elsewhere: [Duty], now: Minute) {
   plan_holds(edit tournament, elsewhere)
   proof standings.starts_fair(standings.of(tournament))
   if lapsed_slots(tournament, now).has(true) { fail no_room() }
+  if overdue.strands_a_neighbor(was, tournament, neighbors, now) { fail no_room() }
   deadlines.update(edit tournament, now)
 }
 
@@ -52,6 +58,7 @@ pub fn book_over_holds(
   start: Minute,
   reason: Reason,
   elsewhere: [Duty],
+  neighbors: Neighbors,
   now: Minute,
 ) {
   require tournament.matches[at].status is :held(_)
@@ -79,6 +86,7 @@ pub fn book_over_holds(
   }
 
   claim keeps_playable(old tournament, tournament, elsewhere, now)
+  claim spares_neighbors(old tournament, tournament, neighbors, now)
   claim if is_sound(old tournament) { is_sound(tournament) }
   claim if is_staffed(old tournament, elsewhere) { is_staffed(tournament, elsewhere) }
 
@@ -90,7 +98,7 @@ pub fn book_over_holds(
 
   var changed = copy tournament
   changed.matches[at].status = :booked(Booking { slot: Slot { span, referee }, reason })
-  tournament = make_way(tournament, changed, elsewhere, now)
+  tournament = make_way(tournament, changed, elsewhere, neighbors, now)
   proof soundness.later_floor(
     old tournament,
     tournament.period.start,
@@ -114,9 +122,15 @@ pub fn book_over_holds(
 
 // After a match has finished late, drops the broadcasts that would cut into a team's rest, and
 // finds later holds where it can.
-pub fn absorb_delay(edit tournament: Tournament, elsewhere: [Duty], now: Minute) {
+pub fn absorb_delay(
+  edit tournament: Tournament,
+  elsewhere: [Duty],
+  neighbors: Neighbors,
+  now: Minute,
+) {
   claim keeps_rest(tournament)
   claim chances.takes_no_time(old tournament, tournament, now)
+  claim spares_or_rescues(old tournament, tournament, neighbors, now)
   claim if keeps_room(old tournament) { keeps_room(tournament) }
   claim if is_staffed(old tournament, elsewhere) { is_staffed(tournament, elsewhere) }
 
@@ -130,7 +144,7 @@ pub fn absorb_delay(edit tournament: Tournament, elsewhere: [Duty], now: Minute)
   spec rested = tournament
   lapsed = lapsed_slots(tournament, now)
   if any at, game in tournament.matches { game.status is :held(_) and lapsed[at] } {
-    relax_holds(edit tournament, elsewhere, now)
+    relax_holds(edit tournament, elsewhere, neighbors, now)
   }
 
   proof soundness.same_earliest(
@@ -177,7 +191,12 @@ fn drop_early_bookings(edit tournament: Tournament) {
 
 // Moves the holds later where there's room. A new plan makes the most of it, but may put some holds
 // earlier. It's then used only if it gives a usable hold to a match that would have none.
-pub fn relax_holds(edit tournament: Tournament, elsewhere: [Duty], now: Minute) {
+pub fn relax_holds(
+  edit tournament: Tournament,
+  elsewhere: [Duty],
+  neighbors: Neighbors,
+  now: Minute,
+) {
   claim only_holds_moved(old tournament, tournament)
     and keeps_usable_slots(old tournament, tournament, now)
   claim chances.takes_no_time(old tournament, tournament, now)
@@ -185,6 +204,7 @@ pub fn relax_holds(edit tournament: Tournament, elsewhere: [Duty], now: Minute) 
   // Two overdue matches may have had only one time between them.
   claim keeps_playable(old tournament, tournament, elsewhere, now)
     or rescues_a_match(old tournament, tournament, now)
+  claim spares_or_rescues(old tournament, tournament, neighbors, now)
 
   claim if keeps_room(old tournament) { keeps_room(tournament) }
   claim if keeps_rest(old tournament) { keeps_rest(tournament) }
@@ -201,10 +221,10 @@ pub fn relax_holds(edit tournament: Tournament, elsewhere: [Duty], now: Minute) 
     if is_rescue or not moves_a_slot_up(tournament, planned) { relaxed = planned }
   }
 
-  // A hold that has moved may cover an overdue match's last time.
+  // A hold that has moved may cover an overdue match's last time, here or in another tournament.
   is_rescue = revives_a_slot(tournament, relaxed, now)
   prove if is_rescue { rescues_a_match(tournament, relaxed, now) }
-  if is_rescue or not overdue.strands_a_match(tournament, relaxed, elsewhere, now) {
+  if is_rescue or not strands_any(tournament, relaxed, elsewhere, neighbors, now) {
     tournament = relaxed
   }
 
@@ -272,17 +292,19 @@ spec fn has_all_busy_time(rota: Rota, tournament: Tournament, elsewhere: [Duty])
 }
 
 // Returns `changed` with its holds planned around a reservation or an absence, or fails if that
-// leaves a match with no time.
+// leaves a match with no time, here or in another tournament.
 pub fn make_way(
   was: Tournament,
   take changed: Tournament,
   elsewhere: [Duty],
+  neighbors: Neighbors,
   now: Minute,
 ) -> Tournament {
   claim if succeeds {
     only_holds_moved(changed, result)
       and keeps_usable_slots(was, result, now)
       and keeps_playable(was, result, elsewhere, now)
+      and spares_neighbors(was, result, neighbors, now)
   }
 
   claim if succeeds and has_whole_bookings(changed) { keeps_room(result) }
@@ -291,8 +313,19 @@ pub fn make_way(
   }
 
   planned = replanned(was, changed, elsewhere, now) else fail no_room()
-  if overdue.strands_a_match(was, planned, elsewhere, now) { fail no_room() }
+  if strands_any(was, planned, elsewhere, neighbors, now) { fail no_room() }
   planned
+}
+
+fn strands_any(
+  was: Tournament,
+  planned: Tournament,
+  elsewhere: [Duty],
+  neighbors: Neighbors,
+  now: Minute,
+) -> Bool {
+  overdue.strands_a_match(was, planned, elsewhere, now)
+    or overdue.strands_a_neighbor(was, planned, neighbors, now)
 }
 
 // Returns `changed` with new holds, or none if a match that had a usable slot would lose it, or a

@@ -1526,6 +1526,30 @@ test "a new referee gets a hold at another tournament's last time only if that's
   })
 }
 
+test "an unrelated absence doesn't give a time that two tournaments' overdue matches share to one"
+    with scenarios {
+  with_server(() => {
+    // B's match 1 is held at 18:00, and is left 20:00, as A's is.
+    Shared { olga, rita, a } = start_shared()
+    b = path_of(
+      create_dated(olga, [window("winners 1", "10T17:00", "10T21:00")], other_teams, "rob")
+    )
+    for name in ["rita", "rob"] {
+      expect put_away(olga, b, name, [period("10T19:00", "10T21:00")]).status() == 200
+    }
+
+    wait_until("10T19:00")
+    tomorrow = period("11T00:00", "12T00:00")
+    expect put_away(rita, b, "rita", [tomorrow]).text_at("matches.0.hold.start")
+      == march("10T18:00")
+    expect is_still_playable(rita, a) and is_still_playable(rita, b)
+
+    // Taking an absence back is always taken, and so it may.
+    expect put_away(rita, b, "rita", []).text_at("matches.0.hold.start") == march("10T20:00")
+    expect not is_still_playable(rita, a)
+  })
+}
+
 test "when a reservation races a cancellation, an overdue match keeps the time that's freed"
     with scenarios {
   with_server(() => {

@@ -64,7 +64,7 @@ fn create(caller: Staff<Text>, request: Request, new: NewTournament) -> Response
     tournament.rounds = inputs.calendar(tournament, new.rounds, home)
     id = tx.new_id()
     elsewhere = state.duties_elsewhere(id, tournament.referees)
-    holds.draw_up(edit tournament, elsewhere, now)
+    holds.draw_up(edit tournament, elsewhere, state.neighbors(id, tournament.referees, now), now)
     state.tournaments.insert(id, tournament)
     Created(views.tournament_view(id, tournament, home, now)).respond()
   })
@@ -103,7 +103,13 @@ fn extend(caller: Staff<Text>, request: Request, id: Str, sent: Extension) -> Re
     var tournament = error.found(state.tournaments.get(id))
     home = tournament.zone_for(caller.id)
     finish = inputs.minute(sent.finish, home, "finish")
-    changes.extend(edit tournament, finish, state.duties_elsewhere(id, tournament.referees), now)
+    changes.extend(
+      edit tournament,
+      finish,
+      state.duties_elsewhere(id, tournament.referees),
+      state.neighbors(id, tournament.referees, now),
+      now,
+    )
     state.tournaments.put(id, tournament)
     http.json_of(200, views.tournament_view(id, tournament, home, now))
   })
@@ -121,6 +127,7 @@ fn set_rounds(caller: Staff<Text>, request: Request, id: Str, sent: NewRounds) -
       edit tournament,
       rounds,
       state.duties_elsewhere(id, tournament.referees),
+      state.neighbors(id, tournament.referees, now),
       now,
     )
     state.tournaments.put(id, tournament)
@@ -160,8 +167,15 @@ fn set_referee(
 
     home = tournament.zone_for(caller.id)
     referee = Referee { person, away: spans.merged(inputs.spans_of(sent.away, home, "away")) }
-    elsewhere = state.duties_elsewhere(id, tournament.referees + [referee])
-    changes.set_referee(edit tournament, referee, elsewhere, now)
+    referees = tournament.referees + [referee]
+    elsewhere = state.duties_elsewhere(id, referees)
+    changes.set_referee(
+      edit tournament,
+      referee,
+      elsewhere,
+      state.neighbors(id, referees, now),
+      now,
+    )
     state.tournaments.put(id, tournament)
     http.json_of(200, views.tournament_view(id, tournament, home, now))
   })
@@ -188,6 +202,7 @@ fn reserve(
       sent.channel,
       state.airtime_elsewhere(id, sent.channel),
       state.duties_elsewhere(id, tournament.referees),
+      state.neighbors(id, tournament.referees, now),
       now,
     )
     state.tournaments.put(id, tournament)
@@ -204,6 +219,7 @@ fn cancel_booking(caller: Staff<Text>, request: Request, id: Str, number: Int) -
       edit tournament,
       at,
       state.duties_elsewhere(id, tournament.referees),
+      state.neighbors(id, tournament.referees, now),
       now,
     )
     state.tournaments.put(id, tournament)

@@ -3,11 +3,15 @@
 // There may be hundreds of those, and their referees may have a great many duties elsewhere. So the
 // referees' free time is worked out once for a tournament, and only where such a match could use
 // it.
-import ./chances { has_lapsed, is_playable, keeps_playable }
+import ./chances { has_lapsed, is_playable, is_playable_beside, keeps_playable, spares_neighbors }
 import ./holds
 import ./spans { Minute, Span, covers, is_merged }
 import ./timetable { is_in_window, is_referee_free }
 import ./tournament { Duty, Tournament }
+
+// The other tournaments whose overdue matches could use one of a tournament's referees. `duties`
+// has all that their own referees have to do, except in that tournament.
+pub data Neighbors { tournaments: List<Tournament> = [], duties: List<Duty> = [] }
 
 // Whether a match that had a time left has none. One that has missed its hold may still have
 // others.
@@ -25,16 +29,98 @@ pub fn strands_a_match(
   }
 }
 
+// Whether the changed slots leave a neighbor's match that had a time with none.
+pub fn strands_a_neighbor(
+  was: Tournament,
+  changed: Tournament,
+  neighbors: Neighbors,
+  now: Minute,
+) -> Bool {
+  claim result != spares_neighbors(was, changed, neighbors, now)
+
+  neighbors.tournaments.any(neighbor => is_stranded(neighbor, neighbors.duties, was, changed, now))
+}
+
+fn is_stranded(
+  neighbor: Tournament,
+  duties: [Duty],
+  was: Tournament,
+  changed: Tournament,
+  now: Minute,
+) -> Bool {
+  claim result == any at, _ in neighbor.matches {
+    is_playable_beside(neighbor, at, duties, was, now)
+      and not is_playable_beside(neighbor, at, duties, changed, now)
+  }
+
+  span = reach(neighbor, now) else return false
+  (before, after) = (during(was.duties(), span), during(changed.duties(), span))
+  if before == after {
+    spec near = during(duties, span).filter(duty => not neighbor.has_duty(duty)) + before
+    proof near_duties_decide(neighbor, duties, was, near, span, now)
+    proof near_duties_decide(neighbor, duties, changed, near, span, now)
+    return false
+  }
+
+  own = Set.of(neighbor.duties())
+  others = during(duties, span).filter(duty => not own.has(duty))
+  proof near_duties_decide(neighbor, duties, was, others + before, span, now)
+  proof near_duties_decide(neighbor, duties, changed, others + after, span, now)
+  has_time = playable(neighbor, others + after, now)
+  any at, had_time in playable(neighbor, others + before, now) { had_time and not has_time[at] }
+}
+
+// Whether each start that an overdue match's window leaves is inside the span.
+spec fn is_reach(tournament: Tournament, reach: Span?, now: Int) -> Bool {
+  every at, game in tournament.matches {
+    every start: Minute {
+      if game.status is :held(_)
+          and has_lapsed(tournament, at, now)
+          and is_in_window(tournament, at, start, now) {
+        reach is some(span) and is_inside(tournament, start, span)
+      }
+    }
+  }
+}
+
+// Returns the span in which the overdue matches could still be played, if any could.
+pub fn reach(tournament: Tournament, now: Minute) -> Span? {
+  claim is_reach(tournament, result, now)
+
+  spans.hull(overdue_rooms(tournament, now).filter_map(room => room))
+}
+
+// Only the duties inside a neighbor's reach bear on whether its matches have time left.
+proof fn near_duties_decide(
+  neighbor: Tournament,
+  duties: [Duty],
+  tournament: Tournament,
+  near: [Duty],
+  span: Span,
+  now: Int,
+) {
+  require is_reach(neighbor, span, now),
+    every duty: Duty {
+      near.has(duty)
+        == (duty.span.overlaps(span)
+          and (tournament.has_duty(duty) or (duties.has(duty) and not neighbor.has_duty(duty))))
+    }
+
+  claim every at, _ in neighbor.matches {
+    is_playable(neighbor, at, near, now)
+      == is_playable_beside(neighbor, at, duties, tournament, now)
+  }
+}
+
 // Returns, for each match, whether it's held and has a time left.
 fn playable(tournament: Tournament, elsewhere: [Duty], now: Minute) -> List<Bool> {
   claim result.size == tournament.matches.size
   claim every at, has_time in result { has_time == is_playable(tournament, at, elsewhere, now) }
 
   (lapsed, rooms) = (holds.lapsed_slots(tournament, now), overdue_rooms(tournament, now))
-  reach = spans.hull(rooms.filter_map(room => room))
 
   // No match is at `rooms.size`, so these starts are in no match's slot.
-  unused = if reach is some(span) {
+  unused = if spans.hull(rooms.filter_map(room => room)) is some(span) {
     free_starts(tournament, rooms.size, elsewhere, span)
   } else {
     []

@@ -7,9 +7,10 @@ import ./broadcasts
 import ./changes
 import ./negotiation { Negotiation }
 import ./offers { Offer }
+import ./overdue { Neighbors }
 import ./results
 import ./rulings
-import ./samples { cup, dated, referee, refusal, span }
+import ./samples { alone, cup, dated, referee, refusal, span }
 import ./spans { Minute, Span }
 import ./state { State }
 import ./timetable
@@ -60,10 +61,12 @@ fn World.add_cup(
   rounds: List<RoundWindow> = [],
 ) {
   id = "cup{@cups.size}"
-  elsewhere =
-    @state.duties_elsewhere(id, List.filled_by(referees, at => referee(first_referee + at)))
+  people = List.filled_by(referees, at => referee(first_referee + at))
+  (elsewhere, neighbors) = (@state.duties_elsewhere(id, people), @state.neighbors(id, people, @now))
   own_terms = Terms { ..terms, match_minutes: 3 + @cups.size % 3 }
-  made = cup(teams, referees, finish, own_terms, elsewhere, @now, first_referee, rounds) catch e {
+  made = cup(
+    teams, referees, finish, own_terms, elsewhere, @now, first_referee, rounds, neighbors,
+  ) catch e {
     expect not @cups.is_empty() and e.client_code() == "no_room"
     return
   }
@@ -108,26 +111,55 @@ fn World.act(edit self, edit rng: random.Rng) {
 
   var talks = @talks(which, at)
   (newest, elsewhere) = (talks.offers.size, copy talks.elsewhere)
+  neighbors = @state.neighbors(id, made.referees, @now)
   action = rng.below(22)
   code = refusal(() => match action {
     0..=6 => talks.offer(side, [span(soon, soon + 3 + rng.below(8))], @now)
     7 | 8 => talks.decline(side, newest, @now)
     9 | 10 => talks.accept(side, newest, talks.offers.last()?.times[0].start else soon, @now)
-    11 | 12 => follow_recommendation(edit talks, @now)
-    13..=15 => results.report(edit talks.tournament, at, side, @now - rng.below(2), elsewhere, @now)
+    11 | 12 => follow_recommendation(edit talks, neighbors, @now)
+    13..=15 => results.report(
+      edit talks.tournament,
+      at,
+      side,
+      @now - rng.below(2),
+      elsewhere,
+      neighbors,
+      @now,
+    )
     16 | 17 => {
       channel = channels[rng.below(2)]
       on_air = @state.airtime_elsewhere(id, channel)
-      broadcasts.reserve(edit talks.tournament, other, later, channel, on_air, elsewhere, @now)
+      broadcasts.reserve(
+        edit talks.tournament,
+        other,
+        later,
+        channel,
+        on_air,
+        elsewhere,
+        neighbors,
+        @now,
+      )
     }
-    18 => changes.cancel_booking(edit talks.tournament, other, elsewhere, @now)
+    18 => changes.cancel_booking(edit talks.tournament, other, elsewhere, neighbors, @now)
     19 | 20 => {
       absent = Referee { ..referee(rng.below(3)), away: [span(later, later + 10)] }
       duties = @state.duties_elsewhere(id, made.referees + [absent])
-      changes.set_referee(edit talks.tournament, absent, duties, @now)
+      changes.set_referee(
+        edit talks.tournament,
+        absent,
+        duties,
+        @state.neighbors(id, made.referees + [absent], @now),
+        @now,
+      )
     }
-    else =>
-      changes.extend(edit talks.tournament, made.period.finish + rng.below(9), elsewhere, @now)
+    else => changes.extend(
+      edit talks.tournament,
+      made.period.finish + rng.below(9),
+      elsewhere,
+      neighbors,
+      @now,
+    )
   })
 
   is_unsaid = talks.offers == @talks(which, at).offers
@@ -198,7 +230,8 @@ fn World.change_calendar(edit self, edit rng: random.Rng) {
 
   var made = copy was
   elsewhere = @state.duties_elsewhere(id, was.referees)
-  code = refusal(() => changes.set_rounds(edit made, rounds, elsewhere, @now))
+  neighbors = @state.neighbors(id, was.referees, @now)
+  code = refusal(() => changes.set_rounds(edit made, rounds, elsewhere, neighbors, @now))
   asked = Tournament { ..was, rounds }
   expect (code == "round_booked") == not suits_its_bookings(asked)
   is_wider = every at, game in was.matches {
@@ -207,6 +240,14 @@ fn World.change_calendar(edit self, edit rng: random.Rng) {
   }
 
   if is_wider { expect code == "" }
+
+  // Other tournaments make a difference only if one would be stranded.
+  var unchecked = copy was
+  if refusal(() => changes.set_rounds(edit unchecked, rounds, elsewhere, alone, @now)) == ""
+      and not @strands_another(which, unchecked) {
+    expect code == "" and made == unchecked
+  }
+
   if code != "" { return }
 
   @save("olga", 1, state => state.tournaments.put(id, made))
@@ -264,9 +305,9 @@ fn suits_its_bookings(made: Tournament) -> Bool {
 }
 
 // A recommendation can always be followed.
-fn follow_recommendation(edit talks: Negotiation, now: Minute) {
+fn follow_recommendation(edit talks: Negotiation, neighbors: Neighbors, now: Minute) {
   code = refusal(() => match rulings.recommend(talks, now) {
-    some(:forfeit(side)) => rulings.declare_forfeit(edit talks, side, now)
+    some(:forfeit(side)) => rulings.declare_forfeit(edit talks, side, neighbors, now)
     some(:default_time(start, _)) => rulings.set_default_time(edit talks, start, now)
     some(:no_room) | none => {}
   })
@@ -575,13 +616,15 @@ test "however late the captains choose to play, the later rounds have room" (
   var rng = random.new(seed), made = cup(teams, referees, 1_060, terms, now: 995), now = 995
   for _ in 0..3 {
     at = rng.below(made.matches.size)
-    _ = refusal(() => broadcasts.reserve(edit made, at, 1_000 + rng.below(60), "main", [], [], now))
+    _ = refusal(
+      () => broadcasts.reserve(edit made, at, 1_000 + rng.below(60), "main", [], [], alone, now)
+    )
   }
 
   while results.champion(made) is none {
     for at in 0..made.matches.size {
       if made.matches[at].status is :booked(booking) and booking.slot.span.finish == now {
-        results.report(edit made, at, rng.below(2), now, [], now)
+        results.report(edit made, at, rng.below(2), now, [], alone, now)
       }
     }
 

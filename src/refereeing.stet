@@ -32,7 +32,8 @@ fn rule(caller: SignedIn<Text>, request: Request, id: Str, number: Int, sent: Ru
         rulings.set_default_time(edit talks, inputs.minute(time, home, "default_time"), now)
       (none, some(team)) => {
         side = inputs.side_named(talks.tournament, talks.at, team, "forfeit")
-        rulings.declare_forfeit(edit talks, side, now)
+        neighbors = state.neighbors(id, talks.tournament.referees, now)
+        rulings.declare_forfeit(edit talks, side, neighbors, now)
       }
       else => fail error.bad_request("send either default_time or forfeit")
     }
@@ -61,7 +62,8 @@ fn report(
     winner = inputs.side_named(tournament, at, sent.winner, "winner")
     finish = inputs.minute(sent.finish, home, "finish")
     elsewhere = state.duties_elsewhere(id, tournament.referees)
-    results.report(edit tournament, at, winner, finish, elsewhere, now)
+    neighbors = state.neighbors(id, tournament.referees, now)
+    results.report(edit tournament, at, winner, finish, elsewhere, neighbors, now)
     state.tournaments.put(id, tournament)
     http.json_of(200, views.match_view(tournament, at, home, now))
   })

@@ -2,6 +2,7 @@
 import error
 import ./deadlines
 import ./holds
+import ./overdue { Neighbors }
 import ./soundness { is_sound, keeps_room }
 import ./spans { Minute }
 import ./staffing { is_staffed }
@@ -16,6 +17,7 @@ pub fn report(
   winner: Side,
   finish: Minute,
   elsewhere: [Duty],
+  neighbors: Neighbors,
   now: Minute,
 ) {
   claim if succeeds {
@@ -38,11 +40,25 @@ pub fn report(
     )
   }
 
-  decide(edit tournament, at, outcome(tournament, at, winner, finish, booking), elsewhere, now)
+  decide(
+    edit tournament,
+    at,
+    outcome(tournament, at, winner, finish, booking),
+    elsewhere,
+    neighbors,
+    now,
+  )
 }
 
 // A forfeit is a loss, in a match that finishes when it's ruled.
-pub fn forfeit(edit tournament: Tournament, at: Size, loser: Side, elsewhere: [Duty], now: Minute) {
+pub fn forfeit(
+  edit tournament: Tournament,
+  at: Size,
+  loser: Side,
+  elsewhere: [Duty],
+  neighbors: Neighbors,
+  now: Minute,
+) {
   proved require at < tournament.matches.size and tournament.matches[at].status is :held(_)
   claim tournament.matches[at].status is :decided(outcome)
     and outcome.loser == (old tournament).team_at(at, loser)
@@ -60,7 +76,14 @@ pub fn forfeit(edit tournament: Tournament, at: Size, loser: Side, elsewhere: [D
     }
   }
 
-  decide(edit tournament, at, outcome(tournament, at, 1 - loser, finish, none), elsewhere, now)
+  decide(
+    edit tournament,
+    at,
+    outcome(tournament, at, 1 - loser, finish, none),
+    elsewhere,
+    neighbors,
+    now,
+  )
 }
 
 fn outcome(
@@ -86,7 +109,14 @@ spec fn can_end_in(tournament: Tournament, at: Size, decided: Outcome) -> Bool {
   }
 }
 
-fn decide(edit tournament: Tournament, at: Size, decided: Outcome, elsewhere: [Duty], now: Minute) {
+fn decide(
+  edit tournament: Tournament,
+  at: Size,
+  decided: Outcome,
+  elsewhere: [Duty],
+  neighbors: Neighbors,
+  now: Minute,
+) {
   proved require can_end_in(tournament, at, decided)
   claim tournament.matches[at].status == :decided(decided)
 
@@ -104,7 +134,7 @@ fn decide(edit tournament: Tournament, at: Size, decided: Outcome, elsewhere: [D
   claim if is_staffed(old tournament, elsewhere) { is_staffed(tournament, elsewhere) }
 
   record(edit tournament, at, decided)
-  holds.absorb_delay(edit tournament, elsewhere, now)
+  holds.absorb_delay(edit tournament, elsewhere, neighbors, now)
 
   // A match whose feeders were already decided has the same earliest start, so it isn't dropped.
   prove every other, _ in tournament.matches {

@@ -2,6 +2,7 @@
 import error
 import ./conduct { Conduct, Evidence, distinct_minutes, met_requirements }
 import ./negotiation { Negotiation }
+import ./overdue { Neighbors }
 import ./preference { favorite, is_of_kind, is_preferred, rank, suits, was_declined, was_offered }
 import ./results
 import ./soundness { is_on_calendar, is_sound }
@@ -98,7 +99,7 @@ pub fn set_default_time(edit talks: Negotiation, start: Minute, now: Minute) {
   timetable.book(edit talks.tournament, talks.at, start, :ruled, talks.elsewhere, now)
 }
 
-pub fn declare_forfeit(edit talks: Negotiation, side: Side, now: Minute) {
+pub fn declare_forfeit(edit talks: Negotiation, side: Side, neighbors: Neighbors, now: Minute) {
   // Not even a referee can make a team forfeit that met the requirements, or never had its time.
   claim if succeeds {
     (old talks).deadline() is some(deadline)
@@ -120,7 +121,7 @@ pub fn declare_forfeit(edit talks: Negotiation, side: Side, now: Minute) {
     fail error.conflict("the captains didn't have their full chance to agree", code: "rushed")
   }
 
-  results.forfeit(edit talks.tournament, talks.at, side, talks.elsewhere, now)
+  results.forfeit(edit talks.tournament, talks.at, side, talks.elsewhere, neighbors, now)
 }
 
 fn missed_deadline(talks: Negotiation, now: Minute) -> Deadline {

@@ -2,6 +2,7 @@
 import error
 import ./bracket { Round }
 import ./holds
+import ./overdue { Neighbors }
 import ./spans { Minute, Span }
 import ./tournament { Duty, Person, Referee, RoundWindow, Team, Terms, Tournament }
 
@@ -12,6 +13,9 @@ pub const usual_terms = Terms {
   offer_minutes: 240,
   reply_minutes: 100,
 }
+
+// For a tournament whose referees no overdue match elsewhere could use.
+pub const alone = Neighbors {}
 
 pub fn span(start: Minute, finish: Minute) -> Span { Span { start, finish } }
 
@@ -32,6 +36,7 @@ pub fn cup(
   now: Minute = 0,
   first_referee: Int = 0,
   rounds: List<RoundWindow> = [],
+  neighbors: Neighbors = alone,
 ) -> Tournament {
   var made = Tournament {
     name: "Cup",
@@ -49,7 +54,7 @@ pub fn cup(
     rounds,
   }
 
-  holds.draw_up(edit made, elsewhere, now)
+  holds.draw_up(edit made, elsewhere, neighbors, now)
   made
 }
 

@@ -4,6 +4,7 @@ import server/store
 import ./access
 import ./negotiation { Negotiation }
 import ./offers { Offer }
+import ./overdue { Neighbors }
 import ./soundness { is_sound }
 import ./spans { Minute, Span }
 import ./timetable
@@ -12,6 +13,7 @@ import ./tournament { Deadline, Duty, Match, Outcome, Referee, Side, Terms, Tour
 pub data TournamentIndexes {
   person: store.Index<Text>,   // its captains and referees
   on_duty: store.Index<Text>,  // the referees whom it still needs
+  on_call: store.Index<Text>,  // all of its referees, while a match has no time
   on_air: store.Index<Text>,   // the channels that it has reserved
 }
 
@@ -20,6 +22,10 @@ pub TournamentIndexes is store.Indexes<Text, Tournament> {
     for team in tournament.teams { @person.add(team.captain.id) }
     for referee in tournament.referees { @person.add(referee.person.id) }
     for id in Set.of(tournament.duties().map(duty => duty.referee_id)) { @on_duty.add(id) }
+    if tournament.matches.any(game => game.status is :held(_)) {
+      for referee in tournament.referees { @on_call.add(referee.person.id) }
+    }
+
     for channel in Set.of(tournament.broadcasts().map(it => it.0)) { @on_air.add(channel) }
   }
 }
@@ -53,6 +59,22 @@ pub fn State.duties_elsewhere(self, id: Str, referees: [Referee]) -> List<Duty> 
   }
 
   duties
+}
+
+// Returns the other tournaments whose overdue matches could use any of these referees, even one who
+// has no duty there.
+pub fn State.neighbors(self, id: Str, referees: [Referee], now: Minute) -> Neighbors {
+  var seen = Set<Text>(), tournaments = List<Tournament>(), theirs = Map<Text, Referee>()
+  for referee in referees {
+    for row in @tournaments.all_with_key(it => it.on_call, referee.person.id) {
+      if row.key() == id or not seen.add(row.key()) { continue }
+      if overdue.reach(row.value(), now) is none { continue }
+      tournaments.push(row.value())
+      for other in row.value().referees { theirs[other.person.id] = other }
+    }
+  }
+
+  Neighbors { tournaments, duties: @duties_elsewhere(id, theirs.values()) }
 }
 
 // Returns the times at which the other tournaments use a channel.

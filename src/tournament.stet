@@ -264,7 +264,15 @@ pub fn Tournament.duty(self, slot: Slot) -> Duty {
   Duty { referee_id: @referees[slot.referee].person.id, span: slot.span }
 }
 
-pub fn Tournament.duties(self) -> List<Duty> { @matches.filter_map(game => @duty(try game.slot())) }
+pub spec fn Tournament.has_duty(self, duty: Duty) -> Bool {
+  any game in @matches { game.slot() is some(slot) and @is_duty_for(duty, slot) }
+}
+
+pub fn Tournament.duties(self) -> List<Duty> {
+  claim every duty: Duty { result.has(duty) == @has_duty(duty) }
+
+  @matches.filter_map(game => @duty(try game.slot()))
+}
 
 pub fn Tournament.is_referee_away(self, slot: Slot) -> Bool {
   @referees[slot.referee].away.any(span => span.overlaps(slot.span))
