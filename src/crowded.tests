@@ -7,6 +7,7 @@ import ./changes
 import ./results
 import ./samples { alone, cup, dated, referee, refusal, span }
 import ./spans { Minute }
+import ./state { State }
 import ./timetable
 import ./tournament { Duty, Referee, Terms, Tournament }
 
@@ -74,4 +75,17 @@ test "no change takes too long, however many matches are overdue" (is_before: Bo
   for change in Change.all {
     expect timed(change, made, elsewhere, now) == timed(change, made, [], now)
   }
+}
+
+test "finding a tournament's neighbors is quick, even among 300 that were abandoned" {
+  var state = State {}
+
+  // By minute 5,990 it's too late to play any of its matches.
+  abandoned = large_cup(6_000)
+  for number in 0..300 { state.tournaments.insert("cup{number}", abandoned) }
+  found = tasks.isolated(limits: tasks.Limits { cpu: :total(1s) }, () => {
+    state.neighbors("new", abandoned.referees, 5_990).tournaments.size
+  })
+
+  expect found == 0
 }

@@ -148,16 +148,12 @@ fn overdue_rooms(tournament: Tournament, now: Minute) -> List<Span?> {
   }
 
   starts = timetable.earliest_starts(tournament, timetable.first_open_minute(tournament, now))
+  finishes = timetable.latest_finishes(tournament)
   List.filled_by(starts.size, at => {
-    (game, start) = (tournament.matches[at], starts[at])
-    :held(hold) = game.status else return none
-    if hold.span.start >= start { return none }
-
-    // This is quicker to tell than the latest finish, and abandoned tournaments pile up.
-    first_finish = start + tournament.terms.match_minutes
-    if first_finish > tournament.dates_of(game.round).finish { return none }
-    finish = timetable.latest_finish(tournament, at)
-    if first_finish <= finish { some(Span { start, finish }) } else { none }
+    (start, finish) = (starts[at], finishes[at])
+    is_overdue = tournament.matches[at].status is :held(hold) and hold.span.start < start
+    has_room = start + tournament.terms.match_minutes <= finish
+    if is_overdue and has_room { some(Span { start, finish }) } else { none }
   })
 }
 

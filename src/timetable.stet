@@ -135,6 +135,39 @@ pub fn latest_finish(tournament: Tournament, at: Size) -> Minute {
   latest
 }
 
+// Returns every match's `latest_finish`, in one pass.
+pub fn latest_finishes(tournament: Tournament) -> List<Minute> {
+  claim result.size == tournament.matches.size
+  claim every at, finish in result {
+    leaves_room(tournament, at, finish) and not leaves_room(tournament, at, finish + 1)
+  }
+
+  var latest = tournament.matches.map(game => {
+    min(tournament.period.finish, tournament.dates_of(game.round).finish)
+  })
+
+  for done, game in tournament.matches {
+    invariant latest.size == tournament.matches.size and every at, finish in latest {
+      not leaves_room(tournament, at, finish + 1)
+        and finish
+          <= min(tournament.period.finish, tournament.dates_of(tournament.matches[at].round).finish)
+        and every later in tournament.matches[..done] {
+          if later.is_fed_by(at) and later.slot() is some(slot) {
+            finish + tournament.terms.rest_minutes <= slot.span.start
+          }
+        }
+    }
+
+    slot = game.slot() else continue
+    for source in game.sources {
+      feeder = source.feeder() else continue
+      latest[feeder] = min(latest[feeder], slot.span.start - tournament.terms.rest_minutes)
+    }
+  }
+
+  latest
+}
+
 // The limits on a match's time. There may be no room between them.
 pub data Window { earliest_start: Minute, latest_finish: Minute }
 
