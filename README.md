@@ -77,6 +77,7 @@ A change of calendar is refused with `round_booked` if it rules out a booking, o
 - A deadline that was brought forward is never put back, even if that was a mistake. It's marked `rushed`, and no team can forfeit on it, even one that never answers.
 - A broadcast that's `at_risk` keeps its slot until an organizer cancels it, and nobody is notified. It's dropped if a match before it is then decided too late for its teams to rest.
 - Across tournaments, only referees' matches and channels are shared. A captain can be booked in two at once, and a referee in one while away in another.
+- A change takes longer the more unplayed matches its referees have in other tournaments. A result or an absence with 95 overdue matches took 0.1 s beside 300 tournaments of 256 teams, and 0.2 s beside 1,000. At about 1,500, or 750,000 matches, a change can get 413 `over_memory`. One that takes over a second gets 422 `over_cpu`, which can come sooner on a slower machine, or if the tournaments all share their dates.
 - A wrong result can't be corrected, and a captain or a referee can't be removed.
 - An agreed or a default time can take an overdue match's last time, in any tournament that shares the referee, and so can a hold that rescues another match. Nobody is notified.
 - The planner is greedy, and holds don't move when a referee is freed elsewhere, so a tight tournament or calendar can get `no_room` where there is room.
@@ -130,3 +131,4 @@ A change of calendar is refused with `round_booked` if it rules out a booking, o
 - Up to three generated tournaments that share referees and channels, with and without changing calendars, and one with withdrawals, against a plain model, and two that are played to the end over HTTP.
 - Generated tournaments that are made while others have overdue matches, against the same model.
 - Generated requests on every route, simultaneous requests, crashes and disk faults, and the largest tournament on the built server.
+- That changes stay within their CPU time with many overdue matches, beside 300 large tournaments. `slow/crowded.py tmp/main` tries that on the built server, and takes about six minutes.
