@@ -168,8 +168,6 @@ pub fn set_referee(
 
   prove if is_staffed(tournament, elsewhere) and referee.away.is_empty() {
     chances.keeps_playable(tournament, changed, elsewhere, now)
-  } by {
-    chances.stays_playable(tournament, changed, elsewhere, now)
   }
 
   prove if is_staffed(tournament, elsewhere) {
