@@ -86,6 +86,19 @@ test "a referee can't be away for the last time of a match that has missed its h
   expect timetable.open_starts(made, 0, [], 9_470) == [span(9_520, 9_521)]
 }
 
+test "an unrelated absence may give two overdue matches' one time to one of them" {
+  // The first round is held from 2,060 on. Booking match 3 for 2,000 frees 2,240.
+  var made = cup(8, rounds: [dated(:winners(1), 2_000, 2_300)])
+  timetable.book(edit made, 3, 2_000, :agreed, [], 0)
+  for at in 0..2 {
+    expect timetable.open_starts(made, at, [], 2_120) == [span(2_240, 2_241)]
+  }
+
+  set_referee(edit made, away(0, [span(5_000, 6_000)]), [], alone, 2_120)
+  expect slot_starts(made)[1..3] == [2_180, 2_240]
+  expect timetable.open_starts(made, 0, [], 2_120) == []
+}
+
 test "canceling a broadcast gives the earlier rounds their time back" {
   var made = cup(4)
   expect refusal(() => cancel_booking(edit made, 5, [], alone, 0)) == "not_booked"
