@@ -7,36 +7,32 @@ import server/access_test { Customer }
 import server/request_search
 import server/scenarios { Reply, TestClient, anonymous, as_user, day, kill, start, wait }
 import server/two_worlds
+import ./scenes/march { Window, local, march, time_until, wait_until, window }
+import ./scenes/setup {
+  Cup, Setup, Team, Terms, create, dated, far_apart, final_window, first_window, four_teams,
+  foxes_team, organizer, owls_in_seoul, owls_team, path_of, sign_up, start_cup,
+}
 import ./season { Season }
 
-fn with_server(scene: fn()) {
+// The scene begins on 2027-03-01, just after 09:00 UTC.
+pub fn with_server(scene: fn()) {
   settings: List<Str> = ["ORGANIZER_NAME=olga", "ORGANIZER_PASSWORD=olga password"]
   scenarios.run(main, settings: settings, scene)
 }
 
-fn enter(path: Str, name: Str) -> TestClient {
-  as_user(name).with_login(anonymous().post(path, "name={name}&password={name}+password", :form))
+// The scene begins on 2035-03-01 at 00:00 UTC.
+pub fn in_march(scene: fn()) {
+  with_server(() => {
+    scenarios.move_clock(time_until("01T00:00"))
+    scene()
+  })
 }
 
-fn sign_up(name: Str) -> TestClient { enter("/join", name) }
-
-fn organizer() -> TestClient { enter("/login", "olga") }
-
-// A scene begins on 2027-03-01, just after 09:00 UTC.
-const duel = """
-  \{"name": "Cup", "start": "2027-03-02T00:00", "finish": "2027-03-20T00:00",
-   "terms": \{"match_minutes": 60, "rest_minutes": 30,
-             "agree_minutes": 2880, "offer_minutes": 240, "reply_minutes": 720},
-   "referees": ["olga"],
-   "teams": [\{"name": "Owls", "captain": "ann", "zone": "Asia/Seoul"},
-             \{"name": "Foxes", "captain": "bo", "zone": "America/New_York"}]}
-  """
-
 test "only an organizer creates a tournament, of distinct teams with real captains" with scenarios {
-  with_server(() => {
+  in_march(() => {
     (olga, ann, _) = (organizer(), sign_up("ann"), sign_up("bo"))
-    expect ann.post("/tournaments", duel).status() == 403
-    expect olga.post("/tournaments", duel).status() == 201
+    expect create(ann, far_apart).status() == 403
+    expect create(olga, far_apart).status() == 201
 
     for (good, bad, field) in [
       (`"bo"`, `"nobody"`, "teams[1].captain"),
@@ -47,7 +43,7 @@ test "only an organizer creates a tournament, of distinct teams with real captai
       (`["olga"]`, `["ann"]`, "referees[0]"),
       (`["olga"]`, `["olga", "olga"]`, "referees[1]"),
     ] {
-      reply = olga.post("/tournaments", duel.replace(good, bad))
+      reply = olga.post("/tournaments", json.encode(far_apart).replace(good, bad))
       expect reply.status() == 400 and reply.text_at("field") == field
     }
   })
@@ -59,7 +55,7 @@ fn join_as(name: Str) -> Reply {
 }
 
 test "an email address is refused as a name" with scenarios {
-  with_server(() => {
+  in_march(() => {
     reply = join_as("ann@example.com")
     expect reply.status() == 400 and reply.text_at("field") == "name"
     expect anonymous()
@@ -71,10 +67,9 @@ test "an email address is refused as a name" with scenarios {
 }
 
 test "whoever can join can be made a captain and a referee" (seed: u64) with scenarios {
-  with_server(() => {
+  in_march(() => {
     var rng = random.new(seed)
-    (olga, _, _) = (organizer(), sign_up("ann"), sign_up("bo"))
-    path = "/tournaments/{olga.post("/tournaments", duel).text_at("id")}"
+    Cup { olga, path, .. } = start_cup(far_apart)
     pieces: List<Str> = ["x", "É", "İ", "ß", "7", "🦉", " ", "@", ".", "/", "%", "+", "?", "\""]
     for size in 1..6 {
       name = List.filled_by(size, _ => pieces[rng.below(pieces.size)]).join("")
@@ -82,7 +77,11 @@ test "whoever can join can be made a captain and a referee" (seed: u64) with sce
       if joined.status() is 400 | 409 { continue }
 
       shown = joined.text_at("name")
-      made = olga.post("/tournaments", duel.replace(`"ann"`, json.quote(name)))
+      made = create(olga, Setup {
+        ..far_apart,
+        teams: [Team { ..owls_team, captain: name }, foxes_team],
+      })
+
       expect made.text_at("teams.0.captain") == shown
       expect olga.put("{path}/referees/{name.percent_encode()}", `{"away":[]}`).status() == 200
     }
@@ -99,7 +98,7 @@ fn change_password(member: TestClient, from: Str, to: Str) -> Reply {
 
 test "a new password ends the old one and every earlier session, even after a restart"
     with scenarios {
-  with_server(() => {
+  in_march(() => {
     (_, _, earlier) = (sign_up("ann"), sign_up("bo"), [organizer(), organizer()])
     shown = log_in("olga", "olga password")
     changed = change_password(earlier[0], "olga password", "a better secret")
@@ -108,7 +107,7 @@ test "a new password ends the old one and every earlier session, even after a re
 
     // The server restarts with the old one as ORGANIZER_PASSWORD.
     for _ in 0..2 {
-      expect as_user("olga").with_login(changed).post("/tournaments", duel).status() == 201
+      expect create(as_user("olga").with_login(changed), far_apart).status() == 201
       for session in earlier { expect session.get("/tournaments").status() == 401 }
       expect log_in("olga", "olga password").status() == 401
       expect log_in("olga", "a better secret").status() == 200
@@ -119,7 +118,7 @@ test "a new password ends the old one and every earlier session, even after a re
 }
 
 test "a change of password that's refused changes nothing" with scenarios {
-  with_server(() => {
+  in_march(() => {
     (olga, spare) = (organizer(), organizer())
     expect change_password(anonymous(), "olga password", "a better secret").status() == 401
     expect is_refused(
@@ -143,18 +142,18 @@ test "a change of password that's refused changes nothing" with scenarios {
 }
 
 test "a captain who changes their password by a form still speaks for their team" with scenarios {
-  with_server(() => {
-    Duel { ann, bo, path, .. } = start_duel()
-    changed = ann.post("/password", "old_password=ann+password&new_password=a+better+secret", :form)
-    first = "{path}/matches/1"
-    offered = offer(as_user("ann").with_login(changed), first, "2027-03-05", "2027-03-06")
+  in_march(() => {
+    Cup { owls, foxes, first, .. } = start_cup(far_apart)
+    changed =
+      owls.post("/password", "old_password=ann+password&new_password=a+better+secret", :form)
+    offered = offer(as_user("ann").with_login(changed), first, "2035-03-05", "2035-03-06")
     expect offered.text_at("offers.0.team") == "Owls"
-    expect ann.get(first).status() == 401 and bo.get(first).status() == 200
+    expect owls.get(first).status() == 401 and foxes.get(first).status() == 200
   })
 }
 
 test "a login that races a change of password leaves no session on the old one" with scenarios {
-  with_server(() => {
+  in_march(() => {
     olga = organizer()
     replies = simulate(only: [], () => tasks.map_index(2, i => {
       if i == 0 {
@@ -172,7 +171,7 @@ test "a login that races a change of password leaves no session on the old one" 
 }
 
 test "when two sessions change the password at once, just one is taken" with scenarios {
-  with_server(() => {
+  in_march(() => {
     (sessions, secrets) = ([organizer(), organizer()], ["a better secret", "the other secret"])
     replies = simulate(
       only: [],
@@ -186,9 +185,9 @@ test "when two sessions change the password at once, just one is taken" with sce
 }
 
 test "a tournament and its bracket are shown only to those who take part" with scenarios {
-  with_server(() => {
+  in_march(() => {
     (olga, ann, _, stranger) = (organizer(), sign_up("ann"), sign_up("bo"), sign_up("sam"))
-    id = olga.post("/tournaments", duel).text_at("id")
+    id = create(olga, far_apart).text_at("id")
 
     for client in [olga, ann] {
       expect client.get("/tournaments").text_at("tournaments.0.id") == id
@@ -203,32 +202,23 @@ test "a tournament and its bracket are shown only to those who take part" with s
 }
 
 test "each captain sees times in their team's zone" with scenarios {
-  with_server(() => {
-    (olga, ann, bo) = (organizer(), sign_up("ann"), sign_up("bo"))
-    cup = "/tournaments/{olga.post("/tournaments", duel).text_at("id")}"
-    expect olga.get(cup).text_at("start") == "2027-03-02T00:00:00+00:00"
-    expect ann.get(cup).text_at("start") == "2027-03-02T09:00:00+09:00"
-    expect bo.get(cup).text_at("start") == "2027-03-01T19:00:00-05:00"
-    expect bo.get(cup).text_at("matches.0.deadline") == "2027-03-03T04:00:00-05:00"
-    expect bo.get(cup).text_at("finish") == "2027-03-19T20:00:00-04:00"
+  in_march(() => {
+    Cup { olga, owls, foxes, path, .. } = start_cup(far_apart)
+    expect olga.get(path).text_at("start") == "2035-03-02T00:00:00+00:00"
+    expect owls.get(path).text_at("start") == "2035-03-02T09:00:00+09:00"
+    expect foxes.get(path).text_at("start") == "2035-03-01T19:00:00-05:00"
+    expect foxes.get(path).text_at("matches.0.deadline") == "2035-03-02T19:00:00-05:00"
+    expect foxes.get(path).text_at("finish") == "2035-03-19T20:00:00-04:00"
   })
 }
 
 test "two tournaments that share a referee hold different slots" with scenarios {
-  with_server(() => {
+  in_march(() => {
     (olga, _, _) = (organizer(), sign_up("ann"), sign_up("bo"))
-    (first, second) = (olga.post("/tournaments", duel), olga.post("/tournaments", duel))
-    expect first.text_at("matches.0.hold.start") == "2027-03-19T20:00:00+00:00"
-    expect second.text_at("matches.2.hold.finish") == "2027-03-19T20:00:00+00:00"
+    (first, second) = (create(olga, far_apart), create(olga, far_apart))
+    expect first.text_at("matches.0.hold.start") == "2035-03-19T20:00:00+00:00"
+    expect second.text_at("matches.2.hold.finish") == "2035-03-19T20:00:00+00:00"
   })
-}
-
-// Olga organizes and referees. Ann is in Seoul, and Bo in New York.
-data Duel { olga: TestClient, ann: TestClient, bo: TestClient, path: Text }
-
-fn start_duel() -> Duel {
-  (olga, ann, bo) = (organizer(), sign_up("ann"), sign_up("bo"))
-  Duel { olga, ann, bo, path: "/tournaments/{olga.post("/tournaments", duel).text_at("id")}" }
 }
 
 fn offer(captain: TestClient, match_path: Str, start: Str, finish: Str) -> Reply {
@@ -239,15 +229,15 @@ fn offer(captain: TestClient, match_path: Str, start: Str, finish: Str) -> Reply
 }
 
 test "an offer is written in one team's zone, and read and declined in the other's" with scenarios {
-  with_server(() => {
-    Duel { olga, ann, bo, path } = start_duel()
-    first = "{path}/matches/1"
-    expect offer(olga, first, "2027-03-05T09:00", "2027-03-05T12:00").status() == 403
-    expect offer(ann, first, "2027-03-02T08:59", "2027-03-02T12:00").text_at("error") == "too_early"
-    expect offer(ann, first, "2027-03-05T09:00", "2027-03-05T12:00").status() == 201
+  in_march(() => {
+    Cup { olga, owls, foxes, first, .. } = start_cup(far_apart)
+    expect offer(olga, first, "2035-03-05T09:00", "2035-03-05T12:00").status() == 403
+    expect offer(owls, first, "2035-03-02T08:59", "2035-03-02T12:00").text_at("error")
+      == "too_early"
+    expect offer(owls, first, "2035-03-05T09:00", "2035-03-05T12:00").status() == 201
 
-    expect bo.get(first).text_at("offers.0.times.0.start") == "2027-03-04T19:00:00-05:00"
-    expect bo.post("{first}/offers/1/decline", "").status() == 200
+    expect foxes.get(first).text_at("offers.0.times.0.start") == "2035-03-04T19:00:00-05:00"
+    expect foxes.post("{first}/offers/1/decline", "").status() == 200
     expect olga.get(first).text_at("offers.0.reply.answer") == "declined"
   })
 }
@@ -257,38 +247,37 @@ fn accept(captain: TestClient, match_path: Str, number: Int, start: Str) -> Repl
 }
 
 test "when both captains accept at once, one time is booked" with scenarios {
-  with_server(() => {
-    Duel { olga, ann, bo, path } = start_duel()
-    first = "{path}/matches/1"
-    expect offer(ann, first, "2027-03-05T09:00", "2027-03-05T12:00").status() == 201
-    expect offer(bo, first, "2027-03-06T09:00", "2027-03-06T12:00").status() == 201
+  in_march(() => {
+    Cup { olga, owls, foxes, first, .. } = start_cup(far_apart)
+    expect offer(owls, first, "2035-03-05T09:00", "2035-03-05T12:00").status() == 201
+    expect offer(foxes, first, "2035-03-06T09:00", "2035-03-06T12:00").status() == 201
 
     replies = simulate(only: [], () => tasks.map_index(2, i => {
       if i == 0 {
-        accept(bo, first, 1, "2027-03-04T20:00")
+        accept(foxes, first, 1, "2035-03-04T20:00")
       } else {
-        accept(ann, first, 2, "2027-03-06T23:00")
+        accept(owls, first, 2, "2035-03-06T23:00")
       }
     }))
 
     expect replies.map(reply => reply.status()).sorted() == [200, 409]
-    agreed = if replies[0].status() == 200 { "2027-03-05T01:00" } else { "2027-03-06T14:00" }
+    agreed = if replies[0].status() == 200 { "2035-03-05T01:00" } else { "2035-03-06T14:00" }
     expect olga.get(first).text_at("match.booking.start") == "{agreed}:00+00:00"
   })
 }
 
 test "when two tournaments want the same referee at once, one gets them" with scenarios {
-  with_server(() => {
-    Duel { olga, ann, bo, path } = start_duel()
-    other = "/tournaments/{olga.post("/tournaments", duel).text_at("id")}"
+  in_march(() => {
+    Cup { olga, owls, foxes, path, .. } = start_cup(far_apart)
+    other = path_of(create(olga, far_apart))
     firsts = ["{path}/matches/1", "{other}/matches/1"]
     for first in firsts {
-      expect offer(ann, first, "2027-03-05T09:00", "2027-03-05T12:00").status() == 201
+      expect offer(owls, first, "2035-03-05T09:00", "2035-03-05T12:00").status() == 201
     }
 
     replies = simulate(
       only: [],
-      () => tasks.map_index(2, i => accept(bo, firsts[i], 1, "2027-03-04T20:0{i}")),
+      () => tasks.map_index(2, i => accept(foxes, firsts[i], 1, "2035-03-04T20:0{i}")),
     )
     expect replies.map(reply => reply.status()).sorted() == [200, 409]
     expect replies.any(reply => reply.contains("no_referee"))
@@ -303,38 +292,38 @@ fn report(referee: TestClient, match_path: Str, winner: Str, finish: Str) -> Rep
 }
 
 test "two wins take a two-team tournament" with scenarios {
-  with_server(() => {
-    Duel { olga, ann, bo, path } = start_duel()
-    for (number, date) in [(1, "2027-03-03"), (2, "2027-03-06")] {
+  in_march(() => {
+    Cup { olga, owls, foxes, path, .. } = start_cup(far_apart)
+    for (number, date) in [(1, "2035-03-03"), (2, "2035-03-06")] {
       game = "{path}/matches/{number}"
-      expect offer(ann, game, "{date}T09:00", "{date}T12:00").status() == 201
-      expect accept(bo, game, 1, "{date}T01:00:00Z").status() == 200
+      expect offer(owls, game, "{date}T09:00", "{date}T12:00").status() == 201
+      expect accept(foxes, game, 1, "{date}T01:00:00Z").status() == 200
       expect report(olga, game, "Foxes", "{date}T02:00").text_at("error") == "bad_finish"
 
       wait(3 * day)
-      expect report(bo, game, "Foxes", "{date}T02:00").status() == 403
+      expect report(foxes, game, "Foxes", "{date}T02:00").status() == 403
       expect report(olga, game, "Bears", "{date}T02:00").status() == 400
       expect report(olga, game, "Foxes", "{date}T02:00").text_at("status") == "played"
     }
 
-    shown = ann.get(path)
+    shown = owls.get(path)
     expect shown.text_at("champion") == "Foxes" and shown.json_at("teams.0.eliminated") == "true"
     expect shown.text_at("matches.2.status") == "not_needed"
   })
 }
 
 test "a late result doesn't move holds onto a referee's time in another tournament" with scenarios {
-  with_server(() => {
-    Duel { olga, ann, bo, .. } = start_duel()
-    other = "/tournaments/{olga.post("/tournaments", duel).text_at("id")}"
+  in_march(() => {
+    Cup { olga, owls, foxes, .. } = start_cup(far_apart)
+    other = path_of(create(olga, far_apart))
     first = "{other}/matches/1"
-    expect offer(ann, first, "2027-03-05T09:00", "2027-03-05T12:00").status() == 201
-    expect accept(bo, first, 1, "2027-03-04T20:00").status() == 200
+    expect offer(owls, first, "2035-03-05T09:00", "2035-03-05T12:00").status() == 201
+    expect accept(foxes, first, 1, "2035-03-04T20:00").status() == 200
 
     // That's too late for the final's hold, and the first tournament has all the later slots.
     wait(19 * day)
-    expect report(olga, first, "Foxes", "2027-03-19T17:10").status() == 200
-    expect olga.get(other).text_at("matches.1.hold.start") == "2027-03-19T17:30:00+00:00"
+    expect report(olga, first, "Foxes", "2035-03-19T17:10").status() == 200
+    expect olga.get(other).text_at("matches.1.hold.start") == "2035-03-19T17:30:00+00:00"
   })
 }
 
@@ -347,44 +336,41 @@ fn reserve(client: TestClient, match_path: Str, start: Str, channel: Str = "main
 
 test "a final is reserved before its teams are known, and limits the match before it"
     with scenarios {
-  with_server(() => {
-    Duel { olga, ann, bo, path } = start_duel()
-    (first, final) = ("{path}/matches/1", "{path}/matches/2")
-    expect offer(ann, first, "2027-03-11T09:00", "2027-03-11T12:00").status() == 201
-    expect reserve(ann, final, "2027-03-10T18:00").status() == 403
-    expect reserve(olga, final, "2027-03-10T18:00", "Main").status() == 400
-    expect reserve(olga, final, "2027-03-10T18:00").text_at("status") == "reserved"
+  in_march(() => {
+    Cup { olga, owls, foxes, first, final, .. } = start_cup(far_apart)
+    expect offer(owls, first, "2035-03-11T09:00", "2035-03-11T12:00").status() == 201
+    expect reserve(owls, final, "2035-03-10T18:00").status() == 403
+    expect reserve(olga, final, "2035-03-10T18:00", "Main").status() == 400
+    expect reserve(olga, final, "2035-03-10T18:00").text_at("status") == "reserved"
 
-    expect olga.get(first).text_at("latest_finish") == "2027-03-10T17:30:00+00:00"
-    expect accept(bo, first, 1, "2027-03-11T01:00:00Z").text_at("error") == "too_late"
+    expect olga.get(first).text_at("latest_finish") == "2035-03-10T17:30:00+00:00"
+    expect accept(foxes, first, 1, "2035-03-11T01:00:00Z").text_at("error") == "too_late"
 
-    other = "/tournaments/{olga.post("/tournaments", duel).text_at("id")}"
-    expect reserve(olga, "{other}/matches/2", "2027-03-10T18:30").text_at("error")
+    other = path_of(create(olga, far_apart))
+    expect reserve(olga, "{other}/matches/2", "2035-03-10T18:30").text_at("error")
       == "channel_taken"
   })
 }
 
 test "captains see how they stand against the requirements" with scenarios {
-  with_server(() => {
-    Duel { ann, bo, path, .. } = start_duel()
-    first = "{path}/matches/1"
-    expect offer(ann, first, "2027-03-05T09:00", "2027-03-05T12:00").status() == 201
-    again = offer(ann, first, "2027-03-05T10:00", "2027-03-05T13:00")
+  in_march(() => {
+    Cup { owls, foxes, first, .. } = start_cup(far_apart)
+    expect offer(owls, first, "2035-03-05T09:00", "2035-03-05T12:00").status() == 201
+    again = offer(owls, first, "2035-03-05T10:00", "2035-03-05T13:00")
     expect again.json_at("conduct.0")
       == `{"team":"Owls","offered_minutes":240,"missed_replies":0,"meets_requirements":true}`
-    expect bo.get(first).text_at("offers.0.reply_due") == "2027-03-01T16:00:00-05:00"
+    expect foxes.get(first).text_at("offers.0.reply_due") == "2035-03-01T07:00:00-05:00"
 
-    expect bo.post("{first}/offers/1/decline", "").status() == 200
+    expect foxes.post("{first}/offers/1/decline", "").status() == 200
     wait(day)
-    expect bo.get(first).int_at("conduct.1.missed_replies") == 1
+    expect foxes.get(first).int_at("conduct.1.missed_replies") == 1
   })
 }
 
 test "when the deadline passes, the referee is shown a recommendation" with scenarios {
-  with_server(() => {
-    Duel { olga, ann, path, .. } = start_duel()
-    first = "{path}/matches/1"
-    expect offer(ann, first, "2027-03-05T09:00", "2027-03-05T13:00").status() == 201
+  in_march(() => {
+    Cup { olga, owls, path, first, .. } = start_cup(far_apart)
+    expect offer(owls, first, "2035-03-05T09:00", "2035-03-05T13:00").status() == 201
     expect not olga.get(first).contains("recommendation")
 
     wait(2 * day)
@@ -394,83 +380,80 @@ test "when the deadline passes, the referee is shown a recommendation" with scen
 }
 
 test "a referee rules a forfeit, and then a default time" with scenarios {
-  with_server(() => {
-    Duel { olga, ann, bo, path } = start_duel()
-    (first, final) = ("{path}/matches/1", "{path}/matches/2")
-    expect offer(ann, first, "2027-03-05T09:00", "2027-03-05T13:00").status() == 201
+  in_march(() => {
+    Cup { olga, owls, foxes, first, final, .. } = start_cup(far_apart)
+    expect offer(owls, first, "2035-03-05T09:00", "2035-03-05T13:00").status() == 201
     wait(2 * day)
-    expect ann.post("{first}/ruling", `{"forfeit":"Foxes"}`).status() == 403
+    expect owls.post("{first}/ruling", `{"forfeit":"Foxes"}`).status() == 403
     expect olga.post("{first}/ruling", "\{}").status() == 400
     expect olga.post("{first}/ruling", `{"forfeit":"Owls"}`).text_at("error") == "met_requirements"
     expect olga.post("{first}/ruling", `{"forfeit":"Foxes"}`).text_at("status") == "forfeited"
 
-    expect offer(ann, final, "2027-03-08T09:00", "2027-03-08T13:00").status() == 201
-    expect offer(bo, final, "2027-03-07T21:00", "2027-03-08T02:00").status() == 201
+    expect offer(owls, final, "2035-03-08T09:00", "2035-03-08T13:00").status() == 201
+    expect offer(foxes, final, "2035-03-07T21:00", "2035-03-08T02:00").status() == 201
     wait(2 * day)
     start = olga.get(final).text_at("recommendation.start")
-    expect start == "2027-03-08T02:00:00+00:00"
+    expect start == "2035-03-08T02:00:00+00:00"
     expect olga.post("{final}/ruling", json.object().put("default_time", start).finish()).status()
       == 200
-    expect ann.get(final).text_at("match.booking.start") == "2027-03-08T11:00:00+09:00"
+    expect owls.get(final).text_at("match.booking.start") == "2035-03-08T11:00:00+09:00"
   })
 }
 
 test "organizers extend a tournament and add referees, who say when they're away" with scenarios {
-  with_server(() => {
-    Duel { olga, ann, path, .. } = start_duel()
+  in_march(() => {
+    Cup { olga, owls, path, .. } = start_cup(far_apart)
     (rita, never_away) = (sign_up("rita"), `{"away":[]}`)
-    expect ann.patch(path, `{"finish":"2027-03-25T00:00"}`).status() == 403
-    expect olga.patch(path, `{"finish":"2027-03-25T00:00"}`).text_at("matches.2.hold.finish")
-      == "2027-03-25T00:00:00+00:00"
+    expect owls.patch(path, `{"finish":"2035-03-25T00:00"}`).status() == 403
+    expect olga.patch(path, `{"finish":"2035-03-25T00:00"}`).text_at("matches.2.hold.finish")
+      == "2035-03-25T00:00:00+00:00"
 
     expect rita.put("{path}/referees/rita", never_away).status() == 404
-    expect ann.put("{path}/referees/ann", never_away).status() == 403
+    expect owls.put("{path}/referees/ann", never_away).status() == 403
     expect olga.put("{path}/referees/ann", never_away).status() == 400
     expect olga.put("{path}/referees/rita", never_away).int_at("referees.size") == 2
 
-    last_day = `{"away":[{"start":"2027-03-24T00:00","finish":"2027-03-25T00:00"}]}`
+    last_day = `{"away":[{"start":"2035-03-24T00:00","finish":"2035-03-25T00:00"}]}`
     expect rita.put("{path}/referees/olga", last_day).status() == 403
     expect rita.put("{path}/referees/rita", last_day).text_at("matches.2.hold.referee") == "olga"
     expect olga.put("{path}/referees/olga", last_day).text_at("matches.2.hold.finish")
-      == "2027-03-24T00:00:00+00:00"
+      == "2035-03-24T00:00:00+00:00"
   })
 }
 
 test "after a booking is canceled, the captains begin again" with scenarios {
-  with_server(() => {
-    Duel { olga, ann, bo, path } = start_duel()
-    first = "{path}/matches/1"
-    expect offer(ann, first, "2027-03-05T09:00", "2027-03-05T13:00").status() == 201
-    expect accept(bo, first, 1, "2027-03-04T20:00").status() == 200
+  in_march(() => {
+    Cup { olga, owls, foxes, first, .. } = start_cup(far_apart)
+    expect offer(owls, first, "2035-03-05T09:00", "2035-03-05T13:00").status() == 201
+    expect accept(foxes, first, 1, "2035-03-04T20:00").status() == 200
     wait(3 * day)
 
-    expect bo.delete("{first}/booking").status() == 403
-    expect olga.delete("{first}/booking").text_at("deadline") == "2027-03-06T09:00:00+00:00"
-    expect bo.get(first).int_at("offers.size") == 0 and not bo.get(first).contains("recommendation")
+    expect foxes.delete("{first}/booking").status() == 403
+    expect olga.delete("{first}/booking").text_at("deadline") == "2035-03-06T00:00:00+00:00"
+    expect foxes.get(first).int_at("offers.size") == 0
+      and not foxes.get(first).contains("recommendation")
   })
 }
 
 test "deleting a tournament frees its referees" with scenarios {
-  with_server(() => {
-    Duel { olga, ann, path, .. } = start_duel()
-    expect ann.delete(path).status() == 403 and olga.delete(path).status() == 204
+  in_march(() => {
+    Cup { olga, owls, path, .. } = start_cup(far_apart)
+    expect owls.delete(path).status() == 403 and olga.delete(path).status() == 204
     expect olga.get(path).status() == 404
-    expect olga.post("/tournaments", duel).text_at("matches.2.hold.finish")
-      == "2027-03-20T00:00:00+00:00"
+    expect create(olga, far_apart).text_at("matches.2.hold.finish") == "2035-03-20T00:00:00+00:00"
   })
 }
 
 test "whatever fails, an acknowledged offer is kept and a retry doesn't repeat it" with scenarios {
-  with_server(() => {
-    Duel { ann, path, .. } = start_duel()
-    first = "{path}/matches/1"
-    replies = simulate(() => tasks.map_index(2, i => keyed_offer(ann, first, i)))
+  in_march(() => {
+    Cup { owls, first, .. } = start_cup(far_apart)
+    replies = simulate(() => tasks.map_index(2, i => keyed_offer(owls, first, i)))
     for i, reply in replies {
-      if reply.end is :status(201) { expect ann.get(first).contains("2027-03-1{i}T09:00") }
+      if reply.end is :status(201) { expect owls.get(first).contains("2035-03-1{i}T09:00") }
     }
 
-    for i in 0..2 { expect keyed_offer(ann, first, i).status() == 201 }
-    expect ann.get(first).int_at("offers.size") == 2
+    for i in 0..2 { expect keyed_offer(owls, first, i).status() == 201 }
+    expect owls.get(first).int_at("offers.size") == 2
   })
 }
 
@@ -478,63 +461,22 @@ fn keyed_offer(captain: TestClient, match_path: Str, i: Int) -> Reply {
   offer(
     captain.with_header("idempotency-key", "key-{i}"),
     match_path,
-    "2027-03-1{i}T09:00",
-    "2027-03-1{i}T13:00",
+    "2035-03-1{i}T09:00",
+    "2035-03-1{i}T13:00",
   )
 }
 
 test "whatever fails, an acceptance and its booking are saved together" with scenarios {
-  with_server(() => {
-    Duel { ann, bo, path, .. } = start_duel()
-    first = "{path}/matches/1"
-    expect offer(ann, first, "2027-03-05T09:00", "2027-03-05T13:00").status() == 201
-    reply = simulate(() => accept(bo, first, 1, "2027-03-04T20:00"))
+  in_march(() => {
+    Cup { owls, foxes, first, .. } = start_cup(far_apart)
+    expect offer(owls, first, "2035-03-05T09:00", "2035-03-05T13:00").status() == 201
+    reply = simulate(() => accept(foxes, first, 1, "2035-03-04T20:00"))
 
-    shown = ann.get(first)
+    shown = owls.get(first)
     is_booked = shown.text_at("match.status") == "agreed"
     expect shown.contains("accepted") == is_booked
     if reply.end is :status(200) { expect is_booked }
   })
-}
-
-// Owls and Foxes play in March 2035, in UTC, and Rita referees. The first deadline is on the 3rd.
-data March {
-  olga: TestClient,
-  owls: TestClient,
-  foxes: TestClient,
-  rita: TestClient,
-  path: Text,
-  first: Text,
-  final: Text,
-}
-
-// Writes a day and a time, such as "01T13:00", as the server does.
-fn march(when: Str) -> Text { "2035-03-{when}:00+00:00" }
-
-// It aims a second into the minute, since the server's clock may be a little behind the scene's.
-fn time_until(when: Str) -> Duration {
-  (time.parse(march(when)) else panic("it's a time")) + 1s - Clock.now()
-}
-
-fn wait_until(when: Str) { wait(time_until(when)) }
-
-fn start_march(organizer_plays: Bool = false) -> March {
-  scenarios.move_clock(time_until("01T00:00"))
-  (olga, foxes, rita) = (organizer(), sign_up("bo"), sign_up("rita"))
-  (captain, owls) = if organizer_plays { ("olga", olga) } else { ("ann", sign_up("ann")) }
-  made = olga.post(
-    "/tournaments",
-    """
-      \{"name": "Cup", "start": "2035-03-01T00:00", "finish": "2035-03-20T00:00",
-       "terms": \{"match_minutes": 60, "rest_minutes": 30,
-                 "agree_minutes": 2880, "offer_minutes": 240, "reply_minutes": 720},
-       "referees": ["rita"],
-       "teams": [\{"name": "Owls", "captain": "{captain}"}, \{"name": "Foxes", "captain": "bo"}]}
-      """,
-  )
-  expect made.text_at("matches.0.deadline") == march("03T00:00")
-  path = "/tournaments/{made.text_at("id")}"
-  March { olga, owls, foxes, rita, path, first: "{path}/matches/1", final: "{path}/matches/2" }
 }
 
 fn is_refused(reply: Reply, status: Int, code: Str) -> Bool {
@@ -542,8 +484,8 @@ fn is_refused(reply: Reply, status: Int, code: Str) -> Bool {
 }
 
 // Both teams offer enough. Foxes owe a reply to offer 1 by 13:00, but a broadcast has ruled it out.
-fn outrun_by_a_broadcast() -> March {
-  cup = start_march()
+fn outrun_by_a_broadcast() -> Cup {
+  cup = start_cup()
   wait_until("01T01:00")
   expect offer(cup.owls, cup.first, march("10T18:00"), march("10T22:00")).status() == 201
   expect offer(cup.foxes, cup.first, march("05T18:00"), march("05T22:00")).status() == 201
@@ -555,8 +497,8 @@ fn outrun_by_a_broadcast() -> March {
 
 test "a captain who said yes in time has replied, though the time was refused" with scenarios {
   declines_later = each(false, true)
-  with_server(() => {
-    March { foxes, rita, first, .. } = outrun_by_a_broadcast()
+  in_march(() => {
+    Cup { foxes, rita, first, .. } = outrun_by_a_broadcast()
     wait_until("01T13:00")
     expect is_refused(accept(foxes, first, 1, march("10T18:00")), 409, "too_late")
 
@@ -584,8 +526,8 @@ test "a captain who said yes in time has replied, though the time was refused" w
 
 test "saying yes late, or to a start that wasn't offered, is a missed reply" with scenarios {
   is_late = each(false, true)
-  with_server(() => {
-    March { foxes, rita, first, .. } = outrun_by_a_broadcast()
+  in_march(() => {
+    Cup { foxes, rita, first, .. } = outrun_by_a_broadcast()
     if is_late {
       wait_until("01T13:01")
       expect is_refused(accept(foxes, first, 1, march("10T18:00")), 409, "too_late")
@@ -604,16 +546,16 @@ test "saying yes late, or to a start that wasn't offered, is a missed reply" wit
 
 test "whatever fails, a captain who is told that it's too late has their attempt on record"
     with scenarios {
-  with_server(() => {
-    March { foxes, rita, first, .. } = outrun_by_a_broadcast()
+  in_march(() => {
+    Cup { foxes, rita, first, .. } = outrun_by_a_broadcast()
     reply = simulate(() => accept(foxes, first, 1, march("10T18:00")))
     if reply.end is :status(409) { expect rita.get(first).contains("tried_at") }
   })
 }
 
 test "an acceptance that races a canceled broadcast is either booked or on record" with scenarios {
-  with_server(() => {
-    March { olga, foxes, rita, first, final, .. } = outrun_by_a_broadcast()
+  in_march(() => {
+    Cup { olga, foxes, rita, first, final, .. } = outrun_by_a_broadcast()
     replies = simulate(only: [], () => tasks.map_index(2, i => {
       if i == 0 {
         accept(foxes, first, 1, march("10T18:00"))
@@ -631,8 +573,8 @@ test "an acceptance that races a canceled broadcast is either booked or on recor
 
 test "a refused acceptance can be sent again under its idempotency key" with scenarios {
   again = each("10T18:00", "10T19:00")
-  with_server(() => {
-    March { olga, foxes, first, final, .. } = outrun_by_a_broadcast()
+  in_march(() => {
+    Cup { olga, foxes, first, final, .. } = outrun_by_a_broadcast()
     keyed = foxes.with_header("idempotency-key", "yes")
     expect accept(keyed, first, 1, march("10T18:00")).body
       == `{"error":"too_late","message":"the match has to finish by 2035-03-08T17:30:00.000Z"}`
@@ -645,8 +587,8 @@ test "a refused acceptance can be sent again under its idempotency key" with sce
 
 test "an old offer can't be accepted at less than a reply period's notice" with scenarios {
   when = each("02T06:01", "02T17:59")
-  with_server(() => {
-    March { owls, foxes, first, .. } = start_march()
+  in_march(() => {
+    Cup { owls, foxes, first, .. } = start_cup()
     wait_until("01T01:00")
     expect offer(owls, first, march("02T18:00"), march("02T22:00")).status() == 201
     wait_until(when)
@@ -661,8 +603,8 @@ test "an old offer can't be accepted at less than a reply period's notice" with 
 
 test "short notice after the reply was due saves nothing, so a full disk makes no difference"
     with scenarios {
-  with_server(() => {
-    March { owls, foxes, first, .. } = start_march()
+  in_march(() => {
+    Cup { owls, foxes, first, .. } = start_cup()
     expect offer(owls, first, march("02T18:00"), march("02T22:00")).status() == 201
     wait_until("02T17:00")
     scenarios.set_disk_fault(:full)
@@ -673,8 +615,8 @@ test "short notice after the reply was due saves nothing, so a full disk makes n
 
 test "an offer can be accepted at any notice until its reply is due" with scenarios {
   is_late = each(false, true)
-  with_server(() => {
-    March { owls, foxes, first, .. } = start_march()
+  in_march(() => {
+    Cup { owls, foxes, first, .. } = start_cup()
     wait_until("01T01:00")
     expect offer(owls, first, march("01T13:30"), march("01T17:30")).status() == 201
     wait_until(if is_late { "01T13:01" } else { "01T13:00" })
@@ -688,11 +630,11 @@ test "an offer can be accepted at any notice until its reply is due" with scenar
 }
 
 test "a deadline that was cut short shows it, and no team forfeits on it" with scenarios {
-  with_server(() => {
-    March { rita, path, first, .. } = start_march()
+  in_march(() => {
+    Cup { rita, path, first, .. } = start_cup()
     before = rita.get(first)
     wait_until("01T01:00")
-    mistyped = `{"away":[{"start":"2035-03-01T06:00","finish":"2035-03-20T00:00"}]}`
+    mistyped = `{"away":[{"start":"2035-03-01T06:00","finish":"2035-03-30T00:00"}]}`
     expect rita.put("{path}/referees/rita", mistyped).status() == 200
     wait_until("01T01:05")
     expect rita.put("{path}/referees/rita", `{"away":[]}`).status() == 200
@@ -700,6 +642,7 @@ test "a deadline that was cut short shows it, and no team forfeits on it" with s
 
     shown = rita.get(first)
     expect before.json_at("match.rushed") == "false" and shown.json_at("match.rushed") == "true"
+    expect before.text_at("match.deadline") == march("03T00:00")
     expect shown.text_at("match.deadline") == march("01T01:01")
     expect shown.text_at("recommendation.start") == march("01T13:05")
     expect rita.get(path).json_at("matches.0.rushed") == "true"
@@ -711,8 +654,8 @@ test "a deadline that was cut short shows it, and no team forfeits on it" with s
 }
 
 // The final is reserved for the 8th at 18:00, and nobody books the match before it.
-fn final_at_risk() -> March {
-  cup = start_march()
+fn final_at_risk() -> Cup {
+  cup = start_cup()
   wait_until("01T02:00")
   expect reserve(cup.olga, cup.final, march("08T18:00")).status() == 201
   wait_until("08T16:29")
@@ -728,8 +671,8 @@ fn final_at_risk() -> March {
 
 test "a broadcast is at risk once its feeder can't finish, until a forfeit saves it"
     with scenarios {
-  with_server(() => {
-    March { rita, first, final, .. } = final_at_risk()
+  in_march(() => {
+    Cup { rita, first, final, .. } = final_at_risk()
     wait_until("08T17:00")
     expect rita.post("{first}/ruling", `{"forfeit":"Foxes"}`).status() == 200
     expect rita.get(final).text_at("match.status") == "reserved"
@@ -739,9 +682,9 @@ test "a broadcast is at risk once its feeder can't finish, until a forfeit saves
 }
 
 test "a broadcast that's at risk keeps its channel until an organizer cancels it" with scenarios {
-  with_server(() => {
-    March { olga, final, .. } = final_at_risk()
-    other = "/tournaments/{olga.post("/tournaments", duel.replace("2027", "2035")).text_at("id")}"
+  in_march(() => {
+    Cup { olga, final, .. } = final_at_risk()
+    other = path_of(create(olga, Setup { referees: ["olga"] }))
     expect is_refused(reserve(olga, "{other}/matches/2", march("08T18:30")), 409, "channel_taken")
     expect olga.delete("{final}/booking").text_at("status") == "awaiting_teams"
     expect reserve(olga, "{other}/matches/2", march("08T18:30")).text_at("status") == "reserved"
@@ -750,8 +693,8 @@ test "a broadcast that's at risk keeps its channel until an organizer cancels it
 
 test "a later broadcast counts an earlier one as booked, but not what that's waiting for"
     with scenarios {
-  with_server(() => {
-    March { olga, path, .. } = final_at_risk()
+  in_march(() => {
+    Cup { olga, path, .. } = final_at_risk()
     decider = "{path}/matches/3"
     expect reserve(olga, decider, march("08T19:30")).text_at("status") == "reserved"
     wait_until("08T17:59")
@@ -764,8 +707,9 @@ test "a later broadcast counts an earlier one as booked, but not what that's wai
 }
 
 test "an organizer can't report their own team's match, but its referee can" with scenarios {
-  with_server(() => {
-    March { olga, foxes, rita, first, .. } = start_march(organizer_plays: true)
+  in_march(() => {
+    Cup { olga, foxes, rita, first, .. } =
+      start_cup(Setup { teams: [Team { ..owls_team, captain: "olga" }, foxes_team] })
     expect offer(olga, first, march("02T18:00"), march("02T22:00")).status() == 201
     expect accept(foxes, first, 1, march("02T18:00")).status() == 200
     wait_until("02T19:00")
@@ -780,53 +724,20 @@ test "an organizer can't report their own team's match, but its referee can" wit
 }
 
 test "an organizer who captains a team can still report another match" with scenarios {
-  with_server(() => {
-    (olga, ann, bo, _) = (organizer(), sign_up("ann"), sign_up("bo"), sign_up("rita"))
-    with_bye = duel
-      .replace(`["olga"]`, `["rita"]`)
-      .replace(`"teams": [`, `"teams": [{"name": "Hares", "captain": "olga"}, `)
-    first = "/tournaments/{olga.post("/tournaments", with_bye).text_at("id")}/matches/1"
-    expect offer(ann, first, "2027-03-03T09:00", "2027-03-03T12:00").status() == 201
-    expect accept(bo, first, 1, "2027-03-03T01:00:00Z").status() == 200
-    wait(2 * day)
-    expect report(olga, first, "Owls", "2027-03-03T02:00").text_at("winner") == "Owls"
+  in_march(() => {
+    // Olga's team has a bye.
+    teams = [Team { name: "Hares", captain: "olga" }] + far_apart.teams
+    Cup { olga, captains, first, .. } = start_cup(Setup { ..far_apart, teams, referees: ["rita"] })
+    (ann, bo) = (captains[1], captains[2])
+    expect offer(ann, first, "2035-03-03T09:00", "2035-03-03T12:00").status() == 201
+    expect accept(bo, first, 1, "2035-03-03T01:00:00Z").status() == 200
+    wait_until("03T09:00")
+    expect report(olga, first, "Owls", "2035-03-03T02:00").text_at("winner") == "Owls"
   })
 }
 
-// Writes a round's window in March 2035.
-fn window(round: Str, start: Str, finish: Str) -> Text {
-  json.object().put("round", round).put("start", march(start)).put("finish", march(finish)).finish()
-}
-
-const first_window = window("winners 1", "10T00:00", "12T00:00")
-const final_window = window("final", "17T00:00", "19T00:00")
-
-const two_teams =
-  `{"name": "Owls", "captain": "ann", "zone": "Asia/Seoul"}, {"name": "Foxes", "captain": "bo"}`
-
-fn create_dated(
-  olga: TestClient,
-  windows: [Text],
-  teams: Str = two_teams,
-  referee: Str = "rita",
-) -> Reply {
-  olga.post(
-    "/tournaments",
-    """
-      \{"name": "Cup", "start": "2035-03-01", "finish": "2035-03-30",
-       "terms": \{"match_minutes": 60, "rest_minutes": 30,
-                 "agree_minutes": 2880, "offer_minutes": 240, "reply_minutes": 720},
-       "referees": ["{referee}"], "teams": [{teams}], "rounds": [{windows.join(", ")}]}
-      """,
-  )
-}
-
-// Match 1 has the 10th to the 12th, the final has the 17th to the 19th, and the decider has no
-// window. The tournament ends on the 30th, and Owls are in Seoul.
-fn start_dated() -> March { start_month([final_window, first_window]) }
-
-fn put_rounds(client: TestClient, path: Str, windows: [Text]) -> Reply {
-  client.put("{path}/rounds", "\{\"rounds\": [{windows.join(", ")}]}")
+fn put_rounds(client: TestClient, path: Str, windows: List<Window>) -> Reply {
+  client.put("{path}/rounds", json.object().put("rounds", windows).finish())
 }
 
 // Gives match 1 these dates, and leaves the final its own.
@@ -835,11 +746,11 @@ fn move_first(olga: TestClient, path: Str, start: Str, finish: Str) -> Reply {
 }
 
 test "each round is held at the end of its window, and that outlasts a restart" with scenarios {
-  with_server(() => {
-    March { owls, rita, path, first, .. } = start_dated()
+  in_march(() => {
+    Cup { owls, rita, path, first, .. } = start_cup(dated)
     for _ in 0..2 {
       shown = rita.get(path)
-      expect shown.json_at("rounds") == "[{first_window},{final_window}]"
+      expect shown.json_at("rounds") == json.encode([first_window, final_window])
       for at, date in ["11", "18", "29"] {
         expect shown.text_at("matches.{at}.hold.start") == march("{date}T23:00")
       }
@@ -858,17 +769,17 @@ test "each round is held at the end of its window, and that outlasts a restart" 
 }
 
 test "a tournament without windows shows an empty calendar" with scenarios {
-  with_server(() => {
-    Duel { ann, path, .. } = start_duel()
-    expect ann.get(path).json_at("rounds") == "[]"
+  in_march(() => {
+    Cup { owls, path, .. } = start_cup(far_apart)
+    expect owls.get(path).json_at("rounds") == "[]"
   })
 }
 
 test "a match is agreed inside its window, may overrun it, and the next waits for its own"
     with scenarios {
   (reported, deadline) = each(("12T00:30", "16T12:00"), ("15T00:00", "17T00:00"))
-  with_server(() => {
-    March { owls, foxes, rita, first, final, .. } = start_dated()
+  in_march(() => {
+    Cup { owls, foxes, rita, first, final, .. } = start_cup(dated)
     wait_until("01T01:00")
     expect is_refused(offer(owls, first, march("09T22:00"), march("10T02:00")), 409, "too_early")
     expect is_refused(offer(owls, first, march("11T21:00"), march("12T01:00")), 409, "too_late")
@@ -886,8 +797,8 @@ test "a match is agreed inside its window, may overrun it, and the next waits fo
 test "the reply to an early offer is due a reply period after the captains' time begins"
     with scenarios {
   (declined, missed) = each(("08T00:00", 0), ("08T00:01", 1))
-  with_server(() => {
-    March { owls, foxes, first, .. } = start_dated()
+  in_march(() => {
+    Cup { owls, foxes, first, .. } = start_cup(dated)
     wait_until("01T01:00")
     offered = offer(owls, first, march("11T18:00"), march("11T22:00"))
     expect offered.json_at("conduct.0.meets_requirements") == "true"
@@ -902,8 +813,8 @@ test "the reply to an early offer is due a reply period after the captains' time
 
 test "a match that has missed its window is rescued by widening that, and not by an extension"
     with scenarios {
-  with_server(() => {
-    March { olga, rita, path, first, .. } = start_dated()
+  in_march(() => {
+    Cup { olga, rita, path, first, .. } = start_cup(dated)
     wait_until("09T11:59")
     expect not rita.get(first).contains("recommendation")
     wait_until("09T12:00")
@@ -915,7 +826,7 @@ test "a match that has missed its window is rescued by widening that, and not by
     wait_until("12T00:00")
     expect rita.get(first).text_at("recommendation.ruling") == "no_room"
     expect olga.patch(path, `{"finish":"2035-04-05"}`).json_at("rounds")
-      == "[{first_window},{final_window}]"
+      == json.encode([first_window, final_window])
     expect rita.get(first).text_at("recommendation.ruling") == "no_room"
 
     widened = move_first(olga, path, "10T00:00", "14T00:00")
@@ -927,8 +838,8 @@ test "a match that has missed its window is rescued by widening that, and not by
 
 test "a broadcast has to be in its window, and follow the rounds before it in theirs"
     with scenarios {
-  with_server(() => {
-    March { olga, path, final, .. } = start_dated()
+  in_march(() => {
+    Cup { olga, path, final, .. } = start_cup(dated)
     decider = "{path}/matches/3"
     expect is_refused(reserve(olga, final, march("16T18:00")), 409, "too_early")
     expect is_refused(reserve(olga, final, march("18T23:01")), 409, "too_late")
@@ -939,11 +850,11 @@ test "a broadcast has to be in its window, and follow the rounds before it in th
 
 test "a change of calendar has to suit the bookings and leave room, or changes nothing"
     with scenarios {
-  with_server(() => {
-    March { olga, path, .. } = start_dated()
+  in_march(() => {
+    Cup { olga, path, .. } = start_cup(dated)
     expect reserve(olga, "{path}/matches/3", march("18T18:00")).status() == 201
     before = olga.get(path).body
-    refused: List<(List<Text>, Str)> = [
+    refused: List<(List<Window>, Str)> = [
       ([final_window, window("decider", "20T00:00", "22T00:00")], "round_booked"),
       ([window("final", "18T16:31", "21T00:00")], "round_booked"),
       ([window("final", "09T00:00", "10T02:29")], "no_room"),
@@ -961,8 +872,8 @@ test "a change of calendar has to suit the bookings and leave room, or changes n
 }
 
 test "an acceptance at short notice before the reply is due is kept as an attempt" with scenarios {
-  with_server(() => {
-    March { olga, owls, foxes, rita, path, first, .. } = start_dated()
+  in_march(() => {
+    Cup { olga, owls, foxes, rita, path, first, .. } = start_cup(dated)
     wait_until("01T00:30")
     expect move_first(olga, path, "02T00:00", "12T00:00").text_at("matches.0.deadline")
       == march("09T12:00")
@@ -980,8 +891,8 @@ test "an acceptance at short notice before the reply is due is kept as an attemp
 }
 
 test "moving a window up rushes the deadline for good, and offers still count" with scenarios {
-  with_server(() => {
-    March { olga, owls, foxes, rita, path, first, .. } = start_dated()
+  in_march(() => {
+    Cup { olga, owls, foxes, rita, path, first, .. } = start_cup(dated)
     wait_until("01T01:00")
     expect offer(owls, first, march("11T18:00"), march("11T22:00")).status() == 201
     wait_until("01T02:00")
@@ -1003,29 +914,30 @@ test "moving a window up rushes the deadline for good, and offers still count" w
 }
 
 // Calendars that a tournament of two teams refuses, each with the field that's at fault.
-const bad_calendars: List<(List<Text>, Text)> = [
+const bad_calendars: List<(List<Window>, Text)> = [
   ([window("losers 1", "10T00:00", "12T00:00")], "rounds[0].round"),
   ([final_window, first_window, final_window], "rounds[2].round"),
   ([first_window, window("final", "17T00:00", "31T00:00")], "rounds[1].finish"),
   ([window("final", "17T00:00", "17T00:00")], "rounds[0].finish"),
-  ([final_window.replace("03-17T00:00", "02-28T23:59")], "rounds[0].start"),
+  ([Window { ..final_window, start: "2035-02-28T23:59:00+00:00" }], "rounds[0].start"),
 ]
 
 test "a new tournament's windows are for its own rounds, and inside its period" with scenarios {
-  with_server(() => {
-    March { olga, .. } = start_dated()
+  in_march(() => {
+    Cup { olga, .. } = start_cup(dated)
     for (windows, field) in bad_calendars {
-      reply = create_dated(olga, windows)
+      reply = create(olga, Setup { ..dated, rounds: windows })
       expect reply.status() == 400 and reply.text_at("field") == field
     }
 
-    expect create_dated(olga, [window("final", "01T00:00", "30T00:00")]).status() == 201
+    whole_period = window("final", "01T00:00", "30T00:00")
+    expect create(olga, Setup { ..dated, rounds: [whole_period] }).status() == 201
   })
 }
 
 test "only an organizer changes the calendar, which may be emptied" with scenarios {
-  with_server(() => {
-    March { olga, owls, rita, path, .. } = start_dated()
+  in_march(() => {
+    Cup { olga, owls, rita, path, .. } = start_cup(dated)
     for client in [rita, owls] { expect put_rounds(client, path, []).status() == 403 }
     expect olga.put("{path}/rounds", "\{}").status() == 400
     for (windows, field) in bad_calendars {
@@ -1041,20 +953,20 @@ test "only an organizer changes the calendar, which may be emptied" with scenari
 }
 
 test "an organizer who captains a team changes the calendar in their team's zone" with scenarios {
-  with_server(() => {
-    March { olga, rita, .. } = start_dated()
-    made = create_dated(olga, [], two_teams.replace(`"ann"`, `"olga"`))
-    path = "/tournaments/{made.text_at("id")}"
+  in_march(() => {
+    Cup { olga, rita, .. } = start_cup(dated)
+    teams = [Team { ..owls_in_seoul, captain: "olga" }, foxes_team]
+    path = path_of(create(olga, Setup { teams: teams, rounds: [] }))
     changed =
-      put_rounds(olga, path, [`{"round":"final","start":"2035-03-20","finish":"2035-03-22"}`])
+      put_rounds(olga, path, [Window { round: "final", start: "2035-03-20", finish: "2035-03-22" }])
     expect changed.text_at("rounds.0.start") == "2035-03-20T00:00:00+09:00"
     expect rita.get(path).text_at("rounds.0.start") == march("19T15:00")
   })
 }
 
 test "when an acceptance races a change that rules it out, just one is taken" with scenarios {
-  with_server(() => {
-    March { olga, owls, foxes, path, first, .. } = start_dated()
+  in_march(() => {
+    Cup { olga, owls, foxes, path, first, .. } = start_cup(dated)
     expect offer(owls, first, march("11T18:00"), march("11T22:00")).status() == 201
     replies = simulate(only: [], () => tasks.map_index(2, i => {
       if i == 0 {
@@ -1071,14 +983,13 @@ test "when an acceptance races a change that rules it out, just one is taken" wi
 }
 
 test "a window has to hold all of its round's matches" with scenarios {
-  with_server(() => {
-    March { olga, .. } = start_dated()
+  in_march(() => {
+    Cup { olga, .. } = start_cup(dated)
     (_, _) = (sign_up("cy"), sign_up("di"))
-    teams = two_teams + `, {"name": "Hares", "captain": "cy"}, {"name": "Moles", "captain": "di"}`
-    tight = create_dated(olga, [window("winners 1", "10T18:00", "10T19:59")], teams)
-    expect is_refused(tight, 409, "no_room")
+    tight = Setup { teams: four_teams, rounds: [window("winners 1", "10T18:00", "10T19:59")] }
+    expect is_refused(create(olga, tight), 409, "no_room")
 
-    made = create_dated(olga, [window("winners 1", "10T18:00", "10T20:00")], teams)
+    made = create(olga, Setup { ..tight, rounds: [window("winners 1", "10T18:00", "10T20:00")] })
     for at, hour in [18, 19] {
       expect made.text_at("matches.{at}.hold.start") == march("10T{hour}:00")
       expect made.text_at("matches.{at}.deadline") == march("10T06:00")
@@ -1091,26 +1002,18 @@ fn withdraw(captain: TestClient, match_path: Str, number: Int) -> Reply {
   captain.post("{match_path}/offers/{number}/withdraw", "")
 }
 
-// The tournament ends on the 30th, and Owls are in Seoul. Without windows, the first deadline is on
-// the 3rd.
-fn start_month(windows: [Text] = []) -> March {
-  scenarios.move_clock(time_until("01T00:00"))
-  (olga, owls, foxes, rita) = (organizer(), sign_up("ann"), sign_up("bo"), sign_up("rita"))
-  path = "/tournaments/{create_dated(olga, windows).text_at("id")}"
-  March { olga, owls, foxes, rita, path, first: "{path}/matches/1", final: "{path}/matches/2" }
-}
-
-// Owls make offer 1 at 01:00, for the evening of the 5th. Foxes owe a reply by 13:00.
-fn offered_the_fifth() -> March {
-  cup = start_month()
+// Owls make offer 1 at 01:00, for the evening of the 5th. Foxes owe a reply by 13:00. Owls are in
+// Seoul.
+fn offered_the_fifth() -> Cup {
+  cup = start_cup(Setup { teams: [owls_in_seoul, foxes_team] })
   wait_until("01T01:00")
   expect offer(cup.owls, cup.first, march("05T18:00"), march("05T22:00")).status() == 201
   cup
 }
 
 test "a withdrawn offer stays in the list and takes no reply, even after a restart" with scenarios {
-  with_server(() => {
-    March { owls, foxes, rita, path, first, .. } = offered_the_fifth()
+  in_march(() => {
+    Cup { owls, foxes, rita, path, first, .. } = offered_the_fifth()
     (offered, bracket) = (rita.get(first).json_at("offers.0"), rita.get(path).body)
     wait_until("01T02:00")
     reply = withdraw(owls, first, 1)
@@ -1138,8 +1041,8 @@ test "a withdrawn offer stays in the list and takes no reply, even after a resta
 }
 
 test "only its own captain withdraws an offer, and not once it's answered" with scenarios {
-  with_server(() => {
-    March { olga, owls, foxes, rita, first, .. } = offered_the_fifth()
+  in_march(() => {
+    Cup { olga, owls, foxes, rita, first, .. } = offered_the_fifth()
     wait_until("01T02:00")
     before = rita.get(first).body
     expect is_refused(withdraw(foxes, first, 1), 403, "not_your_offer")
@@ -1159,8 +1062,8 @@ test "only its own captain withdraws an offer, and not once it's answered" with 
 }
 
 test "a withdrawal leaves the times that another offer covers" with scenarios {
-  with_server(() => {
-    March { owls, foxes, first, .. } = offered_the_fifth()
+  in_march(() => {
+    Cup { owls, foxes, first, .. } = offered_the_fifth()
     wait_until("01T01:30")
     second = offer(owls, first, march("05T20:00"), march("05T23:00"))
     expect second.int_at("conduct.0.offered_minutes") == 300
@@ -1176,8 +1079,8 @@ test "a withdrawal leaves the times that another offer covers" with scenarios {
 
 test "a withdrawal excuses a reply until it's due, and not after" with scenarios {
   (when, missed) = each(("01T13:00", 0), ("01T13:01", 1))
-  with_server(() => {
-    March { owls, rita, first, .. } = offered_the_fifth()
+  in_march(() => {
+    Cup { owls, rita, first, .. } = offered_the_fifth()
     wait_until(when)
     expect withdraw(owls, first, 1).status() == 200
     wait_until("03T00:00")
@@ -1186,8 +1089,8 @@ test "a withdrawal excuses a reply until it's due, and not after" with scenarios
 }
 
 test "an offer that was tried can be withdrawn, and keeps its attempt" with scenarios {
-  with_server(() => {
-    March { olga, owls, foxes, rita, path, first, .. } = offered_the_fifth()
+  in_march(() => {
+    Cup { olga, owls, foxes, rita, path, first, .. } = offered_the_fifth()
     wait_until("01T01:30")
     away = `{"away":[{"start":"2035-03-05T18:00","finish":"2035-03-05T20:00"}]}`
     expect olga.put("{path}/referees/rita", away).status() == 200
@@ -1206,8 +1109,8 @@ test "an offer that was tried can be withdrawn, and keeps its attempt" with scen
 test "a team that withdraws its offer forfeits, unless it offers again, and then it offered second"
     with scenarios {
   offers_again = each(false, true)
-  with_server(() => {
-    March { owls, foxes, rita, first, .. } = offered_the_fifth()
+  in_march(() => {
+    Cup { owls, foxes, rita, first, .. } = offered_the_fifth()
     wait_until("01T02:00")
     expect withdraw(owls, first, 1).status() == 200
     wait_until("01T03:00")
@@ -1239,8 +1142,8 @@ fn recommends(shown: Reply, start: Str, basis: Str) -> Bool {
 
 test "an offer from after the deadline steers the default time until it's withdrawn"
     with scenarios {
-  with_server(() => {
-    March { owls, rita, first, .. } = start_month()
+  in_march(() => {
+    Cup { owls, rita, first, .. } = start_cup()
     wait_until("03T01:00")
     expect offer(owls, first, march("05T18:00"), march("05T22:00")).status() == 201
     expect recommends(rita.get(first), "05T18:00", "offered")
@@ -1251,8 +1154,8 @@ test "an offer from after the deadline steers the default time until it's withdr
 }
 
 test "an early offer that's withdrawn before the captains' time is owed no reply" with scenarios {
-  with_server(() => {
-    March { owls, rita, first, .. } = start_month([first_window])
+  in_march(() => {
+    Cup { owls, rita, first, .. } = start_cup(Setup { ..dated, rounds: [first_window] })
     wait_until("01T01:00")
     expect offer(owls, first, march("11T18:00"), march("11T22:00")).status() == 201
     expect rita.get(first).text_at("offers.0.reply_due") == march("08T00:00")
@@ -1268,8 +1171,8 @@ test "an early offer that's withdrawn before the captains' time is owed no reply
 }
 
 test "when an acceptance races a withdrawal, just one is taken" with scenarios {
-  with_server(() => {
-    March { owls, foxes, rita, first, .. } = offered_the_fifth()
+  in_march(() => {
+    Cup { owls, foxes, rita, first, .. } = offered_the_fifth()
     replies = simulate(only: [], () => tasks.map_index(2, i => {
       if i == 0 { accept(foxes, first, 1, march("05T18:00")) } else { withdraw(owls, first, 1) }
     }))
@@ -1283,8 +1186,8 @@ test "when an acceptance races a withdrawal, just one is taken" with scenarios {
 }
 
 test "an attempt that races a withdrawal is on record just if it came first" with scenarios {
-  with_server(() => {
-    March { owls, foxes, rita, first, .. } = outrun_by_a_broadcast()
+  in_march(() => {
+    Cup { owls, foxes, rita, first, .. } = outrun_by_a_broadcast()
     replies = simulate(only: [], () => tasks.map_index(2, i => {
       if i == 0 { accept(foxes, first, 1, march("10T18:00")) } else { withdraw(owls, first, 1) }
     }))
@@ -1297,8 +1200,8 @@ test "an attempt that races a withdrawal is on record just if it came first" wit
 }
 
 test "whatever fails, an acknowledged withdrawal is kept and can be sent again" with scenarios {
-  with_server(() => {
-    March { owls, rita, first, .. } = offered_the_fifth()
+  in_march(() => {
+    Cup { owls, rita, first, .. } = offered_the_fifth()
     keyed = owls.with_header("idempotency-key", "oops")
     reply = simulate(() => withdraw(keyed, first, 1))
     if reply.end is :status(200) { expect rita.get(first).contains("withdrawn_at") }
@@ -1318,8 +1221,8 @@ fn period(start: Str, finish: Str) -> Text {
 
 test "a team that doesn't decline a time that's gone has missed no reply" with scenarios {
   foxes_offer = each(true, false)
-  with_server(() => {
-    March { owls, foxes, rita, first, .. } = start_month()
+  in_march(() => {
+    Cup { owls, foxes, rita, first, .. } = start_cup()
     wait_until("01T01:00")
     offered = offer(owls, first, march("01T02:00"), march("01T06:00"))
     expect offered.status() == 201 and not offered.contains("reply_due")
@@ -1355,8 +1258,8 @@ test "a reply is owed only if an offered match can start after it's due" with sc
   ]
 
   (times, is_owed) = cases[each(0..cases.size)]
-  with_server(() => {
-    March { owls, rita, first, .. } = start_month()
+  in_march(() => {
+    Cup { owls, rita, first, .. } = start_cup()
     wait_until("01T01:00")
     expect offer_all(owls, first, times).contains("reply_due") == is_owed
     if is_owed {
@@ -1369,8 +1272,8 @@ test "a reply is owed only if an offered match can start after it's due" with sc
 }
 
 test "an offer that needs no reply can still be accepted, declined or withdrawn" with scenarios {
-  with_server(() => {
-    March { owls, foxes, first, .. } = start_month()
+  in_march(() => {
+    Cup { owls, foxes, first, .. } = start_cup()
     wait_until("01T01:00")
     for _ in 0..3 {
       expect not offer(owls, first, march("01T02:00"), march("01T06:00")).contains("reply_due")
@@ -1384,8 +1287,8 @@ test "an offer that needs no reply can still be accepted, declined or withdrawn"
 
 // Foxes offer too little, which Owls decline. In the last minute, Owls offer the evening of the
 // 5th.
-fn offered_at_the_last_minute() -> March {
-  cup = start_month()
+fn offered_at_the_last_minute() -> Cup {
+  cup = start_cup()
   wait_until("01T01:00")
   expect offer(cup.foxes, cup.first, march("06T18:00"), march("06T21:00")).status() == 201
   wait_until("01T02:00")
@@ -1397,8 +1300,8 @@ fn offered_at_the_last_minute() -> March {
 
 test "an offer that's withdrawn at the deadline wins no forfeit, but the referee may still give one"
     with scenarios {
-  with_server(() => {
-    March { owls, rita, first, .. } = offered_at_the_last_minute()
+  in_march(() => {
+    Cup { owls, rita, first, .. } = offered_at_the_last_minute()
     wait_until("03T00:00")
     expect rita.get(first).json_at("recommendation") == `{"ruling":"forfeit","team":"Foxes"}`
     expect withdraw(owls, first, 2).status() == 200
@@ -1415,8 +1318,8 @@ test "an offer that's withdrawn at the deadline wins no forfeit, but the referee
 
 test "a forfeit is recommended while enough stays on offer, and offering again doesn't restore it"
     with scenarios {
-  with_server(() => {
-    March { owls, rita, first, .. } = offered_at_the_last_minute()
+  in_march(() => {
+    Cup { owls, rita, first, .. } = offered_at_the_last_minute()
     expect offer(owls, first, march("07T18:00"), march("07T22:00")).status() == 201
     wait_until("03T00:00")
     expect withdraw(owls, first, 2).int_at("conduct.0.offered_minutes") == 240
@@ -1430,25 +1333,24 @@ test "a forfeit is recommended while enough stays on offer, and offering again d
   })
 }
 
-const other_teams = `{"name": "Owls", "captain": "ed"}, {"name": "Foxes", "captain": "flo"}`
-
-// Rita referees A, which has four teams, and the 10th 17:00 to 21:00 for its first round. Match 2
-// is agreed for 17:00, so once match 1 misses its hold at 19:00, it can start from 19:01 to 20:00.
-data Shared { olga: TestClient, rita: TestClient, a: Text }
-
-fn start_shared() -> Shared {
-  scenarios.move_clock(time_until("01T00:00"))
-  (olga, rita, bo, cy) = (organizer(), sign_up("rita"), sign_up("bo"), sign_up("cy"))
-  for name in ["ann", "di", "ed", "flo", "rob"] { _ = sign_up(name) }
-  teams = two_teams + `, {"name": "Hares", "captain": "cy"}, {"name": "Moles", "captain": "di"}`
-  a = path_of(create_dated(olga, [window("winners 1", "10T17:00", "10T21:00")], teams))
-  expect offer(bo, "{a}/matches/2", march("10T17:00"), march("10T18:00")).status() == 201
-  expect accept(cy, "{a}/matches/2", 1, march("10T17:00")).status() == 200
-  expect olga.get(a).text_at("matches.0.hold.start") == march("10T19:00")
-  Shared { olga, rita, a }
+// Another tournament with the same referee, and other captains.
+const cup_b = Setup {
+  teams: [Team { ..owls_team, captain: "ed" }, Team { ..foxes_team, captain: "flo" }],
 }
 
-fn path_of(made: Reply) -> Text { "/tournaments/{made.text_at("id")}" }
+const evening_window = window("winners 1", "10T17:00", "10T21:00")
+
+// Rita referees this tournament, A, which has four teams. Match 2 is agreed for the 10th at 17:00,
+// so once match 1 misses its hold at 19:00, it can start from 19:01 to 20:00.
+fn soon_overdue() -> Cup {
+  cup = start_cup(Setup { teams: four_teams, rounds: [evening_window] })
+  for name in ["ed", "flo", "rob"] { _ = sign_up(name) }
+  second = "{cup.path}/matches/2"
+  expect offer(cup.captains[1], second, march("10T17:00"), march("10T18:00")).status() == 201
+  expect accept(cup.captains[2], second, 1, march("10T17:00")).status() == 200
+  expect cup.olga.get(cup.path).text_at("matches.0.hold.start") == march("10T19:00")
+  cup
+}
 
 fn is_still_playable(rita: TestClient, a: Str) -> Bool {
   rita.get("{a}/matches/1").text_at("recommendation.ruling") == "default_time"
@@ -1459,9 +1361,9 @@ fn put_away(client: TestClient, path: Str, name: Str, times: [Text]) -> Reply {
 }
 
 test "a reservation can't take the last time of another tournament's overdue match" with scenarios {
-  with_server(() => {
-    Shared { olga, rita, a } = start_shared()
-    b = path_of(create_dated(olga, [], other_teams))
+  in_march(() => {
+    Cup { olga, rita, path: a, .. } = soon_overdue()
+    b = path_of(create(olga, cup_b))
     wait_until("10T19:00")
     expect rita.get("{a}/matches/1").json_at("open_starts")
       == json.encode([Map.of_pairs([("first", march("10T19:01")), ("last", march("10T20:00"))])])
@@ -1478,17 +1380,21 @@ test "a reservation can't take the last time of another tournament's overdue mat
 test "a calendar, a new tournament or an absence can't take that time from another tournament"
     with scenarios {
   change = each("calendar", "tournament", "absence")
-  with_server(() => {
-    Shared { olga, rita, a } = start_shared()
-    evening = [window("winners 1", "10T19:00", "10T22:00")]
-    b = path_of(create_dated(olga, if change == "absence" { evening } else { [] }, other_teams))
+  in_march(() => {
+    Cup { olga, rita, path: a, .. } = soon_overdue()
+    evening: List<Window> = [window("winners 1", "10T19:00", "10T22:00")]
+    b = path_of(create(olga, Setup {
+      ..cup_b,
+      rounds: if change == "absence" { evening } else { [] },
+    }))
+
     wait_until("10T19:00")
 
     before = [a, b, "/tournaments"].map(path => olga.get(path).body)
-    tight = [window("winners 1", "10T19:00", "10T21:00")]
+    tight: List<Window> = [window("winners 1", "10T19:00", "10T21:00")]
     reply = match change {
       "calendar" => put_rounds(olga, b, tight)
-      "tournament" => create_dated(olga, tight, other_teams)
+      "tournament" => create(olga, Setup { ..cup_b, rounds: tight })
       else => put_away(rita, b, "rita", [period("10T21:00", "10T22:00")])
     }
 
@@ -1498,9 +1404,9 @@ test "a calendar, a new tournament or an absence can't take that time from anoth
 }
 
 test "a default time may take the last time of another tournament's overdue match" with scenarios {
-  with_server(() => {
-    Shared { olga, rita, a } = start_shared()
-    b = path_of(create_dated(olga, [], other_teams))
+  in_march(() => {
+    Cup { olga, rita, path: a, .. } = soon_overdue()
+    b = path_of(create(olga, cup_b))
     wait_until("10T19:00")
     expect rita.post("{b}/matches/1/ruling", `{"default_time":"2035-03-10T20:00"}`).status() == 200
     expect rita.get("{a}/matches/1").text_at("recommendation.ruling") == "no_room"
@@ -1510,12 +1416,10 @@ test "a default time may take the last time of another tournament's overdue matc
 test "a new referee gets a hold at another tournament's last time only if that's a rescue"
     with scenarios {
   is_rescue = each(false, true)
-  with_server(() => {
+  in_march(() => {
     // Rob's absence leaves B's match 1 held at 19:30, or at 18:30, which it will miss.
-    Shared { olga, rita, a } = start_shared()
-    b = path_of(
-      create_dated(olga, [window("winners 1", "10T17:00", "10T21:00")], other_teams, "rob")
-    )
+    Cup { olga, rita, path: a, .. } = soon_overdue()
+    b = path_of(create(olga, Setup { ..cup_b, referees: ["rob"], rounds: [evening_window] }))
     from = if is_rescue { "10T19:30" } else { "10T20:30" }
     expect put_away(olga, b, "rob", [period(from, "10T21:00")]).status() == 200
 
@@ -1528,12 +1432,10 @@ test "a new referee gets a hold at another tournament's last time only if that's
 
 test "an unrelated absence doesn't give a time that two tournaments' overdue matches share to one"
     with scenarios {
-  with_server(() => {
+  in_march(() => {
     // B's match 1 is held at 18:00, and is left 20:00, as A's is.
-    Shared { olga, rita, a } = start_shared()
-    b = path_of(
-      create_dated(olga, [window("winners 1", "10T17:00", "10T21:00")], other_teams, "rob")
-    )
+    Cup { olga, rita, path: a, .. } = soon_overdue()
+    b = path_of(create(olga, Setup { ..cup_b, referees: ["rob"], rounds: [evening_window] }))
     for name in ["rita", "rob"] {
       expect put_away(olga, b, name, [period("10T19:00", "10T21:00")]).status() == 200
     }
@@ -1552,11 +1454,10 @@ test "an unrelated absence doesn't give a time that two tournaments' overdue mat
 
 test "when a reservation races a cancellation, an overdue match keeps the time that's freed"
     with scenarios {
-  with_server(() => {
+  in_march(() => {
     // B's match 1 has taken 20:00. Canceling it leaves a hold there, which is then moved later.
-    Shared { olga, rita, a } = start_shared()
-    (b, c) =
-      (path_of(create_dated(olga, [], other_teams)), path_of(create_dated(olga, [], other_teams)))
+    Cup { olga, rita, path: a, .. } = soon_overdue()
+    (b, c) = (path_of(create(olga, cup_b)), path_of(create(olga, cup_b)))
     wait_until("10T19:00")
     expect rita.post("{b}/matches/1/ruling", `{"default_time":"2035-03-10T20:00"}`).status() == 200
 
@@ -1573,36 +1474,30 @@ test "when a reservation races a cancellation, an overdue match keeps the time t
   })
 }
 
-// Creates a tournament of four teams, with a referee and captains whose names begin with `name`.
-fn four_teams(olga: TestClient, name: Str) -> (Text, List<TestClient>, TestClient) {
-  captains = List.filled_by(4, seed => sign_up("{name}{seed}"))
-  referee = sign_up("{name}ref")
-  (draw_four(olga, name, "{name} cup"), captains, referee)
-}
-
-fn draw_four(olga: TestClient, name: Str, title: Str) -> Text {
-  teams = List.filled_by(
-    4,
-    seed => json.object().put("name", "{name} {seed}").put("captain", "{name}{seed}").finish(),
-  )
-  made = olga.post(
-    "/tournaments",
-    """
-      \{"name": "{title}", "start": "2027-03-01T09:00", "finish": "2027-03-20T00:00",
-       "terms": \{"match_minutes": 1, "rest_minutes": 1,
-                 "agree_minutes": 2, "offer_minutes": 60, "reply_minutes": 1},
-       "referees": ["{name}ref"], "teams": [{teams.join(", ")}]}
-      """,
-  )
-  "/tournaments/{made.text_at("id")}"
+// Four teams whose matches take a minute. The names of all of its people begin with `name`. It's
+// for `with_server`'s own date, since a search can't replay its requests once the clock is moved.
+fn brisk(name: Str) -> Setup {
+  Setup {
+    name: "{name} cup",
+    start: "2027-03-01T09:00",
+    finish: "2027-03-20T00:00",
+    terms: Terms {
+      match_minutes: 1,
+      rest_minutes: 1,
+      agree_minutes: 2,
+      offer_minutes: 60,
+      reply_minutes: 1,
+    },
+    teams: List.filled_by(4, seed => Team { name: "{name} {seed}", captain: "{name}{seed}" }),
+    referees: ["{name}ref"],
+  }
 }
 
 test "a match's offers are hidden from other captains, and its result is its referee's"
     with scenarios {
   with_server(() => {
-    (olga, rita) = (organizer(), sign_up("rita"))
-    (path, captains, referee) = four_teams(olga, "cup")
-    first = "{path}/matches/1"
+    Cup { olga, captains, referees, path, first, .. } = start_cup(brisk("cup"))
+    (referee, rita) = (referees[0], sign_up("rita"))
     expect offer(captains[0], first, "2027-03-01T10:00", "2027-03-01T11:00").status() == 201
     expect captains[1].get(first).status() == 403 and referee.get(first).status() == 200
     for outsider in [captains[1], referee, olga] {
@@ -1624,20 +1519,20 @@ test "a match's offers are hidden from other captains, and its result is its ref
 // A customer is one tournament's people. This sends each route a request that works, for the next
 // two tests to vary.
 fn set_up_customer(name: Str) -> Customer {
-  olga = organizer()
-  (path, captains, referee) = four_teams(olga, name)
-  spare = duel
-    .replace(`"ann"`, "\"{name}0\"")
-    .replace(`"bo"`, "\"{name}1\"")
-    .replace(`"referees": ["olga"]`, "\"zone\": \"UTC\", \"referees\": [\"{name}2\", \"{name}3\"]")
-    .replace(
-      `"terms"`,
-      `"rounds": [{"round": "final", "start": "2027-03-10", "finish": "2027-03-12"}], "terms"`,
-    )
-  expect olga.delete("/tournaments/{olga.post("/tournaments", spare).text_at("id")}").status()
-    == 204
+  Cup { olga, captains, referees, path, first, .. } = start_cup(brisk(name))
+  referee = referees[0]
+  var spare = Setup {
+    ..far_apart,
+    zone: "UTC",
+    start: "2027-03-02T00:00",
+    finish: "2027-03-20T00:00",
+    referees: ["{name}2", "{name}3"],
+    rounds: [Window { round: "final", start: "2027-03-10", finish: "2027-03-12" }],
+  }
 
-  first = "{path}/matches/1"
+  for seed in 0..2 { spare.teams[seed].captain = "{name}{seed}" }
+  expect olga.delete(path_of(create(olga, spare))).status() == 204
+
   expect referee.put("{path}/referees/{name}ref", `{"away":[]}`).status() == 200
   expect olga.patch(path, `{"finish":"2027-03-21T00:00"}`).status() == 200
   rounds = `{"rounds": [{"round": "final", "start": "2027-03-10", "finish": "2027-03-19"}]}`
@@ -1658,7 +1553,7 @@ fn set_up_customer(name: Str) -> Customer {
   expect accept(captains[3], first, 2, start).status() == 200
 
   // The twin's first match is played but not reported, so the same result is still good for it.
-  twin = "{draw_four(olga, name, "{name} twin")}/matches/1"
+  twin = "{path_of(create(olga, Setup { ..brisk(name), name: "{name} twin" }))}/matches/1"
   next = (time.parse(start) else panic("it's a time")) + 1m
   expect offer(captains[0], twin, time.format(next), "2027-03-02T00:00").status() == 201
   expect accept(captains[3], twin, 1, time.format(next)).status() == 200
@@ -1725,7 +1620,7 @@ test "two tournaments that share their people are played to the end" (seed: u64)
 test "another match's captain can't tell that an offer was made" with scenarios {
   set_time_limit(5m)
   two_worlds.run(with_server, worlds => {
-    (path, captains, _) = four_teams(organizer(), "cup")
+    Cup { captains, path, .. } = start_cup(brisk("cup"))
     outsiders = [captains[1], sign_up("sam"), anonymous()]
     _ = worlds.secretly(
       owner: captains[0],
@@ -1745,7 +1640,8 @@ test "a stranger can't tell that a tournament exists" with scenarios {
   two_worlds.run(with_server, worlds => {
     (olga, _, _, sam) = (organizer(), sign_up("ann"), sign_up("bo"), sign_up("sam"))
     outsiders = [sam, anonymous()]
-    made = worlds.secretly(owner: olga, outsiders: outsiders, () => olga.post("/tournaments", duel))
+    setup = Setup { ..far_apart, start: "2027-03-02T00:00", finish: "2027-03-20T00:00" }
+    made = worlds.secretly(owner: olga, outsiders: outsiders, () => create(olga, setup))
     first = "/tournaments/{made.text_at("id")}/matches/1"
     for outsider in outsiders {
       _ = put_rounds(outsider, "/tournaments/{made.text_at("id")}", [])

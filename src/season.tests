@@ -4,6 +4,7 @@ import json
 import random
 import time
 import server/scenarios { Reply, TestClient, kill, start, wait }
+import ./scenes/setup { Setup, Team, Terms, create, path_of }
 import ./spans { Minute }
 import ./views { MatchView, NegotiationView, TournamentView }
 
@@ -33,17 +34,21 @@ fn is_accepted(reply: Reply) -> Bool {
 }
 
 pub fn Season.add_cup(edit self, captains: [Str], referees: [Str]) {
-  teams = captains.map(name => json.object().put("name", name).put("captain", name).finish())
-  made = @olga.post(
-    "/tournaments",
-    """
-      \{"name": "Cup", "start": "{written(now())}", "finish": "{written(now() + 90)}",
-       "terms": \{"match_minutes": 3, "rest_minutes": 2,
-                 "agree_minutes": 8, "offer_minutes": 6, "reply_minutes": 3},
-       "referees": ["{referees.join(`", "`)}"], "teams": [{teams.join(", ")}]}
-      """,
-  )
-  @cups.push("/tournaments/{made.text_at("id")}")
+  setup = Setup {
+    start: written(now()),
+    finish: written(now() + 90),
+    terms: Terms {
+      match_minutes: 3,
+      rest_minutes: 2,
+      agree_minutes: 8,
+      offer_minutes: 6,
+      reply_minutes: 3,
+    },
+    teams: captains.map(name => Team { name, captain: name }),
+    referees: referees.map(name => copy name),
+  }
+
+  @cups.push(path_of(create(@olga, setup)))
 }
 
 fn Season.client(self, name: Str) -> TestClient { @people.get(name) else panic("they've joined") }
