@@ -7,7 +7,14 @@ import server/access_test { Customer }
 import server/request_search
 import server/scenarios { Reply, TestClient, anonymous, as_user, day, kill, start, wait }
 import server/two_worlds
-import ./scenes/march { Window, local, march, time_until, wait_until, window }
+import ./scenes/march {
+  Period, Window, local, local_period, march, period, time_until, wait_until, window,
+}
+import ./scenes/requests {
+  accept, change_password, decline, extend, is_refused, join_as, log_in, offer, put_away,
+  put_rounds, recommends, recommends_forfeit, report, reserve, rule_default_time, rule_forfeit,
+  withdraw,
+}
 import ./scenes/setup {
   Cup, Setup, Team, Terms, create, dated, far_apart, final_window, first_window, four_teams,
   foxes_team, organizer, owls_in_seoul, owls_team, path_of, sign_up, start_cup,
@@ -49,19 +56,11 @@ test "only an organizer creates a tournament, of distinct teams with real captai
   })
 }
 
-fn join_as(name: Str) -> Reply {
-  anonymous()
-    .post("/join", json.object().put("name", name).put("password", "a long password").finish())
-}
-
 test "an email address is refused as a name" with scenarios {
   in_march(() => {
     reply = join_as("ann@example.com")
     expect reply.status() == 400 and reply.text_at("field") == "name"
-    expect anonymous()
-        .post("/login", "name=ann@example.com&password=a+long+password", :form)
-        .status()
-      == 401
+    expect log_in("ann@example.com", "a long password").status() == 401
     expect join_as("@ann").status() == 200
   })
 }
@@ -83,17 +82,9 @@ test "whoever can join can be made a captain and a referee" (seed: u64) with sce
       })
 
       expect made.text_at("teams.0.captain") == shown
-      expect olga.put("{path}/referees/{name.percent_encode()}", `{"away":[]}`).status() == 200
+      expect put_away(olga, path, name, []).status() == 200
     }
   })
-}
-
-fn log_in(name: Str, password: Str) -> Reply {
-  anonymous().post("/login", json.object().put("name", name).put("password", password).finish())
-}
-
-fn change_password(member: TestClient, from: Str, to: Str) -> Reply {
-  member.post("/password", json.object().put("old_password", from).put("new_password", to).finish())
 }
 
 test "a new password ends the old one and every earlier session, even after a restart"
@@ -129,8 +120,7 @@ test "a change of password that's refused changes nothing" with scenarios {
     expect olga.post("/password", `{"old_password":"olga password"}`).status() == 400
     expect olga.post("/password", `{"new_password":"a better secret"}`).status() == 400
     for weak in ["", "7 chars", "password", "x".repeat(4_097)] {
-      joined =
-        anonymous().post("/join", json.object().put("name", "sam").put("password", weak).finish())
+      joined = join_as("sam", weak)
       expect joined.status() == 400
       expect is_refused(change_password(olga, "olga password", weak), 400, joined.text_at("error"))
     }
@@ -146,7 +136,7 @@ test "a captain who changes their password by a form still speaks for their team
     Cup { owls, foxes, first, .. } = start_cup(far_apart)
     changed =
       owls.post("/password", "old_password=ann+password&new_password=a+better+secret", :form)
-    offered = offer(as_user("ann").with_login(changed), first, "2035-03-05", "2035-03-06")
+    offered = offer(as_user("ann").with_login(changed), first, [local_period("05", "06")])
     expect offered.text_at("offers.0.team") == "Owls"
     expect owls.get(first).status() == 401 and foxes.get(first).status() == 200
   })
@@ -204,7 +194,7 @@ test "a tournament and its bracket are shown only to those who take part" with s
 test "each captain sees times in their team's zone" with scenarios {
   in_march(() => {
     Cup { olga, owls, foxes, path, .. } = start_cup(far_apart)
-    expect olga.get(path).text_at("start") == "2035-03-02T00:00:00+00:00"
+    expect olga.get(path).text_at("start") == march("02T00:00")
     expect owls.get(path).text_at("start") == "2035-03-02T09:00:00+09:00"
     expect foxes.get(path).text_at("start") == "2035-03-01T19:00:00-05:00"
     expect foxes.get(path).text_at("matches.0.deadline") == "2035-03-02T19:00:00-05:00"
@@ -216,53 +206,42 @@ test "two tournaments that share a referee hold different slots" with scenarios 
   in_march(() => {
     (olga, _, _) = (organizer(), sign_up("ann"), sign_up("bo"))
     (first, second) = (create(olga, far_apart), create(olga, far_apart))
-    expect first.text_at("matches.0.hold.start") == "2035-03-19T20:00:00+00:00"
-    expect second.text_at("matches.2.hold.finish") == "2035-03-19T20:00:00+00:00"
+    expect first.text_at("matches.0.hold.start") == march("19T20:00")
+    expect second.text_at("matches.2.hold.finish") == march("19T20:00")
   })
-}
-
-fn offer(captain: TestClient, match_path: Str, start: Str, finish: Str) -> Reply {
-  captain.post(
-    "{match_path}/offers",
-    `{"times":[{"start":"S","finish":"F"}]}`.replace("S", start).replace("F", finish),
-  )
 }
 
 test "an offer is written in one team's zone, and read and declined in the other's" with scenarios {
   in_march(() => {
     Cup { olga, owls, foxes, first, .. } = start_cup(far_apart)
-    expect offer(olga, first, "2035-03-05T09:00", "2035-03-05T12:00").status() == 403
-    expect offer(owls, first, "2035-03-02T08:59", "2035-03-02T12:00").text_at("error")
+    expect offer(olga, first, [local_period("05T09:00", "05T12:00")]).status() == 403
+    expect offer(owls, first, [local_period("02T08:59", "02T12:00")]).text_at("error")
       == "too_early"
-    expect offer(owls, first, "2035-03-05T09:00", "2035-03-05T12:00").status() == 201
+    expect offer(owls, first, [local_period("05T09:00", "05T12:00")]).status() == 201
 
     expect foxes.get(first).text_at("offers.0.times.0.start") == "2035-03-04T19:00:00-05:00"
-    expect foxes.post("{first}/offers/1/decline", "").status() == 200
+    expect decline(foxes, first, 1).status() == 200
     expect olga.get(first).text_at("offers.0.reply.answer") == "declined"
   })
-}
-
-fn accept(captain: TestClient, match_path: Str, number: Int, start: Str) -> Reply {
-  captain.post("{match_path}/offers/{number}/accept", json.object().put("start", start).finish())
 }
 
 test "when both captains accept at once, one time is booked" with scenarios {
   in_march(() => {
     Cup { olga, owls, foxes, first, .. } = start_cup(far_apart)
-    expect offer(owls, first, "2035-03-05T09:00", "2035-03-05T12:00").status() == 201
-    expect offer(foxes, first, "2035-03-06T09:00", "2035-03-06T12:00").status() == 201
+    expect offer(owls, first, [local_period("05T09:00", "05T12:00")]).status() == 201
+    expect offer(foxes, first, [local_period("06T09:00", "06T12:00")]).status() == 201
 
     replies = simulate(only: [], () => tasks.map_index(2, i => {
       if i == 0 {
-        accept(foxes, first, 1, "2035-03-04T20:00")
+        accept(foxes, first, 1, local("04T20:00"))
       } else {
-        accept(owls, first, 2, "2035-03-06T23:00")
+        accept(owls, first, 2, local("06T23:00"))
       }
     }))
 
     expect replies.map(reply => reply.status()).sorted() == [200, 409]
-    agreed = if replies[0].status() == 200 { "2035-03-05T01:00" } else { "2035-03-06T14:00" }
-    expect olga.get(first).text_at("match.booking.start") == "{agreed}:00+00:00"
+    agreed = if replies[0].status() == 200 { "05T01:00" } else { "06T14:00" }
+    expect olga.get(first).text_at("match.booking.start") == march(agreed)
   })
 }
 
@@ -272,38 +251,31 @@ test "when two tournaments want the same referee at once, one gets them" with sc
     other = path_of(create(olga, far_apart))
     firsts = ["{path}/matches/1", "{other}/matches/1"]
     for first in firsts {
-      expect offer(owls, first, "2035-03-05T09:00", "2035-03-05T12:00").status() == 201
+      expect offer(owls, first, [local_period("05T09:00", "05T12:00")]).status() == 201
     }
 
     replies = simulate(
       only: [],
-      () => tasks.map_index(2, i => accept(foxes, firsts[i], 1, "2035-03-04T20:0{i}")),
+      () => tasks.map_index(2, i => accept(foxes, firsts[i], 1, local("04T20:0{i}"))),
     )
     expect replies.map(reply => reply.status()).sorted() == [200, 409]
     expect replies.any(reply => reply.contains("no_referee"))
   })
 }
 
-fn report(referee: TestClient, match_path: Str, winner: Str, finish: Str) -> Reply {
-  referee.post(
-    "{match_path}/result",
-    json.object().put("winner", winner).put("finish", finish).finish(),
-  )
-}
-
 test "two wins take a two-team tournament" with scenarios {
   in_march(() => {
     Cup { olga, owls, foxes, path, .. } = start_cup(far_apart)
-    for (number, date) in [(1, "2035-03-03"), (2, "2035-03-06")] {
+    for (number, date) in [(1, "03"), (2, "06")] {
       game = "{path}/matches/{number}"
-      expect offer(owls, game, "{date}T09:00", "{date}T12:00").status() == 201
-      expect accept(foxes, game, 1, "{date}T01:00:00Z").status() == 200
-      expect report(olga, game, "Foxes", "{date}T02:00").text_at("error") == "bad_finish"
+      expect offer(owls, game, [local_period("{date}T09:00", "{date}T12:00")]).status() == 201
+      expect accept(foxes, game, 1, "2035-03-{date}T01:00:00Z").status() == 200
+      expect report(olga, game, "Foxes", local("{date}T02:00")).text_at("error") == "bad_finish"
 
       wait(3 * day)
-      expect report(foxes, game, "Foxes", "{date}T02:00").status() == 403
-      expect report(olga, game, "Bears", "{date}T02:00").status() == 400
-      expect report(olga, game, "Foxes", "{date}T02:00").text_at("status") == "played"
+      expect report(foxes, game, "Foxes", local("{date}T02:00")).status() == 403
+      expect report(olga, game, "Bears", local("{date}T02:00")).status() == 400
+      expect report(olga, game, "Foxes", local("{date}T02:00")).text_at("status") == "played"
     }
 
     shown = owls.get(path)
@@ -317,51 +289,43 @@ test "a late result doesn't move holds onto a referee's time in another tourname
     Cup { olga, owls, foxes, .. } = start_cup(far_apart)
     other = path_of(create(olga, far_apart))
     first = "{other}/matches/1"
-    expect offer(owls, first, "2035-03-05T09:00", "2035-03-05T12:00").status() == 201
-    expect accept(foxes, first, 1, "2035-03-04T20:00").status() == 200
+    expect offer(owls, first, [local_period("05T09:00", "05T12:00")]).status() == 201
+    expect accept(foxes, first, 1, local("04T20:00")).status() == 200
 
     // That's too late for the final's hold, and the first tournament has all the later slots.
     wait(19 * day)
-    expect report(olga, first, "Foxes", "2035-03-19T17:10").status() == 200
-    expect olga.get(other).text_at("matches.1.hold.start") == "2035-03-19T17:30:00+00:00"
+    expect report(olga, first, "Foxes", local("19T17:10")).status() == 200
+    expect olga.get(other).text_at("matches.1.hold.start") == march("19T17:30")
   })
-}
-
-fn reserve(client: TestClient, match_path: Str, start: Str, channel: Str = "main") -> Reply {
-  client.post(
-    "{match_path}/broadcast",
-    json.object().put("start", start).put("channel", channel).finish(),
-  )
 }
 
 test "a final is reserved before its teams are known, and limits the match before it"
     with scenarios {
   in_march(() => {
     Cup { olga, owls, foxes, first, final, .. } = start_cup(far_apart)
-    expect offer(owls, first, "2035-03-11T09:00", "2035-03-11T12:00").status() == 201
-    expect reserve(owls, final, "2035-03-10T18:00").status() == 403
-    expect reserve(olga, final, "2035-03-10T18:00", "Main").status() == 400
-    expect reserve(olga, final, "2035-03-10T18:00").text_at("status") == "reserved"
+    expect offer(owls, first, [local_period("11T09:00", "11T12:00")]).status() == 201
+    expect reserve(owls, final, local("10T18:00")).status() == 403
+    expect reserve(olga, final, local("10T18:00"), "Main").status() == 400
+    expect reserve(olga, final, local("10T18:00")).text_at("status") == "reserved"
 
-    expect olga.get(first).text_at("latest_finish") == "2035-03-10T17:30:00+00:00"
+    expect olga.get(first).text_at("latest_finish") == march("10T17:30")
     expect accept(foxes, first, 1, "2035-03-11T01:00:00Z").text_at("error") == "too_late"
 
     other = path_of(create(olga, far_apart))
-    expect reserve(olga, "{other}/matches/2", "2035-03-10T18:30").text_at("error")
-      == "channel_taken"
+    expect reserve(olga, "{other}/matches/2", local("10T18:30")).text_at("error") == "channel_taken"
   })
 }
 
 test "captains see how they stand against the requirements" with scenarios {
   in_march(() => {
     Cup { owls, foxes, first, .. } = start_cup(far_apart)
-    expect offer(owls, first, "2035-03-05T09:00", "2035-03-05T12:00").status() == 201
-    again = offer(owls, first, "2035-03-05T10:00", "2035-03-05T13:00")
+    expect offer(owls, first, [local_period("05T09:00", "05T12:00")]).status() == 201
+    again = offer(owls, first, [local_period("05T10:00", "05T13:00")])
     expect again.json_at("conduct.0")
       == `{"team":"Owls","offered_minutes":240,"missed_replies":0,"meets_requirements":true}`
     expect foxes.get(first).text_at("offers.0.reply_due") == "2035-03-01T07:00:00-05:00"
 
-    expect foxes.post("{first}/offers/1/decline", "").status() == 200
+    expect decline(foxes, first, 1).status() == 200
     wait(day)
     expect foxes.get(first).int_at("conduct.1.missed_replies") == 1
   })
@@ -370,32 +334,31 @@ test "captains see how they stand against the requirements" with scenarios {
 test "when the deadline passes, the referee is shown a recommendation" with scenarios {
   in_march(() => {
     Cup { olga, owls, path, first, .. } = start_cup(far_apart)
-    expect offer(owls, first, "2035-03-05T09:00", "2035-03-05T13:00").status() == 201
+    expect offer(owls, first, [local_period("05T09:00", "05T13:00")]).status() == 201
     expect not olga.get(first).contains("recommendation")
 
     wait(2 * day)
     expect olga.get(path).text_at("matches.0.status") == "awaiting_ruling"
-    expect olga.get(first).json_at("recommendation") == `{"ruling":"forfeit","team":"Foxes"}`
+    expect recommends_forfeit(olga.get(first), "Foxes")
   })
 }
 
 test "a referee rules a forfeit, and then a default time" with scenarios {
   in_march(() => {
     Cup { olga, owls, foxes, first, final, .. } = start_cup(far_apart)
-    expect offer(owls, first, "2035-03-05T09:00", "2035-03-05T13:00").status() == 201
+    expect offer(owls, first, [local_period("05T09:00", "05T13:00")]).status() == 201
     wait(2 * day)
-    expect owls.post("{first}/ruling", `{"forfeit":"Foxes"}`).status() == 403
+    expect rule_forfeit(owls, first, "Foxes").status() == 403
     expect olga.post("{first}/ruling", "\{}").status() == 400
-    expect olga.post("{first}/ruling", `{"forfeit":"Owls"}`).text_at("error") == "met_requirements"
-    expect olga.post("{first}/ruling", `{"forfeit":"Foxes"}`).text_at("status") == "forfeited"
+    expect rule_forfeit(olga, first, "Owls").text_at("error") == "met_requirements"
+    expect rule_forfeit(olga, first, "Foxes").text_at("status") == "forfeited"
 
-    expect offer(owls, final, "2035-03-08T09:00", "2035-03-08T13:00").status() == 201
-    expect offer(foxes, final, "2035-03-07T21:00", "2035-03-08T02:00").status() == 201
+    expect offer(owls, final, [local_period("08T09:00", "08T13:00")]).status() == 201
+    expect offer(foxes, final, [local_period("07T21:00", "08T02:00")]).status() == 201
     wait(2 * day)
     start = olga.get(final).text_at("recommendation.start")
-    expect start == "2035-03-08T02:00:00+00:00"
-    expect olga.post("{final}/ruling", json.object().put("default_time", start).finish()).status()
-      == 200
+    expect start == march("08T02:00")
+    expect rule_default_time(olga, final, start).status() == 200
     expect owls.get(final).text_at("match.booking.start") == "2035-03-08T11:00:00+09:00"
   })
 }
@@ -403,33 +366,33 @@ test "a referee rules a forfeit, and then a default time" with scenarios {
 test "organizers extend a tournament and add referees, who say when they're away" with scenarios {
   in_march(() => {
     Cup { olga, owls, path, .. } = start_cup(far_apart)
-    (rita, never_away) = (sign_up("rita"), `{"away":[]}`)
-    expect owls.patch(path, `{"finish":"2035-03-25T00:00"}`).status() == 403
-    expect olga.patch(path, `{"finish":"2035-03-25T00:00"}`).text_at("matches.2.hold.finish")
-      == "2035-03-25T00:00:00+00:00"
+    rita = sign_up("rita")
+    expect extend(owls, path, local("25T00:00")).status() == 403
+    expect extend(olga, path, local("25T00:00")).text_at("matches.2.hold.finish")
+      == march("25T00:00")
 
-    expect rita.put("{path}/referees/rita", never_away).status() == 404
-    expect owls.put("{path}/referees/ann", never_away).status() == 403
-    expect olga.put("{path}/referees/ann", never_away).status() == 400
-    expect olga.put("{path}/referees/rita", never_away).int_at("referees.size") == 2
+    expect put_away(rita, path, "rita", []).status() == 404
+    expect put_away(owls, path, "ann", []).status() == 403
+    expect put_away(olga, path, "ann", []).status() == 400
+    expect put_away(olga, path, "rita", []).int_at("referees.size") == 2
 
-    last_day = `{"away":[{"start":"2035-03-24T00:00","finish":"2035-03-25T00:00"}]}`
-    expect rita.put("{path}/referees/olga", last_day).status() == 403
-    expect rita.put("{path}/referees/rita", last_day).text_at("matches.2.hold.referee") == "olga"
-    expect olga.put("{path}/referees/olga", last_day).text_at("matches.2.hold.finish")
-      == "2035-03-24T00:00:00+00:00"
+    last_day = local_period("24T00:00", "25T00:00")
+    expect put_away(rita, path, "olga", [last_day]).status() == 403
+    expect put_away(rita, path, "rita", [last_day]).text_at("matches.2.hold.referee") == "olga"
+    expect put_away(olga, path, "olga", [last_day]).text_at("matches.2.hold.finish")
+      == march("24T00:00")
   })
 }
 
 test "after a booking is canceled, the captains begin again" with scenarios {
   in_march(() => {
     Cup { olga, owls, foxes, first, .. } = start_cup(far_apart)
-    expect offer(owls, first, "2035-03-05T09:00", "2035-03-05T13:00").status() == 201
-    expect accept(foxes, first, 1, "2035-03-04T20:00").status() == 200
+    expect offer(owls, first, [local_period("05T09:00", "05T13:00")]).status() == 201
+    expect accept(foxes, first, 1, local("04T20:00")).status() == 200
     wait(3 * day)
 
     expect foxes.delete("{first}/booking").status() == 403
-    expect olga.delete("{first}/booking").text_at("deadline") == "2035-03-06T00:00:00+00:00"
+    expect olga.delete("{first}/booking").text_at("deadline") == march("06T00:00")
     expect foxes.get(first).int_at("offers.size") == 0
       and not foxes.get(first).contains("recommendation")
   })
@@ -440,7 +403,7 @@ test "deleting a tournament frees its referees" with scenarios {
     Cup { olga, owls, path, .. } = start_cup(far_apart)
     expect owls.delete(path).status() == 403 and olga.delete(path).status() == 204
     expect olga.get(path).status() == 404
-    expect create(olga, far_apart).text_at("matches.2.hold.finish") == "2035-03-20T00:00:00+00:00"
+    expect create(olga, far_apart).text_at("matches.2.hold.finish") == march("20T00:00")
   })
 }
 
@@ -458,19 +421,15 @@ test "whatever fails, an acknowledged offer is kept and a retry doesn't repeat i
 }
 
 fn keyed_offer(captain: TestClient, match_path: Str, i: Int) -> Reply {
-  offer(
-    captain.with_header("idempotency-key", "key-{i}"),
-    match_path,
-    "2035-03-1{i}T09:00",
-    "2035-03-1{i}T13:00",
-  )
+  keyed = captain.with_header("idempotency-key", "key-{i}")
+  offer(keyed, match_path, [local_period("1{i}T09:00", "1{i}T13:00")])
 }
 
 test "whatever fails, an acceptance and its booking are saved together" with scenarios {
   in_march(() => {
     Cup { owls, foxes, first, .. } = start_cup(far_apart)
-    expect offer(owls, first, "2035-03-05T09:00", "2035-03-05T13:00").status() == 201
-    reply = simulate(() => accept(foxes, first, 1, "2035-03-04T20:00"))
+    expect offer(owls, first, [local_period("05T09:00", "05T13:00")]).status() == 201
+    reply = simulate(() => accept(foxes, first, 1, local("04T20:00")))
 
     shown = owls.get(first)
     is_booked = shown.text_at("match.status") == "agreed"
@@ -479,17 +438,13 @@ test "whatever fails, an acceptance and its booking are saved together" with sce
   })
 }
 
-fn is_refused(reply: Reply, status: Int, code: Str) -> Bool {
-  reply.status() == status and reply.text_at("error") == code
-}
-
 // Both teams offer enough. Foxes owe a reply to offer 1 by 13:00, but a broadcast has ruled it out.
 fn outrun_by_a_broadcast() -> Cup {
   cup = start_cup()
   wait_until("01T01:00")
-  expect offer(cup.owls, cup.first, march("10T18:00"), march("10T22:00")).status() == 201
-  expect offer(cup.foxes, cup.first, march("05T18:00"), march("05T22:00")).status() == 201
-  expect cup.owls.post("{cup.first}/offers/2/decline", "").status() == 200
+  expect offer(cup.owls, cup.first, [period("10T18:00", "10T22:00")]).status() == 201
+  expect offer(cup.foxes, cup.first, [period("05T18:00", "05T22:00")]).status() == 201
+  expect decline(cup.owls, cup.first, 2).status() == 200
   wait_until("01T02:00")
   expect reserve(cup.olga, cup.final, march("08T18:00")).status() == 201
   cup
@@ -508,7 +463,7 @@ test "a captain who said yes in time has replied, though the time was refused" w
     expect not rita.get(first).contains("reply_due")
     if declines_later {
       wait_until("02T09:00")
-      expect foxes.post("{first}/offers/1/decline", "").status() == 200
+      expect decline(foxes, first, 1).status() == 200
     }
 
     wait_until("03T00:00")
@@ -518,9 +473,8 @@ test "a captain who said yes in time has replied, though the time was refused" w
       expect shown.json_at("conduct.{side}.meets_requirements") == "true"
     }
 
-    expect shown.text_at("recommendation.start") == march("05T18:00")
-    expect shown.text_at("recommendation.basis") == "offered_but_declined"
-    expect is_refused(rita.post("{first}/ruling", `{"forfeit":"Foxes"}`), 409, "met_requirements")
+    expect recommends(shown, "05T18:00", "offered_but_declined")
+    expect is_refused(rule_forfeit(rita, first, "Foxes"), 409, "met_requirements")
   })
 }
 
@@ -540,7 +494,7 @@ test "saying yes late, or to a start that wasn't offered, is a missed reply" wit
 
     wait_until("03T00:00")
     expect rita.get(first).int_at("conduct.1.missed_replies") == 1
-    expect rita.get(first).json_at("recommendation") == `{"ruling":"forfeit","team":"Foxes"}`
+    expect recommends_forfeit(rita.get(first), "Foxes")
   })
 }
 
@@ -590,7 +544,7 @@ test "an old offer can't be accepted at less than a reply period's notice" with 
   in_march(() => {
     Cup { owls, foxes, first, .. } = start_cup()
     wait_until("01T01:00")
-    expect offer(owls, first, march("02T18:00"), march("02T22:00")).status() == 201
+    expect offer(owls, first, [period("02T18:00", "02T22:00")]).status() == 201
     wait_until(when)
     before = foxes.get(first).body
     expect is_refused(accept(foxes, first, 1, march("02T18:00")), 409, "short_notice")
@@ -605,7 +559,7 @@ test "short notice after the reply was due saves nothing, so a full disk makes n
     with scenarios {
   in_march(() => {
     Cup { owls, foxes, first, .. } = start_cup()
-    expect offer(owls, first, march("02T18:00"), march("02T22:00")).status() == 201
+    expect offer(owls, first, [period("02T18:00", "02T22:00")]).status() == 201
     wait_until("02T17:00")
     scenarios.set_disk_fault(:full)
     expect is_refused(accept(foxes, first, 1, march("02T18:00")), 409, "short_notice")
@@ -618,7 +572,7 @@ test "an offer can be accepted at any notice until its reply is due" with scenar
   in_march(() => {
     Cup { owls, foxes, first, .. } = start_cup()
     wait_until("01T01:00")
-    expect offer(owls, first, march("01T13:30"), march("01T17:30")).status() == 201
+    expect offer(owls, first, [period("01T13:30", "01T17:30")]).status() == 201
     wait_until(if is_late { "01T13:01" } else { "01T13:00" })
     reply = accept(foxes, first, 1, march("01T13:30"))
     if is_late {
@@ -634,11 +588,11 @@ test "a deadline that was cut short shows it, and no team forfeits on it" with s
     Cup { rita, path, first, .. } = start_cup()
     before = rita.get(first)
     wait_until("01T01:00")
-    mistyped = `{"away":[{"start":"2035-03-01T06:00","finish":"2035-03-30T00:00"}]}`
-    expect rita.put("{path}/referees/rita", mistyped).status() == 200
+    mistyped = local_period("01T06:00", "30T00:00")
+    expect put_away(rita, path, "rita", [mistyped]).status() == 200
     wait_until("01T01:05")
-    expect rita.put("{path}/referees/rita", `{"away":[]}`).status() == 200
-    expect is_refused(rita.post("{first}/ruling", `{"forfeit":"Foxes"}`), 409, "rushed")
+    expect put_away(rita, path, "rita", []).status() == 200
+    expect is_refused(rule_forfeit(rita, first, "Foxes"), 409, "rushed")
 
     shown = rita.get(first)
     expect before.json_at("match.rushed") == "false" and shown.json_at("match.rushed") == "true"
@@ -648,7 +602,7 @@ test "a deadline that was cut short shows it, and no team forfeits on it" with s
     expect rita.get(path).json_at("matches.0.rushed") == "true"
     expect not rita.get(path).json_at("matches.1").contains("rushed")
 
-    ruled = rita.post("{first}/ruling", `{"default_time":"2035-03-01T01:06"}`)
+    ruled = rule_default_time(rita, first, local("01T01:06"))
     expect ruled.text_at("status") == "default_time" and not ruled.contains("rushed")
   })
 }
@@ -674,7 +628,7 @@ test "a broadcast is at risk once its feeder can't finish, until a forfeit saves
   in_march(() => {
     Cup { rita, first, final, .. } = final_at_risk()
     wait_until("08T17:00")
-    expect rita.post("{first}/ruling", `{"forfeit":"Foxes"}`).status() == 200
+    expect rule_forfeit(rita, first, "Foxes").status() == 200
     expect rita.get(final).text_at("match.status") == "reserved"
     wait_until("08T18:30")
     expect rita.get(final).text_at("match.status") == "reserved"
@@ -710,7 +664,7 @@ test "an organizer can't report their own team's match, but its referee can" wit
   in_march(() => {
     Cup { olga, foxes, rita, first, .. } =
       start_cup(Setup { teams: [Team { ..owls_team, captain: "olga" }, foxes_team] })
-    expect offer(olga, first, march("02T18:00"), march("02T22:00")).status() == 201
+    expect offer(olga, first, [period("02T18:00", "02T22:00")]).status() == 201
     expect accept(foxes, first, 1, march("02T18:00")).status() == 200
     wait_until("02T19:00")
     for captain in [olga, foxes] {
@@ -729,15 +683,11 @@ test "an organizer who captains a team can still report another match" with scen
     teams = [Team { name: "Hares", captain: "olga" }] + far_apart.teams
     Cup { olga, captains, first, .. } = start_cup(Setup { ..far_apart, teams, referees: ["rita"] })
     (ann, bo) = (captains[1], captains[2])
-    expect offer(ann, first, "2035-03-03T09:00", "2035-03-03T12:00").status() == 201
+    expect offer(ann, first, [local_period("03T09:00", "03T12:00")]).status() == 201
     expect accept(bo, first, 1, "2035-03-03T01:00:00Z").status() == 200
     wait_until("03T09:00")
-    expect report(olga, first, "Owls", "2035-03-03T02:00").text_at("winner") == "Owls"
+    expect report(olga, first, "Owls", local("03T02:00")).text_at("winner") == "Owls"
   })
-}
-
-fn put_rounds(client: TestClient, path: Str, windows: List<Window>) -> Reply {
-  client.put("{path}/rounds", json.object().put("rounds", windows).finish())
 }
 
 // Gives match 1 these dates, and leaves the final its own.
@@ -781,9 +731,9 @@ test "a match is agreed inside its window, may overrun it, and the next waits fo
   in_march(() => {
     Cup { owls, foxes, rita, first, final, .. } = start_cup(dated)
     wait_until("01T01:00")
-    expect is_refused(offer(owls, first, march("09T22:00"), march("10T02:00")), 409, "too_early")
-    expect is_refused(offer(owls, first, march("11T21:00"), march("12T01:00")), 409, "too_late")
-    expect offer(owls, first, march("11T20:00"), march("12T00:00")).status() == 201
+    expect is_refused(offer(owls, first, [period("09T22:00", "10T02:00")]), 409, "too_early")
+    expect is_refused(offer(owls, first, [period("11T21:00", "12T01:00")]), 409, "too_late")
+    expect offer(owls, first, [period("11T20:00", "12T00:00")]).status() == 201
     wait_until("01T02:00")
     expect accept(foxes, first, 1, march("11T23:00")).status() == 200
 
@@ -800,12 +750,12 @@ test "the reply to an early offer is due a reply period after the captains' time
   in_march(() => {
     Cup { owls, foxes, first, .. } = start_cup(dated)
     wait_until("01T01:00")
-    offered = offer(owls, first, march("11T18:00"), march("11T22:00"))
+    offered = offer(owls, first, [period("11T18:00", "11T22:00")])
     expect offered.json_at("conduct.0.meets_requirements") == "true"
     expect foxes.get(first).text_at("offers.0.reply_due") == march("08T00:00")
 
     wait_until(declined)
-    expect foxes.post("{first}/offers/1/decline", "").status() == 200
+    expect decline(foxes, first, 1).status() == 200
     wait_until("09T12:00")
     expect foxes.get(first).int_at("conduct.1.missed_replies") == missed
   })
@@ -818,14 +768,13 @@ test "a match that has missed its window is rescued by widening that, and not by
     wait_until("09T11:59")
     expect not rita.get(first).contains("recommendation")
     wait_until("09T12:00")
-    expect rita.get(first).text_at("recommendation.start") == march("10T00:00")
-    expect rita.get(first).text_at("recommendation.basis") == "earliest_open"
-    ruled = rita.post("{first}/ruling", `{"default_time":"2035-03-12T18:00"}`)
+    expect recommends(rita.get(first), "10T00:00", "earliest_open")
+    ruled = rule_default_time(rita, first, local("12T18:00"))
     expect is_refused(ruled, 409, "too_late")
 
     wait_until("12T00:00")
     expect rita.get(first).text_at("recommendation.ruling") == "no_room"
-    expect olga.patch(path, `{"finish":"2035-04-05"}`).json_at("rounds")
+    expect extend(olga, path, "2035-04-05").json_at("rounds")
       == json.encode([first_window, final_window])
     expect rita.get(first).text_at("recommendation.ruling") == "no_room"
 
@@ -878,8 +827,8 @@ test "an acceptance at short notice before the reply is due is kept as an attemp
     expect move_first(olga, path, "02T00:00", "12T00:00").text_at("matches.0.deadline")
       == march("09T12:00")
     wait_until("01T01:00")
-    times = [("02T18:00", "02T22:00"), ("11T18:00", "11T22:00")]
-    expect offer_all(owls, first, times).status() == 201
+    times: List<Period> = [period("02T18:00", "02T22:00"), period("11T18:00", "11T22:00")]
+    expect offer(owls, first, times).status() == 201
     expect rita.get(first).text_at("offers.0.reply_due") == march("08T00:00")
 
     wait_until("02T17:00")
@@ -894,7 +843,7 @@ test "moving a window up rushes the deadline for good, and offers still count" w
   in_march(() => {
     Cup { olga, owls, foxes, rita, path, first, .. } = start_cup(dated)
     wait_until("01T01:00")
-    expect offer(owls, first, march("11T18:00"), march("11T22:00")).status() == 201
+    expect offer(owls, first, [period("11T18:00", "11T22:00")]).status() == 201
     wait_until("01T02:00")
     moved = move_first(olga, path, "02T00:00", "04T00:00")
     expect moved.text_at("matches.0.hold.start") == march("03T23:00")
@@ -967,7 +916,7 @@ test "an organizer who captains a team changes the calendar in their team's zone
 test "when an acceptance races a change that rules it out, just one is taken" with scenarios {
   in_march(() => {
     Cup { olga, owls, foxes, path, first, .. } = start_cup(dated)
-    expect offer(owls, first, march("11T18:00"), march("11T22:00")).status() == 201
+    expect offer(owls, first, [period("11T18:00", "11T22:00")]).status() == 201
     replies = simulate(only: [], () => tasks.map_index(2, i => {
       if i == 0 {
         accept(foxes, first, 1, march("11T18:00"))
@@ -998,16 +947,12 @@ test "a window has to hold all of its round's matches" with scenarios {
   })
 }
 
-fn withdraw(captain: TestClient, match_path: Str, number: Int) -> Reply {
-  captain.post("{match_path}/offers/{number}/withdraw", "")
-}
-
 // Owls make offer 1 at 01:00, for the evening of the 5th. Foxes owe a reply by 13:00. Owls are in
 // Seoul.
 fn offered_the_fifth() -> Cup {
   cup = start_cup(Setup { teams: [owls_in_seoul, foxes_team] })
   wait_until("01T01:00")
-  expect offer(cup.owls, cup.first, march("05T18:00"), march("05T22:00")).status() == 201
+  expect offer(cup.owls, cup.first, [period("05T18:00", "05T22:00")]).status() == 201
   cup
 }
 
@@ -1023,7 +968,7 @@ test "a withdrawn offer stays in the list and takes no reply, even after a resta
     wait_until("01T03:00")
     for _ in 0..2 {
       expect is_refused(accept(foxes, first, 1, march("05T18:00")), 409, "withdrawn")
-      expect is_refused(foxes.post("{first}/offers/1/decline", ""), 409, "withdrawn")
+      expect is_refused(decline(foxes, first, 1), 409, "withdrawn")
       expect is_refused(withdraw(owls, first, 1), 409, "withdrawn")
 
       shown = rita.get(first)
@@ -1049,13 +994,13 @@ test "only its own captain withdraws an offer, and not once it's answered" with 
     for official in [rita, olga] {
       reply = withdraw(official, first, 1)
       expect reply.status() == 403
-      expect reply.body == official.post("{first}/offers/1/decline", "").body
+      expect reply.body == decline(official, first, 1).body
     }
 
     expect withdraw(owls, first, 2).status() == 404
     expect rita.get(first).body == before
 
-    expect foxes.post("{first}/offers/1/decline", "").status() == 200
+    expect decline(foxes, first, 1).status() == 200
     expect is_refused(withdraw(owls, first, 1), 409, "answered")
     expect rita.get(first).int_at("conduct.0.offered_minutes") == 240
   })
@@ -1065,7 +1010,7 @@ test "a withdrawal leaves the times that another offer covers" with scenarios {
   in_march(() => {
     Cup { owls, foxes, first, .. } = offered_the_fifth()
     wait_until("01T01:30")
-    second = offer(owls, first, march("05T20:00"), march("05T23:00"))
+    second = offer(owls, first, [period("05T20:00", "05T23:00")])
     expect second.int_at("conduct.0.offered_minutes") == 300
     wait_until("01T02:00")
     expect withdraw(owls, first, 1).int_at("conduct.0.offered_minutes") == 180
@@ -1092,8 +1037,8 @@ test "an offer that was tried can be withdrawn, and keeps its attempt" with scen
   in_march(() => {
     Cup { olga, owls, foxes, rita, path, first, .. } = offered_the_fifth()
     wait_until("01T01:30")
-    away = `{"away":[{"start":"2035-03-05T18:00","finish":"2035-03-05T20:00"}]}`
-    expect olga.put("{path}/referees/rita", away).status() == 200
+    away = local_period("05T18:00", "05T20:00")
+    expect put_away(olga, path, "rita", [away]).status() == 200
     wait_until("01T02:00")
     expect is_refused(accept(foxes, first, 1, march("05T18:00")), 409, "no_referee")
     wait_until("02T00:00")
@@ -1114,14 +1059,14 @@ test "a team that withdraws its offer forfeits, unless it offers again, and then
     wait_until("01T02:00")
     expect withdraw(owls, first, 1).status() == 200
     wait_until("01T03:00")
-    expect offer(foxes, first, march("06T18:00"), march("06T22:00")).status() == 201
+    expect offer(foxes, first, [period("06T18:00", "06T22:00")]).status() == 201
     wait_until("01T04:00")
-    expect owls.post("{first}/offers/2/decline", "").status() == 200
+    expect decline(owls, first, 2).status() == 200
     if offers_again {
       wait_until("01T05:00")
-      expect offer(owls, first, march("05T18:00"), march("05T22:00")).status() == 201
+      expect offer(owls, first, [period("05T18:00", "05T22:00")]).status() == 201
       wait_until("01T06:00")
-      expect foxes.post("{first}/offers/3/decline", "").status() == 200
+      expect decline(foxes, first, 3).status() == 200
     }
 
     wait_until("03T00:00")
@@ -1130,14 +1075,9 @@ test "a team that withdraws its offer forfeits, unless it offers again, and then
       for side in 0..2 { expect shown.int_at("conduct.{side}.offered_minutes") == 240 }
       expect recommends(shown, "06T18:00", "offered_but_declined")
     } else {
-      expect shown.json_at("recommendation") == `{"ruling":"forfeit","team":"Owls"}`
+      expect recommends_forfeit(shown, "Owls")
     }
   })
-}
-
-fn recommends(shown: Reply, start: Str, basis: Str) -> Bool {
-  shown.text_at("recommendation.start") == march(start)
-    and shown.text_at("recommendation.basis") == basis
 }
 
 test "an offer from after the deadline steers the default time until it's withdrawn"
@@ -1145,7 +1085,7 @@ test "an offer from after the deadline steers the default time until it's withdr
   in_march(() => {
     Cup { owls, rita, first, .. } = start_cup()
     wait_until("03T01:00")
-    expect offer(owls, first, march("05T18:00"), march("05T22:00")).status() == 201
+    expect offer(owls, first, [period("05T18:00", "05T22:00")]).status() == 201
     expect recommends(rita.get(first), "05T18:00", "offered")
     wait_until("03T02:00")
     expect withdraw(owls, first, 1).status() == 200
@@ -1157,7 +1097,7 @@ test "an early offer that's withdrawn before the captains' time is owed no reply
   in_march(() => {
     Cup { owls, rita, first, .. } = start_cup(Setup { ..dated, rounds: [first_window] })
     wait_until("01T01:00")
-    expect offer(owls, first, march("11T18:00"), march("11T22:00")).status() == 201
+    expect offer(owls, first, [period("11T18:00", "11T22:00")]).status() == 201
     expect rita.get(first).text_at("offers.0.reply_due") == march("08T00:00")
     wait_until("07T00:00")
     expect withdraw(owls, first, 1).status() == 200
@@ -1209,29 +1149,20 @@ test "whatever fails, an acknowledged withdrawal is kept and can be sent again" 
   })
 }
 
-// Makes one offer of these times in March 2035.
-fn offer_all(captain: TestClient, match_path: Str, times: [(Str, Str)]) -> Reply {
-  periods = times.map(((start, finish)) => period(start, finish))
-  captain.post("{match_path}/offers", "\{\"times\": [{periods.join(", ")}]}")
-}
-
-fn period(start: Str, finish: Str) -> Text {
-  json.object().put("start", march(start)).put("finish", march(finish)).finish()
-}
-
 test "a team that doesn't decline a time that's gone has missed no reply" with scenarios {
   foxes_offer = each(true, false)
   in_march(() => {
     Cup { owls, foxes, rita, first, .. } = start_cup()
     wait_until("01T01:00")
-    offered = offer(owls, first, march("01T02:00"), march("01T06:00"))
+    offered = offer(owls, first, [period("01T02:00", "01T06:00")])
     expect offered.status() == 201 and not offered.contains("reply_due")
     if foxes_offer {
       wait_until("01T09:00")
-      evenings = offer_all(foxes, first, [("05T18:00", "05T22:00"), ("06T18:00", "06T22:00")])
+      evenings =
+        offer(foxes, first, [period("05T18:00", "05T22:00"), period("06T18:00", "06T22:00")])
       expect evenings.status() == 201
       wait_until("01T10:00")
-      expect owls.post("{first}/offers/2/decline", "").status() == 200
+      expect decline(owls, first, 2).status() == 200
     }
 
     wait_until("03T00:00")
@@ -1242,26 +1173,26 @@ test "a team that doesn't decline a time that's gone has missed no reply" with s
       expect shown.json_at("conduct.1")
         == `{"team":"Foxes","offered_minutes":480,"missed_replies":0,"meets_requirements":true}`
       expect recommends(shown, "05T18:00", "offered_but_declined")
-      expect is_refused(rita.post("{first}/ruling", `{"forfeit":"Foxes"}`), 409, "met_requirements")
+      expect is_refused(rule_forfeit(rita, first, "Foxes"), 409, "met_requirements")
     } else {
       expect shown.int_at("conduct.1.missed_replies") == 0
-      expect shown.json_at("recommendation") == `{"ruling":"forfeit","team":"Foxes"}`
+      expect recommends_forfeit(shown, "Foxes")
     }
   })
 }
 
 test "a reply is owed only if an offered match can start after it's due" with scenarios {
-  cases: List<(List<(Str, Str)>, Bool)> = [
-    ([("01T10:00", "01T14:00")], false),
-    ([("01T10:00", "01T14:01")], true),
-    ([("01T02:00", "01T05:00"), ("05T18:00", "05T19:00")], true),
+  cases: List<(List<Period>, Bool)> = [
+    ([period("01T10:00", "01T14:00")], false),
+    ([period("01T10:00", "01T14:01")], true),
+    ([period("01T02:00", "01T05:00"), period("05T18:00", "05T19:00")], true),
   ]
 
   (times, is_owed) = cases[each(0..cases.size)]
   in_march(() => {
     Cup { owls, rita, first, .. } = start_cup()
     wait_until("01T01:00")
-    expect offer_all(owls, first, times).contains("reply_due") == is_owed
+    expect offer(owls, first, times).contains("reply_due") == is_owed
     if is_owed {
       expect rita.get(first).text_at("offers.0.reply_due") == march("01T13:00")
     }
@@ -1276,11 +1207,11 @@ test "an offer that needs no reply can still be accepted, declined or withdrawn"
     Cup { owls, foxes, first, .. } = start_cup()
     wait_until("01T01:00")
     for _ in 0..3 {
-      expect not offer(owls, first, march("01T02:00"), march("01T06:00")).contains("reply_due")
+      expect not offer(owls, first, [period("01T02:00", "01T06:00")]).contains("reply_due")
     }
 
     expect withdraw(owls, first, 1).status() == 200
-    expect foxes.post("{first}/offers/2/decline", "").status() == 200
+    expect decline(foxes, first, 2).status() == 200
     expect accept(foxes, first, 3, march("01T02:00")).text_at("match.status") == "agreed"
   })
 }
@@ -1290,11 +1221,11 @@ test "an offer that needs no reply can still be accepted, declined or withdrawn"
 fn offered_at_the_last_minute() -> Cup {
   cup = start_cup()
   wait_until("01T01:00")
-  expect offer(cup.foxes, cup.first, march("06T18:00"), march("06T21:00")).status() == 201
+  expect offer(cup.foxes, cup.first, [period("06T18:00", "06T21:00")]).status() == 201
   wait_until("01T02:00")
-  expect cup.owls.post("{cup.first}/offers/1/decline", "").status() == 200
+  expect decline(cup.owls, cup.first, 1).status() == 200
   wait_until("02T23:59")
-  expect offer(cup.owls, cup.first, march("05T18:00"), march("05T22:00")).status() == 201
+  expect offer(cup.owls, cup.first, [period("05T18:00", "05T22:00")]).status() == 201
   cup
 }
 
@@ -1303,16 +1234,15 @@ test "an offer that's withdrawn at the deadline wins no forfeit, but the referee
   in_march(() => {
     Cup { owls, rita, first, .. } = offered_at_the_last_minute()
     wait_until("03T00:00")
-    expect rita.get(first).json_at("recommendation") == `{"ruling":"forfeit","team":"Foxes"}`
+    expect recommends_forfeit(rita.get(first), "Foxes")
     expect withdraw(owls, first, 2).status() == 200
 
     shown = rita.get(first)
-    expect shown.text_at("recommendation.ruling") == "default_time"
     expect recommends(shown, "06T18:00", "offered_but_declined")
     expect shown.json_at("conduct.0")
       == `{"team":"Owls","offered_minutes":0,"missed_replies":0,"meets_requirements":true}`
-    expect is_refused(rita.post("{first}/ruling", `{"forfeit":"Owls"}`), 409, "met_requirements")
-    expect rita.post("{first}/ruling", `{"forfeit":"Foxes"}`).text_at("status") == "forfeited"
+    expect is_refused(rule_forfeit(rita, first, "Owls"), 409, "met_requirements")
+    expect rule_forfeit(rita, first, "Foxes").text_at("status") == "forfeited"
   })
 }
 
@@ -1320,13 +1250,13 @@ test "a forfeit is recommended while enough stays on offer, and offering again d
     with scenarios {
   in_march(() => {
     Cup { owls, rita, first, .. } = offered_at_the_last_minute()
-    expect offer(owls, first, march("07T18:00"), march("07T22:00")).status() == 201
+    expect offer(owls, first, [period("07T18:00", "07T22:00")]).status() == 201
     wait_until("03T00:00")
     expect withdraw(owls, first, 2).int_at("conduct.0.offered_minutes") == 240
-    expect rita.get(first).json_at("recommendation") == `{"ruling":"forfeit","team":"Foxes"}`
+    expect recommends_forfeit(rita.get(first), "Foxes")
 
     expect withdraw(owls, first, 3).status() == 200
-    again = offer(owls, first, march("07T18:00"), march("07T22:00"))
+    again = offer(owls, first, [period("07T18:00", "07T22:00")])
     expect again.int_at("conduct.0.offered_minutes") == 0
     expect again.text_at("recommendation.ruling") == "default_time"
     expect recommends(rita.get(first), "07T18:00", "offered")
@@ -1346,7 +1276,7 @@ fn soon_overdue() -> Cup {
   cup = start_cup(Setup { teams: four_teams, rounds: [evening_window] })
   for name in ["ed", "flo", "rob"] { _ = sign_up(name) }
   second = "{cup.path}/matches/2"
-  expect offer(cup.captains[1], second, march("10T17:00"), march("10T18:00")).status() == 201
+  expect offer(cup.captains[1], second, [period("10T17:00", "10T18:00")]).status() == 201
   expect accept(cup.captains[2], second, 1, march("10T17:00")).status() == 200
   expect cup.olga.get(cup.path).text_at("matches.0.hold.start") == march("10T19:00")
   cup
@@ -1354,10 +1284,6 @@ fn soon_overdue() -> Cup {
 
 fn is_still_playable(rita: TestClient, a: Str) -> Bool {
   rita.get("{a}/matches/1").text_at("recommendation.ruling") == "default_time"
-}
-
-fn put_away(client: TestClient, path: Str, name: Str, times: [Text]) -> Reply {
-  client.put("{path}/referees/{name}", "\{\"away\": [{times.join(", ")}]}")
 }
 
 test "a reservation can't take the last time of another tournament's overdue match" with scenarios {
@@ -1408,7 +1334,7 @@ test "a default time may take the last time of another tournament's overdue matc
     Cup { olga, rita, path: a, .. } = soon_overdue()
     b = path_of(create(olga, cup_b))
     wait_until("10T19:00")
-    expect rita.post("{b}/matches/1/ruling", `{"default_time":"2035-03-10T20:00"}`).status() == 200
+    expect rule_default_time(rita, "{b}/matches/1", local("10T20:00")).status() == 200
     expect rita.get("{a}/matches/1").text_at("recommendation.ruling") == "no_room"
   })
 }
@@ -1459,7 +1385,7 @@ test "when a reservation races a cancellation, an overdue match keeps the time t
     Cup { olga, rita, path: a, .. } = soon_overdue()
     (b, c) = (path_of(create(olga, cup_b)), path_of(create(olga, cup_b)))
     wait_until("10T19:00")
-    expect rita.post("{b}/matches/1/ruling", `{"default_time":"2035-03-10T20:00"}`).status() == 200
+    expect rule_default_time(rita, "{b}/matches/1", local("10T20:00")).status() == 200
 
     replies = simulate(only: [], () => tasks.map_index(2, i => {
       if i == 0 {
@@ -1493,24 +1419,26 @@ fn brisk(name: Str) -> Setup {
   }
 }
 
+const an_hour = Period { start: "2027-03-01T10:00", finish: "2027-03-01T11:00" }
+
 test "a match's offers are hidden from other captains, and its result is its referee's"
     with scenarios {
   with_server(() => {
     Cup { olga, captains, referees, path, first, .. } = start_cup(brisk("cup"))
     (referee, rita) = (referees[0], sign_up("rita"))
-    expect offer(captains[0], first, "2027-03-01T10:00", "2027-03-01T11:00").status() == 201
+    expect offer(captains[0], first, [an_hour]).status() == 201
     expect captains[1].get(first).status() == 403 and referee.get(first).status() == 200
     for outsider in [captains[1], referee, olga] {
-      expect offer(outsider, first, "2027-03-01T10:00", "2027-03-01T11:00").status() == 403
+      expect offer(outsider, first, [an_hour]).status() == 403
       expect accept(outsider, first, 1, "2027-03-01T10:00").status() == 403
-      expect outsider.post("{first}/offers/1/decline", "").status() == 403
+      expect decline(outsider, first, 1).status() == 403
       expect withdraw(outsider, first, 1).status() == 403
     }
 
     expect accept(captains[3], first, 1, "2027-03-01T10:00").status() == 200
-    expect olga.put("{path}/referees/rita", `{"away":[]}`).status() == 200
+    expect put_away(olga, path, "rita", []).status() == 200
     wait(day)
-    expect olga.post("{path}/matches/2/ruling", `{"forfeit":"cup 1"}`).status() == 403
+    expect rule_forfeit(olga, "{path}/matches/2", "cup 1").status() == 403
     expect report(rita, first, "cup 0", "2027-03-01T10:01").status() == 403
     expect report(referee, first, "cup 0", "2027-03-01T10:01").status() == 200
   })
@@ -1533,10 +1461,10 @@ fn set_up_customer(name: Str) -> Customer {
   for seed in 0..2 { spare.teams[seed].captain = "{name}{seed}" }
   expect olga.delete(path_of(create(olga, spare))).status() == 204
 
-  expect referee.put("{path}/referees/{name}ref", `{"away":[]}`).status() == 200
-  expect olga.patch(path, `{"finish":"2027-03-21T00:00"}`).status() == 200
-  rounds = `{"rounds": [{"round": "final", "start": "2027-03-10", "finish": "2027-03-19"}]}`
-  expect olga.put("{path}/rounds", rounds).status() == 200
+  expect put_away(referee, path, "{name}ref", []).status() == 200
+  expect extend(olga, path, "2027-03-21T00:00").status() == 200
+  final_dates = Window { round: "final", start: "2027-03-10", finish: "2027-03-19" }
+  expect put_rounds(olga, path, [final_dates]).status() == 200
   for number in [6, 7] {
     expect reserve(olga, "{path}/matches/{number}", "2027-03-1{number}T12:00", name).status() == 201
   }
@@ -1545,26 +1473,27 @@ fn set_up_customer(name: Str) -> Customer {
 
   start = referee.get(first).text_at("earliest_start")
   for _ in 0..3 {
-    expect offer(captains[0], first, start, "2027-03-02T00:00").status() == 201
+    expect offer(captains[0], first, [Period { start, finish: "2027-03-02T00:00" }]).status() == 201
   }
 
-  expect captains[3].post("{first}/offers/1/decline", "").status() == 200
+  expect decline(captains[3], first, 1).status() == 200
   expect withdraw(captains[0], first, 3).status() == 200
   expect accept(captains[3], first, 2, start).status() == 200
 
   // The twin's first match is played but not reported, so the same result is still good for it.
   twin = "{path_of(create(olga, Setup { ..brisk(name), name: "{name} twin" }))}/matches/1"
   next = (time.parse(start) else panic("it's a time")) + 1m
-  expect offer(captains[0], twin, time.format(next), "2027-03-02T00:00").status() == 201
+  expect offer(captains[0], twin, [Period { start: time.format(next), finish: "2027-03-02T00:00" }])
+      .status()
+    == 201
   expect accept(captains[3], twin, 1, time.format(next)).status() == 200
   wait(3m)
   finish = time.format(next + 1m)
   expect report(referee, first, "{name} 0", finish).status() == 200
-  expect referee.post("{path}/matches/2/ruling", json.object().put("forfeit", "{name} 2").finish())
-      .status()
-    == 200
-  expect offer(captains[0], "{path}/matches/3", "2027-03-05T00:00", "2027-03-06T00:00").status()
-    == 201
+  expect rule_forfeit(referee, "{path}/matches/2", "{name} 2").status() == 200
+  expect offer(captains[0], "{path}/matches/3", [
+    Period { start: "2027-03-05T00:00", finish: "2027-03-06T00:00" },
+  ]).status() == 201
 
   // This captain then goes on with the session that their new password began.
   renewed = as_user("{name}1")
@@ -1625,7 +1554,7 @@ test "another match's captain can't tell that an offer was made" with scenarios 
     _ = worlds.secretly(
       owner: captains[0],
       outsiders: outsiders,
-      () => offer(captains[0], "{path}/matches/1", "2027-03-01T10:00", "2027-03-01T11:00"),
+      () => offer(captains[0], "{path}/matches/1", [an_hour]),
     )
     for outsider in outsiders {
       _ = change_password(outsider, "a wrong guess", "a better secret")
@@ -1642,14 +1571,14 @@ test "a stranger can't tell that a tournament exists" with scenarios {
     outsiders = [sam, anonymous()]
     setup = Setup { ..far_apart, start: "2027-03-02T00:00", finish: "2027-03-20T00:00" }
     made = worlds.secretly(owner: olga, outsiders: outsiders, () => create(olga, setup))
-    first = "/tournaments/{made.text_at("id")}/matches/1"
+    first = "{path_of(made)}/matches/1"
     for outsider in outsiders {
-      _ = put_rounds(outsider, "/tournaments/{made.text_at("id")}", [])
+      _ = put_rounds(outsider, path_of(made), [])
       _ = change_password(outsider, "a wrong guess", "a better secret")
       _ = withdraw(outsider, first, 1)
       _ = outsider.delete("{first}/booking")
       _ = reserve(outsider, first, "2027-03-10T18:00")
-      _ = outsider.post("{first}/ruling", `{"forfeit":"Foxes"}`)
+      _ = rule_forfeit(outsider, first, "Foxes")
       _ = report(outsider, first, "Foxes", "2027-03-01T09:00")
     }
 

@@ -4,6 +4,10 @@ import json
 import random
 import time
 import server/scenarios { Reply, TestClient, kill, start, wait }
+import ./scenes/march { Period }
+import ./scenes/requests {
+  accept, decline, extend, offer, put_away, report, reserve, rule_default_time, rule_forfeit,
+}
 import ./scenes/setup { Setup, Team, Terms, create, path_of }
 import ./spans { Minute }
 import ./views { MatchView, NegotiationView, TournamentView }
@@ -21,11 +25,9 @@ fn minute(text: Str) -> Minute { spans.minute_of(time.parse(text) else panic("it
 fn written(at: Minute) -> Text { time.format(spans.moment_of(at)) }
 fn now() -> Minute { spans.minute_of(Clock.now()) }
 
-fn period(start: Minute, length: Int) -> Text {
-  json.object().put("start", written(start)).put("finish", written(start + length)).finish()
+fn period(start: Minute, length: Int) -> Period {
+  Period { start: written(start), finish: written(start + length) }
 }
-
-fn field(name: Str, value: Str) -> Text { json.object().put(name, value).finish() }
 
 // A request may be refused for the state that it finds, but for nothing else.
 fn is_accepted(reply: Reply) -> Bool {
@@ -77,30 +79,26 @@ pub fn Season.act(edit self, edit rng: random.Rng) {
 
   match rng.below(20) {
     0..=5 => @offer(path, game, team, soon, 3 + rng.below(8))
-    6..=9 => if @talks(path).offers.last_where(it => it.team != team) is some(offer) {
-      (verb, body) = if rng.below(2) == 0 {
-        ("accept", field("start", offer.times[0].start))
+    6..=9 => if @talks(path).offers.last_where(it => it.team != team) is some(theirs) {
+      reply = if rng.below(2) == 0 {
+        accept(@client(team), path, theirs.number, theirs.times[0].start)
       } else {
-        ("decline", "")
+        decline(@client(team), path, theirs.number)
       }
 
-      reply = @client(team).post("{path}/offers/{offer.number}/{verb}", body)
       is_attempt = not is_accepted(reply)
         and reply.text_at("error")[..] is "too_early" | "too_late" | "no_referee"
-      tried_at = @talks(path).offers[offer.number - 1].tried_at
-      expect (tried_at is not none) == (is_attempt or offer.tried_at is not none)
+      tried_at = @talks(path).offers[theirs.number - 1].tried_at
+      expect (tried_at is not none) == (is_attempt or theirs.tried_at is not none)
     }
     10..=14 => @officiate(path, shown.referees[0].name, team)
-    15 | 16 => {
-      body = json.object().put("start", written(later)).put("channel", "main").finish()
-      _ = is_accepted(@olga.post("{other}/broadcast", body))
-    }
+    15 | 16 => _ = is_accepted(reserve(@olga, other, written(later)))
     17 => if is_accepted(@olga.delete("{other}/booking")) {
       @offered.retain((key, _) => key.0 != other)
     }
     18 => {
       name = if rng.below(2) == 0 { "rita" } else { "rob" }
-      _ = is_accepted(@olga.put("{cup}/referees/{name}", "\{\"away\": [{period(later, 10)}]}"))
+      _ = is_accepted(put_away(@olga, cup, name, [period(later, 10)]))
     }
     else => {
       kill()
@@ -112,7 +110,7 @@ pub fn Season.act(edit self, edit rng: random.Rng) {
 }
 
 fn Season.offer(edit self, path: Str, game: MatchView, team: Str, from: Minute, length: Int) {
-  reply = @client(team).post("{path}/offers", "\{\"times\": [{period(from, length)}]}")
+  reply = offer(@client(team), path, [period(from, length)])
   if not is_accepted(reply) { return }
   edit minutes = @offered.get_or_insert((path, team), Set())
   if game.status == "negotiating" {
@@ -127,14 +125,13 @@ fn Season.offer(edit self, path: Str, game: MatchView, team: Str, from: Minute, 
 fn Season.officiate(edit self, path: Str, referee: Str, winner: Str) {
   NegotiationView { game, recommendation, .. } = @talks(path)
   if game.booking is some(slot) and minute(slot.start) < now() {
-    body = json.object().put("winner", winner).put("finish", written(now())).finish()
-    expect @client(slot.referee).post("{path}/result", body).text_at("winner") == winner
+    expect report(@client(slot.referee), path, winner, written(now())).text_at("winner") == winner
     @losers[path] = teams_of(game).first_where(it => it != winner) else panic("it has two teams")
   } else if recommendation?.team is some(team) {
-    expect @client(referee).post("{path}/ruling", field("forfeit", team)).status() == 200
+    expect rule_forfeit(@client(referee), path, team).status() == 200
     @losers[path] = team
   } else if recommendation?.start is some(at) {
-    expect @client(referee).post("{path}/ruling", field("default_time", at)).status() == 200
+    expect rule_default_time(@client(referee), path, at).status() == 200
   }
 }
 
@@ -173,7 +170,7 @@ pub fn Season.finish(edit self) {
   for _ in 0..40 {
     for cup in copy @cups {
       shown = @shown(cup)
-      expect @olga.patch(cup, field("finish", written(minute(shown.finish) + 200))).status() == 200
+      expect extend(@olga, cup, written(minute(shown.finish) + 200)).status() == 200
       for game in shown.matches.filter(it => is_pending(it)) {
         path = "{cup}/matches/{game.number}"
         if teams_of(game) is [first, _] {

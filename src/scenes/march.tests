@@ -17,6 +17,17 @@ pub fn time_until(when: Str) -> Duration {
 
 pub fn wait_until(when: Str) { wait(time_until(when)) }
 
+pub data Period { start: Text, finish: Text }
+pub Period is Json
+
+pub fn period(start: Str, finish: Str) -> Period {
+  Period { start: march(start), finish: march(finish) }
+}
+
+pub fn local_period(start: Str, finish: Str) -> Period {
+  Period { start: local(start), finish: local(finish) }
+}
+
 pub data Window { round: Text, start: Text, finish: Text }
 pub Window is Json
 
