@@ -1,23 +1,19 @@
-// These tests run the real server on a simulated network, disk and clock.
+// How a scene runs the real server, on a simulated network, disk and clock. The scenes are in
+// scenes/, by subject.
 import json
 import random
 import tasks
-import time
-import server/access_test { Customer }
-import server/request_search
-import server/scenarios { Reply, TestClient, anonymous, as_user, day, kill, start, wait }
-import server/two_worlds
+import server/scenarios { Reply, TestClient, day, kill, start, wait }
 import ./scenes/march {
   Period, Window, local, local_period, march, period, time_until, wait_until, window,
 }
 import ./scenes/requests {
-  accept, change_password, decline, extend, is_refused, join_as, log_in, offer, put_away,
-  put_rounds, recommends, recommends_forfeit, report, reserve, rule_default_time, rule_forfeit,
-  withdraw,
+  accept, decline, extend, is_refused, offer, put_away, put_rounds, recommends, recommends_forfeit,
+  report, reserve, rule_default_time, rule_forfeit, withdraw,
 }
 import ./scenes/setup {
-  Cup, Setup, Team, Terms, create, dated, far_apart, final_window, first_window, four_teams,
-  foxes_team, organizer, owls_in_seoul, owls_team, path_of, sign_up, start_cup,
+  Cup, Setup, Team, create, dated, far_apart, final_window, first_window, four_teams, foxes_team,
+  organizer, owls_in_seoul, owls_team, path_of, sign_up, start_cup,
 }
 import ./season { Season }
 
@@ -32,173 +28,6 @@ pub fn in_march(scene: fn()) {
   with_server(() => {
     scenarios.move_clock(time_until("01T00:00"))
     scene()
-  })
-}
-
-test "only an organizer creates a tournament, of distinct teams with real captains" with scenarios {
-  in_march(() => {
-    (olga, ann, _) = (organizer(), sign_up("ann"), sign_up("bo"))
-    expect create(ann, far_apart).status() == 403
-    expect create(olga, far_apart).status() == 201
-
-    for (good, bad, field) in [
-      (`"bo"`, `"nobody"`, "teams[1].captain"),
-      (`"bo"`, `"ANN"`, "teams[1].captain"),
-      ("Foxes", "owls", "teams[1].name"),
-      ("Asia/Seoul", "Asia/Atlantis", "teams[0].zone"),
-      ("03-20", "03-02", "finish"),
-      (`["olga"]`, `["ann"]`, "referees[0]"),
-      (`["olga"]`, `["olga", "olga"]`, "referees[1]"),
-    ] {
-      reply = olga.post("/tournaments", json.encode(far_apart).replace(good, bad))
-      expect reply.status() == 400 and reply.text_at("field") == field
-    }
-  })
-}
-
-test "an email address is refused as a name" with scenarios {
-  in_march(() => {
-    reply = join_as("ann@example.com")
-    expect reply.status() == 400 and reply.text_at("field") == "name"
-    expect log_in("ann@example.com", "a long password").status() == 401
-    expect join_as("@ann").status() == 200
-  })
-}
-
-test "whoever can join can be made a captain and a referee" (seed: u64) with scenarios {
-  in_march(() => {
-    var rng = random.new(seed)
-    Cup { olga, path, .. } = start_cup(far_apart)
-    pieces: List<Str> = ["x", "É", "İ", "ß", "7", "🦉", " ", "@", ".", "/", "%", "+", "?", "\""]
-    for size in 1..6 {
-      name = List.filled_by(size, _ => pieces[rng.below(pieces.size)]).join("")
-      joined = join_as(name)
-      if joined.status() is 400 | 409 { continue }
-
-      shown = joined.text_at("name")
-      made = create(olga, Setup {
-        ..far_apart,
-        teams: [Team { ..owls_team, captain: name }, foxes_team],
-      })
-
-      expect made.text_at("teams.0.captain") == shown
-      expect put_away(olga, path, name, []).status() == 200
-    }
-  })
-}
-
-test "a new password ends the old one and every earlier session, even after a restart"
-    with scenarios {
-  in_march(() => {
-    (_, _, earlier) = (sign_up("ann"), sign_up("bo"), [organizer(), organizer()])
-    shown = log_in("olga", "olga password")
-    changed = change_password(earlier[0], "olga password", "a better secret")
-    expect changed.status() == 200
-    expect changed.body == shown.body.replace(shown.text_at("token"), changed.text_at("token"))
-
-    // The server restarts with the old one as ORGANIZER_PASSWORD.
-    for _ in 0..2 {
-      expect create(as_user("olga").with_login(changed), far_apart).status() == 201
-      for session in earlier { expect session.get("/tournaments").status() == 401 }
-      expect log_in("olga", "olga password").status() == 401
-      expect log_in("olga", "a better secret").status() == 200
-      kill()
-      start([])
-    }
-  })
-}
-
-test "a change of password that's refused changes nothing" with scenarios {
-  in_march(() => {
-    (olga, spare) = (organizer(), organizer())
-    expect change_password(anonymous(), "olga password", "a better secret").status() == 401
-    expect is_refused(
-      change_password(olga, "a wrong guess", "a better secret"),
-      403,
-      "bad_password",
-    )
-    expect olga.post("/password", `{"old_password":"olga password"}`).status() == 400
-    expect olga.post("/password", `{"new_password":"a better secret"}`).status() == 400
-    for weak in ["", "7 chars", "password", "x".repeat(4_097)] {
-      joined = join_as("sam", weak)
-      expect joined.status() == 400
-      expect is_refused(change_password(olga, "olga password", weak), 400, joined.text_at("error"))
-    }
-
-    for session in [olga, spare] { expect session.get("/tournaments").status() == 200 }
-    expect log_in("olga", "a better secret").status() == 401
-    expect log_in("olga", "olga password").status() == 200
-  })
-}
-
-test "a captain who changes their password by a form still speaks for their team" with scenarios {
-  in_march(() => {
-    Cup { owls, foxes, first, .. } = start_cup(far_apart)
-    changed =
-      owls.post("/password", "old_password=ann+password&new_password=a+better+secret", :form)
-    offered = offer(as_user("ann").with_login(changed), first, [local_period("05", "06")])
-    expect offered.text_at("offers.0.team") == "Owls"
-    expect owls.get(first).status() == 401 and foxes.get(first).status() == 200
-  })
-}
-
-test "a login that races a change of password leaves no session on the old one" with scenarios {
-  in_march(() => {
-    olga = organizer()
-    replies = simulate(only: [], () => tasks.map_index(2, i => {
-      if i == 0 {
-        change_password(olga, "olga password", "a better secret")
-      } else {
-        log_in("olga", "olga password")
-      }
-    }))
-
-    expect replies[0].status() == 200
-    if replies[1].status() != 401 {
-      expect as_user("thief").with_login(replies[1]).get("/tournaments").status() == 401
-    }
-  })
-}
-
-test "when two sessions change the password at once, just one is taken" with scenarios {
-  in_march(() => {
-    (sessions, secrets) = ([organizer(), organizer()], ["a better secret", "the other secret"])
-    replies = simulate(
-      only: [],
-      () => tasks.map_index(2, i => change_password(sessions[i], "olga password", secrets[i])),
-    )
-    expect replies.count(reply => reply.status() == 200) == 1
-    for i, reply in replies {
-      expect (log_in("olga", secrets[i]).status() == 200) == (reply.status() == 200)
-    }
-  })
-}
-
-test "a tournament and its bracket are shown only to those who take part" with scenarios {
-  in_march(() => {
-    (olga, ann, _, stranger) = (organizer(), sign_up("ann"), sign_up("bo"), sign_up("sam"))
-    id = create(olga, far_apart).text_at("id")
-
-    for client in [olga, ann] {
-      expect client.get("/tournaments").text_at("tournaments.0.id") == id
-      shown = client.get("/tournaments/{id}")
-      expect shown.int_at("matches.size") == 3 and shown.text_at("matches.1.round") == "final"
-      expect shown.text_at("matches.1.sides.1.from") == "loser of match 1"
-    }
-
-    expect stranger.get("/tournaments").int_at("tournaments.size") == 0
-    expect stranger.get("/tournaments/{id}").status() == 404
-  })
-}
-
-test "each captain sees times in their team's zone" with scenarios {
-  in_march(() => {
-    Cup { olga, owls, foxes, path, .. } = start_cup(far_apart)
-    expect olga.get(path).text_at("start") == march("02T00:00")
-    expect owls.get(path).text_at("start") == "2035-03-02T09:00:00+09:00"
-    expect foxes.get(path).text_at("start") == "2035-03-01T19:00:00-05:00"
-    expect foxes.get(path).text_at("matches.0.deadline") == "2035-03-02T19:00:00-05:00"
-    expect foxes.get(path).text_at("finish") == "2035-03-19T20:00:00-04:00"
   })
 }
 
@@ -360,50 +189,6 @@ test "a referee rules a forfeit, and then a default time" with scenarios {
     expect start == march("08T02:00")
     expect rule_default_time(olga, final, start).status() == 200
     expect owls.get(final).text_at("match.booking.start") == "2035-03-08T11:00:00+09:00"
-  })
-}
-
-test "organizers extend a tournament and add referees, who say when they're away" with scenarios {
-  in_march(() => {
-    Cup { olga, owls, path, .. } = start_cup(far_apart)
-    rita = sign_up("rita")
-    expect extend(owls, path, local("25T00:00")).status() == 403
-    expect extend(olga, path, local("25T00:00")).text_at("matches.2.hold.finish")
-      == march("25T00:00")
-
-    expect put_away(rita, path, "rita", []).status() == 404
-    expect put_away(owls, path, "ann", []).status() == 403
-    expect put_away(olga, path, "ann", []).status() == 400
-    expect put_away(olga, path, "rita", []).int_at("referees.size") == 2
-
-    last_day = local_period("24T00:00", "25T00:00")
-    expect put_away(rita, path, "olga", [last_day]).status() == 403
-    expect put_away(rita, path, "rita", [last_day]).text_at("matches.2.hold.referee") == "olga"
-    expect put_away(olga, path, "olga", [last_day]).text_at("matches.2.hold.finish")
-      == march("24T00:00")
-  })
-}
-
-test "after a booking is canceled, the captains begin again" with scenarios {
-  in_march(() => {
-    Cup { olga, owls, foxes, first, .. } = start_cup(far_apart)
-    expect offer(owls, first, [local_period("05T09:00", "05T13:00")]).status() == 201
-    expect accept(foxes, first, 1, local("04T20:00")).status() == 200
-    wait(3 * day)
-
-    expect foxes.delete("{first}/booking").status() == 403
-    expect olga.delete("{first}/booking").text_at("deadline") == march("06T00:00")
-    expect foxes.get(first).int_at("offers.size") == 0
-      and not foxes.get(first).contains("recommendation")
-  })
-}
-
-test "deleting a tournament frees its referees" with scenarios {
-  in_march(() => {
-    Cup { olga, owls, path, .. } = start_cup(far_apart)
-    expect owls.delete(path).status() == 403 and olga.delete(path).status() == 204
-    expect olga.get(path).status() == 404
-    expect create(olga, far_apart).text_at("matches.2.hold.finish") == march("20T00:00")
   })
 }
 
@@ -1400,130 +1185,6 @@ test "when a reservation races a cancellation, an overdue match keeps the time t
   })
 }
 
-// Four teams whose matches take a minute. The names of all of its people begin with `name`. It's
-// for `with_server`'s own date, since a search can't replay its requests once the clock is moved.
-fn brisk(name: Str) -> Setup {
-  Setup {
-    name: "{name} cup",
-    start: "2027-03-01T09:00",
-    finish: "2027-03-20T00:00",
-    terms: Terms {
-      match_minutes: 1,
-      rest_minutes: 1,
-      agree_minutes: 2,
-      offer_minutes: 60,
-      reply_minutes: 1,
-    },
-    teams: List.filled_by(4, seed => Team { name: "{name} {seed}", captain: "{name}{seed}" }),
-    referees: ["{name}ref"],
-  }
-}
-
-const an_hour = Period { start: "2027-03-01T10:00", finish: "2027-03-01T11:00" }
-
-test "a match's offers are hidden from other captains, and its result is its referee's"
-    with scenarios {
-  with_server(() => {
-    Cup { olga, captains, referees, path, first, .. } = start_cup(brisk("cup"))
-    (referee, rita) = (referees[0], sign_up("rita"))
-    expect offer(captains[0], first, [an_hour]).status() == 201
-    expect captains[1].get(first).status() == 403 and referee.get(first).status() == 200
-    for outsider in [captains[1], referee, olga] {
-      expect offer(outsider, first, [an_hour]).status() == 403
-      expect accept(outsider, first, 1, "2027-03-01T10:00").status() == 403
-      expect decline(outsider, first, 1).status() == 403
-      expect withdraw(outsider, first, 1).status() == 403
-    }
-
-    expect accept(captains[3], first, 1, "2027-03-01T10:00").status() == 200
-    expect put_away(olga, path, "rita", []).status() == 200
-    wait(day)
-    expect rule_forfeit(olga, "{path}/matches/2", "cup 1").status() == 403
-    expect report(rita, first, "cup 0", "2027-03-01T10:01").status() == 403
-    expect report(referee, first, "cup 0", "2027-03-01T10:01").status() == 200
-  })
-}
-
-// A customer is one tournament's people. This sends each route a request that works, for the next
-// two tests to vary.
-fn set_up_customer(name: Str) -> Customer {
-  Cup { olga, captains, referees, path, first, .. } = start_cup(brisk(name))
-  referee = referees[0]
-  var spare = Setup {
-    ..far_apart,
-    zone: "UTC",
-    start: "2027-03-02T00:00",
-    finish: "2027-03-20T00:00",
-    referees: ["{name}2", "{name}3"],
-    rounds: [Window { round: "final", start: "2027-03-10", finish: "2027-03-12" }],
-  }
-
-  for seed in 0..2 { spare.teams[seed].captain = "{name}{seed}" }
-  expect olga.delete(path_of(create(olga, spare))).status() == 204
-
-  expect put_away(referee, path, "{name}ref", []).status() == 200
-  expect extend(olga, path, "2027-03-21T00:00").status() == 200
-  final_dates = Window { round: "final", start: "2027-03-10", finish: "2027-03-19" }
-  expect put_rounds(olga, path, [final_dates]).status() == 200
-  for number in [6, 7] {
-    expect reserve(olga, "{path}/matches/{number}", "2027-03-1{number}T12:00", name).status() == 201
-  }
-
-  expect olga.delete("{path}/matches/7/booking").status() == 200
-
-  start = referee.get(first).text_at("earliest_start")
-  for _ in 0..3 {
-    expect offer(captains[0], first, [Period { start, finish: "2027-03-02T00:00" }]).status() == 201
-  }
-
-  expect decline(captains[3], first, 1).status() == 200
-  expect withdraw(captains[0], first, 3).status() == 200
-  expect accept(captains[3], first, 2, start).status() == 200
-
-  // The twin's first match is played but not reported, so the same result is still good for it.
-  twin = "{path_of(create(olga, Setup { ..brisk(name), name: "{name} twin" }))}/matches/1"
-  next = (time.parse(start) else panic("it's a time")) + 1m
-  expect offer(captains[0], twin, [Period { start: time.format(next), finish: "2027-03-02T00:00" }])
-      .status()
-    == 201
-  expect accept(captains[3], twin, 1, time.format(next)).status() == 200
-  wait(3m)
-  finish = time.format(next + 1m)
-  expect report(referee, first, "{name} 0", finish).status() == 200
-  expect rule_forfeit(referee, "{path}/matches/2", "{name} 2").status() == 200
-  expect offer(captains[0], "{path}/matches/3", [
-    Period { start: "2027-03-05T00:00", finish: "2027-03-06T00:00" },
-  ]).status() == 201
-
-  // This captain then goes on with the session that their new password began.
-  renewed = as_user("{name}1")
-    .with_login(change_password(captains[1], "{name}1 password", "{name}1 password"))
-
-  Customer {
-    people: [referee, captains[0], renewed] + captains[2..],
-    staff: [olga],
-    staff_only: [
-      "POST /tournaments",
-      "PATCH DELETE /tournaments/:id",
-      "/tournaments/:id/rounds",
-      "/tournaments/:id/matches/:number/broadcast",
-      "/tournaments/:id/matches/:number/booking",
-    ],
-  }
-}
-
-test "each route keeps tournaments apart" with scenarios {
-  set_time_limit(5m)
-  access_test.run(with_server, set_up_customer)
-}
-
-// This sends thousands of generated requests, and fails if one breaks a rule in state.stet, causes
-// a panic or gets a 500.
-test "no sequence of requests breaks a rule" (seed: request_search.Seed) with scenarios {
-  set_time_limit(5m)
-  request_search.run(with_server, seed, set_up_customer)
-}
-
 test "two tournaments that share their people are played to the end" (seed: u64) with scenarios {
   set_time_limit(5m)
   with_server(() => {
@@ -1543,45 +1204,5 @@ test "two tournaments that share their people are played to the end" (seed: u64)
     }
 
     season.finish()
-  })
-}
-
-test "another match's captain can't tell that an offer was made" with scenarios {
-  set_time_limit(5m)
-  two_worlds.run(with_server, worlds => {
-    Cup { captains, path, .. } = start_cup(brisk("cup"))
-    outsiders = [captains[1], sign_up("sam"), anonymous()]
-    _ = worlds.secretly(
-      owner: captains[0],
-      outsiders: outsiders,
-      () => offer(captains[0], "{path}/matches/1", [an_hour]),
-    )
-    for outsider in outsiders {
-      _ = change_password(outsider, "a wrong guess", "a better secret")
-    }
-
-    worlds.also_get(["{path}/matches/1", "{path}/matches/2"])
-  })
-}
-
-test "a stranger can't tell that a tournament exists" with scenarios {
-  set_time_limit(5m)
-  two_worlds.run(with_server, worlds => {
-    (olga, _, _, sam) = (organizer(), sign_up("ann"), sign_up("bo"), sign_up("sam"))
-    outsiders = [sam, anonymous()]
-    setup = Setup { ..far_apart, start: "2027-03-02T00:00", finish: "2027-03-20T00:00" }
-    made = worlds.secretly(owner: olga, outsiders: outsiders, () => create(olga, setup))
-    first = "{path_of(made)}/matches/1"
-    for outsider in outsiders {
-      _ = put_rounds(outsider, path_of(made), [])
-      _ = change_password(outsider, "a wrong guess", "a better secret")
-      _ = withdraw(outsider, first, 1)
-      _ = outsider.delete("{first}/booking")
-      _ = reserve(outsider, first, "2027-03-10T18:00")
-      _ = rule_forfeit(outsider, first, "Foxes")
-      _ = report(outsider, first, "Foxes", "2027-03-01T09:00")
-    }
-
-    worlds.also_get(["/tournaments?limit=1"])
   })
 }
