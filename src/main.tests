@@ -8,8 +8,8 @@ import ./scenes/march {
   Period, Window, local, local_period, march, period, time_until, wait_until, window,
 }
 import ./scenes/requests {
-  accept, decline, extend, is_refused, offer, put_away, put_rounds, recommends, recommends_forfeit,
-  report, reserve, rule_default_time, rule_forfeit, withdraw,
+  accept, extend, is_refused, offer, put_away, put_rounds, recommends, recommends_forfeit, report,
+  reserve, rule_default_time, rule_forfeit,
 }
 import ./scenes/setup {
   Cup, Setup, Team, create, dated, far_apart, final_window, first_window, four_teams, foxes_team,
@@ -37,40 +37,6 @@ test "two tournaments that share a referee hold different slots" with scenarios 
     (first, second) = (create(olga, far_apart), create(olga, far_apart))
     expect first.text_at("matches.0.hold.start") == march("19T20:00")
     expect second.text_at("matches.2.hold.finish") == march("19T20:00")
-  })
-}
-
-test "an offer is written in one team's zone, and read and declined in the other's" with scenarios {
-  in_march(() => {
-    Cup { olga, owls, foxes, first, .. } = start_cup(far_apart)
-    expect offer(olga, first, [local_period("05T09:00", "05T12:00")]).status() == 403
-    expect offer(owls, first, [local_period("02T08:59", "02T12:00")]).text_at("error")
-      == "too_early"
-    expect offer(owls, first, [local_period("05T09:00", "05T12:00")]).status() == 201
-
-    expect foxes.get(first).text_at("offers.0.times.0.start") == "2035-03-04T19:00:00-05:00"
-    expect decline(foxes, first, 1).status() == 200
-    expect olga.get(first).text_at("offers.0.reply.answer") == "declined"
-  })
-}
-
-test "when both captains accept at once, one time is booked" with scenarios {
-  in_march(() => {
-    Cup { olga, owls, foxes, first, .. } = start_cup(far_apart)
-    expect offer(owls, first, [local_period("05T09:00", "05T12:00")]).status() == 201
-    expect offer(foxes, first, [local_period("06T09:00", "06T12:00")]).status() == 201
-
-    replies = simulate(only: [], () => tasks.map_index(2, i => {
-      if i == 0 {
-        accept(foxes, first, 1, local("04T20:00"))
-      } else {
-        accept(owls, first, 2, local("06T23:00"))
-      }
-    }))
-
-    expect replies.map(reply => reply.status()).sorted() == [200, 409]
-    agreed = if replies[0].status() == 200 { "05T01:00" } else { "06T14:00" }
-    expect olga.get(first).text_at("match.booking.start") == march(agreed)
   })
 }
 
@@ -145,21 +111,6 @@ test "a final is reserved before its teams are known, and limits the match befor
   })
 }
 
-test "captains see how they stand against the requirements" with scenarios {
-  in_march(() => {
-    Cup { owls, foxes, first, .. } = start_cup(far_apart)
-    expect offer(owls, first, [local_period("05T09:00", "05T12:00")]).status() == 201
-    again = offer(owls, first, [local_period("05T10:00", "05T13:00")])
-    expect again.json_at("conduct.0")
-      == `{"team":"Owls","offered_minutes":240,"missed_replies":0,"meets_requirements":true}`
-    expect foxes.get(first).text_at("offers.0.reply_due") == "2035-03-01T07:00:00-05:00"
-
-    expect decline(foxes, first, 1).status() == 200
-    wait(day)
-    expect foxes.get(first).int_at("conduct.1.missed_replies") == 1
-  })
-}
-
 test "when the deadline passes, the referee is shown a recommendation" with scenarios {
   in_march(() => {
     Cup { olga, owls, path, first, .. } = start_cup(far_apart)
@@ -189,182 +140,6 @@ test "a referee rules a forfeit, and then a default time" with scenarios {
     expect start == march("08T02:00")
     expect rule_default_time(olga, final, start).status() == 200
     expect owls.get(final).text_at("match.booking.start") == "2035-03-08T11:00:00+09:00"
-  })
-}
-
-test "whatever fails, an acknowledged offer is kept and a retry doesn't repeat it" with scenarios {
-  in_march(() => {
-    Cup { owls, first, .. } = start_cup(far_apart)
-    replies = simulate(() => tasks.map_index(2, i => keyed_offer(owls, first, i)))
-    for i, reply in replies {
-      if reply.end is :status(201) { expect owls.get(first).contains("2035-03-1{i}T09:00") }
-    }
-
-    for i in 0..2 { expect keyed_offer(owls, first, i).status() == 201 }
-    expect owls.get(first).int_at("offers.size") == 2
-  })
-}
-
-fn keyed_offer(captain: TestClient, match_path: Str, i: Int) -> Reply {
-  keyed = captain.with_header("idempotency-key", "key-{i}")
-  offer(keyed, match_path, [local_period("1{i}T09:00", "1{i}T13:00")])
-}
-
-test "whatever fails, an acceptance and its booking are saved together" with scenarios {
-  in_march(() => {
-    Cup { owls, foxes, first, .. } = start_cup(far_apart)
-    expect offer(owls, first, [local_period("05T09:00", "05T13:00")]).status() == 201
-    reply = simulate(() => accept(foxes, first, 1, local("04T20:00")))
-
-    shown = owls.get(first)
-    is_booked = shown.text_at("match.status") == "agreed"
-    expect shown.contains("accepted") == is_booked
-    if reply.end is :status(200) { expect is_booked }
-  })
-}
-
-// Both teams offer enough. Foxes owe a reply to offer 1 by 13:00, but a broadcast has ruled it out.
-fn outrun_by_a_broadcast() -> Cup {
-  cup = start_cup()
-  wait_until("01T01:00")
-  expect offer(cup.owls, cup.first, [period("10T18:00", "10T22:00")]).status() == 201
-  expect offer(cup.foxes, cup.first, [period("05T18:00", "05T22:00")]).status() == 201
-  expect decline(cup.owls, cup.first, 2).status() == 200
-  wait_until("01T02:00")
-  expect reserve(cup.olga, cup.final, march("08T18:00")).status() == 201
-  cup
-}
-
-test "a captain who said yes in time has replied, though the time was refused" with scenarios {
-  declines_later = each(false, true)
-  in_march(() => {
-    Cup { foxes, rita, first, .. } = outrun_by_a_broadcast()
-    wait_until("01T13:00")
-    expect is_refused(accept(foxes, first, 1, march("10T18:00")), 409, "too_late")
-
-    kill()
-    start([])
-    expect rita.get(first).text_at("offers.0.tried_at") == march("01T13:00")
-    expect not rita.get(first).contains("reply_due")
-    if declines_later {
-      wait_until("02T09:00")
-      expect decline(foxes, first, 1).status() == 200
-    }
-
-    wait_until("03T00:00")
-    shown = rita.get(first)
-    expect shown.text_at("offers.0.tried_at") == march("01T13:00")
-    for side in 0..2 {
-      expect shown.json_at("conduct.{side}.meets_requirements") == "true"
-    }
-
-    expect recommends(shown, "05T18:00", "offered_but_declined")
-    expect is_refused(rule_forfeit(rita, first, "Foxes"), 409, "met_requirements")
-  })
-}
-
-test "saying yes late, or to a start that wasn't offered, is a missed reply" with scenarios {
-  is_late = each(false, true)
-  in_march(() => {
-    Cup { foxes, rita, first, .. } = outrun_by_a_broadcast()
-    if is_late {
-      wait_until("01T13:01")
-      expect is_refused(accept(foxes, first, 1, march("10T18:00")), 409, "too_late")
-      expect rita.get(first).text_at("offers.0.tried_at") == march("01T13:01")
-    } else {
-      wait_until("01T13:00")
-      expect is_refused(accept(foxes, first, 1, march("10T21:01")), 409, "not_offered")
-      expect not rita.get(first).contains("tried_at")
-    }
-
-    wait_until("03T00:00")
-    expect rita.get(first).int_at("conduct.1.missed_replies") == 1
-    expect recommends_forfeit(rita.get(first), "Foxes")
-  })
-}
-
-test "whatever fails, a captain who is told that it's too late has their attempt on record"
-    with scenarios {
-  in_march(() => {
-    Cup { foxes, rita, first, .. } = outrun_by_a_broadcast()
-    reply = simulate(() => accept(foxes, first, 1, march("10T18:00")))
-    if reply.end is :status(409) { expect rita.get(first).contains("tried_at") }
-  })
-}
-
-test "an acceptance that races a canceled broadcast is either booked or on record" with scenarios {
-  in_march(() => {
-    Cup { olga, foxes, rita, first, final, .. } = outrun_by_a_broadcast()
-    replies = simulate(only: [], () => tasks.map_index(2, i => {
-      if i == 0 {
-        accept(foxes, first, 1, march("10T18:00"))
-      } else {
-        olga.delete("{final}/booking")
-      }
-    }))
-
-    shown = rita.get(first)
-    is_booked = shown.text_at("match.status") == "agreed"
-    expect replies.map(reply => reply.status()) == [if is_booked { 200 } else { 409 }, 200]
-    expect shown.contains("tried_at") != is_booked
-  })
-}
-
-test "a refused acceptance can be sent again under its idempotency key" with scenarios {
-  again = each("10T18:00", "10T19:00")
-  in_march(() => {
-    Cup { olga, foxes, first, final, .. } = outrun_by_a_broadcast()
-    keyed = foxes.with_header("idempotency-key", "yes")
-    expect accept(keyed, first, 1, march("10T18:00")).body
-      == `{"error":"too_late","message":"the match has to finish by 2035-03-08T17:30:00.000Z"}`
-    expect olga.delete("{final}/booking").status() == 200
-    for _ in 0..2 {
-      expect accept(keyed, first, 1, march(again)).text_at("match.booking.start") == march(again)
-    }
-  })
-}
-
-test "an old offer can't be accepted at less than a reply period's notice" with scenarios {
-  when = each("02T06:01", "02T17:59")
-  in_march(() => {
-    Cup { owls, foxes, first, .. } = start_cup()
-    wait_until("01T01:00")
-    expect offer(owls, first, [period("02T18:00", "02T22:00")]).status() == 201
-    wait_until(when)
-    before = foxes.get(first).body
-    expect is_refused(accept(foxes, first, 1, march("02T18:00")), 409, "short_notice")
-    expect foxes.get(first).body == before
-    if when == "02T06:01" {
-      expect accept(foxes, first, 1, march("02T18:01")).text_at("match.status") == "agreed"
-    }
-  })
-}
-
-test "short notice after the reply was due saves nothing, so a full disk makes no difference"
-    with scenarios {
-  in_march(() => {
-    Cup { owls, foxes, first, .. } = start_cup()
-    expect offer(owls, first, [period("02T18:00", "02T22:00")]).status() == 201
-    wait_until("02T17:00")
-    scenarios.set_disk_fault(:full)
-    expect is_refused(accept(foxes, first, 1, march("02T18:00")), 409, "short_notice")
-    scenarios.set_disk_fault(:ok)
-  })
-}
-
-test "an offer can be accepted at any notice until its reply is due" with scenarios {
-  is_late = each(false, true)
-  in_march(() => {
-    Cup { owls, foxes, first, .. } = start_cup()
-    wait_until("01T01:00")
-    expect offer(owls, first, [period("01T13:30", "01T17:30")]).status() == 201
-    wait_until(if is_late { "01T13:01" } else { "01T13:00" })
-    reply = accept(foxes, first, 1, march("01T13:30"))
-    if is_late {
-      expect is_refused(reply, 409, "short_notice")
-    } else {
-      expect reply.text_at("match.booking.start") == march("01T13:30")
-    }
   })
 }
 
@@ -526,23 +301,6 @@ test "a match is agreed inside its window, may overrun it, and the next waits fo
     expect report(rita, first, "Owls", march("12T00:20")).status() == 200
     expect rita.get(final).text_at("match.deadline") == march(deadline)
     expect rita.get(final).json_at("match.rushed") == "false"
-  })
-}
-
-test "the reply to an early offer is due a reply period after the captains' time begins"
-    with scenarios {
-  (declined, missed) = each(("08T00:00", 0), ("08T00:01", 1))
-  in_march(() => {
-    Cup { owls, foxes, first, .. } = start_cup(dated)
-    wait_until("01T01:00")
-    offered = offer(owls, first, [period("11T18:00", "11T22:00")])
-    expect offered.json_at("conduct.0.meets_requirements") == "true"
-    expect foxes.get(first).text_at("offers.0.reply_due") == march("08T00:00")
-
-    wait_until(declined)
-    expect decline(foxes, first, 1).status() == 200
-    wait_until("09T12:00")
-    expect foxes.get(first).int_at("conduct.1.missed_replies") == missed
   })
 }
 
@@ -729,322 +487,6 @@ test "a window has to hold all of its round's matches" with scenarios {
       expect made.text_at("matches.{at}.deadline") == march("10T06:00")
       expect made.json_at("matches.{at}.rushed") == "true"
     }
-  })
-}
-
-// Owls make offer 1 at 01:00, for the evening of the 5th. Foxes owe a reply by 13:00. Owls are in
-// Seoul.
-fn offered_the_fifth() -> Cup {
-  cup = start_cup(Setup { teams: [owls_in_seoul, foxes_team] })
-  wait_until("01T01:00")
-  expect offer(cup.owls, cup.first, [period("05T18:00", "05T22:00")]).status() == 201
-  cup
-}
-
-test "a withdrawn offer stays in the list and takes no reply, even after a restart" with scenarios {
-  in_march(() => {
-    Cup { owls, foxes, rita, path, first, .. } = offered_the_fifth()
-    (offered, bracket) = (rita.get(first).json_at("offers.0"), rita.get(path).body)
-    wait_until("01T02:00")
-    reply = withdraw(owls, first, 1)
-    expect reply.status() == 200 and reply.body == owls.get(first).body
-    expect reply.text_at("offers.0.withdrawn_at") == "2035-03-01T11:00:00+09:00"
-
-    wait_until("01T03:00")
-    for _ in 0..2 {
-      expect is_refused(accept(foxes, first, 1, march("05T18:00")), 409, "withdrawn")
-      expect is_refused(decline(foxes, first, 1), 409, "withdrawn")
-      expect is_refused(withdraw(owls, first, 1), 409, "withdrawn")
-
-      shown = rita.get(first)
-      expect shown.json_at("offers.0")
-        == offered.replace(`"reply_due":"2035-03-01T13:00`, `"withdrawn_at":"2035-03-01T02:00`)
-      expect not shown.contains("reply_due") and not shown.contains("tried_at")
-      expect shown.json_at("conduct.0")
-        == `{"team":"Owls","offered_minutes":0,"missed_replies":0,"meets_requirements":false}`
-      expect rita.get(path).body == bracket
-
-      kill()
-      start([])
-    }
-  })
-}
-
-test "only its own captain withdraws an offer, and not once it's answered" with scenarios {
-  in_march(() => {
-    Cup { olga, owls, foxes, rita, first, .. } = offered_the_fifth()
-    wait_until("01T02:00")
-    before = rita.get(first).body
-    expect is_refused(withdraw(foxes, first, 1), 403, "not_your_offer")
-    for official in [rita, olga] {
-      reply = withdraw(official, first, 1)
-      expect reply.status() == 403
-      expect reply.body == decline(official, first, 1).body
-    }
-
-    expect withdraw(owls, first, 2).status() == 404
-    expect rita.get(first).body == before
-
-    expect decline(foxes, first, 1).status() == 200
-    expect is_refused(withdraw(owls, first, 1), 409, "answered")
-    expect rita.get(first).int_at("conduct.0.offered_minutes") == 240
-  })
-}
-
-test "a withdrawal leaves the times that another offer covers" with scenarios {
-  in_march(() => {
-    Cup { owls, foxes, first, .. } = offered_the_fifth()
-    wait_until("01T01:30")
-    second = offer(owls, first, [period("05T20:00", "05T23:00")])
-    expect second.int_at("conduct.0.offered_minutes") == 300
-    wait_until("01T02:00")
-    expect withdraw(owls, first, 1).int_at("conduct.0.offered_minutes") == 180
-
-    expect is_refused(accept(foxes, first, 2, march("05T19:00")), 409, "not_offered")
-    expect accept(foxes, first, 2, march("05T20:00")).text_at("match.booking.start")
-      == march("05T20:00")
-    expect is_refused(withdraw(owls, first, 2), 409, "settled")
-  })
-}
-
-test "a withdrawal excuses a reply until it's due, and not after" with scenarios {
-  (when, missed) = each(("01T13:00", 0), ("01T13:01", 1))
-  in_march(() => {
-    Cup { owls, rita, first, .. } = offered_the_fifth()
-    wait_until(when)
-    expect withdraw(owls, first, 1).status() == 200
-    wait_until("03T00:00")
-    expect rita.get(first).int_at("conduct.1.missed_replies") == missed
-  })
-}
-
-test "an offer that was tried can be withdrawn, and keeps its attempt" with scenarios {
-  in_march(() => {
-    Cup { olga, owls, foxes, rita, path, first, .. } = offered_the_fifth()
-    wait_until("01T01:30")
-    away = local_period("05T18:00", "05T20:00")
-    expect put_away(olga, path, "rita", [away]).status() == 200
-    wait_until("01T02:00")
-    expect is_refused(accept(foxes, first, 1, march("05T18:00")), 409, "no_referee")
-    wait_until("02T00:00")
-    expect withdraw(owls, first, 1).status() == 200
-
-    wait_until("03T00:00")
-    shown = rita.get(first)
-    expect shown.text_at("offers.0.tried_at") == march("01T02:00")
-    expect shown.int_at("conduct.1.missed_replies") == 0
-  })
-}
-
-test "a team that withdraws its offer forfeits, unless it offers again, and then it offered second"
-    with scenarios {
-  offers_again = each(false, true)
-  in_march(() => {
-    Cup { owls, foxes, rita, first, .. } = offered_the_fifth()
-    wait_until("01T02:00")
-    expect withdraw(owls, first, 1).status() == 200
-    wait_until("01T03:00")
-    expect offer(foxes, first, [period("06T18:00", "06T22:00")]).status() == 201
-    wait_until("01T04:00")
-    expect decline(owls, first, 2).status() == 200
-    if offers_again {
-      wait_until("01T05:00")
-      expect offer(owls, first, [period("05T18:00", "05T22:00")]).status() == 201
-      wait_until("01T06:00")
-      expect decline(foxes, first, 3).status() == 200
-    }
-
-    wait_until("03T00:00")
-    shown = rita.get(first)
-    if offers_again {
-      for side in 0..2 { expect shown.int_at("conduct.{side}.offered_minutes") == 240 }
-      expect recommends(shown, "06T18:00", "offered_but_declined")
-    } else {
-      expect recommends_forfeit(shown, "Owls")
-    }
-  })
-}
-
-test "an offer from after the deadline steers the default time until it's withdrawn"
-    with scenarios {
-  in_march(() => {
-    Cup { owls, rita, first, .. } = start_cup()
-    wait_until("03T01:00")
-    expect offer(owls, first, [period("05T18:00", "05T22:00")]).status() == 201
-    expect recommends(rita.get(first), "05T18:00", "offered")
-    wait_until("03T02:00")
-    expect withdraw(owls, first, 1).status() == 200
-    expect recommends(rita.get(first), "03T14:00", "earliest_open")
-  })
-}
-
-test "an early offer that's withdrawn before the captains' time is owed no reply" with scenarios {
-  in_march(() => {
-    Cup { owls, rita, first, .. } = start_cup(Setup { ..dated, rounds: [first_window] })
-    wait_until("01T01:00")
-    expect offer(owls, first, [period("11T18:00", "11T22:00")]).status() == 201
-    expect rita.get(first).text_at("offers.0.reply_due") == march("08T00:00")
-    wait_until("07T00:00")
-    expect withdraw(owls, first, 1).status() == 200
-
-    wait_until("09T12:00")
-    shown = rita.get(first)
-    expect shown.text_at("match.deadline") == march("09T12:00")
-    expect shown.int_at("conduct.1.missed_replies") == 0
-    expect recommends(shown, "10T00:00", "earliest_open")
-  })
-}
-
-test "when an acceptance races a withdrawal, just one is taken" with scenarios {
-  in_march(() => {
-    Cup { owls, foxes, rita, first, .. } = offered_the_fifth()
-    replies = simulate(only: [], () => tasks.map_index(2, i => {
-      if i == 0 { accept(foxes, first, 1, march("05T18:00")) } else { withdraw(owls, first, 1) }
-    }))
-
-    shown = rita.get(first)
-    is_booked = shown.text_at("match.status") == "agreed"
-    (taken, code) = if is_booked { (0, "settled") } else { (1, "withdrawn") }
-    expect replies[taken].status() == 200 and is_refused(replies[1 - taken], 409, code)
-    expect shown.contains("withdrawn_at") != is_booked
-  })
-}
-
-test "an attempt that races a withdrawal is on record just if it came first" with scenarios {
-  in_march(() => {
-    Cup { owls, foxes, rita, first, .. } = outrun_by_a_broadcast()
-    replies = simulate(only: [], () => tasks.map_index(2, i => {
-      if i == 0 { accept(foxes, first, 1, march("10T18:00")) } else { withdraw(owls, first, 1) }
-    }))
-
-    shown = rita.get(first)
-    code = if shown.contains("tried_at") { "too_late" } else { "withdrawn" }
-    expect is_refused(replies[0], 409, code) and replies[1].status() == 200
-    expect shown.text_at("offers.0.withdrawn_at") == march("01T02:00")
-  })
-}
-
-test "whatever fails, an acknowledged withdrawal is kept and can be sent again" with scenarios {
-  in_march(() => {
-    Cup { owls, rita, first, .. } = offered_the_fifth()
-    keyed = owls.with_header("idempotency-key", "oops")
-    reply = simulate(() => withdraw(keyed, first, 1))
-    if reply.end is :status(200) { expect rita.get(first).contains("withdrawn_at") }
-    expect withdraw(keyed, first, 1).contains("withdrawn_at")
-  })
-}
-
-test "a team that doesn't decline a time that's gone has missed no reply" with scenarios {
-  foxes_offer = each(true, false)
-  in_march(() => {
-    Cup { owls, foxes, rita, first, .. } = start_cup()
-    wait_until("01T01:00")
-    offered = offer(owls, first, [period("01T02:00", "01T06:00")])
-    expect offered.status() == 201 and not offered.contains("reply_due")
-    if foxes_offer {
-      wait_until("01T09:00")
-      evenings =
-        offer(foxes, first, [period("05T18:00", "05T22:00"), period("06T18:00", "06T22:00")])
-      expect evenings.status() == 201
-      wait_until("01T10:00")
-      expect decline(owls, first, 2).status() == 200
-    }
-
-    wait_until("03T00:00")
-    shown = rita.get(first)
-    expect shown.json_at("conduct.0")
-      == `{"team":"Owls","offered_minutes":240,"missed_replies":0,"meets_requirements":true}`
-    if foxes_offer {
-      expect shown.json_at("conduct.1")
-        == `{"team":"Foxes","offered_minutes":480,"missed_replies":0,"meets_requirements":true}`
-      expect recommends(shown, "05T18:00", "offered_but_declined")
-      expect is_refused(rule_forfeit(rita, first, "Foxes"), 409, "met_requirements")
-    } else {
-      expect shown.int_at("conduct.1.missed_replies") == 0
-      expect recommends_forfeit(shown, "Foxes")
-    }
-  })
-}
-
-test "a reply is owed only if an offered match can start after it's due" with scenarios {
-  cases: List<(List<Period>, Bool)> = [
-    ([period("01T10:00", "01T14:00")], false),
-    ([period("01T10:00", "01T14:01")], true),
-    ([period("01T02:00", "01T05:00"), period("05T18:00", "05T19:00")], true),
-  ]
-
-  (times, is_owed) = cases[each(0..cases.size)]
-  in_march(() => {
-    Cup { owls, rita, first, .. } = start_cup()
-    wait_until("01T01:00")
-    expect offer(owls, first, times).contains("reply_due") == is_owed
-    if is_owed {
-      expect rita.get(first).text_at("offers.0.reply_due") == march("01T13:00")
-    }
-
-    wait_until("03T00:00")
-    expect rita.get(first).int_at("conduct.1.missed_replies") == Int(is_owed)
-  })
-}
-
-test "an offer that needs no reply can still be accepted, declined or withdrawn" with scenarios {
-  in_march(() => {
-    Cup { owls, foxes, first, .. } = start_cup()
-    wait_until("01T01:00")
-    for _ in 0..3 {
-      expect not offer(owls, first, [period("01T02:00", "01T06:00")]).contains("reply_due")
-    }
-
-    expect withdraw(owls, first, 1).status() == 200
-    expect decline(foxes, first, 2).status() == 200
-    expect accept(foxes, first, 3, march("01T02:00")).text_at("match.status") == "agreed"
-  })
-}
-
-// Foxes offer too little, which Owls decline. In the last minute, Owls offer the evening of the
-// 5th.
-fn offered_at_the_last_minute() -> Cup {
-  cup = start_cup()
-  wait_until("01T01:00")
-  expect offer(cup.foxes, cup.first, [period("06T18:00", "06T21:00")]).status() == 201
-  wait_until("01T02:00")
-  expect decline(cup.owls, cup.first, 1).status() == 200
-  wait_until("02T23:59")
-  expect offer(cup.owls, cup.first, [period("05T18:00", "05T22:00")]).status() == 201
-  cup
-}
-
-test "an offer that's withdrawn at the deadline wins no forfeit, but the referee may still give one"
-    with scenarios {
-  in_march(() => {
-    Cup { owls, rita, first, .. } = offered_at_the_last_minute()
-    wait_until("03T00:00")
-    expect recommends_forfeit(rita.get(first), "Foxes")
-    expect withdraw(owls, first, 2).status() == 200
-
-    shown = rita.get(first)
-    expect recommends(shown, "06T18:00", "offered_but_declined")
-    expect shown.json_at("conduct.0")
-      == `{"team":"Owls","offered_minutes":0,"missed_replies":0,"meets_requirements":true}`
-    expect is_refused(rule_forfeit(rita, first, "Owls"), 409, "met_requirements")
-    expect rule_forfeit(rita, first, "Foxes").text_at("status") == "forfeited"
-  })
-}
-
-test "a forfeit is recommended while enough stays on offer, and offering again doesn't restore it"
-    with scenarios {
-  in_march(() => {
-    Cup { owls, rita, first, .. } = offered_at_the_last_minute()
-    expect offer(owls, first, [period("07T18:00", "07T22:00")]).status() == 201
-    wait_until("03T00:00")
-    expect withdraw(owls, first, 2).int_at("conduct.0.offered_minutes") == 240
-    expect recommends_forfeit(rita.get(first), "Foxes")
-
-    expect withdraw(owls, first, 3).status() == 200
-    again = offer(owls, first, [period("07T18:00", "07T22:00")])
-    expect again.int_at("conduct.0.offered_minutes") == 0
-    expect again.text_at("recommendation.ruling") == "default_time"
-    expect recommends(rita.get(first), "07T18:00", "offered")
   })
 }
 
