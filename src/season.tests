@@ -4,16 +4,17 @@ import json
 import random
 import time
 import server/scenarios { Reply, TestClient, kill, start, wait }
+import ./main { with_server }
 import ./scenes/march { Period }
 import ./scenes/requests {
   accept, decline, extend, offer, put_away, report, reserve, rule_default_time, rule_forfeit,
 }
-import ./scenes/setup { Setup, Team, Terms, create, path_of }
+import ./scenes/setup { Setup, Team, Terms, create, organizer, path_of, sign_up }
 import ./spans { Minute }
 import ./views { MatchView, NegotiationView, TournamentView }
 
 // Teams are named after their captains. A match takes 3 minutes, and a rest 2.
-pub data Season {
+data Season {
   olga: TestClient,
   people: Map<Text, TestClient>,
   cups: List<Text> = [],
@@ -35,7 +36,7 @@ fn is_accepted(reply: Reply) -> Bool {
   reply.status() != 409
 }
 
-pub fn Season.add_cup(edit self, captains: [Str], referees: [Str]) {
+fn Season.add_cup(edit self, captains: [Str], referees: [Str]) {
   setup = Setup {
     start: written(now()),
     finish: written(now() + 90),
@@ -68,7 +69,7 @@ fn teams_of(game: MatchView) -> List<Text> { game.sides.filter_map(side => side.
 fn is_pending(game: MatchView) -> Bool { game.winner is none and game.status != "not_needed" }
 
 // Sends one request that a user might, about a match that's still to be played.
-pub fn Season.act(edit self, edit rng: random.Rng) {
+fn Season.act(edit self, edit rng: random.Rng) {
   cup = copy @cups[rng.below(@cups.size)]
   shown = @shown(cup)
   pending = shown.matches.filter(game => is_pending(game))
@@ -135,7 +136,7 @@ fn Season.officiate(edit self, path: Str, referee: Str, winner: Str) {
   }
 }
 
-pub fn Season.check(self) {
+fn Season.check(self) {
   var taken = Set<(Text, Minute)>()  // by referee or channel
   for cup in @cups {
     shown = @shown(cup)
@@ -166,7 +167,7 @@ pub fn Season.check(self) {
 
 // Whatever has gone before, the referees can bring it to an end, given more time and no overdue
 // reservations.
-pub fn Season.finish(edit self) {
+fn Season.finish(edit self) {
   for _ in 0..40 {
     for cup in copy @cups {
       shown = @shown(cup)
@@ -187,4 +188,26 @@ pub fn Season.finish(edit self) {
   }
 
   panic("a tournament is stuck")
+}
+
+test "two tournaments that share their people are played to the end" (seed: u64) with scenarios {
+  set_time_limit(5m)
+  with_server(() => {
+    var rng = random.new(seed)
+    names: List<Str> = ["ann", "bo", "cy", "di", "rita", "rob"]
+    var season = Season {
+      olga: organizer(),
+      people: Map.of(names, name => (copy name, sign_up(name))),
+    }
+
+    season.add_cup(names[..4], ["rita"])
+    season.add_cup(names[1..3 + rng.below(2)], ["rob", "rita"])
+    for _ in 0..40 {
+      for _ in 0..3 { season.act(edit rng) }
+      season.check()
+      wait(rng.below(4) * 1m)
+    }
+
+    season.finish()
+  })
 }
