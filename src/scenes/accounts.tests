@@ -126,3 +126,16 @@ test "when two sessions change the password at once, just one is taken" with sce
     }
   })
 }
+
+test "logging out ends just that session, even after a restart" with scenarios {
+  in_march(() => {
+    Cup { owls, path, .. } = start_cup()
+    other = as_user("ann").with_login(log_in("ann", "ann password"))
+    expect owls.post("/logout", "").status() == 204
+    for _ in 0..2 {
+      expect owls.get(path).status() == 401 and other.get(path).status() == 200
+      kill()
+      start([])
+    }
+  })
+}

@@ -1,8 +1,8 @@
 // Reserving a match, and what puts its broadcast at risk.
 import server/scenarios
 import /src/main { in_march }
-import ./march { local, local_period, march, wait_until }
-import ./requests { accept, is_refused, offer, reserve, rule_forfeit }
+import ./march { local, local_period, march, period, wait_until }
+import ./requests { accept, is_refused, offer, report, reserve, rule_forfeit }
 import ./setup { Cup, Setup, create, dated, far_apart, path_of, start_cup }
 
 test "a final is reserved before its teams are known, and limits the match before it"
@@ -31,6 +31,33 @@ test "a broadcast has to be in its window, and follow the rounds before it in th
     expect is_refused(reserve(olga, final, march("18T23:01")), 409, "too_late")
     expect is_refused(reserve(olga, decider, march("17T01:29")), 409, "too_early")
     expect reserve(olga, decider, march("18T18:00")).text_at("status") == "reserved"
+  })
+}
+
+test "a finish that cuts into the rest before a broadcast hands that match to its captains"
+    with scenarios {
+  finish = each("05T19:30", "05T19:31")
+  in_march(() => {
+    Cup { olga, owls, foxes, rita, first, final, .. } = start_cup()
+    expect reserve(olga, final, march("05T20:00")).status() == 201
+    expect offer(owls, first, [period("05T18:00", "05T19:00")]).status() == 201
+    expect accept(foxes, first, 1, march("05T18:00")).status() == 200
+    wait_until("05T19:45")
+    expect report(rita, first, "owls", march(finish)).text_at("winner") == "Owls"
+
+    shown = rita.get(final)
+    if finish == "05T19:30" {
+      expect shown.text_at("match.status") == "reserved"
+      expect shown.json_at("match.lost_broadcast") == "false"
+    } else {
+      expect shown.text_at("match.status") == "negotiating"
+      expect shown.json_at("match.lost_broadcast") == "true" and not shown.contains("channel")
+      expect shown.text_at("match.hold.start") == march("29T21:30")
+      expect shown.text_at("match.deadline") == march("07T19:45")
+      expect shown.json_at("match.rushed") == "false"
+    }
+
+    expect is_refused(report(rita, first, "Owls", march(finish)), 409, "not_booked")
   })
 }
 

@@ -1,10 +1,11 @@
 // Offering times, and accepting them with enough notice.
+import json
 import tasks
 import server/scenarios { Reply, TestClient, day, wait }
 import /src/main { in_march }
 import ./march { local, local_period, march, period, wait_until }
-import ./requests { accept, decline, is_refused, offer }
-import ./setup { Cup, far_apart, start_cup }
+import ./requests { accept, decline, is_refused, offer, put_away }
+import ./setup { Cup, Setup, far_apart, start_cup }
 
 test "an offer is written in one team's zone, and read and declined in the other's" with scenarios {
   in_march(() => {
@@ -32,6 +33,36 @@ test "captains see how they stand against the requirements" with scenarios {
     expect decline(foxes, first, 1).status() == 200
     wait(day)
     expect foxes.get(first).int_at("conduct.1.missed_replies") == 1
+  })
+}
+
+test "a booking gets the least busy referee, and absences that touch count as one" with scenarios {
+  rob_is_away = each(false, true)
+  in_march(() => {
+    Cup { olga, owls, foxes, referees, path, first, .. } =
+      start_cup(Setup { referees: ["rita", "rob"] })
+    for at in 0..3 {
+      expect olga.get(path).text_at("matches.{at}.hold.referee") == "rita"
+    }
+
+    if rob_is_away {
+      shown = put_away(referees[1], path, "rob", [
+        period("22T00:00", "23T00:00"),
+        period("20T00:00", "21T00:00"),
+        period("21T00:00", "21T12:00"),
+        period("24T00:00", "25T00:00"),
+      ])
+
+      expect shown.json_at("referees.1.away") == json.encode([
+        period("20T00:00", "21T12:00"),
+        period("22T00:00", "23T00:00"),
+        period("24T00:00", "25T00:00"),
+      ])
+    }
+
+    expect offer(owls, first, [period("05T18:00", "05T22:00")]).status() == 201
+    expect accept(foxes, first, 1, march("05T18:00")).text_at("match.booking.referee")
+      == if rob_is_away { "rita" } else { "rob" }
   })
 }
 

@@ -1,11 +1,11 @@
 // Tournaments that share a referee, and the last times of their overdue matches.
 import json
 import tasks
-import server/scenarios { TestClient, day, wait }
+import server/scenarios { Reply, TestClient, day, wait }
 import /src/main { in_march }
 import ./march { Window, local, local_period, march, period, wait_until, window }
 import ./requests {
-  accept, is_refused, offer, put_away, put_rounds, report, reserve, rule_default_time,
+  accept, extend, is_refused, offer, put_away, put_rounds, report, reserve, rule_default_time,
 }
 import ./setup {
   Cup, Setup, Team, create, far_apart, four_teams, foxes_team, organizer, owls_team, path_of,
@@ -18,6 +18,26 @@ test "two tournaments that share a referee hold different slots" with scenarios 
     (first, second) = (create(olga, far_apart), create(olga, far_apart))
     expect first.text_at("matches.0.hold.start") == march("19T20:00")
     expect second.text_at("matches.2.hold.finish") == march("19T20:00")
+  })
+}
+
+fn hold_starts(shown: Reply) -> List<Text> {
+  List.filled_by(3, at => shown.text_at("matches.{at}.hold.start"))
+}
+
+test "holds stay when another tournament is deleted, until an extension plans them again"
+    with scenarios {
+  in_march(() => {
+    Cup { olga, path: a, .. } = start_cup()
+    b = path_of(create(olga))
+    crowded_out = ["29T16:00", "29T17:30", "29T19:00"].map(when => march(when))
+    expect hold_starts(olga.get(b)) == crowded_out
+    expect olga.delete(a).status() == 204
+    expect hold_starts(olga.get(b)) == crowded_out
+
+    extended = extend(olga, b, march("30T00:00"))
+    expect extended.status() == 200
+    expect hold_starts(extended) == ["29T20:00", "29T21:30", "29T23:00"].map(when => march(when))
   })
 }
 

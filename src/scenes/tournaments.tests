@@ -2,9 +2,9 @@
 import json
 import server/scenarios { day, wait }
 import /src/main { in_march }
-import ./march { local, local_period, march }
-import ./requests { accept, extend, offer, put_away }
-import ./setup { Cup, create, far_apart, organizer, sign_up, start_cup }
+import ./march { Window, local, local_period, march, period }
+import ./requests { accept, extend, is_refused, offer, put_away }
+import ./setup { Cup, Setup, create, far_apart, organizer, path_of, sign_up, start_cup }
 
 test "only an organizer creates a tournament, of distinct teams with real captains" with scenarios {
   in_march(() => {
@@ -96,5 +96,53 @@ test "deleting a tournament frees its referees" with scenarios {
     expect owls.delete(path).status() == 403 and olga.delete(path).status() == 204
     expect olga.get(path).status() == 404
     expect create(olga, far_apart).text_at("matches.2.hold.finish") == march("20T00:00")
+  })
+}
+
+test "tournaments are listed a page at a time" with scenarios {
+  in_march(() => {
+    Cup { olga, owls, path, .. } = start_cup()
+    paths = [path, path_of(create(olga)), path_of(create(olga))]
+    page = owls.get("/tournaments?limit=2")
+    rest = owls.get("/tournaments?limit=2&from={page.text_at("next").percent_encode()}")
+    expect page.int_at("tournaments.size") == 2
+    expect rest.int_at("tournaments.size") == 1 and not rest.contains(`"next"`)
+
+    ids = [
+      page.text_at("tournaments.0.id"),
+      page.text_at("tournaments.1.id"),
+      rest.text_at("tournaments.0.id"),
+    ]
+    expect ids.map(id => "/tournaments/{id}").sorted() == paths.sorted()
+
+    for (limit, status) in [(0, 400), (200, 200), (201, 400)] {
+      expect owls.get("/tournaments?limit={limit}").status() == status
+    }
+  })
+}
+
+test "a tournament's zone is for its dates, its referees and teams that have none" with scenarios {
+  in_march(() => {
+    rounds: List<Window> = [
+      Window { round: "winners 1", start: "2035-03-10", finish: "2035-03-12" },
+    ]
+    Cup { owls, foxes, rita, path, .. } = start_cup(Setup { zone: "Europe/Berlin", rounds })
+    for client in [rita, owls, foxes] {
+      shown = client.get(path)
+      expect shown.text_at("start") == "2035-03-01T00:00:00+01:00"
+      expect shown.text_at("finish") == "2035-03-30T00:00:00+02:00"
+      for team in 0..2 { expect shown.text_at("teams.{team}.zone") == "Europe/Berlin" }
+      expect shown.text_at("matches.0.hold.start") == "2035-03-11T23:00:00+01:00"
+      expect shown.text_at("matches.0.deadline") == "2035-03-09T12:00:00+01:00"
+    }
+  })
+}
+
+test "a tournament may have 64 referees, who can still be away" with scenarios {
+  in_march(() => {
+    Cup { olga, path, .. } = start_cup(Setup { referees: List.filled_by(64, at => "referee{at}") })
+    _ = sign_up("rob")
+    expect is_refused(put_away(olga, path, "rob", []), 409, "too_many_referees")
+    expect put_away(olga, path, "referee63", [period("20T00:00", "21T00:00")]).status() == 200
   })
 }
