@@ -3,43 +3,20 @@
 
 It waits for the real clock, so it takes about six minutes. Run it as `slow/crowded.py tmp/main`.
 """
-import json
 import os
 import socket
 import subprocess
 import sys
 import tempfile
 import time
-import urllib.error
-import urllib.request
-from concurrent.futures import ThreadPoolExecutor
 from datetime import datetime, timezone
 
+sys.path.insert(0, os.path.join(os.path.dirname(__file__), "..", "test"))
+from client import Client
+
 TEAMS, REFEREES, OTHERS = 256, 32, 300
-PASSWORD = "a long password"
 CAPTAINS = [f"captain{i}" for i in range(TEAMS)]
 OFFICIALS = [f"referee{i}" for i in range(REFEREES)]
-opener = urllib.request.build_opener(urllib.request.ProxyHandler({}))
-slowest = {}
-
-
-def call(label, token, method, path, body):
-    request = urllib.request.Request(f"http://127.0.0.1:{port}{path}", method=method)
-    if token:
-        request.add_header("Authorization", f"Bearer {token}")
-    request.add_header("Content-Type", "application/json")
-    request.data = json.dumps(body).encode()
-    began = time.monotonic()
-    try:
-        reply = opener.open(request, timeout=60).read()
-    except urllib.error.HTTPError as failure:
-        raise SystemExit(f"{label}: {failure.code} {failure.read()}")
-    slowest[label] = max(slowest.get(label, 0), time.monotonic() - began)
-    return json.loads(reply)
-
-
-def enter(path, name):
-    return call("sign in", None, "POST", path, {"name": name, "password": PASSWORD})["token"]
 
 
 def this_minute():
@@ -74,17 +51,15 @@ def create(start, finish, rounds=()):
 
 with socket.socket() as probe:
     probe.bind(("127.0.0.1", 0))
-    port = probe.getsockname()[1]
+    client = Client(probe.getsockname()[1])
+call = client.call
 
 with tempfile.TemporaryDirectory() as folder:
-    env = dict(os.environ, PORT=str(port), ORGANIZER_NAME="olga", ORGANIZER_PASSWORD=PASSWORD)
-    server = subprocess.Popen([os.path.abspath(sys.argv[1])], env=env, cwd=folder,
-                              stdout=subprocess.PIPE, stderr=subprocess.DEVNULL)
+    server = client.start_server(os.path.abspath(sys.argv[1]), cwd=folder,
+                                 stderr=subprocess.DEVNULL)
     try:
-        assert server.stdout.readline(), "the server didn't start"
-        olga = enter("/login", "olga")
-        with ThreadPoolExecutor(3) as pool:
-            tokens = list(pool.map(lambda name: enter("/join", name), CAPTAINS + OFFICIALS))
+        olga = client.enter("/login", "olga")
+        tokens = client.join_all(CAPTAINS + OFFICIALS)
 
         begin = this_minute()
         others = [create(10_000, 400_000) for _ in range(OTHERS)]
@@ -112,8 +87,7 @@ with tempfile.TemporaryDirectory() as folder:
         call("reserve in another", olga, "POST", f"{others[0]}/matches/510/broadcast", reservation)
         create(0, 100)
 
-        for label, seconds in slowest.items():
-            print(f"{label}: {seconds * 1000:.0f} ms at most")
+        client.print_times()
     finally:
         server.kill()
         server.wait()

@@ -1,49 +1,14 @@
 #!/usr/bin/env python3
 """Runs the built server on the largest tournament, and checks that it survives a kill."""
-import json
 import os
-import subprocess
-import time
-import urllib.error
-import urllib.request
-from concurrent.futures import ThreadPoolExecutor
 from datetime import datetime, timedelta, timezone
 
+from client import Client
+
 TEAMS, REFEREES, ABSENCES, OFFERS, TIMES = 256, 64, 100, 50, 20
-PASSWORD = "a long password"
 BEGIN = datetime.now(timezone.utc).replace(second=0, microsecond=0) + timedelta(days=1)
-opener = urllib.request.build_opener(urllib.request.ProxyHandler({}))
-slowest = {}
-
-
-def start_server():
-    env = dict(os.environ, ORGANIZER_NAME="olga", ORGANIZER_PASSWORD=PASSWORD)
-    server = subprocess.Popen([os.environ["PROGRAM"]], env=env, stdout=subprocess.PIPE)
-    assert server.stdout.readline(), "the server didn't start"
-    return server
-
-
-def call(label, token, method, path, body=None, refusal=None):
-    request = urllib.request.Request(os.environ["URL"] + path, method=method)
-    if token:
-        request.add_header("Authorization", f"Bearer {token}")
-    if body is not None:
-        request.add_header("Content-Type", "application/json")
-        request.data = json.dumps(body).encode()  # with \u escapes, which take the most room
-    began = time.monotonic()
-    try:
-        reply = opener.open(request, timeout=60).read()
-        assert refusal is None, f"{label}: it wasn't refused"
-    except urllib.error.HTTPError as failure:
-        reply = failure.read()
-        if refusal is None or json.loads(reply)["error"] != refusal:
-            raise SystemExit(f"{label}: {failure.code} {reply}")
-    slowest[label] = max(slowest.get(label, 0), time.monotonic() - began)
-    return json.loads(reply) if reply else None
-
-
-def enter(path, name):
-    return call("sign in", None, "POST", path, {"name": name, "password": PASSWORD})["token"]
+client = Client(os.environ["PORT"])
+call = client.call
 
 
 def at(minutes):
@@ -63,13 +28,12 @@ def calendar(length):
     return [{"round": name, **period(800 + 100 * n, length)} for n, name in enumerate(rounds)]
 
 
-server = start_server()
+server = client.start_server(os.environ["PROGRAM"])
 try:
-    olga = enter("/login", "olga")
+    olga = client.enter("/login", "olga")
     captains = [f"captain{i}" for i in range(TEAMS)]
     referees = [f"referee{i}" for i in range(REFEREES)]
-    with ThreadPoolExecutor(3) as pool:
-        tokens = list(pool.map(lambda name: enter("/join", name), captains + referees))
+    tokens = client.join_all(captains + referees)
 
     zone = "America/Argentina/Buenos_Aires"
     cup = {
@@ -125,7 +89,7 @@ try:
     assert len(shown["matches"]) == 2 * TEAMS - 1 and shown["matches"][0]["status"] == "agreed"
     server.kill()
     server.wait()
-    server = start_server()
+    server = client.start_server(os.environ["PROGRAM"])
     assert call("show", olga, "GET", path) == shown, "the tournament changed in a restart"
     offers = call("show match", olga, "GET", first)["offers"]
     assert len(offers) == 2 * OFFERS
@@ -135,7 +99,6 @@ try:
 
     server.terminate()
     assert server.wait(timeout=30) == 0, "the server didn't stop cleanly"
-    for label, seconds in slowest.items():
-        print(f"{label}: {seconds * 1000:.0f} ms at most")
+    client.print_times()
 finally:
     server.kill()
