@@ -53,7 +53,7 @@ fn kept_after(first_finish: Minute, decider: Minute) -> List<Bool> {
   timetable.book(edit made, 0, 1_900, :agreed, [], 0)
   results.report(edit made, 0, 0, first_finish, [], alone, first_finish)
   for game in made.matches[1..] { expect game.lost_broadcast == (game.status is :held(_)) }
-  expect not holds.lapsed_slots(made, first_finish).has(true)
+  expect not overdue.lapsed_slots(made, first_finish).has(true)
   made.matches[1..].map(game => game.status is :booked(_))
 }
 

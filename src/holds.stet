@@ -14,7 +14,7 @@ import ./standings
 import ./timetable { earliest, is_early, keeps_rest }
 import ./tournament { Booking, Duty, Match, Reason, Slot, Tournament }
 import ./chances {
-  has_lapsed, keeps_playable, keeps_time, keeps_usable_slots, rescues_a_match, spares_neighbors,
+  keeps_playable, keeps_time, keeps_usable_slots, rescues_a_match, spares_neighbors,
   spares_or_rescues,
 }
 
@@ -46,7 +46,7 @@ pub fn draw_up(edit tournament: Tournament, elsewhere: [Duty], neighbors: Neighb
 
   plan_holds(edit tournament, elsewhere)
   proof standings.starts_fair(standings.of(tournament))
-  if lapsed_slots(tournament, now).has(true) { fail no_room() }
+  if overdue.lapsed_slots(tournament, now).has(true) { fail no_room() }
   if overdue.strands_a_neighbor(was, tournament, neighbors, now) { fail no_room() }
   deadlines.update(edit tournament, now)
 }
@@ -142,7 +142,7 @@ pub fn absorb_delay(
 
   drop_early_bookings(edit tournament)
   spec rested = tournament
-  lapsed = lapsed_slots(tournament, now)
+  lapsed = overdue.lapsed_slots(tournament, now)
   if any at, game in tournament.matches { game.status is :held(_) and lapsed[at] } {
     relax_holds(edit tournament, elsewhere, neighbors, now)
   }
@@ -238,8 +238,8 @@ pub fn relax_holds(
 
 // Whether a slot that couldn't be used now can.
 fn revives_a_slot(was: Tournament, planned: Tournament, now: Minute) -> Bool {
-  still_lapsed = lapsed_slots(planned, now)
-  any at, lapsed in lapsed_slots(was, now) { lapsed and not still_lapsed[at] }
+  still_lapsed = overdue.lapsed_slots(planned, now)
+  any at, lapsed in overdue.lapsed_slots(was, now) { lapsed and not still_lapsed[at] }
 }
 
 fn moves_a_slot_up(was: Tournament, planned: Tournament) -> Bool {
@@ -347,7 +347,8 @@ fn replanned(
 
   plan_holds(edit changed, elsewhere)
   if crowds_a_booking(changed) { return none }
-  (lapsed_before, lapsed_after) = (lapsed_slots(was, now), lapsed_slots(changed, now))
+  (lapsed_before, lapsed_after) =
+    (overdue.lapsed_slots(was, now), overdue.lapsed_slots(changed, now))
   if any at, lapsed in lapsed_after { lapsed and not lapsed_before[at] } { none } else { changed }
 }
 
@@ -380,17 +381,6 @@ fn crowds_a_booking(tournament: Tournament) -> Bool {
   }
 
   false
-}
-
-// Returns, for each match, whether its slot can no longer be used.
-pub fn lapsed_slots(tournament: Tournament, now: Minute) -> List<Bool> {
-  claim result.size == tournament.matches.size
-  claim every at, lapsed in result { lapsed == has_lapsed(tournament, at, now) }
-
-  starts = timetable.earliest_starts(tournament, timetable.first_open_minute(tournament, now))
-  List.filled_by(starts.size, at => {
-    tournament.matches[at].slot() is some(slot) and slot.span.start < starts[at]
-  })
 }
 
 // Puts each hold as late as its round's dates, the later rounds and the referees allow.

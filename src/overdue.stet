@@ -1,17 +1,30 @@
-// The time that's left to matches that have missed their holds.
+// The time that's left to overdue matches. A slot has lapsed once its match can't start by then,
+// and a match is overdue once its hold has lapsed.
 //
 // There may be hundreds of those, and their referees may have a great many duties elsewhere. So the
 // referees' free time is worked out once for a tournament, and only where such a match could use
 // it.
 import ./chances { has_lapsed, is_playable, is_playable_beside, keeps_playable, spares_neighbors }
-import ./holds
 import ./spans { Minute, Span, covers, is_merged }
 import ./timetable { is_in_window, is_referee_free }
-import ./tournament { Duty, Tournament }
+import ./tournament { Duty, Match, Tournament }
 
 // The other tournaments whose overdue matches could use one of a tournament's referees. `duties`
 // has all that their own referees have to do, except in that tournament.
 pub data Neighbors { tournaments: List<Tournament> = [], duties: List<Duty> = [] }
+
+fn has_lapsed_slot(game: Match, earliest_start: Minute) -> Bool {
+  game.slot() is some(slot) and slot.span.start < earliest_start
+}
+
+// Returns, for each match, whether its hold or its booking has lapsed.
+pub fn lapsed_slots(tournament: Tournament, now: Minute) -> List<Bool> {
+  claim result.size == tournament.matches.size
+  claim every at, lapsed in result { lapsed == has_lapsed(tournament, at, now) }
+
+  starts = timetable.earliest_starts(tournament, timetable.first_open_minute(tournament, now))
+  List.filled_by(starts.size, at => has_lapsed_slot(tournament.matches[at], starts[at]))
+}
 
 // Whether a match that had a time left has none. One that has missed its hold may still have
 // others.
@@ -118,7 +131,7 @@ fn playable(tournament: Tournament, elsewhere: [Duty], now: Minute) -> List<Bool
   claim result.size == tournament.matches.size
   claim every at, has_time in result { has_time == is_playable(tournament, at, elsewhere, now) }
 
-  (lapsed, rooms) = (holds.lapsed_slots(tournament, now), overdue_rooms(tournament, now))
+  (lapsed, rooms) = (lapsed_slots(tournament, now), overdue_rooms(tournament, now))
 
   // No match is at `rooms.size`, so these starts are in no match's slot.
   unused = if spans.hull(rooms.filter_map(room => room)) is some(span) {
@@ -136,8 +149,8 @@ fn playable(tournament: Tournament, elsewhere: [Duty], now: Minute) -> List<Bool
   })
 }
 
-// Returns, for each match that has missed its hold, the time in which it could still be played if a
-// referee were free.
+// Returns, for each overdue match, the time in which it could still be played if a referee were
+// free.
 fn overdue_rooms(tournament: Tournament, now: Minute) -> List<Span?> {
   claim result.size == tournament.matches.size
   claim every at, room in result {
@@ -151,8 +164,8 @@ fn overdue_rooms(tournament: Tournament, now: Minute) -> List<Span?> {
   starts = timetable.earliest_starts(tournament, timetable.first_open_minute(tournament, now))
   finishes = timetable.latest_finishes(tournament)
   List.filled_by(starts.size, at => {
-    (start, finish) = (starts[at], finishes[at])
-    is_overdue = tournament.matches[at].status is :held(hold) and hold.span.start < start
+    (game, start, finish) = (tournament.matches[at], starts[at], finishes[at])
+    is_overdue = game.status is :held(_) and has_lapsed_slot(game, start)
     has_room = start + tournament.terms.match_minutes <= finish
     if is_overdue and has_room { some(Span { start, finish }) } else { none }
   })
