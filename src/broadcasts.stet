@@ -1,5 +1,7 @@
 // Reserving a broadcast slot for a match whose teams aren't known yet.
 import error
+import ./chances
+import ./deadlines
 import ./holds
 import ./overdue { Neighbors }
 import ./rota { avoids }
@@ -7,8 +9,7 @@ import ./soundness { is_sound }
 import ./spans { Minute, Span }
 import ./staffing { is_staffed }
 import ./timetable
-import ./tournament { Channel, Duty, Tournament }
-import ./chances
+import ./tournament { Booking, Channel, Duty, Reason, Slot, Tournament }
 
 // Fixes the match's time, and moves the earlier rounds' holds up to make way. `on_air` has the
 // times at which other tournaments use the channel.
@@ -60,7 +61,76 @@ pub fn reserve(
     fail error.conflict("the channel has another match then", code: "channel_taken")
   }
 
-  holds.book_over_holds(edit tournament, at, start, :broadcast(channel), elsewhere, neighbors, now)
+  book_over_holds(edit tournament, at, start, :broadcast(channel), elsewhere, neighbors, now)
+}
+
+// Like `timetable.book`, but the other matches' holds are planned again around it.
+fn book_over_holds(
+  edit tournament: Tournament,
+  at: Size,
+  start: Minute,
+  reason: Reason,
+  elsewhere: [Duty],
+  neighbors: Neighbors,
+  now: Minute,
+) {
+  require tournament.matches[at].status is :held(_)
+  claim if fails { identical(tournament, old tournament) }
+  claim if succeeds {
+    tournament.matches[at].status is :booked(booking)
+      and booking.reason == reason
+      and booking.slot.span.start == start
+      and timetable.is_in_window(old tournament, at, start, now)
+  }
+
+  // The other matches keep their bookings and results, and any usable slot that they had.
+  claim if succeeds {
+    tournament.has_setup_of(old tournament)
+      and chances.keeps_usable_slots(old tournament, tournament, now)
+      and every other, game in (old tournament).matches {
+        if other != at {
+          if game.status is :held(_) {
+            tournament.matches[other].status is :held(_)
+          } else {
+            tournament.matches[other] == game
+          }
+        }
+      }
+  }
+
+  claim chances.keeps_playable(old tournament, tournament, elsewhere, now)
+  claim chances.spares_neighbors(old tournament, tournament, neighbors, now)
+  claim if is_sound(old tournament) { is_sound(tournament) }
+  claim if is_staffed(old tournament, elsewhere) { is_staffed(tournament, elsewhere) }
+
+  span = tournament.span_from(start)
+  timetable.window(tournament, at, now).admit(span)
+  referee = timetable.rota_without(tournament, at, elsewhere).free_referee(span)
+    else holds.rota_of_bookings(tournament, elsewhere).free_referee(span)
+    else fail timetable.no_referee()
+
+  var changed = copy tournament
+  changed.matches[at].status = :booked(Booking { slot: Slot { span, referee }, reason })
+  tournament = holds.make_way(tournament, changed, elsewhere, neighbors, now)
+  proof soundness.later_floor(
+    old tournament,
+    tournament.period.start,
+    max(tournament.period.start, now + 1),
+    at,
+  )
+  prove if is_sound(old tournament) { is_sound(tournament) } by {
+    soundness.room_keeps_rest(old tournament, tournament)
+  }
+
+  spec planned = tournament
+  deadlines.update(edit tournament, now)
+  proof chances.stays_playable(planned, tournament, elsewhere, now)
+  proof soundness.same_earliest(
+    planned,
+    tournament,
+    max(tournament.period.start, now + 1),
+    tournament.matches.size,
+  )
 }
 
 // Whether the matches before a broadcast that starts then can no longer finish, with their rests.

@@ -3,20 +3,17 @@
 // Each such match has a hold: a slot with a referee, which is its last chance. Holds are planned
 // backward from the end of the tournament, and of each round's window.
 import error
-import ./bracket
-import ./deadlines
-import ./overdue { Neighbors }
-import ./rota { Rota }
-import ./soundness { is_good_slot, is_sound, keeps_room }
-import ./spans { Minute }
-import ./staffing { could_take, has_distinct_referees, is_staffed, is_staffed_from }
-import ./standings
-import ./timetable { earliest, is_early, keeps_rest }
-import ./tournament { Booking, Duty, Match, Reason, Slot, Tournament }
 import ./chances {
   keeps_playable, keeps_time, keeps_usable_slots, rescues_a_match, spares_neighbors,
   spares_or_rescues,
 }
+import ./overdue { Neighbors }
+import ./rota { Rota }
+import ./soundness { is_good_slot, keeps_room }
+import ./spans { Minute }
+import ./staffing { could_take, is_staffed, is_staffed_from }
+import ./timetable { keeps_rest }
+import ./tournament { Duty, Match, Tournament }
 
 // Whether this match is as it was, except that its hold may have moved.
 pub spec fn only_hold_moved(was: Match, game: Match) -> Bool {
@@ -29,164 +26,6 @@ pub spec fn only_hold_moved(was: Match, game: Match) -> Bool {
 pub spec fn only_holds_moved(was: Tournament, tournament: Tournament) -> Bool {
   tournament.has_setup_of(was)
     and every at, game in tournament.matches { only_hold_moved(was.matches[at], game) }
-}
-
-// Draws the bracket of a new tournament, and holds a slot for each match. `elsewhere` has its
-// referees' duties in other tournaments.
-pub fn draw_up(edit tournament: Tournament, elsewhere: [Duty], neighbors: Neighbors, now: Minute) {
-  claim if succeeds { is_sound(tournament) }
-  claim if succeeds { spares_neighbors(old tournament, tournament, neighbors, now) }
-  claim if succeeds and has_distinct_referees(old tournament) { is_staffed(tournament, elsewhere) }
-
-  was = copy tournament
-  unplanned = Slot { span: tournament.period, referee: 0 }
-  tournament.matches = bracket.draw(tournament.teams.size).map(pairing => {
-    Match { round: pairing.round, sources: pairing.sources, status: :held(unplanned) }
-  })
-
-  plan_holds(edit tournament, elsewhere)
-  proof standings.starts_fair(standings.of(tournament))
-  if overdue.lapsed_slots(tournament, now).has(true) { fail no_room() }
-  if overdue.strands_a_neighbor(was, tournament, neighbors, now) { fail no_room() }
-  deadlines.update(edit tournament, now)
-}
-
-// Like `timetable.book`, but the other matches' holds are planned again around it.
-pub fn book_over_holds(
-  edit tournament: Tournament,
-  at: Size,
-  start: Minute,
-  reason: Reason,
-  elsewhere: [Duty],
-  neighbors: Neighbors,
-  now: Minute,
-) {
-  require tournament.matches[at].status is :held(_)
-  claim if fails { identical(tournament, old tournament) }
-  claim if succeeds {
-    tournament.matches[at].status is :booked(booking)
-      and booking.reason == reason
-      and booking.slot.span.start == start
-      and timetable.is_in_window(old tournament, at, start, now)
-  }
-
-  // The other matches keep their bookings and results, and any usable slot that they had.
-  claim if succeeds {
-    tournament.has_setup_of(old tournament)
-      and keeps_usable_slots(old tournament, tournament, now)
-      and every other, game in (old tournament).matches {
-        if other != at {
-          if game.status is :held(_) {
-            tournament.matches[other].status is :held(_)
-          } else {
-            tournament.matches[other] == game
-          }
-        }
-      }
-  }
-
-  claim keeps_playable(old tournament, tournament, elsewhere, now)
-  claim spares_neighbors(old tournament, tournament, neighbors, now)
-  claim if is_sound(old tournament) { is_sound(tournament) }
-  claim if is_staffed(old tournament, elsewhere) { is_staffed(tournament, elsewhere) }
-
-  span = tournament.span_from(start)
-  timetable.window(tournament, at, now).admit(span)
-  referee = timetable.rota_without(tournament, at, elsewhere).free_referee(span)
-    else rota_of_bookings(tournament, elsewhere).free_referee(span)
-    else fail timetable.no_referee()
-
-  var changed = copy tournament
-  changed.matches[at].status = :booked(Booking { slot: Slot { span, referee }, reason })
-  tournament = make_way(tournament, changed, elsewhere, neighbors, now)
-  proof soundness.later_floor(
-    old tournament,
-    tournament.period.start,
-    max(tournament.period.start, now + 1),
-    at,
-  )
-  prove if is_sound(old tournament) { is_sound(tournament) } by {
-    soundness.room_keeps_rest(old tournament, tournament)
-  }
-
-  spec planned = tournament
-  deadlines.update(edit tournament, now)
-  proof chances.stays_playable(planned, tournament, elsewhere, now)
-  proof soundness.same_earliest(
-    planned,
-    tournament,
-    max(tournament.period.start, now + 1),
-    tournament.matches.size,
-  )
-}
-
-// After a match has finished late, drops the broadcasts that would cut into a team's rest, and
-// finds later holds where it can.
-pub fn absorb_delay(
-  edit tournament: Tournament,
-  elsewhere: [Duty],
-  neighbors: Neighbors,
-  now: Minute,
-) {
-  claim keeps_rest(tournament)
-  claim chances.takes_no_time(old tournament, tournament, now)
-  claim spares_or_rescues(old tournament, tournament, neighbors, now)
-  claim if keeps_room(old tournament) { keeps_room(tournament) }
-  claim if is_staffed(old tournament, elsewhere) { is_staffed(tournament, elsewhere) }
-
-  // A booking is dropped only if it would cut into a rest, and is then marked.
-  claim tournament.has_setup_of(old tournament) and every at, game in tournament.matches {
-    only_hold_moved((old tournament).matches[at], game)
-      or was_dropped(old tournament, tournament, at)
-  }
-
-  drop_early_bookings(edit tournament)
-  spec rested = tournament
-  lapsed = overdue.lapsed_slots(tournament, now)
-  if any at, game in tournament.matches { game.status is :held(_) and lapsed[at] } {
-    relax_holds(edit tournament, elsewhere, neighbors, now)
-  }
-
-  proof soundness.same_earliest(
-    rested, tournament, tournament.period.start, tournament.matches.size,
-  )
-}
-
-pub spec fn was_dropped(was: Tournament, tournament: Tournament, at: Int) -> Bool {
-  require 0 <= at < was.matches.size == tournament.matches.size
-
-  game = tournament.matches[at]
-  was.matches[at].status is :booked(booking)
-    and booking.slot.span.start < earliest(tournament, tournament.period.start, at)
-    and game.status is :held(_)
-    and game == Match { ..was.matches[at], status: game.status, lost_broadcast: true }
-}
-
-fn drop_early_bookings(edit tournament: Tournament) {
-  claim keeps_rest(tournament) and tournament.has_setup_of(old tournament)
-  claim every at, game in tournament.matches {
-    game == (old tournament).matches[at]
-      or (was_dropped(old tournament, tournament, at)
-        and game.slot() == (old tournament).matches[at].slot())
-  }
-
-  spec var done = 0
-  while timetable.first_early_booking(tournament) is some(at) {
-    invariant every earlier in 0..done { not is_early(tournament, earlier) }
-    invariant every other, game in tournament.matches {
-      game == (old tournament).matches[other]
-        or (other < done
-          and was_dropped(old tournament, tournament, other)
-          and game.slot() == (old tournament).matches[other].slot())
-    }
-
-    spec before = tournament
-    slot = tournament.matches[at].slot() else panic("a booked match has a slot")
-    tournament.matches[at].status = :held(slot)
-    tournament.matches[at].lost_broadcast = true
-    proof soundness.same_earliest(before, tournament, tournament.period.start, at)
-    spec done = at + 1
-  }
 }
 
 // Moves the holds later where there's room. A new plan makes the most of it, but may put some holds
@@ -384,7 +223,7 @@ fn crowds_a_booking(tournament: Tournament) -> Bool {
 }
 
 // Puts each hold as late as its round's dates, the later rounds and the referees allow.
-fn plan_holds(edit tournament: Tournament, elsewhere: [Duty]) {
+pub fn plan_holds(edit tournament: Tournament, elsewhere: [Duty]) {
   claim only_holds_moved(old tournament, tournament)
   claim every at, game in tournament.matches {
     if game.status is :held(slot) { is_good_slot(tournament, at, slot) }
@@ -430,7 +269,7 @@ spec fn shows_only_free_time(
   }
 }
 
-fn rota_of_bookings(tournament: Tournament, elsewhere: [Duty]) -> Rota {
+pub fn rota_of_bookings(tournament: Tournament, elsewhere: [Duty]) -> Rota {
   claim shows_only_free_time(result, tournament, elsewhere, tournament.matches.size)
 
   Rota(tournament, tournament.bookings().map(booking => tournament.duty(booking.slot)) + elsewhere)
@@ -441,6 +280,6 @@ fn before_the_end(tournament: Tournament, elsewhere: [Duty]) -> List<Duty> {
   elsewhere.filter(duty => duty.span.start < tournament.period.finish)
 }
 
-fn no_room() -> error.Error {
+pub fn no_room() -> error.Error {
   error.conflict("that would leave a match with no time or no referee", code: "no_room")
 }

@@ -8,7 +8,7 @@ import server/verbs { Verbs }
 import ./access
 import ./broadcasts
 import ./changes
-import ./holds
+import ./draw
 import ./inputs { Period, RoundPeriod, invalid }
 import ./spans
 import ./state { database }
@@ -64,7 +64,7 @@ fn create(caller: Staff<Text>, request: Request, new: NewTournament) -> Response
     tournament.rounds = inputs.calendar(tournament, new.rounds, home)
     id = tx.new_id()
     elsewhere = state.duties_elsewhere(id, tournament.referees)
-    holds.draw_up(edit tournament, elsewhere, state.neighbors(id, tournament.referees, now), now)
+    draw.draw_up(edit tournament, elsewhere, state.neighbors(id, tournament.referees, now), now)
     state.tournaments.insert(id, tournament)
     Created(views.tournament_view(id, tournament, home, now)).respond()
   })

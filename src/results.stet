@@ -1,7 +1,7 @@
 // Deciding matches, and what that means for the rest of the bracket.
 import error
 import ./deadlines
-import ./holds
+import ./delays
 import ./overdue { Neighbors }
 import ./soundness { is_sound, keeps_room }
 import ./spans { Minute }
@@ -134,7 +134,7 @@ fn decide(
   claim if is_staffed(old tournament, elsewhere) { is_staffed(tournament, elsewhere) }
 
   record(edit tournament, at, decided)
-  holds.absorb_delay(edit tournament, elsewhere, neighbors, now)
+  delays.absorb_delay(edit tournament, elsewhere, neighbors, now)
 
   // A match whose feeders were already decided has the same earliest start, so it isn't dropped.
   prove every other, _ in tournament.matches {

@@ -1,7 +1,7 @@
 // Tournaments for the tests of the rules. Each begins at minute 1,000.
 import error
 import ./bracket { Round }
-import ./holds
+import ./draw
 import ./overdue { Neighbors }
 import ./spans { Minute, Span }
 import ./tournament { Duty, Person, Referee, RoundWindow, Team, Terms, Tournament }
@@ -54,7 +54,7 @@ pub fn cup(
     rounds,
   }
 
-  holds.draw_up(edit made, elsewhere, neighbors, now)
+  draw.draw_up(edit made, elsewhere, neighbors, now)
   made
 }
 
