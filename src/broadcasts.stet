@@ -4,6 +4,7 @@ import ./chances
 import ./deadlines
 import ./holds
 import ./overdue { Neighbors }
+import ./planner
 import ./rota { avoids }
 import ./soundness { is_sound }
 import ./spans { Minute, Span }
@@ -106,7 +107,7 @@ fn book_over_holds(
   span = tournament.span_from(start)
   timetable.window(tournament, at, now).admit(span)
   referee = timetable.rota_without(tournament, at, elsewhere).free_referee(span)
-    else holds.rota_of_bookings(tournament, elsewhere).free_referee(span)
+    else planner.rota_of_bookings(tournament, elsewhere).free_referee(span)
     else fail timetable.no_referee()
 
   var changed = copy tournament

@@ -5,7 +5,20 @@ import ./rota { avoids }
 import ./soundness
 import ./spans { Minute }
 import ./timetable { earliest }
-import ./tournament { Duty, Tournament }
+import ./tournament { Duty, Match, Tournament }
+
+// Whether this match is as it was, except that its hold may have moved.
+pub spec fn only_hold_moved(was: Match, game: Match) -> Bool {
+  game == was
+    or (was.status is :held(_)
+      and game.status is :held(_)
+      and game == Match { ..was, status: game.status })
+}
+
+pub spec fn only_holds_moved(was: Tournament, tournament: Tournament) -> Bool {
+  tournament.has_setup_of(was)
+    and every at, game in tournament.matches { only_hold_moved(was.matches[at], game) }
+}
 
 // Whether this match's slot can no longer be used.
 pub spec fn has_lapsed(tournament: Tournament, at: Int, now: Int) -> Bool {

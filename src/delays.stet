@@ -1,6 +1,6 @@
 // What a late finish does to the matches after it.
-import ./chances { spares_or_rescues }
-import ./holds { only_hold_moved }
+import ./chances { only_hold_moved, spares_or_rescues }
+import ./holds
 import ./overdue { Neighbors }
 import ./soundness { keeps_room }
 import ./spans { Minute }

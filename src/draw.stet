@@ -4,6 +4,7 @@ import ./chances { spares_neighbors }
 import ./deadlines
 import ./holds
 import ./overdue { Neighbors }
+import ./planner
 import ./soundness { is_sound }
 import ./spans { Minute }
 import ./staffing { has_distinct_referees, is_staffed }
@@ -25,7 +26,7 @@ pub fn draw_up(edit tournament: Tournament, elsewhere: [Duty], neighbors: Neighb
     Match { round: pairing.round, sources: pairing.sources, status: :held(unplanned) }
   })
 
-  holds.plan_holds(edit tournament, elsewhere)
+  planner.plan_holds(edit tournament, elsewhere)
   proof standings.starts_fair(standings.of(tournament))
   if overdue.lapsed_slots(tournament, now).has(true) { fail holds.no_room() }
   if overdue.strands_a_neighbor(was, tournament, neighbors, now) { fail holds.no_room() }

@@ -1,35 +1,23 @@
 // Keeping room for every match that has no time yet.
 //
-// Each such match has a hold: a slot with a referee, which is its last chance. Holds are planned
-// backward from the end of the tournament, and of each round's window.
+// Each such match has a hold: a slot with a referee, which is its last chance. After a change,
+// planner.stet proposes new holds, and this module decides whether to use them.
 import error
 import ./chances {
-  keeps_playable, keeps_time, keeps_usable_slots, rescues_a_match, spares_neighbors,
-  spares_or_rescues,
+  keeps_playable, keeps_time, keeps_usable_slots, only_holds_moved, rescues_a_match,
+  spares_neighbors, spares_or_rescues,
 }
 import ./overdue { Neighbors }
-import ./rota { Rota }
+import ./planner
 import ./soundness { is_good_slot, keeps_room }
 import ./spans { Minute }
-import ./staffing { could_take, is_staffed, is_staffed_from }
+import ./staffing { is_staffed, is_staffed_from }
 import ./timetable { keeps_rest }
-import ./tournament { Duty, Match, Tournament }
-
-// Whether this match is as it was, except that its hold may have moved.
-pub spec fn only_hold_moved(was: Match, game: Match) -> Bool {
-  game == was
-    or (was.status is :held(_)
-      and game.status is :held(_)
-      and game == Match { ..was, status: game.status })
-}
-
-pub spec fn only_holds_moved(was: Tournament, tournament: Tournament) -> Bool {
-  tournament.has_setup_of(was)
-    and every at, game in tournament.matches { only_hold_moved(was.matches[at], game) }
-}
+import ./tournament { Duty, Tournament }
 
 // Moves the holds later where there's room. A new plan makes the most of it, but may put some holds
-// earlier. It's then used only if it gives a usable hold to a match that would have none.
+// earlier. It's then used only if it gives a usable hold to a match that postponing leaves with
+// none.
 pub fn relax_holds(
   edit tournament: Tournament,
   elsewhere: [Duty],
@@ -50,17 +38,18 @@ pub fn relax_holds(
   claim if is_staffed(old tournament, elsewhere) { is_staffed(tournament, elsewhere) }
 
   var relaxed = copy tournament
-  postpone_holds(edit relaxed, elsewhere)
+  planner.postpone_holds(edit relaxed, elsewhere)
   spec floor = max(tournament.period.start, now + 1)
   proof soundness.same_earliest(tournament, relaxed, floor, tournament.matches.size)
   if replanned(relaxed, copy tournament, elsewhere, now) is some(planned) {
     proof soundness.same_earliest(tournament, planned, floor, tournament.matches.size)
-    is_rescue = revives_a_slot(relaxed, planned, now)
-    prove if is_rescue { rescues_a_match(tournament, planned, now) }
-    if is_rescue or not moves_a_slot_up(tournament, planned) { relaxed = planned }
+    beats_postponing = revives_a_slot(relaxed, planned, now)
+    prove if beats_postponing { rescues_a_match(tournament, planned, now) }
+    if beats_postponing or not moves_a_slot_up(tournament, planned) { relaxed = planned }
   }
 
   // A hold that has moved may cover an overdue match's last time, here or in another tournament.
+  // Only a rescue is worth that: a usable hold for a match that had none before this call.
   is_rescue = revives_a_slot(tournament, relaxed, now)
   prove if is_rescue { rescues_a_match(tournament, relaxed, now) }
   if is_rescue or not strands_any(tournament, relaxed, elsewhere, neighbors, now) {
@@ -90,44 +79,6 @@ fn moves_a_slot_up(was: Tournament, planned: Tournament) -> Bool {
   }
 
   false
-}
-
-// Moves each hold as late as its round's dates, the later rounds and the other slots allow.
-fn postpone_holds(edit tournament: Tournament, elsewhere: [Duty]) {
-  claim only_holds_moved(old tournament, tournament) and keeps_time(old tournament, tournament)
-  claim if keeps_room(old tournament) { keeps_room(tournament) }
-  claim if is_staffed(old tournament, elsewhere) { is_staffed(tournament, elsewhere) }
-
-  var rota = Rota(tournament, tournament.duties() + before_the_end(tournament, elsewhere))
-  for at in reverse 0..tournament.matches.size {
-    invariant has_all_busy_time(rota, tournament, elsewhere)
-      or not is_staffed(old tournament, elsewhere)
-    invariant if is_staffed(old tournament, elsewhere) { is_staffed(tournament, elsewhere) }
-    invariant if keeps_room(old tournament) { keeps_room(tournament) }
-    invariant only_holds_moved(old tournament, tournament)
-      and keeps_time(old tournament, tournament)
-
-    :held(hold) = tournament.matches[at].status else continue
-    finish_by = timetable.latest_finish(tournament, at)
-    tournament.matches[at].status =
-      :held(rota.postpone(hold, finish_by, tournament.terms.match_minutes))
-  }
-}
-
-// Whether the rota has each referee's absences, their slots here, and their duties elsewhere until
-// the tournament ends.
-spec fn has_all_busy_time(rota: Rota, tournament: Tournament, elsewhere: [Duty]) -> Bool {
-  rota.size() == tournament.referees.size
-    and (every game in tournament.matches {
-      if game.slot() is some(slot) { rota.has(slot.referee, slot.span) }
-    })
-    and every at, referee in tournament.referees {
-      (every span in referee.away { rota.has(at, span) }) and every duty in elsewhere {
-        if duty.referee_id == referee.person.id and duty.span.start < tournament.period.finish {
-          rota.has(at, duty.span)
-        }
-      }
-    }
 }
 
 // Returns `changed` with its holds planned around a reservation or an absence, or fails if that
@@ -184,7 +135,7 @@ fn replanned(
     is_staffed(planned, elsewhere)
   }
 
-  plan_holds(edit changed, elsewhere)
+  planner.plan_holds(edit changed, elsewhere)
   if crowds_a_booking(changed) { return none }
   (lapsed_before, lapsed_after) =
     (overdue.lapsed_slots(was, now), overdue.lapsed_slots(changed, now))
@@ -220,64 +171,6 @@ fn crowds_a_booking(tournament: Tournament) -> Bool {
   }
 
   false
-}
-
-// Puts each hold as late as its round's dates, the later rounds and the referees allow.
-pub fn plan_holds(edit tournament: Tournament, elsewhere: [Duty]) {
-  claim only_holds_moved(old tournament, tournament)
-  claim every at, game in tournament.matches {
-    if game.status is :held(slot) { is_good_slot(tournament, at, slot) }
-  }
-
-  claim if is_staffed_from(old tournament, elsewhere, tournament.matches.size) {
-    is_staffed(tournament, elsewhere)
-  }
-
-  var rota = rota_of_bookings(tournament, before_the_end(tournament, elsewhere))
-  for at in reverse 0..tournament.matches.size {
-    invariant shows_only_free_time(rota, tournament, elsewhere, at)
-    invariant if is_staffed_from(old tournament, elsewhere, tournament.matches.size) {
-      is_staffed_from(tournament, elsewhere, at)
-    }
-
-    invariant only_holds_moved(old tournament, tournament)
-    invariant every later, game in tournament.matches {
-      if later >= at and game.status is :held(slot) { is_good_slot(tournament, later, slot) }
-    }
-
-    if tournament.matches[at].status is not :held(_) { continue }
-    slot =
-      rota.assign_latest(timetable.latest_finish(tournament, at), tournament.terms.match_minutes)
-    tournament.matches[at].status = :held(slot)
-  }
-}
-
-// Whether a referee who is free in the rota could take another match, given the planned slots.
-spec fn shows_only_free_time(
-  rota: Rota,
-  tournament: Tournament,
-  elsewhere: [Duty],
-  from: Int,
-) -> Bool {
-  rota.size() == tournament.referees.size and every referee in 0..rota.size() {
-    every start: Minute {
-      finish = start + tournament.terms.match_minutes
-      if finish <= tournament.period.finish and rota.is_free(referee, start, finish) {
-        could_take(tournament, tournament.matches.size, elsewhere, referee, start, from)
-      }
-    }
-  }
-}
-
-pub fn rota_of_bookings(tournament: Tournament, elsewhere: [Duty]) -> Rota {
-  claim shows_only_free_time(result, tournament, elsewhere, tournament.matches.size)
-
-  Rota(tournament, tournament.bookings().map(booking => tournament.duty(booking.slot)) + elsewhere)
-}
-
-// No hold can meet a duty that begins after the tournament, so planning needn't look through those.
-fn before_the_end(tournament: Tournament, elsewhere: [Duty]) -> List<Duty> {
-  elsewhere.filter(duty => duty.span.start < tournament.period.finish)
 }
 
 pub fn no_room() -> error.Error {

@@ -1,4 +1,6 @@
+import error
 import ./samples { cup, dated, refusal, slot_starts, span }
+import ./timetable
 
 test "holds are as late as the later rounds allow" {
   roomy = cup(4, referees: 2)
