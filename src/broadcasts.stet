@@ -3,14 +3,14 @@ import error
 import ./chances
 import ./deadlines
 import ./holds
-import ./overdue { Neighbors }
+import ./others { Others }
 import ./planner
 import ./rota { avoids }
 import ./soundness { is_sound }
 import ./spans { Minute, Span }
 import ./staffing { is_staffed }
 import ./timetable
-import ./tournament { Booking, Channel, Duty, Reason, Slot, Tournament }
+import ./tournament { Booking, Channel, Reason, Slot, Tournament }
 
 // Fixes the match's time, and moves the earlier rounds' holds up to make way. `on_air` has the
 // times at which other tournaments use the channel.
@@ -20,14 +20,13 @@ pub fn reserve(
   start: Minute,
   channel: Channel,
   on_air: [Span],
-  elsewhere: [Duty],
-  neighbors: Neighbors,
+  others: Others,
   now: Minute,
 ) {
   claim if is_sound(old tournament) { is_sound(tournament) }
-  claim if is_staffed(old tournament, elsewhere) { is_staffed(tournament, elsewhere) }
-  claim chances.keeps_playable(old tournament, tournament, elsewhere, now)
-  claim chances.spares_neighbors(old tournament, tournament, neighbors, now)
+  claim if is_staffed(old tournament, others.duties) { is_staffed(tournament, others.duties) }
+  claim chances.keeps_playable(old tournament, tournament, others.duties, now)
+  claim chances.spares_neighbors(old tournament, tournament, others.neighbors, now)
 
   // No other match is on the channel then, here or in `on_air`.
   claim if succeeds {
@@ -62,7 +61,7 @@ pub fn reserve(
     fail error.conflict("the channel has another match then", code: "channel_taken")
   }
 
-  book_over_holds(edit tournament, at, start, :broadcast(channel), elsewhere, neighbors, now)
+  book_over_holds(edit tournament, at, start, :broadcast(channel), others, now)
 }
 
 // Like `timetable.book`, but the other matches' holds are planned again around it.
@@ -71,8 +70,7 @@ fn book_over_holds(
   at: Size,
   start: Minute,
   reason: Reason,
-  elsewhere: [Duty],
-  neighbors: Neighbors,
+  others: Others,
   now: Minute,
 ) {
   require tournament.matches[at].status is :held(_)
@@ -99,20 +97,20 @@ fn book_over_holds(
       }
   }
 
-  claim chances.keeps_playable(old tournament, tournament, elsewhere, now)
-  claim chances.spares_neighbors(old tournament, tournament, neighbors, now)
+  claim chances.keeps_playable(old tournament, tournament, others.duties, now)
+  claim chances.spares_neighbors(old tournament, tournament, others.neighbors, now)
   claim if is_sound(old tournament) { is_sound(tournament) }
-  claim if is_staffed(old tournament, elsewhere) { is_staffed(tournament, elsewhere) }
+  claim if is_staffed(old tournament, others.duties) { is_staffed(tournament, others.duties) }
 
   span = tournament.span_from(start)
   timetable.window(tournament, at, now).admit(span)
-  referee = timetable.rota_without(tournament, at, elsewhere).free_referee(span)
-    else planner.rota_of_bookings(tournament, elsewhere).free_referee(span)
+  referee = timetable.rota_without(tournament, at, others.duties).free_referee(span)
+    else planner.rota_of_bookings(tournament, others.duties).free_referee(span)
     else fail timetable.no_referee()
 
   var changed = copy tournament
   changed.matches[at].status = :booked(Booking { slot: Slot { span, referee }, reason })
-  tournament = holds.make_way(tournament, changed, elsewhere, neighbors, now)
+  tournament = holds.make_way(tournament, changed, others, now)
   proof soundness.later_floor(
     old tournament,
     tournament.period.start,
@@ -125,7 +123,7 @@ fn book_over_holds(
 
   spec planned = tournament
   deadlines.update(edit tournament, now)
-  proof chances.stays_playable(planned, tournament, elsewhere, now)
+  proof chances.stays_playable(planned, tournament, others.duties, now)
   proof soundness.same_earliest(
     planned,
     tournament,

@@ -1,9 +1,10 @@
 import ./results
 import ./samples { alone, cup, refusal, slot_starts, span }
 import ./timetable
+import ./overdue
 
 fn try_reserve(edit made: Tournament, at: Size, start: Minute, channel: Channel = "main") -> Text {
-  refusal(() => reserve(edit made, at, start, channel, [span(7_000, 7_060)], [], alone, 0))
+  refusal(() => reserve(edit made, at, start, channel, [span(7_000, 7_060)], alone, 0))
 }
 
 test "reserving the final brings the earlier rounds' limits forward" {
@@ -51,7 +52,7 @@ fn kept_after(first_finish: Minute, decider: Minute) -> List<Bool> {
   var made = cup(2)
   expect try_reserve(edit made, 1, 2_000) == "" and try_reserve(edit made, 2, decider) == ""
   timetable.book(edit made, 0, 1_900, :agreed, [], 0)
-  results.report(edit made, 0, 0, first_finish, [], alone, first_finish)
+  results.report(edit made, 0, 0, first_finish, alone, first_finish)
   for game in made.matches[1..] { expect game.lost_broadcast == (game.status is :held(_)) }
   expect not overdue.lapsed_slots(made, first_finish).has(true)
   made.matches[1..].map(game => game.status is :booked(_))
@@ -67,19 +68,19 @@ test "a reservation can't push an overdue hold into the rest after a booked feed
   // Match 0 is overdue, so match 2's hold at 9,610 can't be used. Match 1 feeds it too.
   var made = cup(4)
   timetable.book(edit made, 1, 9_520, :agreed, [], 0)
-  expect refusal(() => reserve(edit made, 3, 9_669, "main", [], [], alone, 9_530)) == "no_room"
-  reserve(edit made, 3, 9_670, "main", [], [], alone, 9_530)
+  expect refusal(() => reserve(edit made, 3, 9_669, "main", [], alone, 9_530)) == "no_room"
+  reserve(edit made, 3, 9_670, "main", [], alone, 9_530)
 }
 
 test "a reservation leaves time for a feeder that has missed its hold but can still be played" {
   // Match 0's hold is at 9,010. The referee has match 1 until 9,130, and both feed match 4.
   var made = cup(8)
-  for at in 2..4 { results.forfeit(edit made, at, 1, [], alone, 600) }
+  for at in 2..4 { results.forfeit(edit made, at, 1, alone, 600) }
   timetable.book(edit made, 1, 9_070, :agreed, [], 600)
   expect timetable.open_starts(made, 0, [], 9_010) == [span(9_130, 9_161)]
 
-  expect refusal(() => reserve(edit made, 4, 9_219, "main", [], [], alone, 9_010)) == "no_room"
-  reserve(edit made, 4, 9_220, "main", [], [], alone, 9_010)
+  expect refusal(() => reserve(edit made, 4, 9_219, "main", [], alone, 9_010)) == "no_room"
+  reserve(edit made, 4, 9_220, "main", [], alone, 9_010)
   expect timetable.open_starts(made, 0, [], 9_010) == [span(9_130, 9_131)]
 }
 

@@ -118,6 +118,8 @@ fn take_step(
   now: Minute,
   step: Step,
 ) -> http.Attempt<Response> {
+  claim State.neighbors never called  // They're slow to find, and a captain moves no hold.
+
   var talks = access.negotiation_for(state, caller, id, number)
   side = access.side_of(talks, caller)
   offers_before = talks.offers

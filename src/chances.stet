@@ -1,6 +1,6 @@
 // What time each match has left when holds are planned again, as the claims use it. None of this
 // runs.
-import ./overdue { Neighbors }
+import ./others { Neighbors }
 import ./rota { avoids }
 import ./soundness
 import ./spans { Minute }
@@ -124,8 +124,8 @@ pub spec fn spares_neighbors(
 ) -> Bool {
   every neighbor in neighbors.tournaments {
     every at, _ in neighbor.matches {
-      if is_playable_beside(neighbor, at, neighbors.duties, was, now) {
-        is_playable_beside(neighbor, at, neighbors.duties, tournament, now)
+      if is_playable_beside(neighbor, at, neighbors.their_duties, was, now) {
+        is_playable_beside(neighbor, at, neighbors.their_duties, tournament, now)
       }
     }
   }
@@ -151,8 +151,8 @@ pub proof fn looks_the_same(
   require every duty: Duty { tournament.has_duty(duty) == was.has_duty(duty) }
   claim every neighbor in neighbors.tournaments {
     every at, _ in neighbor.matches {
-      is_playable_beside(neighbor, at, neighbors.duties, tournament, now)
-        == is_playable_beside(neighbor, at, neighbors.duties, was, now)
+      is_playable_beside(neighbor, at, neighbors.their_duties, tournament, now)
+        == is_playable_beside(neighbor, at, neighbors.their_duties, was, now)
     }
   }
 }

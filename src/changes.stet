@@ -1,46 +1,35 @@
 // How organizers and referees adjust a tournament that's under way.
 import error
+import ./chances
 import ./deadlines
 import ./holds
-import ./overdue { Neighbors }
+import ./others { Others }
+import ./overdue
 import ./soundness { is_sound, is_widened }
 import ./spans { Minute, covers }
 import ./staffing { is_staffed }
 import ./timetable
-import ./tournament { Calendar, Duty, Referee, Tournament }
-import ./chances
+import ./tournament { Calendar, Referee, Tournament }
 
-pub fn extend(
-  edit tournament: Tournament,
-  finish: Minute,
-  elsewhere: [Duty],
-  neighbors: Neighbors,
-  now: Minute,
-) {
+pub fn extend(edit tournament: Tournament, finish: Minute, others: Others, now: Minute) {
   claim if is_sound(old tournament) { is_sound(tournament) }
-  claim if is_staffed(old tournament, elsewhere) { is_staffed(tournament, elsewhere) }
+  claim if is_staffed(old tournament, others.duties) { is_staffed(tournament, others.duties) }
   claim chances.takes_no_time(old tournament, tournament, now)
-  claim chances.spares_or_rescues(old tournament, tournament, neighbors, now)
+  claim chances.spares_or_rescues(old tournament, tournament, others.neighbors, now)
 
   if finish < tournament.period.finish {
     fail error.conflict("a tournament can't be shortened", code: "too_early")
   }
 
   tournament.period.finish = finish
-  holds.relax_holds(edit tournament, elsewhere, neighbors, now)
+  holds.relax_holds(edit tournament, others, now)
   deadlines.update(edit tournament, now)
 }
 
 // Replaces the rounds' windows. Holds move, but not bookings.
-pub fn set_rounds(
-  edit tournament: Tournament,
-  rounds: Calendar,
-  elsewhere: [Duty],
-  neighbors: Neighbors,
-  now: Minute,
-) {
+pub fn set_rounds(edit tournament: Tournament, rounds: Calendar, others: Others, now: Minute) {
   claim if is_sound(old tournament) { is_sound(tournament) }
-  claim if is_staffed(old tournament, elsewhere) { is_staffed(tournament, elsewhere) }
+  claim if is_staffed(old tournament, others.duties) { is_staffed(tournament, others.duties) }
   claim if fails { identical(tournament, old tournament) }
   claim if succeeds {
     tournament.has_setup_of(Tournament { ..old tournament, rounds })
@@ -64,12 +53,12 @@ pub fn set_rounds(
   // match its usable hold, or else a time, here and in other tournaments.
   claim if is_widened(old tournament, Tournament { ..old tournament, rounds }) {
     chances.takes_no_time(old tournament, tournament, now)
-      and chances.spares_or_rescues(old tournament, tournament, neighbors, now)
+      and chances.spares_or_rescues(old tournament, tournament, others.neighbors, now)
       and if is_sound(old tournament) { succeeds }
   } else {
     chances.keeps_usable_slots(old tournament, tournament, now)
-      and chances.keeps_playable(old tournament, tournament, elsewhere, now)
-      and chances.spares_neighbors(old tournament, tournament, neighbors, now)
+      and chances.keeps_playable(old tournament, tournament, others.duties, now)
+      and chances.spares_neighbors(old tournament, tournament, others.neighbors, now)
   }
 
   var changed = Tournament { ..tournament, rounds }
@@ -82,23 +71,23 @@ pub fn set_rounds(
   }
 
   spec asked = changed
-  proof chances.looks_the_same(tournament, changed, neighbors, now)
+  proof chances.looks_the_same(tournament, changed, others.neighbors, now)
   if rules_out_a_booking(changed) {
     fail error.conflict("those dates would rule out a match that's booked", code: "round_booked")
   }
 
   if only_widens(tournament, changed) {
-    holds.relax_holds(edit changed, elsewhere, neighbors, now)
+    holds.relax_holds(edit changed, others, now)
   } else {
-    changed = holds.make_way(tournament, changed, elsewhere, neighbors, now)
+    changed = holds.make_way(tournament, changed, others, now)
   }
 
   proof soundness.same_earliest(asked, changed, changed.period.start, changed.matches.size)
   spec planned = changed
   tournament = changed
   deadlines.update(edit tournament, now)
-  proof chances.stays_playable(planned, tournament, elsewhere, now)
-  proof chances.looks_the_same(planned, tournament, neighbors, now)
+  proof chances.stays_playable(planned, tournament, others.duties, now)
+  proof chances.looks_the_same(planned, tournament, others.neighbors, now)
   proof soundness.same_earliest(
     planned,
     tournament,
@@ -123,37 +112,31 @@ fn only_widens(was: Tournament, changed: Tournament) -> Bool {
 
 // Adds a referee, or replaces the times at which one is away. Their holds move, but not their
 // bookings.
-pub fn set_referee(
-  edit tournament: Tournament,
-  referee: Referee,
-  elsewhere: [Duty],
-  neighbors: Neighbors,
-  now: Minute,
-) {
+pub fn set_referee(edit tournament: Tournament, referee: Referee, others: Others, now: Minute) {
   claim if is_sound(old tournament) { is_sound(tournament) }
-  claim if is_staffed(old tournament, elsewhere) { is_staffed(tournament, elsewhere) }
-  claim if is_staffed(old tournament, elsewhere) and referee.away.is_empty() {
+  claim if is_staffed(old tournament, others.duties) { is_staffed(tournament, others.duties) }
+  claim if is_staffed(old tournament, others.duties) and referee.away.is_empty() {
     chances.takes_no_time(old tournament, tournament, now)
   }
 
   // An absence takes no match's last time. One may still go to another match that's overdue.
-  claim chances.keeps_playable(old tournament, tournament, elsewhere, now)
+  claim chances.keeps_playable(old tournament, tournament, others.duties, now)
     or (chances.rescues_a_match(old tournament, tournament, now)
       and chances.keeps_playable(
         old tournament,
         Tournament { ..old tournament, referees: tournament.referees },
-        elsewhere,
+        others.duties,
         now,
       ))
 
   // Nor does it take one from another tournament. Only a change that's always taken may, in a
   // rescue.
-  claim if is_staffed(old tournament, elsewhere) {
-    chances.spares_or_rescues(old tournament, tournament, neighbors, now)
+  claim if is_staffed(old tournament, others.duties) {
+    chances.spares_or_rescues(old tournament, tournament, others.neighbors, now)
   }
 
-  claim if is_staffed(old tournament, elsewhere) and is_absence(old tournament, referee) {
-    chances.spares_neighbors(old tournament, tournament, neighbors, now)
+  claim if is_staffed(old tournament, others.duties) and is_absence(old tournament, referee) {
+    chances.spares_neighbors(old tournament, tournament, others.neighbors, now)
   }
 
   var changed = copy tournament
@@ -166,26 +149,26 @@ pub fn set_referee(
     fail error.conflict("the referee has a match booked then", code: "referee_booked")
   }
 
-  prove if is_staffed(tournament, elsewhere) and referee.away.is_empty() {
-    chances.keeps_playable(tournament, changed, elsewhere, now)
+  prove if is_staffed(tournament, others.duties) and referee.away.is_empty() {
+    chances.keeps_playable(tournament, changed, others.duties, now)
   }
 
-  prove if is_staffed(tournament, elsewhere) {
-    chances.spares_neighbors(tournament, changed, neighbors, now)
+  prove if is_staffed(tournament, others.duties) {
+    chances.spares_neighbors(tournament, changed, others.neighbors, now)
   } by {
-    chances.looks_the_same(tournament, changed, neighbors, now)
+    chances.looks_the_same(tournament, changed, others.neighbors, now)
   }
 
   if changed.has_slot_with_referee_away()
-      or overdue.strands_a_match(tournament, changed, elsewhere, now) {
-    changed = holds.make_way(tournament, changed, elsewhere, neighbors, now)
+      or overdue.strands_a_match(tournament, changed, others.duties, now) {
+    changed = holds.make_way(tournament, changed, others, now)
   } else {
     // An absence may give a time to one of this tournament's overdue matches, but not another's
     // last.
     var relaxed = copy changed
-    holds.relax_holds(edit relaxed, elsewhere, neighbors, now)
+    holds.relax_holds(edit relaxed, others, now)
     is_at_a_cost = adds_time_away(tournament, referee)
-      and overdue.strands_a_neighbor(tournament, relaxed, neighbors, now)
+      and overdue.strands_a_neighbor(tournament, relaxed, others.neighbors, now)
     if not is_at_a_cost { changed = relaxed }
   }
 
@@ -195,8 +178,8 @@ pub fn set_referee(
   spec planned = changed
   tournament = changed
   deadlines.update(edit tournament, now)
-  proof chances.stays_playable(planned, tournament, elsewhere, now)
-  proof chances.looks_the_same(planned, tournament, neighbors, now)
+  proof chances.stays_playable(planned, tournament, others.duties, now)
+  proof chances.looks_the_same(planned, tournament, others.neighbors, now)
   proof soundness.same_earliest(
     planned,
     tournament,
@@ -226,17 +209,11 @@ fn adds_time_away(tournament: Tournament, referee: Referee) -> Bool {
 
 // Frees a match's time. Its captains begin again, with a new deadline and no offers, so that nobody
 // is judged on what they did or didn't say while the match was booked.
-pub fn cancel_booking(
-  edit tournament: Tournament,
-  at: Size,
-  elsewhere: [Duty],
-  neighbors: Neighbors,
-  now: Minute,
-) {
+pub fn cancel_booking(edit tournament: Tournament, at: Size, others: Others, now: Minute) {
   claim if is_sound(old tournament) { is_sound(tournament) }
-  claim if is_staffed(old tournament, elsewhere) { is_staffed(tournament, elsewhere) }
+  claim if is_staffed(old tournament, others.duties) { is_staffed(tournament, others.duties) }
   claim chances.takes_no_time(old tournament, tournament, now)
-  claim chances.spares_or_rescues(old tournament, tournament, neighbors, now)
+  claim chances.spares_or_rescues(old tournament, tournament, others.neighbors, now)
 
   edit game = tournament.matches[at]
   :booked(booking) =
@@ -248,9 +225,9 @@ pub fn cancel_booking(
     soundness.room_keeps_rest(old tournament, tournament)
   }
 
-  proof chances.looks_the_same(old tournament, tournament, neighbors, now)
-  holds.relax_holds(edit tournament, elsewhere, neighbors, now)
+  proof chances.looks_the_same(old tournament, tournament, others.neighbors, now)
+  holds.relax_holds(edit tournament, others, now)
   spec planned = tournament
   deadlines.update(edit tournament, now)
-  proof chances.looks_the_same(planned, tournament, neighbors, now)
+  proof chances.looks_the_same(planned, tournament, others.neighbors, now)
 }

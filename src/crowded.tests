@@ -4,6 +4,7 @@ import random
 import tasks
 import ./broadcasts
 import ./changes
+import ./others { Others }
 import ./results
 import ./samples { alone, cup, dated, referee, refusal, span }
 import ./spans { Minute }
@@ -39,26 +40,26 @@ fn large_cup(finish: Minute) -> Tournament {
 type Change = result | forfeit | absence | extension | calendar | reservation | cancellation
 
 // Returns the code that the change is refused with, or "". The test fails if it takes too long.
-fn timed(change: Change, was: Tournament, elsewhere: [Duty], now: Minute) -> Text {
+fn timed(change: Change, was: Tournament, others: Others, now: Minute) -> Text {
   tasks.isolated(limits: tasks.Limits { cpu: :total(1s) }, () => {
     var made = copy was
     absent = Referee { ..referee(0), away: [span(4_000, 4_001)] }
     rounds = made.rounds + [dated(:final, 5_000, 5_900)]
     refusal(() => match change {
-      :result => results.report(edit made, 0, 0, 1_002, elsewhere, alone, now)
-      :forfeit => results.forfeit(edit made, 1, 0, elsewhere, alone, now)
-      :absence => changes.set_referee(edit made, absent, elsewhere, alone, now)
-      :extension => changes.extend(edit made, 6_100, elsewhere, alone, now)
-      :calendar => changes.set_rounds(edit made, rounds, elsewhere, alone, now)
-      :reservation => broadcasts.reserve(edit made, 509, 5_900, "main", [], elsewhere, alone, now)
-      :cancellation => changes.cancel_booking(edit made, 0, elsewhere, alone, now)
+      :result => results.report(edit made, 0, 0, 1_002, others, now)
+      :forfeit => results.forfeit(edit made, 1, 0, others, now)
+      :absence => changes.set_referee(edit made, absent, others, now)
+      :extension => changes.extend(edit made, 6_100, others, now)
+      :calendar => changes.set_rounds(edit made, rounds, others, now)
+      :reservation => broadcasts.reserve(edit made, 509, 5_900, "main", [], others, now)
+      :cancellation => changes.cancel_booking(edit made, 0, others, now)
     })
   })
 }
 
 test "a result or an absence is taken with 95 overdue matches, beside 300 large tournaments" {
-  elsewhere = duties_from(390_000, 300 * 511)
-  expect timed(each(:result, :absence), large_cup(1_006), elsewhere, 1_004) == ""
+  others = Others { duties: duties_from(390_000, 300 * 511) }
+  expect timed(each(:result, :absence), large_cup(1_006), others, 1_004) == ""
 }
 
 test "no change takes too long, however many matches are overdue" (is_before: Bool, seed: u64) {
@@ -71,9 +72,10 @@ test "no change takes too long, however many matches are overdue" (is_before: Bo
   now = min(finish, 5_975) - 4 + rng.below(12)
 
   // The other tournaments are before or after this one, so they can't change an answer.
-  elsewhere = duties_from(if is_before { -4_000 } else { 7_000 + rng.below(400_000) }, 300 * 511)
+  start = if is_before { -4_000 } else { 7_000 + rng.below(400_000) }
+  others = Others { duties: duties_from(start, 300 * 511) }
   for change in Change.all {
-    expect timed(change, made, elsewhere, now) == timed(change, made, [], now)
+    expect timed(change, made, others, now) == timed(change, made, alone, now)
   }
 }
 

@@ -9,7 +9,7 @@ test "the time to agree runs from when both teams are known" {
   expect made.matches.map(game => game.deadline) == [Deadline { at: 500 }, none, none]
 
   timetable.book(edit made, 0, 1_000, :agreed, [], 0)
-  results.report(edit made, 0, 0, 1_060, [], alone, 1_200)
+  results.report(edit made, 0, 0, 1_060, alone, 1_200)
   expect made.matches[1].deadline == Deadline { at: 1_700 }
 }
 
@@ -37,7 +37,7 @@ test "a deadline is rushed if the window is smaller than a team has to offer" {
 test "a reservation can rush a deadline, but not one that has passed" {
   var made = cup(2)
   now = each(499, 500)
-  broadcasts.reserve(edit made, 1, 1_100, "main", [], [], alone, now)
+  broadcasts.reserve(edit made, 1, 1_100, "main", [], alone, now)
   expect made.matches[0].deadline == Deadline { at: 500, is_rushed: now == 499 }
 }
 
@@ -63,6 +63,6 @@ test "a round without a window doesn't wait for the period, or for another round
 test "after a cancellation, the deadline waits for the window again" {
   var made = cup(2, rounds: [dated(:winners(1), 2_000, 3_000)])
   timetable.book(edit made, 0, 2_000, :agreed, [], 0)
-  changes.cancel_booking(edit made, 0, [], alone, 700)
+  changes.cancel_booking(edit made, 0, alone, 700)
   expect made.matches[0].deadline == Deadline { at: 1_900, time_begins: 1_400 }
 }

@@ -1,26 +1,22 @@
 // What a late finish does to the matches after it.
 import ./chances { only_hold_moved, spares_or_rescues }
 import ./holds
-import ./overdue { Neighbors }
+import ./others { Others }
+import ./overdue
 import ./soundness { keeps_room }
 import ./spans { Minute }
 import ./staffing { is_staffed }
 import ./timetable { earliest, is_early, keeps_rest }
-import ./tournament { Duty, Match, Tournament }
+import ./tournament { Match, Tournament }
 
 // After a match has finished late, drops the broadcasts that would cut into a team's rest, and
 // finds later holds where it can.
-pub fn absorb_delay(
-  edit tournament: Tournament,
-  elsewhere: [Duty],
-  neighbors: Neighbors,
-  now: Minute,
-) {
+pub fn absorb_delay(edit tournament: Tournament, others: Others, now: Minute) {
   claim keeps_rest(tournament)
   claim chances.takes_no_time(old tournament, tournament, now)
-  claim spares_or_rescues(old tournament, tournament, neighbors, now)
+  claim spares_or_rescues(old tournament, tournament, others.neighbors, now)
   claim if keeps_room(old tournament) { keeps_room(tournament) }
-  claim if is_staffed(old tournament, elsewhere) { is_staffed(tournament, elsewhere) }
+  claim if is_staffed(old tournament, others.duties) { is_staffed(tournament, others.duties) }
 
   // A booking is dropped only if it would cut into a rest, and is then marked.
   claim tournament.has_setup_of(old tournament) and every at, game in tournament.matches {
@@ -32,7 +28,7 @@ pub fn absorb_delay(
   spec rested = tournament
   lapsed = overdue.lapsed_slots(tournament, now)
   if any at, game in tournament.matches { game.status is :held(_) and lapsed[at] } {
-    holds.relax_holds(edit tournament, elsewhere, neighbors, now)
+    holds.relax_holds(edit tournament, others, now)
   }
 
   proof soundness.same_earliest(

@@ -1,6 +1,7 @@
 import error
 import ./samples { cup, dated, refusal, slot_starts, span }
 import ./timetable
+import ./tournament { Duty }
 
 test "holds are as late as the later rounds allow" {
   roomy = cup(4, referees: 2)
@@ -14,7 +15,7 @@ test "with one referee, a round's matches are held one after another" {
 
 test "holds avoid a referee's duties in other tournaments" {
   duty = Duty { referee_id: "referee0", span: span(9_900, 9_950) }
-  expect slot_starts(cup(2, elsewhere: [duty])) == [9_660, 9_750, 9_840]
+  expect slot_starts(cup(2, others: Others { duties: [duty] })) == [9_660, 9_750, 9_840]
 }
 
 test "a tournament has to fit its period" {

@@ -7,7 +7,8 @@ import ./chances {
   keeps_playable, keeps_time, keeps_usable_slots, only_holds_moved, rescues_a_match,
   spares_neighbors, spares_or_rescues,
 }
-import ./overdue { Neighbors }
+import ./others { Others }
+import ./overdue
 import ./planner
 import ./soundness { is_good_slot, keeps_room }
 import ./spans { Minute }
@@ -18,30 +19,25 @@ import ./tournament { Duty, Tournament }
 // Moves the holds later where there's room. A new plan makes the most of it, but may put some holds
 // earlier. It's then used only if it gives a usable hold to a match that postponing leaves with
 // none.
-pub fn relax_holds(
-  edit tournament: Tournament,
-  elsewhere: [Duty],
-  neighbors: Neighbors,
-  now: Minute,
-) {
+pub fn relax_holds(edit tournament: Tournament, others: Others, now: Minute) {
   claim only_holds_moved(old tournament, tournament)
     and keeps_usable_slots(old tournament, tournament, now)
   claim chances.takes_no_time(old tournament, tournament, now)
 
   // Two overdue matches may have had only one time between them.
-  claim keeps_playable(old tournament, tournament, elsewhere, now)
+  claim keeps_playable(old tournament, tournament, others.duties, now)
     or rescues_a_match(old tournament, tournament, now)
-  claim spares_or_rescues(old tournament, tournament, neighbors, now)
+  claim spares_or_rescues(old tournament, tournament, others.neighbors, now)
 
   claim if keeps_room(old tournament) { keeps_room(tournament) }
   claim if keeps_rest(old tournament) { keeps_rest(tournament) }
-  claim if is_staffed(old tournament, elsewhere) { is_staffed(tournament, elsewhere) }
+  claim if is_staffed(old tournament, others.duties) { is_staffed(tournament, others.duties) }
 
   var relaxed = copy tournament
-  planner.postpone_holds(edit relaxed, elsewhere)
+  planner.postpone_holds(edit relaxed, others.duties)
   spec floor = max(tournament.period.start, now + 1)
   proof soundness.same_earliest(tournament, relaxed, floor, tournament.matches.size)
-  if replanned(relaxed, copy tournament, elsewhere, now) is some(planned) {
+  if replanned(relaxed, copy tournament, others.duties, now) is some(planned) {
     proof soundness.same_earliest(tournament, planned, floor, tournament.matches.size)
     beats_postponing = revives_a_slot(relaxed, planned, now)
     prove if beats_postponing { rescues_a_match(tournament, planned, now) }
@@ -52,9 +48,7 @@ pub fn relax_holds(
   // Only a rescue is worth that: a usable hold for a match that had none before this call.
   is_rescue = revives_a_slot(tournament, relaxed, now)
   prove if is_rescue { rescues_a_match(tournament, relaxed, now) }
-  if is_rescue or not strands_any(tournament, relaxed, elsewhere, neighbors, now) {
-    tournament = relaxed
-  }
+  if is_rescue or not strands_any(tournament, relaxed, others, now) { tournament = relaxed }
 
   proof soundness.same_earliest(
     old tournament,
@@ -86,36 +80,29 @@ fn moves_a_slot_up(was: Tournament, planned: Tournament) -> Bool {
 pub fn make_way(
   was: Tournament,
   take changed: Tournament,
-  elsewhere: [Duty],
-  neighbors: Neighbors,
+  others: Others,
   now: Minute,
 ) -> Tournament {
   claim if succeeds {
     only_holds_moved(changed, result)
       and keeps_usable_slots(was, result, now)
-      and keeps_playable(was, result, elsewhere, now)
-      and spares_neighbors(was, result, neighbors, now)
+      and keeps_playable(was, result, others.duties, now)
+      and spares_neighbors(was, result, others.neighbors, now)
   }
 
   claim if succeeds and has_whole_bookings(changed) { keeps_room(result) }
-  claim if succeeds and is_staffed_from(changed, elsewhere, changed.matches.size) {
-    is_staffed(result, elsewhere)
+  claim if succeeds and is_staffed_from(changed, others.duties, changed.matches.size) {
+    is_staffed(result, others.duties)
   }
 
-  planned = replanned(was, changed, elsewhere, now) else fail no_room()
-  if strands_any(was, planned, elsewhere, neighbors, now) { fail no_room() }
+  planned = replanned(was, changed, others.duties, now) else fail no_room()
+  if strands_any(was, planned, others, now) { fail no_room() }
   planned
 }
 
-fn strands_any(
-  was: Tournament,
-  planned: Tournament,
-  elsewhere: [Duty],
-  neighbors: Neighbors,
-  now: Minute,
-) -> Bool {
-  overdue.strands_a_match(was, planned, elsewhere, now)
-    or overdue.strands_a_neighbor(was, planned, neighbors, now)
+fn strands_any(was: Tournament, planned: Tournament, others: Others, now: Minute) -> Bool {
+  overdue.strands_a_match(was, planned, others.duties, now)
+    or overdue.strands_a_neighbor(was, planned, others.neighbors, now)
 }
 
 // Returns `changed` with new holds, or none if a match that had a usable slot would lose it, or a

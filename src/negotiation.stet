@@ -10,7 +10,7 @@ import ./timetable
 import ./tournament { Deadline, Duty, Reason, Side, Tournament }
 
 // One match, with all that bears on its time. `elsewhere` has the duties of the tournament's
-// referees in other tournaments.
+// referees in other tournaments. It has no neighbors (others.stet), since a booking moves no hold.
 pub data Negotiation {
   tournament: Tournament,
   at: Size,

@@ -63,8 +63,7 @@ fn create(caller: Staff<Text>, request: Request, new: NewTournament) -> Response
 
     tournament.rounds = inputs.calendar(tournament, new.rounds, home)
     id = tx.new_id()
-    elsewhere = state.duties_elsewhere(id, tournament.referees)
-    draw.draw_up(edit tournament, elsewhere, state.neighbors(id, tournament.referees, now), now)
+    draw.draw_up(edit tournament, state.others(id, tournament.referees, now), now)
     state.tournaments.insert(id, tournament)
     Created(views.tournament_view(id, tournament, home, now)).respond()
   })
@@ -103,13 +102,7 @@ fn extend(caller: Staff<Text>, request: Request, id: Str, sent: Extension) -> Re
     var tournament = error.found(state.tournaments.get(id))
     home = tournament.zone_for(caller.id)
     finish = inputs.minute(sent.finish, home, "finish")
-    changes.extend(
-      edit tournament,
-      finish,
-      state.duties_elsewhere(id, tournament.referees),
-      state.neighbors(id, tournament.referees, now),
-      now,
-    )
+    changes.extend(edit tournament, finish, state.others(id, tournament.referees, now), now)
     state.tournaments.put(id, tournament)
     http.json_of(200, views.tournament_view(id, tournament, home, now))
   })
@@ -123,13 +116,7 @@ fn set_rounds(caller: Staff<Text>, request: Request, id: Str, sent: NewRounds) -
     var tournament = error.found(state.tournaments.get(id))
     home = tournament.zone_for(caller.id)
     rounds = inputs.calendar(tournament, sent.rounds, home)
-    changes.set_rounds(
-      edit tournament,
-      rounds,
-      state.duties_elsewhere(id, tournament.referees),
-      state.neighbors(id, tournament.referees, now),
-      now,
-    )
+    changes.set_rounds(edit tournament, rounds, state.others(id, tournament.referees, now), now)
     state.tournaments.put(id, tournament)
     http.json_of(200, views.tournament_view(id, tournament, home, now))
   })
@@ -167,15 +154,8 @@ fn set_referee(
 
     home = tournament.zone_for(caller.id)
     referee = Referee { person, away: spans.merged(inputs.spans_of(sent.away, home, "away")) }
-    referees = tournament.referees + [referee]
-    elsewhere = state.duties_elsewhere(id, referees)
-    changes.set_referee(
-      edit tournament,
-      referee,
-      elsewhere,
-      state.neighbors(id, referees, now),
-      now,
-    )
+    others = state.others(id, tournament.referees + [referee], now)
+    changes.set_referee(edit tournament, referee, others, now)
     state.tournaments.put(id, tournament)
     http.json_of(200, views.tournament_view(id, tournament, home, now))
   })
@@ -201,8 +181,7 @@ fn reserve(
       inputs.minute(sent.start, home, "start"),
       sent.channel,
       state.airtime_elsewhere(id, sent.channel),
-      state.duties_elsewhere(id, tournament.referees),
-      state.neighbors(id, tournament.referees, now),
+      state.others(id, tournament.referees, now),
       now,
     )
     state.tournaments.put(id, tournament)
@@ -215,13 +194,7 @@ fn cancel_booking(caller: Staff<Text>, request: Request, id: Str, number: Int) -
     now = spans.minute_of(tx.now)
     var tournament = error.found(state.tournaments.get(id))
     at = tournament.match_numbered(number)
-    changes.cancel_booking(
-      edit tournament,
-      at,
-      state.duties_elsewhere(id, tournament.referees),
-      state.neighbors(id, tournament.referees, now),
-      now,
-    )
+    changes.cancel_booking(edit tournament, at, state.others(id, tournament.referees, now), now)
     state.tournaments.put(id, tournament)
     http.json_of(200, views.match_view(tournament, at, tournament.zone_for(caller.id), now))
   })

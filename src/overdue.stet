@@ -5,13 +5,10 @@
 // referees' free time is worked out once for a tournament, and only where such a match could use
 // it.
 import ./chances { has_lapsed, is_playable, is_playable_beside, keeps_playable, spares_neighbors }
+import ./others { Neighbors }
 import ./spans { Minute, Span, covers, is_merged }
 import ./timetable { is_in_window, is_referee_free }
 import ./tournament { Duty, Match, Tournament }
-
-// The other tournaments whose overdue matches could use one of a tournament's referees. `duties`
-// has all that their own referees have to do, except in that tournament.
-pub data Neighbors { tournaments: List<Tournament> = [], duties: List<Duty> = [] }
 
 fn has_lapsed_slot(game: Match, earliest_start: Minute) -> Bool {
   game.slot() is some(slot) and slot.span.start < earliest_start
@@ -51,7 +48,9 @@ pub fn strands_a_neighbor(
 ) -> Bool {
   claim result != spares_neighbors(was, changed, neighbors, now)
 
-  neighbors.tournaments.any(neighbor => is_stranded(neighbor, neighbors.duties, was, changed, now))
+  neighbors.tournaments.any(
+    neighbor => is_stranded(neighbor, neighbors.their_duties, was, changed, now)
+  )
 }
 
 fn is_stranded(
@@ -77,11 +76,13 @@ fn is_stranded(
   }
 
   own = Set.of(neighbor.duties())
-  others = during(duties, span).filter(duty => not own.has(duty))
-  proof near_duties_decide(neighbor, duties, was, others + before, span, now)
-  proof near_duties_decide(neighbor, duties, changed, others + after, span, now)
-  has_time = playable(neighbor, others + after, now)
-  any at, had_time in playable(neighbor, others + before, now) { had_time and not has_time[at] }
+  in_third_ones = during(duties, span).filter(duty => not own.has(duty))
+  proof near_duties_decide(neighbor, duties, was, in_third_ones + before, span, now)
+  proof near_duties_decide(neighbor, duties, changed, in_third_ones + after, span, now)
+  has_time = playable(neighbor, in_third_ones + after, now)
+  any at, had_time in playable(neighbor, in_third_ones + before, now) {
+    had_time and not has_time[at]
+  }
 }
 
 // Whether each start that an overdue match's window leaves is inside the span.

@@ -6,17 +6,16 @@ import ./state { State }
 // could take it too, but has no duty in this tournament.
 fn overdue_cup() -> Tournament {
   var made = cup(4)
-  results.forfeit(edit made, 1, 1, [], alone, 600)
+  results.forfeit(edit made, 1, 1, alone, 600)
   made.referees.push(referee(1))
   made
 }
 
 // Draws up a tournament whose first match is held with this referee, for the hour before `finish`.
 fn add_cup(edit state: State, id: Str, number: Int, finish: Minute) {
-  elsewhere = state.duties_elsewhere(id, [referee(number)])
-  neighbors = state.neighbors(id, [referee(number)], 9_470)
+  others = state.others(id, [referee(number)], 9_470)
   rounds = [dated(:winners(1), 1_000, finish)]
-  made = cup(2, 1, 20_000, usual_terms, elsewhere, 9_470, number, rounds, neighbors)
+  made = cup(2, 1, 20_000, usual_terms, others, 9_470, number, rounds)
   state.tournaments.insert(id, made)
 }
 
@@ -42,5 +41,5 @@ test "a match that has no time left, or whose tournament is over, keeps no other
   state.tournaments.insert("overdue", made)
   add_cup(edit state, "new", 1, 9_580)
   expect state.neighbors("other", made.referees, 9_470).tournaments == [made]
-  expect state.neighbors("other", made.referees, 30_000) == alone
+  expect state.neighbors("other", made.referees, 30_000) == Neighbors {}
 }

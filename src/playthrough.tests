@@ -7,7 +7,7 @@ import ./broadcasts
 import ./changes
 import ./negotiation { Negotiation }
 import ./offers { Offer }
-import ./overdue { Neighbors }
+import ./others { Neighbors, Others }
 import ./results
 import ./rulings
 import ./samples { alone, cup, dated, referee, refusal, span }
@@ -62,11 +62,9 @@ fn World.add_cup(
 ) {
   id = "cup{@cups.size}"
   people = List.filled_by(referees, at => referee(first_referee + at))
-  (elsewhere, neighbors) = (@state.duties_elsewhere(id, people), @state.neighbors(id, people, @now))
+  others = @state.others(id, people, @now)
   own_terms = Terms { ..terms, match_minutes: 3 + @cups.size % 3 }
-  made = cup(
-    teams, referees, finish, own_terms, elsewhere, @now, first_referee, rounds, neighbors,
-  ) catch e {
+  made = cup(teams, referees, finish, own_terms, others, @now, first_referee, rounds) catch e {
     expect not @cups.is_empty() and e.client_code() == "no_room"
     return
   }
@@ -110,56 +108,26 @@ fn World.act(edit self, edit rng: random.Rng) {
   later = @now + rng.below(max(70, made.period.finish - @now))
 
   var talks = @talks(which, at)
-  (newest, elsewhere) = (talks.offers.size, copy talks.elsewhere)
-  neighbors = @state.neighbors(id, made.referees, @now)
+  (newest, others) = (talks.offers.size, @state.others(id, made.referees, @now))
   action = rng.below(22)
   code = refusal(() => match action {
     0..=6 => talks.offer(side, [span(soon, soon + 3 + rng.below(8))], @now)
     7 | 8 => talks.decline(side, newest, @now)
     9 | 10 => talks.accept(side, newest, talks.offers.last()?.times[0].start else soon, @now)
-    11 | 12 => follow_recommendation(edit talks, neighbors, @now)
-    13..=15 => results.report(
-      edit talks.tournament,
-      at,
-      side,
-      @now - rng.below(2),
-      elsewhere,
-      neighbors,
-      @now,
-    )
+    11 | 12 => follow_recommendation(edit talks, others.neighbors, @now)
+    13..=15 => results.report(edit talks.tournament, at, side, @now - rng.below(2), others, @now)
     16 | 17 => {
       channel = channels[rng.below(2)]
       on_air = @state.airtime_elsewhere(id, channel)
-      broadcasts.reserve(
-        edit talks.tournament,
-        other,
-        later,
-        channel,
-        on_air,
-        elsewhere,
-        neighbors,
-        @now,
-      )
+      broadcasts.reserve(edit talks.tournament, other, later, channel, on_air, others, @now)
     }
-    18 => changes.cancel_booking(edit talks.tournament, other, elsewhere, neighbors, @now)
+    18 => changes.cancel_booking(edit talks.tournament, other, others, @now)
     19 | 20 => {
       absent = Referee { ..referee(rng.below(3)), away: [span(later, later + 10)] }
-      duties = @state.duties_elsewhere(id, made.referees + [absent])
-      changes.set_referee(
-        edit talks.tournament,
-        absent,
-        duties,
-        @state.neighbors(id, made.referees + [absent], @now),
-        @now,
-      )
+      with_theirs = @state.others(id, made.referees + [absent], @now)
+      changes.set_referee(edit talks.tournament, absent, with_theirs, @now)
     }
-    else => changes.extend(
-      edit talks.tournament,
-      made.period.finish + rng.below(9),
-      elsewhere,
-      neighbors,
-      @now,
-    )
+    else => changes.extend(edit talks.tournament, made.period.finish + rng.below(9), others, @now)
   })
 
   is_unsaid = talks.offers == @talks(which, at).offers
@@ -229,9 +197,8 @@ fn World.change_calendar(edit self, edit rng: random.Rng) {
   }
 
   var made = copy was
-  elsewhere = @state.duties_elsewhere(id, was.referees)
-  neighbors = @state.neighbors(id, was.referees, @now)
-  code = refusal(() => changes.set_rounds(edit made, rounds, elsewhere, neighbors, @now))
+  others = @state.others(id, was.referees, @now)
+  code = refusal(() => changes.set_rounds(edit made, rounds, others, @now))
   asked = Tournament { ..was, rounds }
   expect (code == "round_booked") == not suits_its_bookings(asked)
   is_wider = every at, game in was.matches {
@@ -243,7 +210,8 @@ fn World.change_calendar(edit self, edit rng: random.Rng) {
 
   // Other tournaments make a difference only if one would be stranded.
   var unchecked = copy was
-  if refusal(() => changes.set_rounds(edit unchecked, rounds, elsewhere, alone, @now)) == ""
+  no_neighbors = Others { duties: others.duties }
+  if refusal(() => changes.set_rounds(edit unchecked, rounds, no_neighbors, @now)) == ""
       and not @strands_another(which, unchecked) {
     expect code == "" and made == unchecked
   }
@@ -307,7 +275,7 @@ fn suits_its_bookings(made: Tournament) -> Bool {
 // A recommendation can always be followed.
 fn follow_recommendation(edit talks: Negotiation, neighbors: Neighbors, now: Minute) {
   code = refusal(() => match rulings.recommend(talks, now) {
-    some(:forfeit(side)) => rulings.declare_forfeit(edit talks, side, neighbors, now)
+    some(:forfeit(side)) => talks.tournament = rulings.declare_forfeit(talks, side, neighbors, now)
     some(:default_time(start, _)) => rulings.set_default_time(edit talks, start, now)
     some(:no_room) | none => {}
   })
@@ -617,14 +585,14 @@ test "however late the captains choose to play, the later rounds have room" (
   for _ in 0..3 {
     at = rng.below(made.matches.size)
     _ = refusal(
-      () => broadcasts.reserve(edit made, at, 1_000 + rng.below(60), "main", [], [], alone, now)
+      () => broadcasts.reserve(edit made, at, 1_000 + rng.below(60), "main", [], alone, now)
     )
   }
 
   while results.champion(made) is none {
     for at in 0..made.matches.size {
       if made.matches[at].status is :booked(booking) and booking.slot.span.finish == now {
-        results.report(edit made, at, rng.below(2), now, [], alone, now)
+        results.report(edit made, at, rng.below(2), now, alone, now)
       }
     }
 

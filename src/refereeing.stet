@@ -26,20 +26,22 @@ fn rule(caller: SignedIn<Text>, request: Request, id: Str, number: Int, sent: Ru
     var talks = access.negotiation_for(state, caller, id, number)
     access.permit_ruling(talks.tournament, caller)
 
-    home = talks.tournament.zone_for(caller.id)
-    match (sent.default_time, sent.forfeit) {
-      (some(time), none) =>
+    (at, home) = (talks.at, talks.tournament.zone_for(caller.id))
+    ruled = match (sent.default_time, sent.forfeit) {
+      (some(time), none) => {
         rulings.set_default_time(edit talks, inputs.minute(time, home, "default_time"), now)
+        take talks.tournament
+      }
       (none, some(team)) => {
-        side = inputs.side_named(talks.tournament, talks.at, team, "forfeit")
+        side = inputs.side_named(talks.tournament, at, team, "forfeit")
         neighbors = state.neighbors(id, talks.tournament.referees, now)
-        rulings.declare_forfeit(edit talks, side, neighbors, now)
+        rulings.declare_forfeit(talks, side, neighbors, now)
       }
       else => fail error.bad_request("send either default_time or forfeit")
     }
 
-    state.tournaments.put(id, talks.tournament)
-    http.json_of(200, views.match_view(talks.tournament, talks.at, home, now))
+    state.tournaments.put(id, ruled)
+    http.json_of(200, views.match_view(ruled, at, home, now))
   })
 }
 
@@ -61,9 +63,8 @@ fn report(
     home = tournament.zone_for(caller.id)
     winner = inputs.side_named(tournament, at, sent.winner, "winner")
     finish = inputs.minute(sent.finish, home, "finish")
-    elsewhere = state.duties_elsewhere(id, tournament.referees)
-    neighbors = state.neighbors(id, tournament.referees, now)
-    results.report(edit tournament, at, winner, finish, elsewhere, neighbors, now)
+    others = state.others(id, tournament.referees, now)
+    results.report(edit tournament, at, winner, finish, others, now)
     state.tournaments.put(id, tournament)
     http.json_of(200, views.match_view(tournament, at, home, now))
   })

@@ -2,13 +2,13 @@
 import error
 import ./deadlines
 import ./delays
-import ./overdue { Neighbors }
+import ./others { Others }
 import ./soundness { is_sound, keeps_room }
 import ./spans { Minute }
 import ./staffing { is_staffed }
 import ./standings
 import ./timetable { earliest }
-import ./tournament { Booking, Duty, Outcome, Side, Tournament }
+import ./tournament { Booking, Outcome, Side, Tournament }
 
 // Records who won a booked match. Rest is counted from when it really finished.
 pub fn report(
@@ -16,8 +16,7 @@ pub fn report(
   at: Size,
   winner: Side,
   finish: Minute,
-  elsewhere: [Duty],
-  neighbors: Neighbors,
+  others: Others,
   now: Minute,
 ) {
   claim if succeeds {
@@ -28,7 +27,7 @@ pub fn report(
   }
 
   claim if is_sound(old tournament) { is_sound(tournament) }
-  claim if is_staffed(old tournament, elsewhere) { is_staffed(tournament, elsewhere) }
+  claim if is_staffed(old tournament, others.duties) { is_staffed(tournament, others.duties) }
 
   tournament.check_teams_known(at)
   :booked(booking) = tournament.matches[at].status
@@ -40,32 +39,18 @@ pub fn report(
     )
   }
 
-  decide(
-    edit tournament,
-    at,
-    outcome(tournament, at, winner, finish, booking),
-    elsewhere,
-    neighbors,
-    now,
-  )
+  decide(edit tournament, at, outcome(tournament, at, winner, finish, booking), others, now)
 }
 
 // A forfeit is a loss, in a match that finishes when it's ruled.
-pub fn forfeit(
-  edit tournament: Tournament,
-  at: Size,
-  loser: Side,
-  elsewhere: [Duty],
-  neighbors: Neighbors,
-  now: Minute,
-) {
+pub fn forfeit(edit tournament: Tournament, at: Size, loser: Side, others: Others, now: Minute) {
   proved require at < tournament.matches.size and tournament.matches[at].status is :held(_)
   claim tournament.matches[at].status is :decided(outcome)
     and outcome.loser == (old tournament).team_at(at, loser)
     and outcome.winner == (old tournament).team_at(at, 1 - loser)
     and outcome.finish >= now
   claim if is_sound(old tournament) { is_sound(tournament) }
-  claim if is_staffed(old tournament, elsewhere) { is_staffed(tournament, elsewhere) }
+  claim if is_staffed(old tournament, others.duties) { is_staffed(tournament, others.duties) }
 
   // Even if the clock was set back, it can't finish before its feeders, or it would shorten a rest.
   var finish = now
@@ -76,14 +61,7 @@ pub fn forfeit(
     }
   }
 
-  decide(
-    edit tournament,
-    at,
-    outcome(tournament, at, 1 - loser, finish, none),
-    elsewhere,
-    neighbors,
-    now,
-  )
+  decide(edit tournament, at, outcome(tournament, at, 1 - loser, finish, none), others, now)
 }
 
 fn outcome(
@@ -109,14 +87,7 @@ spec fn can_end_in(tournament: Tournament, at: Size, decided: Outcome) -> Bool {
   }
 }
 
-fn decide(
-  edit tournament: Tournament,
-  at: Size,
-  decided: Outcome,
-  elsewhere: [Duty],
-  neighbors: Neighbors,
-  now: Minute,
-) {
+fn decide(edit tournament: Tournament, at: Size, decided: Outcome, others: Others, now: Minute) {
   proved require can_end_in(tournament, at, decided)
   claim tournament.matches[at].status == :decided(decided)
 
@@ -131,10 +102,10 @@ fn decide(
   }
 
   claim if is_sound(old tournament) { is_sound(tournament) }
-  claim if is_staffed(old tournament, elsewhere) { is_staffed(tournament, elsewhere) }
+  claim if is_staffed(old tournament, others.duties) { is_staffed(tournament, others.duties) }
 
   record(edit tournament, at, decided)
-  delays.absorb_delay(edit tournament, elsewhere, neighbors, now)
+  delays.absorb_delay(edit tournament, others, now)
 
   // A match whose feeders were already decided has the same earliest start, so it isn't dropped.
   prove every other, _ in tournament.matches {

@@ -5,7 +5,7 @@ import ./timetable
 fn play(edit made: Tournament, at: Size, winner: Side) {
   start = timetable.open_starts(made, at, [], 0)[0].start
   timetable.book(edit made, at, start, :agreed, [], 0)
-  report(edit made, at, winner, start + 60, [], alone, start + 60)
+  report(edit made, at, winner, start + 60, alone, start + 60)
 }
 
 test "the decider is played only if the unbeaten team loses the final" {
@@ -43,12 +43,11 @@ test "whoever wins, every team but the champion is out after just two losses" (
 
 test "a result needs a booking and a real finish, from which rest is counted" {
   var made = cup(2)
-  expect refusal(() => report(edit made, 0, 0, 1_060, [], alone, 2_000)) == "not_booked"
+  expect refusal(() => report(edit made, 0, 0, 1_060, alone, 2_000)) == "not_booked"
   timetable.book(edit made, 0, 1_000, :agreed, [], 0)
-  expect refusal(() => report(edit made, 0, 0, each(1_000, 1_101), [], alone, 1_100))
-    == "bad_finish"
+  expect refusal(() => report(edit made, 0, 0, each(1_000, 1_101), alone, 1_100)) == "bad_finish"
 
-  report(edit made, 0, 0, 1_100, [], alone, 1_100)
+  report(edit made, 0, 0, 1_100, alone, 1_100)
   expect timetable.window(made, 1, 1_100).earliest_start == 1_130
-  expect refusal(() => report(edit made, 0, 1, 1_100, [], alone, 1_100)) == "not_booked"
+  expect refusal(() => report(edit made, 0, 1, 1_100, alone, 1_100)) == "not_booked"
 }

@@ -2,13 +2,13 @@
 import error
 import ./conduct { Conduct, Evidence, distinct_minutes, met_requirements }
 import ./negotiation { Negotiation }
-import ./overdue { Neighbors }
+import ./others { Neighbors, Others }
 import ./preference { favorite, is_of_kind, is_preferred, rank, suits, was_declined, was_offered }
 import ./results
 import ./soundness { is_on_calendar, is_sound }
 import ./spans { Minute, Span, covers, fits, is_merged }
 import ./timetable
-import ./tournament { Deadline, Side }
+import ./tournament { Deadline, Side, Tournament }
 
 // Why a default time was chosen, from the best reason to the worst.
 pub type Basis = both_offered | offered | offered_but_declined | earliest_open | short_notice
@@ -99,18 +99,25 @@ pub fn set_default_time(edit talks: Negotiation, start: Minute, now: Minute) {
   timetable.book(edit talks.tournament, talks.at, start, :ruled, talks.elsewhere, now)
 }
 
-pub fn declare_forfeit(edit talks: Negotiation, side: Side, neighbors: Neighbors, now: Minute) {
+// Returns the tournament after the forfeit. That's the one ruling that may move holds, so it adds
+// the neighbors to the duties that the negotiation has already loaded.
+pub fn declare_forfeit(
+  take talks: Negotiation,
+  side: Side,
+  take neighbors: Neighbors,
+  now: Minute,
+) -> Tournament {
   // Not even a referee can make a team forfeit that met the requirements, or never had its time.
   claim if succeeds {
     (old talks).deadline() is some(deadline)
       and now >= deadline.at
       and not deadline.is_rushed
       and not met_requirements((old talks).evidence(deadline), side)
-      and talks.tournament.matches[talks.at].status is :decided(outcome)
-      and outcome.loser == (old talks).tournament.team_at(talks.at, side)
+      and result.matches[(old talks).at].status is :decided(outcome)
+      and outcome.loser == (old talks).tournament.team_at((old talks).at, side)
   }
 
-  claim if is_sound((old talks).tournament) { is_sound(talks.tournament) }
+  claim if succeeds and is_sound((old talks).tournament) { is_sound(result) }
 
   deadline = missed_deadline(talks, now)
   if talks.evidence(deadline).conduct(side, now).meets_requirements {
@@ -121,7 +128,9 @@ pub fn declare_forfeit(edit talks: Negotiation, side: Side, neighbors: Neighbors
     fail error.conflict("the captains didn't have their full chance to agree", code: "rushed")
   }
 
-  results.forfeit(edit talks.tournament, talks.at, side, talks.elsewhere, neighbors, now)
+  others = Others { duties: take talks.elsewhere, neighbors }
+  results.forfeit(edit talks.tournament, talks.at, side, others, now)
+  talks.tournament
 }
 
 fn missed_deadline(talks: Negotiation, now: Minute) -> Deadline {

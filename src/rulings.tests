@@ -1,4 +1,4 @@
-import ./samples { alone, cup, refusal, span }
+import ./samples { cup, refusal, span }
 
 // The deadline is minute 500, by which each team has to offer 240 minutes. A reply is due in 100.
 fn first_of_four() -> Negotiation { Negotiation { tournament: cup(4), at: 0 } }
@@ -75,34 +75,38 @@ test "a default time has a free referee, and as much notice as there's room for"
   expect recommend(talks, 9_520) == :no_room
 }
 
+fn forfeit_refusal(talks: Negotiation, side: Side, now: Minute) -> Text {
+  refusal(() => { _ = declare_forfeit(talks, side, Neighbors {}, now) })
+}
+
 test "a referee rules only after the deadline, and only once" {
   var talks = first_of_four()
   expect refusal(() => set_default_time(edit talks, 2_000, 499)) == "before_deadline"
-  expect refusal(() => declare_forfeit(edit talks, 0, alone, 499)) == "before_deadline"
+  expect forfeit_refusal(talks, 0, 499) == "before_deadline"
   expect refusal(() => set_default_time(edit talks, 9_521, 500)) == "too_late"
 
   set_default_time(edit talks, 2_000, 500)
   expect recommend(talks, 500) is none
-  expect refusal(() => declare_forfeit(edit talks, 0, alone, 500)) == "settled"
+  expect forfeit_refusal(talks, 0, 500) == "settled"
 }
 
 test "a forfeit is a loss, and can't be given to a team that met the requirements" {
   var talks = first_of_four()
   talks.offer(0, [span(2_000, 2_240)], 10)
-  expect refusal(() => declare_forfeit(edit talks, 0, alone, 500)) == "met_requirements"
+  expect forfeit_refusal(talks, 0, 500) == "met_requirements"
 
-  declare_forfeit(edit talks, 1, alone, 500)
-  expect results.losses(talks.tournament, 3) == 1
-  expect talks.tournament.team_at(2, 0) == 0 and talks.tournament.team_at(3, 0) == 3
+  ruled = declare_forfeit(talks, 1, Neighbors {}, 500)
+  expect results.losses(ruled, 3) == 1
+  expect ruled.team_at(2, 0) == 0 and ruled.team_at(3, 0) == 3
 }
 
 test "a forfeit on a rushed deadline is refused, after the other refusals" {
   var talks = first_of_four()
   talks.tournament.matches[0].deadline = Deadline { at: 500, is_rushed: true }
   talks.offer(0, [span(2_000, 2_240)], 10)
-  expect refusal(() => declare_forfeit(edit talks, 1, alone, 499)) == "before_deadline"
-  expect refusal(() => declare_forfeit(edit talks, 0, alone, 500)) == "met_requirements"
-  expect refusal(() => declare_forfeit(edit talks, 1, alone, 500)) == "rushed"
+  expect forfeit_refusal(talks, 1, 499) == "before_deadline"
+  expect forfeit_refusal(talks, 0, 500) == "met_requirements"
+  expect forfeit_refusal(talks, 1, 500) == "rushed"
 }
 
 test "captains may still agree until the referee has ruled" {
@@ -122,7 +126,7 @@ test "a withdrawal costs a team the match only if it comes before the deadline" 
 
   talks.withdraw(0, 1, 500)
   expect recommend(talks, 500) is some(:default_time(_, _))
-  expect refusal(() => declare_forfeit(edit talks, 0, alone, 500)) == "met_requirements"
+  expect forfeit_refusal(talks, 0, 500) == "met_requirements"
 }
 
 test "a withdrawal after the deadline ends a recommended forfeit if it leaves too little on offer" {
@@ -133,7 +137,7 @@ test "a withdrawal after the deadline ends a recommended forfeit if it leaves to
   talks.withdraw(side, 1, 500)
   expect recommend(talks, 500)
     == if left == 240 { :forfeit(1 - side) } else { :default_time(3_000, :offered) }
-  declare_forfeit(edit talks, 1 - side, alone, 500)
+  expect forfeit_refusal(talks, 1 - side, 500) == ""
 }
 
 test "an offer that's withdrawn after the deadline neither gives a time nor wins its team the choice" {

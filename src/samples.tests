@@ -2,9 +2,9 @@
 import error
 import ./bracket { Round }
 import ./draw
-import ./overdue { Neighbors }
+import ./others { Others }
 import ./spans { Minute, Span }
-import ./tournament { Duty, Person, Referee, RoundWindow, Team, Terms, Tournament }
+import ./tournament { Person, Referee, RoundWindow, Team, Terms, Tournament }
 
 pub const usual_terms = Terms {
   match_minutes: 60,
@@ -14,8 +14,8 @@ pub const usual_terms = Terms {
   reply_minutes: 100,
 }
 
-// For a tournament whose referees no overdue match elsewhere could use.
-pub const alone = Neighbors {}
+// For a tournament that shares no referee.
+pub const alone = Others {}
 
 pub fn span(start: Minute, finish: Minute) -> Span { Span { start, finish } }
 
@@ -32,11 +32,10 @@ pub fn cup(
   referees: Size = 1,
   finish: Minute = 10_000,
   terms: Terms = usual_terms,
-  elsewhere: [Duty] = [],
+  others: Others = alone,
   now: Minute = 0,
   first_referee: Int = 0,
   rounds: List<RoundWindow> = [],
-  neighbors: Neighbors = alone,
 ) -> Tournament {
   var made = Tournament {
     name: "Cup",
@@ -54,7 +53,7 @@ pub fn cup(
     rounds,
   }
 
-  draw.draw_up(edit made, elsewhere, neighbors, now)
+  draw.draw_up(edit made, others, now)
   made
 }
 

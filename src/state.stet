@@ -4,7 +4,8 @@ import server/store
 import ./access
 import ./negotiation { Negotiation }
 import ./offers { Offer }
-import ./overdue { Neighbors }
+import ./others { Neighbors, Others }
+import ./overdue
 import ./soundness { is_sound }
 import ./spans { Minute, Span }
 import ./timetable
@@ -49,6 +50,11 @@ pub proof fn new_state_is_valid() { claim State {}.is_valid() }
 
 pub const database = saved_state.Database<State>.new()
 
+// Returns what a tournament with these referees has to know before it moves any holds.
+pub fn State.others(self, id: Str, referees: [Referee], now: Minute) -> Others {
+  Others { duties: @duties_elsewhere(id, referees), neighbors: @neighbors(id, referees, now) }
+}
+
 // Returns the duties of the other tournaments that need any of these referees.
 pub fn State.duties_elsewhere(self, id: Str, referees: [Referee]) -> List<Duty> {
   var seen = Set<Text>(), duties = List<Duty>()
@@ -74,7 +80,7 @@ pub fn State.neighbors(self, id: Str, referees: [Referee], now: Minute) -> Neigh
     }
   }
 
-  Neighbors { tournaments, duties: @duties_elsewhere(id, theirs.values()) }
+  Neighbors { tournaments, their_duties: @duties_elsewhere(id, theirs.values()) }
 }
 
 // Returns the times at which the other tournaments use a channel.

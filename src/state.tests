@@ -134,8 +134,8 @@ test "a result is final" {
   var made = cup(2)
   timetable.book(edit made, 0, 1_000, :agreed, [], 0)
   var reversed = copy made
-  results.report(edit made, 0, 0, 1_060, [], alone, 1_060)
-  results.report(edit reversed, 0, 1, 1_060, [], alone, 1_060)
+  results.report(edit made, 0, 0, 1_060, alone, 1_060)
+  results.report(edit reversed, 0, 1, 1_060, alone, 1_060)
   expect broken_rule(holding(made), "olga", state => state.tournaments.put("cup", reversed))
     == "a result is final"
 }
@@ -144,7 +144,7 @@ test "no captain decides their own team's match, whatever their role" {
   var made = cup(4)
   timetable.book(edit made, 0, 1_000, :agreed, [], 0)
   var decided = copy made
-  results.report(edit decided, 0, 0, 1_060, [], alone, 1_060)
+  results.report(edit decided, 0, 0, 1_060, alone, 1_060)
   for (user_id, plays) in [("captain0", true), ("captain3", true), ("captain1", false)] {
     broken = broken_rule(holding(made), user_id, 1, 1_060, it => it.tournaments.put("cup", decided))
     expect broken == if plays { "no captain decides their own team's match" } else { "" }
@@ -166,18 +166,15 @@ test "a team is out after its second loss, and not before" {
   rule = "a team is out after its second loss, and not before"
   var made = cup(2)
   timetable.book(edit made, 0, 1_000, :agreed, [], 0)
-  results.report(edit made, 0, 0, 1_060, [], alone, 1_060)
+  results.report(edit made, 0, 0, 1_060, alone, 1_060)
   timetable.book(edit made, 1, 2_000, :agreed, [], 1_060)
 
   // The final's winner is side 0, which is unbeaten, or side 1, which has lost once.
   winner: Side = each(0, 1)
-  expect broken_by(
-    made,
-    now: 2_060,
-    it => results.report(edit it, 1, winner, 2_060, [], alone, 2_060),
-  ) == ""
+  expect broken_by(made, now: 2_060, it => results.report(edit it, 1, winner, 2_060, alone, 2_060))
+    == ""
   expect broken_by(made, now: 2_060, it => {
-    results.report(edit it, 1, winner, 2_060, [], alone, 2_060)
+    results.report(edit it, 1, winner, 2_060, alone, 2_060)
     it.matches[2].status = if winner == 0 { made.matches[2].status } else { :not_needed }
   }) == rule
 }
@@ -193,9 +190,9 @@ test "a result is between the match's own teams" {
 test "no channel has two matches at once" {
   var made = cup(2), other = cup(2)
   other.referees = [samples.referee(1)]
-  broadcasts.reserve(edit made, 1, 5_000, "main", [], [], alone, 0)
+  broadcasts.reserve(edit made, 1, 5_000, "main", [], alone, 0)
   start = each(5_059, 5_060)
-  broadcasts.reserve(edit other, 1, start, "main", [], [], alone, 0)
+  broadcasts.reserve(edit other, 1, start, "main", [], alone, 0)
   broken =
     broken_rule(holding(made), "olga", role: 1, state => state.tournaments.insert("other", other))
   expect broken == if start == 5_059 { "no channel has two matches at once" } else { "" }
@@ -265,7 +262,7 @@ test "offers are set aside only when a booking is canceled" {
 
   timetable.book(edit made, 0, 1_000, :agreed, [], 0)
   expect broken_by(made, it => it.matches[0].attempt += 1) == rule
-  expect broken_by(made, now: 9, it => changes.cancel_booking(edit it, 0, [], alone, 9)) == ""
+  expect broken_by(made, now: 9, it => changes.cancel_booking(edit it, 0, alone, 9)) == ""
 }
 
 const unfair_deadline = "a deadline gives the captains their full chance, or is rushed"
@@ -339,13 +336,13 @@ test "a change that takes the captains' room has to rush their deadline" {
 
 test "no team forfeits on a rushed deadline, but one that already did can be played on from" {
   var made = cup(2)
-  expect broken_by(made, now: 500, it => results.forfeit(edit it, 0, 1, [], alone, 500)) == ""
+  expect broken_by(made, now: 500, it => results.forfeit(edit it, 0, 1, alone, 500)) == ""
   made.matches[0].deadline = Deadline { at: 500, is_rushed: true }
-  expect broken_by(made, now: 500, it => results.forfeit(edit it, 0, 1, [], alone, 500))
+  expect broken_by(made, now: 500, it => results.forfeit(edit it, 0, 1, alone, 500))
     == "no team forfeits on a rushed deadline"
 
-  results.forfeit(edit made, 0, 1, [], alone, 500)
-  expect broken_by(made, now: 1_000, it => results.forfeit(edit it, 1, 1, [], alone, 1_000)) == ""
+  results.forfeit(edit made, 0, 1, alone, 500)
+  expect broken_by(made, now: 1_000, it => results.forfeit(edit it, 1, 1, alone, 1_000)) == ""
 }
 
 test "no match is booked outside its round's window" {
@@ -368,11 +365,11 @@ test "only an organizer changes the calendar, and that moves no booking" {
   var made = cup(2)
   timetable.book(edit made, 0, 2_000, :agreed, [], 0)
   var changed = copy made
-  changes.set_rounds(edit changed, [dated(:final, 5_000, 6_000)], [], alone, 0)
+  changes.set_rounds(edit changed, [dated(:final, 5_000, 6_000)], alone, 0)
   expect broken_rule(holding(made), "olga", 1, it => it.tournaments.put("cup", changed)) == ""
   expect broken_rule(holding(made), "referee0", it => it.tournaments.put("cup", changed)) == rule
 
-  changes.cancel_booking(edit changed, 0, [], alone, 0)
+  changes.cancel_booking(edit changed, 0, alone, 0)
   if each(false, true) { timetable.book(edit changed, 0, 2_001, :agreed, [], 0) }
   expect broken_rule(holding(made), "olga", 1, it => it.tournaments.put("cup", changed)) == rule
 }
