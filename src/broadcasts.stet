@@ -9,7 +9,7 @@ import ./rota { avoids }
 import ./soundness { is_sound }
 import ./spans { Minute, Span }
 import ./staffing { is_staffed }
-import ./timetable
+import ./timetable { bookable_from }
 import ./tournament { Booking, Channel, Reason, Slot, Tournament }
 
 // Fixes the match's time, and moves the earlier rounds' holds up to make way. `on_air` has the
@@ -114,7 +114,7 @@ fn book_over_holds(
   proof soundness.later_floor(
     old tournament,
     tournament.period.start,
-    max(tournament.period.start, now + 1),
+    bookable_from(tournament, now),
     at,
   )
   prove if is_sound(old tournament) { is_sound(tournament) } by {
@@ -124,12 +124,7 @@ fn book_over_holds(
   spec planned = tournament
   deadlines.update(edit tournament, now)
   proof chances.stays_playable(planned, tournament, others.duties, now)
-  proof soundness.same_earliest(
-    planned,
-    tournament,
-    max(tournament.period.start, now + 1),
-    tournament.matches.size,
-  )
+  proof soundness.same_earliest(planned, tournament, bookable_from(tournament, now))
 }
 
 // Whether the matches before a broadcast that starts then can no longer finish, with their rests.

@@ -4,7 +4,7 @@ import ./others { Neighbors }
 import ./rota { avoids }
 import ./soundness
 import ./spans { Minute }
-import ./timetable { earliest }
+import ./timetable { bookable_from, earliest }
 import ./tournament { Duty, Match, Tournament }
 
 // Whether this match is as it was, except that its hold may have moved.
@@ -24,7 +24,7 @@ pub spec fn only_holds_moved(was: Tournament, tournament: Tournament) -> Bool {
 pub spec fn has_lapsed(tournament: Tournament, at: Int, now: Int) -> Bool {
   0 <= at < tournament.matches.size
     and tournament.matches[at].slot() is some(slot)
-    and slot.span.start < earliest(tournament, max(tournament.period.start, now + 1), at)
+    and slot.span.start < earliest(tournament, bookable_from(tournament, now), at)
 }
 
 // Whether every match that had a usable slot still has one.
@@ -49,7 +49,7 @@ pub spec fn rescues_a_match(was: Tournament, tournament: Tournament, now: Int) -
     game.status is :held(hold)
       and was.matches.get(at)?.slot() is some(earlier)
       and earlier.span.start
-        < earliest(tournament, max(tournament.period.start, now + 1), at)
+        < earliest(tournament, bookable_from(tournament, now), at)
         <= hold.span.start
   }
 }
@@ -178,5 +178,5 @@ pub proof fn stays_playable(was: Tournament, tournament: Tournament, elsewhere: 
   require is_no_tighter(was, tournament)
   claim keeps_playable(was, tournament, elsewhere, now)
 
-  soundness.same_earliest(was, tournament, max(was.period.start, now + 1), was.matches.size)
+  soundness.same_earliest(was, tournament, bookable_from(was, now))
 }

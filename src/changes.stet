@@ -8,7 +8,7 @@ import ./overdue
 import ./soundness { is_sound, is_widened }
 import ./spans { Minute, covers }
 import ./staffing { is_staffed }
-import ./timetable
+import ./timetable { bookable_from }
 import ./tournament { Calendar, Referee, Tournament }
 
 pub fn extend(edit tournament: Tournament, finish: Minute, others: Others, now: Minute) {
@@ -82,18 +82,13 @@ pub fn set_rounds(edit tournament: Tournament, rounds: Calendar, others: Others,
     changed = holds.make_way(tournament, changed, others, now)
   }
 
-  proof soundness.same_earliest(asked, changed, changed.period.start, changed.matches.size)
+  proof soundness.same_earliest(asked, changed, changed.period.start)
   spec planned = changed
   tournament = changed
   deadlines.update(edit tournament, now)
   proof chances.stays_playable(planned, tournament, others.duties, now)
   proof chances.looks_the_same(planned, tournament, others.neighbors, now)
-  proof soundness.same_earliest(
-    planned,
-    tournament,
-    max(tournament.period.start, now + 1),
-    tournament.matches.size,
-  )
+  proof soundness.same_earliest(planned, tournament, bookable_from(tournament, now))
 }
 
 fn rules_out_a_booking(tournament: Tournament) -> Bool {
@@ -172,20 +167,13 @@ pub fn set_referee(edit tournament: Tournament, referee: Referee, others: Others
     if not is_at_a_cost { changed = relaxed }
   }
 
-  proof soundness.same_earliest(
-    tournament, changed, tournament.period.start, tournament.matches.size,
-  )
+  proof soundness.same_earliest(tournament, changed, tournament.period.start)
   spec planned = changed
   tournament = changed
   deadlines.update(edit tournament, now)
   proof chances.stays_playable(planned, tournament, others.duties, now)
   proof chances.looks_the_same(planned, tournament, others.neighbors, now)
-  proof soundness.same_earliest(
-    planned,
-    tournament,
-    max(tournament.period.start, now + 1),
-    tournament.matches.size,
-  )
+  proof soundness.same_earliest(planned, tournament, bookable_from(tournament, now))
 }
 
 // Whether one of the referees would be away in a minute when they weren't. Any other change of

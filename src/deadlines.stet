@@ -1,7 +1,7 @@
 // How long captains have to agree.
 import ./soundness { is_sound }
 import ./spans { Minute }
-import ./timetable { earliest, leaves_room }
+import ./timetable { bookable_from, earliest, leaves_room }
 import ./tournament { Deadline, Match, Tournament }
 
 // Whether the timetable gives the captains their full chance if their deadline is at `due`. The
@@ -10,7 +10,7 @@ import ./tournament { Deadline, Match, Tournament }
 pub spec fn is_full_chance(tournament: Tournament, at: Int, due: Int, now: Int) -> Bool {
   require 0 <= at < tournament.matches.size
 
-  first_start = earliest(tournament, max(tournament.period.start, now + 1), at)
+  first_start = earliest(tournament, bookable_from(tournament, now), at)
   tournament.matches[at].status is :held(hold)
     and hold.span.start >= max(first_start, due + tournament.terms.reply_minutes)
     and leaves_room(tournament, at, max(first_start, due) + tournament.terms.offer_minutes)
@@ -74,11 +74,11 @@ pub fn update(edit tournament: Tournament, now: Minute) {
   starts = timetable.earliest_starts(tournament, timetable.first_open_minute(tournament, now))
   updated = List.filled_by(starts.size, at => deadline_for(tournament, at, starts[at], now))
   for at, deadline in updated { tournament.matches[at].deadline = deadline }
-  proof soundness.same_earliest(old tournament, tournament, tournament.period.start, starts.size)
+  proof soundness.same_earliest(old tournament, tournament, tournament.period.start)
 }
 
 fn deadline_for(tournament: Tournament, at: Size, first_start: Minute, now: Minute) -> Deadline? {
-  claim if first_start == earliest(tournament, max(tournament.period.start, now + 1), at) {
+  claim if first_start == earliest(tournament, bookable_from(tournament, now), at) {
     is_updated(tournament, at, result, now)
   }
 

@@ -31,9 +31,7 @@ pub fn absorb_delay(edit tournament: Tournament, others: Others, now: Minute) {
     holds.relax_holds(edit tournament, others, now)
   }
 
-  proof soundness.same_earliest(
-    rested, tournament, tournament.period.start, tournament.matches.size,
-  )
+  proof soundness.same_earliest(rested, tournament, tournament.period.start)
 }
 
 pub spec fn was_dropped(was: Tournament, tournament: Tournament, at: Int) -> Bool {
@@ -68,7 +66,7 @@ fn drop_early_bookings(edit tournament: Tournament) {
     slot = tournament.matches[at].slot() else panic("a booked match has a slot")
     tournament.matches[at].status = :held(slot)
     tournament.matches[at].lost_broadcast = true
-    proof soundness.same_earliest(before, tournament, tournament.period.start, at)
+    proof soundness.same_earliest_until(before, tournament, tournament.period.start, at)
     spec done = at + 1
   }
 }

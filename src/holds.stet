@@ -13,7 +13,7 @@ import ./planner
 import ./soundness { is_good_slot, keeps_room }
 import ./spans { Minute }
 import ./staffing { is_staffed, is_staffed_from }
-import ./timetable { keeps_rest }
+import ./timetable { bookable_from, keeps_rest }
 import ./tournament { Duty, Tournament }
 
 // Moves the holds later where there's room. A new plan makes the most of it, but may put some holds
@@ -35,10 +35,10 @@ pub fn relax_holds(edit tournament: Tournament, others: Others, now: Minute) {
 
   var relaxed = copy tournament
   planner.postpone_holds(edit relaxed, others.duties)
-  spec floor = max(tournament.period.start, now + 1)
-  proof soundness.same_earliest(tournament, relaxed, floor, tournament.matches.size)
+  spec floor = bookable_from(tournament, now)
+  proof soundness.same_earliest(tournament, relaxed, floor)
   if replanned(relaxed, copy tournament, others.duties, now) is some(planned) {
-    proof soundness.same_earliest(tournament, planned, floor, tournament.matches.size)
+    proof soundness.same_earliest(tournament, planned, floor)
     beats_postponing = revives_a_slot(relaxed, planned, now)
     prove if beats_postponing { rescues_a_match(tournament, planned, now) }
     if beats_postponing or not moves_a_slot_up(tournament, planned) { relaxed = planned }
@@ -50,12 +50,7 @@ pub fn relax_holds(edit tournament: Tournament, others: Others, now: Minute) {
   prove if is_rescue { rescues_a_match(tournament, relaxed, now) }
   if is_rescue or not strands_any(tournament, relaxed, others, now) { tournament = relaxed }
 
-  proof soundness.same_earliest(
-    old tournament,
-    tournament,
-    tournament.period.start,
-    tournament.matches.size,
-  )
+  proof soundness.same_earliest(old tournament, tournament, tournament.period.start)
 }
 
 // Whether a slot that couldn't be used now can.

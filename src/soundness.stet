@@ -87,14 +87,24 @@ pub spec fn same_times(was: Tournament, tournament: Tournament, end: Int) -> Boo
 }
 
 // An earliest start depends only on the bookings and results of the matches before it.
-pub proof fn same_earliest(was: Tournament, tournament: Tournament, floor: Int, end: Int) {
+pub proof fn same_earliest_until(was: Tournament, tournament: Tournament, floor: Int, end: Int) {
   require 0 <= end <= was.matches.size, same_times(was, tournament, end)
   decreases end
   claim every at, _ in tournament.matches {
     if at <= end { earliest(tournament, floor, at) == earliest(was, floor, at) }
   }
 
-  if end > 0 { same_earliest(was, tournament, floor, end - 1) }
+  if end > 0 { same_earliest_until(was, tournament, floor, end - 1) }
+}
+
+// So moving holds or deadlines changes no match's earliest start.
+pub proof fn same_earliest(was: Tournament, tournament: Tournament, floor: Int) {
+  require same_times(was, tournament, was.matches.size)
+  claim every at, _ in tournament.matches {
+    earliest(tournament, floor, at) == earliest(was, floor, at)
+  }
+
+  same_earliest_until(was, tournament, floor, was.matches.size)
 }
 
 pub proof fn later_floor(tournament: Tournament, floor: Int, later: Int, at: Int) {

@@ -101,8 +101,14 @@ pub fn earliest_starts(tournament: Tournament, floor: Minute) -> List<Minute> {
   starts
 }
 
-// The first minute that can still be booked.
+// The first minute that can still be booked, as the claims use it.
+pub spec fn bookable_from(tournament: Tournament, now: Int) -> Int {
+  max(tournament.period.start, now + 1)
+}
+
 pub fn first_open_minute(tournament: Tournament, now: Minute) -> Minute {
+  claim result == bookable_from(tournament, now)
+
   max(tournament.period.start, now + 1)
 }
 
@@ -230,7 +236,7 @@ pub spec fn is_referee_free(
 // room for later rounds.
 pub spec fn is_in_window(tournament: Tournament, at: Int, start: Int, now: Int) -> Bool {
   0 <= at < tournament.matches.size
-    and start >= earliest(tournament, max(tournament.period.start, now + 1), at)
+    and start >= earliest(tournament, bookable_from(tournament, now), at)
     and leaves_room(tournament, at, start + tournament.terms.match_minutes)
 }
 
@@ -307,7 +313,7 @@ pub fn book(
   proof soundness.later_floor(
     old tournament,
     tournament.period.start,
-    max(tournament.period.start, now + 1),
+    bookable_from(tournament, now),
     at,
   )
   prove if is_sound(old tournament) { is_sound(tournament) } by {
