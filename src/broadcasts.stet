@@ -121,10 +121,7 @@ fn book_over_holds(
     soundness.room_keeps_rest(old tournament, tournament)
   }
 
-  spec planned = tournament
   deadlines.update(edit tournament, now)
-  proof chances.stays_playable(planned, tournament, others.duties, now)
-  proof soundness.same_earliest(planned, tournament, bookable_from(tournament, now))
 }
 
 // Whether the matches before a broadcast that starts then can no longer finish, with their rests.

@@ -8,7 +8,7 @@ import ./overdue
 import ./soundness { is_sound, is_widened }
 import ./spans { Minute, covers }
 import ./staffing { is_staffed }
-import ./timetable { bookable_from }
+import ./timetable
 import ./tournament { Calendar, Referee, Tournament }
 
 pub fn extend(edit tournament: Tournament, finish: Minute, others: Others, now: Minute) {
@@ -83,12 +83,8 @@ pub fn set_rounds(edit tournament: Tournament, rounds: Calendar, others: Others,
   }
 
   proof soundness.same_earliest(asked, changed, changed.period.start)
-  spec planned = changed
   tournament = changed
   deadlines.update(edit tournament, now)
-  proof chances.stays_playable(planned, tournament, others.duties, now)
-  proof chances.looks_the_same(planned, tournament, others.neighbors, now)
-  proof soundness.same_earliest(planned, tournament, bookable_from(tournament, now))
 }
 
 fn rules_out_a_booking(tournament: Tournament) -> Bool {
@@ -168,12 +164,8 @@ pub fn set_referee(edit tournament: Tournament, referee: Referee, others: Others
   }
 
   proof soundness.same_earliest(tournament, changed, tournament.period.start)
-  spec planned = changed
   tournament = changed
   deadlines.update(edit tournament, now)
-  proof chances.stays_playable(planned, tournament, others.duties, now)
-  proof chances.looks_the_same(planned, tournament, others.neighbors, now)
-  proof soundness.same_earliest(planned, tournament, bookable_from(tournament, now))
 }
 
 // Whether one of the referees would be away in a minute when they weren't. Any other change of
@@ -215,7 +207,5 @@ pub fn cancel_booking(edit tournament: Tournament, at: Size, others: Others, now
 
   proof chances.looks_the_same(old tournament, tournament, others.neighbors, now)
   holds.relax_holds(edit tournament, others, now)
-  spec planned = tournament
   deadlines.update(edit tournament, now)
-  proof chances.looks_the_same(planned, tournament, others.neighbors, now)
 }

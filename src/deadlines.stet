@@ -1,8 +1,10 @@
 // How long captains have to agree.
+import ./chances { keeps_playable, spares_neighbors }
+import ./others { Neighbors }
 import ./soundness { is_sound }
 import ./spans { Minute }
 import ./timetable { bookable_from, earliest, leaves_room }
-import ./tournament { Deadline, Match, Tournament }
+import ./tournament { Deadline, Duty, Match, Tournament }
 
 // Whether the timetable gives the captains their full chance if their deadline is at `due`. The
 // hold can be used, with a reply period's notice, and the window after `due` holds the required
@@ -60,6 +62,25 @@ pub fn update(edit tournament: Tournament, now: Minute) {
 
   claim if is_sound(old tournament) { is_sound(tournament) }
 
+  // Deadlines have no bearing on when a match can be played, here or in another tournament. So a
+  // change can end with this call, and what it showed of its holds is still true.
+  claim every at, _ in tournament.matches {
+    floor = bookable_from(tournament, now)
+    earliest(tournament, floor, at) == earliest(old tournament, floor, at)
+  }
+
+  claim every elsewhere: List<Duty> {
+    keeps_playable(old tournament, tournament, elsewhere, now)
+  } by {
+    chances.stays_playable(old tournament, tournament, elsewhere, now)
+  }
+
+  claim every neighbors: Neighbors {
+    spares_neighbors(old tournament, tournament, neighbors, now)
+  } by {
+    chances.looks_the_same(old tournament, tournament, neighbors, now)
+  }
+
   // No captain loses time that they were promised, and can still forfeit for it.
   claim every at, game in tournament.matches {
     if game.deadline is some(set) and not set.is_rushed {
@@ -75,6 +96,7 @@ pub fn update(edit tournament: Tournament, now: Minute) {
   updated = List.filled_by(starts.size, at => deadline_for(tournament, at, starts[at], now))
   for at, deadline in updated { tournament.matches[at].deadline = deadline }
   proof soundness.same_earliest(old tournament, tournament, tournament.period.start)
+  proof soundness.same_earliest(old tournament, tournament, bookable_from(tournament, now))
 }
 
 fn deadline_for(tournament: Tournament, at: Size, first_start: Minute, now: Minute) -> Deadline? {
