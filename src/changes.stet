@@ -9,7 +9,7 @@ import ./soundness { is_sound, is_widened }
 import ./spans { Minute, covers }
 import ./staffing { is_staffed }
 import ./timetable
-import ./tournament { Calendar, Referee, Tournament }
+import ./tournament { Calendar, Duty, Referee, Tournament }
 
 pub fn extend(edit tournament: Tournament, finish: Minute, others: Others, now: Minute) {
   claim if is_sound(old tournament) { is_sound(tournament) }
@@ -102,7 +102,10 @@ fn only_widens(was: Tournament, changed: Tournament) -> Bool {
 }
 
 // Adds a referee, or replaces the times at which one is away. Their holds move, but not their
-// bookings.
+// bookings. There are three kinds of change:
+// - An absence that takes time which a match needs is planned around, and may be refused.
+// - An unrelated absence is taken, and moves holds only if that strands no neighbor's match.
+// - Any other change is always taken, and moves holds as an extension does.
 pub fn set_referee(edit tournament: Tournament, referee: Referee, others: Others, now: Minute) {
   claim if is_sound(old tournament) { is_sound(tournament) }
   claim if is_staffed(old tournament, others.duties) { is_staffed(tournament, others.duties) }
@@ -150,22 +153,31 @@ pub fn set_referee(edit tournament: Tournament, referee: Referee, others: Others
     chances.looks_the_same(tournament, changed, others.neighbors, now)
   }
 
-  if changed.has_slot_with_referee_away()
-      or overdue.strands_a_match(tournament, changed, others.duties, now) {
+  if takes_needed_time(tournament, changed, others.duties, now) {
     changed = holds.make_way(tournament, changed, others, now)
+  } else if adds_time_away(tournament, referee) {
+    relax_sparing_neighbors(edit changed, others, now)
   } else {
-    // An absence may give a time to one of this tournament's overdue matches, but not another's
-    // last.
-    var relaxed = copy changed
-    holds.relax_holds(edit relaxed, others, now)
-    is_at_a_cost = adds_time_away(tournament, referee)
-      and overdue.strands_a_neighbor(tournament, relaxed, others.neighbors, now)
-    if not is_at_a_cost { changed = relaxed }
+    holds.relax_holds(edit changed, others, now)
   }
 
   proof soundness.same_earliest(tournament, changed, tournament.period.start)
   tournament = changed
   deadlines.update(edit tournament, now)
+}
+
+// Whether a referee would now be away for a hold, or for an overdue match's last time.
+fn takes_needed_time(was: Tournament, changed: Tournament, elsewhere: [Duty], now: Minute) -> Bool {
+  changed.has_slot_with_referee_away() or overdue.strands_a_match(was, changed, elsewhere, now)
+}
+
+// Like `holds.relax_holds`, but not even a rescue may take the last time of a neighbor's match.
+fn relax_sparing_neighbors(edit tournament: Tournament, others: Others, now: Minute) {
+  var relaxed = copy tournament
+  holds.relax_holds(edit relaxed, others, now)
+  if not overdue.strands_a_neighbor(tournament, relaxed, others.neighbors, now) {
+    tournament = relaxed
+  }
 }
 
 // Whether one of the referees would be away in a minute when they weren't. Any other change of
