@@ -79,7 +79,7 @@ fn book_over_holds(
     tournament.matches[at].status is :booked(booking)
       and booking.reason == reason
       and booking.slot.span.start == start
-      and timetable.is_in_window(old tournament, at, start, now)
+      and timetable.is_in_room(old tournament, at, start, now)
   }
 
   // The other matches keep their bookings and results, and any usable slot that they had.
@@ -103,7 +103,7 @@ fn book_over_holds(
   claim if is_staffed(old tournament, others.duties) { is_staffed(tournament, others.duties) }
 
   span = tournament.span_from(start)
-  timetable.window(tournament, at, now).admit(span)
+  timetable.room_of(tournament, at, now).admit(span)
   referee = timetable.rota_without(tournament, at, others.duties).free_referee(span)
     else planner.rota_of_bookings(tournament, others.duties).free_referee(span)
     else fail timetable.no_referee()

@@ -12,7 +12,7 @@ test "reserving the final brings the earlier rounds' limits forward" {
   expect try_reserve(edit made, 5, 5_000) == ""
   expect slot_starts(made) == [4_730, 4_730, 4_820, 4_820, 4_910, 5_000, 9_940]
   expect timetable.latest_finish(made, 0) == 4_790
-  expect timetable.window(made, 6, 0).earliest_start == 5_090
+  expect timetable.room_of(made, 6, 0).earliest_start == 5_090
 }
 
 test "a reservation leaves the earlier rounds their play, their rest and a referee" {

@@ -108,10 +108,9 @@ pub spec fn is_playable_beside(
 ) -> Bool {
   neighbor.matches.get(at)?.status is some(:held(_))
     and (not has_lapsed(neighbor, at, now) or any start: Minute {
-      timetable.is_in_window(neighbor, at, start, now)
-        and any referee in 0..neighbor.referees.size {
-          is_free_beside(neighbor, at, referee, start, duties, tournament)
-        }
+      timetable.is_in_room(neighbor, at, start, now) and any referee in 0..neighbor.referees.size {
+        is_free_beside(neighbor, at, referee, start, duties, tournament)
+      }
     })
 }
 

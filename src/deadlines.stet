@@ -7,8 +7,8 @@ import ./timetable { bookable_from, earliest, leaves_room }
 import ./tournament { Deadline, Duty, Match, Tournament }
 
 // Whether the timetable gives the captains their full chance if their deadline is at `due`. The
-// hold can be used, with a reply period's notice, and the window after `due` holds the required
-// offer.
+// hold can be used, with a reply period's notice, and the match's room after `due` holds the
+// required offer.
 pub spec fn is_full_chance(tournament: Tournament, at: Int, due: Int, now: Int) -> Bool {
   require 0 <= at < tournament.matches.size
 

@@ -28,8 +28,8 @@ test "a deadline leaves notice of the hold, and is rushed if that cuts it short"
   }).matches[0].deadline == Deadline { at: 9_660, is_rushed: true }
 }
 
-test "a deadline is rushed if the window is smaller than a team has to offer" {
-  // The first match's window is from 1,000 to 180 minutes before the end.
+test "a deadline is rushed if the match's room is smaller than a team has to offer" {
+  // The first match's room is from 1,000 to 180 minutes before the end.
   expect cup(2, finish: 1_420).matches[0].deadline == Deadline { at: 500 }
   expect cup(2, finish: 1_419).matches[0].deadline == Deadline { at: 500, is_rushed: true }
 }

@@ -130,10 +130,10 @@ pub fn Negotiation.offer(edit self, side: Side, times: [Span], now: Minute) {
     )
   }
 
-  window = timetable.window(@tournament, @at, now)
+  room = timetable.room_of(@tournament, @at, now)
   open_starts = @open_starts(now)
   for time in times {
-    window.admit(time)
+    room.admit(time)
     starts = spans.starts_inside([time], @tournament.terms.match_minutes)
     if starts.is_empty() {
       fail error.conflict("a time is shorter than a match", code: "too_short")

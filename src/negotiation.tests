@@ -1,10 +1,10 @@
 import ./samples { cup, dated, refusal, span, usual_terms }
 import ./tournament { Terms }
 
-// Its window is from 1,000 to 9,580, and the referee is held for the other match from 9,520.
+// Its room is from 1,000 to 9,580, and the referee is held for the other match from 9,520.
 fn first_of_four() -> Negotiation { Negotiation { tournament: cup(4), at: 0 } }
 
-test "an offer has to fit the window, a match and a referee" {
+test "an offer has to fit the match's room, a whole match and a referee" {
   var talks = first_of_four()
   expect refusal(() => talks.offer(0, [span(999, 2_000)], 0)) == "too_early"
   expect refusal(() => talks.offer(0, [span(1_500, 2_000)], 1_500)) == "too_early"
@@ -49,7 +49,7 @@ test "accepting books a time inside the offer, and ends the talks" {
 
   talks.accept(1, 1, 1_940, 5)
   expect talks.tournament.bookings().map(booking => booking.slot.span) == [span(1_940, 2_000)]
-  expect timetable.window(talks.tournament, 2, 5).earliest_start == 2_030
+  expect timetable.room_of(talks.tournament, 2, 5).earliest_start == 2_030
   expect refusal(() => talks.accept(1, 2, 3_000, 6)) == "settled"
   expect refusal(() => talks.offer(1, [span(3_000, 4_000)], 6)) == "settled"
 }

@@ -7,7 +7,7 @@
 import ./chances { has_lapsed, is_playable, is_playable_beside, keeps_playable, spares_neighbors }
 import ./others { Neighbors }
 import ./spans { Minute, Span, covers, is_merged }
-import ./timetable { is_in_window, is_referee_free }
+import ./timetable { is_in_room, is_referee_free }
 import ./tournament { Duty, Match, Tournament }
 
 fn has_lapsed_slot(game: Match, earliest_start: Minute) -> Bool {
@@ -85,13 +85,13 @@ fn is_stranded(
   }
 }
 
-// Whether each start that an overdue match's window leaves is inside the span.
+// Whether each overdue match's room is inside the span.
 spec fn is_reach(tournament: Tournament, reach: Span?, now: Int) -> Bool {
   every at, game in tournament.matches {
     every start: Minute {
       if game.status is :held(_)
           and has_lapsed(tournament, at, now)
-          and is_in_window(tournament, at, start, now) {
+          and is_in_room(tournament, at, start, now) {
         reach is some(span) and is_inside(tournament, start, span)
       }
     }
@@ -150,14 +150,13 @@ fn playable(tournament: Tournament, elsewhere: [Duty], now: Minute) -> List<Bool
   })
 }
 
-// Returns, for each overdue match, the time in which it could still be played if a referee were
-// free.
+// Returns, for each overdue match, its room, unless that's too small to play it in.
 fn overdue_rooms(tournament: Tournament, now: Minute) -> List<Span?> {
   claim result.size == tournament.matches.size
   claim every at, room in result {
     is_overdue = tournament.matches[at].status is :held(_) and has_lapsed(tournament, at, now)
     (is_overdue or room is none) and every start: Minute {
-      (is_overdue and is_in_window(tournament, at, start, now))
+      (is_overdue and is_in_room(tournament, at, start, now))
         == (room is some(span) and is_inside(tournament, start, span))
     }
   }

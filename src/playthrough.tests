@@ -489,8 +489,8 @@ fn World.check_talks(self, which: Size, at: Size) {
   // Unless the deadline is rushed, a captain who acts at the last minute can still offer enough.
   if @now < deadline.at and not deadline.is_rushed {
     var late = Negotiation { ..talks, offers: [] }
-    window = timetable.window(talks.tournament, at, deadline.at - 1)
-    late.offer(0, [span(window.earliest_start, window.latest_finish)], deadline.at - 1)
+    room = timetable.room_of(talks.tournament, at, deadline.at - 1)
+    late.offer(0, [span(room.earliest_start, room.latest_finish)], deadline.at - 1)
     expect kept_the_requirements(late, 0, begins, deadline.at)
   }
 }

@@ -48,6 +48,6 @@ test "a result needs a booking and a real finish, from which rest is counted" {
   expect refusal(() => report(edit made, 0, 0, each(1_000, 1_101), alone, 1_100)) == "bad_finish"
 
   report(edit made, 0, 0, 1_100, alone, 1_100)
-  expect timetable.window(made, 1, 1_100).earliest_start == 1_130
+  expect timetable.room_of(made, 1, 1_100).earliest_start == 1_130
   expect refusal(() => report(edit made, 0, 1, 1_100, alone, 1_100)) == "not_booked"
 }

@@ -74,28 +74,28 @@ pub fn Rota.new(tournament: Tournament, duties: [Duty]) -> Rota {
   }
 }
 
-// Returns the minutes at which a match can start inside `window`, with one referee throughout.
-pub fn Rota.free_starts(self, window: Span, length: Minutes) -> List<Span> {
+// Returns the minutes at which a match can start inside a span, with one referee throughout.
+pub fn Rota.free_starts(self, within: Span, length: Minutes) -> List<Span> {
   claim is_merged(result)
   claim every start: Minute {
     covers(result, start)
-      == (window.start <= start
-        and start + length <= window.finish
+      == (within.start <= start
+        and start + length <= within.finish
         and any referee in 0..@size() { @is_free(referee, start, start + length) })
   }
 
-  spans.merged(@busy.flat_map(busy => starts_between(busy, window, length)))
+  spans.merged(@busy.flat_map(busy => starts_between(busy, within, length)))
 }
 
-fn starts_between(busy: [Span], window: Span, length: Minutes) -> List<Span> {
+fn starts_between(busy: [Span], within: Span, length: Minutes) -> List<Span> {
   claim every start: Minute {
     covers(result, start)
-      == (window.start <= start
-        and start + length <= window.finish
+      == (within.start <= start
+        and start + length <= within.finish
         and is_free(busy, start, start + length))
   }
 
-  gaps = spans.gaps(busy, window)
+  gaps = spans.gaps(busy, within)
   prove every start: Minute {
     if fits(gaps, start, length) {
       covers(gaps, start) and covers(gaps, start + length - 1) and every span in busy {

@@ -174,23 +174,24 @@ pub fn latest_finishes(tournament: Tournament) -> List<Minute> {
   latest
 }
 
-// The limits on a match's time. There may be no room between them.
-pub data Window { earliest_start: Minute, latest_finish: Minute }
+// The limits on one match's time, from its round's window and the matches before and after it. They
+// take no account of referees, and may leave no time between them.
+pub data Room { earliest_start: Minute, latest_finish: Minute }
 
-pub fn window(tournament: Tournament, at: Size, now: Minute) -> Window {
+pub fn room_of(tournament: Tournament, at: Size, now: Minute) -> Room {
   claim every start: Minute {
-    is_in_window(tournament, at, start, now)
+    is_in_room(tournament, at, start, now)
       == (result.earliest_start <= start
         and start + tournament.terms.match_minutes <= result.latest_finish)
   }
 
-  Window {
+  Room {
     earliest_start: earliest_starts(tournament, first_open_minute(tournament, now))[at],
     latest_finish: latest_finish(tournament, at),
   }
 }
 
-pub fn Window.admit(self, span: Span) {
+pub fn Room.admit(self, span: Span) {
   if span.start < @earliest_start {
     fail error.conflict(
       "the match can't start before {spans.moment_of(@earliest_start)}",
@@ -234,7 +235,7 @@ pub spec fn is_referee_free(
 
 // Whether a start is in the future and the round's dates, follows the match's feeders and leaves
 // room for later rounds.
-pub spec fn is_in_window(tournament: Tournament, at: Int, start: Int, now: Int) -> Bool {
+pub spec fn is_in_room(tournament: Tournament, at: Int, start: Int, now: Int) -> Bool {
   0 <= at < tournament.matches.size
     and start >= earliest(tournament, bookable_from(tournament, now), at)
     and leaves_room(tournament, at, start + tournament.terms.match_minutes)
@@ -247,7 +248,7 @@ pub spec fn can_book(
   elsewhere: [Duty],
   now: Int,
 ) -> Bool {
-  is_in_window(tournament, at, start, now) and any referee in 0..tournament.referees.size {
+  is_in_room(tournament, at, start, now) and any referee in 0..tournament.referees.size {
     is_referee_free(tournament, at, elsewhere, referee, start)
   }
 }
@@ -259,10 +260,10 @@ pub fn open_starts(tournament: Tournament, at: Size, elsewhere: [Duty], now: Min
     covers(result, start) == can_book(tournament, at, start, elsewhere, now)
   }
 
-  limits = window(tournament, at, now)
-  if limits.latest_finish <= limits.earliest_start { return [] }
-  room = Span { start: limits.earliest_start, finish: limits.latest_finish }
-  rota_without(tournament, at, elsewhere).free_starts(room, tournament.terms.match_minutes)
+  room = room_of(tournament, at, now)
+  if room.latest_finish <= room.earliest_start { return [] }
+  within = Span { start: room.earliest_start, finish: room.latest_finish }
+  rota_without(tournament, at, elsewhere).free_starts(within, tournament.terms.match_minutes)
 }
 
 // Books a match that's only held, which frees its hold.
@@ -305,7 +306,7 @@ pub fn book(
   claim if is_staffed(old tournament, elsewhere) { is_staffed(tournament, elsewhere) }
 
   span = tournament.span_from(start)
-  window(tournament, at, now).admit(span)
+  room_of(tournament, at, now).admit(span)
   referee = rota_without(tournament, at, elsewhere).free_referee(span) else fail no_referee()
   tournament.matches[at].status = :booked(Booking { slot: Slot { span, referee }, reason })
 

@@ -226,12 +226,12 @@ pub fn negotiation_view(talks: Negotiation, home: Zone, now: Minute) -> Negotiat
     }
   }
 
-  window = timetable.window(talks.tournament, talks.at, now)
+  room = timetable.room_of(talks.tournament, talks.at, now)
   evidence = talks.deadline().map(deadline => talks.evidence(deadline))
   NegotiationView {
     game: match_view(talks.tournament, talks.at, home, now),
-    earliest_start: show_time(window.earliest_start, home),
-    latest_finish: show_time(window.latest_finish, home),
+    earliest_start: show_time(room.earliest_start, home),
+    latest_finish: show_time(room.latest_finish, home),
     open_starts: talks.open_starts(now).map(starts => {
       StartsView { first: show_time(starts.start, home), last: show_time(starts.finish - 1, home) }
     }),
