@@ -40,7 +40,7 @@ pub fn set_rounds(edit tournament: Tournament, rounds: Calendar, others: Others,
     kept = tournament.matches[at]
     if game.status is :held(_) {
       kept.status is :held(_)
-        and kept.attempt == game.attempt
+        and kept.cancellations == game.cancellations
         and if game.deadline is some(earlier) {
           kept.deadline is some(set) and deadlines.is_kept_or_advanced(earlier, set, now)
         }
@@ -212,7 +212,7 @@ pub fn cancel_booking(edit tournament: Tournament, at: Size, others: Others, now
     game.status else fail error.conflict("the match isn't booked", code: "not_booked")
   game.status = :held(booking.slot)
   game.deadline = none
-  game.attempt += 1
+  game.cancellations += 1
   prove if is_sound(old tournament) { is_sound(tournament) } by {
     soundness.room_keeps_rest(old tournament, tournament)
   }

@@ -70,8 +70,8 @@ fn moves_a_slot_up(was: Tournament, planned: Tournament) -> Bool {
   false
 }
 
-// Returns `changed` with its holds planned around a reservation or an absence, or fails if that
-// leaves a match with no time, here or in another tournament.
+// Returns `changed` with its holds planned around a reservation, an absence or a narrower calendar,
+// or fails if that leaves a match with no time, here or in another tournament.
 pub fn make_way(
   was: Tournament,
   take changed: Tournament,

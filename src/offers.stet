@@ -14,7 +14,8 @@ pub data Offer {
   times: List<Span>,
   made_at: Minute,
   reply: Reply? = none,
-  // the opponent's earliest acceptance of a start that couldn't be booked
+  // The opponent's earliest attempt: an acceptance of an offered start that couldn't be booked, or
+  // that gave too little notice and came by the time the reply was due.
   tried_at: Minute? = none,
   withdrawn_at: Minute? = none,
 }

@@ -37,7 +37,7 @@ data World {
   state: State = State {},
   cups: List<Tournament> = [],
   now: Minute = 995,
-  // when the captains' time begins, by tournament, match and attempt
+  // when the captains' time begins, by tournament, match and how often its booking was canceled
   time_begins: Map<(Size, Size, Int), Minute> = Map(),
 }
 
@@ -79,7 +79,7 @@ fn World.add_cup(
 fn World.note_new_talks(edit self, which: Size) {
   made = copy @cups[which]
   for at, game in made.matches {
-    key = (which, at, game.attempt)
+    key = (which, at, game.cancellations)
     if game.status is not :held(_) or not made.knows_teams(at) or @time_begins.has(key) { continue }
     var deadline = @now + 8
     for window in made.rounds {
@@ -460,7 +460,7 @@ fn World.check_talks(self, which: Size, at: Size) {
 
   expect open == @possible_starts(which, at)
 
-  begins = @time_begins.get((which, at, talks.tournament.matches[at].attempt))
+  begins = @time_begins.get((which, at, talks.tournament.matches[at].cancellations))
     else panic("it was noted when the teams became known")
   match rulings.recommend(talks, @now) {
     some(:forfeit(side)) => {

@@ -33,7 +33,8 @@ pub TournamentIndexes is store.Indexes<Text, Tournament> {
 
 pub type State {
   pub tournaments: store.Table<Text, Tournament, store.InMemory, TournamentIndexes> = store.Table(),
-  // By tournament, match and attempt. They're kept apart so that the tournament's row stays small.
+  // By tournament, match and the match's `cancellations`, so that canceling a booking sets its
+  // offers aside. They're kept apart so that the tournament's row stays small.
   pub offers: store.Table<(Text, Int, Int), List<Offer>> = store.Table(),
 }
 
@@ -95,7 +96,7 @@ pub fn State.airtime_elsewhere(self, id: Str, channel: Str) -> List<Span> {
 
 // For claims: the stored offers of a match, since its last canceled booking.
 pub spec fn State.offers_for(self, id: Str, at: Size, game: Match) -> [Offer] {
-  @offers.row((id, at, game.attempt)) else []
+  @offers.row((id, at, game.cancellations)) else []
 }
 
 pub fn State.negotiation(self, id: Str, take tournament: Tournament, at: Size) -> Negotiation {
@@ -104,7 +105,7 @@ pub fn State.negotiation(self, id: Str, take tournament: Tournament, at: Size) -
     and result.offers == @offers_for(id, at, tournament.matches[at])
 
   elsewhere = @duties_elsewhere(id, tournament.referees)
-  offers = @offers.get((id, at, tournament.matches[at].attempt)) else []
+  offers = @offers.get((id, at, tournament.matches[at].cancellations)) else []
   Negotiation { tournament, at, offers, elsewhere }
 }
 
@@ -114,7 +115,7 @@ pub fn State.save_negotiation(edit self, id: Str, talks: Negotiation) {
     and @offers_for(id, talks.at, talks.tournament.matches[talks.at]) == talks.offers
 
   if @tournaments.get(id) != talks.tournament { @tournaments.put(id, talks.tournament) }
-  @offers.put((id, talks.at, talks.tournament.matches[talks.at].attempt), talks.offers)
+  @offers.put((id, talks.at, talks.tournament.matches[talks.at].cancellations), talks.offers)
 }
 
 pub fn State.remove_tournament(edit self, id: Str) {
@@ -204,9 +205,9 @@ pub State is saved_state.Stored {
 
     // The rest protect the other facts that a forfeit is judged on.
     now = spans.minute_of(tx.now)
-    true_record = offers.all_changes(before.offers, ((id, at, attempt), was, saved) => {
+    true_record = offers.all_changes(before.offers, ((id, at, cancellations), was, saved) => {
       tournament = tournaments.get(id) else return true
-      tournament.matches[at].attempt == attempt
+      tournament.matches[at].cancellations == cancellations
         and is_recorded_truly(tournament.period, was else [], saved else [], now)
     })
 
@@ -219,7 +220,7 @@ pub State is saved_state.Stored {
     tx.guard_rule("the teams, terms and bracket are fixed, and the period only grows", same_terms)
 
     offers_stand = tournaments.all_changes(before.tournaments, (_, was, saved) => {
-      (was, saved) is not (some(earlier), some(later)) or keeps_attempts(earlier, later)
+      (was, saved) is not (some(earlier), some(later)) or counts_cancellations(earlier, later)
     })
 
     tx.guard_rule("offers are set aside only when a booking is canceled", offers_stand)
@@ -362,11 +363,12 @@ fn keeps_terms(was: Tournament, saved: Tournament) -> Bool {
       == was.matches.map(game => (game.round, game.sources))
 }
 
-fn keeps_attempts(was: Tournament, saved: Tournament) -> Bool {
+fn counts_cancellations(was: Tournament, saved: Tournament) -> Bool {
   for at, game in was.matches {
     later = saved.matches.get(at) else return false
     is_canceled = game.status is :booked(_) and later.status is :held(_)
-    if later.attempt != game.attempt and not (is_canceled and later.attempt == game.attempt + 1) {
+    if later.cancellations != game.cancellations
+        and not (is_canceled and later.cancellations == game.cancellations + 1) {
       return false
     }
   }
@@ -378,7 +380,7 @@ fn has_fair_deadlines(was: Tournament?, saved: Tournament, now: Minute) -> Bool 
   for at, game in saved.matches {
     promised = if was is some(earlier)
         and earlier.matches.get(at) is some(same)
-        and same.attempt == game.attempt {
+        and same.cancellations == game.cancellations {
       same.deadline
     } else {
       none

@@ -223,12 +223,15 @@ test "offers and replies are recorded where and when they're made" {
     ("captain0", 10, 0, [offer], Offer { ..offer, withdrawn_at: 9 }, rule),
   ]
 
-  for (user_id, now, attempt, was, saved, broken) in cases {
+  for (user_id, now, cancellations, was, saved, broken) in cases {
     var before = holding(cup(2))
-    before.offers.put(("cup", 0, attempt), was)
-    expect broken_rule(before, user_id, now: now, state => state.offers.put(("cup", 0, attempt), [
-      saved,
-    ])) == broken
+    before.offers.put(("cup", 0, cancellations), was)
+    expect broken_rule(
+      before,
+      user_id,
+      now: now,
+      state => state.offers.put(("cup", 0, cancellations), [saved]),
+    ) == broken
   }
 }
 
@@ -258,10 +261,10 @@ test "the teams, terms and bracket are fixed, and the period only grows" {
 test "offers are set aside only when a booking is canceled" {
   rule = "offers are set aside only when a booking is canceled"
   var made = cup(2)
-  expect broken_by(made, it => it.matches[0].attempt += 1) == rule
+  expect broken_by(made, it => it.matches[0].cancellations += 1) == rule
 
   timetable.book(edit made, 0, 1_000, :agreed, [], 0)
-  expect broken_by(made, it => it.matches[0].attempt += 1) == rule
+  expect broken_by(made, it => it.matches[0].cancellations += 1) == rule
   expect broken_by(made, now: 9, it => changes.cancel_booking(edit it, 0, alone, 9)) == ""
 }
 

@@ -2,6 +2,7 @@
 import error
 import tzdata
 import zone { Zone }
+import server/store
 import ./bracket { Round, Source }
 import ./spans { Minute, Span }
 
@@ -69,9 +70,12 @@ pub data Match {
   sources: [Source; 2],
   status: Status,
   deadline: Deadline? = none,    // set once its captains can negotiate
-  attempt: Int = 0,              // how many of its bookings have been canceled
+  cancellations: Int = 0,        // how many of its bookings have been canceled
   lost_broadcast: Bool = false,  // because an earlier match finished late
 }
+
+// Stored rows have that field's older name.
+pub Match is store.Row { cancellations as "attempt" }
 
 // The slot of a match that's still to be played.
 pub fn Match.slot(self) -> Slot? {
