@@ -12,7 +12,7 @@ import ./overdue
 import ./planner
 import ./soundness { is_good_slot, keeps_room }
 import ./spans { Minute }
-import ./staffing { is_staffed, is_staffed_from }
+import ./staffing { has_staffed_bookings, is_staffed }
 import ./timetable { bookable_from, keeps_rest }
 import ./tournament { Duty, Tournament }
 
@@ -86,7 +86,7 @@ pub fn make_way(
   }
 
   claim if succeeds and has_whole_bookings(changed) { keeps_room(result) }
-  claim if succeeds and is_staffed_from(changed, others.duties, changed.matches.size) {
+  claim if succeeds and has_staffed_bookings(changed, others.duties) {
     is_staffed(result, others.duties)
   }
 
@@ -113,7 +113,7 @@ fn replanned(
   }
 
   claim if result is some(planned) and has_whole_bookings(changed) { keeps_room(planned) }
-  claim if result is some(planned) and is_staffed_from(changed, elsewhere, changed.matches.size) {
+  claim if result is some(planned) and has_staffed_bookings(changed, elsewhere) {
     is_staffed(planned, elsewhere)
   }
 

@@ -134,9 +134,9 @@ fn playable(tournament: Tournament, elsewhere: [Duty], now: Minute) -> List<Bool
 
   (lapsed, rooms) = (lapsed_slots(tournament, now), overdue_rooms(tournament, now))
 
-  // No match is at `rooms.size`, so these starts are in no match's slot.
+  // These starts are in no match's slot.
   unused = if spans.hull(rooms.filter_map(room => room)) is some(span) {
-    free_starts(tournament, rooms.size, elsewhere, span)
+    free_starts(tournament, none, elsewhere, span)
   } else {
     []
   }
@@ -176,23 +176,33 @@ spec fn is_inside(tournament: Tournament, start: Int, span: Span) -> Bool {
   span.start <= start and start + tournament.terms.match_minutes <= span.finish
 }
 
-// Whether a referee is free for a match that starts then, apart from the slot of the one at `at`.
-spec fn has_referee(tournament: Tournament, at: Int, elsewhere: [Duty], start: Int) -> Bool {
+// Whether a referee is free for a match that starts then, apart from any given match's slot.
+spec fn has_referee(
+  tournament: Tournament,
+  apart_from: Int?,
+  elsewhere: [Duty],
+  start: Int,
+) -> Bool {
   any referee in 0..tournament.referees.size {
-    is_referee_free(tournament, at, elsewhere, referee, start)
+    is_referee_free(tournament, apart_from, elsewhere, referee, start)
   }
 }
 
-// Returns the starts inside `span` that have a free referee, apart from the slot of the match at
-// `at`.
-fn free_starts(tournament: Tournament, at: Size, elsewhere: [Duty], span: Span) -> List<Span> {
+// Returns the starts inside `span` that have a free referee, apart from any given match's slot.
+fn free_starts(
+  tournament: Tournament,
+  apart_from: Size?,
+  elsewhere: [Duty],
+  span: Span,
+) -> List<Span> {
   claim is_merged(result)
   claim every start: Minute {
     covers(result, start)
-      == (is_inside(tournament, start, span) and has_referee(tournament, at, elsewhere, start))
+      == (is_inside(tournament, start, span)
+        and has_referee(tournament, apart_from, elsewhere, start))
   }
 
-  rota = timetable.rota_without(tournament, at, during(elsewhere, span))
+  rota = timetable.rota_without(tournament, apart_from, during(elsewhere, span))
   rota.free_starts(span, tournament.terms.match_minutes)
 }
 
@@ -207,7 +217,7 @@ fn has_start(
 ) -> Bool {
   proved require is_merged(unused) and every start: Minute {
     if is_inside(tournament, start, room) {
-      covers(unused, start) == has_referee(tournament, tournament.matches.size, elsewhere, start)
+      covers(unused, start) == has_referee(tournament, none, elsewhere, start)
     }
   }
 

@@ -4,7 +4,7 @@ import ./chances { keeps_time, only_holds_moved }
 import ./rota { Rota }
 import ./soundness { is_good_slot, keeps_room }
 import ./spans { Minute }
-import ./staffing { could_take, is_staffed, is_staffed_from }
+import ./staffing { could_take, has_staffed_bookings, is_staffed, is_staffed_from }
 import ./timetable
 import ./tournament { Duty, Tournament }
 
@@ -15,14 +15,12 @@ pub fn plan_holds(edit tournament: Tournament, elsewhere: [Duty]) {
     if game.status is :held(slot) { is_good_slot(tournament, at, slot) }
   }
 
-  claim if is_staffed_from(old tournament, elsewhere, tournament.matches.size) {
-    is_staffed(tournament, elsewhere)
-  }
+  claim if has_staffed_bookings(old tournament, elsewhere) { is_staffed(tournament, elsewhere) }
 
   var rota = rota_of_bookings(tournament, before_the_end(tournament, elsewhere))
   for at in reverse 0..tournament.matches.size {
     invariant shows_only_free_time(rota, tournament, elsewhere, at)
-    invariant if is_staffed_from(old tournament, elsewhere, tournament.matches.size) {
+    invariant if has_staffed_bookings(old tournament, elsewhere) {
       is_staffed_from(tournament, elsewhere, at)
     }
 
@@ -49,7 +47,7 @@ spec fn shows_only_free_time(
     every start: Minute {
       finish = start + tournament.terms.match_minutes
       if finish <= tournament.period.finish and rota.is_free(referee, start, finish) {
-        could_take(tournament, tournament.matches.size, elsewhere, referee, start, from)
+        could_take(tournament, none, elsewhere, referee, start, from)
       }
     }
   }

@@ -8,10 +8,11 @@ pub spec fn planned_slot(game: Match, at: Int, from: Int) -> Slot? {
   if game.status is :booked(_) or at >= from { game.slot() } else { none }
 }
 
-// Whether this referee could take a match that starts then, given the other planned slots.
+// Whether this referee could take a match that starts then, beside the planned slots, apart from
+// any given match's.
 pub spec fn could_take(
   tournament: Tournament,
-  at: Int,
+  apart_from: Int?,
   elsewhere: [Duty],
   referee: Int,
   start: Int,
@@ -21,7 +22,9 @@ pub spec fn could_take(
   0 <= referee < tournament.referees.size
     and is_available(tournament.referees[referee], elsewhere, start, finish)
     and every other, game in tournament.matches {
-      if other != at and planned_slot(game, other, from) is some(slot) and slot.referee == referee {
+      if other != apart_from
+          and planned_slot(game, other, from) is some(slot)
+          and slot.referee == referee {
         avoids(slot.span, start, finish)
       }
     }
@@ -34,6 +37,11 @@ pub spec fn is_staffed_from(tournament: Tournament, elsewhere: [Duty], from: Int
         and could_take(tournament, at, elsewhere, slot.referee, slot.span.start, from)
     }
   }
+}
+
+// Whether the bookings have free referees, whatever the holds have.
+pub spec fn has_staffed_bookings(tournament: Tournament, elsewhere: [Duty]) -> Bool {
+  is_staffed_from(tournament, elsewhere, tournament.matches.size)
 }
 
 // **Referees.** No booking or hold has a referee who is away, or has another match at that time.

@@ -211,11 +211,11 @@ pub fn no_referee() -> error.Error {
   error.conflict("no referee is free then", code: "no_referee")
 }
 
-// Whether this referee could take the match if it started then: they aren't away, and have no other
-// match here or elsewhere.
+// Whether this referee could take a match that starts then: they aren't away, and have no match
+// here or elsewhere, apart from the one that's given, if any.
 pub spec fn is_referee_free(
   tournament: Tournament,
-  at: Int,
+  apart_from: Int?,
   elsewhere: [Duty],
   referee: Int,
   start: Int,
@@ -224,7 +224,7 @@ pub spec fn is_referee_free(
   0 <= referee < referees.size
     and is_available(referees[referee], elsewhere, start, start + terms.match_minutes)
     and every other, game in matches {
-      if other != at
+      if other != apart_from
           and game.slot() is some(slot)
           and slot.referee < referees.size
           and referees[slot.referee].person.id == referees[referee].person.id {
@@ -351,33 +351,33 @@ pub fn first_early_booking(tournament: Tournament) -> Size? {
   none
 }
 
-// The referees' duties, apart from this match's own slot.
-pub fn rota_without(tournament: Tournament, at: Size, elsewhere: [Duty]) -> Rota {
+// The referees' duties, apart from the slot of the match that's given, if any.
+pub fn rota_without(tournament: Tournament, apart_from: Size?, elsewhere: [Duty]) -> Rota {
   claim result.size() == tournament.referees.size
   claim every referee in 0..tournament.referees.size {
     every start: Minute {
       result.is_free(referee, start, start + tournament.terms.match_minutes)
-        == is_referee_free(tournament, at, elsewhere, referee, start)
+        == is_referee_free(tournament, apart_from, elsewhere, referee, start)
     }
   }
 
   var duties = copy elsewhere
   for other, game in tournament.matches {
     invariant every done in 0..other {
-      if done != at and tournament.matches[done].slot() is some(slot) {
+      if done != apart_from and tournament.matches[done].slot() is some(slot) {
         any duty in duties { tournament.is_duty_for(duty, slot) }
       }
     }
 
     invariant every duty in duties {
       elsewhere.has(duty) or any done in 0..other {
-        done != at
+        done != apart_from
           and tournament.matches[done].slot() is some(slot)
           and tournament.is_duty_for(duty, slot)
       }
     }
 
-    if other != at and game.slot() is some(slot) { duties.push(tournament.duty(slot)) }
+    if other != apart_from and game.slot() is some(slot) { duties.push(tournament.duty(slot)) }
   }
 
   Rota(tournament, duties)
