@@ -1,5 +1,5 @@
-// These tests break each rule in `State.rules` on purpose. The routes never do, so nothing else
-// would notice if a rule were weakened or removed.
+// These tests break each rule in rules/ on purpose, in the order of `State.rules`. The routes never
+// do, so nothing else would notice if a rule were weakened or removed.
 import error
 import ./broadcasts
 import ./changes
@@ -30,6 +30,19 @@ fn holding(tournament: Tournament) -> State {
   state
 }
 
+// Returns the rule that it would break to change a stored tournament like this.
+fn broken_by(
+  made: Tournament,
+  now: Minute = 0,
+  change: fn(edit Tournament) fails error.Error,
+) -> Text {
+  var changed = copy made
+  change(edit changed)
+  broken_rule(holding(made), "olga", now: now, state => state.tournaments.put("cup", changed))
+}
+
+// Setup
+
 test "only an organizer creates or deletes a tournament" {
   made = cup(2)
   expect broken_rule(State {}, "olga", role: 1, state => state.tournaments.insert("cup", made))
@@ -49,6 +62,34 @@ test "a tournament is deleted with its offers" {
   expect before.offers.size() == 0
 }
 
+test "only an organizer changes the calendar, and that moves no booking" {
+  rule = "only an organizer changes the calendar, and that moves no booking"
+  var made = cup(2)
+  timetable.book(edit made, 0, 2_000, :agreed, [], 0)
+  var changed = copy made
+  changes.set_rounds(edit changed, [dated(:final, 5_000, 6_000)], alone, 0)
+  expect broken_rule(holding(made), "olga", 1, it => it.tournaments.put("cup", changed)) == ""
+  expect broken_rule(holding(made), "referee0", it => it.tournaments.put("cup", changed)) == rule
+
+  changes.cancel_booking(edit changed, 0, alone, 0)
+  if each(false, true) { timetable.book(edit changed, 0, 2_001, :agreed, [], 0) }
+  expect broken_rule(holding(made), "olga", 1, it => it.tournaments.put("cup", changed)) == rule
+}
+
+test "the teams, terms and bracket are fixed, and the period only grows" {
+  rule = "the teams, terms and bracket are fixed, and the period only grows"
+  var made = cup(4)
+  made.period.finish = 11_000
+  expect broken_by(made, it => it.period.finish += 1) == ""
+  expect broken_by(made, it => it.period.finish -= 1) == rule
+  expect broken_by(made, it => it.period.start += 1) == rule
+  expect broken_by(made, it => it.terms.offer_minutes += 1) == rule
+  expect broken_by(made, it => it.teams.swap(0, 1)) == rule
+  expect broken_by(made, it => it.matches[0].sources = [:seed(3), :seed(0)]) == rule
+}
+
+// Slots
+
 test "no referee has two matches at once, in one tournament or in two" {
   var made = cup(4)
   before = holding(made)
@@ -60,48 +101,23 @@ test "no referee has two matches at once, in one tournament or in two" {
     == "no referee has two matches at once"
 }
 
-test "captains only add offers and replies of their own" {
-  rule = "captains only add offers and replies of their own"
-  offer = Offer { side: 0, times: [span(1_000, 2_000)], made_at: 0 }
-  declined = Offer { ..offer, reply: Reply { answer: :declined, made_at: 0 } }
-  tried = Offer { ..offer, tried_at: 0 }
-  withdrawn = Offer { ..offer, withdrawn_at: 0 }
-  cases: List<(Str, List<Offer>, List<Offer>, Str)> = [
-    ("captain0", [], [offer], ""),
-    ("captain1", [], [offer], rule),
-    ("captain0", [], [declined], rule),
-    ("captain1", [offer], [declined], ""),
-    ("captain0", [offer], [declined], rule),
-    ("referee0", [offer], [declined], rule),
-    ("captain1", [declined], [offer], rule),
-    ("captain0", [offer], [Offer { ..offer, made_at: -5 }], rule),
-    ("captain0", [offer], [], rule),
-    ("captain1", [offer], [tried], ""),
-    ("captain0", [offer], [tried], rule),
-    ("captain0", [], [tried], rule),
-    ("captain1", [tried], [offer], rule),
-    ("captain1", [tried], [declined], rule),
-    ("captain1", [declined], [Offer { ..declined, tried_at: 0 }], rule),
-    ("captain1", [Offer { ..offer, tried_at: -1 }], [tried], rule),
-    ("captain1", [Offer { ..offer, tried_at: 1 }], [tried], ""),
-    ("captain0", [offer], [withdrawn], ""),
-    ("captain0", [tried], [Offer { ..tried, withdrawn_at: 0 }], ""),
-    ("captain1", [offer], [withdrawn], rule),
-    ("referee0", [offer], [withdrawn], rule),
-    ("captain0", [], [withdrawn], rule),
-    ("captain0", [withdrawn], [offer], rule),
-    ("captain0", [tried], [withdrawn], rule),
-    ("captain0", [declined], [Offer { ..declined, withdrawn_at: 0 }], rule),
-    ("captain0", [Offer { ..offer, withdrawn_at: -1 }], [withdrawn], rule),
-    ("captain1", [withdrawn], [Offer { ..declined, withdrawn_at: 0 }], rule),
-    ("captain1", [withdrawn], [Offer { ..tried, withdrawn_at: 0 }], rule),
-  ]
+test "no referee has a match while they're away" {
+  var made = cup(2)
+  before = holding(made)
+  made.referees[0].away = [span(9_999, 10_000)]
+  expect broken_rule(before, "olga", state => state.tournaments.put("cup", made))
+    == "no referee has a match while they're away"
+}
 
-  for (user_id, was, saved, broken) in cases {
-    var before = holding(cup(2))
-    before.offers.put(("cup", 0, 0), was)
-    expect broken_rule(before, user_id, state => state.offers.put(("cup", 0, 0), saved)) == broken
-  }
+test "no channel has two matches at once" {
+  var made = cup(2), other = cup(2)
+  other.referees = [samples.referee(1)]
+  broadcasts.reserve(edit made, 1, 5_000, "main", [], alone, 0)
+  start = each(5_059, 5_060)
+  broadcasts.reserve(edit other, 1, start, "main", [], alone, 0)
+  broken =
+    broken_rule(holding(made), "olga", role: 1, state => state.tournaments.insert("other", other))
+  expect broken == if start == 5_059 { "no channel has two matches at once" } else { "" }
 }
 
 // Returns the rule that it would break to book a match of a two-team tournament, with no checks.
@@ -129,6 +145,23 @@ test "every slot leaves room for the later rounds" {
   expect broken_by_booking(0, 9_761) == rule and broken_by_booking(0, 9_760) == ""
   expect broken_by_booking(2, 9_941) == rule and broken_by_booking(2, 9_940) == ""
 }
+
+test "no match is booked outside its round's window" {
+  made = cup(2, rounds: [dated(:winners(1), 2_000, 3_000)])
+  cases: List<(Minute, Str)> = [
+    (1_999, "no match is booked before its feeders can finish and rest"),
+    (2_000, ""),
+    (2_940, ""),
+    (2_941, "every slot leaves room for the later rounds"),
+  ]
+
+  for (start, rule) in cases {
+    booking = Booking { slot: Slot { span: made.span_from(start), referee: 0 }, reason: :agreed }
+    expect broken_by(made, it => it.matches[0].status = :booked(booking)) == rule
+  }
+}
+
+// Results
 
 test "a result is final" {
   var made = cup(2)
@@ -187,23 +220,50 @@ test "a result is between the match's own teams" {
   }
 }
 
-test "no channel has two matches at once" {
-  var made = cup(2), other = cup(2)
-  other.referees = [samples.referee(1)]
-  broadcasts.reserve(edit made, 1, 5_000, "main", [], alone, 0)
-  start = each(5_059, 5_060)
-  broadcasts.reserve(edit other, 1, start, "main", [], alone, 0)
-  broken =
-    broken_rule(holding(made), "olga", role: 1, state => state.tournaments.insert("other", other))
-  expect broken == if start == 5_059 { "no channel has two matches at once" } else { "" }
-}
+// Offers
 
-test "no referee has a match while they're away" {
-  var made = cup(2)
-  before = holding(made)
-  made.referees[0].away = [span(9_999, 10_000)]
-  expect broken_rule(before, "olga", state => state.tournaments.put("cup", made))
-    == "no referee has a match while they're away"
+test "captains only add offers and replies of their own" {
+  rule = "captains only add offers and replies of their own"
+  offer = Offer { side: 0, times: [span(1_000, 2_000)], made_at: 0 }
+  declined = Offer { ..offer, reply: Reply { answer: :declined, made_at: 0 } }
+  tried = Offer { ..offer, tried_at: 0 }
+  withdrawn = Offer { ..offer, withdrawn_at: 0 }
+  cases: List<(Str, List<Offer>, List<Offer>, Str)> = [
+    ("captain0", [], [offer], ""),
+    ("captain1", [], [offer], rule),
+    ("captain0", [], [declined], rule),
+    ("captain1", [offer], [declined], ""),
+    ("captain0", [offer], [declined], rule),
+    ("referee0", [offer], [declined], rule),
+    ("captain1", [declined], [offer], rule),
+    ("captain0", [offer], [Offer { ..offer, made_at: -5 }], rule),
+    ("captain0", [offer], [], rule),
+    ("captain1", [offer], [tried], ""),
+    ("captain0", [offer], [tried], rule),
+    ("captain0", [], [tried], rule),
+    ("captain1", [tried], [offer], rule),
+    ("captain1", [tried], [declined], rule),
+    ("captain1", [declined], [Offer { ..declined, tried_at: 0 }], rule),
+    ("captain1", [Offer { ..offer, tried_at: -1 }], [tried], rule),
+    ("captain1", [Offer { ..offer, tried_at: 1 }], [tried], ""),
+    ("captain0", [offer], [withdrawn], ""),
+    ("captain0", [tried], [Offer { ..tried, withdrawn_at: 0 }], ""),
+    ("captain1", [offer], [withdrawn], rule),
+    ("referee0", [offer], [withdrawn], rule),
+    ("captain0", [], [withdrawn], rule),
+    ("captain0", [withdrawn], [offer], rule),
+    ("captain0", [tried], [withdrawn], rule),
+    ("captain0", [declined], [Offer { ..declined, withdrawn_at: 0 }], rule),
+    ("captain0", [Offer { ..offer, withdrawn_at: -1 }], [withdrawn], rule),
+    ("captain1", [withdrawn], [Offer { ..declined, withdrawn_at: 0 }], rule),
+    ("captain1", [withdrawn], [Offer { ..tried, withdrawn_at: 0 }], rule),
+  ]
+
+  for (user_id, was, saved, broken) in cases {
+    var before = holding(cup(2))
+    before.offers.put(("cup", 0, 0), was)
+    expect broken_rule(before, user_id, state => state.offers.put(("cup", 0, 0), saved)) == broken
+  }
 }
 
 test "offers and replies are recorded where and when they're made" {
@@ -235,29 +295,6 @@ test "offers and replies are recorded where and when they're made" {
   }
 }
 
-// Returns the rule that it would break to change a stored tournament like this.
-fn broken_by(
-  made: Tournament,
-  now: Minute = 0,
-  change: fn(edit Tournament) fails error.Error,
-) -> Text {
-  var changed = copy made
-  change(edit changed)
-  broken_rule(holding(made), "olga", now: now, state => state.tournaments.put("cup", changed))
-}
-
-test "the teams, terms and bracket are fixed, and the period only grows" {
-  rule = "the teams, terms and bracket are fixed, and the period only grows"
-  var made = cup(4)
-  made.period.finish = 11_000
-  expect broken_by(made, it => it.period.finish += 1) == ""
-  expect broken_by(made, it => it.period.finish -= 1) == rule
-  expect broken_by(made, it => it.period.start += 1) == rule
-  expect broken_by(made, it => it.terms.offer_minutes += 1) == rule
-  expect broken_by(made, it => it.teams.swap(0, 1)) == rule
-  expect broken_by(made, it => it.matches[0].sources = [:seed(3), :seed(0)]) == rule
-}
-
 test "offers are set aside only when a booking is canceled" {
   rule = "offers are set aside only when a booking is canceled"
   var made = cup(2)
@@ -267,6 +304,8 @@ test "offers are set aside only when a booking is canceled" {
   expect broken_by(made, it => it.matches[0].cancellations += 1) == rule
   expect broken_by(made, now: 9, it => changes.cancel_booking(edit it, 0, alone, 9)) == ""
 }
+
+// Deadlines
 
 const unfair_deadline = "a deadline gives the captains their full chance, or is rushed"
 
@@ -346,33 +385,4 @@ test "no team forfeits on a rushed deadline, but one that already did can be pla
 
   results.forfeit(edit made, 0, 1, alone, 500)
   expect broken_by(made, now: 1_000, it => results.forfeit(edit it, 1, 1, alone, 1_000)) == ""
-}
-
-test "no match is booked outside its round's window" {
-  made = cup(2, rounds: [dated(:winners(1), 2_000, 3_000)])
-  cases: List<(Minute, Str)> = [
-    (1_999, "no match is booked before its feeders can finish and rest"),
-    (2_000, ""),
-    (2_940, ""),
-    (2_941, "every slot leaves room for the later rounds"),
-  ]
-
-  for (start, rule) in cases {
-    booking = Booking { slot: Slot { span: made.span_from(start), referee: 0 }, reason: :agreed }
-    expect broken_by(made, it => it.matches[0].status = :booked(booking)) == rule
-  }
-}
-
-test "only an organizer changes the calendar, and that moves no booking" {
-  rule = "only an organizer changes the calendar, and that moves no booking"
-  var made = cup(2)
-  timetable.book(edit made, 0, 2_000, :agreed, [], 0)
-  var changed = copy made
-  changes.set_rounds(edit changed, [dated(:final, 5_000, 6_000)], alone, 0)
-  expect broken_rule(holding(made), "olga", 1, it => it.tournaments.put("cup", changed)) == ""
-  expect broken_rule(holding(made), "referee0", it => it.tournaments.put("cup", changed)) == rule
-
-  changes.cancel_booking(edit changed, 0, alone, 0)
-  if each(false, true) { timetable.book(edit changed, 0, 2_001, :agreed, [], 0) }
-  expect broken_rule(holding(made), "olga", 1, it => it.tournaments.put("cup", changed)) == rule
 }
