@@ -143,14 +143,13 @@ pub fn set_referee(edit tournament: Tournament, referee: Referee, others: Others
     fail error.conflict("the referee has a match booked then", code: "referee_booked")
   }
 
+  // Until holds move, a referee who is never away takes no time here, and none takes a neighbor's.
   prove if is_staffed(tournament, others.duties) and referee.away.is_empty() {
     chances.keeps_playable(tournament, changed, others.duties, now)
   }
 
   prove if is_staffed(tournament, others.duties) {
     chances.spares_neighbors(tournament, changed, others.neighbors, now)
-  } by {
-    chances.looks_the_same(tournament, changed, others.neighbors, now)
   }
 
   if takes_needed_time(tournament, changed, others.duties, now) {

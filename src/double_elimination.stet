@@ -73,12 +73,6 @@ pub fn check(pairings: [Pairing], team_count: Size) -> Bool {
   if pairings.size < 3 { return false }
   var used = Set<Source>()
   for at, pairing in pairings {
-    // `used` has just the sources of the pairings so far.
-    invariant every source: Source { used.has(source) == is_used(pairings[..at], source) }
-
-    // None of those came twice.
-    invariant uses_sources_once(pairings[..at])
-
     if not is_fair(pairings, at, team_count) { return false }
     if not used.add(pairing.sources[0]) or not used.add(pairing.sources[1]) { return false }
   }

@@ -70,7 +70,6 @@ fn is_stranded(
   if before == after {
     // The same duties decide what time it has, before the change and after it.
     spec near = during(duties, span).filter(duty => not neighbor.has_duty(duty)) + before
-    proof near_duties_decide(neighbor, duties, was, near, span, now)
     proof near_duties_decide(neighbor, duties, changed, near, span, now)
     return false
   }
