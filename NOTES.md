@@ -51,7 +51,7 @@ These are the ones that neither SPEC.md nor README.md gives.
 - A deadline is brought forward if need be, to a reply period before the match's hold. It's *rushed* if it was brought forward, if the time in which the match can be played after it is too small for the required offer, or if its hold can't be used. Wherever a match shows its `deadline`, it shows `rushed`.
 
 **Rulings**
-- A forfeit is recommended if just one team met the requirements, the deadline wasn't rushed, and that team still shows `offered_minutes` of at least `offer_minutes`, which offers made after the deadline don't restore. Otherwise a default time is, since a double forfeit would leave a hole in the bracket. The referee isn't bound by this, but gets `met_requirements` for the forfeit of a team that met them, and, after every other refusal, `rushed` for one on a rushed deadline.
+- Once the deadline has passed, a forfeit is recommended if just one team met the requirements, the deadline wasn't rushed, and that team still shows `offered_minutes` of at least `offer_minutes`, which offers made after the deadline don't restore. Otherwise a default time is, even if neither team met them, since a double forfeit would leave a hole in the bracket. The referee isn't bound by this, but gets `met_requirements` for the forfeit of a team that met them, and, after every other refusal, `rushed` for one on a rushed deadline.
 - A forfeit is a loss. It finishes when it's ruled, and a rest follows as after any match.
 - A default time is the earliest with a reply period's notice, from the first of these that has one: times both teams offered, offered times that weren't declined, declined times, any open time. The team that offered more time before the deadline comes first, or in a tie the one that offered first. If no time gives that notice, it's the latest open one. All of this is as if withdrawn offers had never been made.
 - If no time is open, the recommendation is `no_room`. An organizer then has to widen the round's window, extend the tournament, add a referee or cancel a later broadcast. Extending it to the same finish just plans the holds again.
