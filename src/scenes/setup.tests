@@ -42,8 +42,8 @@ pub data Setup {
   start: Text = "2035-03-01",
   finish: Text = "2035-03-30",
   terms: Terms = Terms {},
-  teams: List<Team> = [owls_team, foxes_team],
   referees: List<Text> = ["rita"],
+  teams: List<Team> = [owls_team, foxes_team],
   rounds: List<Window>? = none,
 }
 
